@@ -1,0 +1,102 @@
+// The average and spread of the trim in each driving condition, or the reason why there are none.
+import arrays
+import ./engine { Bank, Condition }
+import ./sums { Sums }
+
+pub const min_readings = 20
+
+// Tenths of a percent. A trim is judged after it's rounded, so that what's shown is what's judged.
+pub type Tenths = Int where -2000 <= it <= 2000
+
+pub const abnormal_average: Tenths = 100
+pub const erratic_spread: Tenths = 60
+
+// Engine computers stop correcting at about this much, so a trim this large may well stand still.
+const pegged_average: Tenths = 200
+
+pub data Measurement { readings: Size, average: Tenths, spread: Tenths }
+
+pub type Mixture = rich | normal | lean
+
+pub fn Measurement.mixture(self) -> Mixture {
+  if @average >= abnormal_average { return :lean }
+  if @average <= -abnormal_average { :rich } else { :normal }
+}
+
+pub fn Measurement.is_erratic(self) -> Bool { @spread >= erratic_spread }
+
+pub fn Measurement.is_abnormal(self) -> Bool {
+  claim result == (@average >= 100 or @average <= -100 or @spread >= 60)
+
+  @mixture() is not :normal or @is_erratic()
+}
+
+// What's known of one bank in one condition. A working trim always wanders, so one that's `frozen`
+// comes from open loop, or from a logger that writes a constant for what it can't read.
+pub type Cell = measured(Measurement) | not_recorded | too_few(Size) | frozen
+
+pub fn cell_of(sums: Sums) -> Cell {
+  claim (result is :not_recorded) == (sums.count == 0)
+  claim if result is :measured(found) { found.readings == sums.count and sums.count >= 20 }
+
+  if sums.count == 0 { return :not_recorded }
+  if sums.count < min_readings { return :too_few(sums.count) }
+
+  (count, sum) = (i128(sums.count), i128(sums.sum))
+  average = Tenths(sum.div_round(10 * count, :half_up) else never)
+  scaled_variance = count * sums.squares - sum * sum
+  if scaled_variance == 0 and average.abs() < pegged_average { return :frozen }
+
+  deviation_hundredths = Int(scaled_variance / (count * count)).isqrt()
+  :measured(Measurement { readings: sums.count, average, spread: (deviation_hundredths + 5) / 10 })
+}
+
+pub data Summary {
+  has_two_banks: Bool,
+  cells: [[Cell; 2]; 6] = [[:not_recorded; 2]; 6],  // by condition, and then by bank
+}
+
+pub fn summarize(sums: [[Sums; 2]; 6], has_two_banks: Bool) -> Summary {
+  claim every condition: Condition {
+    every bank: Bank {
+      if sums[Int(condition)][Int(bank)].count < 20 { result.measurement(condition, bank) is none }
+    }
+  }
+
+  Summary { has_two_banks, cells: arrays.map(sums, banks => arrays.map(banks, cell_of)) }
+}
+
+pub fn Summary.banks(self) -> List<Bank> {
+  if @has_two_banks { [:one, :two] } else { [:one] }
+}
+
+pub fn Summary.cell(self, condition: Condition, bank: Bank) -> Cell {
+  @cells[Int(condition)][Int(bank)]
+}
+
+pub fn Summary.measurement(self, condition: Condition, bank: Bank) -> Measurement? {
+  if @cell(condition, bank) is :measured(found) { found } else { none }
+}
+
+// Whether every bank was measured.
+pub fn Summary.covers(self, condition: Condition) -> Bool {
+  @banks().all(bank => @measurement(condition, bank) is not none)
+}
+
+pub type Health = normal | abnormal | unknown
+
+pub fn Summary.health(self, condition: Condition) -> Health {
+  claim (result is :normal) == every bank in @banks() {
+    @cell(condition, bank) is :measured(found) and not found.is_abnormal()
+  }
+
+  if @banks().any(bank => @measurement(condition, bank) is some(found) and found.is_abnormal()) {
+    return :abnormal
+  }
+
+  if @covers(condition) { :normal } else { :unknown }
+}
+
+pub fn Summary.conditions(self, health: Health) -> List<Condition> {
+  Condition.all.filter(condition => @health(condition) == health)
+}
