@@ -1,0 +1,103 @@
+// Splits a line of a log into fields, and reads the numbers in them.
+import csv
+import masks
+
+// Where the fields of a line end. It's reused from line to line, so that nothing is allocated.
+pub type Splitter { separator: csv.Separator, ends: List<Size> = [] }
+
+pub fn Splitter.new(separator: csv.Separator) -> Splitter { Splitter { separator } }
+
+pub fn Splitter.count(self) -> Size { @ends.size }
+
+pub inline fn Splitter.field(self, line: [u8], column: Size) -> [u8] {
+  from line
+
+  start = if column == 0 { 0 } else { @ends[column - 1] + 1 }
+  line[start..@ends[column]]
+}
+
+// The fast path, 32 bytes at a time. Returns false if the line has a quote, and needs `unquote`.
+pub simd fn Splitter.split(edit self, line: [u8]) -> Bool {
+  @ends.clear()
+  separator = @separator
+  if line.size < 32 {
+    for at, byte in line {
+      if byte == '"' { return false }
+      if byte == separator { @ends.push(at) }
+    }
+  } else {
+    for at in 0..line.size by 32 {
+      // The last block overlaps the one before it, and the bits that they share are shifted out.
+      start = min(at, line.size - 32)
+      if masks.bitmask_x32(k => line[start + k] == '"') != 0 { return false }
+      var found = u64(masks.bitmask_x32(k => line[start + k] == separator)) >> (at - start)
+      while found != 0 {
+        @ends.push(at + masks.first_set_bit(found))
+        found = masks.clear_first_set_bit(found)
+      }
+    }
+  }
+
+  @ends.push(line.size)
+  true
+}
+
+// The slow path. Returns the line to pass to `field`, or none if its quotes are broken.
+pub fn Splitter.unquote(edit self, line: [u8]) -> List<u8>? {
+  rows = csv.rows(line.utf8_lossy(), @separator) catch csv.ParseError(_) { return none }
+  var plain = List<u8>()
+  @ends.clear()
+  for field in try rows.first() {
+    plain.extend(field)
+    @ends.push(plain.size)
+    plain.push(@separator)
+  }
+
+  plain
+}
+
+// Loggers write one of these for a sensor that didn't answer.
+pub fn is_blank(field: [u8]) -> Bool {
+  text = field.trim()
+  text.is_empty()
+    or text == "-"
+    or text.equals_no_case_ascii("n/a")
+    or text.equals_no_case_ascii("nan")
+}
+
+// No sensor that's read here reaches a million.
+pub type Thousandths = Int where -1_000_000_000 < it < 1_000_000_000
+
+// Reads a number with a decimal point or comma. Further places are dropped rather than rounded,
+// so that 69.9996 degrees is still below 70.
+pub fn thousandths(field: [u8]) -> Thousandths? {
+  claim never panics
+
+  text = field.trim()
+  first = try text.first()
+  var at: Size = if first is '-' | '+' { 1 } else { 0 }
+  var whole = 0, fraction = 0, has_digits = false
+  while at < text.size and text[at].is_digit() {
+    invariant 0 <= whole < 1_000_000
+
+    whole = whole * 10 + (text[at] - '0')
+    if whole >= 1_000_000 { return none }
+    (at, has_digits) = (at + 1, true)
+  }
+
+  if at < text.size and text[at] is '.' | ',' {
+    at += 1
+    for place in [100, 10, 1] {
+      if at < text.size and text[at].is_digit() {
+        fraction += place * (text[at] - '0')
+        (at, has_digits) = (at + 1, true)
+      }
+    }
+
+    while at < text.size and text[at].is_digit() { at += 1 }
+  }
+
+  if at < text.size or not has_digits { return none }
+  size = whole * 1000 + fraction
+  if first == '-' { -size } else { size }
+}

@@ -1,0 +1,48 @@
+test thousandths {
+  "0"                    => 0
+  " +12.5 "              => 12_500
+  "-3,90625"             => -3906
+  ".5"                   => 500
+  "7."                   => 7000
+  "69.9996"              => 69_999
+  "999999.999"           => 999_999_999
+  "1000000"              => none
+  "99999999999999999999" => none
+  ""                     => none
+  "-"                    => none
+  "."                    => none
+  "1.2.3"                => none
+  "1.2345x"              => none
+  "1e3"                  => none
+}
+
+test "a number reads back as it was written" (number: Thousandths) {
+  sign = if number < 0 { "-" } else { "" }
+  expect thousandths("{sign}{number.abs() / 1000}.{(number.abs() % 1000).zero_pad(3)}") == number
+}
+
+fn Splitter.fields(self, line: [u8]) -> List<Text> {
+  List.filled_by(@count(), column => @field(line, column).utf8_lossy())
+}
+
+test "both paths find the fields that were joined" (sizes: List<u8>) {
+  written = ["first"] + sizes.map(size => "7".repeat(size % 40))
+  line = written.join(";")
+  var splitter = Splitter(';')
+  expect splitter.split(line)
+  expect splitter.fields(line) == written
+
+  plain = splitter.unquote(line) else panic("it has no quotes to be broken")
+  expect splitter.fields(plain) == written
+}
+
+test "a quote anywhere in a line takes the slow path" {
+  before = "x".repeat(each(0..70))
+  line = "{before},\"1,5\""
+  var splitter = Splitter(',')
+  expect not splitter.split(line)
+
+  plain = splitter.unquote(line) else panic("its quotes are whole")
+  expect splitter.fields(plain) == [before, "1,5"]
+  expect splitter.unquote("{before},\"1,5") is none
+}
