@@ -1,0 +1,131 @@
+// Finds the columns of a log from the names in its header.
+import csv
+
+// A spelling is a column's name without its unit, capitals, spaces or punctuation. `#` stands for
+// the number of a bank.
+const rpm_spellings = "rpm enginerpm enginespeed"
+
+const load_spellings = "load engineload calculatedload calculatedloadvalue calculatedengineload "
+  + "calculatedengineloadvalue"
+
+const coolant_spellings =
+  "coolant ect coolanttemp coolanttemperature enginecoolanttemp " + "enginecoolanttemperature"
+
+const status_spellings = "fuelstatus fuelsystemstatus fuelsystem1status fuelsys fuelsys1"
+
+const short_spellings =
+  "stft# stftb# stftbank# shrtft# shorttermfueltrimbank# " + "fueltrimbank#shortterm"
+
+const long_spellings = "ltft# ltftb# ltftbank# longft# longtermfueltrimbank# fueltrimbank#longterm"
+
+pub table Sensor | title: Str                 | spellings: Str  | bank: Str = "" {
+  rpm            | "engine speed"             | rpm_spellings
+  load           | "engine load"              | load_spellings
+  coolant        | "coolant temperature"      | coolant_spellings
+  fuel_status    | "fuel system status"       | status_spellings
+  stft1          | "bank 1's short-term trim" | short_spellings | "1"
+  ltft1          | "bank 1's long-term trim"  | long_spellings  | "1"
+  stft2          | "bank 2's short-term trim" | short_spellings | "2"
+  ltft2          | "bank 2's long-term trim"  | long_spellings  | "2"
+}
+
+pub table CoolantUnit | spellings: Str {
+  c                   | "c degc celsius"
+  f                   | "f degf fahrenheit"
+}
+
+// What the user says about the logs, where their headers can't.
+pub data Hints { coolant_unit: CoolantUnit? = none, has_two_banks: Bool? = none }
+
+pub data TrimColumns { short: Size, long: Size }
+
+pub data Layout {
+  separator: csv.Separator,
+  width: Size,
+  rpm: Size,
+  load: Size,
+  coolant: Size,
+  coolant_unit: CoolantUnit,
+  fuel_status: Size?,
+  banks: [TrimColumns?; 2],
+}
+
+pub type Problem = no_header | missing(Sensor) | repeated(Sensor) | no_coolant_unit
+
+pub fn Problem.message(self) -> Text {
+  match self {
+    :no_header => "expected a CSV header, such as rpm,load,coolant_c,stft1,ltft1"
+    :missing(sensor) => "no column holds {sensor.title}. If one does, name it {sensor.name}"
+    :repeated(sensor) => "two columns hold {sensor.title}. Rename the one to ignore"
+    :no_coolant_unit => "the coolant column has no unit. Pass --coolant-unit c or --coolant-unit f"
+  }
+}
+
+type Column { sensor: Sensor, coolant_unit: CoolantUnit? = none }
+
+// Each spelling of each sensor, with each unit that may follow it.
+fn list_known_columns() -> Map<Text, Column> {
+  var known = Map<Text, Column>()
+  for sensor in Sensor.all {
+    spellings = sensor.spellings.replace("#", sensor.bank)
+    for spelling in spellings.words() {
+      for suffix in ["", "rpm", "pct", "percent"] { known[spelling + suffix] = Column { sensor } }
+      if sensor is not :coolant { continue }
+      for unit in CoolantUnit.all {
+        for suffix in unit.spellings.words() {
+          known[spelling + suffix] = Column { sensor, coolant_unit: unit }
+        }
+      }
+    }
+  }
+
+  known
+}
+
+const known_columns = list_known_columns()
+
+fn recognize(name: Str) -> Column? {
+  letters = name.lower_ascii().bytes.filter(byte => byte.is_letter() or byte.is_digit())
+  known_columns.get(letters.utf8_lossy())
+}
+
+fn position(columns: [Column?], sensor: Sensor) -> Size? {
+  if columns.count(column => column?.sensor == sensor) > 1 { fail Problem.repeated(sensor) }
+  columns.find_where(column => column?.sensor == sensor)
+}
+
+fn required(columns: [Column?], sensor: Sensor) -> Size {
+  position(columns, sensor) else fail Problem.missing(sensor)
+}
+
+fn second_bank(columns: [Column?], hints: Hints) -> TrimColumns? {
+  if hints.has_two_banks == false { return none }
+  if position(columns, :stft2) is none and position(columns, :ltft2) is none { return none }
+  TrimColumns { short: required(columns, :stft2), long: required(columns, :ltft2) }
+}
+
+// Returns none if the line names no sensor, and so isn't a header.
+pub fn read(line: [u8], hints: Hints) -> Layout? {
+  text = line.utf8_lossy()  // Windows loggers write the degree sign in Latin-1.
+  separator = csv.guess_separator(text)
+  rows = csv.rows(text, separator) catch csv.ParseError(_) { return none }
+  columns = (try rows.first()).map(name => recognize(name))
+  if columns.all(column => column is none) { return none }
+
+  // The unit is never guessed, since a cold 100 °F would pass for a hot 100 °C.
+  coolant = required(columns, :coolant)
+  stated_unit = columns[coolant]?.coolant_unit else hints.coolant_unit
+  Layout {
+    separator,
+    width: columns.size,
+    rpm: required(columns, :rpm),
+    load: required(columns, :load),
+    coolant,
+    coolant_unit: stated_unit else fail Problem.no_coolant_unit,
+    fuel_status: position(columns, :fuel_status),
+    banks: [
+      TrimColumns { short: required(columns, :stft1), long: required(columns, :ltft1) },
+      second_bank(columns, hints),
+    ],
+  }
+}

@@ -1,0 +1,49 @@
+const plain_layout = Layout {
+  separator: ',',
+  width: 5,
+  rpm: 0,
+  load: 1,
+  coolant: 2,
+  coolant_unit: :c,
+  fuel_status: none,
+  banks: [TrimColumns { short: 3, long: 4 }, none],
+}
+
+test "a column is found under the names that loggers give it" {
+  names: List<Text> = each(
+    ["rpm", "load", "coolant_c", "stft1", "ltft1"],
+    ["RPM", "LOAD_PCT", "\"ECT [deg C]\"", "SHRTFT1(%)", "LONGFT1(%)"],
+    [
+      "Engine RPM(rpm)",
+      " Engine Load(%)",
+      " Engine Coolant Temperature(°C)",
+      " Fuel Trim Bank 1 Short Term(%)",
+      "Long term fuel % trim - Bank 1 (%)",
+    ],
+  )
+
+  separator: csv.Separator = each(',', ';', '\t')
+  expect read(names.join("{Char(separator)}"), Hints {}) == Layout { ..plain_layout, separator }
+}
+
+test "a column with a similar name is ignored" {
+  line = "rpm,load,coolant_c,stft1,ltft1,Engine Load(Absolute)(%),SHRTFT12"
+  expect read(line, Hints {}) == Layout { ..plain_layout, width: 7 }
+}
+
+test "the coolant's unit comes from the header, or else from the user" {
+  latin1 = concat(["rpm,load,ECT ", [0xb0], "F,stft1,ltft1"])
+  expect read(latin1, Hints { coolant_unit: :c })?.coolant_unit == :f
+  expect read("rpm,load,ect,stft1,ltft1", Hints { coolant_unit: :f })?.coolant_unit == :f
+  expect read("rpm,load,ect,stft1,ltft1", Hints {}) fails :no_coolant_unit
+}
+
+test "half of bank 2 is refused, unless the engine has one bank" {
+  line = "rpm,load,coolant_c,stft1,ltft1,stft2"
+  expect read(line, Hints {}) fails :missing(:ltft2)
+  expect read(line, Hints { has_two_banks: false }) == Layout { ..plain_layout, width: 6 }
+}
+
+expect read("rpm,load,stft1,ltft1", Hints {}) fails :missing(:coolant)
+expect read("rpm,load,coolant_c,coolant_f,stft1,ltft1", Hints {}) fails :repeated(:coolant)
+expect read("800,20,90,1.5,3", Hints {}) is none
