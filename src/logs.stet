@@ -1,0 +1,149 @@
+// Reads the lines of one or more logs of the same car into a tally.
+import ./engine { Reading, Trim }
+import ./fields { Splitter, Thousandths }
+import ./header { CoolantUnit, Hints, Layout, TrimColumns }
+import ./tally { Tally, Totals }
+
+// A row is incomplete if a sensor didn't answer, and damaged if it can't be what a sensor said.
+type BadRow = incomplete | damaged
+
+// Returns none for a blank. The limits are in whole units.
+inline fn number(field: [u8], low: Int, high: Int) -> Thousandths? {
+  if fields.thousandths(field) is some(value) and low * 1000 <= value <= high * 1000 {
+    return value
+  }
+
+  if not fields.is_blank(field) { fail BadRow.damaged }
+  none
+}
+
+fn whole_celsius(degrees: Thousandths, unit: CoolantUnit) -> Int {
+  // Converting and rounding never turn a cold engine into a warm one, or the other way around.
+  claim (result >= 70) == (degrees >= if unit is :c { 70_000 } else { 158_000 })
+
+  match unit {
+    :c => degrees.floor_div(1000)
+    :f => ((degrees - 32_000) * 5).floor_div(9000)
+  }
+}
+
+// OBD-II's status is 2 or 16 in closed loop. A blank is taken as if the column weren't there.
+fn is_open_loop(field: [u8]) -> Bool {
+  match field.trim() {
+    ['2'] | ['1', '6'] | ['c' | 'C', 'l' | 'L', ..] => false
+    ['0' | '1' | '4' | '8'] | ['o' | 'O', 'l' | 'L' | 'p' | 'P', ..] => true
+    else => if fields.is_blank(field) { false } else { fail BadRow.damaged }
+  }
+}
+
+// A car reports one end of the scale, -100% or 99.2%, for a trim that it doesn't have.
+inline fn trim_part(field: [u8]) -> Thousandths? {
+  value = try number(field, -100, 100)
+  if value.abs() >= 99_000 { none } else { value }
+}
+
+fn total_trim(row: Splitter, line: [u8], columns: TrimColumns) -> Trim? {
+  short = trim_part(row.field(line, columns.short))
+  long = trim_part(row.field(line, columns.long))
+  total = (try short) + (try long)
+  Trim((total + 5 * total.sign()) / 10)
+}
+
+fn read_row(row: Splitter, line: [u8], layout: Layout) -> Reading {
+  if row.count() != layout.width { fail BadRow.damaged }
+
+  rpm = number(row.field(line, layout.rpm), 0, 16_384)
+  load = number(row.field(line, layout.load), 0, 255)
+  hottest = if layout.coolant_unit is :c { 215 } else { 419 }
+  coolant = number(row.field(line, layout.coolant), -40, hottest)
+  var trims: [Trim?; 2] = [none, none]
+  for bank, found in layout.banks {
+    if found is some(columns) { trims[bank] = total_trim(row, line, columns) }
+  }
+
+  if trims.all(trim => trim is none) { fail BadRow.incomplete }
+  (some(speed), some(percent), some(degrees)) = (rpm, load, coolant) else fail BadRow.incomplete
+  Reading {
+    rpm: u16(speed / 1000),
+    load_percent: u8(percent / 1000),
+    coolant_celsius: i16(whole_celsius(degrees, layout.coolant_unit)),
+    is_open_loop: layout.fuel_status is some(column) and is_open_loop(row.field(line, column)),
+    trims,
+  }
+}
+
+pub data Place { file: Text, line: Size }
+
+// What was learned of the logs, apart from their readings.
+pub data Remarks {
+  incomplete: Size = 0,
+  damaged: Size = 0,
+  first_damaged: Place? = none,
+  has_second_bank: Bool = false,
+  lacks_fuel_status: Bool = false,
+}
+
+pub type Reader {
+  hints: Hints,
+  tally: Tally,
+  remarks: Remarks = Remarks {},
+  pub readonly place: Place = Place { file: "", line: 0 },
+  layout: Layout? = none,
+  splitter: Splitter,
+}
+
+pub fn Reader.new(hints: Hints) -> Reader {
+  Reader { hints, tally: Tally(), splitter: Splitter(',') }
+}
+
+pub fn Reader.start_file(edit self, file: Str) {
+  @place = Place { file, line: 0 }
+  @layout = none
+}
+
+pub fn Reader.add_line(edit self, line: [u8]) {
+  @place.line += 1
+  if line.trim() is [] | ['#', ..] { return }
+
+  layout = @layout else {
+    @use_layout(header.read(line, @hints) else fail header.Problem.no_header)
+    return
+  }
+
+  reading = read_line(edit @splitter, line, layout) catch bad {
+    @set_aside(line, bad)
+    return
+  }
+
+  @tally.add(reading)
+}
+
+fn read_line(edit splitter: Splitter, line: [u8], layout: Layout) -> Reading {
+  if splitter.split(line) { return read_row(splitter, line, layout) }
+  plain = splitter.unquote(line) else fail BadRow.damaged
+  read_row(splitter, plain, layout)
+}
+
+fn Reader.use_layout(edit self, layout: Layout) {
+  @layout = layout
+  @splitter = Splitter(layout.separator)
+  if layout.banks[1] is not none { @remarks.has_second_bank = true }
+  if layout.fuel_status is none { @remarks.lacks_fuel_status = true }
+}
+
+fn Reader.set_aside(edit self, line: [u8], bad: BadRow) {
+  if bad is :incomplete {
+    @remarks.incomplete += 1
+  } else if header.read(line, @hints) is some(layout) {
+    @use_layout(layout)  // A logger that resumes writes a new header, perhaps with other units.
+  } else {
+    @remarks.damaged += 1
+    if @remarks.first_damaged is none { @remarks.first_damaged = @place }
+  }
+}
+
+pub fn Reader.end_file(self) {
+  if @layout is none { fail header.Problem.no_header }
+}
+
+pub fn Reader.finish(take self) -> (Totals, Remarks) { (@tally.finish(), @remarks) }

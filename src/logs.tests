@@ -1,0 +1,82 @@
+import ./engine { Condition, Unusable }
+import ./sums { Sums }
+
+const names = "rpm,load,coolant_c,fuel_status,stft1,ltft1,stft2,ltft2"
+
+fn read_log(text: Str) -> (Totals, Remarks) {
+  var reader = Reader(Hints {})
+  reader.start_file("log")
+  for line in text.lines() { reader.add_line(line) }
+  reader.end_file()
+  reader.finish()
+}
+
+fn reading_of(line: Str) -> Reading {
+  var splitter = Splitter(',')
+  read_line(edit splitter, line, header.read(names, Hints {}) else panic("that's a header"))
+}
+
+test "a row's trims are added up, and rounded to hundredths" {
+  expect reading_of("812.75,21.9,90.5,2,3.906,7.031,\"-1,5\",-0.005")
+    == Reading { rpm: 812, load_percent: 21, coolant_celsius: 90, trims: [1094, -151] }
+}
+
+test "a trim that wasn't read isn't taken for zero" {
+  gap = each("", "-", "N/A", "NaN", "-100", "99.22")
+  expect reading_of("800,20,90,2,1,2,{gap},4").trims == [300, none]
+  expect reading_of("800,20,90,2,1,{gap},{gap},4") fails BadRow.incomplete
+}
+
+test "a row with no coolant temperature isn't taken for warm" {
+  expect reading_of("800,20,,2,1,2,3,4") fails BadRow.incomplete
+}
+
+test "an impossible row is damaged" {
+  line = each(
+    "800,20,90,2,1,2,3",
+    "800,20,90,2,1,2,3,4,5",
+    "-1,20,90,2,1,2,3,4",
+    "800,256,90,2,1,2,3,4",
+    "800,20,216,2,1,2,3,4",
+    "800,20,90,3,1,2,3,4",
+    "800,20,90,2,101,2,3,4",
+    "800,20,90,2,1,2,,x",
+    "800,20,90,2,1,2,3,\"4",
+  )
+
+  expect reading_of(line) fails BadRow.damaged
+}
+
+test is_open_loop {
+  "2"                             => false
+  "16"                            => false
+  " Closed loop, using O2 sensor" => false
+  "CL-Fault"                      => false
+  ""                              => false
+  "4"                             => true
+  "Open loop due to engine load"  => true
+  "OL"                            => true
+}
+
+test "bad rows are counted, and the first damaged one is named" {
+  (totals, remarks) = read_log("# a comment\n{names}\n\n800,20,90,2,1,2,,\n,,,,,,,\n800,2\nnoise\n")
+
+  expect totals.sums[Int(Condition.idle)] == [Sums { count: 1, sum: 300, squares: 90_000 }, Sums {}]
+  expect remarks == Remarks {
+    incomplete: 1,
+    damaged: 2,
+    first_damaged: Place { file: "log", line: 6 },
+    has_second_bank: true,
+  }
+}
+
+test "a second header can change the columns and their units" {
+  (totals, remarks) = read_log(
+    "rpm,load,ect_c,stft1,ltft1\n800,20,100,1,2\nload;rpm;ect_f;stft1;ltft1\n20;800;100;1;2\n"
+  )
+
+  expect (totals.readings, totals.unusable[Int(Unusable.cold)], remarks.damaged) == (2, 1, 0)
+}
+
+expect read_log("") fails header.Problem.no_header
+expect read_log("800,20,90,1,2") fails header.Problem.no_header
