@@ -12,14 +12,16 @@ pub table Bank | number: Int {
 }
 
 // Three bands of engine speed, each at light and at heavy load.
-pub table Condition | is_heavy: Bool {
-  idle              | false
-  creep             | true
-  cruise            | false
-  climb             | true
-  revving           | false
-  sprint            | true
+pub table Condition | speed: Speed | is_heavy: Bool {
+  idle              | :low         | false
+  creep             | :low         | true
+  cruise            | :middle      | false
+  climb             | :middle      | true
+  revving           | :high        | false
+  sprint            | :high        | true
 }
+
+pub type Speed = low | middle | high
 
 // Short-term plus long-term trim, in hundredths of a percent. Each is within 100% either way.
 // A positive trim adds fuel, so it means that the engine would otherwise run lean.

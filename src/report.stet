@@ -1,0 +1,87 @@
+// Puts the results into words.
+import printf
+import unicode
+import unicode/wrapping
+import ./engine { Condition, Speed, Unusable }
+import ./logs { Remarks }
+import ./summary { Cell, Measurement, Summary, Tenths }
+import ./tally { Totals }
+
+const page_width = 88
+
+// Wraps the text, with `lead` before its first line and the other lines indented to match.
+fn paragraph(lead: Str, text: Str) -> Text {
+  safe = printf.replace_control_chars(text)
+  lines = wrapping.at_spaces(safe, F64(page_width - lead.size), word => F64(word.char_count()))
+  lead + lines.join("\n" + " ".repeat(lead.size)) + "\n"
+}
+
+fn decimal(tenths: Tenths) -> Text { "{tenths.abs() / 10}.{tenths.abs() % 10}" }
+
+fn percent(tenths: Tenths) -> Text { "{if tenths < 0 { "-" } else { "+" }}{decimal(tenths)}%" }
+
+pub fn rows_used(totals: Totals, remarks: Remarks) -> Text {
+  rows = totals.readings + remarks.incomplete + remarks.damaged
+  used = totals.readings - totals.unusable.sum()
+  first = if remarks.first_damaged is some(at) { " (first at {at.file}:{at.line})" } else { "" }
+  reasons: List<(Int, Text)> = [
+    (totals.unusable[Int(Unusable.cold)], "from a cold engine (below {engine.warm_celsius} °C)"),
+    (totals.unusable[Int(Unusable.stopped)], "with the engine stopped"),
+    (totals.unusable[Int(Unusable.open_loop)], "in open loop"),
+    (remarks.incomplete, "with a value missing"),
+    (remarks.damaged, "damaged{first}"),
+  ]
+
+  var text = "Used {used.with_commas()} of {rows.with_commas()} rows."
+  counts = reasons.filter(((n, _)) => n > 0).map(((n, why)) => "{n.with_commas()} {why}")
+  if not counts.is_empty() { text += " Set aside: {counts.join(", ")}." }
+  if remarks.lacks_fuel_status {
+    text += " Without a fuel_status column, open-loop rows may be among those used."
+  }
+
+  paragraph("", text)
+}
+
+fn speed_range(speed: Speed) -> Text {
+  match speed {
+    :low => "{engine.running_rpm}-{engine.cruising_rpm - 1}"
+    :middle => "{engine.cruising_rpm}-{engine.high_rpm - 1}"
+    :high => "{engine.high_rpm}+"
+  }
+}
+
+fn load_range(condition: Condition) -> Text {
+  limit = engine.heavy_load_percent
+  if condition.is_heavy { "{limit}%+" } else { "<{limit}%" }
+}
+
+fn judgment(found: Measurement) -> Text {
+  if not found.is_erratic() { return found.mixture().name }
+  if found.mixture() is :normal { "erratic" } else { "{found.mixture().name}, erratic" }
+}
+
+fn cell_text(cell: Cell) -> Text {
+  match cell {
+    :measured(found) => {
+      figures = "{percent(found.average).pad_start(6)} ±{decimal(found.spread)}"
+      "{figures} {judgment(found)} ({found.readings.with_commas()})"
+    }
+    :not_recorded => "not recorded"
+    :too_few(readings) => "too few readings ({readings})"
+    :frozen => "trim never moved"
+  }
+}
+
+pub fn trim_table(trims: Summary) -> Text {
+  var titles: List<Text> = ["Condition", "RPM", "Load"]
+  for bank in trims.banks() { titles.push("Bank {bank.number} trim (readings)") }
+
+  var rows: List<List<Text>> = [titles]
+  for condition in Condition.all {
+    var row: List<Text> = [condition.name, speed_range(condition.speed), load_range(condition)]
+    for bank in trims.banks() { row.push(cell_text(trims.cell(condition, bank))) }
+    rows.push(row)
+  }
+
+  unicode.format_table(rows, [])
+}
