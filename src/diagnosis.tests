@@ -1,0 +1,56 @@
+import ./cars { Trouble, car, suspects_of }
+
+fn likeliest(banks: [Trouble]) -> Text {
+  suspects = suspects_of(car(banks, Condition.all))
+  first = suspects.first() else return "nothing"
+  "{first.name} {first.banks.map(bank => bank.number)}"
+}
+
+test likeliest {
+  [:healthy, :healthy]           => "nothing"
+  [:extra_air]                   => "Vacuum leak [1]"
+  [:extra_air, :extra_air]       => "Vacuum leak [1, 2]"
+  [:healthy, :extra_air]         => "Intake gasket leak [2]"
+  [:dirty_sensor, :dirty_sensor] => "Dirty airflow sensor [1, 2]"
+  [:starved]                     => "Weak fuel pump or clogged filter [1]"
+  [:short, :short]               => "Low fuel pressure, or too much ethanol [1, 2]"
+  [:short, :healthy]             => "Clogged injector [1]"
+  [:flooded, :flooded]           => "High fuel pressure [1, 2]"
+  [:healthy, :flooded]           => "Oxygen sensor that reads rich [2]"
+  [:extra_fuel, :extra_fuel]     => "Purge valve stuck open [1, 2]"
+  [:extra_fuel, :healthy]        => "Leaking injector [1]"
+  [:healthy, :shaky]             => "Ignition misfire [2]"
+}
+
+test "an idle that wasn't recorded earns nothing for being normal" {
+  known = faults.parse("fault A\naffects every bank\n3 sprint is lean\n1 idle is normal\ncheck B")
+  expect rank(car([:starved], [:sprint]), known).map(suspect => suspect.score()) == [3]
+  expect rank(car([:starved], [:sprint, :idle]), known).map(suspect => suspect.score()) == [4]
+  expect rank(car([:short], [:sprint, :idle]), known).map(suspect => suspect.score()) == [1]
+}
+
+test "a bank that wasn't recorded doesn't put the blame on the other" {
+  trims = Summary { ..car([:extra_air], Condition.all), has_two_banks: true }
+  leaders = suspects_of(trims).first_items(2).map(suspect => "{suspect.name} {suspect.score()}")
+  expect leaders == ["Vacuum leak 8", "Intake gasket leak 8"]
+}
+
+fn relation_to_zero(average: Tenths) -> Relation {
+  zero = Measurement { readings: 20, average: 0, spread: 10 }
+  relation(Measurement { ..zero, average }, zero)
+}
+
+test relation_to_zero {
+  -50 => :richer
+  -49 => :like
+  49  => :like
+  50  => :leaner
+}
+
+test "no table blames a healthy car" (known: List<Fault>, logged: List<Condition>) {
+  expect rank(car([:healthy, :healthy], logged), known).is_empty()
+}
+
+test "suspects are in order of score" (banks: [Trouble; 2], logged: List<Condition>) {
+  expect suspects_of(car(banks, logged)).map(suspect => -suspect.score()).is_sorted()
+}
