@@ -5,6 +5,9 @@ import ./summary { Measurement, Summary, Tenths }
 
 const notable_difference: Tenths = 50
 
+// A miss costs more than a fit earns, since many faults share a sign that fits.
+pub const miss_factor = 2
+
 // A sign, tried on one bank. `other` is what it was compared with, if it's a comparison.
 pub data Observation { bank: Bank, measured: Measurement, other: Measurement? = none, fits: Bool }
 
@@ -58,11 +61,11 @@ fn try_sign(trims: Summary, sign: Sign, banks: [Bank]) -> Finding {
   Finding { sign, observations: banks.filter_map(bank => observe(trims, sign, bank)) }
 }
 
-// A miss costs double, since many faults share a sign that fits. Banks that disagree score nothing.
+// A sign scores nothing if it wasn't tried, or if the banks disagree.
 pub fn Finding.points(self) -> Int {
   has_fit = @observations.any(seen => seen.fits)
   has_miss = @observations.any(seen => not seen.fits)
-  if has_fit == has_miss { 0 } else if has_fit { @sign.weight } else { -2 * @sign.weight }
+  if has_fit == has_miss { 0 } else if has_fit { @sign.weight } else { -miss_factor * @sign.weight }
 }
 
 fn Finding.shows_symptom(self) -> Bool {

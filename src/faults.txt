@@ -69,6 +69,7 @@ fault Low fuel pressure, or too much ethanol
   affects every bank
   3 idle is lean
   1 cruise is lean
+  1 climb is lean
   2 idle is like the other bank
   2 revving is like idle
   2 climb is like idle
@@ -79,6 +80,7 @@ fault Clogged injector
   affects one bank
   3 idle is lean
   1 cruise is lean
+  1 climb is lean
   2 idle is leaner than the other bank
   2 revving is like idle
   2 climb is like idle
@@ -89,6 +91,7 @@ fault High fuel pressure
   affects every bank
   3 idle is rich
   1 cruise is rich
+  1 climb is rich
   2 idle is like the other bank
   2 revving is like idle
   2 climb is like idle
@@ -99,6 +102,7 @@ fault Oxygen sensor that reads rich
   affects one bank
   3 idle is rich
   1 cruise is rich
+  1 climb is rich
   2 idle is richer than the other bank
   2 revving is like idle
   2 climb is like idle
