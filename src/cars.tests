@@ -54,6 +54,4 @@ pub fn car(banks: [Trouble], logged: [Condition]) -> Summary {
   trims
 }
 
-pub fn suspects_of(trims: Summary) -> List<Suspect> {
-  diagnosis.rank(trims, faults.parse(faults.standard_table))
-}
+pub fn suspects_of(trims: Summary) -> List<Suspect> { diagnosis.rank(trims, faults.standard()) }

@@ -24,6 +24,10 @@ pub data InvalidTable { line: Size, message: Text }
 
 pub const standard_table: Str = embed "faults.txt"
 
+pub fn standard() -> List<Fault> {
+  parse(standard_table) catch _ { panic("the standard table is valid") }
+}
+
 // A sign as the table has it, without its weight.
 pub fn Sign.words(self) -> Text {
   expected: Text = match @expected {

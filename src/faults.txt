@@ -35,7 +35,8 @@ fault Exhaust leak before the oxygen sensor
   affects one bank
   3 idle is lean
   2 idle is leaner than the other bank
-  1 revving is richer than idle
+  1 cruise is richer than idle
+  2 revving is richer than idle
   2 climb is richer than idle
   check Listen for ticking at the exhaust manifold just after a cold start, and look for soot
   check around its joints.

@@ -2,6 +2,9 @@
 import cli
 import io
 import system
+import ./advice
+import ./diagnosis
+import ./faults { Fault }
 import ./header { CoolantUnit, Hints }
 import ./logs
 import ./report
@@ -12,6 +15,9 @@ data Options {
   logs: List<cli.File>,        // logs of one car, which are pooled. With none, reads standard input
   banks: BankCount?,           // how many banks the engine has, if the log's columns mislead
   coolant_unit: CoolantUnit?,  // the unit of a coolant column whose name has none
+  faults: cli.File?,           // use this table of faults in place of the standard one
+  print_faults: Bool,          // print the standard table of faults, to save and edit
+  all: Bool,                   // list every fault that fits, and not just the leading ones
 }
 
 Options is cli.Cli { logs as "LOG", coolant_unit as "--coolant-unit" }
@@ -40,7 +46,16 @@ fn located(file: Str, line: Size, message: Str) -> Text {
   if line == 0 { "{file}: {message}" } else { "{file}:{line}: {message}" }
 }
 
+fn read_faults(file: cli.File?) -> List<Fault> {
+  named = file else return faults.standard()
+  text = io.read_text(named.path()) catch e { fail Failure.read_failed(e.unquoted()) }
+  faults.parse(text) catch e {
+    fail Failure.invalid_input(located(named.text(), e.line, e.message))
+  }
+}
+
 fn investigate(options: Options) -> Text {
+  known = read_faults(options.faults)
   hints = Hints {
     coolant_unit: options.coolant_unit,
     has_two_banks: options.banks.map(count => count == 2),
@@ -52,11 +67,20 @@ fn investigate(options: Options) -> Text {
   (totals, remarks) = reader.finish()
 
   trims = summary.summarize(totals.sums, hints.has_two_banks else remarks.has_second_bank)
-  [report.rows_used(totals, remarks), report.trim_table(trims)].join("\n")
+  suspects = diagnosis.rank(trims, known)
+  leading = advice.leading(suspects)
+  sections = [
+    report.rows_used(totals, remarks),
+    report.trim_table(trims),
+    report.coverage(trims),
+    report.ranking(trims, suspects, if options.all { suspects.size } else { leading.size }),
+  ]
+
+  sections.join("\n")
 }
 
 fn run(options: Options) {
-  output = investigate(options)
+  output: Text = if options.print_faults { faults.standard_table } else { investigate(options) }
   io.with_stdout(print => print(output)) catch e {
     fail Failure.write_failed("the output is incomplete: {e.text()}")
   }

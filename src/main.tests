@@ -15,8 +15,8 @@ fn refusal(exit_code: u8, message: Str) -> CommandResult {
 test "every row is accounted for, and every condition is listed" with scenarios {
   others = "800,20,69,2,9,9\n0,0,90,2,9,9\n3000,90,90,4,0,9\n800,,90,2,9,9\n1500,30,90,2,1,1\n80"
   expected = """
-    Used 21 of 26 rows. Set aside: 1 from a cold engine (below 70 °C), 1 with the engine
-    stopped, 1 in open loop, 1 with a value missing, 1 damaged (first at standard input:27).
+    Used 21 of 26 rows. Set aside: 1 from a cold engine (below 70 °C), 1 with the engine stopped, 1 in
+    open loop, 1 with a value missing, 1 damaged (first at standard input:27).
 
     Condition  RPM        Load  Bank 1 trim (readings)
     idle       400-1199   <60%  +18.0% ±1.0 lean (20)
@@ -25,6 +25,9 @@ test "every row is accounted for, and every condition is listed" with scenarios 
     climb      1200-2399  60%+  not recorded
     revving    2400+      <60%  not recorded
     sprint     2400+      60%+  not recorded
+
+    Abnormal: idle
+    Unknown:  creep, cruise, climb, revving, sprint
     """
 
   with_tool(() => {
@@ -66,5 +69,90 @@ test "a reader that goes away ends the tool with 141" with scenarios {
     process = start_command("lean.csv")
     process.close_output()
     expect process.wait_for_exit(1m) == 141
+  })
+}
+
+// Twenty warm rows, whose trims average `trim`.
+fn rows_at(rpm: Int, load: Int, trim: Int) -> Text {
+  "{rpm},{load},90,2,1,{trim}\n{rpm},{load},90,2,-1,{trim}\n".repeat(10)
+}
+
+test "the owner's table is used, and each of its signs is cited" with scenarios {
+  own_table = """
+    fault Split hose
+      affects every bank
+      5 idle is lean
+      1 idle is erratic
+      2 climb is richer than idle
+      1 sprint is normal
+      check Look behind the throttle.
+    """
+  expected = """
+    Likely causes
+    1. Split hose (score 5)
+       yes    idle is lean: bank 1 +18.0%
+       no     idle is erratic: bank 1 ±1.0
+       yes    climb is richer than idle: bank 1 -2.0% vs +18.0%
+       ?      sprint is normal: no data
+    """
+
+  with_tool(() => {
+    write_file("own.txt", own_table)
+    write_file("hill.csv", names + rows_at(2000, 70, -2))
+    expect run_command("lean.csv hill.csv --faults own.txt").stdout.contains(expected)
+  })
+}
+
+test "the printed table can be passed back, and a mistake in it is located" with scenarios {
+  with_tool(() => {
+    printed = run_command("--print-faults").stdout
+    write_file("own.txt", printed)
+    expect run_command("lean.csv --faults own.txt") == run_command("lean.csv")
+
+    write_file("own.txt", "oops\n" + printed)
+    expect run_command("lean.csv --faults own.txt")
+      == refusal(1, "own.txt:1: expected \"fault\" and a name")
+  })
+}
+
+// Three leaks score 3 each, and the two faults that are lean everywhere score 1.
+test "--all lists the weaker matches too" with scenarios {
+  log = names + lean_idle + rows_at(2000, 70, 11) + rows_at(2000, 30, 14)
+  with_tool(() => {
+    expect run_command("", input: log).stdout.contains("--all adds 2 more matches.")
+    expect run_command("--all", input: log).stdout.count("(score ") == 5
+  })
+}
+
+test "cold rows change nothing but the count of rows" with scenarios {
+  cold = "{each(800, 2000)},20,{each("-40", "69.999")},2,25,25\n".repeat(40)
+  warm: Text = each("", lean_idle)
+  with_tool(() => {
+    with_cold = run_command("", input: names + cold + warm).stdout
+    without = run_command("", input: names + warm).stdout
+    expect with_cold.cut_text("\n\n").1 == without.cut_text("\n\n").1
+    expect with_cold.contains("Likely causes") == not warm.is_empty()
+  })
+}
+
+test "the car is cleared only when every condition was recorded" with scenarios {
+  spots = [(800, 20), (800, 70), (2000, 20), (2000, 70), (3000, 20), (3000, 70)]
+  left_out = each(0..=spots.size)
+  var log: Text = names
+  for index, (rpm, load) in spots {
+    if index != left_out { log += rows_at(rpm, load, 2) }
+  }
+
+  with_tool(() => {
+    output = run_command("", input: log).stdout
+    expect output.contains("normal in every condition") == (left_out == spots.size)
+    expect output.contains("may hide one") == (left_out < spots.size)
+  })
+}
+
+test "trims that no fault explains are still called abnormal" with scenarios {
+  with_tool(() => {
+    expect run_command("", input: names + rows_at(800, 70, 15)).stdout
+      .contains("abnormal, but no fault in the table fits")
   })
 }

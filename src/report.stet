@@ -2,12 +2,14 @@
 import printf
 import unicode
 import unicode/wrapping
+import ./diagnosis { Finding, Observation, Suspect }
 import ./engine { Condition, Speed, Unusable }
+import ./faults { Sign }
 import ./logs { Remarks }
 import ./summary { Cell, Measurement, Summary, Tenths }
 import ./tally { Totals }
 
-const page_width = 88
+const page_width = 100
 
 // Wraps the text, with `lead` before its first line and the other lines indented to match.
 fn paragraph(lead: Str, text: Str) -> Text {
@@ -84,4 +86,79 @@ pub fn trim_table(trims: Summary) -> Text {
   }
 
   unicode.format_table(rows, [])
+}
+
+fn names(conditions: [Condition]) -> Text { conditions.map(condition => condition.name).join(", ") }
+
+pub fn coverage(trims: Summary) -> Text {
+  var text = ""
+  for (health, lead) in [
+    (summary.Health.abnormal, "Abnormal: "),
+    (:normal, "Normal:   "),
+    (:unknown, "Unknown:  "),
+  ] {
+    conditions = trims.conditions(health)
+    if not conditions.is_empty() { text += paragraph(lead, names(conditions)) }
+  }
+
+  text
+}
+
+fn citation(sign: Sign, seen: Observation) -> Text {
+  figure = if sign.expected is :erratic | :steady {
+    "±{decimal(seen.measured.spread)}"
+  } else {
+    percent(seen.measured.average)
+  }
+
+  compared = if seen.other is some(other) { " vs {percent(other.average)}" } else { "" }
+  "bank {seen.bank.number} {figure}{compared}"
+}
+
+fn finding_text(finding: Finding) -> Text {
+  sign = finding.sign
+  if finding.observations.is_empty() { return paragraph("   ?      ", "{sign.words()}: no data") }
+
+  points = finding.points()
+  answer = if points > 0 { "yes" } else if points < 0 { "no" } else { "partly" }
+  citations = finding.observations.map(seen => citation(sign, seen))
+  paragraph("   {answer.pad_end(7)}", "{sign.words()}: {citations.join(", ")}")
+}
+
+fn suspect_text(trims: Summary, suspect: Suspect, place: Int) -> Text {
+  banks = match suspect.banks[..] {
+    [bank] => if trims.has_two_banks { ", bank {bank.number}" } else { "" }
+    else => ", both banks"
+  }
+
+  var text = paragraph("{place}. ", "{suspect.name}{banks} (score {suspect.score()})")
+  for finding in suspect.findings { text += finding_text(finding) }
+  text
+}
+
+fn why_no_suspects(trims: Summary) -> Str {
+  if not trims.conditions(:abnormal).is_empty() {
+    "The trims are abnormal, but no fault in the table fits what was measured."
+  } else if trims.conditions(:unknown).is_empty() {
+    "The trims are normal in every condition. Look at what they can miss: spark, compression and engine mounts."
+  } else {
+    "Nothing that was measured points to a fault, but an unknown condition may hide one."
+  }
+}
+
+// Lists the first `shown` suspects. Those that tie share a place.
+pub fn ranking(trims: Summary, suspects: [Suspect], shown: Size) -> Text {
+  if suspects.is_empty() { return paragraph("", why_no_suspects(trims)) }
+
+  var text = "Likely causes\n"
+  for suspect in suspects[..shown] {
+    place = 1 + suspects.count(other => other.score() > suspect.score())
+    text += suspect_text(trims, suspect, place)
+  }
+
+  if shown < suspects.size {
+    text += "--all adds {(suspects.size - shown).with_noun("more match", "more matches")}.\n"
+  }
+
+  text
 }
