@@ -13,7 +13,7 @@ test likeliest {
   [:healthy, :extra_air]         => "Intake gasket leak [2]"
   [:dirty_sensor, :dirty_sensor] => "Dirty airflow sensor [1, 2]"
   [:starved]                     => "Weak fuel pump or clogged filter [1]"
-  [:short, :short]               => "Low fuel pressure, or too much ethanol [1, 2]"
+  [:short, :short]               => "Low fuel pressure or too much ethanol [1, 2]"
   [:short, :healthy]             => "Clogged injector [1]"
   [:flooded, :flooded]           => "High fuel pressure [1, 2]"
   [:healthy, :flooded]           => "Oxygen sensor that reads rich [2]"

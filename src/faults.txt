@@ -66,7 +66,7 @@ fault Weak fuel pump or clogged filter
   check Have a passenger watch the fuel pressure during a hard pull. It shouldn't sag.
 
 # These are wrong by the same share everywhere.
-fault Low fuel pressure, or too much ethanol
+fault Low fuel pressure or too much ethanol
   affects every bank
   3 idle is lean
   1 cruise is lean

@@ -69,13 +69,14 @@ fn investigate(options: Options) -> Text {
   trims = summary.summarize(totals.sums, hints.has_two_banks else remarks.has_second_bank)
   suspects = diagnosis.rank(trims, known)
   leading = advice.leading(suspects)
-  sections = [
+  var sections: List<Text> = [
     report.rows_used(totals, remarks),
     report.trim_table(trims),
     report.coverage(trims),
     report.ranking(trims, suspects, if options.all { suspects.size } else { leading.size }),
   ]
 
+  if report.next_step(trims, leading) is some(step) { sections.push(step) }
   sections.join("\n")
 }
 

@@ -156,3 +156,23 @@ test "trims that no fault explains are still called abnormal" with scenarios {
       .contains("abnormal, but no fault in the table fits")
   })
 }
+
+test "a lean idle leads to a drive, and its result leads to checks" with scenarios {
+  (revving_trim, first_check) = each((3, "Vacuum leak: Smoke-test"), (17, "Low fuel pressure"))
+  with_tool(() => {
+    first = run_command("lean.csv").stdout
+    expect first.contains("Next, a test drive: once it's warm, hold 2,600 rpm")
+    expect first.contains(" - Vacuum leak predicts that revving is richer than idle.\n")
+    expect first.contains(" - Clogged injector predicts that revving is like idle.\n")
+
+    write_file("drive.csv", names + rows_at(2600, 20, revving_trim))
+    expect run_command("lean.csv drive.csv").stdout.contains("finds something\n - {first_check}")
+  })
+}
+
+test "a normal idle leads to logging the other conditions" with scenarios {
+  with_tool(() => {
+    output = run_command("", input: names + rows_at(800, 20, 0)).stdout
+    expect output.contains("log what's unknown\n - revving: ") and output.count("\n - ") == 5
+  })
+}

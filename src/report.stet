@@ -2,6 +2,7 @@
 import printf
 import unicode
 import unicode/wrapping
+import ./advice { Drive }
 import ./diagnosis { Finding, Observation, Suspect }
 import ./engine { Condition, Speed, Unusable }
 import ./faults { Sign }
@@ -158,6 +159,59 @@ pub fn ranking(trims: Summary, suspects: [Suspect], shown: Size) -> Text {
 
   if shown < suspects.size {
     text += "--all adds {(suspects.size - shown).with_noun("more match", "more matches")}.\n"
+  }
+
+  text
+}
+
+table how_to_reach(condition: Condition) -> Str {
+  :idle    => "let the engine idle while parked outdoors"
+  :creep   => "inch up a ramp below 1,200 rpm, with the air conditioning on"
+  :cruise  => "drive steadily on a level road at 1,500 to 2,200 rpm"
+  :climb   => "drive up a long hill in a high gear, at 1,500 to 2,200 rpm"
+  :revving => "hold 2,600 rpm in neutral while parked outdoors"
+  :sprint  => "accelerate firmly in a low gear, above 2,400 rpm but short of full throttle"
+}
+
+fn drive_text(trims: Summary, leader: Suspect, drive: Drive) -> Text {
+  what = if trims.has_two_banks { "both banks" } else { "it" }
+  var text = paragraph(
+    "",
+    "Next, a test drive: once it's warm, {how_to_reach(drive.condition)}. Log {what} for at "
+      + "least {summary.min_readings} readings, and run this again with the old and new logs.",
+  )
+
+  var predictions = List<Text>()
+  for found in drive.disputes {
+    predictions.push_unique("{leader.name} predicts that {found.leader_expects.words()}.")
+    predictions.push_unique("{found.rival} predicts that {found.rival_expects.words()}.")
+  }
+
+  for prediction in predictions { text += paragraph(" - ", prediction) }
+  text + paragraph("", "Or check the first cause now: {leader.check}")
+}
+
+// Returns none if there's nothing to suspect, and nothing left to log.
+pub fn next_step(trims: Summary, leading: [Suspect]) -> Text? {
+  leader = leading.first() else return logging_text(advice.still_to_log(trims))
+  if advice.separating_drive(trims, leader, leading[1..]) is some(drive) {
+    return drive_text(trims, leader, drive)
+  }
+
+  var text = "Next, check in this order, and stop at the first that finds something\n"
+  for suspect in advice.to_check(leading) {
+    text += paragraph(" - ", "{suspect.name}: {suspect.check}")
+  }
+
+  text
+}
+
+fn logging_text(missing: [Condition]) -> Text? {
+  if missing.is_empty() { return none }
+
+  var text = "Next, a test drive: with the engine warm, log what's unknown\n"
+  for condition in missing {
+    text += paragraph(" - ", "{condition.name}: {how_to_reach(condition)}")
   }
 
   text
