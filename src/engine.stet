@@ -31,8 +31,8 @@ pub data Reading {
   rpm: u16,
   load_percent: u8,
   coolant_celsius: i16,
-  is_open_loop: Bool = false,
-  trims: [Trim?; 2],  // by bank
+  is_open_loop: Bool?,  // none if the log doesn't say, and then the reading is used
+  trims: [Trim?; 2],    // by bank
 }
 
 // Why a reading's trims say nothing about the engine's health.

@@ -27,12 +27,12 @@ fn whole_celsius(degrees: Thousandths, unit: CoolantUnit) -> Int {
   }
 }
 
-// OBD-II's status is 2 or 16 in closed loop. A blank is taken as if the column weren't there.
-fn is_open_loop(field: [u8]) -> Bool {
+// OBD-II's status is 2 or 16 in closed loop. Returns none for a blank.
+fn is_open_loop(field: [u8]) -> Bool? {
   match field.trim() {
     ['2'] | ['1', '6'] | ['c' | 'C', 'l' | 'L', ..] => false
     ['0' | '1' | '4' | '8'] | ['o' | 'O', 'l' | 'L' | 'p' | 'P', ..] => true
-    else => if fields.is_blank(field) { false } else { fail BadRow.damaged }
+    else => if fields.is_blank(field) { none } else { fail BadRow.damaged }
   }
 }
 
@@ -63,11 +63,12 @@ fn read_row(row: Splitter, line: [u8], layout: Layout) -> Reading {
 
   if trims.all(trim => trim is none) { fail BadRow.incomplete }
   (some(speed), some(percent), some(degrees)) = (rpm, load, coolant) else fail BadRow.incomplete
+  status: [u8] = if layout.fuel_status is some(column) { row.field(line, column) } else { "" }
   Reading {
     rpm: u16(speed / 1000),
     load_percent: u8(percent / 1000),
     coolant_celsius: i16(whole_celsius(degrees, layout.coolant_unit)),
-    is_open_loop: layout.fuel_status is some(column) and is_open_loop(row.field(line, column)),
+    is_open_loop: is_open_loop(status),
     trims,
   }
 }
@@ -115,6 +116,7 @@ pub fn Reader.add_line(edit self, line: [u8]) {
     return
   }
 
+  if reading.is_open_loop is none { @remarks.lacks_fuel_status = true }
   @tally.add(reading)
 }
 
@@ -128,7 +130,6 @@ fn Reader.use_layout(edit self, layout: Layout) {
   @layout = layout
   @splitter = Splitter(layout.separator)
   if layout.banks[1] is not none { @remarks.has_second_bank = true }
-  if layout.fuel_status is none { @remarks.lacks_fuel_status = true }
 }
 
 fn Reader.set_aside(edit self, line: [u8], bad: BadRow) {

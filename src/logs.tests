@@ -17,8 +17,13 @@ fn reading_of(line: Str) -> Reading {
 }
 
 test "a row's trims are added up, and rounded to hundredths" {
-  expect reading_of("812.75,21.9,90.5,2,3.906,7.031,\"-1,5\",-0.005")
-    == Reading { rpm: 812, load_percent: 21, coolant_celsius: 90, trims: [1094, -151] }
+  expect reading_of("812.75,21.9,90.5,2,3.906,7.031,\"-1,5\",-0.005") == Reading {
+    rpm: 812,
+    load_percent: 21,
+    coolant_celsius: 90,
+    is_open_loop: false,
+    trims: [1094, -151],
+  }
 }
 
 test "a trim that wasn't read isn't taken for zero" {
@@ -52,7 +57,7 @@ test is_open_loop {
   "16"                            => false
   " Closed loop, using O2 sensor" => false
   "CL-Fault"                      => false
-  ""                              => false
+  ""                              => none
   "4"                             => true
   "Open loop due to engine load"  => true
   "OL"                            => true

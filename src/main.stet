@@ -72,7 +72,7 @@ fn investigate(options: Options) -> Text {
   var sections: List<Text> = [
     report.rows_used(totals, remarks),
     report.trim_table(trims),
-    report.coverage(trims),
+    report.coverage(trims, is_bank_count_given: options.banks is not none),
     report.ranking(trims, suspects, if options.all { suspects.size } else { leading.size }),
   ]
 

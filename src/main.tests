@@ -176,3 +176,12 @@ test "a normal idle leads to logging the other conditions" with scenarios {
     expect output.contains("log what's unknown\n - revving: ") and output.count("\n - ") == 5
   })
 }
+
+test "the report says what it had to assume" with scenarios {
+  with_tool(() => {
+    expect run_command("lean.csv").stdout.contains("Only bank 1 was logged")
+    expect not run_command("lean.csv --banks 1").stdout.contains("Only bank 1 was logged")
+    expect run_command("", input: names + "800,20,90,,1,2").stdout.contains("no fuel status")
+    expect not run_command("lean.csv").stdout.contains("no fuel status")
+  })
+}

@@ -39,7 +39,7 @@ pub fn rows_used(totals: Totals, remarks: Remarks) -> Text {
   counts = reasons.filter(((n, _)) => n > 0).map(((n, why)) => "{n.with_commas()} {why}")
   if not counts.is_empty() { text += " Set aside: {counts.join(", ")}." }
   if remarks.lacks_fuel_status {
-    text += " Without a fuel_status column, open-loop rows may be among those used."
+    text += " Some rows have no fuel status, so open-loop rows may be among those used."
   }
 
   paragraph("", text)
@@ -91,7 +91,7 @@ pub fn trim_table(trims: Summary) -> Text {
 
 fn names(conditions: [Condition]) -> Text { conditions.map(condition => condition.name).join(", ") }
 
-pub fn coverage(trims: Summary) -> Text {
+pub fn coverage(trims: Summary, is_bank_count_given: Bool) -> Text {
   var text = ""
   for (health, lead) in [
     (summary.Health.abnormal, "Abnormal: "),
@@ -100,6 +100,10 @@ pub fn coverage(trims: Summary) -> Text {
   ] {
     conditions = trims.conditions(health)
     if not conditions.is_empty() { text += paragraph(lead, names(conditions)) }
+  }
+
+  if not trims.has_two_banks and not is_bank_count_given {
+    text += "Only bank 1 was logged. If the engine has two, as a V engine does, pass --banks 2.\n"
   }
 
   text
@@ -141,7 +145,7 @@ fn why_no_suspects(trims: Summary) -> Str {
   if not trims.conditions(:abnormal).is_empty() {
     "The trims are abnormal, but no fault in the table fits what was measured."
   } else if trims.conditions(:unknown).is_empty() {
-    "The trims are normal in every condition. Look at what they can miss: spark, compression and engine mounts."
+    "The trims are normal in every condition. Look next at spark, compression and engine mounts."
   } else {
     "Nothing that was measured points to a fault, but an unknown condition may hide one."
   }

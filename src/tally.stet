@@ -103,7 +103,7 @@ pub fn Tally.add(edit self, reading: Reading) {
   @batch.rpm[row] = reading.rpm
   @batch.load_percent[row] = reading.load_percent
   @batch.coolant_celsius[row] = reading.coolant_celsius
-  @batch.is_open_loop[row] = reading.is_open_loop
+  @batch.is_open_loop[row] = reading.is_open_loop == true
   for bank, trim in reading.trims {
     @batch.banks[bank].has_trim[row] = trim is not none
     if trim is some(value) { @batch.banks[bank].trims[row] = value }

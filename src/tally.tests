@@ -14,7 +14,7 @@ fn plain_totals(readings: [Reading]) -> Totals {
       totals.unusable[Int(Unusable.cold)] += 1
     } else if reading.rpm < 400 {
       totals.unusable[Int(Unusable.stopped)] += 1
-    } else if reading.is_open_loop {
+    } else if reading.is_open_loop is some(true) {
       totals.unusable[Int(Unusable.open_loop)] += 1
     } else {
       for bank in 0..2 {
