@@ -14,3 +14,21 @@
 4. A driving condition that wasn't recorded never counts as normal, nor for or against any fault.
 5. When I'm sent on a drive to separate two faults, it's one that my log lacks, and the two faults
    can't both be right about it.
+
+## Other rules
+- A row's trim is rounded to hundredths of a percent before it's added up. Averages and spreads are
+  rounded to tenths, and judged as they're shown. Every row weighs the same, whatever its time.
+- One trim is leaner or richer than another if their averages are at least 5 points apart.
+- A trim that never moves in a condition is unknown, unless it's pegged at 20% or more either way.
+- A blank, `-`, `N/A` or `NaN` is a missing value, and so is a trim of 99% to 100% either way, which
+  cars report for a bank that they lack. Nothing is carried over from an earlier row.
+- A row that lacks one bank's trims still counts for the other. One with no fuel status is used.
+- The coolant's unit is never guessed. The header's unit wins over `--coolant-unit`.
+- Blank lines and lines that start with `#` are skipped. A later header replaces the first. A quoted
+  field can't span lines.
+- An engine has two banks if any log has columns for bank 2, unless `--banks` says otherwise. With
+  one bank, signs about the other are dropped.
+- A sign on which the banks disagree scores nothing. A fault is listed only if its score is above 0.
+- The leading faults are the first three, and any more that tie for first.
+- A drive is suggested if one more condition could bring a leading rival level with the first fault.
+  Otherwise their checks are. With no suspect, every condition that's still unmeasured is suggested.
