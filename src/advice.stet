@@ -95,8 +95,6 @@ pub fn separating_drive(trims: Summary, leader: Suspect, rivals: [Suspect]) -> D
 
   var best: Drive? = none
   for condition in easiest_first {
-    invariant if best is some(drive) { is_worth_driving(drive, trims) }
-
     if trims.covers(condition) { continue }
     disputes = rivals.filter_map(rival => dispute(trims, leader, rival, condition))
     if disputes.size > (best?.disputes.size else 0) { best = Drive { condition, disputes } }

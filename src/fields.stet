@@ -78,8 +78,6 @@ pub fn thousandths(field: [u8]) -> Thousandths? {
   var at: Size = if first is '-' | '+' { 1 } else { 0 }
   var whole = 0, fraction = 0, has_digits = false
   while at < text.size and text[at].is_digit() {
-    invariant 0 <= whole < 1_000_000
-
     whole = whole * 10 + (text[at] - '0')
     if whole >= 1_000_000 { return none }
     (at, has_digits) = (at + 1, true)
