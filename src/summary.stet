@@ -1,5 +1,4 @@
 // The average and spread of the trim in each driving condition, or the reason why there are none.
-import arrays
 import ./engine { Bank, Condition }
 import ./sums { Sums }
 
@@ -63,7 +62,9 @@ pub fn summarize(sums: [[Sums; 2]; 6], has_two_banks: Bool) -> Summary {
     }
   }
 
-  Summary { has_two_banks, cells: arrays.map(sums, banks => arrays.map(banks, cell_of)) }
+  var trims = Summary { has_two_banks }
+  for row, banks in sums { trims.cells[row] = [cell_of(banks[0]), cell_of(banks[1])] }
+  trims
 }
 
 pub fn Summary.banks(self) -> List<Bank> {
