@@ -74,5 +74,5 @@ Only tested:
 - That the right fault comes first, on made-up cars. The sample logs are made up too, and no real
   car's log has been tried.
 
-Logs are streamed. Ten million rows (460 MB) took about 0.9 s on one core, nearly all of it in
+Logs are streamed. Ten million rows (460 MB) took about a second on one core, nearly all of it in
 reading the CSV.

@@ -68,6 +68,8 @@ pub fn summarize(sums: [[Sums; 2]; 6], has_two_banks: Bool) -> Summary {
 }
 
 pub fn Summary.banks(self) -> List<Bank> {
+  claim result.has(:one) and result.has(:two) == @has_two_banks
+
   if @has_two_banks { [:one, :two] } else { [:one] }
 }
 
@@ -81,6 +83,8 @@ pub fn Summary.measurement(self, condition: Condition, bank: Bank) -> Measuremen
 
 // Whether every bank was measured.
 pub fn Summary.covers(self, condition: Condition) -> Bool {
+  claim result == every bank in @banks() { @cell(condition, bank) is :measured(_) }
+
   @banks().all(bank => @measurement(condition, bank) is not none)
 }
 
