@@ -9,8 +9,10 @@ pub fn Splitter.new(separator: csv.Separator) -> Splitter { Splitter { separator
 
 pub fn Splitter.count(self) -> Size { @ends.size }
 
+// `line` has to be the one that was last split.
 pub inline fn Splitter.field(self, line: [u8], column: Size) -> [u8] {
   from line
+  require column < @count(), @ends[column] <= line.size
 
   start = if column == 0 { 0 } else { @ends[column - 1] + 1 }
   line[start..@ends[column]]
