@@ -1,4 +1,4 @@
-// Reads the lines of one or more logs of the same car into a tally.
+// Reads the lines of a log into a tally, and pools the logs of one car.
 import ./engine { Reading, Trim }
 import ./fields { Splitter, Thousandths }
 import ./header { CoolantUnit, Hints, Layout, TrimColumns }
@@ -84,22 +84,28 @@ pub data Remarks {
   lacks_fuel_status: Bool = false,
 }
 
+pub data Contents { totals: Totals = Totals {}, remarks: Remarks = Remarks {} }
+
+pub fn Contents.add(edit self, later: Contents) {
+  @totals.pool(later.totals)
+  @remarks.incomplete += later.remarks.incomplete
+  @remarks.damaged += later.remarks.damaged
+  if @remarks.first_damaged is none { @remarks.first_damaged = later.remarks.first_damaged }
+  if later.remarks.has_second_bank { @remarks.has_second_bank = true }
+  if later.remarks.lacks_fuel_status { @remarks.lacks_fuel_status = true }
+}
+
 pub type Reader {
   hints: Hints,
   tally: Tally,
   remarks: Remarks = Remarks {},
-  pub readonly place: Place = Place { file: "", line: 0 },
+  pub readonly place: Place,
   layout: Layout? = none,
   splitter: Splitter,
 }
 
-pub fn Reader.new(hints: Hints) -> Reader {
-  Reader { hints, tally: Tally(), splitter: Splitter(',') }
-}
-
-pub fn Reader.start_file(edit self, file: Str) {
-  @place = Place { file, line: 0 }
-  @layout = none
+pub fn Reader.new(file: Str, hints: Hints) -> Reader {
+  Reader { hints, tally: Tally(), place: Place { file, line: 0 }, splitter: Splitter(',') }
 }
 
 pub fn Reader.add_line(edit self, line: [u8]) {
@@ -143,8 +149,7 @@ fn Reader.set_aside(edit self, line: [u8], bad: BadRow) {
   }
 }
 
-pub fn Reader.end_file(self) {
+pub fn Reader.finish(edit self) -> Contents {
   if @layout is none { fail header.Problem.no_header }
+  Contents { totals: @tally.finish(), remarks: @remarks }
 }
-
-pub fn Reader.finish(take self) -> (Totals, Remarks) { (@tally.finish(), @remarks) }

@@ -3,11 +3,9 @@ import ./sums { Sums }
 
 const names = "rpm,load,coolant_c,fuel_status,stft1,ltft1,stft2,ltft2"
 
-fn read_log(text: Str) -> (Totals, Remarks) {
-  var reader = Reader(Hints {})
-  reader.start_file("log")
+fn read_log(text: Str) -> Contents {
+  var reader = Reader("log", Hints {})
   for line in text.lines() { reader.add_line(line) }
-  reader.end_file()
   reader.finish()
 }
 
@@ -64,7 +62,8 @@ test is_open_loop {
 }
 
 test "bad rows are counted, and the first damaged one is named" {
-  (totals, remarks) = read_log("# a comment\n{names}\n\n800,20,90,2,1,2,,\n,,,,,,,\n800,2\nnoise\n")
+  Contents { totals, remarks } =
+    read_log("# a comment\n{names}\n\n800,20,90,2,1,2,,\n,,,,,,,\n800,2\nnoise\n")
 
   expect totals.sums[Int(Condition.idle)] == [Sums { count: 1, sum: 300, squares: 90_000 }, Sums {}]
   expect remarks == Remarks {
@@ -76,7 +75,7 @@ test "bad rows are counted, and the first damaged one is named" {
 }
 
 test "a second header can change the columns and their units" {
-  (totals, remarks) = read_log(
+  Contents { totals, remarks } = read_log(
     "rpm,load,ect_c,stft1,ltft1\n800,20,100,1,2\nload;rpm;ect_f;stft1;ltft1\n20;800;100;1;2\n"
   )
 

@@ -1,12 +1,13 @@
 // The command: reads the options and the files, and prints the report.
 import cli
+import cores
 import io
 import system
 import ./advice
 import ./diagnosis
 import ./faults { Fault }
 import ./header { CoolantUnit, Hints }
-import ./logs
+import ./logs { Contents }
 import ./report
 import ./summary
 
@@ -26,11 +27,11 @@ type BankCount = Int where 1 <= it <= 2
 
 type Failure = invalid_input(Text) | read_failed(Text) | write_failed(Text)
 
-fn read_log(edit reader: logs.Reader, file: cli.File?) {
-  reader.start_file(file?.text() else "standard input")
+fn read_log(file: cli.File?, hints: Hints) -> Contents {
+  var reader = logs.Reader(file?.text() else "standard input", hints)
   {
     io.reader_or_stdin(file?.path()).each_line(line => reader.add_line(line))
-    reader.end_file()
+    reader.finish()
   } catch e {
     match e {
       io.Error(error) => fail Failure.read_failed(error.unquoted())
@@ -39,6 +40,19 @@ fn read_log(edit reader: logs.Reader, file: cli.File?) {
       }
     }
   }
+}
+
+// Logs are read on all cores but pooled in order, so the same failure or damaged row is always
+// first.
+fn read_logs(files: [cli.File], hints: Hints) -> Contents {
+  if files.size <= 1 { return read_log(files.first(), hints) }
+  cores.fold(
+    files,
+    :in_order,
+    Contents {},
+    file => read_log(file, hints),
+    (edit pooled, take contents) => pooled.add(contents),
+  )
 }
 
 // An empty file has no line to point at.
@@ -61,11 +75,7 @@ fn investigate(options: Options) -> Text {
     has_two_banks: options.banks.map(count => count == 2),
   }
 
-  var reader = logs.Reader(hints)
-  if options.logs.is_empty() { read_log(edit reader, none) }
-  for file in options.logs { read_log(edit reader, file) }
-  (totals, remarks) = reader.finish()
-
+  Contents { totals, remarks } = read_logs(options.logs, hints)
   trims = summary.summarize(totals.sums, hints.has_two_banks else remarks.has_second_bank)
   suspects = diagnosis.rank(trims, known)
   leading = advice.leading(suspects)

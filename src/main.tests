@@ -43,6 +43,26 @@ test "logs with different columns are pooled" with scenarios {
   })
 }
 
+test "many logs add up to one that has all their rows" with scenarios {
+  trips = List.filled_by(9, trip => rows_at(400 * trip, 10 * trip, trip) + "800,20,9,,1,1\n,,,,,\n")
+  with_tool(() => {
+    for number, trip in trips { write_file("{number}", names + trip) }
+    expect run_command("0 1 2 3 4 5 6 7 8") == run_command("", input: names + trips.join(""))
+  })
+}
+
+test "the first log with a problem is named, though a later one is read sooner" with scenarios {
+  with_tool(() => {
+    write_file("long.csv", names + lean_idle.repeat(20) + "oops\n")
+    write_file("short.csv", names + "oops\n")
+    expect run_command("lean.csv long.csv short.csv").stdout
+      .contains("2 damaged (first at long.csv:402)")
+
+    write_file("long.csv", names + lean_idle.repeat(20) + "rpm,load,stft1,ltft1\n")
+    expect run_command("lean.csv long.csv missing").stderr.starts_with("fuel-trim: long.csv:402: ")
+  })
+}
+
 test "a second bank that wasn't logged shows as not recorded" with scenarios {
   with_tool(() => {
     expect run_command("lean.csv --banks 2").stdout.contains("lean (20)   not recorded")

@@ -9,6 +9,14 @@ pub data Totals {
   sums: [[Sums; 2]; 6] = [[Sums {}; 2]; 6],  // by condition, and then by bank
 }
 
+pub fn Totals.pool(edit self, more: Totals) {
+  @readings += more.readings
+  for reason, count in more.unusable { @unusable[reason] += count }
+  for condition, banks in more.sums {
+    for bank, cell in banks { @sums[condition][bank].add(cell) }
+  }
+}
+
 // A state as one byte: the conditions come first, and then the reasons to set a reading aside.
 inline fn label(state: State) -> u8 {
   match state {
@@ -117,7 +125,7 @@ fn Tally.flush(edit self) {
   @rows = 0
 }
 
-pub fn Tally.finish(take self) -> Totals {
+pub fn Tally.finish(edit self) -> Totals {
   @flush()
   @totals
 }
