@@ -1,7 +1,9 @@
 // Totals for each driving condition and bank. Readings are gathered into columns, a batch at a
-// time, so that they can be labeled and added up in vectors while they're still in the cache.
+// time, so that they can be labeled and added up in vectors.
+import masks { bitmask_x64 }
 import ./engine { Bank, Condition, Reading, State, Trim, Unusable }
-import ./sums { Sums, masked_sums, max_rows }
+import ./lanes { Mask, first_lanes, has_lane, lane_count }
+import ./sums { Sums, masked_sums }
 
 pub data Totals {
   readings: Size = 0,
@@ -25,104 +27,87 @@ inline fn label(state: State) -> u8 {
   }
 }
 
-const no_trim_label: u8 = 255
-
-type Batch {
-  rpm: [u16; max_rows] = [0; max_rows],
-  load_percent: [u8; max_rows] = [0; max_rows],
-  coolant_celsius: [i16; max_rows] = [0; max_rows],
-  is_open_loop: [Bool; max_rows] = [false; max_rows],
-  banks: [BankColumn; 2] = [BankColumn {}; 2],
-}
-
-type BankColumn {
-  has_trim: [Bool; max_rows] = [false; max_rows],
-  trims: [Trim; max_rows] = [0; max_rows],
+// A reading in each lane.
+pub data Batch {
+  rpm: [u16; lane_count] = [0; lane_count],
+  load_percent: [u8; lane_count] = [0; lane_count],
+  coolant_celsius: [i16; lane_count] = [0; lane_count],
+  trims: [[Trim; lane_count]; 2] = [[0; lane_count]; 2],  // by bank
+  has_trim: [Mask; 2] = [0; 2],
+  open_loop: Mask = 0,
 }
 
 // This is `engine.state`, in a form that has no branches.
 inline fn Batch.label_at(self, row: Size) -> u8 {
-  require row < max_rows
+  require row < lane_count
 
   speed_band = u8(Int(@rpm[row] >= engine.cruising_rpm)) + u8(Int(@rpm[row] >= engine.high_rpm))
   var found = 2 * speed_band + u8(Int(@load_percent[row] >= engine.heavy_load_percent))
-  found = if @is_open_loop[row] { label(:unusable(:open_loop)) } else { found }
+  found = if has_lane(@open_loop, row) { label(:unusable(:open_loop)) } else { found }
   found = if @rpm[row] < engine.running_rpm { label(:unusable(:stopped)) } else { found }
   if @coolant_celsius[row] < engine.warm_celsius { label(:unusable(:cold)) } else { found }
 }
 
 spec fn Batch.state_at(self, row: Int) -> State {
-  engine.state(@rpm[row], @load_percent[row], @coolant_celsius[row], @is_open_loop[row])
+  engine.state(@rpm[row], @load_percent[row], @coolant_celsius[row], has_lane(@open_loop, row))
 }
 
-simd fn Batch.labels(self) -> [u8; max_rows] {
-  claim every row in 0..max_rows { result[row] == label(@state_at(row)) }
+simd fn Batch.labels(self) -> [u8; lane_count] {
+  claim every row in 0..lane_count { result[row] == label(@state_at(row)) }
 
   // No mask for a driving condition can let a cold reading through.
-  claim every row in 0..max_rows {
+  claim every row in 0..lane_count {
     every condition: Condition {
       if result[row] == label(:driving(condition)) { @coolant_celsius[row] >= 70 }
     }
   }
 
-  var labels = [u8(0); max_rows]
-  for row in 0..max_rows { labels[row] = @label_at(row) }
+  var labels = [u8(0); lane_count]
+  for row in 0..lane_count { labels[row] = @label_at(row) }
   labels
 }
 
-simd fn BankColumn.hide_gaps(self, labels: [u8; max_rows]) -> [u8; max_rows] {
-  var shown = [u8(0); max_rows]
-  for row in 0..max_rows {
-    shown[row] = if @has_trim[row] { labels[row] } else { no_trim_label }
-  }
-
-  shown
-}
-
-simd fn count_label(labels: [u8], wanted: u8) -> Size { labels.count(found => found == wanted) }
-
-// Adds the batch's first `rows` rows. Any after those are left over from the batch before.
-fn Totals.add(edit self, batch: Batch, rows: Size) {
-  require rows <= max_rows
-
-  @readings += rows
+// Adds the readings in the lanes that `rows` names. The other lanes may hold anything.
+pub simd fn Totals.add(edit self, batch: Batch, rows: Mask) {
+  @readings += rows.count_ones()
   labels = batch.labels()
   for reason in Unusable.all {
-    @unusable[Int(reason)] += count_label(labels[..rows], label(:unusable(reason)))
+    found = rows & bitmask_x64(row => labels[row] == label(:unusable(reason)))
+    @unusable[Int(reason)] += found.count_ones()
   }
 
-  for bank, column in batch.banks {
-    bank_labels = column.hide_gaps(labels)
-    for condition in Condition.all {
-      more = masked_sums(bank_labels[..rows], column.trims[..rows], label(:driving(condition)))
-      @sums[Int(condition)][bank].add(more)
+  for condition in Condition.all {
+    found = rows & bitmask_x64(row => labels[row] == label(:driving(condition)))
+    if found == 0 { continue }  // A few seconds of driving seldom span more than two conditions.
+    for bank in 0..2 {
+      @sums[Int(condition)][bank].add(masked_sums(batch.trims[bank], found & batch.has_trim[bank]))
     }
   }
 }
 
-pub type Tally { batch: Box<Batch>, rows: Size = 0, totals: Totals = Totals {} }
+pub type Tally { batch: Batch = Batch {}, rows: Size = 0, totals: Totals = Totals {} }
 
-pub fn Tally.new() -> Tally { Tally { batch: Box.of(Batch {}) } }
+pub fn Tally.new() -> Tally { Tally {} }
 
 pub fn Tally.add(edit self, reading: Reading) {
-  if @rows >= max_rows { @flush() }
+  if @rows >= lane_count { @flush() }
 
   row = @rows
   @batch.rpm[row] = reading.rpm
   @batch.load_percent[row] = reading.load_percent
   @batch.coolant_celsius[row] = reading.coolant_celsius
-  @batch.is_open_loop[row] = reading.is_open_loop == true
+  if reading.is_open_loop == true { @batch.open_loop |= u64(1) << row }
   for bank, trim in reading.trims {
-    @batch.banks[bank].has_trim[row] = trim is not none
-    if trim is some(value) { @batch.banks[bank].trims[row] = value }
+    @batch.trims[bank][row] = trim else continue
+    @batch.has_trim[bank] |= u64(1) << row
   }
 
   @rows += 1
 }
 
 fn Tally.flush(edit self) {
-  @totals.add(@batch, @rows)
-  @rows = 0
+  @totals.add(@batch, first_lanes(@rows))
+  (@rows, @batch.has_trim, @batch.open_loop) = (0, [0, 0], 0)
 }
 
 pub fn Tally.finish(edit self) -> Totals {

@@ -65,7 +65,7 @@ test "any readings match the plain version" (readings: List<Reading>) {
 }
 
 test "logs that end around a batch's edge match the plain version" {
-  size = each(0, 1, 100, max_rows - 1, max_rows, max_rows + 1, 2 * max_rows, 3 * max_rows + 17)
+  size = each(0, 1, 63, 64, 65, 100, 128, 4095, 4096, 4097, 8192, 12_305)
   readings = readings_near_limits(u64(size), size)
   expect totals_of(readings) == plain_totals(readings)
 }
