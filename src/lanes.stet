@@ -1,5 +1,5 @@
 // Rows of a log are handled 64 at a time, with each in its own lane of a vector.
-import masks { Lane64 }
+import masks { Lane64, bitmask_x64 }
 
 pub const lane_count = 64
 
@@ -12,4 +12,18 @@ pub inline fn first_lanes(count: Size) -> Mask {
   require count <= lane_count
 
   if count == lane_count { u64.max_value() } else { (u64(1) << count) - 1 }
+}
+
+// One byte from each row.
+pub type Plane = [u8; lane_count]
+
+pub inline fn lanes_with(plane: Plane, byte: u8) -> Mask { bitmask_x64(k => plane[k] == byte) }
+
+pub inline fn blend(mask: Mask, inside: Plane, outside: Plane) -> Plane {
+  var mixed = [u8(0); lane_count]
+  for k in 0..lane_count {
+    mixed[k] = if has_lane(mask, k) { inside[k] } else { outside[k] }
+  }
+
+  mixed
 }
