@@ -27,3 +27,14 @@ pub inline fn blend(mask: Mask, inside: Plane, outside: Plane) -> Plane {
 
   mixed
 }
+
+pub const zeros: Plane = [0; lane_count]
+
+pub inline fn lanes_below(plane: Plane, limit: u8) -> Mask { bitmask_x64(k => plane[k] < limit) }
+
+// Adds one to the count of each lane that has `byte`. A count past 255 wraps.
+pub inline fn counting(counts: Plane, plane: Plane, byte: u8) -> Plane {
+  var more = [u8(0); lane_count]
+  for k in 0..lane_count { more[k] = counts[k] +% u8(Int(plane[k] == byte)) }
+  more
+}

@@ -1,0 +1,131 @@
+// Up to 64 lines of a log, transposed: plane n holds the nth byte of every line. So one vector
+// instruction takes the same step in all of them.
+import hint
+import masks { Lane64, bitmask_x64 }
+import ./lanes { Mask, Plane, blend, counting, first_lanes, lane_count, lanes_with, zeros }
+import ./lines { Lines }
+
+// A grid leaves out lines with more bytes or columns than this, and the plain reader takes them.
+const max_line_size = 2000
+const max_columns = 255
+
+const tile_size = 16      // how many planes are transposed together
+pub const group_size = 4  // how many planes there are between counts of separators
+const spare_planes = 32   // A column is read to a fixed length, even at the end of a line.
+
+// Lines are read at 16-bit offsets into a window that's large enough for any of them, so that no
+// load needs a guard. Each is read as far as the longest.
+const window_size = 0x1_0000 + max_line_size + tile_size
+
+// How large a buffer has to be, to be read while it holds `size` bytes of text.
+pub fn buffer_size(size: Size) -> Size { max(size, 0x1_0000) + lines.stretch_size }
+
+pub type Grid {
+  pub readonly separator: u8,
+  pub readonly width: Size,
+
+  // The lines that have `width` fields, and can't be blank or comments. Other lanes hold junk.
+  pub readonly rows: Mask = 0,
+
+  // Up to plane `size`, each line is padded with line feeds, and has at least one.
+  pub readonly planes: List<Plane> = [],
+  pub readonly size: Size = 0,
+
+  // How many separators each line has before each group of planes, up to 255.
+  pub readonly counts: List<Plane> = [],
+}
+
+pub fn Grid.new(separator: u8, width: Size) -> Grid { Grid { separator, width } }
+
+// Fills the grid with the next `count` lines.
+pub simd fn Grid.load(edit self, buffer: [u8], next: Lines, count: Size) {
+  require count <= lane_count
+
+  bounds = next.bounds()
+  origin = u32(min(next.position(), buffer.size - window_size))
+  var starts = [u16(0); lane_count], sizes = [u16(0); lane_count], offsets = [u8(0); 2 * lane_count]
+  for k in 0..lane_count { starts[k] = u16.wrap(bounds[k] -% origin) }
+  for k in 0..lane_count { sizes[k] = u16(min(bounds[k + 1] -% bounds[k] -% 1, 0xffff)) }
+  for k in 0..2 * lane_count { offsets[k] = u8.wrap(starts[k / 2] >> (8 * (k % 2))) }
+  @rows = first_lanes(count) & bitmask_x64(k => sizes[k] <= max_line_size)
+  if @width > max_columns or next.may_have_quotes() { @rows = 0 }
+  if @rows == 0 { return }
+
+  @size = 0
+  loop {
+    if @planes.size < @size + tile_size + spare_planes { @grow() }
+    reached = u16(@size + tile_size)
+    longer = @rows & bitmask_x64(k => sizes[k] >= reached)
+    @add_tile(buffer[origin + @size..], offsets, sizes, has_endings: longer != @rows)
+    if longer == 0 { break }
+  }
+
+  first = @planes[0]
+  @rows &= lanes_with(@counts[@size / group_size], u8(@width - 1))
+    & bitmask_x64(k => first[k] > ' ' and first[k] != '#')
+}
+
+fn Grid.grow(edit self) {
+  @planes.grow_to(@size + 4 * tile_size + spare_planes, zeros)
+  @counts.grow_to(@planes.size / group_size, zeros)
+}
+
+// Offsets are loaded four at a time, since loads are what a tile mostly waits for.
+inline fn offset_of(offsets: [u8; 2 * lane_count], lane: Lane64) -> Size {
+  Int((offsets.load_le64(lane / 4 * 8) >> (16 * (lane % 4))) & 0xffff)
+}
+
+// Adds the next 16 bytes of every line.
+simd fn Grid.add_tile(
+  edit self,
+  window: [u8],
+  offsets: [u8; 2 * lane_count],
+  sizes: [u16; lane_count],
+  has_endings: Bool,
+) {
+  require window.size >= 0xffff + tile_size
+
+  hint.no_inline()
+  separator = @separator
+
+  // Each quarter of these vectors is a square of 16 lines by 16 bytes, which is transposed by
+  // itself.
+  var squares = [[u8(0); lane_count]; tile_size], tile = [[u8(0); lane_count]; tile_size]
+  for line in 0..16 {
+    for quarter in 0..4 {
+      start = offset_of(offsets, 16 * quarter + line)
+      bytes = window[start..start + 16]
+      for k in 0..16 { squares[line][16 * quarter + k] = bytes[k] }
+    }
+  }
+
+  for at in 0..tile_size {
+    for k in 0..lane_count { tile[at][k] = squares[k % 16][k / 16 * 16 + at] }
+  }
+
+  if has_endings {
+    passed = u16(@size)
+    var left = [u8(0); lane_count]
+    for k in 0..lane_count { left[k] = u8(min(max(sizes[k], passed) - passed, 255)) }
+    for at in 0..tile_size {
+      tile[at] = blend(bitmask_x64(k => left[k] > u8(at)), tile[at], ['\n'; lane_count])
+    }
+  }
+
+  edit planes = @planes[@size..][..tile_size]
+  for at in 0..tile_size { planes[at] = tile[at] }
+
+  edit counts = @counts[@size / group_size..][..tile_size / group_size + 1]
+  var total = copy counts[0]
+  for group in 0..tile_size / group_size {
+    var found = [u8(0); lane_count]
+    for at in 0..group_size {
+      found = counting(found, tile[group_size * group + at], separator)
+    }
+
+    for k in 0..lane_count { total[k] = total[k].saturating_add(found[k]) }
+    counts[group + 1] = total
+  }
+
+  @size += tile_size
+}

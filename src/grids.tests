@@ -1,0 +1,12 @@
+// Makes grids for the tests.
+import ./grid { Grid }
+import ./lines { Lines }
+
+pub fn grid_of(written: [Text], width: Size, separator: u8 = ',') -> Grid {
+  text = written.join("\n") + "\n"
+  var buffer = copy text.bytes, lines = Lines(text.size), loaded = Grid(separator, width)
+  buffer.grow_to(grid.buffer_size(text.size), separator)
+  count = lines.look_ahead(buffer)
+  loaded.load(buffer, lines, count)
+  loaded
+}
