@@ -1,0 +1,97 @@
+// One column of a grid, with each line's field moved to the first planes.
+import masks { bitmask_x64 }
+import ./grid { Grid, group_size }
+import ./lanes { Mask, Plane, blend, counting, lane_count, lanes_below, lanes_with, zeros }
+
+// How many planes of a column are read. These fit -12.5, -12.50000 and a float's 17 digits.
+pub const short_size = 6
+pub const medium_size = 11
+pub const long_size = 24
+
+pub table Length | size: Size {
+  short          | short_size
+  medium         | medium_size
+  long           | long_size
+}
+
+pub data Column {
+  planes: [Plane; long_size] = [zeros; long_size],
+  terminator: Plane = zeros,  // In each lane, the field ends at this byte, and junk follows it.
+}
+
+// Where to look for a column, which is kept from one grid to the next.
+pub data Cursor {
+  position: Size,
+  length: Length = :short,
+  group: Size = 0,  // the first group of planes in which the last grid reached the column
+}
+
+pub inline fn Column.ends_at(self, at: Size) -> Mask {
+  plane = @planes[at]
+  bitmask_x64(k => plane[k] == @terminator[k])
+}
+
+pub inline fn Column.load(edit self, grid: Grid, edit cursor: Cursor) {
+  require grid.rows != 0, cursor.position < grid.width
+
+  match cursor.length {
+    :short => @line_up<short_size>(grid, edit cursor)
+    :medium => @line_up<medium_size>(grid, edit cursor)
+    :long => @line_up<long_size>(grid, edit cursor)
+  }
+
+  @terminator = [grid.separator; lane_count]
+  if cursor.position == grid.width - 1 { @end_with_line(cursor.length.size) }
+
+  spaces = grid.rows & lanes_with(@planes[0], ' ')
+  if spaces != 0 { @drop_first_byte(spaces, cursor.length.size) }
+}
+
+inline fn Column.line_up<size>(edit self, grid: Grid, edit cursor: Cursor) {
+  if cursor.position == 0 {
+    planes = grid.planes[..size]
+    for at in 0..size { @planes[at] = planes[at] }
+    return
+  }
+
+  // The field comes after this many separators.
+  wanted = u8(cursor.position)
+  var group = min(cursor.group, grid.size / group_size)
+  while grid.rows & ~lanes_below(grid.counts[group], wanted) != 0 { group -= 1 }
+  while grid.rows & ~lanes_below(grid.counts[group + 1], wanted) == 0 { group += 1 }
+  cursor.group = group
+
+  // Each lane takes its bytes from the group that has the last of those separators.
+  var window = [[u8(0); lane_count]; long_size + group_size], before = copy grid.counts[group]
+  earliest = grid.planes[group * group_size..][..size + group_size]
+  for at in 0..size + group_size { window[at] = earliest[at] }
+  loop {
+    group += 1
+    counts = grid.counts[group]
+    later = lanes_below(counts, wanted)
+    if grid.rows & later == 0 { break }
+    planes = grid.planes[group * group_size..][..size + group_size]
+    for at in 0..size + group_size { window[at] = blend(later, planes[at], window[at]) }
+    before = blend(later, counts, before)
+  }
+
+  // It then skips two bytes, and one, unless that would pass the separator, which so comes first.
+  halfway = counting(counting(before, window[0], grid.separator), window[1], grid.separator)
+  by_two = lanes_below(halfway, wanted)
+  for at in 0..size + 2 { window[at] = blend(by_two, window[at + 2], window[at]) }
+  by_one = lanes_below(counting(blend(by_two, halfway, before), window[0], grid.separator), wanted)
+  for at in 0..size { @planes[at] = blend(by_one, window[at + 2], window[at + 1]) }
+}
+
+// The last field ends at LF or CR LF.
+inline fn Column.end_with_line(edit self, size: Size) {
+  @terminator = ['\n'; lane_count]
+  for at in 1..size {
+    returns = lanes_with(@planes[at - 1], '\r') & lanes_with(@planes[at], '\n')
+    @planes[at - 1] = blend(returns, @terminator, @planes[at - 1])
+  }
+}
+
+inline fn Column.drop_first_byte(edit self, lanes: Mask, size: Size) {
+  for at in 1..size { @planes[at - 1] = blend(lanes, @planes[at], @planes[at - 1]) }
+}
