@@ -4,6 +4,7 @@ import masks { Lane64, bitmask_x64 }
 import ./columns { Column, long_size }
 import ./lanes { Mask, Plane, blend, has_lane, lane_count, lanes_below, lanes_with, zeros }
 
+pub type Digit = u8 where it <= 9
 pub type TwoDigits = u8 where it <= 99
 pub type FourDigits = i16 where -9999 <= it <= 9999
 
@@ -11,7 +12,7 @@ pub type FourDigits = i16 where -9999 <= it <= 9999
 pub data Numbers {
   high: [TwoDigits; lane_count] = [0; lane_count],
   low: [TwoDigits; lane_count] = [0; lane_count],
-  last: [TwoDigits; lane_count] = [0; lane_count],
+  last: [Digit; lane_count] = [0; lane_count],
 }
 
 pub data Forms {

@@ -1,0 +1,211 @@
+// Turns up to 64 lines into a batch of readings. It only answers for a line if it's sure of what
+// the plain reader in logs.stet would say.
+import hint
+import masks { bitmask_x64 }
+import ./cells { Forms, FourDigits, Numbers, Statuses }
+import ./columns { Column, Cursor, long_size, medium_size, short_size }
+import ./engine { Trim }
+import ./grid { Grid }
+import ./header { CoolantUnit, Layout }
+import ./lanes { Mask, has_lane, lane_count }
+import ./lines { Lines }
+import ./tally { Batch }
+
+// Columns are kept in this order: these three, each bank's two trims, and any fuel status.
+const rpm = 0
+const load = 1
+const coolant = 2
+const first_trim = 3
+
+pub type Parser {
+  coolant_unit: CoolantUnit,
+  grid: Grid,
+  cursors: List<Cursor>,
+  columns: List<Column>,
+  numbers: List<Numbers>,  // for each column but the fuel status
+  forms: [Forms; 7] = [Forms {}; 7],
+}
+
+pub fn Parser.new(layout: Layout) -> Parser {
+  var positions: List<Size> = [layout.rpm, layout.load, layout.coolant]
+  for bank in layout.banks {
+    if bank is some(trims) { positions.extend([trims.short, trims.long]) }
+  }
+
+  numbers = List.filled(positions.size, Numbers {})
+  if layout.fuel_status is some(position) { positions.push(position) }
+  Parser {
+    coolant_unit: layout.coolant_unit,
+    grid: Grid(layout.separator, layout.width),
+    cursors: positions.map(position => Cursor { position }),
+    columns: List.filled(positions.size, Column {}),
+    numbers,
+  }
+}
+
+pub data Rows {
+  readings: Mask = 0,
+  incomplete: Mask = 0,
+  without_status: Mask = 0,  // those of the readings that have no fuel status
+}
+
+// Reads the next `count` lines.
+pub simd fn Parser.read(
+  edit self,
+  buffer: [u8],
+  next: Lines,
+  count: Size,
+  edit batch: Batch,
+) -> Rows {
+  @grid.load(buffer, next, count)
+  if @grid.rows == 0 { return Rows {} }
+
+  loop {
+    @line_up_columns()
+    @read_numbers<4>(0, first_trim)
+    @read_numbers<2>(first_trim, @numbers.size)
+    if not @lengthen_columns() { break }
+  }
+
+  var known = copy @grid.rows
+  has_condition = @fill_conditions(edit batch, edit known)
+  @fill_trims(edit batch, edit known)
+  statuses = if @columns.get(@numbers.size) is some(column) {
+    cells.statuses(column)
+  } else {
+    Statuses { blank: known }
+  }
+
+  batch.open_loop = statuses.open_loop
+  known &= statuses.closed_loop | statuses.open_loop | statuses.blank
+  readings = known & has_condition & (batch.has_trim[0] | batch.has_trim[1])
+  Rows { readings, incomplete: known & ~readings, without_status: readings & statuses.blank }
+}
+
+// Each stage goes through every column before the next begins, so that the processor can overlap
+// one column's work with another's.
+simd fn Parser.line_up_columns(edit self) {
+  hint.no_inline()
+  for slot, edit column in @columns { column.load(@grid, edit @cursors[slot]) }
+}
+
+simd fn Parser.read_numbers<whole>(edit self, start: Size, end: Size) {
+  hint.no_inline()
+  for slot in start..end {
+    column = @columns[slot]
+    edit numbers = @numbers[slot]
+    @forms[slot] = match @cursors[slot].length {
+      :short => numbers.read<short_size, whole>(column)
+      :medium => numbers.read<medium_size, whole>(column)
+      :long => numbers.read<long_size, whole>(column)
+    }
+  }
+}
+
+// Makes room for any numbers that were cut off, and returns whether it did.
+inline fn Parser.lengthen_columns(edit self) -> Bool {
+  var has_grown = false
+  for slot, forms in @forms {
+    if forms.unfinished & @grid.rows == 0 or @cursors[slot].length is :long { continue }
+    @cursors[slot].length = if @cursors[slot].length is :short { :medium } else { :long }
+    has_grown = true
+  }
+
+  has_grown
+}
+
+// Returns the lanes that have a speed, a load and a temperature.
+inline fn Parser.fill_conditions(self, edit batch: Batch, edit known: Mask) -> Mask {
+  (speeds, has_rpm) = @whole_numbers(rpm, 0, 16_384, edit known)
+  for k in 0..lane_count { batch.rpm[k] = u16(speeds[k]) }
+
+  (loads, has_load) = @whole_numbers(load, 0, 255, edit known)
+  for k in 0..lane_count { batch.load_percent[k] = u8(loads[k]) }
+
+  hottest: i16 = if @coolant_unit is :c { 215 } else { 419 }
+  (degrees, has_coolant) = @whole_numbers(coolant, -40, hottest, edit known)
+  for k in 0..lane_count {
+    batch.coolant_celsius[k] = celsius(degrees[k], @coolant_unit)
+  }
+
+  has_rpm & has_load & has_coolant
+}
+
+// Returns a column's whole parts, and the lanes that are within the limits whatever their decimals.
+// The other lanes get 0, and of those only the blanks stay known.
+inline fn Parser.whole_numbers(
+  self,
+  slot: Size,
+  low: i16,
+  high: i16,
+  edit known: Mask,
+) -> ([FourDigits; lane_count], Mask) {
+  numbers = @numbers[slot]
+  forms = @forms[slot]
+  var wholes: [FourDigits; lane_count] = [0; lane_count]
+  for k in 0..lane_count { wholes[k] = numbers.first_four(k, forms.negative) }
+  present = forms.valid
+    & bitmask_x64(k => wholes[k] < high)
+    & (~forms.negative | bitmask_x64(k => wholes[k] > low))
+
+  for k in 0..lane_count {
+    wholes[k] = if has_lane(present, k) { wholes[k] } else { 0 }
+  }
+
+  if known & ~present != 0 { known &= present | cells.blanks(@columns[slot]) }
+  (wholes, present)
+}
+
+// This can be a degree off, since it has no decimals to go by, but never across the limit.
+inline fn celsius(degrees: FourDigits, unit: CoolantUnit) -> i16 {
+  claim (result >= 70) == (degrees >= if unit is :c { 70 } else { 158 })
+
+  if unit is :c { degrees } else { (degrees - 32) * 5 / 9 }
+}
+
+inline fn Parser.fill_trims(self, edit batch: Batch, edit known: Mask) {
+  batch.has_trim = [0, 0]
+  for bank in 0..2 {
+    (short, long) = (first_trim + 2 * bank, first_trim + 2 * bank + 1)
+    if long >= @numbers.size { break }
+    has_short = @present_trims(short, edit known)
+    batch.has_trim[bank] = has_short & @present_trims(long, edit known)
+
+    shorts = @numbers[short]
+    longs = @numbers[long]
+    (short_signs, long_signs) = (@forms[short].negative, @forms[long].negative)
+    var totals: [Trim; lane_count] = [0; lane_count]
+    for k in 0..lane_count {
+      totals[k] = rounded(
+        shorts.first_four(k, short_signs) + longs.first_four(k, long_signs),
+        shorts.fifth(k, short_signs) + longs.fifth(k, long_signs),
+      )
+    }
+
+    batch.trims[bank] = totals
+  }
+}
+
+// Returns the lanes that have a trim. Of the rest, only blanks and the scale's ends stay known.
+inline fn Parser.present_trims(self, slot: Size, edit known: Mask) -> Mask {
+  numbers = @numbers[slot]
+  valid = @forms[slot].valid
+  if known & ~valid != 0 {
+    column = @columns[slot]
+    known &= valid | cells.blanks(column) | cells.minus_hundreds(column, @cursors[slot].length.size)
+  }
+
+  valid & bitmask_x64(k => numbers.high[k] < 99)
+}
+
+// Rounds a sum to hundredths, with halves away from zero, and without leaving 16 bits.
+inline fn rounded(hundredths: i16, thousandths: i8) -> Trim {
+  require -19_998 <= hundredths <= 19_998, -18 <= thousandths <= 18
+  claim result == (exact(hundredths, thousandths) + 5 * exact(hundredths, thousandths).sign()) / 10
+
+  is_negative = hundredths.clamp(-2, 2) * 10 + thousandths < 0
+  half: i16 = if is_negative { 4 } else { 5 }
+  hundredths + i16(u16(20 + half + thousandths) / 10) - 2
+}
+
+spec fn exact(hundredths: Int, thousandths: Int) -> Int { 10 * hundredths + thousandths }
