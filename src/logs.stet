@@ -1,8 +1,12 @@
 // Reads the lines of a log into a tally, and pools the logs of one car.
+import masks
+import ./batches { Parser, Rows }
 import ./engine { Reading, Trim }
 import ./fields { Splitter, Thousandths }
 import ./header { CoolantUnit, Hints, Layout, TrimColumns }
-import ./tally { Tally, Totals }
+import ./lanes { Mask, first_lanes }
+import ./lines { Lines }
+import ./tally { Batch, Tally, Totals }
 
 // A row is incomplete if a sensor didn't answer, and damaged if it can't be what a sensor said.
 type BadRow = incomplete | damaged
@@ -102,13 +106,78 @@ pub type Reader {
   pub readonly place: Place,
   layout: Layout? = none,
   splitter: Splitter,
+  parser: Parser? = none,
+  unfinished: List<u8> = [],  // the start of a line that the last piece cut off
 }
 
 pub fn Reader.new(file: Str, hints: Hints) -> Reader {
   Reader { hints, tally: Tally(), place: Place { file, line: 0 }, splitter: Splitter(',') }
 }
 
-pub fn Reader.add_line(edit self, line: [u8]) {
+// Adds the next piece of the log, which is the first `size` bytes of a buffer of at least
+// `grid.buffer_size(size)`. It has the same effect as `add_line` on each of the log's lines.
+pub fn Reader.add_piece(edit self, buffer: [u8], size: Size) {
+  var next = Lines(size), batch = Batch {}
+  loop {
+    count = next.look_ahead(buffer)
+    if count == 0 { break }
+    if @unfinished.is_empty() and edit @parser is some(parser) {
+      rows = parser.read(buffer, next, count, edit batch)
+      added = @add_other_lines(buffer, next, count, rows)
+      @add_batch(batch, rows, first_lanes(added))
+      next.skip(added)
+    } else {
+      @unfinished.extend(next.get(buffer, 0))
+      if @unfinished.ends_with("\r") { _ = @unfinished.pop() }
+      @finish_line()
+      next.skip(1)
+    }
+  }
+
+  @unfinished.extend(buffer[next.position()..size])
+}
+
+// Gives the plain reader the lines that aren't among `rows`. Returns how many of the `count` lines
+// are done with, which is fewer if a new header changed what the rest mean.
+inline fn Reader.add_other_lines(
+  edit self,
+  buffer: [u8],
+  next: Lines,
+  count: Size,
+  rows: Rows,
+) -> Size {
+  lines_before = @place.line
+  var others = first_lanes(count) & ~(rows.readings | rows.incomplete)
+  while others != 0 {
+    lane = masks.first_set_bit(others)
+    layout = @layout
+    @place.line = lines_before + lane
+    line = next.get(buffer, lane)
+    @add_line(line.strip_suffix("\r") else line)
+    if @layout != layout { return lane + 1 }
+    others = masks.clear_first_set_bit(others)
+  }
+
+  @place.line = lines_before + count
+  count
+}
+
+inline fn Reader.add_batch(edit self, batch: Batch, rows: Rows, wanted: Mask) {
+  @tally.add_batch(batch, rows.readings & wanted)
+  @remarks.incomplete += (rows.incomplete & wanted).count_ones()
+  @remarks.lacks_fuel_status |= rows.without_status & wanted != 0
+}
+
+const byte_order_mark = "\u{feff}"
+
+fn Reader.finish_line(edit self) {
+  line = replace(edit @unfinished, [])
+  has_mark = @place.line == 0 and line.starts_with(byte_order_mark)
+  @add_line(if has_mark { line[byte_order_mark.size..] } else { line[..] })
+}
+
+// The plain reader, which defines what a line means.
+fn Reader.add_line(edit self, line: [u8]) {
   @place.line += 1
   if line.trim() is [] | ['#', ..] { return }
 
@@ -133,6 +202,7 @@ fn read_line(edit splitter: Splitter, line: [u8], layout: Layout) -> Reading {
 }
 
 fn Reader.use_layout(edit self, layout: Layout) {
+  if @layout != layout { @parser = Parser(layout) }
   @layout = layout
   @splitter = Splitter(layout.separator)
   if layout.banks[1] is not none { @remarks.has_second_bank = true }
@@ -150,6 +220,7 @@ fn Reader.set_aside(edit self, line: [u8], bad: BadRow) {
 }
 
 pub fn Reader.finish(edit self) -> Contents {
+  if not @unfinished.is_empty() { @finish_line() }
   if @layout is none { fail header.Problem.no_header }
   Contents { totals: @tally.finish(), remarks: @remarks }
 }

@@ -1,11 +1,25 @@
 import ./engine { Condition, Unusable }
+import ./grid
+import ./trips { any_log }
 import ./sums { Sums }
 
 const names = "rpm,load,coolant_c,fuel_status,stft1,ltft1,stft2,ltft2"
 
-fn read_log(text: Str) -> Contents {
-  var reader = Reader("log", Hints {})
-  for line in text.lines() { reader.add_line(line) }
+// The plain version, a line at a time.
+fn plain_read_log(text: Str, hints: Hints = Hints {}) -> Contents {
+  var reader = Reader("log", hints)
+  for line in text.trim_prefix("\u{feff}").lines() { reader.add_line(line) }
+  reader.finish()
+}
+
+// As in the program, each piece is written over the last.
+fn read_log(text: Str, hints: Hints = Hints {}, piece_size: Size = 100_000) -> Contents {
+  var reader = Reader("log", hints), buffer = List.filled(grid.buffer_size(piece_size), u8(0))
+  for piece in text.bytes.chunks(piece_size) {
+    buffer[..piece.size].copy_from(piece)
+    reader.add_piece(buffer, piece.size)
+  }
+
   reader.finish()
 }
 
@@ -84,3 +98,22 @@ test "a second header can change the columns and their units" {
 
 expect read_log("") fails header.Problem.no_header
 expect read_log("800,20,90,1,2") fails header.Problem.no_header
+
+const sample: Str = embed "../examples/driveway.csv"
+
+test "a sample log is read as the plain version reads it, however it's cut" {
+  text = each("", "\u{feff}") + sample.replace("\n", each("\n", "\r\n")).trim()
+  expect read_log(text, piece_size: each(2, 100, 2048, 100_000)) == plain_read_log(text)
+}
+
+test "a piece that's larger than a grid's window matches the plain version" {
+  row = "800,20,90,2,1,2,3,4,{"x".repeat(each(400, 1979, 1981, 70_000))}\n"
+  text = "{names},note\n" + row.repeat(150_000 / row.size)
+  expect read_log(text) == plain_read_log(text)
+}
+
+test "a generated log matches the plain version" (seed: u64, hints: Hints, cut: u16) {
+  text = any_log(seed)
+  trace(text)
+  expect read_log(text, hints, 500 + Int(cut)) == plain_read_log(text, hints)
+}

@@ -8,6 +8,7 @@ import ./diagnosis
 import ./faults { Fault }
 import ./header { CoolantUnit, Hints }
 import ./logs { Contents }
+import ./pieces
 import ./report
 import ./summary
 
@@ -30,7 +31,7 @@ type Failure = invalid_input(Text) | read_failed(Text) | write_failed(Text)
 fn read_log(file: cli.File?, hints: Hints) -> Contents {
   var reader = logs.Reader(file?.text() else "standard input", hints)
   {
-    io.reader_or_stdin(file?.path()).each_line(line => reader.add_line(line))
+    pieces.for_each(file?.path(), (buffer, size) => reader.add_piece(buffer, size))
     reader.finish()
   } catch e {
     match e {

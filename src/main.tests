@@ -63,6 +63,15 @@ test "the first log with a problem is named, though a later one is read sooner" 
   })
 }
 
+test "a file of several pieces is read as standard input is" with scenarios {
+  log = names + lean_idle.repeat(800) + "oops"
+  with_tool(() => {
+    write_file("large", log)
+    expect run_command("large").stdout.replace("large:", "standard input:").words().list()
+      == run_command("", input: log).stdout.words().list()
+  })
+}
+
 test "a second bank that wasn't logged shows as not recorded" with scenarios {
   with_tool(() => {
     expect run_command("lean.csv --banks 2").stdout.contains("lean (20)   not recorded")

@@ -68,7 +68,7 @@ simd fn Batch.labels(self) -> [u8; lane_count] {
 }
 
 // Adds the readings in the lanes that `rows` names. The other lanes may hold anything.
-pub simd fn Totals.add(edit self, batch: Batch, rows: Mask) {
+simd fn Totals.add(edit self, batch: Batch, rows: Mask) {
   @readings += rows.count_ones()
   labels = batch.labels()
   for reason in Unusable.all {
@@ -104,6 +104,8 @@ pub fn Tally.add(edit self, reading: Reading) {
 
   @rows += 1
 }
+
+pub fn Tally.add_batch(edit self, batch: Batch, rows: Mask) { @totals.add(batch, rows) }
 
 fn Tally.flush(edit self) {
   @totals.add(@batch, first_lanes(@rows))

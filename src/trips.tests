@@ -1,0 +1,92 @@
+// Generates logs in many styles, with more oddities than any real one has.
+import random { Rng }
+
+const blanks: List<Text> = ["", "-", "N/A", "n/a", "NaN", " ", "--"]
+
+const statuses: List<Text> = [
+  "2", "2", "16", "Closed loop", "cl", "0", "1", "4", "8", "OL", "Open loop",
+]
+
+const odd_fields: List<Text> = [
+  "-100", "-100.0", "-100.001", "100", "100.001", "99", "98.9999", "-99.2", "-40", "-40.5", "-0",
+  "-0.0004", "-0.5", "69.9996", "70", "157.999", "158", "215", "215.1", "255", "255.1", "419.1",
+  "399.9", "400", "1200", "2400", "9999", "16384", "16385", "007", ".5", "-.5", "5.", "+5", "+",
+  "1.2.3", "1e3", "5 ", "  5", "\t5", "5\r", "3", "x", "#", "°", "\"", "\"5\"", "\"5\"5", "5\"",
+  " \"5\"", "\"5\"\"5\"", "\"1,5\"", "\"1;5\"", "\"\t5\"", "\"5\r\"", "\"CL, using O2\"", "\" 5\"",
+]
+
+type Style {
+  separator: Text,
+  point: Text,
+  quote: Text,
+  ending: Text,
+  places: Size,
+  names: List<Text>,
+}
+
+fn one_of(edit rng: Rng, choices: [Text]) -> Text { choices[rng.below(choices.size)] }
+
+fn any_style(edit rng: Rng) -> Style {
+  var names: List<Text> = ["rpm", "load", one_of(edit rng, ["ect_c", "ect_f"]), "stft1", "ltft1"]
+  if rng.below(4) > 0 { names.extend(["stft2", "ltft2"]) }
+  if rng.below(4) > 0 { names.push("fuel_status") }
+  names.grow_by([0, 1, 12][rng.below(3)], "other")
+  rng.shuffle(edit names)
+
+  separator = one_of(edit rng, [",", ",", ";", "\t", "|"])
+  quote = one_of(edit rng, ["", "", "\""])
+  Style {
+    point: if separator == "," and quote == "" { "." } else { one_of(edit rng, [".", ","]) },
+    separator,
+    quote,
+    ending: one_of(edit rng, ["\n", "\r\n"]),
+    places: [0, 1, 3, 5, 8, 21][rng.below(6)],
+    names,
+  }
+}
+
+fn Style.number(self, edit rng: Rng, low: Int, high: Int) -> Text {
+  var text = "{low + rng.below(high - low)}"
+  for place in 0..rng.below(@places + 1) {
+    text.add("{if place == 0 { @point } else { "" }}{rng.below(10)}")
+  }
+
+  text
+}
+
+fn Style.field(self, edit rng: Rng, name: Str, rarity: Size) -> Text {
+  if rng.below(rarity) == 0 { return one_of(edit rng, odd_fields) }
+  if rng.below(rarity) == 0 { return one_of(edit rng, blanks) }
+  match name {
+    "rpm" => @number(edit rng, 300, 3500)
+    "load" => @number(edit rng, 0, 120)
+    "ect_c" => @number(edit rng, -41, 216)
+    "ect_f" => @number(edit rng, 150, 200)
+    "fuel_status" => one_of(edit rng, statuses)
+    else => @number(edit rng, -25, 25)
+  }
+}
+
+fn Style.line(self, cells: [Text]) -> Text {
+  cells.map(cell => @quote + cell + @quote).join(@separator) + @ending
+}
+
+pub fn any_log(seed: u64) -> Text {
+  var rng = random.new(seed), style = any_style(edit rng), log = style.line(style.names)
+  rarity = [8, 50, 2000][rng.below(3)]
+  for _ in 0..rng.below(150) {
+    if rng.below(100) == 0 {
+      style = any_style(edit rng)
+      log += style.line(style.names)
+    }
+
+    if rng.below(rarity) == 0 {
+      empty_row = style.separator.repeat(style.names.size - 1) + "\n"
+      log += one_of(edit rng, ["#", " #", "\n", " \r\n", "noise\n", style.separator, empty_row])
+    }
+
+    log += style.line(style.names.map(name => style.field(edit rng, name, rarity)))
+  }
+
+  log
+}
