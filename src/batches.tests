@@ -17,7 +17,7 @@ test "ordinary rows are answered without the plain reader" {
     "0,812.75,21.96078431372549,158,2,3.906,7.031,-1.5,-0.005",
     "1,3000,90,157.9,Open loop,-12.50000,0.78125,-100,-100.0",
     "2, 800, 20, -39,, 1, 2, N/A, 99.2",
-    "3,800,-,190,2,1,2,3,4",
+    `"3","800","-","190","CL, using O2","1,5","2","3","4"`,
     "4,800,20,190,2,NaN,2,3,",
   ])
 

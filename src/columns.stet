@@ -43,6 +43,12 @@ pub inline fn Column.load(edit self, grid: Grid, edit cursor: Cursor) {
   @terminator = [grid.separator; lane_count]
   if cursor.position == grid.width - 1 { @end_with_line(cursor.length.size) }
 
+  if grid.has_quotes {
+    quoted = lanes_with(@planes[0], '"')
+    @terminator = blend(quoted, @planes[0], @terminator)
+    @drop_first_byte(quoted, cursor.length.size)
+  }
+
   spaces = grid.rows & lanes_with(@planes[0], ' ')
   if spaces != 0 { @drop_first_byte(spaces, cursor.length.size) }
 }

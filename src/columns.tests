@@ -36,3 +36,9 @@ test "a field loses one space before it, and the line's ending" {
   grid = grid_of(["a,1\r", "a, 2", "a,  3", "a,4\r\r", "a,\r", "a,5\r6"], 2)
   expect fields_at(grid, edit cursor) == ["1", "2", " 3", "4\r", "", "5\r6"]
 }
+
+test "a field loses its quotes" {
+  var cursor = Cursor { position: each(0..3) }
+  grid = grid_of([`"1,5"`, `""`, "2", `" 3"`].map(field => "{field},{field},{field}\r"), 3)
+  expect fields_at(grid, edit cursor) == ["1.5", "", "2", "3"]
+}

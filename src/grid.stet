@@ -27,6 +27,9 @@ pub type Grid {
   // The lines that have `width` fields, and can't be blank or comments. Other lanes hold junk.
   pub readonly rows: Mask = 0,
 
+  // In those rows, a quote can only be one of a pair around a whole field.
+  pub readonly has_quotes: Bool = false,
+
   // Up to plane `size`, each line is padded with line feeds, and has at least one.
   pub readonly planes: List<Plane> = [],
   pub readonly size: Size = 0,
@@ -48,7 +51,7 @@ pub simd fn Grid.load(edit self, buffer: [u8], next: Lines, count: Size) {
   for k in 0..lane_count { sizes[k] = u16(min(bounds[k + 1] -% bounds[k] -% 1, 0xffff)) }
   for k in 0..2 * lane_count { offsets[k] = u8.wrap(starts[k / 2] >> (8 * (k % 2))) }
   @rows = first_lanes(count) & bitmask_x64(k => sizes[k] <= max_line_size)
-  if @width > max_columns or next.may_have_quotes() { @rows = 0 }
+  if @width > max_columns { @rows = 0 }
   if @rows == 0 { return }
 
   @size = 0
@@ -59,6 +62,9 @@ pub simd fn Grid.load(edit self, buffer: [u8], next: Lines, count: Size) {
     @add_tile(buffer[origin + @size..], offsets, sizes, has_endings: longer != @rows)
     if longer == 0 { break }
   }
+
+  @has_quotes = next.may_have_quotes()
+  if @has_quotes { @follow_quotes() }
 
   first = @planes[0]
   @rows &= lanes_with(@counts[@size / group_size], u8(@width - 1))
@@ -118,14 +124,47 @@ simd fn Grid.add_tile(
   edit counts = @counts[@size / group_size..][..tile_size / group_size + 1]
   var total = copy counts[0]
   for group in 0..tile_size / group_size {
-    var found = [u8(0); lane_count]
-    for at in 0..group_size {
-      found = counting(found, tile[group_size * group + at], separator)
-    }
-
-    for k in 0..lane_count { total[k] = total[k].saturating_add(found[k]) }
+    total = count_group(total, tile[group * group_size..], separator)
     counts[group + 1] = total
   }
 
   @size += tile_size
+}
+
+// Drops each row that uses quotes in any other way, or has a CR before its end, which the plain
+// reader may take for the end of a quoted row. Separators in quotes are replaced, and not counted.
+simd fn Grid.follow_quotes(edit self) {
+  hint.no_inline()
+  separator = @separator
+  rows = @rows
+  stand_in: u8 = if separator == ',' { '.' } else { '?' }  // A decimal comma keeps its meaning.
+  var inside: Mask = 0, at_start = u64.max_value(), closed: Mask = 0, returned: Mask = 0
+  var odd: Mask = 0, has_replaced = false
+  for edit plane in @planes[..@size] {
+    (quotes, separators) = (lanes_with(plane, '"'), lanes_with(plane, separator))
+    (returns, feeds) = (lanes_with(plane, '\r'), lanes_with(plane, '\n'))
+    odd |= (quotes & ~(inside | at_start))
+      | ((returned | (closed & ~(separators | returns))) & ~feeds)
+    (closed, inside, at_start, returned) = (quotes & inside, quotes ^ inside, separators, returns)
+    if separators & inside & rows != 0 {
+      plane = blend(separators & inside, [stand_in; lane_count], plane)
+      has_replaced = true
+    }
+  }
+
+  @rows &= ~(odd | inside)
+  if has_replaced { @count_again() }
+}
+
+simd fn Grid.count_again(edit self) {
+  for group in 0..@size / group_size {
+    @counts[group + 1] = count_group(@counts[group], @planes[group * group_size..], @separator)
+  }
+}
+
+inline fn count_group(before: Plane, planes: [Plane], separator: u8) -> Plane {
+  var found = [u8(0); lane_count]
+  for at in 0..group_size { found = counting(found, planes[at], separator) }
+  for k in 0..lane_count { found[k] = before[k].saturating_add(found[k]) }
+  found
 }

@@ -29,3 +29,8 @@ test "a grid takes up to 255 columns" {
   expect grid_of([",".repeat(254), ",".repeat(255), ",".repeat(510)], 255).rows == 0b001
   expect grid_of([",".repeat(255)], 256).rows == 0
 }
+
+test "quotes are allowed only around whole fields" {
+  odd: Text = each(`"a,b`, `"a,b"`, `a"a",b`, `"a"a,b`, `"a""a",b`, `a, "b"`, `a,"b`, "\"a\",b\r\r")
+  expect grid_of([`"a,a",""`, odd, "a,\"b\"\r"], 2).rows == 0b101
+}
