@@ -87,6 +87,7 @@ pub simd fn Parser.read(
 simd fn Parser.line_up_columns(edit self) {
   hint.no_inline()
   for slot, edit column in @columns { column.load(@grid, edit @cursors[slot]) }
+  for slot, edit column in @columns { column.unwrap(@grid, @cursors[slot]) }
 }
 
 simd fn Parser.read_numbers<whole>(edit self, start: Size, end: Size) {

@@ -75,27 +75,25 @@ pub inline fn Numbers.read<size, whole>(edit self, column: Column) -> Forms {
   }
 
   valid = inside[0] & lanes_below(largest, 10) & ~unfinished & ~too_large
-  @high = two_digits(valid, digits[0], digits[1])
-  @low = two_digits(valid, digits[2], digits[3])
-  for k in 0..lane_count {
-    @last[k] = if has_lane(valid, k) { digits[4][k] } else { 0 }
-  }
-
+  @high = two_digits(digits[0], digits[1])
+  @low = two_digits(digits[2], digits[3])
+  for k in 0..lane_count { @last[k] = ones[Int(digits[4][k] & 15)] }
   Forms { valid, negative, unfinished }
 }
 
-// Vectors can look bytes up faster than they can multiply them.
-const tens: [u8; 16] = [0, 10, 20, 30, 40, 50, 60, 70, 80, 90, 0, 0, 0, 0, 0, 0]
+// Vectors look bytes up faster than they multiply them. The lanes that aren't valid may hold any
+// bytes, and these give them some number that's in range.
+type Tens = u8 where it <= 90
+const tens: [Tens; 16] = [0, 10, 20, 30, 40, 50, 60, 70, 80, 90, 0, 0, 0, 0, 0, 0]
+const ones: [Digit; 16] = [0, 1, 2, 3, 4, 5, 6, 7, 8, 9, 0, 0, 0, 0, 0, 0]
 
-// The lanes that aren't valid hold any bytes, which wrap here and are then dropped.
-inline fn two_digits(valid: Mask, first: Plane, second: Plane) -> [TwoDigits; lane_count] {
-  var sums = [u8(0); lane_count], kept: [TwoDigits; lane_count] = [0; lane_count]
-  for k in 0..lane_count { sums[k] = tens[Int(first[k] & 15)] +% second[k] }
+inline fn two_digits(first: Plane, second: Plane) -> [TwoDigits; lane_count] {
+  var sums: [TwoDigits; lane_count] = [0; lane_count]
   for k in 0..lane_count {
-    kept[k] = if has_lane(valid, k) { sums[k] } else { 0 }
+    sums[k] = tens[Int(first[k] & 15)] + ones[Int(second[k] & 15)]
   }
 
-  kept
+  sums
 }
 
 // A comma differs from a point in one bit.

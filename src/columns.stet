@@ -39,7 +39,10 @@ pub inline fn Column.load(edit self, grid: Grid, edit cursor: Cursor) {
     :medium => @line_up<medium_size>(grid, edit cursor)
     :long => @line_up<long_size>(grid, edit cursor)
   }
+}
 
+// Finishes a load. It takes off a field's quotes and a space before it, and finds what ends it.
+pub inline fn Column.unwrap(edit self, grid: Grid, cursor: Cursor) {
   @terminator = [grid.separator; lane_count]
   if cursor.position == grid.width - 1 { @end_with_line(cursor.length.size) }
 

@@ -5,6 +5,7 @@ import ./grids { grid_of }
 fn fields_at(grid: Grid, edit cursor: Cursor) -> List<Text?> {
   var column = Column {}
   column.load(grid, edit cursor)
+  column.unwrap(grid, cursor)
   List.filled_by(grid.rows.count_ones(), lane => {
     bytes = List.filled_by(cursor.length.size, at => column.planes[at][lane])
     bytes.find(column.terminator[lane]).map(end => bytes[..end].utf8_lossy())

@@ -124,7 +124,7 @@ simd fn Grid.add_tile(
   edit counts = @counts[@size / group_size..][..tile_size / group_size + 1]
   var total = copy counts[0]
   for group in 0..tile_size / group_size {
-    total = count_group(total, tile[group * group_size..], separator)
+    total = count_group(total, separator, at => tile[group * group_size + at])
     counts[group + 1] = total
   }
 
@@ -158,13 +158,14 @@ simd fn Grid.follow_quotes(edit self) {
 
 simd fn Grid.count_again(edit self) {
   for group in 0..@size / group_size {
-    @counts[group + 1] = count_group(@counts[group], @planes[group * group_size..], @separator)
+    @counts[group + 1] =
+      count_group(@counts[group], @separator, at => @planes[group * group_size + at])
   }
 }
 
-inline fn count_group(before: Plane, planes: [Plane], separator: u8) -> Plane {
+inline fn count_group(before: Plane, separator: u8, plane_at: fn(Size) -> Plane) -> Plane {
   var found = [u8(0); lane_count]
-  for at in 0..group_size { found = counting(found, planes[at], separator) }
+  for at in 0..group_size { found = counting(found, plane_at(at), separator) }
   for k in 0..lane_count { found[k] = before[k].saturating_add(found[k]) }
   found
 }

@@ -58,9 +58,9 @@ pub fn Lines.look_ahead(edit self, buffer: [u8]) -> Size {
     at = @searched
     @search(buffer[at..at + stretch_size])
     @searched = at + stretch_size
-    while @starts[@end] > @size { @end -= 1 }
   }
 
+  while @starts[@end] > @size { @end -= 1 }  // The last stretch goes past the text.
   var count = min(@end - @first, lane_count)
   while count > 1 and @starts[@first + count - 1] - @starts[@first] > 0xffff { count -= 1 }
   count

@@ -117,7 +117,7 @@ pub fn Reader.new(file: Str, hints: Hints) -> Reader {
 // Adds the next piece of the log, which is the first `size` bytes of a buffer of at least
 // `grid.buffer_size(size)`. It has the same effect as `add_line` on each of the log's lines.
 pub fn Reader.add_piece(edit self, buffer: [u8], size: Size) {
-  var next = Lines(size), batch = Batch {}
+  var next = Lines(size), batch = Box.of(Batch {})  // On the heap, its vectors are aligned.
   loop {
     count = next.look_ahead(buffer)
     if count == 0 { break }
