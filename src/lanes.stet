@@ -6,7 +6,10 @@ pub const lane_count = 64
 // A set of lanes, with the first in the lowest bit.
 pub type Mask = u64
 
-pub inline fn has_lane(mask: Mask, lane: Lane64) -> Bool { (mask >> lane) & 1 != 0 }
+// Picking the byte first lets this be vectorized on processors that are older than AVX2.
+pub inline fn has_lane(mask: Mask, lane: Lane64) -> Bool {
+  u8.wrap(mask >> (lane / 8 * 8)) & (u8(1) << (lane % 8)) != 0
+}
 
 pub inline fn first_lanes(count: Size) -> Mask {
   require count <= lane_count
