@@ -33,3 +33,14 @@ awk 'BEGIN {
 "$PROGRAM" large.csv > out
 grep -o '[-+][0-9.]*% ±[0-9.]* [a-z, ]*([0-9,]*)' out | tr -cd '0-9.+ \n-' | tr -s ' ' > found
 diff expected found
+
+# The same rows give the same report when they're quoted, have more decimals, or come from a pipe.
+sed 's/,/";"/g; s/\./,/g; s/.*/"&"/' large.csv | "$PROGRAM" | diff out -
+sed 's/\.[0-9]*/&000/g' large.csv | awk '{ printf "%s\r\n", $0 }' > decimals.csv
+"$PROGRAM" decimals.csv | diff out -
+
+# So they do when they're in 51 files, which are read on all cores.
+awk 'NR == 1 { names = $0; next }
+  NR % 10000 == 2 { close(part); part = "part" NR ".csv"; print names > part }
+  { print > part }' large.csv
+"$PROGRAM" part*.csv | diff out -
