@@ -1,6 +1,5 @@
 // Turns up to 64 lines into a batch of readings. It only answers for a line if it's sure of what
 // the plain reader in logs.stet would say.
-import hint
 import masks { bitmask_x64 }
 import ./cells { Forms, FourDigits, Numbers, Statuses }
 import ./columns { Column, Cursor, long_size, medium_size, short_size }
@@ -85,13 +84,11 @@ pub simd fn Parser.read(
 // Each stage goes through every column before the next begins, so that the processor can overlap
 // one column's work with another's.
 simd fn Parser.line_up_columns(edit self) {
-  hint.no_inline()
   for slot, edit column in @columns { column.load(@grid, edit @cursors[slot]) }
   for slot, edit column in @columns { column.unwrap(@grid, @cursors[slot]) }
 }
 
 simd fn Parser.read_numbers<whole>(edit self, start: Size, end: Size) {
-  hint.no_inline()
   for slot in start..end {
     column = @columns[slot]
     edit numbers = @numbers[slot]

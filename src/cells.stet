@@ -48,6 +48,7 @@ pub inline fn Numbers.read<size, whole>(edit self, column: Column) -> Forms {
   values[0] = blend(signs, zeros, values[0])
 
   // Start as if the second byte were the point, and move the digits up for as long as it isn't.
+  // `largest` takes in every byte but the point, so it ends below 10 if they were all digits.
   var digits = [zeros; 5], largest = copy values[0], before_point = u64.max_value()
   var too_large: Mask = 0
   last_point = min(whole + 1, 4)

@@ -1,8 +1,9 @@
 // Up to 64 lines of a log, transposed: plane n holds the nth byte of every line. So one vector
 // instruction takes the same step in all of them.
-import hint
 import masks { Lane64, bitmask_x64 }
-import ./lanes { Mask, Plane, blend, counting, first_lanes, lane_count, lanes_with, zeros }
+import ./lanes {
+  Mask, Plane, blend, counting, first_lanes, has_lane, lane_count, lanes_with, zeros,
+}
 import ./lines { Lines }
 
 // A grid leaves out lines with more bytes or columns than this, and the plain reader takes them.
@@ -40,40 +41,60 @@ pub type Grid {
 
 pub fn Grid.new(separator: u8, width: Size) -> Grid { Grid { separator, width } }
 
-// Fills the grid with the next `count` lines.
-pub simd fn Grid.load(edit self, buffer: [u8], next: Lines, count: Size) {
-  require count <= lane_count
+// Fills the grid with the next `count` lines. If this were `simd`, `add_tile` would be inlined, and
+// be slower for unpacking all the offsets onto the stack.
+pub fn Grid.load(edit self, buffer: [u8], next: Lines, count: Size) {
+  origin = min(next.position(), buffer.size - window_size)
+  spans = measure(next, count, u32(origin))
+  @rows = if @width <= max_columns { spans.fitting } else { 0 }
+  if @rows == 0 { return }
 
+  room = spans.longest + tile_size + spare_planes
+  if @planes.size < room {
+    @planes.grow_to(room, zeros)
+    @counts.grow_to(room / group_size, zeros)
+  }
+
+  @size = 0
+  while @size <= spans.longest { @add_tile(buffer[origin + @size..], spans) }
+
+  @has_quotes = next.may_have_quotes()
+  if @has_quotes { @follow_quotes() }
+  @rows &= @regular_lines()
+}
+
+// Where each line is in the window.
+data Spans {
+  offsets: [u8; 2 * lane_count],  // 16 bits each
+  sizes: [u16; lane_count],
+  fitting: Mask,  // the lines that aren't too long
+  shortest: u16,
+  longest: u16,
+}
+
+simd fn measure(next: Lines, count: Size, origin: u32) -> Spans {
+  // Only lanes past `count` can wrap here, and they're left out.
   bounds = next.bounds()
-  origin = u32(min(next.position(), buffer.size - window_size))
   var starts = [u16(0); lane_count], sizes = [u16(0); lane_count], offsets = [u8(0); 2 * lane_count]
   for k in 0..lane_count { starts[k] = u16.wrap(bounds[k] -% origin) }
   for k in 0..lane_count { sizes[k] = u16(min(bounds[k + 1] -% bounds[k] -% 1, 0xffff)) }
   for k in 0..2 * lane_count { offsets[k] = u8.wrap(starts[k / 2] >> (8 * (k % 2))) }
-  @rows = first_lanes(count) & bitmask_x64(k => sizes[k] <= max_line_size)
-  if @width > max_columns { @rows = 0 }
-  if @rows == 0 { return }
 
-  @size = 0
-  loop {
-    if @planes.size < @size + tile_size + spare_planes { @grow() }
-    reached = u16(@size + tile_size)
-    longer = @rows & bitmask_x64(k => sizes[k] >= reached)
-    @add_tile(buffer[origin + @size..], offsets, sizes, has_endings: longer != @rows)
-    if longer == 0 { break }
+  fitting = first_lanes(count) & bitmask_x64(k => sizes[k] <= max_line_size)
+  for k in 0..lane_count {
+    sizes[k] = if has_lane(fitting, k) { sizes[k] } else { 0 }
   }
 
-  @has_quotes = next.may_have_quotes()
-  if @has_quotes { @follow_quotes() }
-
-  first = @planes[0]
-  @rows &= lanes_with(@counts[@size / group_size], u8(@width - 1))
-    & bitmask_x64(k => first[k] > ' ' and first[k] != '#')
+  var shortest: u16 = 0xffff, longest: u16 = 0
+  for k in 0..lane_count { shortest = min(shortest, sizes[k]) }
+  for k in 0..lane_count { longest = max(longest, sizes[k]) }
+  Spans { offsets, sizes, fitting, shortest, longest }
 }
 
-fn Grid.grow(edit self) {
-  @planes.grow_to(@size + 4 * tile_size + spare_planes, zeros)
-  @counts.grow_to(@planes.size / group_size, zeros)
+simd fn Grid.regular_lines(self) -> Mask {
+  first = @planes[0]
+  lanes_with(@counts[@size / group_size], u8(@width - 1))
+    & bitmask_x64(k => first[k] > ' ' and first[k] != '#')
 }
 
 // Offsets are loaded four at a time, since loads are what a tile mostly waits for.
@@ -82,16 +103,9 @@ inline fn offset_of(offsets: [u8; 2 * lane_count], lane: Lane64) -> Size {
 }
 
 // Adds the next 16 bytes of every line.
-simd fn Grid.add_tile(
-  edit self,
-  window: [u8],
-  offsets: [u8; 2 * lane_count],
-  sizes: [u16; lane_count],
-  has_endings: Bool,
-) {
+simd fn Grid.add_tile(edit self, window: [u8], spans: Spans) {
   require window.size >= 0xffff + tile_size
 
-  hint.no_inline()
   separator = @separator
 
   // Each quarter of these vectors is a square of 16 lines by 16 bytes, which is transposed by
@@ -99,7 +113,7 @@ simd fn Grid.add_tile(
   var squares = [[u8(0); lane_count]; tile_size], tile = [[u8(0); lane_count]; tile_size]
   for line in 0..16 {
     for quarter in 0..4 {
-      start = offset_of(offsets, 16 * quarter + line)
+      start = offset_of(spans.offsets, 16 * quarter + line)
       bytes = window[start..start + 16]
       for k in 0..16 { squares[line][16 * quarter + k] = bytes[k] }
     }
@@ -109,10 +123,10 @@ simd fn Grid.add_tile(
     for k in 0..lane_count { tile[at][k] = squares[k % 16][k / 16 * 16 + at] }
   }
 
-  if has_endings {
+  if spans.shortest < @size + tile_size {
     passed = u16(@size)
     var left = [u8(0); lane_count]
-    for k in 0..lane_count { left[k] = u8(min(max(sizes[k], passed) - passed, 255)) }
+    for k in 0..lane_count { left[k] = u8(min(max(spans.sizes[k], passed) - passed, 255)) }
     for at in 0..tile_size {
       tile[at] = blend(bitmask_x64(k => left[k] > u8(at)), tile[at], ['\n'; lane_count])
     }
@@ -134,7 +148,6 @@ simd fn Grid.add_tile(
 // Drops each row that uses quotes in any other way, or has a CR before its end, which the plain
 // reader may take for the end of a quoted row. Separators in quotes are replaced, and not counted.
 simd fn Grid.follow_quotes(edit self) {
-  hint.no_inline()
   separator = @separator
   rows = @rows
   stand_in: u8 = if separator == ',' { '.' } else { '?' }  // A decimal comma keeps its meaning.

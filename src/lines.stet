@@ -1,5 +1,4 @@
 // Finds the lines in a piece of a log, and hands them out up to 64 at a time.
-import hint
 import masks { Lane64, bitmask_x64, clear_first_set_bit, first_set_bit }
 import ./lanes { lane_count, lanes_with }
 
@@ -77,7 +76,6 @@ fn Lines.search(edit self, stretch: [u8]) {
 simd fn Lines.search_sparse<most>(edit self, stretch: [u8]) -> Bool {
   require stretch.size == stretch_size
 
-  hint.no_inline()
   var blocks = [[u8(0); 64]; blocks_per_stretch], nearest_quote = [u8(255); 64]
   var count: Size = 0, missed: u64 = 0
   after_first_byte = @searched + 1
