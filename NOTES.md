@@ -32,3 +32,4 @@
 - The leading faults are the first three, and any more that tie for first.
 - A drive is suggested if one more condition could bring a leading rival level with the first fault.
   Otherwise their checks are. With no suspect, every condition that's still unmeasured is suggested.
+- If several logs have a damaged row or can't be used, the first on the command line is named.

@@ -58,8 +58,8 @@ A score comes from rules of thumb, and isn't a probability. Do the check before 
 
 Proved, for calls that return:
 - The vector code never labels a reading below 70 °C with a driving condition, and converting from
-  Fahrenheit or rounding to whole degrees never makes a cold reading warm. Reading the log into that
-  code, and adding up by its labels, are only tested.
+  Fahrenheit never makes a cold reading warm. Reading the log into that code, which drops a
+  temperature's decimals, and adding up by its labels, are only tested.
 - With any table, every ranked fault holds an abnormal measurement that's in the table of trims.
 - A condition is normal only if each bank was measured there, from at least 20 readings, and none was
   abnormal. A sign that wasn't measured scores nothing.
@@ -70,9 +70,27 @@ Only tested:
 - The masked SIMD counts, sums and sums of squares equal a plain version's exactly, at the edges of
   vectors and batches and with the largest trims. The built program's table also matches awk's on
   half a million rows.
+- The vector reader gives the same totals and counts of bad rows as the plain, line-by-line one, on a
+  sample and on generated logs in many styles. Logs that are read on several cores add up as one does.
 - The averages and spreads, the order of the ranking, and the report's words.
 - That the right fault comes first, on made-up cars. The sample logs are made up too, and no real
   car's log has been tried.
 
-Logs are streamed. Ten million rows (460 MB) took about a second on one core, nearly all of it in
-reading the CSV.
+## Speed
+
+Logs are streamed, one on each core. Each is read 64 lines at a time, with a line in each lane of a
+vector: `lines` finds them, `grid` transposes them, `columns` lines up their fields, `cells` reads
+those, and `batches` makes them into readings. A line that's in any doubt goes to the plain reader in
+`logs`, so a change to what a row means has to be made in both.
+
+`bench/make_logs.py FOLDER` writes a thousand half-hour trips, with 18 million rows in 2.1 GB. With
+those in the page cache, on an AMD EPYC:
+
+| | Time | Peak memory |
+|-|-|-|
+| Four cores, with AVX-512 | 0.08 s | 7 MB |
+| Four cores, with AVX2 | 0.16 s | 7 MB |
+| One core, with AVX-512 | 0.29 s | 4 MB |
+
+Lines are about ten times slower to read if they have a doubled quote, a space after a number, or an
+engine speed of 10,000 rpm or more.
