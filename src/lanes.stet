@@ -8,11 +8,14 @@ pub type Mask = u64
 
 // Picking the byte first lets this be vectorized on processors that are older than AVX2.
 pub inline fn has_lane(mask: Mask, lane: Lane64) -> Bool {
+  claim result == has_bit(mask, lane)
+
   u8.wrap(mask >> (lane / 8 * 8)) & (u8(1) << (lane % 8)) != 0
 }
 
 pub inline fn first_lanes(count: Size) -> Mask {
   require count <= lane_count
+  claim every k in 0..lane_count { has_bit(result, k) == (k < count) }
 
   if count == lane_count { u64.max_value() } else { (u64(1) << count) - 1 }
 }
