@@ -42,6 +42,12 @@ pub type State = driving(Condition) | unusable(Unusable)
 
 pub fn state(rpm: u16, load_percent: u8, coolant_celsius: i16, is_open_loop: Bool) -> State {
   claim (result is :driving(_)) == (coolant_celsius >= 70 and rpm >= 400 and not is_open_loop)
+  claim (result is :unusable(:cold)) == (coolant_celsius < 70)
+  claim if result is :driving(condition) {
+    condition.is_heavy == (load_percent >= 60)
+      and (condition.speed is :low) == (rpm < 1200)
+      and (condition.speed is :high) == (rpm >= 2400)
+  }
 
   if coolant_celsius < warm_celsius { return :unusable(:cold) }
   if rpm < running_rpm { return :unusable(:stopped) }

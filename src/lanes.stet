@@ -6,6 +6,8 @@ pub const lane_count = 64
 // A set of lanes, with the first in the lowest bit.
 pub type Mask = u64
 
+pub const all_lanes = u64.max_value()
+
 // Picking the byte first lets this be vectorized on processors that are older than AVX2.
 pub inline fn has_lane(mask: Mask, lane: Lane64) -> Bool {
   claim result == has_bit(mask, lane)
