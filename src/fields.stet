@@ -1,6 +1,9 @@
 // Splits a line of a log into fields, and reads the numbers in them.
 import csv
 import masks
+import ./numerals {
+  digit, has_digit, in_thousandths, is_number, point, sign_size, value_before, whole_part,
+}
 
 // Where the fields of a line end. It's reused from line to line, so that nothing is allocated.
 pub type Splitter { separator: csv.Separator, ends: List<Size> = [] }
@@ -74,17 +77,24 @@ pub type Thousandths = Int where -1_000_000_000 < it < 1_000_000_000
 // so that 69.9996 degrees is still below 70.
 pub fn thousandths(field: [u8]) -> Thousandths? {
   claim never panics
+  claim (result is not none) == (is_number(field.trim()) and whole_part(field.trim()) < 1_000_000)
+  claim if result is some(value) { value == in_thousandths(field.trim()) }
 
   text = field.trim()
   first = try text.first()
   var at: Size = if first is '-' | '+' { 1 } else { 0 }
   var whole = 0, fraction = 0, has_digits = false
   while at < text.size and text[at].is_digit() {
+    invariant sign_size(text) <= at <= point(text) and has_digits == (at > sign_size(text))
+    invariant whole == value_before(text, at)
+
+    proof numerals.more_digits_are_no_less(text, at + 1, point(text))
     whole = whole * 10 + (text[at] - '0')
     if whole >= 1_000_000 { return none }
     (at, has_digits) = (at + 1, true)
   }
 
+  prove at == point(text)
   if at < text.size and text[at] is '.' | ',' {
     at += 1
     for place in [100, 10, 1] {
@@ -94,7 +104,11 @@ pub fn thousandths(field: [u8]) -> Thousandths? {
       }
     }
 
-    while at < text.size and text[at].is_digit() { at += 1 }
+    while at < text.size and text[at].is_digit() {
+      invariant at > point(text) and every place in point(text) + 1..at { has_digit(text, place) }
+
+      at += 1
+    }
   }
 
   if at < text.size or not has_digits { return none }
