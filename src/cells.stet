@@ -1,8 +1,15 @@
 // Reads 64 fields at once, as numbers, blanks or fuel statuses. It knows the usual spellings, and
 // leaves the other lanes out of its masks, for the plain reader to judge.
+part proofs/cells
+
 import masks { Lane64, bitmask_x64 }
 import ./columns { Column, long_size }
-import ./lanes { Mask, Plane, blend, has_lane, lane_count, lanes_below, lanes_with, zeros }
+import ./lanes {
+  Mask, Plane, all_lanes, blend, has_lane, lane_count, lanes_below, lanes_with, zeros,
+}
+import ./numerals {
+  digit, digits_end, fraction, has_digit, is_negative, is_number, point, whole_part,
+}
 
 pub type Digit = u8 where it <= 9
 pub type TwoDigits = u8 where it <= 99
@@ -30,56 +37,173 @@ pub inline fn Numbers.fifth(self, lane: Lane64, negative: Mask) -> i8 {
   if has_lane(negative, lane) { -i8(@last[lane]) } else { i8(@last[lane]) }
 }
 
+// The digits that `Numbers` keeps, as in 12345.
+pub spec fn five_digits(text: [u8], whole: Int) -> Int {
+  if whole == 2 {
+    1000 * whole_part(text) + fraction(text)
+  } else {
+    10 * whole_part(text) + fraction(text) / 100
+  }
+}
+
+// Each valid lane's field is a number, with this sign and these digits.
+pub spec fn Numbers.are_read_from(self, column: Column, forms: Forms, whole: Int) -> Bool {
+  every k in 0..lane_count {
+    if has_bit(forms.valid, k) {
+      is_number(column.field(k))
+        and has_bit(forms.negative, k) == is_negative(column.field(k))
+        and 1000 * Int(@high[k]) + 10 * Int(@low[k]) + @last[k]
+          == five_digits(column.field(k), whole)
+    }
+  }
+}
+
 // Reads the first `size` planes. `whole` is 4 for 1234.5, and 2 for 12.345. A sign takes the place
 // of a fourth digit.
 pub inline fn Numbers.read<size, whole>(edit self, column: Column) -> Forms {
-  // Every field is padded with zeros. Any byte but a digit becomes 10 or more.
-  var values = [zeros; long_size], inside = [u64(0); long_size], unfinished = u64.max_value()
-  for at in 0..size {
-    unfinished &= bitmask_x64(k => column.planes[at][k] != column.terminator[k])
-    inside[at] = unfinished
-    for k in 0..lane_count {
-      values[at][k] = if has_lane(unfinished, k) { column.planes[at][k] -% '0' } else { 0 }
-    }
-  }
+  claim @are_read_from(column, result, whole)
 
-  negative = lanes_with(column.planes[0], '-')
-  signs = (negative | lanes_with(column.planes[0], '+')) & inside[1] & lanes_below(values[1], 10)
-  values[0] = blend(signs, zeros, values[0])
+  var fields = Padded {}
+  fields.load<size>(column)
+  fields.drop_signs<size>(column)
 
-  // Start as if the second byte were the point, and move the digits up for as long as it isn't.
-  // `largest` takes in every byte but the point, so it ends below 10 if they were all digits.
-  var digits = [zeros; 5], largest = copy values[0], before_point = u64.max_value()
-  var too_large: Mask = 0
-  last_point = min(whole + 1, 4)
-  digits[whole - 1] = values[0]
-  for place in whole..5 { digits[place] = values[place - whole + 2] }
+  var scan = Scan.start<size, whole>(column, fields)
   for at in 1..size {
-    points: Mask = if at <= last_point { before_point & points_in(column.planes[at]) } else { 0 }
-    if at == last_point { too_large |= before_point & inside[at] & ~points }
-    for k in 0..lane_count {
-      largest[k] = if has_lane(points, k) { largest[k] } else { max(largest[k], values[at][k]) }
-    }
+    invariant scan.has_read(column, fields, whole, at)
 
-    if at < last_point {
-      before_point &= inside[at] & lanes_below(values[at], 10)
-      if at == whole { too_large = before_point & ~signs }
-      for place in 1..whole {
-        digits[place - 1] = blend(before_point, digits[place], digits[place - 1])
-      }
+    scan.step<size, whole>(column, fields, at)
+  }
 
-      digits[whole - 1] = blend(before_point, values[at], digits[whole - 1])
-      for place in whole..5 {
-        digits[place] = blend(before_point, values[at + place - whole + 2], digits[place])
-      }
+  valid = fields.inside[0] & lanes_below(scan.largest, 10) & ~fields.unfinished & ~scan.too_large
+  @pack(scan.digits)
+  forms = Forms {
+    valid,
+    negative: lanes_with(column.planes[0], '-'),
+    unfinished: fields.unfinished,
+  }
+
+  proof scan_gives_numbers(column, fields, scan, self, forms, size, whole)
+  forms
+}
+
+// A column's fields, padded with zeros. Any byte but a digit becomes 10 or more.
+data Padded {
+  values: [Plane; long_size] = [zeros; long_size],
+  inside: [Mask; long_size] = [0; long_size],  // the lanes whose fields reach each plane
+  unfinished: Mask = all_lanes,
+  signs: Mask = 0,
+}
+
+inline fn Padded.load<size>(edit self, column: Column) {
+  proved require @holds(column, 0) and @signs == 0
+  claim @holds(column, size) and @signs == 0
+
+  for at in 0..size {
+    invariant @holds(column, at)
+
+    @load_plane(column, at)
+  }
+}
+
+inline fn Padded.load_plane(edit self, column: Column, at: Size) {
+  proved require @holds(column, at) and @signs == 0
+  claim @holds(column, at + 1)
+
+  @unfinished &= ~column.ends_at(at)
+  @inside[at] = @unfinished
+  var values = copy zeros
+  for k in 0..lane_count { values[k] = column.planes[at][k] -% '0' }
+  @values[at] = blend(@unfinished, values, zeros)
+}
+
+// A sign that has a digit after it becomes a leading zero.
+inline fn Padded.drop_signs<size>(edit self, column: Column) {
+  proved require @holds(column, size) and @signs == 0
+  claim @holds(column, size)
+
+  first = column.planes[0]
+  @signs =
+    (lanes_with(first, '-') | lanes_with(first, '+')) & @inside[1] & lanes_below(@values[1], 10)
+  @values[0] = blend(@signs, zeros, @values[0])
+}
+
+// Starts as if the second byte were the point, and moves the digits up for as long as it isn't.
+// `largest` takes in every byte but the point, so it ends below 10 if they were all digits.
+data Scan {
+  digits: [Plane; 5],
+  largest: Plane,
+  before_point: Mask = all_lanes,
+  too_large: Mask = 0,
+}
+
+inline fn Scan.start<size, whole>(column: Column, fields: Padded) -> Scan {
+  proved require fields.holds(column, size)
+  claim result.has_read(column, fields, whole, 1)
+
+  var digits = [zeros; 5]
+  digits[whole - 1] = fields.values[0]
+  for place in whole..5 { digits[place] = fields.values[place - whole + 2] }
+  Scan { digits, largest: fields.values[0] }
+}
+
+inline fn Scan.step<size, whole>(edit self, column: Column, fields: Padded, at: Size) {
+  proved require 1 <= at < size
+    and fields.holds(column, size)
+    and @has_read(column, fields, whole, at)
+  claim @has_read(column, fields, whole, at + 1)
+
+  last_point = min(whole + 1, 4)
+  points: Mask = if at <= last_point { @before_point & points_in(column.planes[at]) } else { 0 }
+  if at == last_point { @too_large |= @before_point & fields.inside[at] & ~points }
+  @largest = blend(points, @largest, larger(@largest, fields.values[at]))
+  if at >= last_point { return }
+
+  @before_point &= fields.inside[at] & lanes_below(fields.values[at], 10)
+  prove every k in 0..lane_count {
+    has_bit(fields.unfinished, k)
+      or has_bit(@before_point, k) == (digits_end(column.field(k), 1) > at)
+  }
+
+  if at == whole { @too_large = @before_point & ~fields.signs }
+  move_point<whole>(edit @digits, @before_point, fields.values, at)
+}
+
+inline fn larger(a: Plane, b: Plane) -> Plane {
+  claim every k in 0..lane_count { result[k] == max(a[k], b[k]) }
+
+  var found = [u8(0); lane_count]
+  for k in 0..lane_count { found[k] = max(a[k], b[k]) }
+  found
+}
+
+// In these lanes, the byte at `at` turned out to be a digit, so the point may be the next one.
+inline fn move_point<whole>(
+  edit digits: [Plane; 5],
+  lanes: Mask,
+  values: [Plane; long_size],
+  at: Size,
+) {
+  claim every place in 0..5 {
+    every k in 0..lane_count {
+      digits[place][k]
+        == if not has_bit(lanes, k) {
+          (old digits)[place][k]
+        } else if place < whole - 1 {
+          (old digits)[place + 1][k]
+        } else {
+          values[at + 1 + place - whole + Int(place >= whole)][k]
+        }
     }
   }
 
-  valid = inside[0] & lanes_below(largest, 10) & ~unfinished & ~too_large
-  @high = two_digits(digits[0], digits[1])
-  @low = two_digits(digits[2], digits[3])
-  for k in 0..lane_count { @last[k] = ones[Int(digits[4][k] & 15)] }
-  Forms { valid, negative, unfinished }
+  for place in 1..whole {
+    digits[place - 1] = blend(lanes, digits[place], digits[place - 1])
+  }
+
+  digits[whole - 1] = blend(lanes, values[at], digits[whole - 1])
+  for place in whole..5 {
+    digits[place] = blend(lanes, values[at + place - whole + 2], digits[place])
+  }
 }
 
 // Vectors look bytes up faster than they multiply them. The lanes that aren't valid may hold any
@@ -88,7 +212,19 @@ type Tens = u8 where it <= 90
 const tens: [Tens; 16] = [0, 10, 20, 30, 40, 50, 60, 70, 80, 90, 0, 0, 0, 0, 0, 0]
 const ones: [Digit; 16] = [0, 1, 2, 3, 4, 5, 6, 7, 8, 9, 0, 0, 0, 0, 0, 0]
 
+inline fn Numbers.pack(edit self, digits: [Plane; 5]) {
+  claim @are_packed_from(digits)
+
+  @high = two_digits(digits[0], digits[1])
+  @low = two_digits(digits[2], digits[3])
+  for k in 0..lane_count { @last[k] = ones[Int(digits[4][k] & 15)] }
+}
+
 inline fn two_digits(first: Plane, second: Plane) -> [TwoDigits; lane_count] {
+  claim every k in 0..lane_count {
+    if first[k] < 10 and second[k] < 10 { result[k] == 10 * first[k] + second[k] }
+  }
+
   var sums: [TwoDigits; lane_count] = [0; lane_count]
   for k in 0..lane_count {
     sums[k] = tens[Int(first[k] & 15)] + ones[Int(second[k] & 15)]
@@ -98,7 +234,11 @@ inline fn two_digits(first: Plane, second: Plane) -> [TwoDigits; lane_count] {
 }
 
 // A comma differs from a point in one bit.
-inline fn points_in(plane: Plane) -> Mask { bitmask_x64(k => plane[k] | 2 == '.') }
+inline fn points_in(plane: Plane) -> Mask {
+  claim every k in 0..lane_count { has_bit(result, k) == (plane[k] is '.' | ',') }
+
+  bitmask_x64(k => plane[k] | 2 == '.')
+}
 
 inline fn letters_in(plane: Plane, lowercase: u8) -> Mask {
   bitmask_x64(k => plane[k] | 0x20 == lowercase)

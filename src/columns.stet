@@ -1,5 +1,5 @@
 // One column of a grid, with each line's field moved to the first planes.
-import masks { bitmask_x64 }
+import masks { Lane64, bitmask_x64 }
 import ./grid { Grid, group_size }
 import ./lanes { Mask, Plane, blend, counting, lane_count, lanes_below, lanes_with, zeros }
 
@@ -19,6 +19,21 @@ pub data Column {
   terminator: Plane = zeros,  // In each lane, the field ends at this byte, and junk follows it.
 }
 
+// A lane's bytes, up to its terminator.
+pub spec fn Column.field(self, lane: Lane64) -> [u8] {
+  opaque
+
+  claim result.size <= long_size
+  claim every at in 0..result.size {
+    result[at] == @planes[at][lane] and result[at] != @terminator[lane]
+  }
+
+  claim result.size == long_size or @planes[result.size][lane] == @terminator[lane]
+
+  bytes = @planes.map(plane => plane[lane])
+  bytes[..bytes.find_where(byte => byte == @terminator[lane]) else long_size]
+}
+
 // Where to look for a column, which is kept from one grid to the next.
 pub data Cursor {
   position: Size,
@@ -27,6 +42,8 @@ pub data Cursor {
 }
 
 pub inline fn Column.ends_at(self, at: Size) -> Mask {
+  claim every k in 0..lane_count { has_bit(result, k) == (@planes[at][k] == @terminator[k]) }
+
   plane = @planes[at]
   bitmask_x64(k => plane[k] == @terminator[k])
 }

@@ -25,9 +25,17 @@ pub inline fn first_lanes(count: Size) -> Mask {
 // One byte from each row.
 pub type Plane = [u8; lane_count]
 
-pub inline fn lanes_with(plane: Plane, byte: u8) -> Mask { bitmask_x64(k => plane[k] == byte) }
+pub inline fn lanes_with(plane: Plane, byte: u8) -> Mask {
+  claim every k in 0..lane_count { has_bit(result, k) == (plane[k] == byte) }
+
+  bitmask_x64(k => plane[k] == byte)
+}
 
 pub inline fn blend(mask: Mask, inside: Plane, outside: Plane) -> Plane {
+  claim every k in 0..lane_count {
+    result[k] == if has_bit(mask, k) { inside[k] } else { outside[k] }
+  }
+
   var mixed = [u8(0); lane_count]
   for k in 0..lane_count {
     mixed[k] = if has_lane(mask, k) { inside[k] } else { outside[k] }
@@ -38,7 +46,11 @@ pub inline fn blend(mask: Mask, inside: Plane, outside: Plane) -> Plane {
 
 pub const zeros: Plane = [0; lane_count]
 
-pub inline fn lanes_below(plane: Plane, limit: u8) -> Mask { bitmask_x64(k => plane[k] < limit) }
+pub inline fn lanes_below(plane: Plane, limit: u8) -> Mask {
+  claim every k in 0..lane_count { has_bit(result, k) == (plane[k] < limit) }
+
+  bitmask_x64(k => plane[k] < limit)
+}
 
 // Adds one to the count of each lane that has `byte`. A count past 255 wraps.
 pub inline fn counting(counts: Plane, plane: Plane, byte: u8) -> Plane {
