@@ -1,6 +1,7 @@
 // Splits a line of a log into fields, and reads the numbers in them.
 import csv
 import masks
+import ./meaning
 import ./numerals {
   digit, has_digit, in_thousandths, is_number, point, sign_size, value_before, whole_part,
 }
@@ -16,9 +17,19 @@ pub fn Splitter.count(self) -> Size { @ends.size }
 pub inline fn Splitter.field(self, line: [u8], column: Size) -> [u8] {
   from line
   require column < @count(), @ends[column] <= line.size
+  claim result.trim() == @text(line, column)
 
   start = if column == 0 { 0 } else { @ends[column - 1] + 1 }
   line[start..@ends[column]]
+}
+
+// A field without the spaces around it, for claims.
+pub spec fn Splitter.text(self, line: [u8], column: Size) -> [u8] {
+  opaque
+
+  end = @ends.get(column) else return []
+  start = if column == 0 { 0 } else { @ends[column - 1] + 1 }
+  if start <= end <= line.size { line[start..end].trim() } else { [] }
 }
 
 // The fast path, 32 bytes at a time. Returns false if the line has a quote, and needs `unquote`.
@@ -63,6 +74,8 @@ pub fn Splitter.unquote(edit self, line: [u8]) -> List<u8>? {
 
 // Loggers write one of these for a sensor that didn't answer.
 pub fn is_blank(field: [u8]) -> Bool {
+  claim result == meaning.is_blank(field.trim())
+
   text = field.trim()
   text.is_empty()
     or text == "-"

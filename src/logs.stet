@@ -6,6 +6,8 @@ import ./fields { Splitter, Thousandths }
 import ./header { CoolantUnit, Hints, Layout, TrimColumns }
 import ./lanes { Mask, first_lanes }
 import ./lines { Lines }
+import ./meaning { Row, TrimFields }
+import ./numerals { in_thousandths, is_number }
 import ./tally { Batch, Tally, Totals }
 
 // A row is incomplete if a sensor didn't answer, and damaged if it can't be what a sensor said.
@@ -13,6 +15,13 @@ type BadRow = incomplete | damaged
 
 // Returns none for a blank. The limits are in whole units.
 inline fn number(field: [u8], low: Int, high: Int) -> Thousandths? {
+  require -1_000_000 < low, high < 1_000_000
+  claim succeeds == meaning.is_sound(field.trim(), low, high)
+  claim if fails { fails BadRow.damaged }
+  claim if succeeds { (result is not none) == is_number(field.trim()) }
+  claim if succeeds and result is some(value) { value == in_thousandths(field.trim()) }
+
+  proof meaning.blank_is_no_number(field.trim())
   if fields.thousandths(field) is some(value) and low * 1000 <= value <= high * 1000 {
     return value
   }
@@ -33,6 +42,14 @@ fn whole_celsius(degrees: Thousandths, unit: CoolantUnit) -> Int {
 
 // OBD-II's status is 2 or 16 in closed loop. Returns none for a blank.
 fn is_open_loop(field: [u8]) -> Bool? {
+  spec text = field.trim()
+  claim succeeds
+    == (meaning.is_blank(text) or meaning.says_closed_loop(text) or meaning.says_open_loop(text))
+  claim if fails { fails BadRow.damaged }
+  claim if succeeds {
+    (result == true) == meaning.says_open_loop(text) and (result is none) == meaning.is_blank(text)
+  }
+
   match field.trim() {
     ['2'] | ['1', '6'] | ['c' | 'C', 'l' | 'L', ..] => false
     ['0' | '1' | '4' | '8'] | ['o' | 'O', 'l' | 'L' | 'p' | 'P', ..] => true
@@ -46,14 +63,42 @@ inline fn trim_part(field: [u8]) -> Thousandths? {
   if value.abs() >= 99_000 { none } else { value }
 }
 
+spec fn trim_fields(row: Splitter, line: [u8], found: TrimColumns?) -> TrimFields {
+  columns = found else return TrimFields { short: [], long: [] }
+  TrimFields { short: row.text(line, columns.short), long: row.text(line, columns.long) }
+}
+
 fn total_trim(row: Splitter, line: [u8], columns: TrimColumns) -> Trim? {
+  spec written = trim_fields(row, line, columns)
+  claim if written.is_sound() { succeeds and written.say(result) } else { fails BadRow.damaged }
+
   short = trim_part(row.field(line, columns.short))
   long = trim_part(row.field(line, columns.long))
   total = (try short) + (try long)
   Trim((total + 5 * total.sign()) / 10)
 }
 
+spec fn row_fields(row: Splitter, line: [u8], layout: Layout) -> Row {
+  Row {
+    unit: layout.coolant_unit,
+    rpm: row.text(line, layout.rpm),
+    load: row.text(line, layout.load),
+    coolant: row.text(line, layout.coolant),
+    status: if layout.fuel_status is some(column) { row.text(line, column) } else { [] },
+    bank_one: trim_fields(row, line, layout.banks[0]),
+    bank_two: trim_fields(row, line, layout.banks[1]),
+  }
+}
+
 fn read_row(row: Splitter, line: [u8], layout: Layout) -> Reading {
+  spec written = row_fields(row, line, layout)
+  claim succeeds == (row.count() == layout.width and written.is_reading())
+  claim (fails BadRow.incomplete) == (row.count() == layout.width and written.is_incomplete())
+  claim if succeeds { written.says(result) }
+  claim if succeeds {
+    (result.is_open_loop is none) == meaning.is_blank(written.status)
+  }
+
   if row.count() != layout.width { fail BadRow.damaged }
 
   rpm = number(row.field(line, layout.rpm), 0, 16_384)
@@ -68,6 +113,10 @@ fn read_row(row: Splitter, line: [u8], layout: Layout) -> Reading {
   if trims.all(trim => trim is none) { fail BadRow.incomplete }
   (some(speed), some(percent), some(degrees)) = (rpm, load, coolant) else fail BadRow.incomplete
   status: [u8] = if layout.fuel_status is some(column) { row.field(line, column) } else { "" }
+  proof numerals.decimals_cross_no_limit(
+    written.coolant,
+    if layout.coolant_unit is :c { 70 } else { 158 },
+  )
   Reading {
     rpm: u16(speed / 1000),
     load_percent: u8(percent / 1000),

@@ -24,14 +24,14 @@ pub spec fn Totals.value(self, counter: Counter) -> Int {
   }
 }
 
+spec fn state_of(reading: Reading) -> State {
+  is_open_loop = reading.is_open_loop == true
+  engine.state(reading.rpm, reading.load_percent, reading.coolant_celsius, is_open_loop)
+}
+
 // The plain version of a tally: what one reading adds to a counter.
 pub spec fn share(reading: Reading, counter: Counter) -> Int {
-  state = engine.state(
-    reading.rpm,
-    reading.load_percent,
-    reading.coolant_celsius,
-    reading.is_open_loop == true,
-  )
+  state = state_of(reading)
   match counter {
     :readings => 1
     :unusable(reason) => Int(state == :unusable(reason))

@@ -67,3 +67,13 @@ proof fn first_lanes_have_first_shares(batch: Batch, count: Size) {
     }
   }
 }
+
+pub proof fn alike_readings_have_same_share(a: Reading, b: Reading, counter: Counter) {
+  require a.rpm == b.rpm, a.load_percent == b.load_percent
+  require every bank in 0..2 { identical(a.trims[bank], b.trims[bank]) }
+  require (a.coolant_celsius < 70) == (b.coolant_celsius < 70)
+  require (a.is_open_loop == true) == (b.is_open_loop == true)
+  claim share(a, counter) == share(b, counter)
+
+  prove state_of(a) == state_of(b)
+}
