@@ -1,6 +1,8 @@
 // Turns up to 64 lines into a batch of readings. It only answers for a line if it's sure of what
 // the plain reader in logs.stet would say.
-import masks { bitmask_x64 }
+part proofs/batches
+
+import masks { Lane64, bitmask_x64 }
 import ./cells { Forms, FourDigits, Numbers, Statuses }
 import ./columns { Column, Cursor, long_size, medium_size, short_size }
 import ./engine { Trim }
@@ -8,6 +10,8 @@ import ./grid { Grid }
 import ./header { CoolantUnit, Layout }
 import ./lanes { Mask, has_lane, lane_count }
 import ./lines { Lines }
+import ./meaning { Row, TrimFields, is_sound }
+import ./numerals { in_thousandths, is_number }
 import ./tally { Batch }
 
 // Columns are kept in this order: these three, each bank's two trims, and any fuel status.
@@ -23,6 +27,20 @@ pub type Parser {
   columns: List<Column>,
   numbers: List<Numbers>,  // for each column but the fuel status
   forms: [Forms; 7] = [Forms {}; 7],
+}
+  claim @numbers.size is 3 | 5 | 7 and @numbers.size <= @columns.size
+
+// The fields that were last lined up in a lane.
+pub spec fn Parser.row(self, lane: Lane64) -> Row {
+  Row {
+    unit: @coolant_unit,
+    rpm: @field(rpm, lane),
+    load: @field(load, lane),
+    coolant: @field(coolant, lane),
+    status: if @columns.get(@numbers.size) is some(column) { column.field(lane) } else { [] },
+    bank_one: @trim_fields(0, lane),
+    bank_two: @trim_fields(1, lane),
+  }
 }
 
 pub fn Parser.new(layout: Layout) -> Parser {
@@ -48,6 +66,13 @@ pub data Rows {
   without_status: Mask = 0,  // those of the readings that have no fuel status
 }
 
+pub spec fn Rows.are_right_about(self, row: Row, lane: Lane64, batch: Batch) -> Bool {
+  is_reading = has_bit(@readings, lane)
+  (if is_reading { row.is_reading() and row.says(batch.reading(lane)) })
+    and (if has_bit(@incomplete, lane) { row.is_incomplete() })
+    and has_bit(@without_status, lane) == (is_reading and meaning.is_blank(row.status))
+}
+
 // Reads the next `count` lines.
 pub simd fn Parser.read(
   edit self,
@@ -56,6 +81,13 @@ pub simd fn Parser.read(
   count: Size,
   edit batch: Batch,
 ) -> Rows {
+  claim every k in 0..lane_count { result.are_right_about(@row(k), k, batch) }
+
+  // No number of decimals makes 69.9996 °C or 157.999 °F warm.
+  claim every k in 0..lane_count {
+    if has_bit(result.readings, k) { (batch.coolant_celsius[k] < 70) == @row(k).is_cold() }
+  }
+
   @grid.load(buffer, next, count)
   if @grid.rows == 0 { return Rows {} }
 
@@ -66,6 +98,7 @@ pub simd fn Parser.read(
     if not @lengthen_columns() { break }
   }
 
+  prove @has_read_all()
   var known = copy @grid.rows
   has_condition = @fill_conditions(edit batch, edit known)
   @fill_trims(edit batch, edit known)
@@ -78,18 +111,34 @@ pub simd fn Parser.read(
   batch.open_loop = statuses.open_loop
   known &= statuses.closed_loop | statuses.open_loop | statuses.blank
   readings = known & has_condition & (batch.has_trim[0] | batch.has_trim[1])
-  Rows { readings, incomplete: known & ~readings, without_status: readings & statuses.blank }
+  rows = Rows { readings, incomplete: known & ~readings, without_status: readings & statuses.blank }
+  prove every k in 0..lane_count {
+    if has_bit(known, k) { rows.are_right_about(@row(k), k, batch) }
+  } by {
+    lane_is_answered(rows, batch, k, @row(k), has_bit(has_condition, k))
+  }
+
+  rows
 }
 
 // Each stage goes through every column before the next begins, so that the processor can overlap
 // one column's work with another's.
 simd fn Parser.line_up_columns(edit self) {
+  claim every column in @columns { column.is_unwrapped() }
+
   for slot, edit column in @columns { column.load(@grid, edit @cursors[slot]) }
   for slot, edit column in @columns { column.unwrap(@grid, @cursors[slot]) }
 }
 
 simd fn Parser.read_numbers<whole>(edit self, start: Size, end: Size) {
+  claim every slot in start..end { @has_read(slot, whole) }
+  claim every slot in 0..min(start, @numbers.size) {
+    identical(@numbers[slot], (old @numbers)[slot]) and identical(@forms[slot], (old @forms)[slot])
+  }
+
   for slot in start..end {
+    invariant every done in start..slot { @has_read(done, whole) }
+
     column = @columns[slot]
     edit numbers = @numbers[slot]
     @forms[slot] = match @cursors[slot].length {
@@ -114,6 +163,13 @@ inline fn Parser.lengthen_columns(edit self) -> Bool {
 
 // Returns the lanes that have a speed, a load and a temperature.
 inline fn Parser.fill_conditions(self, edit batch: Batch, edit known: Mask) -> Mask {
+  proved require @has_read_all()
+  claim every k in 0..lane_count {
+    if has_bit(known, k) {
+      has_bit(old known, k) and has_conditions(batch, k, @row(k), has_bit(result, k))
+    }
+  }
+
   (speeds, has_rpm) = @whole_numbers(rpm, 0, 16_384, edit known)
   for k in 0..lane_count { batch.rpm[k] = u16(speeds[k]) }
 
@@ -124,6 +180,12 @@ inline fn Parser.fill_conditions(self, edit batch: Batch, edit known: Mask) -> M
   (degrees, has_coolant) = @whole_numbers(coolant, -40, hottest, edit known)
   for k in 0..lane_count {
     batch.coolant_celsius[k] = celsius(degrees[k], @coolant_unit)
+  }
+
+  prove every k in 0..lane_count {
+    if has_bit(has_coolant, k) { (batch.coolant_celsius[k] < 70) == @row(k).is_cold() }
+  } by {
+    numerals.decimals_cross_no_limit(@field(coolant, k), if @coolant_unit is :c { 70 } else { 158 })
   }
 
   has_rpm & has_load & has_coolant
@@ -138,6 +200,21 @@ inline fn Parser.whole_numbers(
   high: i16,
   edit known: Mask,
 ) -> ([FourDigits; lane_count], Mask) {
+  proved require @has_read(slot, 4) and @columns[slot].is_unwrapped() and low <= 0 < high
+  claim every k in 0..lane_count {
+    if has_bit(result.1, k) { result.0[k] == in_thousandths(@field(slot, k)) / 1000 }
+  }
+
+  claim every k in 0..lane_count {
+    if has_bit(known, k) {
+      has_bit(old known, k)
+        and is_sound(@field(slot, k), low, high)
+        and has_bit(result.1, k) == is_number(@field(slot, k))
+    }
+  } by {
+    meaning.blank_is_no_number(@field(slot, k))
+  }
+
   numbers = @numbers[slot]
   forms = @forms[slot]
   var wholes: [FourDigits; lane_count] = [0; lane_count]
@@ -162,30 +239,72 @@ inline fn celsius(degrees: FourDigits, unit: CoolantUnit) -> i16 {
 }
 
 inline fn Parser.fill_trims(self, edit batch: Batch, edit known: Mask) {
+  proved require @has_read_all()
+  claim every k in 0..lane_count {
+    if has_bit(known, k) {
+      has_bit(old known, k)
+        and has_trim(batch, k, 0, @trim_fields(0, k))
+        and has_trim(batch, k, 1, @trim_fields(1, k))
+    }
+  }
+
   batch.has_trim = [0, 0]
   for bank in 0..2 {
+    invariant every later in bank..2 { batch.has_trim[later] == 0 }
+    invariant every k in 0..lane_count {
+      if has_bit(known, k) {
+        has_bit(old known, k)
+          and every done in 0..bank { has_trim(batch, k, done, @trim_fields(done, k)) }
+      }
+    }
+
     (short, long) = (first_trim + 2 * bank, first_trim + 2 * bank + 1)
     if long >= @numbers.size { break }
     has_short = @present_trims(short, edit known)
     batch.has_trim[bank] = has_short & @present_trims(long, edit known)
-
-    shorts = @numbers[short]
-    longs = @numbers[long]
-    (short_signs, long_signs) = (@forms[short].negative, @forms[long].negative)
-    var totals: [Trim; lane_count] = [0; lane_count]
-    for k in 0..lane_count {
-      totals[k] = rounded(
-        shorts.first_four(k, short_signs) + longs.first_four(k, long_signs),
-        shorts.fifth(k, short_signs) + longs.fifth(k, long_signs),
-      )
-    }
-
-    batch.trims[bank] = totals
+    batch.trims[bank] = @total_trims(short, long)
   }
+}
+
+inline fn Parser.total_trims(self, short: Size, long: Size) -> [Trim; lane_count] {
+  proved require @has_read(short, 2) and @has_read(long, 2)
+  claim every k in 0..lane_count {
+    if has_bit(@forms[short].valid, k) and has_bit(@forms[long].valid, k) {
+      result[k] == (TrimFields { short: @field(short, k), long: @field(long, k) }).total()
+    }
+  }
+
+  shorts = @numbers[short]
+  longs = @numbers[long]
+  (short_signs, long_signs) = (@forms[short].negative, @forms[long].negative)
+  var totals: [Trim; lane_count] = [0; lane_count]
+  for k in 0..lane_count {
+    totals[k] = rounded(
+      shorts.first_four(k, short_signs) + longs.first_four(k, long_signs),
+      shorts.fifth(k, short_signs) + longs.fifth(k, long_signs),
+    )
+  }
+
+  totals
 }
 
 // Returns the lanes that have a trim. Of the rest, only blanks and the scale's ends stay known.
 inline fn Parser.present_trims(self, slot: Size, edit known: Mask) -> Mask {
+  proved require @has_read(slot, 2) and @columns[slot].is_unwrapped()
+  claim every k in 0..lane_count {
+    if has_bit(result, k) { has_bit(@forms[slot].valid, k) }
+  }
+
+  claim every k in 0..lane_count {
+    if has_bit(known, k) {
+      has_bit(old known, k)
+        and is_sound(@field(slot, k), -100, 100)
+        and has_bit(result, k) == meaning.is_trim(@field(slot, k))
+    }
+  } by {
+    meaning.blank_is_no_number(@field(slot, k))
+  }
+
   numbers = @numbers[slot]
   valid = @forms[slot].valid
   if known & ~valid != 0 {

@@ -7,8 +7,9 @@ import ./columns { Column, long_size }
 import ./lanes {
   Mask, Plane, all_lanes, blend, has_lane, lane_count, lanes_below, lanes_with, zeros,
 }
+import ./meaning { is_blank, says_closed_loop, says_open_loop }
 import ./numerals {
-  digit, digits_end, fraction, has_digit, is_negative, is_number, point, whole_part,
+  digit, digits_end, fraction, has_digit, in_thousandths, is_negative, is_number, point, whole_part,
 }
 
 pub type Digit = u8 where it <= 9
@@ -241,10 +242,18 @@ inline fn points_in(plane: Plane) -> Mask {
 }
 
 inline fn letters_in(plane: Plane, lowercase: u8) -> Mask {
+  require 'a' <= lowercase <= 'z'
+  claim every k in 0..lane_count {
+    has_bit(result, k) == (plane[k] == lowercase or plane[k] == lowercase - 32)
+  }
+
   bitmask_x64(k => plane[k] | 0x20 == lowercase)
 }
 
 pub inline fn blanks(column: Column) -> Mask {
+  proved require column.is_unwrapped()
+  claim every k in 0..lane_count { has_bit(result, k) == is_blank(column.field(k)) }
+
   planes = column.planes
   dashes = lanes_with(planes[0], '-') & column.ends_at(1)
   n_a = lanes_with(planes[1], '/') & letters_in(planes[2], 'a')
@@ -254,10 +263,31 @@ pub inline fn blanks(column: Column) -> Mask {
 
 // Finds -100, -100.0 and so on, which have too many digits for a trim's `Numbers`.
 pub simd fn minus_hundreds(column: Column, size: Size) -> Mask {
+  proved require column.is_unwrapped()
+  claim every k in 0..lane_count {
+    if has_bit(result, k) {
+      is_number(column.field(k)) and in_thousandths(column.field(k)) == -100_000
+    }
+  } by {
+    minus_hundred_has_its_value(column.field(k))
+  }
+
   var matching = u64.max_value(), found: Mask = 0
   for at, byte in "-100".bytes { matching &= lanes_with(column.planes[at], byte) }
   if matching == 0 { return 0 }
   for at in 4..size {
+    invariant every k in 0..lane_count {
+      if has_bit(matching, k) {
+        has_bit(found, k) or starts_as_minus_hundred(column.field(k), at)
+      }
+    }
+
+    invariant every k in 0..lane_count {
+      if has_bit(found, k) {
+        starts_as_minus_hundred(column.field(k), column.field(k).size)
+      }
+    }
+
     found |= matching & column.ends_at(at)
     matching &= if at == 4 {
       points_in(column.planes[at])
@@ -272,6 +302,17 @@ pub simd fn minus_hundreds(column: Column, size: Size) -> Mask {
 pub data Statuses { closed_loop: Mask = 0, open_loop: Mask = 0, blank: Mask = 0 }
 
 pub inline fn statuses(column: Column) -> Statuses {
+  proved require column.is_unwrapped()
+  claim every k in 0..lane_count {
+    has_bit(result.closed_loop, k) == says_closed_loop(column.field(k))
+  }
+
+  claim every k in 0..lane_count {
+    has_bit(result.open_loop, k) == says_open_loop(column.field(k))
+  }
+
+  claim every k in 0..lane_count { has_bit(result.blank, k) == is_blank(column.field(k)) }
+
   first = column.planes[0]
   second = column.planes[1]
   open_codes = bitmask_x64(k => (first[k] | 1 == '1') | (first[k] == '4') | (first[k] == '8'))

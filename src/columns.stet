@@ -34,6 +34,11 @@ pub spec fn Column.field(self, lane: Lane64) -> [u8] {
   bytes[..bytes.find_where(byte => byte == @terminator[lane]) else long_size]
 }
 
+// No terminator is a byte that a blank or a fuel status is spelled with.
+pub spec fn Column.is_unwrapped(self) -> Bool {
+  every k in 0..lane_count { @terminator[k] is ',' | ';' | '\t' | '|' | '"' | '\n' }
+}
+
 // Where to look for a column, which is kept from one grid to the next.
 pub data Cursor {
   position: Size,
@@ -60,6 +65,8 @@ pub inline fn Column.load(edit self, grid: Grid, edit cursor: Cursor) {
 
 // Finishes a load. It takes off a field's quotes and a space before it, and finds what ends it.
 pub inline fn Column.unwrap(edit self, grid: Grid, cursor: Cursor) {
+  claim @is_unwrapped()
+
   @terminator = [grid.separator; lane_count]
   if cursor.position == grid.width - 1 { @end_with_line(cursor.length.size) }
 

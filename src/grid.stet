@@ -1,6 +1,7 @@
 // Up to 64 lines of a log, transposed: plane n holds the nth byte of every line. So one vector
 // instruction takes the same step in all of them.
 import masks { Lane64, bitmask_x64 }
+import ./header { Separator }
 import ./lanes {
   Mask, Plane, blend, counting, first_lanes, has_lane, lane_count, lanes_with, zeros,
 }
@@ -22,7 +23,7 @@ const window_size = 0x1_0000 + max_line_size + tile_size
 pub fn buffer_size(size: Size) -> Size { max(size, 0x1_0000) + lines.stretch_size }
 
 pub type Grid {
-  pub readonly separator: u8,
+  pub readonly separator: Separator,
   pub readonly width: Size,
 
   // The lines that have `width` fields, and can't be blank or comments. Other lanes hold junk.
@@ -39,7 +40,7 @@ pub type Grid {
   pub readonly counts: List<Plane> = [],
 }
 
-pub fn Grid.new(separator: u8, width: Size) -> Grid { Grid { separator, width } }
+pub fn Grid.new(separator: Separator, width: Size) -> Grid { Grid { separator, width } }
 
 // Fills the grid with the next `count` lines. If this were `simd`, `add_tile` would be inlined, and
 // be slower for unpacking all the offsets onto the stack.

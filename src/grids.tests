@@ -1,8 +1,9 @@
 // Makes grids for the tests.
 import ./grid { Grid }
+import ./header { Separator }
 import ./lines { Lines }
 
-pub fn grid_of(written: [Text], width: Size, separator: u8 = ',') -> Grid {
+pub fn grid_of(written: [Text], width: Size, separator: Separator = ',') -> Grid {
   text = written.join("\n") + "\n"
   var buffer = copy text.bytes, lines = Lines(text.size), loaded = Grid(separator, width)
   buffer.grow_to(grid.buffer_size(text.size), separator)

@@ -37,10 +37,12 @@ pub table CoolantUnit | spellings: Str {
 // What the user says about the logs, where their headers can't.
 pub data Hints { coolant_unit: CoolantUnit? = none, has_two_banks: Bool? = none }
 
+pub type Separator = csv.Separator where it is ',' | ';' | '\t' | '|'
+
 pub data TrimColumns { short: Size, long: Size }
 
 pub data Layout {
-  separator: csv.Separator,
+  separator: Separator,
   width: Size,
   rpm: Size,
   load: Size,
@@ -107,7 +109,7 @@ fn second_bank(columns: [Column?], hints: Hints) -> TrimColumns? {
 // Returns none if the line names no sensor, and so isn't a header.
 pub fn read(line: [u8], hints: Hints) -> Layout? {
   text = line.utf8_lossy()  // Windows loggers write the degree sign in Latin-1.
-  separator = csv.guess_separator(text)
+  separator = Separator(csv.guess_separator(text))
   rows = csv.rows(text, separator) catch csv.ParseError(_) { return none }
   columns = (try rows.first()).map(name => recognize(name))
   if columns.all(column => column is none) { return none }

@@ -22,7 +22,7 @@ test "a column is found under the names that loggers give it" {
     ],
   )
 
-  separator: csv.Separator = each(',', ';', '\t')
+  separator: Separator = each(',', ';', '\t')
   expect read(names.join("{Char(separator)}"), Hints {}) == Layout { ..plain_layout, separator }
 }
 

@@ -144,3 +144,19 @@ proof fn scan_gives_numbers(
     places_spell_the_number(column.field(k), has_bit(fields.signs, k), whole)
   }
 }
+
+// The first `end` bytes spell -100, perhaps with a point and some zeros.
+spec fn starts_as_minus_hundred(text: [u8], end: Int) -> Bool {
+  4 <= end <= text.size
+    and text is ['-', '1', '0', '0', ..]
+    and (end == 4 or text[4] is '.' | ',')
+    and every at in 5..end { text[at] == '0' }
+}
+
+proof fn minus_hundred_has_its_value(text: [u8]) {
+  require starts_as_minus_hundred(text, text.size)
+  claim is_number(text) and in_thousandths(text) == -100_000
+
+  prove point(text) == 4
+  prove numerals.value_before(text, 4) == 100 by { unfold numerals.value_before(text, 4) 5 }
+}
