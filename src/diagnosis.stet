@@ -1,6 +1,6 @@
 // Matches the measured trims against the table of faults, and ranks the faults that fit.
 import ./engine { Bank, Condition }
-import ./faults { Fault, Relation, Sign }
+import ./faults { Fault, Reach, Relation, Sign }
 import ./summary { Measurement, Summary, Tenths }
 
 const notable_difference: Tenths = 50
@@ -22,6 +22,10 @@ pub fn observe(trims: Summary, sign: Sign, bank: Bank) -> Observation? {
   claim (result is not none) == can_be_tried(trims, sign, bank)
   claim if result is some(seen) {
     seen.bank == bank and trims.cell(sign.condition, bank) == :measured(seen.measured)
+  }
+
+  claim if result is some(seen) {
+    seen.fits == fits(trims, sign, bank) and seen.other == compared_with(trims, sign, bank)
   }
 
   measured = try trims.measurement(sign.condition, bank)
@@ -49,11 +53,77 @@ spec fn can_be_tried(trims: Summary, sign: Sign, bank: Bank) -> Bool {
   }
 }
 
+spec fn compared_with(trims: Summary, sign: Sign, bank: Bank) -> Measurement? {
+  match (sign.expected, bank) {
+    (:compared(_, :condition(other)), _) => trims.measurement(other, bank)
+    (:compared(_, :other_bank), :one) => trims.measurement(sign.condition, :two)
+    (:compared(_, :other_bank), :two) => trims.measurement(sign.condition, :one)
+    else => none
+  }
+}
+
+// What each sign means, in tenths of a percent.
+spec fn fits(trims: Summary, sign: Sign, bank: Bank) -> Bool {
+  :measured(found) = trims.cell(sign.condition, bank) else return false
+  match sign.expected {
+    :mixture(:lean) => found.average >= 100
+    :mixture(:normal) => -100 < found.average < 100
+    :mixture(:rich) => found.average <= -100
+    :erratic => found.spread >= 60
+    :steady => found.spread < 60
+    :compared(expected, _) => compared_with(trims, sign, bank) is some(other) and match expected {
+      :leaner => found.average - other.average >= 50
+      :like => -50 < found.average - other.average < 50
+      :richer => found.average - other.average <= -50
+    }
+  }
+}
+
+spec fn sign_points(trims: Summary, sign: Sign, banks: [Bank]) -> Int {
+  has_fit = any bank in banks { fits(trims, sign, bank) }
+  has_miss = any bank in banks {
+    can_be_tried(trims, sign, bank) and not fits(trims, sign, bank)
+  }
+
+  if has_fit == has_miss { 0 } else if has_fit { sign.weight } else { -2 * sign.weight }
+}
+
+spec fn fault_score(trims: Summary, fault: Fault, banks: [Bank]) -> Int {
+  fault.signs
+    .filter(sign => trims.has_two_banks or sign.expected is not :compared(_, :other_bank))
+    .sum(sign => sign_points(trims, sign, banks))
+}
+
+spec fn is_suspected(trims: Summary, fault: Fault, banks: [Bank]) -> Bool {
+  fault_score(trims, fault, banks) > 0 and any sign in fault.signs {
+    sign.expected is :mixture(:lean | :rich) | :erratic
+      and any bank in banks { fits(trims, sign, bank) }
+  }
+}
+
+// Whatever a fault says of a condition that wasn't measured, its score is the same.
+pub proof fn unmeasured_sign_changes_no_score(
+  trims: Summary,
+  fault: Fault,
+  shorter: Fault,
+  at: Size,
+  banks: [Bank],
+) {
+  require at < fault.signs.size, identical(shorter.signs, fault.signs.without(at))
+  require every bank in banks { not can_be_tried(trims, fault.signs[at], bank) }
+  claim fault_score(trims, fault, banks) == fault_score(trims, shorter, banks)
+
+  prove sign_points(trims, fault.signs[at], banks) == 0
+}
+
 // A sign, tried on each bank that the fault would affect and that was measured.
 pub data Finding { sign: Sign, observations: List<Observation> }
 
 fn try_sign(trims: Summary, sign: Sign, banks: [Bank]) -> Finding {
   claim every seen in result.observations { observe(trims, sign, seen.bank) == seen }
+  claim result.sign == sign and result.points() == sign_points(trims, sign, banks)
+  claim result.shows_symptom()
+    == (sign.is_symptom() and any bank in banks { fits(trims, sign, bank) })
 
   // What wasn't recorded counts neither for a fault nor against it.
   claim if every bank in banks { not can_be_tried(trims, sign, bank) } { result.points() == 0 }
@@ -88,9 +158,19 @@ pub spec fn cites_evidence(suspect: Suspect, trims: Summary) -> Bool {
   }
 }
 
+spec fn Suspect.stands_for(self, fault: Fault, trims: Summary) -> Bool {
+  @name == fault.name
+    and @check == fault.check
+    and placements(trims, fault.reach).has(@banks)
+    and @score() == fault_score(trims, fault, @banks)
+}
+
 // Returns none if the fault shows no symptom, or has as much against it as for it.
 fn examine(trims: Summary, fault: Fault, take banks: List<Bank>) -> Suspect? {
+  proved require placements(trims, fault.reach).has(banks)
   claim if result is some(found) { cites_evidence(found, trims) }
+  claim (result is not none) == is_suspected(trims, fault, old banks)
+  claim if result is some(found) { found.banks == old banks and found.stands_for(fault, trims) }
 
   signs = fault.signs.filter(sign => {
     trims.has_two_banks or sign.expected is not :compared(_, :other_bank)
@@ -103,20 +183,54 @@ fn examine(trims: Summary, fault: Fault, take banks: List<Bank>) -> Suspect? {
   if suspect.score() > 0 { suspect } else { none }
 }
 
+// The sets of banks that a fault might be on.
+fn placements(trims: Summary, reach: Reach) -> List<List<Bank>> {
+  claim if not trims.has_two_banks { result == [[:one]] }
+  claim if trims.has_two_banks and reach is :every_bank { result == [[:one, :two]] }
+  claim if trims.has_two_banks and reach is :one_bank { result == [[:one], [:two]] }
+
+  match reach {
+    :every_bank => [trims.banks()]
+    :one_bank => trims.banks().map(bank => List.filled(1, bank))
+  }
+}
+
+spec fn lists(suspects: [Suspect], fault: Fault, trims: Summary) -> Bool {
+  every banks in placements(trims, fault.reach) {
+    if is_suspected(trims, fault, banks) {
+      any suspect in suspects { suspect.banks == banks and suspect.stands_for(fault, trims) }
+    }
+  }
+}
+
+fn suspects_for(trims: Summary, fault: Fault) -> List<Suspect> {
+  claim lists(result, fault, trims)
+  claim every suspect in result {
+    cites_evidence(suspect, trims) and suspect.score() > 0 and suspect.stands_for(fault, trims)
+  }
+
+  placements(trims, fault.reach).filter_map(banks => examine(trims, fault, banks))
+}
+
 // The likeliest comes first, and ties keep the table's order.
 pub fn rank(trims: Summary, known: [Fault]) -> List<Suspect> {
   claim every suspect in result { cites_evidence(suspect, trims) }
 
-  var suspects = List<Suspect>()
-  for fault in known {
-    placements: List<List<Bank>> = match fault.reach {
-      :every_bank => [trims.banks()]
-      :one_bank => trims.banks().map(bank => List.filled(1, bank))
-    }
+  // Every fault that fits is listed, and each that's listed has the score that the table gives it.
+  claim every fault in known { lists(result, fault, trims) }
+  claim every suspect in result {
+    suspect.score() > 0 and any fault in known { suspect.stands_for(fault, trims) }
+  }
 
-    for banks in placements {
-      if examine(trims, fault, banks) is some(suspect) { suspects.push(suspect) }
-    }
+  claim every later in 0..result.size {
+    every earlier in 0..later { result[earlier].score() >= result[later].score() }
+  }
+
+  var suspects = List<Suspect>()
+  for done, fault in known {
+    invariant every earlier in known[..done] { lists(suspects, earlier, trims) }
+
+    suspects.append(suspects_for(trims, fault))
   }
 
   suspects.sort_by(suspect => -suspect.score())

@@ -54,3 +54,19 @@ test "no table blames a healthy car" (known: List<Fault>, logged: List<Condition
 test "suspects are in order of score" (banks: [Trouble; 2], logged: List<Condition>) {
   expect suspects_of(car(banks, logged)).map(suspect => -suspect.score()).is_sorted()
 }
+
+test "suspects that tie keep the table's order, and none is listed twice" (
+  banks: [Trouble; 2],
+  logged: List<Condition>,
+) {
+  names = faults.standard().map(fault => fault.name)
+  places = suspects_of(car(banks, logged)).map(suspect => {
+    (
+      -suspect.score(),
+      names.find(suspect.name) else panic("it's in the table"),
+      Int(suspect.banks[0]),
+    )
+  })
+
+  for at in 1..places.size { expect places[at - 1] < places[at] }
+}
