@@ -26,6 +26,8 @@ fn contradict(a: Sign, b: Sign) -> Bool {
     }
   }
 
+  claim result == are_opposed(a, b)
+
   is_same_condition = a.condition == b.condition
   match (a.expected, b.expected) {
     (:mixture(x), :mixture(y)) => is_same_condition and x != y
@@ -34,6 +36,23 @@ fn contradict(a: Sign, b: Sign) -> Bool {
       if is_same_condition { return x_other == y_other and x != y }
       x_other == :condition(b.condition) and y_other == :condition(a.condition) and x != mirrored(y)
     }
+    else => false
+  }
+}
+
+// They give different answers to the same question.
+spec fn are_opposed(a: Sign, b: Sign) -> Bool {
+  if a.condition != b.condition {
+    (:compared(x, :condition(p)), :compared(y, :condition(q))) =
+      (a.expected, b.expected) else return false
+    return p == b.condition
+      and q == a.condition
+      and (x, y) is not ((:richer, :leaner) | (:like, :like) | (:leaner, :richer))
+  }
+
+  a.expected != b.expected and match (a.expected, b.expected) {
+    (:mixture(_), :mixture(_)) | (:erratic | :steady, :erratic | :steady) => true
+    (:compared(_, x), :compared(_, y)) => x == y
     else => false
   }
 }
@@ -59,14 +78,76 @@ fn waits_for(trims: Summary, sign: Sign, bank: Bank, condition: Condition) -> Bo
 // Two predictions about a drive, of which at most one can come true.
 pub data Dispute { leader_expects: Sign, rival: Text, rival_expects: Sign }
 
+// The drive would try the leader's sign, on a bank that both suspects are on.
+spec fn is_tried_by(
+  condition: Condition,
+  trims: Summary,
+  leader: Suspect,
+  rival: Suspect,
+  sign: Sign,
+) -> Bool {
+  any bank in leader.banks {
+    rival.banks.has(bank) and waits_for(trims, sign, bank, condition)
+  }
+}
+
+// These are the two suspects' own predictions, which can't both fit, and the drive would try them.
+spec fn Dispute.is_between(
+  self,
+  leader: Suspect,
+  rival: Suspect,
+  trims: Summary,
+  condition: Condition,
+) -> Bool {
+  @rival == rival.name
+    and (any ours in leader.findings { ours.sign == @leader_expects })
+    and (any theirs in rival.findings { theirs.sign == @rival_expects })
+    and are_opposed(@leader_expects, @rival_expects)
+    and is_tried_by(condition, trims, leader, rival, @leader_expects)
+}
+
+// What the rival gains if the drive shows that this sign of the leader's is wrong, and its own
+// right.
+spec fn gain(
+  trims: Summary,
+  leader: Suspect,
+  rival: Suspect,
+  condition: Condition,
+  sign: Sign,
+) -> Int {
+  claim result >= 0
+
+  at = rival.findings.find_where(theirs => are_opposed(sign, theirs.sign)) else return 0
+  if is_tried_by(condition, trims, leader, rival, sign) {
+    2 * sign.weight + rival.findings[at].sign.weight
+  } else {
+    0
+  }
+}
+
+spec fn could_draw_level(
+  trims: Summary,
+  leader: Suspect,
+  rival: Suspect,
+  condition: Condition,
+) -> Bool {
+  gains = leader.findings.sum(ours => gain(trims, leader, rival, condition, ours.sign))
+  gains > 0 and gains >= leader.score() - rival.score()
+}
+
 // Returns the weightiest dispute, if the drive could bring the rival level with the leader.
 fn dispute(trims: Summary, leader: Suspect, rival: Suspect, condition: Condition) -> Dispute? {
+  claim (result is not none) == could_draw_level(trims, leader, rival, condition)
   claim if result is some(found) { contradict(found.leader_expects, found.rival_expects) }
+  claim if result is some(found) { found.is_between(leader, rival, trims, condition) }
 
   shared_banks = leader.banks.filter(bank => rival.banks.has(bank))
   var disputes = List<Dispute>()
-  for ours in leader.findings {
-    invariant every found in disputes { contradict(found.leader_expects, found.rival_expects) }
+  for done, ours in leader.findings {
+    invariant every found in disputes { found.is_between(leader, rival, trims, condition) }
+    invariant disputes.is_empty() == (disputes.sum(found => found.stakes()) == 0)
+    invariant disputes.sum(found => found.stakes())
+      == leader.findings[..done].sum(each => gain(trims, leader, rival, condition, each.sign))
 
     if not shared_banks.any(bank => waits_for(trims, ours.sign, bank, condition)) { continue }
     theirs = rival.findings.first_where(other => contradict(ours.sign, other.sign)) else continue
@@ -81,6 +162,46 @@ fn dispute(trims: Summary, leader: Suspect, rival: Suspect, condition: Condition
   disputes.max_by(found => found.stakes())
 }
 
+// `later` still has all that was measured, and has the drive's condition on each of the engine's
+// banks.
+spec fn adds_drive(later: Summary, trims: Summary, condition: Condition) -> Bool {
+  later.cell(condition, :one) is :measured(_)
+    and (later.cell(condition, :two) is :measured(_) or not trims.has_two_banks)
+    and every each: Condition {
+      every bank: Bank {
+        trims.cell(each, bank) is not :measured(_) or later.cell(each, bank) is :measured(_)
+      }
+    }
+}
+
+// Once the drive is logged, whatever it shows, one of the two predictions has missed on some bank.
+pub proof fn drive_settles_dispute(
+  found: Dispute,
+  leader: Suspect,
+  rival: Suspect,
+  trims: Summary,
+  condition: Condition,
+  later: Summary,
+) {
+  require found.is_between(leader, rival, trims, condition), leader.suits_engine(trims)
+  require adds_drive(later, trims, condition)
+  claim any bank in leader.banks {
+    rival.banks.has(bank)
+      and observe(later, found.leader_expects, bank) is some(ours)
+      and observe(later, found.rival_expects, bank) is some(theirs)
+      and not (ours.fits and theirs.fits)
+  }
+
+  prove contradict(found.leader_expects, found.rival_expects)
+
+  if leader.banks.first_where(
+    bank => rival.banks.has(bank) and waits_for(trims, found.leader_expects, bank, condition)
+  ) is some(bank) {
+    prove observe(later, found.leader_expects, bank) is not none
+    prove fit_at_most_one(later, bank, found.leader_expects, found.rival_expects)
+  }
+}
+
 // How much the rival gains on the leader if it turns out to be right.
 fn Dispute.stakes(self) -> Int {
   diagnosis.miss_factor * @leader_expects.weight + @rival_expects.weight
@@ -92,15 +213,45 @@ pub data Drive { condition: Condition, disputes: List<Dispute> }
 // Returns none if no drive could change the lead, which leaves it to a check.
 pub fn separating_drive(trims: Summary, leader: Suspect, rivals: [Suspect]) -> Drive? {
   claim if result is some(drive) { is_worth_driving(drive, trims) }
+  claim if result is some(drive) {
+    every found in drive.disputes {
+      any rival in rivals { found.is_between(leader, rival, trims, drive.condition) }
+    }
+  }
+
+  // There's a drive whenever one could bring a rival level, and no other has more such rivals.
+  claim every condition: Condition {
+    trims.covers(condition)
+      or challengers(trims, leader, rivals, condition) <= (result?.disputes.size else 0)
+  }
+
+  claim if result is some(drive) {
+    drive.disputes.size == challengers(trims, leader, rivals, drive.condition)
+  }
 
   var best: Drive? = none
-  for condition in easiest_first {
+  for done, condition in easiest_first {
+    invariant every earlier in easiest_first[..done] {
+      trims.covers(earlier)
+        or challengers(trims, leader, rivals, earlier) <= (best?.disputes.size else 0)
+    }
+
     if trims.covers(condition) { continue }
     disputes = rivals.filter_map(rival => dispute(trims, leader, rival, condition))
+    prove disputes.size == challengers(trims, leader, rivals, condition)
     if disputes.size > (best?.disputes.size else 0) { best = Drive { condition, disputes } }
   }
 
   best
+}
+
+spec fn challengers(
+  trims: Summary,
+  leader: Suspect,
+  rivals: [Suspect],
+  condition: Condition,
+) -> Int {
+  rivals.count(rival => could_draw_level(trims, leader, rival, condition))
 }
 
 spec fn is_worth_driving(drive: Drive, trims: Summary) -> Bool {

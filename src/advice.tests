@@ -21,14 +21,28 @@ test condition_to_log {
 }
 
 test "the suggested drive settles each of its disputes" {
-  banks = [each(Trouble.all), each(Trouble.all)]
-  logged = each(Condition.idle, :cruise, :climb)
-  drive = drive_for(banks, [logged]) else return
-  expect drive.condition != logged
+  var drives = 0
+  for first in Trouble.all {
+    engines: List<List<Trouble>> = [[first]] + Trouble.all.map(second => [first] + [second])
+    for banks in engines {
+      for logged in Condition.all {
+        drive = drive_for(banks, [logged]) else continue
+        expect drive.condition != logged
+        expect_settled(drive, car(banks, [logged]), car(banks, [logged, drive.condition]))
+        drives += 1
+      }
+    }
+  }
 
-  later = car(banks, [logged, drive.condition])
+  // Some of these cars need no drive, but the test mustn't pass because none got one.
+  expect drives == 63
+}
+
+fn expect_settled(drive: Drive, before: Summary, later: Summary) {
+  expect not drive.disputes.is_empty()
   for found in drive.disputes {
-    for bank in Bank.all {
+    for bank in later.banks() {
+      expect observe(before, found.leader_expects, bank) is none
       ours = observe(later, found.leader_expects, bank)?.fits
       theirs = observe(later, found.rival_expects, bank)?.fits
       expect ours == false or theirs == false

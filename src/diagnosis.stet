@@ -158,8 +158,16 @@ pub spec fn cites_evidence(suspect: Suspect, trims: Summary) -> Bool {
   }
 }
 
+// On an engine with one bank, it says nothing of a second.
+pub spec fn Suspect.suits_engine(self, trims: Summary) -> Bool {
+  trims.has_two_banks
+    or (@banks == [:one]
+      and every finding in @findings { finding.sign.expected is not :compared(_, :other_bank) })
+}
+
 spec fn Suspect.stands_for(self, fault: Fault, trims: Summary) -> Bool {
-  @name == fault.name
+  @suits_engine(trims)
+    and @name == fault.name
     and @check == fault.check
     and placements(trims, fault.reach).has(@banks)
     and @score() == fault_score(trims, fault, @banks)
