@@ -8,6 +8,8 @@ const easiest_first: [Condition; 6] = [:idle, :revving, :cruise, :climb, :creep,
 
 // The first three suspects, and any others that tie for first place.
 pub fn leading(suspects: [Suspect]) -> [Suspect] {
+  claim result.is_prefix_of(suspects) and result.size >= min(suspects.size, 3)
+
   tied = suspects.count(suspect => suspect.score() == suspects[0].score())
   suspects.first_items(max(tied, 3))
 }

@@ -147,14 +147,18 @@ pub data Suspect { name: Text, check: Text, banks: List<Bank>, findings: List<Fi
 
 pub fn Suspect.score(self) -> Int { @findings.sum(finding => finding.points()) }
 
-// Among its findings is a measurement of this very log, which fits it and is abnormal.
+// A measurement of this very log, which is abnormal in just the way that the sign says.
+pub spec fn is_evidence(seen: Observation, sign: Sign, trims: Summary) -> Bool {
+  seen.fits
+    and seen.measured.is_abnormal()
+    and trims.cell(sign.condition, seen.bank) == :measured(seen.measured)
+    and sign.expected is :mixture(:lean | :rich) | :erratic
+    and fits(trims, sign, seen.bank)
+}
+
 pub spec fn cites_evidence(suspect: Suspect, trims: Summary) -> Bool {
   any finding in suspect.findings {
-    any seen in finding.observations {
-      seen.fits
-        and seen.measured.is_abnormal()
-        and trims.cell(finding.sign.condition, seen.bank) == :measured(seen.measured)
-    }
+    any seen in finding.observations { is_evidence(seen, finding.sign, trims) }
   }
 }
 

@@ -3,14 +3,11 @@ import cli
 import cores
 import io
 import system
-import ./advice
-import ./diagnosis
 import ./faults { Fault }
 import ./header { CoolantUnit, Hints }
 import ./logs { Contents }
 import ./pieces
 import ./report
-import ./summary
 
 // Averages the fuel trims in a car's CSV logs, and ranks the likely causes of rough running.
 data Options {
@@ -76,19 +73,7 @@ fn investigate(options: Options) -> Text {
     has_two_banks: options.banks.map(count => count == 2),
   }
 
-  Contents { totals, remarks } = read_logs(options.logs, hints)
-  trims = summary.summarize(totals.sums, hints.has_two_banks else remarks.has_second_bank)
-  suspects = diagnosis.rank(trims, known)
-  leading = advice.leading(suspects)
-  var sections: List<Text> = [
-    report.rows_used(totals, remarks),
-    report.trim_table(trims),
-    report.coverage(trims, is_bank_count_given: options.banks is not none),
-    report.ranking(trims, suspects, if options.all { suspects.size } else { leading.size }),
-  ]
-
-  if report.next_step(trims, leading) is some(step) { sections.push(step) }
-  sections.join("\n")
+  report.write(read_logs(options.logs, hints), known, hints.has_two_banks, options.all)
 }
 
 fn run(options: Options) {

@@ -5,12 +5,34 @@ import unicode/wrapping
 import ./advice { Drive }
 import ./diagnosis { Finding, Observation, Suspect }
 import ./engine { Condition, Speed, Unusable }
-import ./faults { Sign }
-import ./logs { Remarks }
+import ./faults { Fault, Sign }
+import ./logs { Contents, Remarks }
 import ./summary { Cell, Measurement, Summary, Tenths }
 import ./tally { Totals }
 
 const page_width = 100
+
+// The whole report. `has_two_banks` is what the owner said, and `lists_all` adds the weaker
+// matches.
+pub fn write(contents: Contents, known: [Fault], has_two_banks: Bool?, lists_all: Bool) -> Text {
+  // Every fault that's suggested has its evidence printed.
+  spec measured =
+    summary.summarize(contents.totals.sums, has_two_banks else contents.remarks.has_second_bank)
+  spec ranked = diagnosis.rank(measured, known)
+  claim every suspect in (if lists_all { ranked[..] } else { advice.leading(ranked) }) {
+    prints_evidence(result, suspect, measured)
+  }
+
+  Contents { totals, remarks } = contents
+  trims = summary.summarize(totals.sums, has_two_banks else remarks.has_second_bank)
+  suspects = diagnosis.rank(trims, known)
+  leading = advice.leading(suspects)
+  var text = "{rows_used(totals, remarks)}\n{trim_table(trims)}\n"
+  text += "{coverage(trims, is_bank_count_given: has_two_banks is not none)}\n"
+  append(edit text, ranking(trims, suspects, if lists_all { suspects.size } else { leading.size }))
+  if next_step(trims, leading) is some(step) { append(edit text, "\n{step}") }
+  text
+}
 
 // Wraps the text, with `lead` before its first line and the other lines indented to match.
 fn paragraph(lead: Str, text: Str) -> Text {
@@ -19,11 +41,35 @@ fn paragraph(lead: Str, text: Str) -> Text {
   lead + lines.join("\n" + " ".repeat(lead.size)) + "\n"
 }
 
+// This is `+=`, with the facts that the claims below need.
+fn append(edit text: Text, more: Str) {
+  claim text.contains(more)
+  claim every part: List<u8> {
+    if (old text).contains(part) or more.contains(part) { text.contains(part) }
+  } by {
+    joining_keeps_parts(old text, more, part)
+  }
+
+  text += more
+}
+
+proof fn joining_keeps_parts(a: [u8], b: [u8], part: [u8]) {
+  claim if a.contains(part) or b.contains(part) { (a + b).contains(part) }
+
+  prove every at in 0..a.size + 1 {
+    if appears_at(a, part, at) { appears_at(a + b, part, at) }
+  }
+
+  prove every at in 0..b.size + 1 {
+    if appears_at(b, part, at) { appears_at(a + b, part, a.size + at) }
+  }
+}
+
 fn decimal(tenths: Tenths) -> Text { "{tenths.abs() / 10}.{tenths.abs() % 10}" }
 
 fn percent(tenths: Tenths) -> Text { "{if tenths < 0 { "-" } else { "+" }}{decimal(tenths)}%" }
 
-pub fn rows_used(totals: Totals, remarks: Remarks) -> Text {
+fn rows_used(totals: Totals, remarks: Remarks) -> Text {
   rows = totals.readings + remarks.incomplete + remarks.damaged
   used = totals.readings - totals.unusable.sum()
   first = if remarks.first_damaged is some(at) { " (first at {at.file}:{at.line})" } else { "" }
@@ -75,7 +121,7 @@ fn cell_text(cell: Cell) -> Text {
   }
 }
 
-pub fn trim_table(trims: Summary) -> Text {
+fn trim_table(trims: Summary) -> Text {
   var titles: List<Text> = ["Condition", "RPM", "Load"]
   for bank in trims.banks() { titles.push("Bank {bank.number} trim (readings)") }
 
@@ -91,7 +137,7 @@ pub fn trim_table(trims: Summary) -> Text {
 
 fn names(conditions: [Condition]) -> Text { conditions.map(condition => condition.name).join(", ") }
 
-pub fn coverage(trims: Summary, is_bank_count_given: Bool) -> Text {
+fn coverage(trims: Summary, is_bank_count_given: Bool) -> Text {
   var text = ""
   for (health, lead) in [
     (summary.Health.abnormal, "Abnormal: "),
@@ -109,7 +155,33 @@ pub fn coverage(trims: Summary, is_bank_count_given: Bool) -> Text {
   text
 }
 
+// Such as "idle is lean: bank 1 +19.0%, bank 2 +18.2%".
+spec fn evidence_text(finding: Finding) -> [u8] {
+  finding.sign.words().bytes
+    + ": ".bytes
+    + finding.observations.map(seen => figures_text(finding.sign, seen)).join(", ")
+}
+
+spec fn figures_text(sign: Sign, seen: Observation) -> [u8] {
+  bank = if seen.bank is :one { "bank 1 ".bytes } else { "bank 2 ".bytes }
+  compared = if seen.other is some(other) { " vs ".bytes + average_text(other) } else { "".bytes }
+  match sign.expected {
+    :erratic | :steady => bank + "±".bytes + tenths_text(seen.measured.spread) + compared
+    :mixture(_) | :compared(_, _) => bank + average_text(seen.measured) + compared
+  }
+}
+
+spec fn average_text(found: Measurement) -> [u8] {
+  (if found.average < 0 { "-".bytes } else { "+".bytes }) + tenths_text(found.average) + "%".bytes
+}
+
+spec fn tenths_text(tenths: Int) -> [u8] {
+  signed_decimal(tenths.abs() / 10) + ".".bytes + signed_decimal(tenths.abs() % 10)
+}
+
 fn citation(sign: Sign, seen: Observation) -> Text {
+  claim result.bytes == figures_text(sign, seen)
+
   figure = if sign.expected is :erratic | :steady {
     "±{decimal(seen.measured.spread)}"
   } else {
@@ -120,24 +192,50 @@ fn citation(sign: Sign, seen: Observation) -> Text {
   "bank {seen.bank.number} {figure}{compared}"
 }
 
+// This line isn't wrapped, since nothing is proved of wrapping. It has none of the owner's words.
 fn finding_text(finding: Finding) -> Text {
+  claim finding.observations.is_empty() or result.contains(evidence_text(finding))
+
   sign = finding.sign
-  if finding.observations.is_empty() { return paragraph("   ?      ", "{sign.words()}: no data") }
+  if finding.observations.is_empty() { return "   ?      {sign.words()}: no data\n" }
 
   points = finding.points()
   answer = if points > 0 { "yes" } else if points < 0 { "no" } else { "partly" }
   citations = finding.observations.map(seen => citation(sign, seen))
-  paragraph("   {answer.pad_end(7)}", "{sign.words()}: {citations.join(", ")}")
+  evidence = "{sign.words()}: {citations.join(", ")}"
+  prove evidence.bytes == evidence_text(finding)
+  var text = "   {answer.pad_end(7)}"
+  append(edit text, evidence)
+  append(edit text, "\n")
+  text
+}
+
+// The text has one of the suspect's symptoms, with the abnormal figure that the log has for it.
+spec fn prints_evidence(text: [u8], suspect: Suspect, trims: Summary) -> Bool {
+  any finding in suspect.findings {
+    text.contains(evidence_text(finding))
+      and any seen in finding.observations { diagnosis.is_evidence(seen, finding.sign, trims) }
+  }
 }
 
 fn suspect_text(trims: Summary, suspect: Suspect, place: Int) -> Text {
+  proved require diagnosis.cites_evidence(suspect, trims)
+  claim prints_evidence(result, suspect, trims)
+
   banks = match suspect.banks[..] {
     [bank] => if trims.has_two_banks { ", bank {bank.number}" } else { "" }
     else => ", both banks"
   }
 
   var text = paragraph("{place}. ", "{suspect.name}{banks} (score {suspect.score()})")
-  for finding in suspect.findings { text += finding_text(finding) }
+  for done, finding in suspect.findings {
+    invariant every earlier in suspect.findings[..done] {
+      earlier.observations.is_empty() or text.contains(evidence_text(earlier))
+    }
+
+    append(edit text, finding_text(finding))
+  }
+
   text
 }
 
@@ -152,13 +250,18 @@ fn why_no_suspects(trims: Summary) -> Str {
 }
 
 // Lists the first `shown` suspects. Those that tie share a place.
-pub fn ranking(trims: Summary, suspects: [Suspect], shown: Size) -> Text {
+fn ranking(trims: Summary, suspects: [Suspect], shown: Size) -> Text {
+  proved require every suspect in suspects { diagnosis.cites_evidence(suspect, trims) }
+  claim every suspect in suspects.first_items(shown) { prints_evidence(result, suspect, trims) }
+
   if suspects.is_empty() { return paragraph("", why_no_suspects(trims)) }
 
   var text = "Likely causes\n"
-  for suspect in suspects[..shown] {
+  for done, suspect in suspects[..shown] {
+    invariant every earlier in suspects[..done] { prints_evidence(text, earlier, trims) }
+
     place = 1 + suspects.count(other => other.score() > suspect.score())
-    text += suspect_text(trims, suspect, place)
+    append(edit text, suspect_text(trims, suspect, place))
   }
 
   if shown < suspects.size {
@@ -196,7 +299,7 @@ fn drive_text(trims: Summary, leader: Suspect, drive: Drive) -> Text {
 }
 
 // Returns none if there's nothing to suspect, and nothing left to log.
-pub fn next_step(trims: Summary, leading: [Suspect]) -> Text? {
+fn next_step(trims: Summary, leading: [Suspect]) -> Text? {
   leader = leading.first() else return logging_text(advice.still_to_log(trims))
   if advice.separating_drive(trims, leader, leading[1..]) is some(drive) {
     return drive_text(trims, leader, drive)
