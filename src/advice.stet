@@ -273,5 +273,7 @@ pub fn to_check(suspects: [Suspect]) -> List<Suspect> {
 }
 
 pub fn still_to_log(trims: Summary) -> List<Condition> {
+  claim every condition: Condition { result.has(condition) != trims.covers(condition) }
+
   easiest_first.filter(condition => not trims.covers(condition))
 }

@@ -239,11 +239,16 @@ fn suspect_text(trims: Summary, suspect: Suspect, place: Int) -> Text {
   text
 }
 
+const all_clear =
+  "The trims are normal in every condition. Look next at spark, compression and engine mounts."
+
 fn why_no_suspects(trims: Summary) -> Str {
+  claim (result == all_clear) == every condition: Condition { trims.health(condition) is :normal }
+
   if not trims.conditions(:abnormal).is_empty() {
     "The trims are abnormal, but no fault in the table fits what was measured."
   } else if trims.conditions(:unknown).is_empty() {
-    "The trims are normal in every condition. Look next at spark, compression and engine mounts."
+    all_clear
   } else {
     "Nothing that was measured points to a fault, but an unknown condition may hide one."
   }

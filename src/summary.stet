@@ -38,6 +38,11 @@ pub fn cell_of(sums: Sums) -> Cell {
   claim (result is :not_recorded) == (sums.count == 0)
   claim if result is :measured(found) { found.readings == sums.count and sums.count >= 20 }
 
+  // The average is the nearest tenth to the exact one.
+  claim if result is :measured(found) {
+    (10 * found.average * sums.count - sums.sum).abs() <= 5 * sums.count
+  }
+
   if sums.count == 0 { return :not_recorded }
   if sums.count < min_readings { return :too_few(sums.count) }
 
@@ -59,6 +64,13 @@ pub fn summarize(sums: [[Sums; 2]; 6], has_two_banks: Bool) -> Summary {
   claim every condition: Condition {
     every bank: Bank {
       if sums[Int(condition)][Int(bank)].count < 20 { result.measurement(condition, bank) is none }
+    }
+  }
+
+  claim result.has_two_banks == has_two_banks
+  claim every condition: Condition {
+    every bank: Bank {
+      result.cell(condition, bank) == cell_of(sums[Int(condition)][Int(bank)])
     }
   }
 
@@ -95,6 +107,10 @@ pub fn Summary.health(self, condition: Condition) -> Health {
     @cell(condition, bank) is :measured(found) and not found.is_abnormal()
   }
 
+  claim (result is :abnormal) == any bank in @banks() {
+    @cell(condition, bank) is :measured(found) and found.is_abnormal()
+  }
+
   if @banks().any(bank => @measurement(condition, bank) is some(found) and found.is_abnormal()) {
     return :abnormal
   }
@@ -103,5 +119,7 @@ pub fn Summary.health(self, condition: Condition) -> Health {
 }
 
 pub fn Summary.conditions(self, health: Health) -> List<Condition> {
+  claim every condition: Condition { result.has(condition) == (@health(condition) == health) }
+
   Condition.all.filter(condition => @health(condition) == health)
 }

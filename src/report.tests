@@ -1,0 +1,85 @@
+// These tests read the printed report as its owner would, for generated cars and tables.
+import random
+import ./sums { Sums }
+
+// Averages and spreads are in tenths, and most are at a limit or next to one.
+fn any_contents(seed: u64) -> Contents {
+  var rng = random.new(seed), contents = Contents {}
+  for edit banks in contents.totals.sums {
+    for edit sums in banks {
+      count = [0, 19, 20, 20, 20, 1500][rng.below(6)]
+      average = [0, -4, 99, -99, 100, -100, 150, rng.below(2001) - 1000][rng.below(8)]
+      spread = [0, 10, 10, 59, 60][rng.below(5)]
+      sums = Sums {
+        count,
+        sum: 10 * count * average,
+        squares: 100 * count * (average * average + spread * spread),
+      }
+    }
+  }
+
+  contents
+}
+
+// The words of a cell in the printed table, such as "+19.0%", "±1.8", "lean" and "(40)".
+fn printed_cell(report: Str, condition: Str, bank: Int) -> List<Text> {
+  row = report.lines().first_where(line => line.starts_with("{condition}  "))
+    else panic("the table has every condition")
+  cells = row.split_text("  ").filter(cell => not cell.is_blank())
+  cells[2 + bank].words().map(word => word.replace(",", ""))
+}
+
+// Whether this is a line such as "yes  idle is lean: bank 1 +19.0%", and the table agrees with it.
+fn shows_symptom(report: Str, line: Str) -> Bool {
+  (sign, some(citations)) = line.cut(':') else return false
+  words = sign.words().list()
+  ["yes" | "partly", condition, "is", "lean" | "rich" | "erratic"] = words else return false
+  citations.split(',').any(cited => {
+    parts = cited.words().list()
+    cell = printed_cell(report, condition, parts[1].to_int() else panic("a bank has a number"))
+    cell.has(words[3]) and cell[Int(words[3] == "erratic")] == parts[2]
+  })
+}
+
+// Returns how many faults are listed.
+fn expect_evidence(report: Str) -> Size {
+  entries = report.split_text(" (score ").list()[1..]
+  for entry in entries {
+    expect entry.lines().any(line => shows_symptom(report, line))
+  }
+
+  entries.size
+}
+
+test "each of the standard faults is printed over a symptom from the table of trims" {
+  known = faults.standard()
+  var listed = 0
+  for seed in 0..100 {
+    listed += expect_evidence(write(any_contents(u64(seed)), known, seed % 3 > 0, seed % 2 > 0))
+  }
+
+  expect listed >= 100
+}
+
+test "so is each fault of any table" (seed: u64, known: List<Fault>, has_two_banks: Bool) {
+  named = known.map(fault => Fault { ..fault, name: "Fault", check: "Look." })
+  contents = any_contents(seed)
+  suspects = diagnosis.rank(summary.summarize(contents.totals.sums, has_two_banks), named)
+  expect expect_evidence(write(contents, named, has_two_banks, true)) == suspects.size
+}
+
+test "a condition is printed as normal just when each bank's trim is" (
+  seed: u64,
+  has_two_banks: Bool,
+) {
+  contents = any_contents(seed)
+  report = write(contents, [], has_two_banks, false)
+  normal = report.lines().first_where(line => line.starts_with("Normal:")) else ""
+  banks: List<Int> = if has_two_banks { [1, 2] } else { [1] }
+  for condition in Condition.all {
+    is_normal = normal.contains(condition.name)
+    expect is_normal == banks.all(bank => printed_cell(report, condition.name, bank).has("normal"))
+    expect not is_normal
+      or banks.all(bank => contents.totals.sums[Int(condition)][bank - 1].count >= 20)
+  }
+}
