@@ -3,6 +3,7 @@ import masks
 import ./batches { Parser, Rows }
 import ./engine { Reading, Trim }
 import ./fields { Splitter, Thousandths }
+import ./grid
 import ./header { CoolantUnit, Hints, Layout, TrimColumns }
 import ./lanes { Mask, first_lanes }
 import ./lines { Lines }
@@ -163,9 +164,11 @@ pub fn Reader.new(file: Str, hints: Hints) -> Reader {
   Reader { hints, tally: Tally(), place: Place { file, line: 0 }, splitter: Splitter(',') }
 }
 
-// Adds the next piece of the log, which is the first `size` bytes of a buffer of at least
-// `grid.buffer_size(size)`. It has the same effect as `add_line` on each of the log's lines.
+// Adds the next piece of the log, which is the first `size` bytes of a buffer. It has the same
+// effect as `add_line` on each of the log's lines.
 pub fn Reader.add_piece(edit self, buffer: [u8], size: Size) {
+  require buffer.size >= grid.buffer_size(size)
+
   var next = Lines(size), batch = Box.of(Batch {})  // On the heap, its vectors are aligned.
   loop {
     count = next.look_ahead(buffer)

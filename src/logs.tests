@@ -1,25 +1,34 @@
 import ./engine { Condition, Unusable }
-import ./grid
-import ./trips { any_log }
+import ./trips { any_log, damaged }
 import ./sums { Sums }
 
 const names = "rpm,load,coolant_c,fuel_status,stft1,ltft1,stft2,ltft2"
 
 // The plain version, a line at a time.
-fn plain_read_log(text: Str, hints: Hints = Hints {}) -> Contents {
-  var reader = Reader("log", hints)
-  for line in text.trim_prefix("\u{feff}").lines() { reader.add_line(line) }
-  reader.finish()
+fn Reader.add_lines(edit self, text: [u8]) {
+  parts = (text.strip_prefix("\u{feff}") else text).split('\n').list()
+  for line in parts[..parts.size - 1] { @add_line(line.strip_suffix("\r") else line) }
+  if not parts[parts.size - 1].is_empty() { @add_line(parts[parts.size - 1]) }
 }
 
 // As in the program, each piece is written over the last.
-fn read_log(text: Str, hints: Hints = Hints {}, piece_size: Size = 100_000) -> Contents {
-  var reader = Reader("log", hints), buffer = List.filled(grid.buffer_size(piece_size), u8(0))
-  for piece in text.bytes.chunks(piece_size) {
+fn Reader.add_pieces(edit self, text: [u8], piece_size: Size) {
+  var buffer = List.filled(grid.buffer_size(piece_size), u8(0))
+  for piece in text.chunks(piece_size) {
     buffer[..piece.size].copy_from(piece)
-    reader.add_piece(buffer, piece.size)
+    @add_piece(buffer, piece.size)
   }
+}
 
+fn plain_read_log(text: Str, hints: Hints = Hints {}) -> Contents {
+  var reader = Reader("log", hints)
+  reader.add_lines(text)
+  reader.finish()
+}
+
+fn read_log(text: Str, hints: Hints = Hints {}, piece_size: Size = 100_000) -> Contents {
+  var reader = Reader("log", hints)
+  reader.add_pieces(text, piece_size)
   reader.finish()
 }
 
@@ -116,4 +125,50 @@ test "a generated log matches the plain version" (seed: u64, hints: Hints, cut: 
   text = any_log(seed)
   trace(text)
   expect read_log(text, hints, 500 + Int(cut)) == plain_read_log(text, hints)
+}
+
+test "so does one of thousands of rows, in pieces of the program's sizes" (
+  seed: u64,
+  is_file: Bool,
+) {
+  set_time_limit(120s)
+  text = any_log(seed, most_rows: 6000)
+  expect read_log(text, piece_size: if is_file { 256 * 1024 } else { 64 * 1024 })
+    == plain_read_log(text)
+}
+
+type Outcome = accepted(Contents) | refused(header.Problem, Place)
+
+fn outcome(hints: Hints, add: fn(edit Reader) fails header.Problem) -> Outcome {
+  var reader = Reader("log", hints)
+  {
+    add(edit reader)
+    Outcome.accepted(reader.finish())
+  } catch problem {
+    :refused(problem, reader.place)
+  }
+}
+
+test "a log with damaged bytes is read or refused as the plain version does" (
+  seed: u64,
+  hints: Hints,
+  cut: u16,
+) {
+  bytes = damaged(any_log(seed), seed)
+  expect outcome(hints, (edit reader) => reader.add_pieces(bytes, 100 + Int(cut)))
+    == outcome(hints, (edit reader) => reader.add_lines(bytes))
+}
+
+test "no number of decimals makes a cold row warm, or a warm one cold" {
+  (unit, limit) = each(("c", 70), ("f", 158))
+  quote = each("", "\"")
+  var text = "rpm,load,coolant_{unit},stft1,ltft1\n"
+  for places in 0..30 {
+    text += "800,20,{quote}{limit - 1}.{"9".repeat(places)}{quote},50,0\n"
+    text += "800,20,{quote}{limit}.{"0".repeat(places)}{quote},1,0\n"
+  }
+
+  totals = read_log(text).totals
+  expect totals.unusable[Int(Unusable.cold)] == 30
+  expect totals.sums[Int(Condition.idle)][0] == Sums { count: 30, sum: 3000, squares: 300_000 }
 }

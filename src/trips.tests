@@ -15,12 +15,16 @@ const odd_fields: List<Text> = [
   " \"5\"", "\"5\"\"5\"", "\"1,5\"", "\"1;5\"", "\"\t5\"", "\"5\r\"", "\"CL, using O2\"", "\" 5\"",
 ]
 
+// Bytes that mean something to one of the readers, and their neighbors in ASCII.
+const alphabet = "0011245678999..,,;|\t\r  --++\"\"/:?#cClLoOpPnNaAe"
+
 type Style {
   separator: Text,
   point: Text,
   quote: Text,
   ending: Text,
   places: Size,
+  longest_note: Size,
   names: List<Text>,
 }
 
@@ -30,7 +34,7 @@ fn any_style(edit rng: Rng) -> Style {
   var names: List<Text> = ["rpm", "load", one_of(edit rng, ["ect_c", "ect_f"]), "stft1", "ltft1"]
   if rng.below(4) > 0 { names.extend(["stft2", "ltft2"]) }
   if rng.below(4) > 0 { names.push("fuel_status") }
-  names.grow_by([0, 1, 12][rng.below(3)], "other")
+  names.grow_by([0, 1, 12, rng.below(60), 250 - names.size + rng.below(10)][rng.below(5)], "other")
   rng.shuffle(edit names)
 
   separator = one_of(edit rng, [",", ",", ";", "\t", "|"])
@@ -41,6 +45,7 @@ fn any_style(edit rng: Rng) -> Style {
     quote,
     ending: one_of(edit rng, ["\n", "\r\n"]),
     places: [0, 1, 3, 5, 8, 21][rng.below(6)],
+    longest_note: [0, 0, 40, 4000 / names.size][rng.below(4)],
     names,
   }
 }
@@ -54,15 +59,50 @@ fn Style.number(self, edit rng: Rng, low: Int, high: Int) -> Text {
   text
 }
 
+// One of the program's limits, or as near to it as the decimals allow.
+fn Style.near_limit(self, edit rng: Rng, name: Str) -> Text {
+  limits: List<Int> = match name {
+    "rpm" => [1, 400, 1200, 2400, 10_000, 16_384]
+    "load" => [1, 60, 255]
+    "ect_c" => [-40, -1, 70, 70, 215]
+    "ect_f" => [-40, 32, 158, 158, 419]
+    else => [-100, -99, -1, 1, 99, 100]
+  }
+
+  limit = limits[rng.below(limits.size)]
+  start = one_of(edit rng, if limit < 0 { ["-", "-", "-", "-0"] } else { ["", "", "+", "0"] })
+  places = rng.below(@places + 2)
+  match rng.below(3) {
+    0 => "{start}{limit.abs() - 1}{@point}{"9".repeat(places)}"
+    1 => "{start}{limit.abs()}{@point}{"0".repeat(places)}"
+    else => "{start}{limit.abs()}{@point}{"0".repeat(places)}1"
+  }
+}
+
+fn any_letters(edit rng: Rng, most: Size) -> Text {
+  List.filled_by(rng.below(most + 1), _ => alphabet[rng.below(alphabet.size)]).utf8_lossy()
+}
+
 fn Style.field(self, edit rng: Rng, name: Str, rarity: Size) -> Text {
   if rng.below(rarity) == 0 { return one_of(edit rng, odd_fields) }
   if rng.below(rarity) == 0 { return one_of(edit rng, blanks) }
+  if rng.below(rarity) == 0 { return any_letters(edit rng, 5) }
+
+  usual = @usual_field(edit rng, name)
+  if rng.below(rarity) > 0 { return usual }
+  at = rng.below(usual.size + 1)
+  usual[..at] + any_letters(edit rng, 2) + usual[min(at + rng.below(2), usual.size)..]
+}
+
+fn Style.usual_field(self, edit rng: Rng, name: Str) -> Text {
   match name {
+    "fuel_status" => one_of(edit rng, statuses)
+    "other" if @longest_note > 0 => "x".repeat(rng.below(@longest_note))
+    _ if rng.below(8) == 0 => @near_limit(edit rng, name)
     "rpm" => @number(edit rng, 300, 3500)
     "load" => @number(edit rng, 0, 120)
     "ect_c" => @number(edit rng, -41, 216)
     "ect_f" => @number(edit rng, 150, 200)
-    "fuel_status" => one_of(edit rng, statuses)
     else => @number(edit rng, -25, 25)
   }
 }
@@ -71,11 +111,11 @@ fn Style.line(self, cells: [Text]) -> Text {
   cells.map(cell => @quote + cell + @quote).join(@separator) + @ending
 }
 
-pub fn any_log(seed: u64) -> Text {
+pub fn any_log(seed: u64, most_rows: Size = 150) -> Text {
   var rng = random.new(seed), style = any_style(edit rng), log = style.line(style.names)
   rarity = [8, 50, 2000][rng.below(3)]
-  for _ in 0..rng.below(150) {
-    if rng.below(100) == 0 {
+  for _ in 0..rng.below(most_rows) {
+    if rng.below(most_rows * 2 / 3) == 0 {
       style = any_style(edit rng)
       log += style.line(style.names)
     }
@@ -89,4 +129,27 @@ pub fn any_log(seed: u64) -> Text {
   }
 
   log
+}
+
+// Overwrites, drops and adds bytes anywhere after the first line, even ones that aren't UTF-8.
+pub fn damaged(log: Str, seed: u64) -> List<u8> {
+  var rng = random.new(seed), bytes = copy log.bytes
+  start = log.bytes.find_or_end('\n') + 1
+  for _ in 0..rng.below(60) {
+    if bytes.size <= start { break }
+    at = start + rng.below(bytes.size - start)
+    byte = [
+      u8(rng.below(256)),
+      alphabet[rng.below(alphabet.size)],
+      '\n',
+      bytes[at] ^ (u8(1) << rng.below(8)),
+    ][rng.below(4)]
+    match rng.below(3) {
+      0 => bytes[at] = byte
+      1 => bytes.insert(at, byte)
+      else => bytes.remove_range(at, at + 1)
+    }
+  }
+
+  bytes
 }
