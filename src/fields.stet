@@ -5,9 +5,10 @@ import ./meaning
 import ./numerals {
   digit, has_digit, in_thousandths, is_number, point, sign_size, value_before, whole_part,
 }
+import ./splitting { ends_field, field_count, separators_before }
 
 // Where the fields of a line end. It's reused from line to line, so that nothing is allocated.
-pub type Splitter { separator: csv.Separator, ends: List<Size> = [] }
+pub type Splitter { pub readonly separator: csv.Separator, ends: List<Size> = [] }
 
 pub fn Splitter.new(separator: csv.Separator) -> Splitter { Splitter { separator } }
 
@@ -32,30 +33,93 @@ pub spec fn Splitter.text(self, line: [u8], column: Size) -> [u8] {
   if start <= end <= line.size { line[start..end].trim() } else { [] }
 }
 
+// `ends` has each separator before `end`.
+spec fn has_found(ends: [Size], line: [u8], separator: u8, end: Int) -> Bool {
+  ends.size == separators_before(line, separator, end)
+    and every column, at in ends { at < line.size and ends_field(line, separator, column, at) }
+}
+
 // The fast path, 32 bytes at a time. Returns false if the line has a quote, and needs `unquote`.
 pub simd fn Splitter.split(edit self, line: [u8]) -> Bool {
+  claim result != line.has('"') and @separator == old @separator
+  claim if result { @count() == field_count(line, @separator) }
+  claim every column: Size {
+    if result {
+      @text(line, column) == splitting.field(line, @separator, column).trim()
+    }
+  } by {
+    if column < @ends.size {
+      start = if column == 0 { 0 } else { @ends[column - 1] + 1 }
+      splitting.field_lies_between(line, @separator, column, start, @ends[column])
+    }
+  }
+
   @ends.clear()
   separator = @separator
   if line.size < 32 {
     for at, byte in line {
+      invariant has_found(@ends, line, separator, at) and every i in 0..at { line[i] != '"' }
+
       if byte == '"' { return false }
       if byte == separator { @ends.push(at) }
     }
   } else {
+    spec var done = 0
     for at in 0..line.size by 32 {
+      invariant done == min(at, line.size)
+      invariant has_found(@ends, line, separator, done) and every i in 0..done { line[i] != '"' }
+
       // The last block overlaps the one before it, and the bits that they share are shifted out.
       start = min(at, line.size - 32)
       if masks.bitmask_x32(k => line[start + k] == '"') != 0 { return false }
       var found = u64(masks.bitmask_x32(k => line[start + k] == separator)) >> (at - start)
+      prove every i in start..start + 32 { line[start + (i - start)] != '"' }
+      spec end = start + 32
       while found != 0 {
+        invariant at <= done <= end and has_found(@ends, line, separator, done)
+        invariant every k in 0..64 {
+          has_bit(found, k) == (done <= at + k < end and line[at + k] == separator)
+        }
+
+        proof no_bit_is_no_separator(
+          line,
+          separator,
+          found,
+          at,
+          done,
+          at + masks.first_set_bit(found),
+        )
+        spec done = at + masks.first_set_bit(found) + 1
         @ends.push(at + masks.first_set_bit(found))
         found = masks.clear_first_set_bit(found)
       }
+
+      proof no_bit_is_no_separator(line, separator, found, at, done, end)
+      spec done = end
     }
   }
 
   @ends.push(line.size)
   true
+}
+
+proof fn no_bit_is_no_separator(
+  line: [u8],
+  separator: u8,
+  found: u64,
+  at: Int,
+  start: Int,
+  end: Int,
+) {
+  require 0 <= at <= start <= end <= line.size
+  require every k in start - at..end - at { not has_bit(found, k) and line[at + k] != separator }
+  decreases end - start
+  claim separators_before(line, separator, end) == separators_before(line, separator, start)
+
+  if start < end {
+    prove not has_bit(found, end - 1 - at) and line[end - 1] != separator
+    no_bit_is_no_separator(line, separator, found, at, start, end - 1)
+  }
 }
 
 // The slow path. Returns the line to pass to `field`, or none if its quotes are broken.

@@ -9,6 +9,7 @@ import ./lanes { Mask, first_lanes }
 import ./lines { Lines }
 import ./meaning { Row, TrimFields }
 import ./numerals { in_thousandths, is_number }
+import ./splitting
 import ./tally { Batch, Tally, Totals }
 
 // A row is incomplete if a sensor didn't answer, and damaged if it can't be what a sensor said.
@@ -248,6 +249,17 @@ fn Reader.add_line(edit self, line: [u8]) {
 }
 
 fn read_line(edit splitter: Splitter, line: [u8], layout: Layout) -> Reading {
+  // Without quotes, a line means what its fields do.
+  spec written = meaning.row_in(line, layout)
+  spec is_whole = splitting.field_count(line, layout.separator) == layout.width
+  claim if not line.has('"') and (old splitter).separator == layout.separator {
+    succeeds == (is_whole and written.is_reading())
+      and (fails BadRow.incomplete) == (is_whole and written.is_incomplete())
+      and if succeeds {
+        written.says(result) and (result.is_open_loop is none) == meaning.is_blank(written.status)
+      }
+  }
+
   if splitter.split(line) { return read_row(splitter, line, layout) }
   plain = splitter.unquote(line) else fail BadRow.damaged
   read_row(splitter, plain, layout)

@@ -1,7 +1,8 @@
 // What a row's fields mean. None of this runs: both readers are proved against it.
 import ./engine { Reading, Trim }
-import ./header { CoolantUnit }
+import ./header { CoolantUnit, Layout, TrimColumns }
 import ./numerals { in_thousandths, is_below, is_number }
+import ./splitting
 import ./tally { Counter, share }
 
 pub spec data TrimFields { short: List<u8>, long: List<u8> }
@@ -15,6 +16,33 @@ pub spec data Row {
   status: List<u8>,
   bank_one: TrimFields,
   bank_two: TrimFields,
+}
+
+// The row in a line that has no quotes.
+pub spec fn row_in(line: [u8], layout: Layout) -> Row {
+  Row {
+    unit: layout.coolant_unit,
+    rpm: text_in(line, layout, layout.rpm),
+    load: text_in(line, layout, layout.load),
+    coolant: text_in(line, layout, layout.coolant),
+    status: if layout.fuel_status is some(column) { text_in(line, layout, column) } else { [] },
+    bank_one: trims_in(line, layout, layout.banks[0]),
+    bank_two: trims_in(line, layout, layout.banks[1]),
+  }
+}
+
+pub spec fn text_in(line: [u8], layout: Layout, column: Size) -> [u8] {
+  opaque
+
+  splitting.field(line, layout.separator, column).trim()
+}
+
+spec fn trims_in(line: [u8], layout: Layout, found: TrimColumns?) -> TrimFields {
+  columns = found else return TrimFields { short: [], long: [] }
+  TrimFields {
+    short: text_in(line, layout, columns.short),
+    long: text_in(line, layout, columns.long),
+  }
 }
 
 pub spec fn is_blank(text: [u8]) -> Bool {
