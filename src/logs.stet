@@ -172,6 +172,8 @@ pub fn Reader.add_piece(edit self, buffer: [u8], size: Size) {
 
   var next = Lines(size), batch = Box.of(Batch {})  // On the heap, its vectors are aligned.
   loop {
+    invariant next.follows(buffer) and next.size == size
+
     count = next.look_ahead(buffer)
     if count == 0 { break }
     if @unfinished.is_empty() and edit @parser is some(parser) {
@@ -199,9 +201,13 @@ inline fn Reader.add_other_lines(
   count: Size,
   rows: Rows,
 ) -> Size {
+  claim if succeeds { result <= count }
+
   lines_before = @place.line
   var others = first_lanes(count) & ~(rows.readings | rows.incomplete)
   while others != 0 {
+    invariant every k in count..64 { not has_bit(others, k) }
+
     lane = masks.first_set_bit(others)
     layout = @layout
     @place.line = lines_before + lane
