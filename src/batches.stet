@@ -81,6 +81,7 @@ pub simd fn Parser.read(
   count: Size,
   edit batch: Batch,
 ) -> Rows {
+  proved require next.are_ready(buffer, count) and buffer.size >= grid.buffer_size(next.size)
   claim every k in 0..lane_count { result.are_right_about(@row(k), k, batch) }
 
   // No number of decimals makes 69.9996 °C or 157.999 °F warm.

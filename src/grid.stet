@@ -1,11 +1,14 @@
 // Up to 64 lines of a log, transposed: plane n holds the nth byte of every line. So one vector
 // instruction takes the same step in all of them.
+part proofs/grid
+
 import masks { Lane64, bitmask_x64 }
 import ./header { Separator }
 import ./lanes {
   Mask, Plane, blend, counting, first_lanes, has_lane, lane_count, lanes_with, zeros,
 }
 import ./lines { Lines }
+import ./splitting { field_count, separators_before }
 
 // A grid leaves out lines with more bytes or columns than this, and the plain reader takes them.
 const max_line_size = 2000
@@ -39,12 +42,36 @@ pub type Grid {
   // How many separators each line has before each group of planes, up to 255.
   pub readonly counts: List<Plane> = [],
 }
+  claim @counts.is_empty() or every k in 0..lane_count { @counts[0][k] == 0 }
+  claim @counts.size == @planes.size / group_size
+
+// A lane has this line's bytes and counts, and the line is a row.
+pub spec fn Grid.has_row(self, k: Lane64, line: [u8]) -> Bool {
+  @has_bytes(k, line)
+    and (line.first() is some(first) and first > ' ' and first != '#')
+    and field_count(line, @separator) == @width
+    and @width <= max_columns
+    and @size % group_size == 0
+    and @size / group_size < @counts.size
+    and @counts[@size / group_size][k] == @width - 1
+    and every group in 0..@size / group_size + 1 {
+      @counts[group][k] == min(separators_before(line, @separator, group_size * group), 255)
+    }
+}
 
 pub fn Grid.new(separator: Separator, width: Size) -> Grid { Grid { separator, width } }
 
 // Fills the grid with the next `count` lines. If this were `simd`, `add_tile` would be inlined, and
 // be slower for unpacking all the offsets onto the stack.
 pub fn Grid.load(edit self, buffer: [u8], next: Lines, count: Size) {
+  proved require next.are_ready(buffer, count) and buffer.size >= buffer_size(next.size)
+  claim every k in count..lane_count { not has_bit(@rows, k) }
+  claim every k in 0..lane_count {
+    if has_bit(@rows, k) and not next.text(buffer, k).has('"') { @has_row(k, next.text(buffer, k)) }
+  } by {
+    counts_are_the_lines(self, k, next.text(buffer, k))
+  }
+
   origin = min(next.position(), buffer.size - window_size)
   spans = measure(next, count, u32(origin))
   @rows = if @width <= max_columns { spans.fitting } else { 0 }
@@ -57,7 +84,25 @@ pub fn Grid.load(edit self, buffer: [u8], next: Lines, count: Size) {
   }
 
   @size = 0
-  while @size <= spans.longest { @add_tile(buffer[origin + @size..], spans) }
+  while @size <= spans.longest {
+    invariant every k in 0..lane_count { @is_counted(k) }
+    invariant @size <= @planes.size and every at in 0..@size {
+      every k in 0..lane_count {
+        @planes[at][k]
+          == if at < spans.sizes[k] {
+            buffer.get(origin + spans.offset(k) + at) else 0
+          } else {
+            '\n'
+          }
+      }
+    }
+
+    @add_tile(buffer[origin + @size..], spans)
+  }
+
+  prove every k in 0..lane_count {
+    if has_bit(@rows, k) { @has_bytes(k, next.text(buffer, k)) }
+  }
 
   @has_quotes = next.may_have_quotes()
   if @has_quotes { @follow_quotes() }
@@ -74,6 +119,17 @@ data Spans {
 }
 
 simd fn measure(next: Lines, count: Size, origin: u32) -> Spans {
+  claim every k in 0..lane_count { result.shortest <= result.sizes[k] <= result.longest }
+  claim every k in count..lane_count { not has_bit(result.fitting, k) }
+  claim every k in 0..lane_count {
+    if has_bit(result.fitting, k)
+        and 0 <= next.start(k) - origin <= 0xffff
+        and next.start(k) < next.start(k + 1) {
+      origin + result.offset(k) == next.start(k)
+        and result.sizes[k] == next.start(k + 1) - next.start(k) - 1
+    }
+  }
+
   // Only lanes past `count` can wrap here, and they're left out.
   bounds = next.bounds()
   var starts = [u16(0); lane_count], sizes = [u16(0); lane_count], offsets = [u8(0); 2 * lane_count]
@@ -93,6 +149,12 @@ simd fn measure(next: Lines, count: Size, origin: u32) -> Spans {
 }
 
 simd fn Grid.regular_lines(self) -> Mask {
+  claim every k in 0..lane_count {
+    if has_bit(result, k) {
+      @counts[@size / group_size][k] == @width - 1 and @planes[0][k] > ' ' and @planes[0][k] != '#'
+    }
+  }
+
   first = @planes[0]
   lanes_with(@counts[@size / group_size], u8(@width - 1))
     & bitmask_x64(k => first[k] > ' ' and first[k] != '#')
@@ -100,20 +162,72 @@ simd fn Grid.regular_lines(self) -> Mask {
 
 // Offsets are loaded four at a time, since loads are what a tile mostly waits for.
 inline fn offset_of(offsets: [u8; 2 * lane_count], lane: Lane64) -> Size {
+  claim result == Int(offsets[2 * lane]) + 256 * Int(offsets[2 * lane + 1]) by { cases lane % 4 }
+
   Int((offsets.load_le64(lane / 4 * 8) >> (16 * (lane % 4))) & 0xffff)
 }
 
 // Adds the next 16 bytes of every line.
 simd fn Grid.add_tile(edit self, window: [u8], spans: Spans) {
   require window.size >= 0xffff + tile_size
+  proved require every k in 0..lane_count { spans.shortest <= spans.sizes[k] }
+  proved require every k in 0..lane_count { @is_counted(k) }
+  claim every k in 0..lane_count { @is_counted(k) }
+  claim @size == old @size + tile_size and @size <= @planes.size
+  claim every at in 0..old @size { identical(@planes[at], (old @planes)[at]) }
+  claim every at in old @size..@size {
+    every k in 0..lane_count {
+      @planes[at][k]
+        == if at < spans.sizes[k] { window[spans.offset(k) + at - old @size] } else { '\n' }
+    }
+  }
 
   separator = @separator
+  var tile = transposed(window, spans)
+  if spans.shortest < @size + tile_size { pad_lines(edit tile, spans, u16(@size)) }
+
+  prove every at in 0..tile_size {
+    every k in 0..lane_count {
+      tile[at][k] == if @size + at < spans.sizes[k] { window[spans.offset(k) + at] } else { '\n' }
+    }
+  }
+
+  edit planes = @planes[@size..][..tile_size]
+  for at in 0..tile_size { planes[at] = tile[at] }
+
+  edit counts = @counts[@size / group_size..][..tile_size / group_size + 1]
+  var total = copy counts[0]
+  for group in 0..tile_size / group_size {
+    total = count_group(total, separator, tile, group)
+    counts[group + 1] = total
+  }
+
+  prove every at in @size..@size + tile_size { identical(@planes[at], tile[at - @size]) }
+  @size += tile_size
+}
+
+inline fn transposed(window: [u8], spans: Spans) -> [Plane; tile_size] {
+  claim every at in 0..tile_size {
+    every k in 0..lane_count { result[at][k] == window[spans.offset(k) + at] }
+  }
 
   // Each quarter of these vectors is a square of 16 lines by 16 bytes, which is transposed by
   // itself.
   var squares = [[u8(0); lane_count]; tile_size], tile = [[u8(0); lane_count]; tile_size]
   for line in 0..16 {
+    invariant every done in 0..line {
+      every k in 0..lane_count {
+        window.get(spans.offset(k / 16 * 16 + done) + k % 16) == squares[done][k]
+      }
+    }
+
     for quarter in 0..4 {
+      invariant every done in 0..line + 1 {
+        every k in 0..if done < line { lane_count } else { 16 * quarter } {
+          window.get(spans.offset(k / 16 * 16 + done) + k % 16) == squares[done][k]
+        }
+      }
+
       start = offset_of(spans.offsets, 16 * quarter + line)
       bytes = window[start..start + 16]
       for k in 0..16 { squares[line][16 * quarter + k] = bytes[k] }
@@ -124,37 +238,52 @@ simd fn Grid.add_tile(edit self, window: [u8], spans: Spans) {
     for k in 0..lane_count { tile[at][k] = squares[k % 16][k / 16 * 16 + at] }
   }
 
-  if spans.shortest < @size + tile_size {
-    passed = u16(@size)
-    var left = [u8(0); lane_count]
-    for k in 0..lane_count { left[k] = u8(min(max(spans.sizes[k], passed) - passed, 255)) }
-    for at in 0..tile_size {
-      tile[at] = blend(bitmask_x64(k => left[k] > u8(at)), tile[at], ['\n'; lane_count])
+  tile
+}
+
+// Puts line feeds in place of the bytes that are past a line's end.
+inline fn pad_lines(edit tile: [Plane; tile_size], spans: Spans, passed: u16) {
+  claim every at in 0..tile_size {
+    every k in 0..lane_count {
+      tile[at][k] == if passed + at < spans.sizes[k] { (old tile)[at][k] } else { '\n' }
     }
   }
 
-  edit planes = @planes[@size..][..tile_size]
-  for at in 0..tile_size { planes[at] = tile[at] }
-
-  edit counts = @counts[@size / group_size..][..tile_size / group_size + 1]
-  var total = copy counts[0]
-  for group in 0..tile_size / group_size {
-    total = count_group(total, separator, at => tile[group * group_size + at])
-    counts[group + 1] = total
+  var left = [u8(0); lane_count]
+  for k in 0..lane_count { left[k] = u8(min(max(spans.sizes[k], passed) - passed, 255)) }
+  for at in 0..tile_size {
+    tile[at] = blend(bitmask_x64(k => left[k] > u8(at)), tile[at], ['\n'; lane_count])
   }
-
-  @size += tile_size
 }
 
 // Drops each row that uses quotes in any other way, or has a CR before its end, which the plain
 // reader may take for the end of a quoted row. Separators in quotes are replaced, and not counted.
 simd fn Grid.follow_quotes(edit self) {
+  proved require every k in 0..lane_count { @is_counted(k) }
+  claim every k in 0..lane_count {
+    if has_bit(@rows, k) { has_bit(old @rows, k) }
+  }
+
+  // Other lines' quotes do no harm to a line that has none.
+  claim every k in 0..lane_count {
+    if (old self).is_unquoted(k) {
+      @is_counted(k) and every at in 0..@size { @planes[at][k] == (old @planes)[at][k] }
+    }
+  }
+
   separator = @separator
   rows = @rows
   stand_in: u8 = if separator == ',' { '.' } else { '?' }  // A decimal comma keeps its meaning.
   var inside: Mask = 0, at_start = u64.max_value(), closed: Mask = 0, returned: Mask = 0
   var odd: Mask = 0, has_replaced = false
-  for edit plane in @planes[..@size] {
+  for done, edit plane in @planes[..@size] {
+    invariant every at in done..@size { identical(@planes[at], (old @planes)[at]) }
+    invariant every k in 0..lane_count {
+      if (old self).is_unquoted(k) {
+        not has_bit(inside, k) and every at in 0..done { @planes[at][k] == (old @planes)[at][k] }
+      }
+    }
+
     (quotes, separators) = (lanes_with(plane, '"'), lanes_with(plane, separator))
     (returns, feeds) = (lanes_with(plane, '\r'), lanes_with(plane, '\n'))
     odd |= (quotes & ~(inside | at_start))
@@ -171,15 +300,26 @@ simd fn Grid.follow_quotes(edit self) {
 }
 
 simd fn Grid.count_again(edit self) {
+  proved require @size % group_size == 0 and @counts.size > 0
+  claim every k in 0..lane_count { @is_counted(k) }
+
   for group in 0..@size / group_size {
-    @counts[group + 1] =
-      count_group(@counts[group], @separator, at => @planes[group * group_size + at])
+    invariant every k in 0..lane_count { are_counted(@counts, @planes, @separator, group, k) }
+
+    @counts[group + 1] = count_group(@counts[group], @separator, @planes, group)
   }
 }
 
-inline fn count_group(before: Plane, separator: u8, plane_at: fn(Size) -> Plane) -> Plane {
+inline fn count_group(before: Plane, separator: u8, planes: [Plane], group: Size) -> Plane {
+  claim every k in 0..lane_count {
+    result[k] == min(before[k] + separators_in_group(planes, separator, group, k), 255)
+  }
+
   var found = [u8(0); lane_count]
-  for at in 0..group_size { found = counting(found, plane_at(at), separator) }
+  for at in 0..group_size {
+    found = counting(found, planes[group * group_size + at], separator)
+  }
+
   for k in 0..lane_count { found[k] = before[k].saturating_add(found[k]) }
   found
 }

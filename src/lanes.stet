@@ -54,6 +54,8 @@ pub inline fn lanes_below(plane: Plane, limit: u8) -> Mask {
 
 // Adds one to the count of each lane that has `byte`. A count past 255 wraps.
 pub inline fn counting(counts: Plane, plane: Plane, byte: u8) -> Plane {
+  claim every k in 0..lane_count { result[k] == (counts[k] + Int(plane[k] == byte)) % 256 }
+
   var more = [u8(0); lane_count]
   for k in 0..lane_count { more[k] = counts[k] +% u8(Int(plane[k] == byte)) }
   more

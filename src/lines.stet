@@ -47,6 +47,12 @@ pub spec fn Lines.follows(self, buffer: [u8]) -> Bool {
 
 pub spec fn Lines.start(self, lane: Int) -> Int { @starts.get(@first + lane) else 0 }
 
+// The line that `get` returns, for claims.
+pub spec fn Lines.text(self, buffer: [u8], lane: Lane64) -> [u8] {
+  (start, end) = (@start(lane), @start(lane + 1) - 1)
+  if 0 <= start <= end <= buffer.size { buffer[start..end] } else { [] }
+}
+
 // The next `count` are whole lines of the text, which start within 16 bits of the first.
 pub spec fn Lines.are_ready(self, buffer: [u8], count: Int) -> Bool {
   count <= lane_count and every lane in 0..count {
@@ -67,6 +73,7 @@ pub fn Lines.may_have_quotes(self) -> Bool { @position() < @quotes_end }
 // Returns one of the next lines, without its line feed.
 pub fn Lines.get(self, buffer: [u8], lane: Lane64) -> [u8] {
   from buffer
+  claim result == @text(buffer, lane)
 
   buffer[@bounds()[lane]..@bounds()[lane + 1] - 1]
 }
