@@ -45,6 +45,22 @@ pub type Grid {
   claim @counts.is_empty() or every k in 0..lane_count { @counts[0][k] == 0 }
   claim @counts.size == @planes.size / group_size
 
+// A lane's bytes, without their padding.
+pub spec fn Grid.line(self, k: Lane64) -> [u8] {
+  opaque
+
+  claim result.size <= @planes.size and not result.has('\n')
+  claim every at in 0..result.size { result[at] == @planes[at][k] }
+  claim result.size == @planes.size or @planes[result.size][k] == '\n'
+
+  bytes = @planes.map(plane => plane[k])
+  bytes[..bytes.find_where(byte => byte == '\n') else bytes.size]
+}
+
+pub spec fn Grid.is_unquoted_row(self, k: Lane64) -> Bool {
+  has_bit(@rows, k) and @has_row(k, @line(k)) and not @line(k).has('"')
+}
+
 // A lane has this line's bytes and counts, and the line is a row.
 pub spec fn Grid.has_row(self, k: Lane64, line: [u8]) -> Bool {
   @has_bytes(k, line)
@@ -53,7 +69,9 @@ pub spec fn Grid.has_row(self, k: Lane64, line: [u8]) -> Bool {
     and @width <= max_columns
     and @size % group_size == 0
     and @size / group_size < @counts.size
-    and @counts[@size / group_size][k] == @width - 1
+    and (every row in 0..lane_count {
+      if has_bit(@rows, row) { @counts[@size / group_size][row] == @width - 1 }
+    })
     and every group in 0..@size / group_size + 1 {
       @counts[group][k] == min(separators_before(line, @separator, group_size * group), 255)
     }
@@ -67,7 +85,9 @@ pub fn Grid.load(edit self, buffer: [u8], next: Lines, count: Size) {
   proved require next.are_ready(buffer, count) and buffer.size >= buffer_size(next.size)
   claim every k in count..lane_count { not has_bit(@rows, k) }
   claim every k in 0..lane_count {
-    if has_bit(@rows, k) and not next.text(buffer, k).has('"') { @has_row(k, next.text(buffer, k)) }
+    if has_bit(@rows, k) and not next.text(buffer, k).has('"') {
+      @is_unquoted_row(k) and @line(k) == next.text(buffer, k)
+    }
   } by {
     counts_are_the_lines(self, k, next.text(buffer, k))
   }

@@ -68,6 +68,17 @@ pub proof fn field_has_one_start(line: [u8], separator: u8, position: Int, start
   counts_grow(line, separator, other, start - 1)
 }
 
+pub proof fn count_is_reached_at_start(line: [u8], separator: u8, position: Int, end: Int) {
+  require 0 < position < field_count(line, separator)
+  claim (separators_before(line, separator, end) < position)
+    == (end < field_start(line, separator, position))
+
+  field_has_a_start(line, separator, position)
+  start = field_start(line, separator, position)
+  counts_grow(line, separator, start, end)
+  counts_grow(line, separator, end, start - 1)
+}
+
 pub spec fn ends_field(line: [u8], separator: u8, position: Int, end: Int) -> Bool {
   0 <= end <= line.size
     and separators_before(line, separator, end) == position

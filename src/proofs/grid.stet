@@ -42,10 +42,16 @@ spec fn Grid.has_bytes(self, k: Lane64, line: [u8]) -> Bool {
 
 proof fn counts_are_the_lines(grid: Grid, k: Lane64, line: [u8]) {
   require grid.is_counted(k), grid.has_bytes(k, line)
-  require 0 < grid.width <= max_columns, grid.counts[grid.size / group_size][k] == grid.width - 1
-  require grid.planes[0][k] > ' ', grid.planes[0][k] != '#'
-  claim grid.has_row(k, line)
+  require 0 < grid.width <= max_columns, has_bit(grid.rows, k), not line.has('\n')
+  require every row in 0..lane_count {
+    if has_bit(grid.rows, row) { grid.counts[grid.size / group_size][row] == grid.width - 1 }
+  }
 
+  require grid.planes[0][k] > ' ', grid.planes[0][k] != '#'
+  claim grid.has_row(k, line) and grid.line(k) == line
+
+  prove grid.planes[line.size][k] == '\n'
+  prove grid.line(k).size == line.size
   prove every group in 0..grid.size / 4 + 1 {
     grid.counts[group][k] == min(separators_before(line, grid.separator, 4 * group), 255)
   } by {
