@@ -126,9 +126,24 @@ pub simd fn Parser.read(
 // one column's work with another's.
 simd fn Parser.line_up_columns(edit self) {
   claim every column in @columns { column.is_unwrapped() }
+  claim are_lined_up(@columns, @cursors, @grid, @columns.size)
 
-  for slot, edit column in @columns { column.load(@grid, edit @cursors[slot]) }
-  for slot, edit column in @columns { column.unwrap(@grid, @cursors[slot]) }
+  for slot, edit column in @columns {
+    invariant slot <= @cursors.size and every done in 0..slot {
+      @cursors[done].position < @grid.width
+        and @columns[done].is_loaded(@grid, @cursors[done].position, @cursors[done].length.size)
+    }
+
+    column.load(@grid, edit @cursors[slot])
+  }
+
+  spec loaded = @columns
+  for slot, edit column in @columns {
+    invariant are_lined_up(@columns, @cursors, @grid, slot)
+    invariant every later in slot..@columns.size { identical(@columns[later], loaded[later]) }
+
+    column.unwrap(@grid, @cursors[slot])
+  }
 }
 
 simd fn Parser.read_numbers<whole>(edit self, start: Size, end: Size) {

@@ -4,7 +4,7 @@ part proofs/columns
 import masks { Lane64, bitmask_x64 }
 import ./grid { Grid, group_size }
 import ./lanes { Mask, Plane, blend, counting, lane_count, lanes_below, lanes_with, zeros }
-import ./splitting { field_start, separators_before }
+import ./splitting { field_start, separators_before, without_return }
 
 // How many planes of a column are read. These fit -12.5, -12.50000 and a float's 17 digits.
 pub const short_size = 6
@@ -76,21 +76,61 @@ pub inline fn Column.load(edit self, grid: Grid, edit cursor: Cursor) {
   }
 }
 
+pub spec fn Column.has_fields(self, grid: Grid, position: Int, size: Int) -> Bool {
+  every k in 0..lane_count {
+    if grid.is_unquoted_row(k) { is_taken_from(@field(k), field_in(grid, k, position), size) }
+  }
+}
+
 // Finishes a load. It takes off a field's quotes and a space before it, and finds what ends it.
 pub inline fn Column.unwrap(edit self, grid: Grid, cursor: Cursor) {
-  claim @is_unwrapped()
+  spec size = cursor.length.size
+  proved require cursor.position < grid.width and @is_loaded(grid, cursor.position, size)
+  claim @is_unwrapped() and @has_fields(grid, cursor.position, size)
 
-  @terminator = [grid.separator; lane_count]
-  if cursor.position == grid.width - 1 { @end_with_line(cursor.length.size) }
-
+  @find_ends(grid, cursor)
+  spec ended = self
   if grid.has_quotes {
     quoted = lanes_with(@planes[0], '"')
     @terminator = blend(quoted, @planes[0], @terminator)
     @drop_first_byte(quoted, cursor.length.size)
   }
 
+  prove every k in 0..lane_count {
+    if grid.is_unquoted_row(k) { @has_moved(ended, k, false, size) }
+  }
+
   spaces = grid.rows & lanes_with(@planes[0], ' ')
   if spaces != 0 { @drop_first_byte(spaces, cursor.length.size) }
+  prove every k in 0..lane_count {
+    if grid.is_unquoted_row(k) {
+      is_taken_from(@field(k), field_in(grid, k, cursor.position), size)
+    }
+  } by {
+    dropping_space_leaves_field(self, ended, k, field_in(grid, k, cursor.position), size)
+  }
+}
+
+inline fn Column.find_ends(edit self, grid: Grid, cursor: Cursor) {
+  spec size = cursor.length.size
+  proved require cursor.position < grid.width and @is_loaded(grid, cursor.position, size)
+  claim @is_unwrapped()
+  claim every k in 0..lane_count {
+    if grid.is_unquoted_row(k) { @planes[0][k] != '"' }
+  }
+
+  claim every k in 0..lane_count {
+    if grid.is_unquoted_row(k) { @has_text(k, field_in(grid, k, cursor.position), size, 3) }
+  } by {
+    if cursor.position == grid.width - 1 {
+      line_ends_last_field(self, old self, grid, k, size)
+    } else {
+      separator_ends_field(self, grid, k, cursor.position, size)
+    }
+  }
+
+  @terminator = [grid.separator; lane_count]
+  if cursor.position == grid.width - 1 { @end_with_line(cursor.length.size) }
 }
 
 type Window = [Plane; long_size + group_size]
@@ -220,13 +260,27 @@ inline fn Column.skip_to_field<size>(
 
 // The last field ends at LF or CR LF.
 inline fn Column.end_with_line(edit self, size: Size) {
+  proved require size <= long_size
+  claim every k in 0..lane_count {
+    @terminator[k] == '\n' and @has_lost_returns(old self, k, size)
+  }
+
   @terminator = ['\n'; lane_count]
   for at in 1..size {
+    invariant every k in 0..lane_count { @has_lost_returns(old self, k, at) }
+
     returns = lanes_with(@planes[at - 1], '\r') & lanes_with(@planes[at], '\n')
     @planes[at - 1] = blend(returns, @terminator, @planes[at - 1])
   }
 }
 
 inline fn Column.drop_first_byte(edit self, lanes: Mask, size: Size) {
-  for at in 1..size { @planes[at - 1] = blend(lanes, @planes[at], @planes[at - 1]) }
+  proved require size <= long_size
+  claim every k in 0..lane_count { @has_moved(old self, k, has_bit(lanes, k), size) }
+
+  for at in 1..size {
+    invariant every k in 0..lane_count { @has_moved(old self, k, has_bit(lanes, k), at) }
+
+    @planes[at - 1] = blend(lanes, @planes[at], @planes[at - 1])
+  }
 }

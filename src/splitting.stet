@@ -95,3 +95,38 @@ pub proof fn field_lies_between(line: [u8], separator: u8, position: Int, start:
   counts_grow(line, separator, other + 1, end)
   prove other == end
 }
+
+// A line may end with CR LF.
+pub spec fn without_return(line: [u8]) -> [u8] {
+  if line.size > 0 and line[line.size - 1] == '\r' { line[..line.size - 1] } else { line }
+}
+
+pub proof fn return_moves_no_field(line: [u8], separator: u8, position: Int) {
+  require separator != '\r', 0 <= position < field_count(line, separator)
+  claim field_count(without_return(line), separator) == field_count(line, separator)
+  claim field_start(without_return(line), separator, position)
+    == field_start(line, separator, position)
+
+  text = without_return(line)
+  prove every end in 0..line.size + 1 {
+    separators_before(text, separator, end) == separators_before(line, separator, end)
+  }
+
+  field_has_a_start(line, separator, position)
+  field_has_one_start(text, separator, position, field_start(line, separator, position))
+}
+
+pub proof fn only_last_field_ends_line(line: [u8], separator: u8, position: Int) {
+  require 0 <= position < field_count(line, separator)
+  claim field_start(line, separator, position) <= line.size
+  claim (field_end(line, separator, field_start(line, separator, position)) == line.size)
+    == (position == field_count(line, separator) - 1)
+
+  field_has_a_start(line, separator, position)
+  counts_grow(
+    line,
+    separator,
+    field_end(line, separator, field_start(line, separator, position)) + 1,
+    line.size,
+  )
+}

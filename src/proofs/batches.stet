@@ -57,3 +57,10 @@ proof fn lane_is_answered(rows: Rows, batch: Batch, k: Lane64, row: Row, is_pres
     == (has_bit(rows.readings, k) and meaning.is_blank(row.status))
   claim rows.are_right_about(row, k, batch)
 }
+
+spec fn are_lined_up(all: [Column], cursors: [Cursor], loaded: Grid, count: Int) -> Bool {
+  count <= min(all.size, cursors.size) and every slot in 0..count {
+    all[slot].is_unwrapped()
+      and all[slot].has_fields(loaded, cursors[slot].position, cursors[slot].length.size)
+  }
+}

@@ -128,3 +128,97 @@ proof fn skipping_leaves_the_rest(
     column.planes[at][k] == grid.planes[start_in(grid, k, position) + at][k]
   }
 }
+
+// The lane has all of the text and then its terminator. Or else it has no terminator in its first
+// `size` planes, and at least `sure` bytes of the text.
+spec fn Column.has_text(self, k: Lane64, text: [u8], size: Int, sure: Int) -> Bool {
+  is_whole = text.size < size <= long_size
+    and @planes[text.size][k] == @terminator[k]
+    and every at in 0..text.size { @planes[at][k] == text[at] and text[at] != @terminator[k] }
+  is_cut = sure <= min(text.size, size)
+    and size <= long_size
+    and (every at in 0..sure { @planes[at][k] == text[at] })
+    and every at in 0..size { @planes[at][k] != @terminator[k] }
+  is_whole or is_cut
+}
+
+spec fn field_in(grid: Grid, k: Lane64, position: Int) -> [u8] {
+  opaque
+
+  splitting.field(without_return(grid.line(k)), grid.separator, position)
+}
+
+proof fn field_runs_from_its_start(grid: Grid, k: Lane64, position: Int) {
+  require grid.is_unquoted_row(k), 0 <= position < grid.width
+
+  spec line = without_return(grid.line(k))
+  spec start = start_in(grid, k, position)
+  spec end = splitting.field_end(line, grid.separator, start)
+  claim end <= line.size and field_in(grid, k, position) == line[start..end]
+  claim (end == line.size) == (position == grid.width - 1)
+
+  splitting.return_moves_no_field(grid.line(k), grid.separator, position)
+  splitting.only_last_field_ends_line(line, grid.separator, position)
+}
+
+proof fn separator_ends_field(column: Column, grid: Grid, k: Lane64, position: Int, size: Int) {
+  require grid.is_unquoted_row(k), 0 <= position < grid.width - 1, size >= short_size
+  require column.has_rest(k, grid.line(k), start_in(grid, k, position), size)
+  require column.terminator[k] == grid.separator
+  claim column.has_text(k, field_in(grid, k, position), size, 3)
+
+  field_runs_from_its_start(grid, k, position)
+}
+
+// Each CR that has LF after it has become LF.
+spec fn Column.has_lost_returns(self, before: Column, k: Lane64, size: Int) -> Bool {
+  size <= long_size and every at in 0..long_size {
+    is_return = at + 1 < size and before.planes[at][k] == '\r' and before.planes[at + 1][k] == '\n'
+    @planes[at][k] == if is_return { '\n' } else { before.planes[at][k] }
+  }
+}
+
+proof fn line_ends_last_field(column: Column, before: Column, grid: Grid, k: Lane64, size: Int) {
+  require grid.is_unquoted_row(k), size >= short_size
+  require before.has_rest(k, grid.line(k), start_in(grid, k, grid.width - 1), size)
+  require column.has_lost_returns(before, k, size), column.terminator[k] == '\n'
+  claim column.has_text(k, field_in(grid, k, grid.width - 1), size, 3)
+
+  field_runs_from_its_start(grid, k, grid.width - 1)
+}
+
+// What the vector reader may rely on, of a field that the log has as `written`. A field that ends
+// within `size` bytes is all there, and any other has its first two.
+pub spec fn is_taken_from(found: [u8], written: [u8], size: Int) -> Bool {
+  text = without_space(written)
+  if found.size < size {
+    found == text
+  } else {
+    size >= 2 and text.size >= 2 and found[0] == text[0] and found[1] == text[1]
+  }
+}
+
+spec fn without_space(text: [u8]) -> [u8] {
+  if text is [' ', ..] { text[1..] } else { text }
+}
+
+spec fn Column.has_moved(self, before: Column, k: Lane64, is_moved: Bool, size: Int) -> Bool {
+  @terminator[k] == before.terminator[k] and size <= long_size and every at in 0..long_size {
+    @planes[at][k] == before.planes[at + Int(is_moved and at + 1 < size)][k]
+  }
+}
+
+proof fn dropping_space_leaves_field(
+  column: Column,
+  before: Column,
+  k: Lane64,
+  written: [u8],
+  size: Int,
+) {
+  require size >= short_size, before.has_text(k, written, size, 3), before.terminator[k] != ' '
+  require column.has_moved(before, k, before.planes[0][k] == ' ', size)
+  claim is_taken_from(column.field(k), written, size)
+
+  prove column.has_text(k, without_space(written), size, 2)
+  prove column.field(k).size >= size or column.field(k).size == without_space(written).size
+}
