@@ -64,8 +64,7 @@ pub spec fn Numbers.are_read_from(self, column: Column, forms: Forms, whole: Int
 pub inline fn Numbers.read<size, whole>(edit self, column: Column) -> Forms {
   claim @are_read_from(column, result, whole)
 
-  var fields = Padded {}
-  fields.load<size>(column)
+  var fields = Padded.load<size>(column)
   fields.drop_signs<size>(column)
 
   var scan = Scan.start<size, whole>(column, fields)
@@ -89,32 +88,38 @@ pub inline fn Numbers.read<size, whole>(edit self, column: Column) -> Forms {
 
 // A column's fields, padded with zeros. Any byte but a digit becomes 10 or more.
 data Padded {
-  values: [Plane; long_size] = [zeros; long_size],
-  inside: [Mask; long_size] = [0; long_size],  // the lanes whose fields reach each plane
-  unfinished: Mask = all_lanes,
+  values: [Plane; long_size],
+  inside: [Mask; long_size],  // the lanes whose fields reach each plane
+  unfinished: Mask,
   signs: Mask = 0,
 }
 
-inline fn Padded.load<size>(edit self, column: Column) {
-  proved require @holds(column, 0) and @signs == 0
-  claim @holds(column, size) and @signs == 0
+inline fn Padded.load<size>(column: Column) -> Padded {
+  claim result.holds(column, size) and result.signs == 0
 
+  var values = [zeros; long_size], inside = [u64(0); long_size], unfinished = all_lanes
   for at in 0..size {
-    invariant @holds(column, at)
+    invariant (Padded { values, inside, unfinished }).holds(column, at)
 
-    @load_plane(column, at)
+    unfinished &= ~column.ends_at(at)
+    inside[at] = unfinished
+    values[at] = digit_values(column.planes[at], unfinished)
   }
+
+  Padded { values, inside, unfinished }
 }
 
-inline fn Padded.load_plane(edit self, column: Column, at: Size) {
-  proved require @holds(column, at) and @signs == 0
-  claim @holds(column, at + 1)
+inline fn digit_values(plane: Plane, lanes: Mask) -> Plane {
+  claim every k in 0..lane_count {
+    result[k] == if has_bit(lanes, k) { plane[k] -% '0' } else { 0 }
+  }
 
-  @unfinished &= ~column.ends_at(at)
-  @inside[at] = @unfinished
-  var values = copy zeros
-  for k in 0..lane_count { values[k] = column.planes[at][k] -% '0' }
-  @values[at] = blend(@unfinished, values, zeros)
+  var values = [u8(0); lane_count]
+  for k in 0..lane_count {
+    values[k] = if has_lane(lanes, k) { plane[k] -% '0' } else { 0 }
+  }
+
+  values
 }
 
 // A sign that has a digit after it becomes a leading zero.

@@ -218,7 +218,7 @@ simd fn Grid.add_tile(edit self, window: [u8], spans: Spans) {
   edit counts = @counts[@size / group_size..][..tile_size / group_size + 1]
   var total = copy counts[0]
   for group in 0..tile_size / group_size {
-    total = count_group(total, separator, tile, group)
+    total = count_group(total, separator, at => tile[group * group_size + at])
     counts[group + 1] = total
   }
 
@@ -326,19 +326,26 @@ simd fn Grid.count_again(edit self) {
   for group in 0..@size / group_size {
     invariant every k in 0..lane_count { are_counted(@counts, @planes, @separator, group, k) }
 
-    @counts[group + 1] = count_group(@counts[group], @separator, @planes, group)
+    @counts[group + 1] =
+      count_group(@counts[group], @separator, at => @planes[group * group_size + at])
   }
 }
 
-inline fn count_group(before: Plane, separator: u8, planes: [Plane], group: Size) -> Plane {
+// This takes a function, since a slice would keep a tile from staying in registers.
+inline fn count_group(before: Plane, separator: u8, plane_at: fn(Size) -> Plane) -> Plane {
   claim every k in 0..lane_count {
-    result[k] == min(before[k] + separators_in_group(planes, separator, group, k), 255)
+    result[k] == min(
+      before[k]
+        + Int(plane_at(0)[k] == separator)
+        + Int(plane_at(1)[k] == separator)
+        + Int(plane_at(2)[k] == separator)
+        + Int(plane_at(3)[k] == separator),
+      255,
+    )
   }
 
   var found = [u8(0); lane_count]
-  for at in 0..group_size {
-    found = counting(found, planes[group * group_size + at], separator)
-  }
+  for at in 0..group_size { found = counting(found, plane_at(at), separator) }
 
   for k in 0..lane_count { found[k] = before[k].saturating_add(found[k]) }
   found
