@@ -4,7 +4,7 @@ part proofs/batches
 
 import masks { Lane64, bitmask_x64 }
 import ./cells { Forms, FourDigits, Numbers, Statuses }
-import ./columns { Column, Cursor, long_size, medium_size, short_size }
+import ./columns { Column, Cursor, is_taken_from, long_size, medium_size, short_size }
 import ./engine { Trim }
 import ./grid { Grid }
 import ./header { CoolantUnit, Layout }
@@ -12,6 +12,7 @@ import ./lanes { Mask, has_lane, lane_count }
 import ./lines { Lines }
 import ./meaning { Row, TrimFields, is_sound }
 import ./numerals { in_thousandths, is_number }
+import ./splitting { field_count, without_return }
 import ./tally { Batch }
 
 // Columns are kept in this order: these three, each bank's two trims, and any fuel status.
@@ -21,19 +22,21 @@ const coolant = 2
 const first_trim = 3
 
 pub type Parser {
-  coolant_unit: CoolantUnit,
+  pub readonly layout: Layout,
   grid: Grid,
   cursors: List<Cursor>,
   columns: List<Column>,
   numbers: List<Numbers>,  // for each column but the fuel status
   forms: [Forms; 7] = [Forms {}; 7],
 }
-  claim @numbers.size is 3 | 5 | 7 and @numbers.size <= @columns.size
+  claim @numbers.size is 5 | 7 and @numbers.size <= @columns.size
+  claim @grid.separator == @layout.separator and @grid.width == @layout.width
+  claim @cursors.size == @columns.size and are_placed(@cursors, @numbers.size, @layout)
 
 // The fields that were last lined up in a lane.
-pub spec fn Parser.row(self, lane: Lane64) -> Row {
+spec fn Parser.row(self, lane: Lane64) -> Row {
   Row {
-    unit: @coolant_unit,
+    unit: @layout.coolant_unit,
     rpm: @field(rpm, lane),
     load: @field(load, lane),
     coolant: @field(coolant, lane),
@@ -44,6 +47,9 @@ pub spec fn Parser.row(self, lane: Lane64) -> Row {
 }
 
 pub fn Parser.new(layout: Layout) -> Parser {
+  require layout.banks[0] is not none
+  claim result.layout == layout
+
   var positions: List<Size> = [layout.rpm, layout.load, layout.coolant]
   for bank in layout.banks {
     if bank is some(trims) { positions.extend([trims.short, trims.long]) }
@@ -52,7 +58,7 @@ pub fn Parser.new(layout: Layout) -> Parser {
   numbers = List.filled(positions.size, Numbers {})
   if layout.fuel_status is some(position) { positions.push(position) }
   Parser {
-    coolant_unit: layout.coolant_unit,
+    layout,
     grid: Grid(layout.separator, layout.width),
     cursors: positions.map(position => Cursor { position }),
     columns: List.filled(positions.size, Column {}),
@@ -73,6 +79,23 @@ pub spec fn Rows.are_right_about(self, row: Row, lane: Lane64, batch: Batch) -> 
     and has_bit(@without_status, lane) == (is_reading and meaning.is_blank(row.status))
 }
 
+pub spec fn Rows.has(self, lane: Int) -> Bool {
+  has_bit(@readings, lane) or has_bit(@incomplete, lane)
+}
+
+// The line isn't blank or a comment, has all its fields, and means what it was taken to.
+pub spec fn Rows.are_right_about_line(
+  self,
+  line: [u8],
+  layout: Layout,
+  lane: Lane64,
+  batch: Batch,
+) -> Bool {
+  (line.first() is some(first) and first > ' ' and first != '#')
+    and field_count(line, layout.separator) == layout.width
+    and @are_right_about(meaning.row_in(line, layout), lane, batch)
+}
+
 // Reads the next `count` lines.
 pub simd fn Parser.read(
   edit self,
@@ -82,12 +105,27 @@ pub simd fn Parser.read(
   edit batch: Batch,
 ) -> Rows {
   proved require next.are_ready(buffer, count) and buffer.size >= grid.buffer_size(next.size)
-  claim every k in 0..lane_count { result.are_right_about(@row(k), k, batch) }
+  claim @layout == old @layout
+  claim every k in count..lane_count { not result.has(k) }
+  claim every k in 0..lane_count {
+    line = next.text(buffer, k)
+    if result.has(k) and not line.has('"') {
+      result.are_right_about_line(without_return(line), @layout, k, batch)
+    }
+  } by {
+    lane_has_its_line(self, result, batch, k)
+  }
 
   // No number of decimals makes 69.9996 °C or 157.999 °F warm.
   claim every k in 0..lane_count {
-    if has_bit(result.readings, k) { (batch.coolant_celsius[k] < 70) == @row(k).is_cold() }
+    line = next.text(buffer, k)
+    if has_bit(result.readings, k) and not line.has('"') {
+      (batch.coolant_celsius[k] < 70) == meaning.row_in(without_return(line), @layout).is_cold()
+    }
   }
+
+  // For a line with quotes, the proof starts once its fields have been lined up.
+  claim every k in 0..lane_count { result.are_right_about(@row(k), k, batch) }
 
   @grid.load(buffer, next, count)
   if @grid.rows == 0 { return Rows {} }
@@ -99,7 +137,16 @@ pub simd fn Parser.read(
     if not @lengthen_columns() { break }
   }
 
-  prove @has_read_all()
+  @fill(edit batch)
+}
+
+inline fn Parser.fill(self, edit batch: Batch) -> Rows {
+  proved require @has_read_all()
+  claim every k in 0..lane_count { result.are_right_about(@row(k), k, batch) }
+  claim every k in 0..lane_count {
+    if result.has(k) { has_bit(@grid.rows, k) and @has_whole_fields(0, 7, k) }
+  }
+
   var known = copy @grid.rows
   has_condition = @fill_conditions(edit batch, edit known)
   @fill_trims(edit batch, edit known)
@@ -167,6 +214,8 @@ simd fn Parser.read_numbers<whole>(edit self, start: Size, end: Size) {
 
 // Makes room for any numbers that were cut off, and returns whether it did.
 inline fn Parser.lengthen_columns(edit self) -> Bool {
+  claim result or identical(@cursors, old @cursors)
+
   var has_grown = false
   for slot, forms in @forms {
     if forms.unfinished & @grid.rows == 0 or @cursors[slot].length is :long { continue }
@@ -186,22 +235,29 @@ inline fn Parser.fill_conditions(self, edit batch: Batch, edit known: Mask) -> M
     }
   }
 
+  claim every k in 0..lane_count {
+    if has_bit(known, k) { @has_whole_fields(0, first_trim, k) }
+  }
+
   (speeds, has_rpm) = @whole_numbers(rpm, 0, 16_384, edit known)
   for k in 0..lane_count { batch.rpm[k] = u16(speeds[k]) }
 
   (loads, has_load) = @whole_numbers(load, 0, 255, edit known)
   for k in 0..lane_count { batch.load_percent[k] = u8(loads[k]) }
 
-  hottest: i16 = if @coolant_unit is :c { 215 } else { 419 }
+  hottest: i16 = if @layout.coolant_unit is :c { 215 } else { 419 }
   (degrees, has_coolant) = @whole_numbers(coolant, -40, hottest, edit known)
   for k in 0..lane_count {
-    batch.coolant_celsius[k] = celsius(degrees[k], @coolant_unit)
+    batch.coolant_celsius[k] = celsius(degrees[k], @layout.coolant_unit)
   }
 
   prove every k in 0..lane_count {
     if has_bit(has_coolant, k) { (batch.coolant_celsius[k] < 70) == @row(k).is_cold() }
   } by {
-    numerals.decimals_cross_no_limit(@field(coolant, k), if @coolant_unit is :c { 70 } else { 158 })
+    numerals.decimals_cross_no_limit(
+      @field(coolant, k),
+      if @layout.coolant_unit is :c { 70 } else { 158 },
+    )
   }
 
   has_rpm & has_load & has_coolant
@@ -224,6 +280,7 @@ inline fn Parser.whole_numbers(
   claim every k in 0..lane_count {
     if has_bit(known, k) {
       has_bit(old known, k)
+        and @has_whole_field(slot, k)
         and is_sound(@field(slot, k), low, high)
         and has_bit(result.1, k) == is_number(@field(slot, k))
     }
@@ -264,8 +321,16 @@ inline fn Parser.fill_trims(self, edit batch: Batch, edit known: Mask) {
     }
   }
 
+  claim every k in 0..lane_count {
+    if has_bit(known, k) { @has_whole_fields(first_trim, 7, k) }
+  }
+
   batch.has_trim = [0, 0]
   for bank in 0..2 {
+    invariant every k in 0..lane_count {
+      if has_bit(known, k) { @has_whole_fields(first_trim, first_trim + 2 * bank, k) }
+    }
+
     invariant every later in bank..2 { batch.has_trim[later] == 0 }
     invariant every k in 0..lane_count {
       if has_bit(known, k) {
@@ -314,6 +379,7 @@ inline fn Parser.present_trims(self, slot: Size, edit known: Mask) -> Mask {
   claim every k in 0..lane_count {
     if has_bit(known, k) {
       has_bit(old known, k)
+        and @has_whole_field(slot, k)
         and is_sound(@field(slot, k), -100, 100)
         and has_bit(result, k) == meaning.is_trim(@field(slot, k))
     }

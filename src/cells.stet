@@ -63,6 +63,9 @@ pub spec fn Numbers.are_read_from(self, column: Column, forms: Forms, whole: Int
 // of a fourth digit.
 pub inline fn Numbers.read<size, whole>(edit self, column: Column) -> Forms {
   claim @are_read_from(column, result, whole)
+  claim every k in 0..lane_count {
+    if has_bit(result.valid, k) { column.field(k).size < size }
+  }
 
   var fields = Padded.load<size>(column)
   fields.drop_signs<size>(column)
@@ -277,6 +280,10 @@ pub simd fn minus_hundreds(column: Column, size: Size) -> Mask {
     minus_hundred_has_its_value(column.field(k))
   }
 
+  claim every k in 0..lane_count {
+    if has_bit(result, k) { column.field(k).size < size }
+  }
+
   var matching = u64.max_value(), found: Mask = 0
   for at, byte in "-100".bytes { matching &= lanes_with(column.planes[at], byte) }
   if matching == 0 { return 0 }
@@ -289,7 +296,7 @@ pub simd fn minus_hundreds(column: Column, size: Size) -> Mask {
 
     invariant every k in 0..lane_count {
       if has_bit(found, k) {
-        starts_as_minus_hundred(column.field(k), column.field(k).size)
+        column.field(k).size < at and starts_as_minus_hundred(column.field(k), column.field(k).size)
       }
     }
 

@@ -45,8 +45,7 @@ fn whole_celsius(degrees: Thousandths, unit: CoolantUnit) -> Int {
 // OBD-II's status is 2 or 16 in closed loop. Returns none for a blank.
 fn is_open_loop(field: [u8]) -> Bool? {
   spec text = field.trim()
-  claim succeeds
-    == (meaning.is_blank(text) or meaning.says_closed_loop(text) or meaning.says_open_loop(text))
+  claim succeeds == meaning.is_status(text)
   claim if fails { fails BadRow.damaged }
   claim if succeeds {
     (result == true) == meaning.says_open_loop(text) and (result is none) == meaning.is_blank(text)

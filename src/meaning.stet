@@ -57,6 +57,10 @@ pub spec fn says_open_loop(text: [u8]) -> Bool {
   text is ['0' | '1' | '4' | '8'] | ['o' | 'O', 'l' | 'L' | 'p' | 'P', ..]
 }
 
+pub spec fn is_status(text: [u8]) -> Bool {
+  is_blank(text) or says_closed_loop(text) or says_open_loop(text)
+}
+
 // A blank, or a number within these limits.
 pub spec fn is_sound(text: [u8], low: Int, high: Int) -> Bool {
   is_blank(text) or (is_number(text) and 1000 * low <= in_thousandths(text) <= 1000 * high)
@@ -98,9 +102,7 @@ pub spec fn Row.is_incomplete(self) -> Bool {
 
 // A row that's neither this nor incomplete is damaged.
 pub spec fn Row.is_reading(self) -> Bool {
-  @is_sound()
-    and not @is_incomplete()
-    and (is_blank(@status) or says_closed_loop(@status) or says_open_loop(@status))
+  @is_sound() and not @is_incomplete() and is_status(@status)
 }
 
 // This goes by the temperature as it's written, with all of its decimals.

@@ -11,9 +11,21 @@ spec fn Parser.trim_fields(self, bank: Int, lane: Lane64) -> TrimFields {
   TrimFields { short: @field(short, lane), long: @field(short + 1, lane) }
 }
 
+// The field ends within the planes that were lined up.
+spec fn Parser.has_whole_field(self, slot: Int, lane: Lane64) -> Bool {
+  if @cursors.get(slot) is some(cursor) { @field(slot, lane).size < cursor.length.size }
+}
+
+spec fn Parser.has_whole_fields(self, start: Int, end: Int, lane: Lane64) -> Bool {
+  every slot in start..end { @has_whole_field(slot, lane) }
+}
+
 spec fn Parser.has_read(self, slot: Int, whole: Int) -> Bool {
   0 <= slot < min(min(@numbers.size, @columns.size), 7)
     and @numbers[slot].are_read_from(@columns[slot], @forms[slot], whole)
+    and every k in 0..lane_count {
+      if has_bit(@forms[slot].valid, k) { @has_whole_field(slot, k) }
+    }
 }
 
 spec fn Parser.has_read_all(self) -> Bool {
@@ -46,9 +58,7 @@ spec fn has_trim(batch: Batch, k: Lane64, bank: Int, written: TrimFields) -> Boo
 proof fn lane_is_answered(rows: Rows, batch: Batch, k: Lane64, row: Row, is_present: Bool) {
   require has_conditions(batch, k, row, is_present)
   require has_trim(batch, k, 0, row.bank_one), has_trim(batch, k, 1, row.bank_two)
-  require meaning.is_blank(row.status)
-    or meaning.says_closed_loop(row.status)
-    or meaning.says_open_loop(row.status)
+  require meaning.is_status(row.status)
   require has_bit(batch.open_loop, k) == meaning.says_open_loop(row.status)
   require has_bit(rows.readings, k)
     == (is_present and (has_bit(batch.has_trim[0], k) or has_bit(batch.has_trim[1], k)))
@@ -63,4 +73,112 @@ spec fn are_lined_up(all: [Column], cursors: [Cursor], loaded: Grid, count: Int)
     all[slot].is_unwrapped()
       and all[slot].has_fields(loaded, cursors[slot].position, cursors[slot].length.size)
   }
+}
+
+spec fn are_placed(cursors: [Cursor], numbers: Int, layout: Layout) -> Bool {
+  numbers == (if layout.banks[1] is none { 5 } else { 7 })
+    and cursors.size == numbers + Int(layout.fuel_status is not none)
+    and cursors[rpm].position == layout.rpm
+    and cursors[load].position == layout.load
+    and cursors[coolant].position == layout.coolant
+    and (layout.banks[0] is some(one)
+      and cursors[3].position == one.short
+      and cursors[4].position == one.long)
+    and (if layout.banks[1] is some(two) {
+      cursors[5].position == two.short and cursors[6].position == two.long
+    })
+    and if layout.fuel_status is some(status) { cursors[numbers].position == status }
+}
+
+proof fn number_is_its_trimmed_field(found: [u8], written: [u8], size: Int) {
+  require is_taken_from(found, written, size), found.size < size
+  require meaning.is_blank(found) or is_number(found)
+  claim written.trim() == found
+
+  prove every at in 0..found.size { found[at] > ' ' }
+}
+
+spec fn are_same_status(a: [u8], b: [u8]) -> Bool {
+  meaning.is_blank(a) == meaning.is_blank(b)
+    and meaning.says_closed_loop(a) == meaning.says_closed_loop(b)
+    and meaning.says_open_loop(a) == meaning.says_open_loop(b)
+}
+
+proof fn status_is_its_trimmed_field(found: [u8], written: [u8], size: Int) {
+  require is_taken_from(found, written, size), size >= short_size
+  require meaning.is_status(found)
+  claim are_same_status(written.trim(), found)
+
+  if found is ['c' | 'C' | 'o' | 'O', _, ..] {
+    prove written.trim().size >= 2
+      and written.trim()[0] == found[0]
+      and written.trim()[1] == found[1]
+  } else {
+    prove every at in 0..found.size { found[at] > ' ' }
+    prove written.trim() == found
+  }
+}
+
+proof fn slot_has_its_text(parser: Parser, slot: Int, k: Lane64) {
+  require are_lined_up(parser.columns, parser.cursors, parser.grid, parser.columns.size)
+  require parser.grid.is_unquoted_row(k), 0 <= slot < parser.columns.size
+
+  spec found = parser.columns[slot].field(k)
+  spec cursor = parser.cursors[slot]
+  spec line = without_return(parser.grid.line(k))
+  spec text = meaning.text_in(line, parser.layout, cursor.position)
+  claim if found.size < cursor.length.size and (meaning.is_blank(found) or is_number(found)) {
+    text == found
+  }
+
+  claim if meaning.is_status(found) { are_same_status(text, found) }
+
+  written = splitting.field(line, parser.layout.separator, cursor.position)
+  prove is_taken_from(found, written, cursor.length.size)
+  prove text == written.trim()
+  if found.size < cursor.length.size and (meaning.is_blank(found) or is_number(found)) {
+    number_is_its_trimmed_field(found, written, cursor.length.size)
+  }
+
+  if meaning.is_status(found) {
+    status_is_its_trimmed_field(found, written, cursor.length.size)
+  }
+}
+
+proof fn alike_rows_are_answered_alike(
+  rows: Rows,
+  batch: Batch,
+  k: Lane64,
+  found: Row,
+  written: Row,
+) {
+  require rows.are_right_about(found, k, batch)
+  require identical(written, Row { ..found, status: written.status })
+  require if found.is_reading() { are_same_status(written.status, found.status) }
+  claim rows.are_right_about(written, k, batch)
+}
+
+proof fn lane_has_its_line(parser: Parser, rows: Rows, batch: Batch, k: Lane64) {
+  require are_lined_up(parser.columns, parser.cursors, parser.grid, parser.columns.size)
+  require parser.grid.is_unquoted_row(k), parser.has_whole_fields(0, 7, k)
+  require rows.has(k), rows.are_right_about(parser.row(k), k, batch)
+
+  spec line = without_return(parser.grid.line(k))
+  claim rows.are_right_about_line(line, parser.layout, k, batch)
+
+  prove every slot in 0..7 {
+    meaning.is_blank(parser.field(slot, k)) or is_number(parser.field(slot, k))
+  } by {
+    cases slot
+  }
+
+  prove every slot in 0..parser.numbers.size {
+    meaning.text_in(line, parser.layout, parser.cursors[slot].position) == parser.field(slot, k)
+  } by {
+    slot_has_its_text(parser, slot, k)
+  }
+
+  if parser.layout.fuel_status is not none { slot_has_its_text(parser, parser.numbers.size, k) }
+  alike_rows_are_answered_alike(rows, batch, k, parser.row(k), meaning.row_in(line, parser.layout))
+  splitting.return_moves_no_field(parser.grid.line(k), parser.layout.separator, 0)
 }
