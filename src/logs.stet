@@ -10,7 +10,7 @@ import ./lines { Lines }
 import ./meaning { Row, TrimFields }
 import ./numerals { in_thousandths, is_number }
 import ./splitting
-import ./tally { Batch, Tally, Totals }
+import ./tally { Batch, Counter, Tally, Totals }
 
 // A row is incomplete if a sensor didn't answer, and damaged if it can't be what a sensor said.
 type BadRow = incomplete | damaged
@@ -141,6 +141,10 @@ pub data Remarks {
 pub data Contents { totals: Totals = Totals {}, remarks: Remarks = Remarks {} }
 
 pub fn Contents.add(edit self, later: Contents) {
+  claim every counter: Counter {
+    @totals.value(counter) == (old @totals).value(counter) + later.totals.value(counter)
+  }
+
   @totals.pool(later.totals)
   @remarks.incomplete += later.remarks.incomplete
   @remarks.damaged += later.remarks.damaged
@@ -159,6 +163,9 @@ pub type Reader {
   parser: Parser? = none,
   unfinished: List<u8> = [],  // the start of a line that the last piece cut off
 }
+  // Both readers go by the latest header, and so by its unit of temperature.
+  claim if @parser is some(parser) { @layout == parser.layout }
+  claim if @layout is some(layout) { @splitter.separator == layout.separator }
 
 pub fn Reader.new(file: Str, hints: Hints) -> Reader {
   Reader { hints, tally: Tally(), place: Place { file, line: 0 }, splitter: Splitter(',') }
@@ -221,6 +228,11 @@ inline fn Reader.add_other_lines(
 }
 
 inline fn Reader.add_batch(edit self, batch: Batch, rows: Rows, wanted: Mask) {
+  claim every counter: Counter {
+    @tally.value(counter)
+      == (old @tally).value(counter) + batch.shares(rows.readings & wanted, counter)
+  }
+
   @tally.add_batch(batch, rows.readings & wanted)
   @remarks.incomplete += (rows.incomplete & wanted).count_ones()
   @remarks.lacks_fuel_status |= rows.without_status & wanted != 0
@@ -234,8 +246,18 @@ fn Reader.finish_line(edit self) {
   @add_line(if has_mark { line[byte_order_mark.size..] } else { line[..] })
 }
 
-// The plain reader, which defines what a line means.
+// The plain reader, which can take any line.
 fn Reader.add_line(edit self, line: [u8]) {
+  // A cold row leaves every condition's sums as they were.
+  claim if succeeds
+      and old @layout is some(current)
+      and not line.has('"')
+      and meaning.row_in(line, current).is_cold() {
+    every counter: Counter {
+      if counter is :trims(_, _, _) { @tally.value(counter) == (old @tally).value(counter) }
+    }
+  }
+
   @place.line += 1
   if line.trim() is [] | ['#', ..] { return }
 
