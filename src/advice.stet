@@ -200,7 +200,6 @@ pub proof fn drive_settles_dispute(
     bank => rival.banks.has(bank) and waits_for(trims, found.leader_expects, bank, condition)
   ) is some(bank) {
     prove observe(later, found.leader_expects, bank) is not none
-    prove fit_at_most_one(later, bank, found.leader_expects, found.rival_expects)
   }
 }
 

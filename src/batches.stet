@@ -175,19 +175,10 @@ simd fn Parser.line_up_columns(edit self) {
   claim every column in @columns { column.is_unwrapped() }
   claim are_lined_up(@columns, @cursors, @grid, @columns.size)
 
-  for slot, edit column in @columns {
-    invariant slot <= @cursors.size and every done in 0..slot {
-      @cursors[done].position < @grid.width
-        and @columns[done].is_loaded(@grid, @cursors[done].position, @cursors[done].length.size)
-    }
+  for slot, edit column in @columns { column.load(@grid, edit @cursors[slot]) }
 
-    column.load(@grid, edit @cursors[slot])
-  }
-
-  spec loaded = @columns
   for slot, edit column in @columns {
     invariant are_lined_up(@columns, @cursors, @grid, slot)
-    invariant every later in slot..@columns.size { identical(@columns[later], loaded[later]) }
 
     column.unwrap(@grid, @cursors[slot])
   }
@@ -200,8 +191,6 @@ simd fn Parser.read_numbers<whole>(edit self, start: Size, end: Size) {
   }
 
   for slot in start..end {
-    invariant every done in start..slot { @has_read(done, whole) }
-
     column = @columns[slot]
     edit numbers = @numbers[slot]
     @forms[slot] = match @cursors[slot].length {
@@ -331,7 +320,6 @@ inline fn Parser.fill_trims(self, edit batch: Batch, edit known: Mask) {
       if has_bit(known, k) { @has_whole_fields(first_trim, first_trim + 2 * bank, k) }
     }
 
-    invariant every later in bank..2 { batch.has_trim[later] == 0 }
     invariant every k in 0..lane_count {
       if has_bit(known, k) {
         has_bit(old known, k)
@@ -383,8 +371,6 @@ inline fn Parser.present_trims(self, slot: Size, edit known: Mask) -> Mask {
         and is_sound(@field(slot, k), -100, 100)
         and has_bit(result, k) == meaning.is_trim(@field(slot, k))
     }
-  } by {
-    meaning.blank_is_no_number(@field(slot, k))
   }
 
   numbers = @numbers[slot]

@@ -71,11 +71,7 @@ pub inline fn Numbers.read<size, whole>(edit self, column: Column) -> Forms {
   fields.drop_signs<size>(column)
 
   var scan = Scan.start<size, whole>(column, fields)
-  for at in 1..size {
-    invariant scan.has_read(column, fields, whole, at)
-
-    scan.step<size, whole>(column, fields, at)
-  }
+  for at in 1..size { scan.step<size, whole>(column, fields, at) }
 
   valid = fields.inside[0] & lanes_below(scan.largest, 10) & ~fields.unfinished & ~scan.too_large
   @pack(scan.digits)
@@ -102,8 +98,6 @@ inline fn Padded.load<size>(column: Column) -> Padded {
 
   var values = [zeros; long_size], inside = [u64(0); long_size], unfinished = all_lanes
   for at in 0..size {
-    invariant (Padded { values, inside, unfinished }).holds(column, at)
-
     unfinished &= ~column.ends_at(at)
     inside[at] = unfinished
     values[at] = digit_values(column.planes[at], unfinished)
@@ -291,12 +285,6 @@ pub simd fn minus_hundreds(column: Column, size: Size) -> Mask {
     invariant every k in 0..lane_count {
       if has_bit(matching, k) {
         has_bit(found, k) or starts_as_minus_hundred(column.field(k), at)
-      }
-    }
-
-    invariant every k in 0..lane_count {
-      if has_bit(found, k) {
-        column.field(k).size < at and starts_as_minus_hundred(column.field(k), column.field(k).size)
       }
     }
 

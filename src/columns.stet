@@ -96,10 +96,6 @@ pub inline fn Column.unwrap(edit self, grid: Grid, cursor: Cursor) {
     @drop_first_byte(quoted, cursor.length.size)
   }
 
-  prove every k in 0..lane_count {
-    if grid.is_unquoted_row(k) { @has_moved(ended, k, false, size) }
-  }
-
   spaces = grid.rows & lanes_with(@planes[0], ' ')
   if spaces != 0 { @drop_first_byte(spaces, cursor.length.size) }
   prove every k in 0..lane_count {
@@ -176,7 +172,6 @@ inline fn Column.line_up<size>(edit self, grid: Grid, edit cursor: Cursor) {
     before = blend(later, counts, before)
   }
 
-  prove is_window(window, before, grid, position, size, grid.size)
   prove every k in 0..lane_count {
     if grid.is_unquoted_row(k) { window_shows_start(window, before, grid, k, position) }
   } by {
@@ -207,13 +202,7 @@ inline fn earliest_group(grid: Grid, wanted: u8, guess: Size) -> Size {
 
   var group: Size = min(guess, grid.size / group_size)
   while grid.rows & ~lanes_below(grid.counts[group], wanted) != 0 { group -= 1 }
-  while grid.rows & ~lanes_below(grid.counts[group + 1], wanted) == 0 {
-    invariant every k in 0..lane_count {
-      if grid.is_unquoted_row(k) { group < grid.size / group_size }
-    }
-
-    group += 1
-  }
+  while grid.rows & ~lanes_below(grid.counts[group + 1], wanted) == 0 { group += 1 }
 
   group
 }
@@ -278,9 +267,5 @@ inline fn Column.drop_first_byte(edit self, lanes: Mask, size: Size) {
   proved require size <= long_size
   claim every k in 0..lane_count { @has_moved(old self, k, has_bit(lanes, k), size) }
 
-  for at in 1..size {
-    invariant every k in 0..lane_count { @has_moved(old self, k, has_bit(lanes, k), at) }
-
-    @planes[at - 1] = blend(lanes, @planes[at], @planes[at - 1])
-  }
+  for at in 1..size { @planes[at - 1] = blend(lanes, @planes[at], @planes[at - 1]) }
 }

@@ -239,11 +239,7 @@ pub fn rank(trims: Summary, known: [Fault]) -> List<Suspect> {
   }
 
   var suspects = List<Suspect>()
-  for done, fault in known {
-    invariant every earlier in known[..done] { lists(suspects, earlier, trims) }
-
-    suspects.append(suspects_for(trims, fault))
-  }
+  for fault in known { suspects.append(suspects_for(trims, fault)) }
 
   suspects.sort_by(suspect => -suspect.score())
   suspects

@@ -66,14 +66,15 @@ pub simd fn Splitter.split(edit self, line: [u8]) -> Bool {
   } else {
     spec var done = 0
     for at in 0..line.size by 32 {
+      // The blocks so far had no quote, and all of their separators were found.
       invariant done == min(at, line.size)
-      invariant has_found(@ends, line, separator, done) and every i in 0..done { line[i] != '"' }
+        and has_found(@ends, line, separator, done)
+        and every i in 0..done { line[i] != '"' }
 
       // The last block overlaps the one before it, and the bits that they share are shifted out.
       start = min(at, line.size - 32)
       if masks.bitmask_x32(k => line[start + k] == '"') != 0 { return false }
       var found = u64(masks.bitmask_x32(k => line[start + k] == separator)) >> (at - start)
-      prove every i in start..start + 32 { line[start + (i - start)] != '"' }
       spec end = start + 32
       while found != 0 {
         invariant at <= done <= end and has_found(@ends, line, separator, done)
@@ -117,7 +118,6 @@ proof fn no_bit_is_no_separator(
   claim separators_before(line, separator, end) == separators_before(line, separator, start)
 
   if start < end {
-    prove not has_bit(found, end - 1 - at) and line[end - 1] != separator
     no_bit_is_no_separator(line, separator, found, at, start, end - 1)
   }
 }
@@ -171,7 +171,6 @@ pub fn thousandths(field: [u8]) -> Thousandths? {
     (at, has_digits) = (at + 1, true)
   }
 
-  prove at == point(text)
   if at < text.size and text[at] is '.' | ',' {
     at += 1
     for place in [100, 10, 1] {
@@ -181,11 +180,7 @@ pub fn thousandths(field: [u8]) -> Thousandths? {
       }
     }
 
-    while at < text.size and text[at].is_digit() {
-      invariant at > point(text) and every place in point(text) + 1..at { has_digit(text, place) }
-
-      at += 1
-    }
+    while at < text.size and text[at].is_digit() { at += 1 }
   }
 
   if at < text.size or not has_digits { return none }

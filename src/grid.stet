@@ -206,12 +206,6 @@ simd fn Grid.add_tile(edit self, window: [u8], spans: Spans) {
   var tile = transposed(window, spans)
   if spans.shortest < @size + tile_size { pad_lines(edit tile, spans, u16(@size)) }
 
-  prove every at in 0..tile_size {
-    every k in 0..lane_count {
-      tile[at][k] == if @size + at < spans.sizes[k] { window[spans.offset(k) + at] } else { '\n' }
-    }
-  }
-
   edit planes = @planes[@size..][..tile_size]
   for at in 0..tile_size { planes[at] = tile[at] }
 
@@ -222,7 +216,6 @@ simd fn Grid.add_tile(edit self, window: [u8], spans: Spans) {
     counts[group + 1] = total
   }
 
-  prove every at in @size..@size + tile_size { identical(@planes[at], tile[at - @size]) }
   @size += tile_size
 }
 
@@ -242,12 +235,6 @@ inline fn transposed(window: [u8], spans: Spans) -> [Plane; tile_size] {
     }
 
     for quarter in 0..4 {
-      invariant every done in 0..line + 1 {
-        every k in 0..if done < line { lane_count } else { 16 * quarter } {
-          window.get(spans.offset(k / 16 * 16 + done) + k % 16) == squares[done][k]
-        }
-      }
-
       start = offset_of(spans.offsets, 16 * quarter + line)
       bytes = window[start..start + 16]
       for k in 0..16 { squares[line][16 * quarter + k] = bytes[k] }
@@ -297,7 +284,6 @@ simd fn Grid.follow_quotes(edit self) {
   var inside: Mask = 0, at_start = u64.max_value(), closed: Mask = 0, returned: Mask = 0
   var odd: Mask = 0, has_replaced = false
   for done, edit plane in @planes[..@size] {
-    invariant every at in done..@size { identical(@planes[at], (old @planes)[at]) }
     invariant every k in 0..lane_count {
       if (old self).is_unquoted(k) {
         not has_bit(inside, k) and every at in 0..done { @planes[at][k] == (old @planes)[at][k] }

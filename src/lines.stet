@@ -160,18 +160,20 @@ simd fn Lines.search_sparse<most>(edit self, buffer: [u8]) -> Bool {
 
     invariant every line in 0..@end + 1 { @starts[line] == (old @starts)[line] }
     invariant missed != 0 or are_found(@starts, buffer, @first, @end + count, max(start, @searched))
-    invariant if 4 <= block < blocks_per_stretch + 4 { are_feeds(delayed.0, buffer, start, start) }
-    invariant if 3 <= block < blocks_per_stretch + 3 {
-      are_feeds(delayed.1, buffer, start + 64, start + 64)
-    }
 
-    invariant if 2 <= block < blocks_per_stretch + 2 {
-      are_feeds(delayed.2, buffer, start + 128, start + 128)
-    }
-
-    invariant if 1 <= block < blocks_per_stretch + 1 {
-      are_feeds(delayed.3, buffer, start + 192, start + 192)
-    }
+    // Each of the delayed masks has its block's line feeds.
+    invariant (if 4 <= block < blocks_per_stretch + 4 {
+      are_feeds(delayed.0, buffer, start, start)
+    })
+      and (if 3 <= block < blocks_per_stretch + 3 {
+        are_feeds(delayed.1, buffer, start + 64, start + 64)
+      })
+      and (if 2 <= block < blocks_per_stretch + 2 {
+        are_feeds(delayed.2, buffer, start + 128, start + 128)
+      })
+      and if 1 <= block < blocks_per_stretch + 1 {
+        are_feeds(delayed.3, buffer, start + 192, start + 192)
+      }
 
     if block >= 4 {
       spec var done = start
@@ -181,7 +183,6 @@ simd fn Lines.search_sparse<most>(edit self, buffer: [u8]) -> Bool {
         invariant are_feeds(feeds, buffer, start, done)
         invariant 0 <= taken <= slot and (feeds == 0 or taken == slot)
         invariant taken + feeds.count_ones() == delayed.0.count_ones()
-        invariant every line in 0..@end + 1 { @starts[line] == (old @starts)[line] }
         invariant missed != 0 or are_found(@starts, buffer, @first, @end + count + taken, done)
 
         proof first_bit_is_next_feed(feeds, buffer, start, done)
@@ -232,13 +233,10 @@ simd fn Lines.search_crowded(edit self, buffer: [u8]) {
       invariant are_feeds(feeds, buffer, start, done)
       invariant are_found(@starts, buffer, @first, @end, done) and @start(0) == (old self).start(0)
 
-      proof first_bit_is_next_feed(feeds, buffer, start, done)
       spec done = start + first_set_bit(feeds) + 1
       @end += 1
       @starts[@end] = u32(@searched + 64 * block + first_set_bit(feeds) + 1)
       feeds = clear_first_set_bit(feeds)
     }
-
-    proof first_bit_is_next_feed(feeds, buffer, start, done)
   }
 }

@@ -23,7 +23,6 @@ inline fn number(field: [u8], low: Int, high: Int) -> Thousandths? {
   claim if succeeds { (result is not none) == is_number(field.trim()) }
   claim if succeeds and result is some(value) { value == in_thousandths(field.trim()) }
 
-  proof meaning.blank_is_no_number(field.trim())
   if fields.thousandths(field) is some(value) and low * 1000 <= value <= high * 1000 {
     return value
   }
@@ -178,8 +177,6 @@ pub fn Reader.add_piece(edit self, buffer: [u8], size: Size) {
 
   var next = Lines(size), batch = Box.of(Batch {})  // On the heap, its vectors are aligned.
   loop {
-    invariant next.follows(buffer) and next.size == size
-
     count = next.look_ahead(buffer)
     if count == 0 { break }
     if @unfinished.is_empty() and edit @parser is some(parser) {

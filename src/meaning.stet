@@ -125,9 +125,7 @@ pub proof fn readings_of_a_row_add_the_same(row: Row, a: Reading, b: Reading, co
   require row.says(a), row.says(b)
   claim share(a, counter) == share(b, counter)
 
-  prove every bank in 0..2 { identical(a.trims[bank], b.trims[bank]) } by { cases bank }
-
-  tally.alike_readings_have_same_share(a, b, counter)
+  prove every bank in 0..2 { identical(a.trims[bank], b.trims[bank]) }
 }
 
 pub proof fn cold_row_adds_to_no_sum(row: Row, reading: Reading, counter: Counter) {

@@ -46,23 +46,9 @@ fn append(edit text: Text, more: Str) {
   claim text.contains(more)
   claim every part: List<u8> {
     if (old text).contains(part) or more.contains(part) { text.contains(part) }
-  } by {
-    joining_keeps_parts(old text, more, part)
   }
 
   text += more
-}
-
-proof fn joining_keeps_parts(a: [u8], b: [u8], part: [u8]) {
-  claim if a.contains(part) or b.contains(part) { (a + b).contains(part) }
-
-  prove every at in 0..a.size + 1 {
-    if appears_at(a, part, at) { appears_at(a + b, part, at) }
-  }
-
-  prove every at in 0..b.size + 1 {
-    if appears_at(b, part, at) { appears_at(a + b, part, a.size + at) }
-  }
 }
 
 fn decimal(tenths: Tenths) -> Text { "{tenths.abs() / 10}.{tenths.abs() % 10}" }
@@ -203,7 +189,6 @@ fn finding_text(finding: Finding) -> Text {
   answer = if points > 0 { "yes" } else if points < 0 { "no" } else { "partly" }
   citations = finding.observations.map(seen => citation(sign, seen))
   evidence = "{sign.words()}: {citations.join(", ")}"
-  prove evidence.bytes == evidence_text(finding)
   var text = "   {answer.pad_end(7)}"
   append(edit text, evidence)
   append(edit text, "\n")

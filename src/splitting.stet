@@ -63,20 +63,12 @@ pub proof fn field_has_one_start(line: [u8], separator: u8, position: Int, start
 
   counts_grow(line, separator, start, line.size)
   field_has_a_start(line, separator, position)
-  other = field_start(line, separator, position)
-  counts_grow(line, separator, start, other - 1)
-  counts_grow(line, separator, other, start - 1)
 }
 
 pub proof fn count_is_reached_at_start(line: [u8], separator: u8, position: Int, end: Int) {
   require 0 < position < field_count(line, separator)
   claim (separators_before(line, separator, end) < position)
     == (end < field_start(line, separator, position))
-
-  field_has_a_start(line, separator, position)
-  start = field_start(line, separator, position)
-  counts_grow(line, separator, start, end)
-  counts_grow(line, separator, end, start - 1)
 }
 
 pub spec fn ends_field(line: [u8], separator: u8, position: Int, end: Int) -> Bool {
@@ -92,8 +84,6 @@ pub proof fn field_lies_between(line: [u8], separator: u8, position: Int, start:
   field_has_one_start(line, separator, position, start)
   other = field_end(line, separator, start)
   counts_grow(line, separator, end + 1, other)
-  counts_grow(line, separator, other + 1, end)
-  prove other == end
 }
 
 // A line may end with CR LF.
@@ -107,13 +97,7 @@ pub proof fn return_moves_no_field(line: [u8], separator: u8, position: Int) {
   claim field_start(without_return(line), separator, position)
     == field_start(line, separator, position)
 
-  text = without_return(line)
-  prove every end in 0..line.size + 1 {
-    separators_before(text, separator, end) == separators_before(line, separator, end)
-  }
-
   field_has_a_start(line, separator, position)
-  field_has_one_start(text, separator, position, field_start(line, separator, position))
 }
 
 pub proof fn only_last_field_ends_line(line: [u8], separator: u8, position: Int) {
@@ -123,10 +107,4 @@ pub proof fn only_last_field_ends_line(line: [u8], separator: u8, position: Int)
     == (position == field_count(line, separator) - 1)
 
   field_has_a_start(line, separator, position)
-  counts_grow(
-    line,
-    separator,
-    field_end(line, separator, field_start(line, separator, position)) + 1,
-    line.size,
-  )
 }

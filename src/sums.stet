@@ -51,10 +51,6 @@ fn plain_sums(trims: [Trim; lane_count], wanted: Mask) -> Sums {
 
   var sums = Sums {}
   for lane, trim in trims {
-    invariant sums.count == exact_figure(:count, trims, wanted, lane)
-    invariant sums.sum == exact_figure(:sum, trims, wanted, lane)
-    invariant sums.squares == exact_figure(:squares, trims, wanted, lane)
-
     if has_lane(wanted, lane) {
       sums.add(Sums { count: 1, sum: trim, squares: Int(trim) * trim })
     }
@@ -83,9 +79,9 @@ pub simd fn masked_sums(trims: [Trim; lane_count], wanted: Mask) -> Sums {
     squares[k] = (even * even) +% (odd * odd)
   }
 
-  proof ones_are_counted(trims, wanted)
-  prove every k in 0..32 { sums[k] == Int(kept[2 * k]) + kept[2 * k + 1] }
+  // This bound is why four squares fit in a lane.
   prove every k in 0..64 { 0 <= Int(kept[k]) * kept[k] <= 400_000_000 }
+  prove every k in 0..32 { sums[k] == Int(kept[2 * k]) + kept[2 * k + 1] }
   prove every k in 0..32 {
     squares[k] == Int(kept[2 * k]) * kept[2 * k] + Int(kept[2 * k + 1]) * kept[2 * k + 1]
   }
@@ -106,12 +102,4 @@ inline fn total(pairs: [i32; 32]) -> Int {
   for k in 0..16 { fours[k] = pairs[k] +% pairs[k + 16] }
   for k in 0..16 { sum += fours[k] }
   sum
-}
-
-proof fn ones_are_counted(trims: [Trim; lane_count], wanted: Mask) {
-  claim wanted.count_ones() == exact_figure(:count, trims, wanted, lane_count)
-  prove wanted.count_ones() == range_list(0, 64).count(k => has_bit(wanted, k))
-  prove every n in 0..65 {
-    exact_figure(:count, trims, wanted, n) == range_list(0, n).count(k => has_bit(wanted, k))
-  }
 }

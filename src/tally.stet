@@ -119,10 +119,6 @@ pub proof fn cold_rows_have_no_share(batch: Batch, rows: Mask, warm: Mask, count
   }
 
   claim batch.shares(rows, counter) == batch.shares(warm, counter)
-
-  prove every n in 0..65 {
-    batch.shares_before(rows, counter, n) == batch.shares_before(warm, counter, n)
-  }
 }
 
 // This is `engine.state`, in a form that has no branches.
@@ -268,7 +264,6 @@ fn Tally.flush(edit self) {
   claim @rows == 0
   claim every counter: Counter { @totals.value(counter) == (old self).value(counter) }
 
-  proof first_lanes_have_first_shares(@batch, @rows)
   @totals.add(@batch, first_lanes(@rows))
   (@rows, @batch.has_trim, @batch.open_loop) = (0, [0, 0], 0)
 }

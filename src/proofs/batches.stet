@@ -94,8 +94,6 @@ proof fn number_is_its_trimmed_field(found: [u8], written: [u8], size: Int) {
   require is_taken_from(found, written, size), found.size < size
   require meaning.is_blank(found) or is_number(found)
   claim written.trim() == found
-
-  prove every at in 0..found.size { found[at] > ' ' }
 }
 
 spec fn are_same_status(a: [u8], b: [u8]) -> Bool {
@@ -108,15 +106,6 @@ proof fn status_is_its_trimmed_field(found: [u8], written: [u8], size: Int) {
   require is_taken_from(found, written, size), size >= short_size
   require meaning.is_status(found)
   claim are_same_status(written.trim(), found)
-
-  if found is ['c' | 'C' | 'o' | 'O', _, ..] {
-    prove written.trim().size >= 2
-      and written.trim()[0] == found[0]
-      and written.trim()[1] == found[1]
-  } else {
-    prove every at in 0..found.size { found[at] > ' ' }
-    prove written.trim() == found
-  }
 }
 
 proof fn slot_has_its_text(parser: Parser, slot: Int, k: Lane64) {
@@ -145,19 +134,6 @@ proof fn slot_has_its_text(parser: Parser, slot: Int, k: Lane64) {
   }
 }
 
-proof fn alike_rows_are_answered_alike(
-  rows: Rows,
-  batch: Batch,
-  k: Lane64,
-  found: Row,
-  written: Row,
-) {
-  require rows.are_right_about(found, k, batch)
-  require identical(written, Row { ..found, status: written.status })
-  require if found.is_reading() { are_same_status(written.status, found.status) }
-  claim rows.are_right_about(written, k, batch)
-}
-
 proof fn lane_has_its_line(parser: Parser, rows: Rows, batch: Batch, k: Lane64) {
   require are_lined_up(parser.columns, parser.cursors, parser.grid, parser.columns.size)
   require parser.grid.is_unquoted_row(k), parser.has_whole_fields(0, 7, k)
@@ -168,8 +144,6 @@ proof fn lane_has_its_line(parser: Parser, rows: Rows, batch: Batch, k: Lane64) 
 
   prove every slot in 0..7 {
     meaning.is_blank(parser.field(slot, k)) or is_number(parser.field(slot, k))
-  } by {
-    cases slot
   }
 
   prove every slot in 0..parser.numbers.size {
@@ -179,6 +153,5 @@ proof fn lane_has_its_line(parser: Parser, rows: Rows, batch: Batch, k: Lane64) 
   }
 
   if parser.layout.fuel_status is not none { slot_has_its_text(parser, parser.numbers.size, k) }
-  alike_rows_are_answered_alike(rows, batch, k, parser.row(k), meaning.row_in(line, parser.layout))
   splitting.return_moves_no_field(parser.grid.line(k), parser.layout.separator, 0)
 }

@@ -25,8 +25,6 @@ proof fn clean_text_is_a_number(text: [u8], is_signed: Bool) {
   claim every at in -4..long_size {
     at == point(text) or value_at(text, is_signed, at) == digit(text, at)
   }
-
-  prove value_at(text, is_signed, 0) < 10
 }
 
 proof fn places_spell_the_number(text: [u8], is_signed: Bool, whole: Int) {
@@ -49,12 +47,10 @@ proof fn places_spell_the_number(text: [u8], is_signed: Bool, whole: Int) {
   clean_text_is_a_number(text, is_signed)
   at = point(text)
   prove whole_part(text)
-      == 1000 * digit(text, at - 4)
-        + 100 * digit(text, at - 3)
-        + 10 * digit(text, at - 2)
-        + digit(text, at - 1) by {
-    unfold numerals.value_before(text, at) 5
-  }
+    == 1000 * digit(text, at - 4)
+      + 100 * digit(text, at - 3)
+      + 10 * digit(text, at - 2)
+      + digit(text, at - 1)
 }
 
 // The first `size` planes have been loaded.
@@ -156,7 +152,4 @@ spec fn starts_as_minus_hundred(text: [u8], end: Int) -> Bool {
 proof fn minus_hundred_has_its_value(text: [u8]) {
   require starts_as_minus_hundred(text, text.size)
   claim is_number(text) and in_thousandths(text) == -100_000
-
-  prove point(text) == 4
-  prove numerals.value_before(text, 4) == 100 by { unfold numerals.value_before(text, 4) 5 }
 }

@@ -90,13 +90,7 @@ proof fn window_has_start(
   line = grid.line(k)
   splitting.field_has_a_start(line, grid.separator, position)
   first = (start_in(grid, k, position) - 1) / group_size * group_size
-  prove every end in first..first + 4 {
-    (separators_before(line, grid.separator, end) < position) == (end < start_in(grid, k, position))
-  } by {
-    splitting.count_is_reached_at_start(line, grid.separator, position, end)
-  }
 
-  prove before[k] == separators_before(line, grid.separator, first)
   prove every at in 0..3 {
     separators_before(line, grid.separator, first + at + 1)
       == separators_before(line, grid.separator, first + at) + Int(window[at][k] == grid.separator)
@@ -124,9 +118,6 @@ proof fn skipping_leaves_the_rest(
   claim column.has_rest(k, grid.line(k), start_in(grid, k, position), size)
 
   splitting.field_has_a_start(grid.line(k), grid.separator, position)
-  prove every at in 0..size {
-    column.planes[at][k] == grid.planes[start_in(grid, k, position) + at][k]
-  }
 }
 
 // The lane has all of the text and then its terminator. Or else it has no terminator in its first
@@ -220,5 +211,4 @@ proof fn dropping_space_leaves_field(
   claim is_taken_from(column.field(k), written, size)
 
   prove column.has_text(k, without_space(written), size, 2)
-  prove column.field(k).size >= size or column.field(k).size == without_space(written).size
 }

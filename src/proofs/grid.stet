@@ -51,16 +51,10 @@ proof fn counts_are_the_lines(grid: Grid, k: Lane64, line: [u8]) {
   claim grid.has_row(k, line) and grid.line(k) == line
 
   prove grid.planes[line.size][k] == '\n'
-  prove grid.line(k).size == line.size
   prove every group in 0..grid.size / 4 + 1 {
     grid.counts[group][k] == min(separators_before(line, grid.separator, 4 * group), 255)
   } by {
     unfold separators_before(line, grid.separator, 4 * group) 4
-  }
-
-  prove every at in line.size..grid.size + 1 {
-    separators_before(line, grid.separator, at)
-      == separators_before(line, grid.separator, line.size)
   }
 }
 

@@ -28,10 +28,6 @@ proof fn first_bit_is_next_feed(feeds: u64, buffer: [u8], start: Int, done: Int)
       and buffer[start + first_set_bit(feeds)] == '\n'
       and are_feeds(clear_first_set_bit(feeds), buffer, start, start + first_set_bit(feeds) + 1)
   }
-
-  prove every at in done..start + first_set_bit(feeds) {
-    not has_bit(feeds, at - start) and buffer[at] != '\n'
-  }
 }
 
 proof fn clearing_takes_one(feeds: u64) {
@@ -43,6 +39,4 @@ proof fn starts_rise(starts: [u32], buffer: [u8], first: Int, end: Int) {
   require 0 <= first <= end < starts.size
   require every line in first..end { is_line(buffer, starts[line], starts[line + 1]) }
   claim starts[first] <= starts[end]
-
-  prove every line in first..end + 1 { starts[first] <= starts[line] }
 }

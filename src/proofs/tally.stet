@@ -10,9 +10,6 @@ proof fn rows_are_counted(batch: Batch, rows: Mask, found: Mask, counter: Counte
   claim found.count_ones() == batch.shares(rows, counter)
 
   prove found.count_ones() == range_list(0, 64).count(k => has_bit(found, k))
-  prove every n in 0..65 {
-    batch.shares_before(rows, counter, n) == range_list(0, n).count(k => has_bit(found, k))
-  }
 }
 
 proof fn trims_are_summed(batch: Batch, rows: Mask, found: Mask, condition: Condition) {
@@ -54,26 +51,4 @@ proof fn same_readings_have_same_shares(a: Batch, b: Batch, end: Int) {
   }
 
   if end > 0 { same_readings_have_same_shares(a, b, end - 1) }
-}
-
-proof fn first_lanes_have_first_shares(batch: Batch, count: Size) {
-  require count <= lane_count
-  claim every counter: Counter {
-    batch.shares(first_lanes(count), counter) == batch.shares_before(all_lanes, counter, count)
-  } by {
-    prove every n in 0..65 {
-      batch.shares_before(first_lanes(count), counter, n)
-        == batch.shares_before(all_lanes, counter, min(n, count))
-    }
-  }
-}
-
-pub proof fn alike_readings_have_same_share(a: Reading, b: Reading, counter: Counter) {
-  require a.rpm == b.rpm, a.load_percent == b.load_percent
-  require every bank in 0..2 { identical(a.trims[bank], b.trims[bank]) }
-  require (a.coolant_celsius < 70) == (b.coolant_celsius < 70)
-  require (a.is_open_loop == true) == (b.is_open_loop == true)
-  claim share(a, counter) == share(b, counter)
-
-  prove state_of(a) == state_of(b)
 }
