@@ -1,8 +1,8 @@
 // Chooses what to do next: a drive or a check that would separate the leading explanations.
-import ./diagnosis { Suspect, observe }
+import ./diagnosis { Suspect, can_be_tried, observe }
 import ./engine { Bank, Condition }
 import ./faults { Relation, Sign }
-import ./summary { Summary }
+import ./summary { Cell, Measurement, Summary }
 
 const easiest_first: [Condition; 6] = [:idle, :revving, :cruise, :climb, :creep, :sprint]
 
@@ -69,12 +69,24 @@ spec fn fit_at_most_one(trims: Summary, bank: Bank, a: Sign, b: Sign) -> Bool {
 
 // Whether logging this one condition is all that it would take to try the sign on this bank.
 fn waits_for(trims: Summary, sign: Sign, bank: Bank, condition: Condition) -> Bool {
+  claim result
+    == (not can_be_tried(trims, sign, bank)
+      and can_be_tried(once_logged(trims, condition), sign, bank))
+
   other = if sign.expected is :compared(_, :condition(named)) { named } else { sign.condition }
   observe(trims, sign, bank) is none
     and (sign.condition == condition or other == condition)
     and [sign.condition, other].all(needed => {
       needed == condition or trims.measurement(needed, bank) is not none
     })
+}
+
+// The trims, with some measurement or other on both banks in this condition.
+spec fn once_logged(trims: Summary, condition: Condition) -> Summary {
+  cell = Cell.measured(Measurement { readings: 20, average: 0, spread: 10 })
+  var later = trims
+  later.cells[Int(condition)] = [cell, cell]
+  later
 }
 
 // Two predictions about a drive, of which at most one can come true.

@@ -44,7 +44,7 @@ pub fn observe(trims: Summary, sign: Sign, bank: Bank) -> Observation? {
   }
 }
 
-spec fn can_be_tried(trims: Summary, sign: Sign, bank: Bank) -> Bool {
+pub spec fn can_be_tried(trims: Summary, sign: Sign, bank: Bank) -> Bool {
   trims.cell(sign.condition, bank) is :measured(_) and match sign.expected {
     :compared(_, :condition(other)) => trims.cell(other, bank) is :measured(_)
     :compared(_, :other_bank) => trims.cell(sign.condition, :one) is :measured(_)
