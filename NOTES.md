@@ -30,6 +30,7 @@
   one bank, signs about the other are dropped.
 - A sign on which the banks disagree scores nothing. A fault is listed only if its score is above 0.
 - The leading faults are the first three, and any more that tie for first.
-- A drive is suggested if one more condition could bring a leading rival level with the first fault.
-  Otherwise their checks are. With no suspect, every condition that's still unmeasured is suggested.
+- A drive is suggested if one more condition could bring a leading rival level with the first fault,
+  counting only signs on which they contradict each other, on a bank that they share. Otherwise their
+  checks are. With no suspect, every condition that's still unmeasured is suggested.
 - If several logs have a damaged row or can't be used, the first on the command line is named.

@@ -56,32 +56,57 @@ A score comes from rules of thumb, and isn't a probability. Do the check before 
 
 ## What's proved, and what's tested
 
-Proved, for calls that return:
-- The vector code never labels a reading below 70 °C with a driving condition, and converting from
-  Fahrenheit never makes a cold reading warm. Reading the log into that code, which drops a
-  temperature's decimals, and adding up by its labels, are only tested.
-- With any table, every ranked fault holds an abnormal measurement that's in the table of trims.
-- A condition is normal only if each bank was measured there, from at least 20 readings, and none was
-  abnormal. A sign that wasn't measured scores nothing.
-- A drive to separate faults is in a condition that's not yet measured on every bank, and no log can
-  fit both predictions of a pair on one bank. That the drive then settles them is only tested.
+Proofs cover the calls that return. An overflow or an index out of range is checked at run time, and
+stops the program. `stet prove --list-claims` lists the claims themselves.
 
-Only tested:
-- The masked SIMD counts, sums and sums of squares equal a plain version's exactly, at the edges of
-  vectors and batches and with the largest trims. The built program's table also matches awk's on
-  half a million rows.
-- The vector reader gives the same totals and counts of bad rows as the plain, line-by-line one, on a
-  sample and on generated logs in many styles. Logs that are read on several cores add up as one does.
-- The averages and spreads, the order of the ranking, and the report's words.
-- That the right fault comes first, on made-up cars. The sample logs are made up too, and no real
-  car's log has been tried.
+**Reading a log.** `numerals`, `splitting` and `meaning` in src/ say what a line means.
+- Proved, for a line with no quotes: the plain reader takes it to mean just that, and so does the
+  vector reader if it answers for the line. So the row adds the same to the totals either way. In
+  both, it's cold just when its temperature, with all of its decimals, is below 70 °C or 158 °F.
+- Proved: the search of a piece of a log finds each of its lines, and both readers go by the same
+  header.
+- For a line with quotes, the proofs start from its fields. Finding those is only tested.
+- Only tested: reading headers, joining a line that two pieces share, giving each line to just one
+  reader and its reading to the tally, and that the vector reader does answer for ordinary rows. The
+  readers are compared on generated logs of up to 6,000 rows and 259 columns, and on shorter ones
+  with damaged bytes.
+
+**Adding up.**
+- Proved: the masked SIMD counts, sums and sums of squares are the plain version's, and never wrap.
+- Proved: adding a reading, a batch or another log changes each total by just what its readings
+  would add one at a time. A cold reading leaves every condition's sums as they were.
+- Proved: an average is the nearest tenth to the exact one.
+- Only tested: the spreads, and that logs read on several cores are each pooled once. The built
+  program's table matches awk's on half a million rows.
+
+**Ranking,** with any table of faults.
+- Proved: a fault is ranked, on the banks that it could affect, if it shows a symptom there and scores
+  above 0. Each one that's ranked does both, has the score that the table gives it, and comes before
+  any that scores less. A sign that wasn't measured changes no score.
+- Proved: a condition is normal only if each bank was measured there, from at least 20 readings, and
+  none was abnormal. The sentence that clears the car is chosen only if all six are normal.
+- Proved: for each leading fault, or each ranked one with `--all`, the report's text has one of its
+  symptoms, with the bank and the abnormal figure that was measured.
+- Only tested: that this line is under the fault's name, the rest of the report's words, printing
+  it, reading the table, that ties keep its order, and that nothing is listed twice.
+- Only tested: that the right fault comes first, on made-up cars. The sample logs are made up too,
+  and no real car's log has been tried.
+
+**Choosing a drive.**
+- Proved: it's in a condition that's not yet measured on every bank, and each pair of predictions
+  comes from the two faults' own signs. No log can fit both on one bank. Once the drive is measured
+  on every bank, at least one has missed, provided that what was measured before still is.
+- Proved: there is a drive whenever the signs that it would settle are worth a rival's gap in score,
+  and no other drive does that for more rivals.
+- Only tested: that the report asks this of the leading faults and prints the answer, that the
+  easiest of equal drives is chosen, and the list of checks.
 
 ## Speed
 
 Logs are streamed, one on each core. Each is read 64 lines at a time, with a line in each lane of a
 vector: `lines` finds them, `grid` transposes them, `columns` lines up their fields, `cells` reads
 those, and `batches` makes them into readings. A line that's in any doubt goes to the plain reader in
-`logs`, so a change to what a row means has to be made in both.
+`logs`, so a change to what a row means has to be made in both, and in `meaning`.
 
 `bench/make_logs.py FOLDER` writes a thousand half-hour trips, with 18 million rows in 2.1 GB. With
 those in the page cache, on an AMD EPYC:
