@@ -98,7 +98,7 @@ inline fn Padded.load<size>(column: Column) -> Padded {
 
   var values = [zeros; long_size], inside = [u64(0); long_size], unfinished = all_lanes
   for at in 0..size {
-    unfinished &= ~column.ends_at(at)
+    unfinished &= column.continues_at(at)
     inside[at] = unfinished
     values[at] = digit_values(column.planes[at], unfinished)
   }

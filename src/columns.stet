@@ -56,6 +56,14 @@ pub inline fn Column.ends_at(self, at: Size) -> Mask {
   bitmask_x64(k => plane[k] == @terminator[k])
 }
 
+// This is quicker than `~ends_at(at)`, which takes the mask out of the vector unit.
+pub inline fn Column.continues_at(self, at: Size) -> Mask {
+  claim every k in 0..lane_count { has_bit(result, k) == (@planes[at][k] != @terminator[k]) }
+
+  plane = @planes[at]
+  bitmask_x64(k => plane[k] != @terminator[k])
+}
+
 pub spec fn Column.is_loaded(self, grid: Grid, position: Int, size: Int) -> Bool {
   every k in 0..lane_count {
     if grid.is_unquoted_row(k) {
