@@ -164,6 +164,21 @@ test "cold rows change nothing but the count of rows" with scenarios {
   })
 }
 
+test "cold rows aren't read in the old unit when a new header can't be read" with scenarios {
+  (start, complaint) = each(
+    (`"12","80"time"`, "this header has a stray quote or carriage return"),
+    (`Vacuum ("Hg)`, "this header has a stray quote or carriage return"),
+    ("#", "this comment looks like a new header. Remove its # or the whole line"),
+  )
+
+  log = "time,{names}0,800,20,90,2,1,0\n"
+    + "{start},rpm,load,coolant_f,fuel_status,stft1,ltft1\n"
+    + "0,800,20,100,2,1,25\n".repeat(20)
+  with_tool(() => {
+    expect run_command("", input: log) == refusal(1, "standard input:3: {complaint}")
+  })
+}
+
 test "the car is cleared only when every condition was recorded" with scenarios {
   spots = [(800, 20), (800, 70), (2000, 20), (2000, 70), (3000, 20), (3000, 70)]
   left_out = each(0..=spots.size)
