@@ -172,3 +172,26 @@ test "no number of decimals makes a cold row warm, or a warm one cold" {
   expect totals.unusable[Int(Unusable.cold)] == 30
   expect totals.sums[Int(Condition.idle)][0] == Sums { count: 30, sum: 3000, squares: 300_000 }
 }
+
+// A header as a logger might leave it: after half a row, or with a stray byte anywhere in it.
+fn marred_headers(written: Str) -> List<Text> {
+  var headers = List<Text>()
+  row = `"7","800","20",90,"1","2"`
+  for end in 0..=row.size { headers.push(row[..end] + written) }
+  for stray in ["\"", "\r", "\n", "\0", "\u{feff}", "#", " ", ",", ";"] {
+    for at in 0..=written.size { headers.push(written[..at] + stray + written[at..]) }
+  }
+
+  headers
+}
+
+// Under the first header, the later row would pass for a warm one.
+test "a cold row adds to no sum, however the header above it is marred" {
+  later = each("time,rpm,load,ect_f,stft1,ltft1", "time,rpm,ect_c,load,stft1,ltft1")
+  quote = each("", "\"")
+  warm = "time,rpm,load,ect_c,stft1,ltft1\n7,800,20,90,1,2\n"
+  for marred in marred_headers(quote + later.replace(",", "{quote},{quote}") + quote) {
+    contents = read_log("{warm}{marred}\n8,800,20,100,1,25\n") catch _ { continue }
+    expect (marred, contents.totals.sums) == (marred, read_log(warm).totals.sums)
+  }
+}
