@@ -26,6 +26,8 @@
 - The coolant's unit is never guessed. The header's unit wins over `--coolant-unit`.
 - Blank lines and lines that start with `#` are skipped. A later header replaces the first. A quoted
   field can't span lines.
+- A log is refused if a later header can't be read, or if a comment below a header is itself a
+  different header, since the old one might make cold rows look warm.
 - An engine has two banks if any log has columns for bank 2, unless `--banks` says otherwise. With
   one bank, signs about the other are dropped.
 - A sign on which the banks disagree scores nothing. A fault is listed only if its score is above 0.

@@ -52,11 +52,19 @@ pub data Layout {
   banks: [TrimColumns?; 2],
 }
 
-pub type Problem = no_header | missing(Sensor) | repeated(Sensor) | no_coolant_unit
+pub type Problem =
+  | no_header
+  | broken_header
+  | commented_header
+  | missing(Sensor)
+  | repeated(Sensor)
+  | no_coolant_unit
 
 pub fn Problem.message(self) -> Text {
   match self {
     :no_header => "expected a CSV header, such as rpm,load,coolant_c,stft1,ltft1"
+    :broken_header => "this header has a stray quote or carriage return"
+    :commented_header => "this comment looks like a new header. Remove its # or the whole line"
     :missing(sensor) => "no column holds {sensor.title}. If one does, name it {sensor.name}"
     :repeated(sensor) => "two columns hold {sensor.title}. Rename the one to ignore"
     :no_coolant_unit => "the coolant column has no unit. Pass --coolant-unit c or --coolant-unit f"
@@ -106,11 +114,24 @@ fn second_bank(columns: [Column?], hints: Hints) -> TrimColumns? {
   TrimColumns { short: required(columns, :stft2), long: required(columns, :ltft2) }
 }
 
-// Returns none if the line names no sensor, and so isn't a header.
+const name_breaks = ascii_set(",;\t|\r")
+
+// This goes by the names alone, so that it also knows a header that isn't valid CSV.
+fn resembles_header(text: Str) -> Bool {
+  columns = text.split_in(name_breaks).filter_map(name => recognize(name))
+  columns.size >= 2 or columns.any(column => column.coolant_unit is not none)
+}
+
+// Returns none if the line isn't a header. One that can't be read has to fail, or the rows below it
+// would be read by an earlier header's columns and unit.
 pub fn read(line: [u8], hints: Hints) -> Layout? {
   text = line.utf8_lossy()  // Windows loggers write the degree sign in Latin-1.
   separator = Separator(csv.guess_separator(text))
-  rows = csv.rows(text, separator) catch csv.ParseError(_) { return none }
+  rows = csv.rows(text, separator) catch csv.ParseError(_) {
+    if resembles_header(text) { fail Problem.broken_header }
+    return none
+  }
+
   columns = (try rows.first()).map(name => recognize(name))
   if columns.all(column => column is none) { return none }
 
@@ -130,4 +151,11 @@ pub fn read(line: [u8], hints: Hints) -> Layout? {
       second_bank(columns, hints),
     ],
   }
+}
+
+// A header whose first name starts with # looks the same as one that was commented out. So it's
+// only safe to skip if it agrees with the current one.
+pub fn check_comment(line: [u8], current: Layout, hints: Hints) {
+  found = read(line.filter(byte => byte != '"'), hints) catch Problem(_) { return }
+  if found is some(layout) and layout != current { fail Problem.commented_header }
 }

@@ -256,7 +256,11 @@ fn Reader.add_line(edit self, line: [u8]) {
   }
 
   @place.line += 1
-  if line.trim() is [] | ['#', ..] { return }
+  if line.trim().is_empty() { return }
+  if line.trim().starts_with("#") {
+    if @layout is some(layout) { header.check_comment(line, layout, @hints) }
+    return
+  }
 
   layout = @layout else {
     @use_layout(header.read(line, @hints) else fail header.Problem.no_header)

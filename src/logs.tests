@@ -195,3 +195,10 @@ test "a cold row adds to no sum, however the header above it is marred" {
     expect (marred, contents.totals.sums) == (marred, read_log(warm).totals.sums)
   }
 }
+
+test "a comment is skipped unless it would change the header" {
+  comment: Text = each("# load", `# "rpm", load, coolant`, "# {names}", "#800,20,90,2,1,2,3,4")
+  rows = "800,20,90,2,1,2,3,4\n"
+  expect read_log("#rpm,load,ect_f,stft1,ltft1\n{names}\n{comment}\n{rows}")
+    == read_log("{names}\n{rows}")
+}
