@@ -93,6 +93,24 @@ test "a log that can't be used is refused" with scenarios {
   })
 }
 
+test "a row of units is set aside, and so is a damaged row that mentions a sensor" with scenarios {
+  row = each("rpm,%,°C,,%,%", "800,20,NO DATA,2,1,2,load")
+  with_tool(() => {
+    expect run_command("", input: "{names}{row}\n{lean_idle}").stdout
+      .starts_with("Used 20 of 21 rows. Set aside: 1 damaged (first at standard input:2).")
+  })
+}
+
+test "a row of units that contradicts --coolant-unit is refused" with scenarios {
+  log = "rpm,load,coolant,fuel_status,stft1,ltft1\n1/min,%,°F,,%,%\n{lean_idle}"
+  with_tool(() => {
+    expect run_command("--coolant-unit c", input: log) == refusal(
+      1,
+      "standard input:2: this row gives the coolant another unit than its header or --coolant-unit",
+    )
+  })
+}
+
 test "a reader that goes away ends the tool with 141" with scenarios {
   with_tool(() => {
     process = start_command("lean.csv")
