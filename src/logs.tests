@@ -202,3 +202,28 @@ test "a comment is skipped unless it would change the header" {
   expect read_log("#rpm,load,ect_f,stft1,ltft1\n{names}\n{comment}\n{rows}")
     == read_log("{names}\n{rows}")
 }
+
+test "a damaged row costs only itself, whichever sensor it names" {
+  sensor = each(header.Sensor.all)
+  row = "800,20,90,2,1,2,3,4"
+  for word in sensor.spellings.replace("#", sensor.bank).words() {
+    for column in 0..8 {
+      var cells = row.split(',').list()
+      cells[column] = word
+      for line in [cells.join(","), "\"{cells.join(`","`)}\"", "\"{cells.join(",")}"] {
+        expect read_log("{names}\n{line}\n{row}") == read_log("{names}\nnoise\n{row}")
+      }
+    }
+  }
+}
+
+test "a row of units is refused just when it contradicts the header" {
+  (stated, listed) = (each(CoolantUnit.all), each(CoolantUnit.all))
+  (speed, quote, separator) = (each("rpm", "1/min", ""), each("", "\""), each(",", ";"))
+  for spelling in listed.spellings.words() {
+    units = [speed, "%", "°{spelling}", "%", "%"].map(unit => quote + unit + quote).join(",")
+    log = "rpm,load,ect_{stated.name},stft1,ltft1\n{units}\n800,20,90,1,2".replace(",", separator)
+    readings = read_log(log).totals.readings catch header.Problem(_) { 0 }
+    expect readings == Int(listed == stated)
+  }
+}
