@@ -23,7 +23,8 @@
 - A blank, `-`, `N/A` or `NaN` is a missing value, and so is a trim of 99% to 100% either way, which
   cars report for a bank that they lack. Nothing is carried over from an earlier row.
 - A row that lacks one bank's trims still counts for the other. One with no fuel status is used.
-- The coolant's unit is never guessed. The header's unit wins over `--coolant-unit`.
+- The coolant's unit is never guessed. The header's unit wins over `--coolant-unit`. A row of units
+  counts as damaged, and the log is refused if that row gives the coolant another unit.
 - Blank lines and lines that start with `#` are skipped. A later header replaces the first. A quoted
   field can't span lines.
 - A log is refused if a later header can't be read, or if a comment below a header is itself a

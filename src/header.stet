@@ -1,5 +1,6 @@
 // Finds the columns of a log from the names in its header.
 import csv
+import ./fields
 
 // A spelling is a column's name without its unit, capitals, spaces or punctuation. `#` stands for
 // the number of a bank.
@@ -59,6 +60,7 @@ pub type Problem =
   | missing(Sensor)
   | repeated(Sensor)
   | no_coolant_unit
+  | other_coolant_unit
 
 pub fn Problem.message(self) -> Text {
   match self {
@@ -68,6 +70,9 @@ pub fn Problem.message(self) -> Text {
     :missing(sensor) => "no column holds {sensor.title}. If one does, name it {sensor.name}"
     :repeated(sensor) => "two columns hold {sensor.title}. Rename the one to ignore"
     :no_coolant_unit => "the coolant column has no unit. Pass --coolant-unit c or --coolant-unit f"
+    :other_coolant_unit => {
+      "this row gives the coolant another unit than its header or --coolant-unit"
+    }
   }
 }
 
@@ -94,9 +99,14 @@ fn list_known_columns() -> Map<Text, Column> {
 
 const known_columns = list_known_columns()
 
-fn recognize(name: Str) -> Column? {
-  letters = name.lower_ascii().bytes.filter(byte => byte.is_letter() or byte.is_digit())
-  known_columns.get(letters.utf8_lossy())
+fn spelling_of(name: Str) -> Text {
+  name.lower_ascii().bytes.filter(byte => byte.is_letter() or byte.is_digit()).utf8_lossy()
+}
+
+fn recognize(name: Str) -> Column? { known_columns.get(spelling_of(name)) }
+
+fn recognize_unit(name: Str) -> CoolantUnit? {
+  CoolantUnit.all.first_where(unit => unit.spellings.words().has(spelling_of(name)))
 }
 
 fn position(columns: [Column?], sensor: Sensor) -> Size? {
@@ -151,6 +161,20 @@ pub fn read(line: [u8], hints: Hints) -> Layout? {
       second_bank(columns, hints),
     ],
   }
+}
+
+// Reads a line that isn't a sound row under the current header. One sensor's name doesn't make it a
+// new header, since a damaged row may have the note "load", and a row of units has "rpm".
+pub fn read_later(line: [u8], current: Layout, hints: Hints) -> Layout? {
+  text = line.utf8_lossy()
+  if resembles_header(text) { return read(line, hints) }
+
+  cells = text.split(current.separator).list()
+  if cells.any(cell => fields.thousandths(cell.trim_chars("\"")) is not none) { return none }
+
+  unit = recognize_unit(cells.get(current.coolant) else "") else return read(line, hints)
+  if unit != current.coolant_unit { fail Problem.other_coolant_unit }
+  none
 }
 
 // A header whose first name starts with # looks the same as one that was commented out. So it's

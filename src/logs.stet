@@ -268,7 +268,7 @@ fn Reader.add_line(edit self, line: [u8]) {
   }
 
   reading = read_line(edit @splitter, line, layout) catch bad {
-    @set_aside(line, bad)
+    @set_aside(line, layout, bad)
     return
   }
 
@@ -300,10 +300,10 @@ fn Reader.use_layout(edit self, layout: Layout) {
   if layout.banks[1] is not none { @remarks.has_second_bank = true }
 }
 
-fn Reader.set_aside(edit self, line: [u8], bad: BadRow) {
+fn Reader.set_aside(edit self, line: [u8], current: Layout, bad: BadRow) {
   if bad is :incomplete {
     @remarks.incomplete += 1
-  } else if header.read(line, @hints) is some(layout) {
+  } else if header.read_later(line, current, @hints) is some(layout) {
     @use_layout(layout)  // A logger that resumes writes a new header, perhaps with other units.
   } else {
     @remarks.damaged += 1

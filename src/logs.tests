@@ -227,3 +227,6 @@ test "a row of units is refused just when it contradicts the header" {
     expect readings == Int(listed == stated)
   }
 }
+
+// With no number or unit in it, a line that names just one sensor is still taken for a header.
+expect read_log("{names}\nRPM,Last,Temperatur,Status,K1,L1,K2,L2") fails :missing(:coolant)
