@@ -38,6 +38,8 @@ test "the coolant's unit comes from the header, or else from the user" {
   expect read("rpm,load,ect,stft1,ltft1", Hints {}) fails :no_coolant_unit
 }
 
+expect read("rpm,load,Coolant (℉),stft1,ltft1", Hints { coolant_unit: :c })?.coolant_unit == :f
+
 test "half of bank 2 is refused, unless the engine has one bank" {
   line = "rpm,load,coolant_c,stft1,ltft1,stft2"
   expect read(line, Hints {}) fails :missing(:ltft2)
