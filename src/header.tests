@@ -40,6 +40,20 @@ test "the coolant's unit comes from the header, or else from the user" {
 
 expect read("rpm,load,Coolant (℉),stft1,ltft1", Hints { coolant_unit: :c })?.coolant_unit == :f
 
+test "a stated unit wins over the user's, however it's written" {
+  (unit, spellings) = each(
+    (CoolantUnit.c, ["C", "°C", "ºC", "℃", "deg. C", "Celsius"]),
+    (CoolantUnit.f, ["F", "°F", "ºF", "℉", "deg. F", "Fahrenheit"]),
+  )
+
+  hints = Hints { coolant_unit: each(none, :c, :f) }
+  for spelling in spellings {
+    for name in ["Coolant ({spelling})", "ECT [{spelling}]", "coolant_temp_{spelling}"] {
+      expect read("rpm,load,{name},stft1,ltft1", hints)?.coolant_unit == unit
+    }
+  }
+}
+
 test "half of bank 2 is refused, unless the engine has one bank" {
   line = "rpm,load,coolant_c,stft1,ltft1,stft2"
   expect read(line, Hints {}) fails :missing(:ltft2)
