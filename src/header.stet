@@ -100,7 +100,8 @@ fn list_known_columns() -> Map<Text, Column> {
 const known_columns = list_known_columns()
 
 fn spelling_of(name: Str) -> Text {
-  name.lower_ascii().bytes.filter(byte => byte.is_letter() or byte.is_digit()).utf8_lossy()
+  plain = name.lower_ascii().replace("℃", "c").replace("℉", "f")
+  plain.bytes.filter(byte => byte.is_letter() or byte.is_digit()).utf8_lossy()
 }
 
 fn recognize(name: Str) -> Column? { known_columns.get(spelling_of(name)) }
