@@ -111,6 +111,13 @@ test "a row of units that contradicts --coolant-unit is refused" with scenarios 
   })
 }
 
+test "a log whose fuel status is written as 2.0 is used" with scenarios {
+  with_tool(() => {
+    expect run_command("", input: names + lean_idle.replace(",2,", ",2.0,"))
+      == run_command("lean.csv")
+  })
+}
+
 test "a reader that goes away ends the tool with 141" with scenarios {
   with_tool(() => {
     process = start_command("lean.csv")
