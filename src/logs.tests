@@ -84,6 +84,17 @@ test is_open_loop {
   "OL"                            => true
 }
 
+test "a row means the same however each of its numbers is written" {
+  (before, after) = each(("", ".0"), ("", ",000"), ("", "."), ("0", ""), ("+", ""), (" ", ".00 "))
+  columns = names.replace(",", ";")
+  for status in 0..=17 {
+    row = [800, 20, 90, status, 1, 2, 3, 4]
+    written = row.map(value => "{before}{value}{after}").join(";")
+    expect read_log("{columns}\n{written}\n")
+      == read_log("{columns}\n{row.map(value => "{value}").join(";")}\n")
+  }
+}
+
 test "bad rows are counted, and the first damaged one is named" {
   Contents { totals, remarks } =
     read_log("# a comment\n{names}\n\n800,20,90,2,1,2,,\n,,,,,,,\n800,2\nnoise\n")
