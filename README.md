@@ -117,5 +117,5 @@ those in the page cache, on an AMD EPYC:
 | Four cores, with AVX2 | 0.16 s | 7 MB |
 | One core, with AVX-512 | 0.29 s | 4 MB |
 
-Lines are about ten times slower to read if they have a doubled quote, a space after a number, or an
-engine speed of 10,000 rpm or more.
+Lines are about ten times slower to read if they have a doubled quote, a space after a number, a
+fuel status such as `2.0`, or an engine speed of 10,000 rpm or more.

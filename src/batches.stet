@@ -147,6 +147,10 @@ inline fn Parser.fill(self, edit batch: Batch) -> Rows {
     if result.has(k) { has_bit(@grid.rows, k) and @has_whole_fields(0, 7, k) }
   }
 
+  claim every k in 0..lane_count {
+    if result.has(k) { meaning.is_usual_status(@row(k).status) }
+  }
+
   var known = copy @grid.rows
   has_condition = @fill_conditions(edit batch, edit known)
   @fill_trims(edit batch, edit known)

@@ -7,7 +7,7 @@ import ./columns { Column, long_size }
 import ./lanes {
   Mask, Plane, all_lanes, blend, has_lane, lane_count, lanes_below, lanes_with, zeros,
 }
-import ./meaning { is_blank, says_closed_loop, says_open_loop }
+import ./meaning { is_blank, is_usual_closed_loop, is_usual_open_loop }
 import ./numerals {
   digit, digits_end, fraction, has_digit, in_thousandths, is_negative, is_number, point, whole_part,
 }
@@ -304,11 +304,11 @@ pub data Statuses { closed_loop: Mask = 0, open_loop: Mask = 0, blank: Mask = 0 
 pub inline fn statuses(column: Column) -> Statuses {
   proved require column.is_unwrapped()
   claim every k in 0..lane_count {
-    has_bit(result.closed_loop, k) == says_closed_loop(column.field(k))
+    has_bit(result.closed_loop, k) == is_usual_closed_loop(column.field(k))
   }
 
   claim every k in 0..lane_count {
-    has_bit(result.open_loop, k) == says_open_loop(column.field(k))
+    has_bit(result.open_loop, k) == is_usual_open_loop(column.field(k))
   }
 
   claim every k in 0..lane_count { has_bit(result.blank, k) == is_blank(column.field(k)) }

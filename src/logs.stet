@@ -50,9 +50,9 @@ fn is_open_loop(field: [u8]) -> Bool? {
     (result == true) == meaning.says_open_loop(text) and (result is none) == meaning.is_blank(text)
   }
 
-  match field.trim() {
-    ['2'] | ['1', '6'] | ['c' | 'C', 'l' | 'L', ..] => false
-    ['0' | '1' | '4' | '8'] | ['o' | 'O', 'l' | 'L' | 'p' | 'P', ..] => true
+  match (fields.thousandths(field), field.trim()) {
+    (some(2000 | 16_000), _) | (_, ['c' | 'C', 'l' | 'L', ..]) => false
+    (some(0 | 1000 | 4000 | 8000), _) | (_, ['o' | 'O', 'l' | 'L' | 'p' | 'P', ..]) => true
     else => if fields.is_blank(field) { none } else { fail BadRow.damaged }
   }
 }

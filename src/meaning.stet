@@ -49,12 +49,32 @@ pub spec fn is_blank(text: [u8]) -> Bool {
   text is [] | ['-'] | ['n' | 'N', '/', 'a' | 'A'] | ['n' | 'N', 'a' | 'A', 'n' | 'N']
 }
 
-pub spec fn says_closed_loop(text: [u8]) -> Bool {
+// The vector reader only knows these usual ways to write a fuel status.
+pub spec fn is_usual_closed_loop(text: [u8]) -> Bool {
   text is ['2'] | ['1', '6'] | ['c' | 'C', 'l' | 'L', ..]
 }
 
-pub spec fn says_open_loop(text: [u8]) -> Bool {
+pub spec fn is_usual_open_loop(text: [u8]) -> Bool {
   text is ['0' | '1' | '4' | '8'] | ['o' | 'O', 'l' | 'L' | 'p' | 'P', ..]
+}
+
+pub spec fn is_usual_status(text: [u8]) -> Bool {
+  is_blank(text) or is_usual_closed_loop(text) or is_usual_open_loop(text)
+}
+
+pub spec fn says_closed_loop(text: [u8]) -> Bool {
+  text is ['c' | 'C', 'l' | 'L', ..] or (is_number(text) and in_thousandths(text) is 2000 | 16_000)
+}
+
+pub spec fn says_open_loop(text: [u8]) -> Bool {
+  text is ['o' | 'O', 'l' | 'L' | 'p' | 'P', ..]
+    or (is_number(text) and in_thousandths(text) is 0 | 1000 | 4000 | 8000)
+}
+
+pub proof fn usual_status_says_so(text: [u8]) {
+  require is_usual_status(text)
+  claim says_closed_loop(text) == is_usual_closed_loop(text)
+  claim says_open_loop(text) == is_usual_open_loop(text)
 }
 
 pub spec fn is_status(text: [u8]) -> Bool {

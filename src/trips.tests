@@ -4,7 +4,7 @@ import random { Rng }
 const blanks: List<Text> = ["", "-", "N/A", "n/a", "NaN", " ", "--"]
 
 const statuses: List<Text> = [
-  "2", "2", "16", "Closed loop", "cl", "0", "1", "4", "8", "OL", "Open loop",
+  "2", "2", "16", "Closed loop", "cl", "0", "1", "4", "8", "OL", "Open loop", "2.0", "4.00000",
 ]
 
 const odd_fields: List<Text> = [

@@ -58,14 +58,16 @@ spec fn has_trim(batch: Batch, k: Lane64, bank: Int, written: TrimFields) -> Boo
 proof fn lane_is_answered(rows: Rows, batch: Batch, k: Lane64, row: Row, is_present: Bool) {
   require has_conditions(batch, k, row, is_present)
   require has_trim(batch, k, 0, row.bank_one), has_trim(batch, k, 1, row.bank_two)
-  require meaning.is_status(row.status)
-  require has_bit(batch.open_loop, k) == meaning.says_open_loop(row.status)
+  require meaning.is_usual_status(row.status)
+  require has_bit(batch.open_loop, k) == meaning.is_usual_open_loop(row.status)
   require has_bit(rows.readings, k)
     == (is_present and (has_bit(batch.has_trim[0], k) or has_bit(batch.has_trim[1], k)))
   require has_bit(rows.incomplete, k) != has_bit(rows.readings, k)
   require has_bit(rows.without_status, k)
     == (has_bit(rows.readings, k) and meaning.is_blank(row.status))
   claim rows.are_right_about(row, k, batch)
+
+  meaning.usual_status_says_so(row.status)
 }
 
 spec fn are_lined_up(all: [Column], cursors: [Cursor], loaded: Grid, count: Int) -> Bool {
@@ -104,8 +106,11 @@ spec fn are_same_status(a: [u8], b: [u8]) -> Bool {
 
 proof fn status_is_its_trimmed_field(found: [u8], written: [u8], size: Int) {
   require is_taken_from(found, written, size), size >= short_size
-  require meaning.is_status(found)
+  require meaning.is_usual_status(found)
   claim are_same_status(written.trim(), found)
+
+  meaning.usual_status_says_so(found)
+  meaning.usual_status_says_so(written.trim())
 }
 
 proof fn slot_has_its_text(parser: Parser, slot: Int, k: Lane64) {
@@ -120,7 +125,7 @@ proof fn slot_has_its_text(parser: Parser, slot: Int, k: Lane64) {
     text == found
   }
 
-  claim if meaning.is_status(found) { are_same_status(text, found) }
+  claim if meaning.is_usual_status(found) { are_same_status(text, found) }
 
   written = splitting.field(line, parser.layout.separator, cursor.position)
   prove is_taken_from(found, written, cursor.length.size)
@@ -129,7 +134,7 @@ proof fn slot_has_its_text(parser: Parser, slot: Int, k: Lane64) {
     number_is_its_trimmed_field(found, written, cursor.length.size)
   }
 
-  if meaning.is_status(found) {
+  if meaning.is_usual_status(found) {
     status_is_its_trimmed_field(found, written, cursor.length.size)
   }
 }
@@ -137,6 +142,7 @@ proof fn slot_has_its_text(parser: Parser, slot: Int, k: Lane64) {
 proof fn lane_has_its_line(parser: Parser, rows: Rows, batch: Batch, k: Lane64) {
   require are_lined_up(parser.columns, parser.cursors, parser.grid, parser.columns.size)
   require parser.grid.is_unquoted_row(k), parser.has_whole_fields(0, 7, k)
+  require meaning.is_usual_status(parser.row(k).status)
   require rows.has(k), rows.are_right_about(parser.row(k), k, batch)
 
   spec line = without_return(parser.grid.line(k))
