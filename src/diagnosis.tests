@@ -29,6 +29,15 @@ test "an idle that wasn't recorded earns nothing for being normal" {
   expect rank(car([:short], [:sprint, :idle]), known).map(suspect => suspect.score()) == [1]
 }
 
+test "nor does one that lacks a bank, unless the fault isn't on that bank" {
+  (reach, scores) = each(("every bank", "[3]"), ("one bank", "[4, 3]"))
+  sign = each("1 idle is normal", "1 idle is steady")
+  known = faults.parse("fault A\naffects {reach}\n3 sprint is lean\n{sign}\ncheck B")
+  var trims = car([:starved, :starved], [:sprint, :idle])
+  trims.cells[Int(Condition.idle)][Int(Bank.two)] = :not_recorded
+  expect "{rank(trims, known).map(suspect => suspect.score())}" == scores
+}
+
 test "a bank that wasn't recorded doesn't put the blame on the other" {
   trims = Summary { ..car([:extra_air], Condition.all), has_two_banks: true }
   leaders = suspects_of(trims).first_items(2).map(suspect => "{suspect.name} {suspect.score()}")
