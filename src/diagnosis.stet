@@ -128,6 +128,11 @@ fn try_sign(trims: Summary, sign: Sign, banks: [Bank]) -> Finding {
   // What wasn't recorded counts neither for a fault nor against it.
   claim if every bank in banks { not can_be_tried(trims, sign, bank) } { result.points() == 0 }
 
+  // A condition only earns points for being normal or steady if it's known to be on every bank.
+  claim if sign.expected is :mixture(:normal) | :steady and result.points() > 0 {
+    every bank in banks { fits(trims, sign, bank) }
+  }
+
   Finding { sign, observations: banks.filter_map(bank => observe(trims, sign, bank)) }
 }
 
