@@ -31,7 +31,8 @@
   different header, since the old one might make cold rows look warm.
 - An engine has two banks if any log has columns for bank 2, unless `--banks` says otherwise. With
   one bank, signs about the other are dropped.
-- A sign on which the banks disagree scores nothing. A fault is listed only if its score is above 0.
+- A sign on which the banks disagree scores nothing. Nor does "normal" or "steady" earn anything
+  until each of the fault's banks was measured. A fault is listed only if its score is above 0.
 - The leading faults are the first three, and any more that tie for first.
 - A drive is suggested if one more condition could bring a leading rival level with the first fault,
   counting only signs on which they contradict each other, on a bank that they share. Otherwise their

@@ -85,7 +85,11 @@ spec fn sign_points(trims: Summary, sign: Sign, banks: [Bank]) -> Int {
     can_be_tried(trims, sign, bank) and not fits(trims, sign, bank)
   }
 
-  if has_fit == has_miss { 0 } else if has_fit { sign.weight } else { -2 * sign.weight }
+  is_enough = sign.expected is not (:mixture(:normal) | :steady)
+    or every bank in banks { fits(trims, sign, bank) }
+
+  if has_miss and not has_fit { return -2 * sign.weight }
+  if has_fit and not has_miss and is_enough { sign.weight } else { 0 }
 }
 
 spec fn fault_score(trims: Summary, fault: Fault, banks: [Bank]) -> Int {
@@ -117,7 +121,7 @@ pub proof fn unmeasured_sign_changes_no_score(
 }
 
 // A sign, tried on each bank that the fault would affect and that was measured.
-pub data Finding { sign: Sign, observations: List<Observation> }
+pub data Finding { sign: Sign, observations: List<Observation>, lacks_a_bank: Bool }
 
 fn try_sign(trims: Summary, sign: Sign, banks: [Bank]) -> Finding {
   claim every seen in result.observations { observe(trims, sign, seen.bank) == seen }
@@ -133,14 +137,21 @@ fn try_sign(trims: Summary, sign: Sign, banks: [Bank]) -> Finding {
     every bank in banks { fits(trims, sign, bank) }
   }
 
-  Finding { sign, observations: banks.filter_map(bank => observe(trims, sign, bank)) }
+  Finding {
+    sign,
+    observations: banks.filter_map(bank => observe(trims, sign, bank)),
+    lacks_a_bank: banks.any(bank => observe(trims, sign, bank) is none),
+  }
 }
 
-// A sign scores nothing if it wasn't tried, or if the banks disagree.
+// A sign scores nothing if it wasn't tried, if the banks disagree, or if it would call a condition
+// healthy without having seen one of them.
 pub fn Finding.points(self) -> Int {
   has_fit = @observations.any(seen => seen.fits)
   has_miss = @observations.any(seen => not seen.fits)
-  if has_fit == has_miss { 0 } else if has_fit { @sign.weight } else { -miss_factor * @sign.weight }
+  if has_fit == has_miss { return 0 }
+  if has_miss { return -miss_factor * @sign.weight }
+  if @lacks_a_bank and @sign.is_of_health() { 0 } else { @sign.weight }
 }
 
 fn Finding.shows_symptom(self) -> Bool {

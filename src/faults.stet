@@ -13,6 +13,8 @@ pub data Sign { weight: Weight, condition: Condition, expected: Expectation }
 // A symptom is a sign that a healthy engine never shows.
 pub fn Sign.is_symptom(self) -> Bool { @expected is :mixture(:lean | :rich) | :erratic }
 
+pub fn Sign.is_of_health(self) -> Bool { @expected is :mixture(:normal) | :steady }
+
 pub table Reach | words: Str {
   every_bank    | "every bank"
   one_bank      | "one bank"
