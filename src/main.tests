@@ -78,6 +78,15 @@ test "a second bank that wasn't logged shows as not recorded" with scenarios {
   })
 }
 
+test "the owner of an engine with one bank is told how to drop bank 2" with scenarios {
+  filler = each("-100", "99.2", "", "0")
+  log = names.replace("\n", ",stft2,ltft2\n") + lean_idle.replace("\n", ",{filler},{filler}\n")
+  with_tool(() => {
+    expect run_command("", input: log).stdout.contains("pass --banks 1")
+    expect run_command("--banks 1", input: log) == run_command("--banks 1 lean.csv")
+  })
+}
+
 test "a log that can't be used is refused" with scenarios {
   with_tool(() => {
     expect run_command("lean.csv x") == refusal(2, "x: no such file or folder")
