@@ -83,3 +83,26 @@ test "a condition is printed as normal just when each bank's trim is" (
       or banks.all(bank => contents.totals.sums[Int(condition)][bank - 1].count >= 20)
   }
 }
+
+test "a count of banks that neither the owner nor a measurement confirms is pointed out" (
+  seed: u64,
+  stated: Bool?,
+  has_columns: Bool,
+  zeros_in_bank_two: u8?,
+) {
+  var contents = any_contents(seed)
+  contents.remarks.has_second_bank = has_columns
+  if zeros_in_bank_two is some(count) {
+    for edit banks in contents.totals.sums { banks[1] = Sums { count } }
+  }
+
+  report = write(contents, [], stated, false)
+  is_one_sided =
+    stated is none and has_columns and has_figures(report, 1) and not has_figures(report, 2)
+  expect report.contains("--banks 1") == is_one_sided
+  expect report.contains("--banks 2") == (stated is none and not has_columns)
+}
+
+fn has_figures(report: Str, bank: Int) -> Bool {
+  Condition.all.any(condition => printed_cell(report, condition.name, bank)[0].ends_with("%"))
+}
