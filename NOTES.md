@@ -30,7 +30,8 @@
 - A log is refused if a later header can't be read, or if a comment below a header is itself a
   different header, since the old one might make cold rows look warm.
 - An engine has two banks if any log has columns for bank 2, unless `--banks` says otherwise. With
-  one bank, signs about the other are dropped.
+  one bank, signs about the other are dropped. The report points to `--banks` if bank 2 has no
+  columns, or if only bank 1 was measured.
 - A sign on which the banks disagree scores nothing. Nor does "normal" or "steady" earn anything
   until each of the fault's banks was measured. A fault is listed only if its score is above 0.
 - The leading faults are the first three, and any more that tie for first.

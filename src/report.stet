@@ -134,8 +134,11 @@ fn coverage(trims: Summary, is_bank_count_given: Bool) -> Text {
     if not conditions.is_empty() { text += paragraph(lead, names(conditions)) }
   }
 
-  if not trims.has_two_banks and not is_bank_count_given {
+  if is_bank_count_given { return text }
+  if not trims.has_two_banks {
     text += "Only bank 1 was logged. If the engine has two, as a V engine does, pass --banks 2.\n"
+  } else if trims.has_measured(:one) and not trims.has_measured(:two) {
+    text += "Only bank 1 was measured. If the engine has no second bank, pass --banks 1.\n"
   }
 
   text

@@ -100,6 +100,10 @@ pub fn Summary.covers(self, condition: Condition) -> Bool {
   @banks().all(bank => @measurement(condition, bank) is not none)
 }
 
+pub fn Summary.has_measured(self, bank: Bank) -> Bool {
+  Condition.all.any(condition => @measurement(condition, bank) is not none)
+}
+
 pub type Health = normal | abnormal | unknown
 
 pub fn Summary.health(self, condition: Condition) -> Health {
