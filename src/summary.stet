@@ -43,6 +43,13 @@ pub fn cell_of(sums: Sums) -> Cell {
     (10 * found.average * sums.count - sums.sum).abs() <= 5 * sums.count
   }
 
+  // Enough readings are always measured, unless they're all the same and short of 20%.
+  spec variation = sums.count * sums.squares - sums.sum * sums.sum
+  claim (result is :measured(_))
+    == (sums.count >= 20 and (variation != 0 or sums.sum.abs() >= 1995 * sums.count))
+
+  claim if result is :measured(found) { is_nearest_spread(found.spread, variation, sums.count) }
+
   if sums.count == 0 { return :not_recorded }
   if sums.count < min_readings { return :too_few(sums.count) }
 
@@ -52,7 +59,25 @@ pub fn cell_of(sums: Sums) -> Cell {
   if scaled_variance == 0 and average.abs() < pegged_average { return :frozen }
 
   deviation_hundredths = Int(scaled_variance / (count * count)).isqrt()
+  proof root_rounds_to_nearest(variation, sums.count, deviation_hundredths)
   :measured(Measurement { readings: sums.count, average, spread: (deviation_hundredths + 5) / 10 })
+}
+
+// The standard deviation is the root of `variation`, over `count`. It's compared by its square.
+spec fn is_nearest_spread(tenths: Int, variation: Int, count: Int) -> Bool {
+  (low, high) = (max(10 * tenths - 5, 0), 10 * tenths + 5)
+  low * low * (count * count) <= max(variation, 0) < high * high * (count * count)
+}
+
+proof fn root_rounds_to_nearest(variation: Int, count: Int, root: Int) {
+  require count > 0, root >= 0
+  require root * root <= variation / (count * count) < (root + 1) * (root + 1)
+  claim is_nearest_spread((root + 5) / 10, variation, count)
+
+  tenths = (root + 5) / 10
+  (low, high) = (max(10 * tenths - 5, 0), 10 * tenths + 5)
+  prove low * low <= root * root and (root + 1) * (root + 1) <= high * high
+  prove low * low <= variation / (count * count) < high * high
 }
 
 pub data Summary {
