@@ -92,10 +92,12 @@ spec fn sign_points(trims: Summary, sign: Sign, banks: [Bank]) -> Int {
   if has_fit and not has_miss and is_enough { sign.weight } else { 0 }
 }
 
+spec fn signs_to_try(trims: Summary, fault: Fault) -> [Sign] {
+  fault.signs.filter(sign => trims.has_two_banks or sign.expected is not :compared(_, :other_bank))
+}
+
 spec fn fault_score(trims: Summary, fault: Fault, banks: [Bank]) -> Int {
-  fault.signs
-    .filter(sign => trims.has_two_banks or sign.expected is not :compared(_, :other_bank))
-    .sum(sign => sign_points(trims, sign, banks))
+  signs_to_try(trims, fault).sum(sign => sign_points(trims, sign, banks))
 }
 
 spec fn is_suspected(trims: Summary, fault: Fault, banks: [Bank]) -> Bool {
@@ -123,7 +125,13 @@ pub proof fn unmeasured_sign_changes_no_score(
 // A sign, tried on each bank that the fault would affect and that was measured.
 pub data Finding { sign: Sign, observations: List<Observation>, lacks_a_bank: Bool }
 
+// It has what the log shows on these banks, and nothing else.
+spec fn Finding.is_from(self, trims: Summary, banks: [Bank]) -> Bool {
+  @observations == banks.filter_map(bank => observe(trims, @sign, bank))
+}
+
 fn try_sign(trims: Summary, sign: Sign, banks: [Bank]) -> Finding {
+  claim result.is_from(trims, banks)
   claim every seen in result.observations { observe(trims, sign, seen.bank) == seen }
   claim result.sign == sign and result.points() == sign_points(trims, sign, banks)
   claim result.shows_symptom()
@@ -190,7 +198,10 @@ spec fn Suspect.stands_for(self, fault: Fault, trims: Summary) -> Bool {
     and @name == fault.name
     and @check == fault.check
     and placements(trims, fault.reach).has(@banks)
+    and is_suspected(trims, fault, @banks)
     and @score() == fault_score(trims, fault, @banks)
+    and @findings.map(finding => finding.sign) == signs_to_try(trims, fault)
+    and every finding in @findings { finding.is_from(trims, @banks) }
 }
 
 // Returns none if the fault shows no symptom, or has as much against it as for it.
