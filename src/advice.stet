@@ -9,6 +9,11 @@ const easiest_first: [Condition; 6] = [:idle, :revving, :cruise, :climb, :creep,
 // The first three suspects, and any others that tie for first place.
 pub fn leading(suspects: [Suspect]) -> [Suspect] {
   claim result.is_prefix_of(suspects) and result.size >= min(suspects.size, 3)
+  claim every last in 0..suspects.size {
+    if every tie in suspects[..last + 1] { tie.score() == suspects[0].score() } {
+      last < result.size
+    }
+  }
 
   tied = suspects.count(suspect => suspect.score() == suspects[0].score())
   suspects.first_items(max(tied, 3))
