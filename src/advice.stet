@@ -212,12 +212,6 @@ pub proof fn drive_settles_dispute(
   }
 
   prove contradict(found.leader_expects, found.rival_expects)
-
-  if leader.banks.first_where(
-    bank => rival.banks.has(bank) and waits_for(trims, found.leader_expects, bank, condition)
-  ) is some(bank) {
-    prove observe(later, found.leader_expects, bank) is not none
-  }
 }
 
 // How much the rival gains on the leader if it turns out to be right.

@@ -61,7 +61,6 @@ pub proof fn field_has_one_start(line: [u8], separator: u8, position: Int, start
   require starts_field(line, separator, position, start)
   claim field_start(line, separator, position) == start and position < field_count(line, separator)
 
-  counts_grow(line, separator, start, line.size)
   field_has_a_start(line, separator, position)
 }
 

@@ -77,7 +77,6 @@ proof fn root_rounds_to_nearest(variation: Int, count: Int, root: Int) {
   tenths = (root + 5) / 10
   (low, high) = (max(10 * tenths - 5, 0), 10 * tenths + 5)
   prove low * low <= root * root and (root + 1) * (root + 1) <= high * high
-  prove low * low <= variation / (count * count) < high * high
 }
 
 pub data Summary {

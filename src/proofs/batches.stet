@@ -108,9 +108,6 @@ proof fn status_is_its_trimmed_field(found: [u8], written: [u8], size: Int) {
   require is_taken_from(found, written, size), size >= short_size
   require meaning.is_usual_status(found)
   claim are_same_status(written.trim(), found)
-
-  meaning.usual_status_says_so(found)
-  meaning.usual_status_says_so(written.trim())
 }
 
 proof fn slot_has_its_text(parser: Parser, slot: Int, k: Lane64) {
