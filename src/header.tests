@@ -54,6 +54,13 @@ test "a stated unit wins over the user's, however it's written" {
   }
 }
 
+test "a coolant column in any other unit isn't its temperature" {
+  name = each("Coolant", "ECT") + each(" (%)", "_pct", " [percent]", " (rpm)", " (K)", " (kPa)")
+  expect read("rpm,load,{name},stft1,ltft1", Hints { coolant_unit: :c }) fails :missing(:coolant)
+  expect read("rpm,load,coolant_c,stft1,ltft1,{name}", Hints {})
+    == Layout { ..plain_layout, width: 6 }
+}
+
 test "half of bank 2 is refused, unless the engine has one bank" {
   line = "rpm,load,coolant_c,stft1,ltft1,stft2"
   expect read(line, Hints {}) fails :missing(:ltft2)
