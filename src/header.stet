@@ -84,8 +84,12 @@ fn list_known_columns() -> Map<Text, Column> {
   for sensor in Sensor.all {
     spellings = sensor.spellings.replace("#", sensor.bank)
     for spelling in spellings.words() {
-      for suffix in ["", "rpm", "pct", "percent"] { known[spelling + suffix] = Column { sensor } }
-      if sensor is not :coolant { continue }
+      known[spelling] = Column { sensor }
+      if sensor is not :coolant {
+        for suffix in ["rpm", "pct", "percent"] { known[spelling + suffix] = Column { sensor } }
+        continue
+      }
+
       for unit in CoolantUnit.all {
         for suffix in unit.spellings.words() {
           known[spelling + suffix] = Column { sensor, coolant_unit: unit }
@@ -104,7 +108,11 @@ fn spelling_of(name: Str) -> Text {
   plain.bytes.filter(byte => byte.is_letter() or byte.is_digit()).utf8_lossy()
 }
 
-fn recognize(name: Str) -> Column? { known_columns.get(spelling_of(name)) }
+fn recognize(name: Str) -> Column? {
+  column = try known_columns.get(spelling_of(name))
+  if column.sensor is :coolant and name.has('%') { return none }  // That's the coolant's level.
+  column
+}
 
 fn recognize_unit(name: Str) -> CoolantUnit? {
   CoolantUnit.all.first_where(unit => unit.spellings.words().has(spelling_of(name)))
