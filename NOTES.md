@@ -4,8 +4,18 @@
 - **Is "speed" the engine's or the car's?** It's taken as the engine's, in rpm. Fuel trim follows
   airflow, which road speed says little about.
 - **Which logs?** The spec names no format. The program reads CSV with a row for each moment, as
-  OBD-II apps export it. No log from a real car was at hand.
-- **When is an engine cold?** Here, when its coolant is below 70 °C (158 °F).
+  OBD-II apps export it. No log from a real car was at hand. A comma in a number is a decimal one,
+  so `"2,600"` rpm is a stopped engine.
+- **When is an engine cold?** Here, when its coolant is below 70 °C (158 °F). So a failed sensor that
+  reads 215 °C, the top of OBD-II's scale, counts as warm. It could count as missing, as a trim does.
+- **Should a trim that never moves be judged in each log?** It's judged once they're pooled. So 400
+  rows of a constant 0, which are unknown alone, turn 20 rows at +18% into a normal +0.9%. Leaving
+  them out would make the report depend on how the rows were split into files.
+- **Should a log that's named twice count twice?** It does, so its 10 readings pass for the 20 that a
+  condition needs. It could be refused, or read once.
+- **A check, or any drive that might change the lead?** A drive is only suggested where two faults
+  contradict each other. So a lean sprint alone gets the checks, with the fuel pump's first, though a
+  climb that's as lean would put the airflow sensor ahead.
 
 ## Rules that must always hold
 1. The fast sample counts and fixed-point sums are exactly those of the plain version.
@@ -27,6 +37,9 @@
   counts as damaged, and the log is refused if that row gives the coolant another unit.
 - Blank lines and lines that start with `#` are skipped. A later header replaces the first. A quoted
   field can't span lines.
+- A later line is a header if it names two sensors, or the coolant with its unit, or else one sensor
+  with no number or temperature unit beside it. One that names none is a damaged row, and the old
+  header goes on.
 - A log is refused if a later header can't be read, or if a comment below a header is itself a
   different header, since the old one might make cold rows look warm.
 - An engine has two banks if any log has columns for bank 2, unless `--banks` says otherwise. With

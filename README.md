@@ -66,29 +66,35 @@ stops the program. `stet prove --list-claims` lists the claims themselves.
 - Proved: the search of a piece of a log finds each of its lines, and both readers go by the same
   header.
 - For a line with quotes, the proofs start from its fields. Finding those is only tested.
-- Only tested: reading headers, joining a line that two pieces share, giving each line to just one
-  reader and its reading to the tally, and that the vector reader does answer for ordinary rows. The
-  readers are compared on generated logs of up to 6,000 rows and 259 columns, and on shorter ones
-  with damaged bytes.
+- Only tested: noticing and reading headers, which give the temperature's column and unit. All that's
+  proved about cold rows depends on that.
+- Only tested: joining a line that two pieces share, giving each line to just one reader and its
+  reading to the tally, and that the vector reader does answer for ordinary rows. The readers are
+  compared on generated logs of up to 6,000 rows and 259 columns, and on shorter ones with damaged
+  bytes.
 
 **Adding up.**
 - Proved: the masked SIMD counts, sums and sums of squares are the plain version's, and never wrap.
 - Proved: adding a reading, a batch or another log changes each total by just what its readings
   would add one at a time. A cold reading leaves every condition's sums as they were.
-- Proved: an average is the nearest tenth to the exact one.
-- Only tested: the spreads, and that logs read on several cores are each pooled once. The built
-  program's table matches awk's on half a million rows.
+- Proved: an average or a spread is the nearest tenth to the exact one. Twenty readings always give
+  both, unless they're all the same and round to less than 20% either way.
+- Only tested: that logs read on several cores are each pooled once. The built program's table
+  matches awk's on half a million rows.
 
 **Ranking,** with any table of faults.
 - Proved: a fault is ranked, on the banks that it could affect, if it shows a symptom there and scores
-  above 0. Each one that's ranked does both, has the score that the table gives it, and comes before
-  any that scores less. A sign that wasn't measured changes no score.
+  above 0. Each one that's ranked does both, has the signs and the score that the table gives it,
+  and comes before any that scores less. All that tie for first are among the leading faults.
+- Proved: a sign that wasn't measured changes no score, and one that says "normal" or "steady" earns
+  nothing unless it fits on each of the fault's banks.
 - Proved: a condition is normal only if each bank was measured there, from at least 20 readings, and
   none was abnormal. The sentence that clears the car is chosen only if all six are normal.
 - Proved: for each leading fault, or each ranked one with `--all`, the report's text has one of its
   symptoms, with the bank and the abnormal figure that was measured.
-- Only tested: that this line is under the fault's name, the rest of the report's words, printing
-  it, reading the table, that ties keep its order, and that nothing is listed twice.
+- Only tested: how that symptom is worded, that it's under the fault's name, that no other fault is
+  printed, the table of trims and the list of normal conditions, the rest of the report's words,
+  printing it, reading the table of faults, that ties keep its order, and that nothing is listed twice.
 - Only tested: that the right fault comes first, on made-up cars. The sample logs are made up too,
   and no real car's log has been tried.
 

@@ -162,7 +162,7 @@ pub type Reader {
   parser: Parser? = none,
   unfinished: List<u8> = [],  // the start of a line that the last piece cut off
 }
-  // Both readers go by the latest header, and so by its unit of temperature.
+  // Both readers go by the same header, and so by its unit of temperature.
   claim if @parser is some(parser) { @layout == parser.layout }
   claim if @layout is some(layout) { @splitter.separator == layout.separator }
 
