@@ -239,5 +239,10 @@ test "a row of units is refused just when it contradicts the header" {
   }
 }
 
+test "a garbled row with a stray c isn't a row of units" {
+  log = "ltft1;ect_f;rpm;load;fuel_status;stft1\n c ;c;--;\rO91;cl;e6.7\n"
+  expect read_log(log).remarks.damaged == 1
+}
+
 // With no number or unit in it, a line that names just one sensor is still taken for a header.
 expect read_log("{names}\nRPM,Last,Temperatur,Status,K1,L1,K2,L2") fails :missing(:coolant)
