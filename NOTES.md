@@ -37,8 +37,8 @@
   counts as damaged, and the log is refused if that row gives the coolant another unit.
 - Blank lines and lines that start with `#` are skipped. A later header replaces the first. A quoted
   field can't span lines.
-- A later line is a header if it names two sensors, or the coolant with its unit, or else one sensor
-  with no number or temperature unit beside it. One that names none is a damaged row, and the old
+- A line that isn't a sound row is a header if it names two sensors, or the coolant with its unit,
+  or one sensor without being a row of numbers or of units. Any other is a damaged row, and the old
   header goes on.
 - A log is refused if a later header can't be read, or if a comment below a header is itself a
   different header, since the old one might make cold rows look warm.

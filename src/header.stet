@@ -114,10 +114,6 @@ fn recognize(name: Str) -> Column? {
   column
 }
 
-fn recognize_unit(name: Str) -> CoolantUnit? {
-  CoolantUnit.all.first_where(unit => unit.spellings.words().has(spelling_of(name)))
-}
-
 fn position(columns: [Column?], sensor: Sensor) -> Size? {
   if columns.count(column => column?.sensor == sensor) > 1 { fail Problem.repeated(sensor) }
   columns.find_where(column => column?.sensor == sensor)
@@ -172,6 +168,13 @@ pub fn read(line: [u8], hints: Hints) -> Layout? {
   }
 }
 
+// The coolant's unit, if this is a row of units. Such a row has the trims' unit too.
+fn listed_unit(cells: [Str], layout: Layout) -> CoolantUnit? {
+  if not cells.any(cell => cell.has('%') or spelling_of(cell) is "pct" | "percent") { return none }
+  spelling = spelling_of(try cells.get(layout.coolant))
+  CoolantUnit.all.first_where(unit => unit.spellings.words().has(spelling))
+}
+
 // Reads a line that isn't a sound row under the current header. One sensor's name doesn't make it a
 // new header, since a damaged row may have the note "load", and a row of units has "rpm".
 pub fn read_later(line: [u8], current: Layout, hints: Hints) -> Layout? {
@@ -181,7 +184,7 @@ pub fn read_later(line: [u8], current: Layout, hints: Hints) -> Layout? {
   cells = text.split(current.separator).list()
   if cells.any(cell => fields.thousandths(cell.trim_chars("\"")) is not none) { return none }
 
-  unit = recognize_unit(cells.get(current.coolant) else "") else return read(line, hints)
+  unit = listed_unit(cells, current) else return read(line, hints)
   if unit != current.coolant_unit { fail Problem.other_coolant_unit }
   none
 }
