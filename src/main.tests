@@ -213,6 +213,33 @@ test "cold rows aren't read in the old unit when a new header can't be read" wit
   })
 }
 
+test "a log that resumes in °F under a header that isn't known is refused" with scenarios {
+  (resumed, complaint) = each(
+    (
+      "Drehzahl,Last,Wasser (°F),Kurz,Lang",
+      "this row gives the coolant another unit than its header or --coolant-unit",
+    ),
+    (
+      "# rpm,load,coolant_f",
+      "this comment looks like a new header. Remove its # or the whole line",
+    ),
+  )
+
+  log = "rpm,load,coolant_c,stft1,ltft1\n750,20,90,-1,2\n750,20,90,1,2\n{resumed}\n"
+    + "750,20,100,-1,20\n750,20,100,1,20\n".repeat(10)
+  with_tool(() => {
+    write_file("log.csv", log)
+    expect run_command("log.csv") == refusal(1, "log.csv:4: {complaint}")
+  })
+}
+
+test "a comment on the weather is skipped" with scenarios {
+  with_tool(() => {
+    expect run_command("", input: "{names}# outside it was 40 °F\n{lean_idle}")
+      == run_command("lean.csv")
+  })
+}
+
 test "the car is cleared only when every condition was recorded" with scenarios {
   spots = [(800, 20), (800, 70), (2000, 20), (2000, 70), (3000, 20), (3000, 70)]
   left_out = each(0..=spots.size)
