@@ -207,6 +207,69 @@ test "a cold row adds to no sum, however the header above it is marred" {
   }
 }
 
+// A header whose coolant is in this column, then a line with `field` there, and a row at 100
+// degrees.
+fn resumed_log(unit: CoolantUnit, separator: Str, column: Size, others: Str, field: Str) -> Text {
+  var lines: List<List<Text>> = [
+    ["rpm", "load", "stft1", "ltft1"],
+    List.filled(4, "{others}"),
+    ["800", "20", "1", "25"],
+  ]
+  lines[0].insert(column, "ect_{unit.name}")
+  lines[1].insert(column, field)
+  lines[2].insert(column, "100")
+  lines.map(line => line.join(separator) + "\n").join("")
+}
+
+fn refused_line(log: [u8]) -> Size? {
+  found = outcome(Hints {}, (edit reader) => reader.add_pieces(log, 1000))
+  if found is :refused(_, place) { place.line } else { none }
+}
+
+test "a row with no numbers is refused just when the coolant's column has the other unit's sign" {
+  stated = each(CoolantUnit.all)
+  (unit, sign) = each((CoolantUnit.c, "°C"), (:c, "℃"), (:f, "°F"), (:f, "℉"))
+  expected: Size? = if unit == stated { none } else { 2 }
+  (separator, column) = (each(",", ";", "\t"), each(0..5))
+  for others in ["Kurz 1", "", "Luft (°F)", "Luft (°C)", "\"Bank{separator} 1\"", `Druck ("Hg)`] {
+    for field in ["{sign}", "Wasser ({sign})", "\"Wasser{separator} {sign}\"", "\"Wasser {sign}"] {
+      log = resumed_log(stated, separator, column, others, field)
+      expect (log, refused_line(log)) == (log, expected)
+      expect (log, refused_line(log.bytes.replace("°", [0xb0]))) == (log, expected)  // Latin-1
+    }
+  }
+}
+
+test "a row with a number, or with no sign, is only damaged" {
+  (others, field) = each(
+    ("800", "100 °F"),
+    (`"-1,5"`, "°F"),
+    ("1799373925", "°F"),
+    ("Kurz", "Fehler"),
+    ("Kurz", "ВодаF"),  // Its last letter but one ends with the byte that's ° in Latin-1.
+  )
+
+  expect read_log(resumed_log(:c, ",", each(0..5), others, field)).remarks.damaged == 1
+}
+
+test "a comment is refused just when a field names the coolant with the other unit" {
+  (stated, unit) = (each(CoolantUnit.all), each(CoolantUnit.all))
+  expected: Size? = if unit == stated { none } else { 2 }
+  (separator, column) = (each(",", ";", "\t"), each(0, 2, 4))
+  for name in header.Sensor.coolant.spellings.words() {
+    for suffix in unit.spellings.words() {
+      for field in ["{name}_{suffix}", " {name} (°{suffix})", "\"{name}{separator} {suffix}\""] {
+        log = resumed_log(stated, separator, column, "outside 40 °F or 4 °C", field)
+        (first, some(rest)) = log.cut('\n') else panic("it has three lines")
+        expect (log, refused_line("{first}\n# {rest}")) == (log, expected)
+        expect (log, refused_line("{first}\n# {rest.replace(name, "oil")}")) == (log, none)
+      }
+    }
+  }
+}
+
+expect refused_line("{names}\n#rpm;load;coolant_f\n") == 2
+
 test "a comment is skipped unless it would change the header" {
   comment: Text = each("# load", `# "rpm", load, coolant`, "# {names}", "#800,20,90,2,1,2,3,4")
   rows = "800,20,90,2,1,2,3,4\n"
