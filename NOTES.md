@@ -40,8 +40,11 @@
 - A line that isn't a sound row is a header if it names two sensors, or the coolant with its unit,
   or one sensor without being a row of numbers or of units. Any other is a damaged row, and the old
   header goes on.
-- A log is refused if a later header can't be read, or if a comment below a header is itself a
-  different header, since the old one might make cold rows look warm.
+- A log is refused at any of these below a header, since that header might make cold rows look warm:
+  - a header that can't be read
+  - a comment that's a different header, or has a field that's a known coolant name with the other unit
+  - a damaged row in which no field is a number, and whose field in the coolant's column has the other
+    unit's sign: °F or ℉, °C or ℃. The ° may be in UTF-8 or Latin-1.
 - An engine has two banks if any log has columns for bank 2, unless `--banks` says otherwise. With
   one bank, signs about the other are dropped. The report points to `--banks` if bank 2 has no
   columns, or if only bank 1 was measured.

@@ -136,6 +136,35 @@ pub fn Splitter.unquote(edit self, line: [u8]) -> List<u8>? {
   plain
 }
 
+// The fields of any line, one at a time and with their quotes. A quote that doesn't enclose a whole
+// field is taken as text.
+pub type Fields { rest: [u8]?, separator: csv.Separator }
+
+pub fn Fields.new(line: [u8], separator: csv.Separator) -> Fields {
+  Fields { rest: line, separator }
+}
+
+pub Fields is Iterator {
+  fn next(edit self) -> [u8]? {
+    text = try @rest
+    end = if quoted_size(text) is some(size) and (size == text.size or text[size] == @separator) {
+      size
+    } else {
+      text.find_or_end(@separator)
+    }
+
+    @rest = text.slice(end + 1, text.size)
+    text[..end]
+  }
+}
+
+// The size of the quoted text at the start, with its quotes. Inside it, a quote is doubled.
+fn quoted_size(text: [u8]) -> Size? {
+  var size: Size = 0
+  while text.get(size) == '"' { size += 2 + (try text[size + 1..].find('"')) }
+  if size == 0 { none } else { size }
+}
+
 // Loggers write one of these for a sensor that didn't answer.
 pub fn is_blank(field: [u8]) -> Bool {
   claim result == meaning.is_blank(field.trim())
@@ -145,6 +174,13 @@ pub fn is_blank(field: [u8]) -> Bool {
     or text == "-"
     or text.equals_no_case_ascii("n/a")
     or text.equals_no_case_ascii("nan")
+}
+
+// Unlike `thousandths`, this knows a number of any size, such as a time in seconds since 1970.
+pub fn is_numeral(text: [u8]) -> Bool {
+  unsigned = if text is ['-' | '+', ..] { text[1..] } else { text }
+  digits = unsigned.count(byte => byte.is_digit())
+  digits > 0 and unsigned.size == digits + Int(unsigned.has('.') or unsigned.has(','))
 }
 
 // No sensor that's read here reaches a million.

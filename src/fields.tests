@@ -46,3 +46,23 @@ test "a quote anywhere in a line takes the slow path" {
   expect splitter.fields(plain) == [before, "1,5"]
   expect splitter.unquote("{before},\"1,5") is none
 }
+
+// A short line of the bytes that matter to a field's shape.
+fn line_of(picks: [u8], alphabet: Str) -> List<u8> {
+  picks.first_items(12).map(pick => alphabet[pick % alphabet.size])
+}
+
+test "a line's fields are all of it, and are the csv library's if it's valid" (picks: List<u8>) {
+  line = line_of(picks, "a,,\"\"\"\r")
+  found = Fields(line, ',').map(field => field.utf8_lossy())
+  expect found.join(",").bytes == line
+
+  rows = csv.rows(line.utf8_lossy(), ',') catch _ { return }
+  expect found.map(field => field.replace("\"", ""))
+    == (rows.first() else return).map(field => field.replace("\"", ""))
+}
+
+test "a short field is a numeral just when it can be read as a number" (picks: List<u8>) {
+  text = line_of(picks.first_items(6), "0199.,-+e")
+  expect is_numeral(text) == (thousandths(text) is not none)
+}

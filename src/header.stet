@@ -1,6 +1,6 @@
 // Finds the columns of a log from the names in its header.
 import csv
-import ./fields
+import ./fields { Fields }
 
 // A spelling is a column's name without its unit, capitals, spaces or punctuation. `#` stands for
 // the number of a bank.
@@ -30,9 +30,13 @@ pub table Sensor | title: Str                 | spellings: Str  | bank: Str = ""
   ltft2          | "bank 2's long-term trim"  | long_spellings  | "2"
 }
 
-pub table CoolantUnit | spellings: Str {
-  c                   | "c degc celsius"
-  f                   | "f degf fahrenheit"
+pub table CoolantUnit | spellings: Str      | letter: u8 | symbol: Str {
+  c                   | "c degc celsius"    | 'C'        | "℃"
+  f                   | "f degf fahrenheit" | 'F'        | "℉"
+}
+
+fn CoolantUnit.other(self) -> CoolantUnit {
+  if self is :c { :f } else { :c }
 }
 
 // What the user says about the logs, where their headers can't.
@@ -189,9 +193,39 @@ pub fn read_later(line: [u8], current: Layout, hints: Hints) -> Layout? {
   none
 }
 
+const latin1_degree: u8 = 0xb0
+
+fn has_sign(field: [u8], unit: CoolantUnit) -> Bool {
+  degree: List<u8> = if field.utf8() is none { [latin1_degree] } else { copy "°".bytes }
+  field.contains(degree + [unit.letter]) or field.contains(unit.symbol)
+}
+
+const padding = ascii_set("\" \t\r")
+
+// A damaged row may be a new header with no known name, and then only its unit gives it away.
+pub fn check_damaged_row(line: [u8], current: Layout) {
+  coolant = Fields(line, current.separator).get(current.coolant) else return
+  if has_sign(coolant, current.coolant_unit.other())
+      and not Fields(line, current.separator)
+        .any(field => fields.is_numeral(field.trim_chars(padding))) {
+    fail Problem.other_coolant_unit
+  }
+}
+
+const comment_marks = ascii_set("# \t")
+
+// A comment needn't be valid CSV, or have the log's separator, so it's split both ways.
+fn names_other_unit(comment: [u8], current: Layout) -> Bool {
+  other = Column { sensor: :coolant, coolant_unit: current.coolant_unit.other() }
+  Fields(comment.trim_chars(comment_marks), current.separator)
+      .any(name => recognize(name.utf8_lossy()) == other)
+    or comment.utf8_lossy().split_in(name_breaks).any(name => recognize(name) == other)
+}
+
 // A header whose first name starts with # looks the same as one that was commented out. So it's
 // only safe to skip if it agrees with the current one.
 pub fn check_comment(line: [u8], current: Layout, hints: Hints) {
+  if names_other_unit(line, current) { fail Problem.commented_header }
   found = read(line.filter(byte => byte != '"'), hints) catch Problem(_) { return }
   if found is some(layout) and layout != current { fail Problem.commented_header }
 }

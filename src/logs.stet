@@ -306,6 +306,7 @@ fn Reader.set_aside(edit self, line: [u8], current: Layout, bad: BadRow) {
   } else if header.read_later(line, current, @hints) is some(layout) {
     @use_layout(layout)  // A logger that resumes writes a new header, perhaps with other units.
   } else {
+    header.check_damaged_row(line, current)
     @remarks.damaged += 1
     if @remarks.first_damaged is none { @remarks.first_damaged = @place }
   }
