@@ -240,6 +240,22 @@ test "a comment on the weather is skipped" with scenarios {
   })
 }
 
+test "a coolant sensor at the top of its scale gives missing values" with scenarios {
+  with_tool(() => {
+    write_file("c.csv", names + lean_idle.replace(",90,", ",215,") + "750,20,214.9,2,-1,18\n")
+    write_file(
+      "f.csv",
+      names.replace("_c", "_f")
+        + lean_idle.replace(",90,", ",419.0,")
+        + "750,20,418.9,2,-1,18\n750,20,215,2,-1,18\n",
+    )
+
+    output = run_command("c.csv f.csv").stdout
+    expect output.starts_with("Used 3 of 43 rows. Set aside: 40 with a value missing.\n")
+    expect output.contains("too few readings (3)") and not output.contains("Likely causes")
+  })
+}
+
 test "the car is cleared only when every condition was recorded" with scenarios {
   spots = [(800, 20), (800, 70), (2000, 20), (2000, 70), (3000, 20), (3000, 70)]
   left_out = each(0..=spots.size)
