@@ -267,7 +267,9 @@ inline fn Parser.whole_numbers(
 ) -> ([FourDigits; lane_count], Mask) {
   proved require @has_read(slot, 4) and @columns[slot].is_unwrapped() and low <= 0 < high
   claim every k in 0..lane_count {
-    if has_bit(result.1, k) { result.0[k] == in_thousandths(@field(slot, k)) / 1000 }
+    if has_bit(result.1, k) {
+      result.0[k] == in_thousandths(@field(slot, k)) / 1000 and result.0[k] < high
+    }
   }
 
   claim every k in 0..lane_count {

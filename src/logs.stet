@@ -245,11 +245,13 @@ fn Reader.finish_line(edit self) {
 
 // The plain reader, which can take any line.
 fn Reader.add_line(edit self, line: [u8]) {
-  // A cold row leaves every condition's sums as they were.
+  // A row that's cold, or whose temperature isn't known, leaves every condition's sums as they
+  // were.
   claim if succeeds
       and old @layout is some(current)
       and not line.has('"')
-      and meaning.row_in(line, current).is_cold() {
+      and (meaning.row_in(line, current).is_cold()
+        or not meaning.row_in(line, current).has_temperature()) {
     every counter: Counter {
       if counter is :trims(_, _, _) { @tally.value(counter) == (old @tally).value(counter) }
     }

@@ -184,6 +184,20 @@ test "no number of decimals makes a cold row warm, or a warm one cold" {
   expect totals.sums[Int(Condition.idle)][0] == Sums { count: 30, sum: 3000, squares: 300_000 }
 }
 
+test "no number of decimals makes a failed sensor's row warm, or a hot one incomplete" {
+  (unit, top) = each(("c", 215), ("f", 419))
+  quote = each("", "\"")
+  var text = "rpm,load,coolant_{unit},stft1,ltft1\n"
+  for places in 0..30 {
+    text += "800,20,{quote}{top}.{"0".repeat(places)}{quote},50,0\n"
+    text += "800,20,{quote}{top - 1}.{"9".repeat(places)}{quote},1,0\n"
+  }
+
+  Contents { totals, remarks, .. } = read_log(text)
+  expect remarks.incomplete == 30
+  expect totals.sums[Int(Condition.idle)][0] == Sums { count: 30, sum: 3000, squares: 300_000 }
+}
+
 // A header as a logger might leave it: after half a row, or with a stray byte anywhere in it.
 fn marred_headers(written: Str) -> List<Text> {
   var headers = List<Text>()

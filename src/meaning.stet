@@ -115,9 +115,14 @@ pub spec fn Row.is_sound(self) -> Bool {
     and @bank_two.is_sound()
 }
 
+// A failed sensor reads the top of its scale.
+pub spec fn Row.has_temperature(self) -> Bool {
+  is_number(@coolant) and in_thousandths(@coolant) < if @unit is :c { 215_000 } else { 419_000 }
+}
+
 pub spec fn Row.is_incomplete(self) -> Bool {
   has_trim = @bank_one.is_complete() or @bank_two.is_complete()
-  @is_sound() and not (is_number(@rpm) and is_number(@load) and is_number(@coolant) and has_trim)
+  @is_sound() and not (is_number(@rpm) and is_number(@load) and @has_temperature() and has_trim)
 }
 
 // A row that's neither this nor incomplete is damaged.

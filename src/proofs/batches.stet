@@ -34,12 +34,12 @@ spec fn Parser.has_read_all(self) -> Bool {
     and every slot in first_trim..@numbers.size { @has_read(slot, 2) }
 }
 
-// The speed, load and temperature are sound, and if none is blank, they're in the batch.
+// The speed, load and temperature are sound, and if none is missing, they're in the batch.
 spec fn has_conditions(batch: Batch, k: Lane64, row: Row, is_present: Bool) -> Bool {
   is_sound(row.rpm, 0, 16_384)
     and is_sound(row.load, 0, 255)
     and is_sound(row.coolant, -40, if row.unit is :c { 215 } else { 419 })
-    and is_present == (is_number(row.rpm) and is_number(row.load) and is_number(row.coolant))
+    and is_present == (is_number(row.rpm) and is_number(row.load) and row.has_temperature())
     and if is_present {
       batch.rpm[k] == in_thousandths(row.rpm) / 1000
         and batch.load_percent[k] == in_thousandths(row.load) / 1000
