@@ -6,8 +6,6 @@
 - **Which logs?** The spec names no format. The program reads CSV with a row for each moment, as
   OBD-II apps export it. No log from a real car was at hand. A comma in a number is a decimal one,
   so `"2,600"` rpm is a stopped engine.
-- **When is an engine cold?** Here, when its coolant is below 70 °C (158 °F). So a failed sensor that
-  reads 215 °C, the top of OBD-II's scale, counts as warm. It could count as missing, as a trim does.
 - **Should a trim that never moves be judged in each log?** It's judged once they're pooled. So 400
   rows of a constant 0, which are unknown alone, turn 20 rows at +18% into a normal +0.9%. Leaving
   them out would make the report depend on how the rows were split into files.
@@ -31,7 +29,8 @@
 - One trim is leaner or richer than another if their averages are at least 5 points apart.
 - A trim that never moves in a condition is unknown, unless it's pegged at 20% or more either way.
 - A blank, `-`, `N/A` or `NaN` is a missing value, and so is a trim of 99% to 100% either way, which
-  cars report for a bank that they lack. Nothing is carried over from an earlier row.
+  cars report for a bank that they lack, and a coolant at 215 °C or 419 °F, which is a failed sensor's
+  reading. Nothing is carried over from an earlier row.
 - A row that lacks one bank's trims still counts for the other. One with no fuel status is used.
 - The coolant's unit is never guessed. The header's unit wins over `--coolant-unit`. A row of units
   counts as damaged, and the log is refused if that row gives the coolant another unit.

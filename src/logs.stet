@@ -112,6 +112,7 @@ fn read_row(row: Splitter, line: [u8], layout: Layout) -> Reading {
 
   if trims.all(trim => trim is none) { fail BadRow.incomplete }
   (some(speed), some(percent), some(degrees)) = (rpm, load, coolant) else fail BadRow.incomplete
+  if degrees == 1000 * hottest { fail BadRow.incomplete }  // The sensor has failed.
   status: [u8] = if layout.fuel_status is some(column) { row.field(line, column) } else { "" }
   proof numerals.decimals_cross_no_limit(
     written.coolant,
