@@ -256,6 +256,23 @@ test "a coolant sensor at the top of its scale gives missing values" with scenar
   })
 }
 
+const frozen_notice = "Trims that never moved in a log were left out."
+
+test "a dead log doesn't hide a lean one" with scenarios {
+  with_tool(() => {
+    write_file(
+      "dead.csv",
+      names + "750,20,90,2,0,0\n".repeat(400) + "1800,30,90,2,0,0\n".repeat(20),
+    )
+    write_file("road.csv", names + "1800,30,90,2,1,8\n".repeat(5))
+    output = run_command("dead.csv lean.csv road.csv").stdout
+    expect output.starts_with("Used 445 of 445 rows. {frozen_notice}\n")
+    expect output.contains("idle       400-1199   <60%  +18.0% ±1.0 lean (20)\n")
+    expect output.contains("cruise     1200-2399  <60%  too few readings (5)\n")
+    expect output.contains("1. Vacuum leak (score 3)")
+  })
+}
+
 test "the car is cleared only when every condition was recorded" with scenarios {
   spots = [(800, 20), (800, 70), (2000, 20), (2000, 70), (3000, 20), (3000, 70)]
   left_out = each(0..=spots.size)
