@@ -273,6 +273,59 @@ test "a dead log doesn't hide a lean one" with scenarios {
   })
 }
 
+// What one log has of one bank in one condition.
+table Trace     | rows: Size | trim: Int | wander: Int | is_dead: Bool = false {
+  absent        | 0          | 0         | 0
+  brief         | 19         | 0         | 0
+  healthy       | 20         | 2         | 1
+  lean          | 20         | 18        | 1
+  pegged        | 20         | -20       | 0
+  dead          | 20         | 0         | 0           | true
+  dead_and_lean | 30         | 19        | 0           | true
+}
+
+// The rows of a log with these traces on each bank, at idle and then in a cruise.
+fn traced_rows(traces: [[Trace; 2]; 2], keeps_dead: Bool) -> Text {
+  var text = ""
+  for condition, banks in traces {
+    for row in 0..30 {
+      trims = banks.map(each => {
+        if row >= each.rows or (each.is_dead and not keeps_dead) { return "," }
+        "{each.wander * (row % 2)},{each.trim}"
+      })
+
+      text += "{800 + 1000 * condition},20,90,2,{trims.join(",")}\n"
+    }
+  }
+
+  text
+}
+
+// The opening paragraph, the table and the rest of a report, without their layout.
+fn sections(result: CommandResult) -> List<Text> {
+  result.stdout.split_text("\n\n").map(section => section.words().list().join(" "))
+}
+
+test "logs are judged as if their dead trims were blank" (logs: [[[Trace; 2]; 2]; 3], size: u8)
+    with scenarios {
+  given = logs[..1 + size % 3]
+  columns = names.replace("\n", ",stft2,ltft2\n")
+  with_tool(() => {
+    for number, log in given { write_file("{number}", columns + traced_rows(log, true)) }
+    found = sections(run_command(["0", "1", "2"][..given.size].join(" ")))
+    whole =
+      sections(run_command("", input: columns + given.map(log => traced_rows(log, true)).join("")))
+    live =
+      sections(run_command("", input: columns + given.map(log => traced_rows(log, false)).join("")))
+
+    expect found[2..] == live[2..]
+    expect found[1].replace("trim never moved", "not recorded")
+      == live[1].replace("trim never moved", "not recorded")
+    expect found[1].count("not recorded") == whole[1].count("not recorded")
+    expect found[0] == if found[1] == whole[1] { whole[0] } else { "{whole[0]} {frozen_notice}" }
+  })
+}
+
 test "the car is cleared only when every condition was recorded" with scenarios {
   spots = [(800, 20), (800, 70), (2000, 20), (2000, 70), (3000, 20), (3000, 70)]
   left_out = each(0..=spots.size)
