@@ -6,9 +6,6 @@
 - **Which logs?** The spec names no format. The program reads CSV with a row for each moment, as
   OBD-II apps export it. No log from a real car was at hand. A comma in a number is a decimal one,
   so `"2,600"` rpm is a stopped engine.
-- **Should a trim that never moves be judged in each log?** It's judged once they're pooled. So 400
-  rows of a constant 0, which are unknown alone, turn 20 rows at +18% into a normal +0.9%. Leaving
-  them out would make the report depend on how the rows were split into files.
 - **Should a log that's named twice count twice?** It does, so its 10 readings pass for the 20 that a
   condition needs. It could be refused, or read once.
 - **A check, or any drive that might change the lead?** A drive is only suggested where two faults
@@ -22,12 +19,18 @@
 4. A driving condition that wasn't recorded never counts as normal, nor for or against any fault.
 5. When I'm sent on a drive to separate two faults, it's one that my log lacks, and the two faults
    can't both be right about it.
+6. Trims that would show as never moving in their own log never make a condition normal, nor count for
+   or against a fault.
 
 ## Other rules
 - A row's trim is rounded to hundredths of a percent before it's added up. Averages and spreads are
   rounded to tenths, and judged as they're shown. Every row weighs the same, whatever its time.
 - One trim is leaner or richer than another if their averages are at least 5 points apart.
-- A trim that never moves in a condition is unknown, unless it's pegged at 20% or more either way.
+- A trim that never moves in 20 or more readings of a condition is unknown, unless it's pegged at 20%
+  or more either way. That's judged in each log, whose readings are then left out of that condition and
+  bank, and again in what remains. If nothing remains, the cell says `trim never moved`.
+- Rows that are left out that way still count as used. The opening paragraph says that trims were left
+  out only if the table would be different with them.
 - A blank, `-`, `N/A` or `NaN` is a missing value, and so is a trim of 99% to 100% either way, which
   cars report for a bank that they lack, and a coolant at 215 °C or 419 °F, which is a failed sensor's
   reading. Nothing is carried over from an earlier row.

@@ -10,7 +10,9 @@ import ./lines { Lines }
 import ./meaning { Row, TrimFields }
 import ./numerals { in_thousandths, is_number }
 import ./splitting
-import ./tally { Batch, Counter, Tally, Totals }
+import ./summary
+import ./sums { Figure }
+import ./tally { Batch, Counter, SumsTable, Tally, Totals }
 
 // A row is incomplete if a sensor didn't answer, and damaged if it can't be what a sensor said.
 type BadRow = incomplete | damaged
@@ -138,14 +140,28 @@ pub data Remarks {
   lacks_fuel_status: Bool = false,
 }
 
-pub data Contents { totals: Totals = Totals {}, remarks: Remarks = Remarks {} }
+pub data Contents {
+  totals: Totals = Totals {},
+  usable: SumsTable = tally.no_sums,  // without the trims that never moved in their own log
+  remarks: Remarks = Remarks {},
+}
 
 pub fn Contents.add(edit self, later: Contents) {
   claim every counter: Counter {
     @totals.value(counter) == (old @totals).value(counter) + later.totals.value(counter)
   }
 
+  claim every row in 0..6 {
+    every bank in 0..2 {
+      every figure: Figure {
+        @usable[row][bank].figure(figure)
+          == (old @usable)[row][bank].figure(figure) + later.usable[row][bank].figure(figure)
+      }
+    }
+  }
+
   @totals.pool(later.totals)
+  tally.add_sums(edit @usable, later.usable)
   @remarks.incomplete += later.remarks.incomplete
   @remarks.damaged += later.remarks.damaged
   if @remarks.first_damaged is none { @remarks.first_damaged = later.remarks.first_damaged }
@@ -316,7 +332,10 @@ fn Reader.set_aside(edit self, line: [u8], current: Layout, bad: BadRow) {
 }
 
 pub fn Reader.finish(edit self) -> Contents {
+  claim if succeeds { result.usable == summary.without_frozen(result.totals.sums) }
+
   if not @unfinished.is_empty() { @finish_line() }
   if @layout is none { fail header.Problem.no_header }
-  Contents { totals: @tally.finish(), remarks: @remarks }
+  totals = @tally.finish()
+  Contents { totals, usable: summary.without_frozen(totals.sums), remarks: @remarks }
 }

@@ -96,7 +96,7 @@ test "a row means the same however each of its numbers is written" {
 }
 
 test "bad rows are counted, and the first damaged one is named" {
-  Contents { totals, remarks } =
+  Contents { totals, remarks, .. } =
     read_log("# a comment\n{names}\n\n800,20,90,2,1,2,,\n,,,,,,,\n800,2\nnoise\n")
 
   expect totals.sums[Int(Condition.idle)] == [Sums { count: 1, sum: 300, squares: 90_000 }, Sums {}]
@@ -109,7 +109,7 @@ test "bad rows are counted, and the first damaged one is named" {
 }
 
 test "a second header can change the columns and their units" {
-  Contents { totals, remarks } = read_log(
+  Contents { totals, remarks, .. } = read_log(
     "rpm,load,ect_c,stft1,ltft1\n800,20,100,1,2\nload;rpm;ect_f;stft1;ltft1\n20;800;100;1;2\n"
   )
 

@@ -16,18 +16,23 @@ const page_width = 100
 // matches.
 pub fn write(contents: Contents, known: [Fault], has_two_banks: Bool?, lists_all: Bool) -> Text {
   // Every fault that's suggested has its evidence printed.
-  spec measured =
-    summary.summarize(contents.totals.sums, has_two_banks else contents.remarks.has_second_bank)
+  spec measured = summary.summarize(
+    contents.totals.sums,
+    contents.usable,
+    has_two_banks else contents.remarks.has_second_bank,
+  )
   spec ranked = diagnosis.rank(measured, known)
   claim every suspect in (if lists_all { ranked[..] } else { advice.leading(ranked) }) {
     prints_evidence(result, suspect, measured)
   }
 
-  Contents { totals, remarks } = contents
-  trims = summary.summarize(totals.sums, has_two_banks else remarks.has_second_bank)
+  Contents { totals, usable, remarks } = contents
+  trims = summary.summarize(totals.sums, usable, has_two_banks else remarks.has_second_bank)
+  with_frozen = summary.summarize(totals.sums, totals.sums, trims.has_two_banks)
   suspects = diagnosis.rank(trims, known)
   leading = advice.leading(suspects)
-  var text = "{rows_used(totals, remarks)}\n{trim_table(trims)}\n"
+  var text = rows_used(totals, remarks, omits_frozen: trims != with_frozen)
+  text += "\n{trim_table(trims)}\n"
   text += "{coverage(trims, is_bank_count_given: has_two_banks is not none)}\n"
   append(edit text, ranking(trims, suspects, if lists_all { suspects.size } else { leading.size }))
   if next_step(trims, leading) is some(step) { append(edit text, "\n{step}") }
@@ -55,7 +60,7 @@ fn decimal(tenths: Tenths) -> Text { "{tenths.abs() / 10}.{tenths.abs() % 10}" }
 
 fn percent(tenths: Tenths) -> Text { "{if tenths < 0 { "-" } else { "+" }}{decimal(tenths)}%" }
 
-fn rows_used(totals: Totals, remarks: Remarks) -> Text {
+fn rows_used(totals: Totals, remarks: Remarks, omits_frozen: Bool) -> Text {
   rows = totals.readings + remarks.incomplete + remarks.damaged
   used = totals.readings - totals.unusable.sum()
   first = if remarks.first_damaged is some(at) { " (first at {at.file}:{at.line})" } else { "" }
@@ -74,6 +79,7 @@ fn rows_used(totals: Totals, remarks: Remarks) -> Text {
     text += " Some rows have no fuel status, so open-loop rows may be among those used."
   }
 
+  if omits_frozen { text += " Trims that never moved in a log were left out." }
   paragraph("", text)
 }
 

@@ -18,6 +18,7 @@ fn any_contents(seed: u64) -> Contents {
     }
   }
 
+  contents.usable = summary.without_frozen(contents.totals.sums)
   contents
 }
 
@@ -64,7 +65,8 @@ test "each of the standard faults is printed over a symptom from the table of tr
 test "so is each fault of any table" (seed: u64, known: List<Fault>, has_two_banks: Bool) {
   named = known.map(fault => Fault { ..fault, name: "Fault", check: "Look." })
   contents = any_contents(seed)
-  suspects = diagnosis.rank(summary.summarize(contents.totals.sums, has_two_banks), named)
+  trims = summary.summarize(contents.totals.sums, contents.usable, has_two_banks)
+  suspects = diagnosis.rank(trims, named)
   expect expect_evidence(write(contents, named, has_two_banks, true)) == suspects.size
 }
 
@@ -94,6 +96,7 @@ test "a count of banks that neither the owner nor a measurement confirms is poin
   contents.remarks.has_second_bank = has_columns
   if zeros_in_bank_two is some(count) {
     for edit banks in contents.totals.sums { banks[1] = Sums { count } }
+    contents.usable = summary.without_frozen(contents.totals.sums)
   }
 
   report = write(contents, [], stated, false)

@@ -1,6 +1,8 @@
 // The average and spread of the trim in each driving condition, or the reason why there are none.
+import arrays
 import ./engine { Bank, Condition }
 import ./sums { Sums }
+import ./tally { SumsTable }
 
 pub const min_readings = 20
 
@@ -36,6 +38,7 @@ pub type Cell = measured(Measurement) | not_recorded | too_few(Size) | frozen
 
 pub fn cell_of(sums: Sums) -> Cell {
   claim (result is :not_recorded) == (sums.count == 0)
+  claim (result is :too_few(_)) == (0 < sums.count < 20)
   claim if result is :measured(found) { found.readings == sums.count and sums.count >= 20 }
 
   // The average is the nearest tenth to the exact one.
@@ -84,22 +87,56 @@ pub data Summary {
   cells: [[Cell; 2]; 6] = [[:not_recorded; 2]; 6],  // by condition, and then by bank
 }
 
-pub fn summarize(sums: [[Sums; 2]; 6], has_two_banks: Bool) -> Summary {
+// Leaves out the trims that never moved in one log. Once pooled, they'd pass for real ones.
+pub fn without_frozen(log: SumsTable) -> SumsTable {
+  claim every row in 0..6 {
+    every bank in 0..2 {
+      result[row][bank] == if cell_of(log[row][bank]) is :frozen { Sums {} } else { log[row][bank] }
+    }
+  }
+
+  arrays.map(log, banks => arrays.map(banks, sums => unless_frozen(sums)))
+}
+
+fn unless_frozen(sums: Sums) -> Sums {
+  if cell_of(sums) is :frozen { Sums {} } else { sums }
+}
+
+// Only what's `usable` is judged. The rest of what was `recorded` never moved in its own log.
+fn pooled_cell(recorded: Sums, usable: Sums) -> Cell {
+  claim if usable.count > 0 or recorded.count == 0 {
+    result == cell_of(usable)
+  } else {
+    result is :frozen
+  }
+
+  if usable.count == 0 and recorded.count > 0 { :frozen } else { cell_of(usable) }
+}
+
+pub fn summarize(recorded: SumsTable, usable: SumsTable, has_two_banks: Bool) -> Summary {
   claim every condition: Condition {
     every bank: Bank {
-      if sums[Int(condition)][Int(bank)].count < 20 { result.measurement(condition, bank) is none }
+      if usable[Int(condition)][Int(bank)].count < 20 {
+        result.measurement(condition, bank) is none
+      }
     }
   }
 
   claim result.has_two_banks == has_two_banks
-  claim every condition: Condition {
-    every bank: Bank {
-      result.cell(condition, bank) == cell_of(sums[Int(condition)][Int(bank)])
+  claim every row in 0..6 {
+    every bank in 0..2 {
+      result.cells[row][bank] == pooled_cell(recorded[row][bank], usable[row][bank])
     }
   }
 
   var trims = Summary { has_two_banks }
-  for row, banks in sums { trims.cells[row] = [cell_of(banks[0]), cell_of(banks[1])] }
+  for row, banks in usable {
+    trims.cells[row] = [
+      pooled_cell(recorded[row][0], banks[0]),
+      pooled_cell(recorded[row][1], banks[1]),
+    ]
+  }
+
   trims
 }
 

@@ -38,7 +38,7 @@ test "a condition isn't normal until every bank was measured" {
   var sums = [[Sums {}; 2]; 6]
   sums[Int(Condition.idle)][0] = sums_of([100, -100], 10)
   sums[Int(Condition.climb)][0] = sums_of([900, 1100], 10)
-  expect summarize(sums, false).conditions(:normal) == [:idle]
-  expect summarize(sums, true).conditions(:normal).is_empty()
-  expect summarize(sums, true).conditions(:abnormal) == [:climb]
+  expect summarize(sums, sums, false).conditions(:normal) == [:idle]
+  expect summarize(sums, sums, true).conditions(:normal).is_empty()
+  expect summarize(sums, sums, true).conditions(:abnormal) == [:climb]
 }

@@ -7,10 +7,21 @@ import ./engine { Bank, Condition, Reading, State, Trim, Unusable }
 import ./lanes { Mask, all_lanes, first_lanes, has_lane, lane_count }
 import ./sums { Figure, Sums, exact_figure, masked_sums, term }
 
+// By condition, and then by bank.
+pub type SumsTable = [[Sums; 2]; 6]
+
+pub const no_sums: SumsTable = [[Sums {}; 2]; 6]
+
+pub fn add_sums(edit total: SumsTable, more: SumsTable) {
+  for condition, banks in more {
+    for bank, cell in banks { total[condition][bank].add(cell) }
+  }
+}
+
 pub data Totals {
   readings: Size = 0,
-  unusable: [Size; 3] = [0; 3],              // by reason
-  sums: [[Sums; 2]; 6] = [[Sums {}; 2]; 6],  // by condition, and then by bank
+  unusable: [Size; 3] = [0; 3],  // by reason
+  sums: SumsTable = no_sums,
 }
 
 // Names each number in Totals, so that a claim can speak of them all at once.
@@ -62,9 +73,7 @@ pub fn Totals.pool(edit self, more: Totals) {
 
   @readings += more.readings
   for reason, count in more.unusable { @unusable[reason] += count }
-  for condition, banks in more.sums {
-    for bank, cell in banks { @sums[condition][bank].add(cell) }
-  }
+  add_sums(edit @sums, more.sums)
 }
 
 // A state as one byte: the conditions come first, and then the reasons to set a reading aside.
