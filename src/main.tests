@@ -51,6 +51,16 @@ test "many logs add up to one that has all their rows" with scenarios {
   })
 }
 
+test "a log that's named twice counts once" with scenarios {
+  with_tool(() => {
+    write_file("ten.csv", names + "750,20,90,2,-1,18\n750,20,90,2,1,18\n".repeat(5))
+    write_file("road.csv", names + rows_at(1800, 30, 2))
+    output = run_command("ten.csv road.csv ten.csv").stdout
+    expect output.starts_with("Used 30 of 30 rows.\n")
+    expect output.contains("too few readings (10)") and not output.contains("Likely causes")
+  })
+}
+
 test "the first log with a problem is named, though a later one is read sooner" with scenarios {
   with_tool(() => {
     write_file("long.csv", names + lean_idle.repeat(20) + "oops\n")
