@@ -61,6 +61,18 @@ test "a log that's named twice counts once" with scenarios {
   })
 }
 
+// The logs are alike but for their names, and each has one damaged row.
+test "each spelling of a name is read once, in its first place" (picks: [u8; 4]) with scenarios {
+  named = picks.map(pick => ["a", "./a", "copy", "A"][pick % 4])
+  count = Set.of(picks.map(pick => pick % 4)).size
+  with_tool(() => {
+    for name in ["a", "copy", "A"] { write_file(name, "{names}800,20,90,2,1,2\noops\n") }
+    expect run_command(named.join(" ")).stdout.starts_with(
+      "Used {count} of {2 * count} rows. Set aside: {count} damaged (first at {named[0]}:3)."
+    )
+  })
+}
+
 test "the first log with a problem is named, though a later one is read sooner" with scenarios {
   with_tool(() => {
     write_file("long.csv", names + lean_idle.repeat(20) + "oops\n")
