@@ -6,8 +6,6 @@
 - **Which logs?** The spec names no format. The program reads CSV with a row for each moment, as
   OBD-II apps export it. No log from a real car was at hand. A comma in a number is a decimal one,
   so `"2,600"` rpm is a stopped engine.
-- **Should a log that's named twice count twice?** It does, so its 10 readings pass for the 20 that a
-  condition needs. It could be refused, or read once.
 - **A check, or any drive that might change the lead?** A drive is only suggested where two faults
   contradict each other. So a lean sprint alone gets the checks, with the fuel pump's first, though a
   climb that's as lean would put the airflow sensor ahead.
@@ -56,4 +54,5 @@
 - A drive is suggested if one more condition could bring a leading rival level with the first fault,
   counting only signs on which they contradict each other, on a bank that they share. Otherwise their
   checks are. With no suspect, every condition that's still unmeasured is suggested.
+- A name that's repeated on the command line is read once, in its first place.
 - If several logs have a damaged row or can't be used, the first on the command line is named.

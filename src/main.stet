@@ -40,6 +40,11 @@ fn read_log(file: cli.File?, hints: Hints) -> Contents {
   }
 }
 
+fn without_repeats(files: [cli.File]) -> List<cli.File> {
+  var seen = Set<List<u8>>()
+  files.filter(file => seen.add(file.setting().exact_bytes()))
+}
+
 // Logs are read on all cores but pooled in order, so the same failure or damaged row is always
 // first.
 fn read_logs(files: [cli.File], hints: Hints) -> Contents {
@@ -73,7 +78,8 @@ fn investigate(options: Options) -> Text {
     has_two_banks: options.banks.map(count => count == 2),
   }
 
-  report.write(read_logs(options.logs, hints), known, hints.has_two_banks, options.all)
+  contents = read_logs(without_repeats(options.logs), hints)
+  report.write(contents, known, hints.has_two_banks, options.all)
 }
 
 fn run(options: Options) {
