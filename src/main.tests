@@ -383,6 +383,38 @@ test "a lean idle leads to a drive, and its result leads to checks" with scenari
   })
 }
 
+const or_first = "Or first, with the engine warm, log what could change the leading cause\n"
+
+test "checks are followed by the drives that could put a V6's fuel pump ahead" with scenarios {
+  log = names.replace("\n", ",stft2,ltft2\n")
+    + "1800,30,90,2,-1,3.6,-1,3.6\n1800,30,90,2,1,3.6,1,3.6\n".repeat(10)
+    + "1800,75,90,2,-1,10.7,-1,10.7\n1800,75,90,2,1,10.7,1,10.7\n".repeat(10)
+  with_tool(() => {
+    expect run_command("", input: log).stdout.ends_with(
+      "shouldn't sag.\n{or_first}"
+        + " - idle: let the engine idle while parked outdoors\n"
+        + " - sprint: accelerate firmly in a low gear, above 2,400 rpm but short of full throttle\n"
+    )
+  })
+}
+
+test "so are the checks for a lean sprint" with scenarios {
+  with_tool(() => {
+    expect run_command("", input: names + rows_at(4000, 90, 18)).stdout.ends_with(
+      "The trim under load should fall.\n{or_first}"
+        + " - idle: let the engine idle while parked outdoors\n"
+        + " - climb: drive up a long hill in a high gear, at 1,500 to 2,200 rpm\n"
+    )
+  })
+}
+
+test "faults that tie whatever is logged get only their checks" with scenarios {
+  with_tool(() => {
+    expect run_command("", input: names + lean_idle + rows_at(2600, 20, 4)).stdout
+      .ends_with("look for soot around its joints.\n")
+  })
+}
+
 test "a normal idle leads to logging the other conditions" with scenarios {
   with_tool(() => {
     output = run_command("", input: names + rows_at(800, 20, 0)).stdout
