@@ -109,3 +109,113 @@ test "a count of banks that neither the owner nor a measurement confirms is poin
 fn has_figures(report: Str, bank: Int) -> Bool {
   Condition.all.any(condition => printed_cell(report, condition.name, bank)[0].ends_with("%"))
 }
+
+// Its averages are multiples of 5%, like every limit that a sign has.
+fn coarse_contents(edit rng: random.Rng) -> Contents {
+  var contents = Contents {}
+  for edit banks in contents.usable {
+    is_logged = rng.below(3) > 0
+    for edit sums in banks {
+      if not is_logged or rng.below(5) == 0 { continue }
+      (average, spread) = (50 * (rng.below(7) - 3), [10, 10, 60][rng.below(3)])
+      sums = Sums {
+        count: 20,
+        sum: 200 * average,
+        squares: 2000 * (average * average + spread * spread),
+      }
+    }
+  }
+
+  contents.totals.sums = contents.usable
+  contents
+}
+
+fn any_table(edit rng: random.Rng) -> List<Fault> {
+  conditions = ["idle", "cruise", "sprint"]
+  var text = ""
+  for number in 0..4 {
+    text += "fault F{number}\naffects {["one", "every"][rng.below(2)]} bank\ncheck Look.\n"
+    text += "9 climb is {["lean", "rich"][number % 2]}\n"
+    for _ in 0..3 {
+      at = rng.below(3)
+      other = [conditions[(at + 1) % 3], conditions[(at + 2) % 3], "the other bank"][rng.below(3)]
+      kinds: List<Text> = [
+        "lean",
+        "normal",
+        "rich",
+        "erratic",
+        "steady",
+        "like {other}",
+        "leaner than {other}",
+        "richer than {other}",
+      ]
+      text += "{1 + rng.below(3)} {conditions[at]} is {kinds[rng.below(kinds.size)]}\n"
+    }
+  }
+
+  faults.parse(text)
+}
+
+// The cell as it is if it needs no logging, or else with averages at and between the limits.
+fn possible_cells(trims: Summary, condition: Condition, bank: engine.Bank) -> List<Cell> {
+  cell = trims.cell(condition, bank)
+  if cell is :measured(_) or not trims.banks().has(bank) { return [cell] }
+  var cells = List<Cell>()
+  for step in -15..=15 {
+    for spread in [10, 90] {
+      cells.push(:measured(Measurement { readings: 20, average: 50 * step / 3, spread }))
+    }
+  }
+
+  cells
+}
+
+// The slow model, which ranks the faults again for each thing that a drive might show.
+fn plain_could_change_lead(trims: Summary, known: [Fault], condition: Condition) -> Bool {
+  suspects = diagnosis.rank(trims, known)
+  leading = advice.leading(suspects)
+  for one in possible_cells(trims, condition, :one) {
+    for two in possible_cells(trims, condition, :two) {
+      var later = trims
+      later.cells[Int(condition)] = [one, two]
+      ranked = diagnosis.rank(later, known)
+      scores = leading.map(was => {
+        ranked.first_where(now => now.name == was.name and now.banks == was.banks)?.score() else 0
+      })
+
+      for at in 1..leading.size {
+        was_behind = leading[at].score() < leading[0].score()
+        if scores[at] > scores[0] or (scores[at] > 0 and scores[at] == scores[0] and was_behind) {
+          return true
+        }
+      }
+    }
+  }
+
+  false
+}
+
+test "checks are followed by just the conditions that could change the lead" {
+  set_time_limit(120s)
+  var counts = [0, 0]
+  for seed in 0..300 {
+    var rng = random.new(u64(seed))
+    (contents, has_two_banks) = (coarse_contents(edit rng), seed % 2 == 0)
+    known = if seed % 5 == 0 { faults.standard() } else { any_table(edit rng) }
+    report = write(contents, known, has_two_banks, seed % 3 == 0)
+    listed = report.cut_text("log what could change the leading cause\n").1
+    if not report.contains("Next, check in this order") {
+      expect listed is none
+      continue
+    }
+
+    trims = summary.summarize(contents.usable, contents.usable, has_two_banks)
+    expected = advice.still_to_log(trims)
+      .filter(condition => plain_could_change_lead(trims, known, condition))
+      .map(condition => " - {condition.name}: {how_to_reach(condition)}\n")
+    expect (seed, listed is none, listed else "") == (seed, expected.is_empty(), expected.join(""))
+    counts[Int(listed is none)] += 1
+  }
+
+  expect counts.all(count => count >= 20)
+}
