@@ -1,14 +1,7 @@
 # Notes
 
 ## Open questions
-- **Is "speed" the engine's or the car's?** It's taken as the engine's, in rpm. Fuel trim follows
-  airflow, which road speed says little about.
-- **Which logs?** The spec names no format. The program reads CSV with a row for each moment, as
-  OBD-II apps export it. No log from a real car was at hand. A comma in a number is a decimal one,
-  so `"2,600"` rpm is a stopped engine.
-- **A check, or any drive that might change the lead?** A drive is only suggested where two faults
-  contradict each other. So a lean sprint alone gets the checks, with the fuel pump's first, though a
-  climb that's as lean would put the airflow sensor ahead.
+None.
 
 ## Rules that must always hold
 1. The fast sample counts and fixed-point sums are exactly those of the plain version.
@@ -19,6 +12,7 @@
    can't both be right about it.
 6. Trims that would show as never moving in their own log never make a condition normal, nor count for
    or against a fault.
+7. If one more condition could change the leading cause, I'm given something to log.
 
 ## Other rules
 - A row's trim is rounded to hundredths of a percent before it's added up. Averages and spreads are
@@ -51,8 +45,13 @@
 - A sign on which the banks disagree scores nothing. Nor does "normal" or "steady" earn anything
   until each of the fault's banks was measured. A fault is listed only if its score is above 0.
 - The leading faults are the first three, and any more that tie for first.
-- A drive is suggested if one more condition could bring a leading rival level with the first fault,
-  counting only signs on which they contradict each other, on a bank that they share. Otherwise their
-  checks are. With no suspect, every condition that's still unmeasured is suggested.
+- A separating drive, with predictions, is suggested if one more condition could bring a leading rival
+  level with the first fault, counting only signs on which they contradict each other, on a bank that
+  they share. Otherwise their checks are, followed by each condition that could change the leading cause.
+- A condition could change the leading cause if it's not measured on every bank, and some averages and
+  spreads on all the banks that it lacks, with everything else unchanged, would leave a leading rival
+  scoring above 0 and either ahead of the first fault or newly level with it. The same fault on the
+  other bank is a rival too, and `--all` adds none.
+- With no suspect, every condition that's still unmeasured is suggested.
 - A name that's repeated on the command line is read once, in its first place.
 - If several logs have a damaged row or can't be used, the first on the command line is named.

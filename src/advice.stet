@@ -2,6 +2,7 @@
 import ./diagnosis { Suspect, can_be_tried, observe }
 import ./engine { Bank, Condition }
 import ./faults { Relation, Sign }
+import ./outcomes
 import ./summary { Cell, Measurement, Summary }
 
 const easiest_first: [Condition; 6] = [:idle, :revving, :cruise, :climb, :creep, :sprint]
@@ -222,7 +223,7 @@ fn Dispute.stakes(self) -> Int {
 pub data Drive { condition: Condition, disputes: List<Dispute> }
 
 // The drive that separates the leader from the most rivals, and the easiest of those that tie.
-// Returns none if no drive could change the lead, which leaves it to a check.
+// Returns none if their disputes couldn't change the lead, which leaves it to a check.
 pub fn separating_drive(trims: Summary, leader: Suspect, rivals: [Suspect]) -> Drive? {
   claim if result is some(drive) { is_worth_driving(drive, trims) }
   claim if result is some(drive) {
@@ -286,4 +287,20 @@ pub fn still_to_log(trims: Summary) -> List<Condition> {
   claim every condition: Condition { result.has(condition) != trims.covers(condition) }
 
   easiest_first.filter(condition => not trims.covers(condition))
+}
+
+// A rival that already ties has to pull ahead.
+fn changes_lead(later: Summary, leader: Suspect, rivals: [Suspect]) -> Bool {
+  to_beat = leader.score_with(later)
+  rivals.any(rival => {
+    score = rival.score_with(later)
+    score > 0 and (score > to_beat or (score == to_beat and rival.score() < leader.score()))
+  })
+}
+
+// The conditions in which some result would change the leading cause, easiest first.
+pub fn could_change_lead(trims: Summary, leader: Suspect, rivals: [Suspect]) -> List<Condition> {
+  still_to_log(trims).filter(condition => {
+    outcomes.of_logging(trims, condition).any(later => changes_lead(later, leader, rivals))
+  })
 }

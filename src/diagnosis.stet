@@ -3,7 +3,7 @@ import ./engine { Bank, Condition }
 import ./faults { Fault, Reach, Relation, Sign }
 import ./summary { Measurement, Summary, Tenths }
 
-const notable_difference: Tenths = 50
+pub const notable_difference: Tenths = 50
 
 // A miss costs more than a fit earns, since many faults share a sign that fits.
 pub const miss_factor = 2
@@ -36,7 +36,7 @@ pub fn observe(trims: Summary, sign: Sign, bank: Bank) -> Observation? {
     :compared(expected, reference) => {
       other = match reference {
         :condition(condition) => try trims.measurement(condition, bank)
-        :other_bank => try trims.measurement(sign.condition, if bank is :one { :two } else { :one })
+        :other_bank => try trims.measurement(sign.condition, bank.other())
       }
 
       Observation { bank, measured, other, fits: relation(measured, other) == expected }
@@ -170,6 +170,11 @@ fn Finding.shows_symptom(self) -> Bool {
 pub data Suspect { name: Text, check: Text, banks: List<Bank>, findings: List<Finding> }
 
 pub fn Suspect.score(self) -> Int { @findings.sum(finding => finding.points()) }
+
+// What it would score if the logs showed these trims.
+pub fn Suspect.score_with(self, trims: Summary) -> Int {
+  @findings.sum(finding => try_sign(trims, finding.sign, @banks).points())
+}
 
 // A measurement of this very log, which is abnormal in just the way that the sign says.
 pub spec fn is_evidence(seen: Observation, sign: Sign, trims: Summary) -> Bool {

@@ -11,6 +11,10 @@ pub table Bank | number: Int {
   two          | 2
 }
 
+pub fn Bank.other(self) -> Bank {
+  if self is :one { :two } else { :one }
+}
+
 // Three bands of engine speed, each at light and at heavy load.
 pub table Condition | speed: Speed | is_heavy: Bool {
   idle              | :low         | false

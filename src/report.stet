@@ -35,7 +35,8 @@ pub fn write(contents: Contents, known: [Fault], has_two_banks: Bool?, lists_all
   text += "\n{trim_table(trims)}\n"
   text += "{coverage(trims, is_bank_count_given: has_two_banks is not none)}\n"
   append(edit text, ranking(trims, suspects, if lists_all { suspects.size } else { leading.size }))
-  if next_step(trims, leading) is some(step) { append(edit text, "\n{step}") }
+  step = next_step(trims, leading)
+  if not step.is_empty() { append(edit text, "\n{step}") }
   text
 }
 
@@ -297,9 +298,12 @@ fn drive_text(trims: Summary, leader: Suspect, drive: Drive) -> Text {
   text + paragraph("", "Or check the first cause now: {leader.check}")
 }
 
-// Returns none if there's nothing to suspect, and nothing left to log.
-fn next_step(trims: Summary, leading: [Suspect]) -> Text? {
-  leader = leading.first() else return logging_text(advice.still_to_log(trims))
+const log_unknown = "Next, a test drive: with the engine warm, log what's unknown"
+const log_first = "Or first, with the engine warm, log what could change the leading cause"
+
+// It's empty if there's nothing to suspect, and nothing left to log.
+fn next_step(trims: Summary, leading: [Suspect]) -> Text {
+  leader = leading.first() else return logging_text(log_unknown, advice.still_to_log(trims))
   if advice.separating_drive(trims, leader, leading[1..]) is some(drive) {
     return drive_text(trims, leader, drive)
   }
@@ -309,14 +313,15 @@ fn next_step(trims: Summary, leading: [Suspect]) -> Text? {
     text += paragraph(" - ", "{suspect.name}: {suspect.check}")
   }
 
-  text
+  text + logging_text(log_first, advice.could_change_lead(trims, leader, leading[1..]))
 }
 
-fn logging_text(missing: [Condition]) -> Text? {
-  if missing.is_empty() { return none }
+// It's empty if there are no conditions.
+fn logging_text(heading: Str, conditions: [Condition]) -> Text {
+  if conditions.is_empty() { return "" }
 
-  var text = "Next, a test drive: with the engine warm, log what's unknown\n"
-  for condition in missing {
+  var text = "{heading}\n"
+  for condition in conditions {
     text += paragraph(" - ", "{condition.name}: {how_to_reach(condition)}")
   }
 
