@@ -1,8 +1,8 @@
 // Chooses what to do next: a drive or a check that would separate the leading explanations.
-import ./diagnosis { Suspect, can_be_tried, observe }
+import ./diagnosis { Suspect, can_be_tried, observe, score_of }
 import ./engine { Bank, Condition }
 import ./faults { Relation, Sign }
-import ./outcomes
+import ./outcomes { is_outcome }
 import ./summary { Cell, Measurement, Summary }
 
 const easiest_first: [Condition; 6] = [:idle, :revving, :cruise, :climb, :creep, :sprint]
@@ -289,8 +289,17 @@ pub fn still_to_log(trims: Summary) -> List<Condition> {
   easiest_first.filter(condition => not trims.covers(condition))
 }
 
-// A rival that already ties has to pull ahead.
+// A rival would still be listed, and be ahead of the leader or newly level with it.
+pub spec fn has_new_lead(later: Summary, leader: Suspect, rivals: [Suspect]) -> Bool {
+  any rival in rivals {
+    gap = score_of(leader, later) - score_of(rival, later)
+    score_of(rival, later) > 0 and if leader.score() > rival.score() { gap <= 0 } else { gap < 0 }
+  }
+}
+
 fn changes_lead(later: Summary, leader: Suspect, rivals: [Suspect]) -> Bool {
+  claim result == has_new_lead(later, leader, rivals)
+
   to_beat = leader.score_with(later)
   rivals.any(rival => {
     score = rival.score_with(later)
@@ -298,9 +307,17 @@ fn changes_lead(later: Summary, leader: Suspect, rivals: [Suspect]) -> Bool {
   })
 }
 
-// The conditions in which some result would change the leading cause, easiest first.
-pub fn could_change_lead(trims: Summary, leader: Suspect, rivals: [Suspect]) -> List<Condition> {
-  still_to_log(trims).filter(condition => {
-    outcomes.of_logging(trims, condition).any(later => changes_lead(later, leader, rivals))
-  })
+// Whether some result of logging this condition would change the leading cause.
+pub fn could_change_lead(
+  trims: Summary,
+  leader: Suspect,
+  rivals: [Suspect],
+  condition: Condition,
+) -> Bool {
+  claim result == any later: Summary {
+    is_outcome(later, trims, condition) and has_new_lead(later, leader, rivals)
+  }
+
+  proof diagnosis.alike_trims_score_the_same()
+  outcomes.of_logging(trims, condition).any(later => changes_lead(later, leader, rivals))
 }

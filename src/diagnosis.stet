@@ -1,7 +1,7 @@
 // Matches the measured trims against the table of faults, and ranks the faults that fit.
 import ./engine { Bank, Condition }
 import ./faults { Fault, Reach, Relation, Sign }
-import ./summary { Measurement, Summary, Tenths }
+import ./summary { Cell, Measurement, Mixture, Summary, Tenths }
 
 pub const notable_difference: Tenths = 50
 
@@ -173,7 +173,57 @@ pub fn Suspect.score(self) -> Int { @findings.sum(finding => finding.points()) }
 
 // What it would score if the logs showed these trims.
 pub fn Suspect.score_with(self, trims: Summary) -> Int {
+  claim result == score_of(self, trims)
+
   @findings.sum(finding => try_sign(trims, finding.sign, @banks).points())
+}
+
+pub spec fn score_of(suspect: Suspect, trims: Summary) -> Int {
+  suspect.findings.sum(finding => sign_points(trims, finding.sign, suspect.banks))
+}
+
+// Each figure is on the same side of every limit in both, so no sign can tell them apart.
+pub spec fn look_alike(a: Summary, b: Summary) -> Bool {
+  every condition: Condition {
+    every bank: Bank {
+      judged(a.cell(condition, bank)) == judged(b.cell(condition, bank))
+        and compared(a.cell(condition, bank), a.cell(condition, bank.other()))
+          == compared(b.cell(condition, bank), b.cell(condition, bank.other()))
+        and every other: Condition {
+          compared(a.cell(condition, bank), a.cell(other, bank))
+            == compared(b.cell(condition, bank), b.cell(other, bank))
+        }
+    }
+  }
+}
+
+spec fn judged(cell: Cell) -> (Mixture, Bool)? {
+  if cell is :measured(found) { (found.mixture(), found.is_erratic()) } else { none }
+}
+
+spec fn compared(cell: Cell, other: Cell) -> Relation? {
+  if (cell, other) is (:measured(a), :measured(b)) { relation(a, b) } else { none }
+}
+
+pub proof fn alike_trims_score_the_same() {
+  claim every a: Summary {
+    every b: Summary {
+      every suspect: Suspect {
+        if look_alike(a, b) { score_of(suspect, a) == score_of(suspect, b) }
+      }
+    }
+  } by {
+    prove every sign: Sign {
+      every bank: Bank {
+        can_be_tried(a, sign, bank) == can_be_tried(b, sign, bank)
+          and fits(a, sign, bank) == fits(b, sign, bank)
+      }
+    }
+
+    prove every sign: Sign {
+      sign_points(a, sign, suspect.banks) == sign_points(b, sign, suspect.banks)
+    }
+  }
 }
 
 // A measurement of this very log, which is abnormal in just the way that the sign says.

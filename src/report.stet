@@ -313,7 +313,9 @@ fn next_step(trims: Summary, leading: [Suspect]) -> Text {
     text += paragraph(" - ", "{suspect.name}: {suspect.check}")
   }
 
-  text + logging_text(log_first, advice.could_change_lead(trims, leader, leading[1..]))
+  worth_logging = advice.still_to_log(trims)
+    .filter(condition => advice.could_change_lead(trims, leader, leading[1..], condition))
+  text + logging_text(log_first, worth_logging)
 }
 
 // It's empty if there are no conditions.
