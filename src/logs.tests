@@ -1,3 +1,4 @@
+import sim
 import ./engine { Condition, Unusable }
 import ./trips { any_log, damaged }
 import ./sums { Sums }
@@ -323,3 +324,19 @@ test "a garbled row with a stray c isn't a row of units" {
 
 // With no number or unit in it, a line that names just one sensor is still taken for a header.
 expect read_log("{names}\nRPM,Last,Temperatur,Status,K1,L1,K2,L2") fails :missing(:coolant)
+
+fn bytes_to_read(line: Str) -> Int {
+  var reader = Reader("log", Hints {})
+  reader.add_line(names)
+  sim.bytes_allocated(() => {
+    reader.add_line(line) catch header.Problem(_) {}
+  })
+}
+
+test "a line's empty fields take no memory, whatever kind of line it is" {
+  (start, end) = (each("x", "800", `"x"`, "#", "# load,", ",,°F,", "{names},"), each("", `"`, ",%"))
+  usual = bytes_to_read(start + "\0".repeat(20_000) + end)
+  for separator in [",", ";", "\t", "|", "\r"] {
+    expect bytes_to_read(start + separator.repeat(20_000) + end) <= usual * 5 / 4
+  }
+}
