@@ -7,6 +7,8 @@ import ./numerals {
 }
 import ./splitting { ends_field, field_count, separators_before }
 
+pub const byte_order_mark = "\u{feff}"
+
 // Where the fields of a line end. It's reused from line to line, so that nothing is allocated.
 pub type Splitter { pub readonly separator: csv.Separator, ends: List<Size> = [] }
 
@@ -39,9 +41,11 @@ spec fn has_found(ends: [Size], line: [u8], separator: u8, end: Int) -> Bool {
     and every column, at in ends { at < line.size and ends_field(line, separator, column, at) }
 }
 
-// The fast path, 32 bytes at a time. Returns false if the line has a quote, and needs `unquote`.
-pub simd fn Splitter.split(edit self, line: [u8]) -> Bool {
-  claim result != line.has('"') and @separator == old @separator
+// The fast path, 32 bytes at a time. Returns false if the line has a quote, and needs `unquote`, or
+// has more than `most` fields.
+pub simd fn Splitter.split(edit self, line: [u8], most: Size) -> Bool {
+  claim result == (not line.has('"') and field_count(line, @separator) <= most)
+  claim @separator == old @separator
   claim if result { @count() == field_count(line, @separator) }
   claim every column: Size {
     if result {
@@ -97,11 +101,13 @@ pub simd fn Splitter.split(edit self, line: [u8]) -> Bool {
 
       proof no_bit_is_no_separator(line, separator, found, at, done, end)
       spec done = end
+      proof splitting.counts_grow(line, separator, done, line.size)
+      if @ends.size >= most { return false }
     }
   }
 
   @ends.push(line.size)
-  true
+  @ends.size <= most
 }
 
 proof fn no_bit_is_no_separator(
@@ -122,12 +128,18 @@ proof fn no_bit_is_no_separator(
   }
 }
 
-// The slow path. Returns the line to pass to `field`, or none if its quotes are broken.
-pub fn Splitter.unquote(edit self, line: [u8]) -> List<u8>? {
-  rows = csv.rows(line.utf8_lossy(), @separator) catch csv.ParseError(_) { return none }
+// The slow path. Returns the line to pass to `field`, or none if its quotes are broken or it has
+// more than `most` fields.
+pub fn Splitter.unquote(edit self, line: [u8], most: Size) -> List<u8>? {
+  text = line.utf8_lossy()
+  var reader = csv.reader(text, @separator)
+  reader.max_cells = most
+  has_row = reader.next() catch csv.ParseError(_) { false }
+  if not has_row { return none }
+
   var plain = List<u8>()
   @ends.clear()
-  for field in try rows.first() {
+  for field in reader.row {
     plain.extend(field)
     @ends.push(plain.size)
     plain.push(@separator)
@@ -156,6 +168,11 @@ pub Fields is Iterator {
     @rest = text.slice(end + 1, text.size)
     text[..end]
   }
+}
+
+// Whether CSV allows this field, which has any quotes still on it.
+pub fn is_valid(field: [u8]) -> Bool {
+  quoted_size(field) == field.size or not (field.has('"') or field.has('\r'))
 }
 
 // The size of the quoted text at the start, with its quotes. Inside it, a quote is doubled.

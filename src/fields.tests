@@ -29,10 +29,11 @@ test "both paths find the fields that were joined" (sizes: List<u8>) {
   written = ["first"] + sizes.map(size => "7".repeat(size % 40))
   line = written.join(";")
   var splitter = Splitter(';')
-  expect splitter.split(line)
+  expect not splitter.split(line, written.size - 1)
+  expect splitter.split(line, written.size)
   expect splitter.fields(line) == written
 
-  plain = splitter.unquote(line) else panic("it has no quotes to be broken")
+  plain = splitter.unquote(line, written.size) else panic("it has no quotes to be broken")
   expect splitter.fields(plain) == written
 }
 
@@ -40,11 +41,12 @@ test "a quote anywhere in a line takes the slow path" {
   before = "x".repeat(each(0..70))
   line = "{before},\"1,5\""
   var splitter = Splitter(',')
-  expect not splitter.split(line)
+  expect not splitter.split(line, 2)
 
-  plain = splitter.unquote(line) else panic("its quotes are whole")
+  plain = splitter.unquote(line, 2) else panic("its quotes are whole")
   expect splitter.fields(plain) == [before, "1,5"]
-  expect splitter.unquote("{before},\"1,5") is none
+  expect splitter.unquote("{before},\"1,5", 2) is none
+  expect splitter.unquote(line, 1) is none
 }
 
 // A short line of the bytes that matter to a field's shape.
@@ -52,12 +54,19 @@ fn line_of(picks: [u8], alphabet: Str) -> List<u8> {
   picks.first_items(12).map(pick => alphabet[pick % alphabet.size])
 }
 
-test "a line's fields are all of it, and are the csv library's if it's valid" (picks: List<u8>) {
+test "a line's fields are all of it, and the csv library reads or refuses them alike" (
+  picks: List<u8>,
+) {
   line = line_of(picks, "a,,\"\"\"\r")
   found = Fields(line, ',').map(field => field.utf8_lossy())
   expect found.join(",").bytes == line
 
-  rows = csv.rows(line.utf8_lossy(), ',') catch _ { return }
+  rows = csv.rows(line.utf8_lossy(), ',') catch _ {
+    expect not found.all(field => is_valid(field))
+    return
+  }
+
+  expect found.all(field => is_valid(field))
   expect found.map(field => field.replace("\"", ""))
     == (rows.first() else return).map(field => field.replace("\"", ""))
 }

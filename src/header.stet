@@ -107,27 +107,35 @@ fn list_known_columns() -> Map<Text, Column> {
 
 const known_columns = list_known_columns()
 
-fn spelling_of(name: Str) -> Text {
+fn spelling_of(name: [u8]) -> Text {
+  if name.is_empty() { return "" }  // A damaged line may have millions of these.
   plain = name.lower_ascii().replace("℃", "c").replace("℉", "f")
-  plain.bytes.filter(byte => byte.is_letter() or byte.is_digit()).utf8_lossy()
+  plain.filter(byte => byte.is_letter() or byte.is_digit()).utf8_lossy()
 }
 
-fn recognize(name: Str) -> Column? {
+fn recognize(name: [u8]) -> Column? {
   column = try known_columns.get(spelling_of(name))
   if column.sensor is :coolant and name.has('%') { return none }  // That's the coolant's level.
   column
 }
 
-fn position(columns: [Column?], sensor: Sensor) -> Size? {
-  if columns.count(column => column?.sensor == sensor) > 1 { fail Problem.repeated(sensor) }
-  columns.find_where(column => column?.sensor == sensor)
+// A header's known columns, by their positions.
+type Columns = List<(Size, Column)>
+
+fn is_repeated(columns: Columns, sensor: Sensor) -> Bool {
+  columns.count(((_, column)) => column.sensor == sensor) > 1
 }
 
-fn required(columns: [Column?], sensor: Sensor) -> Size {
+fn position(columns: Columns, sensor: Sensor) -> Size? {
+  if is_repeated(columns, sensor) { fail Problem.repeated(sensor) }
+  columns.first_where(((_, column)) => column.sensor == sensor)?.0
+}
+
+fn required(columns: Columns, sensor: Sensor) -> Size {
   position(columns, sensor) else fail Problem.missing(sensor)
 }
 
-fn second_bank(columns: [Column?], hints: Hints) -> TrimColumns? {
+fn second_bank(columns: Columns, hints: Hints) -> TrimColumns? {
   if hints.has_two_banks == false { return none }
   if position(columns, :stft2) is none and position(columns, :ltft2) is none { return none }
   TrimColumns { short: required(columns, :stft2), long: required(columns, :ltft2) }
@@ -135,31 +143,52 @@ fn second_bank(columns: [Column?], hints: Hints) -> TrimColumns? {
 
 const name_breaks = ascii_set(",;\t|\r")
 
-// This goes by the names alone, so that it also knows a header that isn't valid CSV.
-fn resembles_header(text: Str) -> Bool {
-  columns = text.split_in(name_breaks).filter_map(name => recognize(name))
-  columns.size >= 2 or columns.any(column => column.coolant_unit is not none)
+// This goes by the names alone, so that it also finds those in a line that isn't valid CSV.
+fn has_name(line: [u8], is_wanted: fn(Column) -> Bool) -> Bool {
+  var rest = line
+  loop {
+    end = rest.find_in(name_breaks) else rest.size
+    if recognize(rest[..end]) is some(column) and is_wanted(column) { return true }
+    rest = rest.slice(end + 1, rest.size) else return false
+  }
+}
+
+fn resembles_header(line: [u8]) -> Bool {
+  var count = 0
+  has_name(line, column => {
+    count += 1
+    count >= 2 or column.coolant_unit is not none
+  })
 }
 
 // Returns none if the line isn't a header. One that can't be read has to fail, or the rows below it
 // would be read by an earlier header's columns and unit.
 pub fn read(line: [u8], hints: Hints) -> Layout? {
-  text = line.utf8_lossy()  // Windows loggers write the degree sign in Latin-1.
-  separator = Separator(csv.guess_separator(text))
-  rows = csv.rows(text, separator) catch csv.ParseError(_) {
-    if resembles_header(text) { fail Problem.broken_header }
-    return none
+  // Windows loggers write the degree sign in Latin-1.
+  separator = Separator(csv.guess_separator(line.utf8_lossy()))
+  var columns: Columns = [], width: Size = 0
+  for name in Fields(line.strip_prefix(fields.byte_order_mark) else line, separator) {
+    if not fields.is_valid(name) {
+      if resembles_header(line) { fail Problem.broken_header }
+      return none
+    }
+
+    if recognize(name) is some(column) and not is_repeated(columns, column.sensor) {
+      columns.push((width, column))
+    }
+
+    width += 1
   }
 
-  columns = (try rows.first()).map(name => recognize(name))
-  if columns.all(column => column is none) { return none }
+  if columns.is_empty() { return none }
 
   // The unit is never guessed, since a cold 100 °F would pass for a hot 100 °C.
   coolant = required(columns, :coolant)
-  stated_unit = columns[coolant]?.coolant_unit else hints.coolant_unit
+  stated_unit =
+    columns.first_where(((at, _)) => at == coolant)?.1.coolant_unit else hints.coolant_unit
   Layout {
     separator,
-    width: columns.size,
+    width,
     rpm: required(columns, :rpm),
     load: required(columns, :load),
     coolant,
@@ -173,7 +202,8 @@ pub fn read(line: [u8], hints: Hints) -> Layout? {
 }
 
 // The coolant's unit, if this is a row of units. Such a row has the trims' unit too.
-fn listed_unit(cells: [Str], layout: Layout) -> CoolantUnit? {
+fn listed_unit(line: [u8], layout: Layout) -> CoolantUnit? {
+  cells = line.split(layout.separator)
   if not cells.any(cell => cell.has('%') or spelling_of(cell) is "pct" | "percent") { return none }
   spelling = spelling_of(try cells.get(layout.coolant))
   CoolantUnit.all.first_where(unit => unit.spellings.words().has(spelling))
@@ -182,13 +212,12 @@ fn listed_unit(cells: [Str], layout: Layout) -> CoolantUnit? {
 // Reads a line that isn't a sound row under the current header. One sensor's name doesn't make it a
 // new header, since a damaged row may have the note "load", and a row of units has "rpm".
 pub fn read_later(line: [u8], current: Layout, hints: Hints) -> Layout? {
-  text = line.utf8_lossy()
-  if resembles_header(text) { return read(line, hints) }
+  if resembles_header(line) { return read(line, hints) }
 
-  cells = text.split(current.separator).list()
+  cells = line.split(current.separator)
   if cells.any(cell => fields.thousandths(cell.trim_chars("\"")) is not none) { return none }
 
-  unit = listed_unit(cells, current) else return read(line, hints)
+  unit = listed_unit(line, current) else return read(line, hints)
   if unit != current.coolant_unit { fail Problem.other_coolant_unit }
   none
 }
@@ -217,9 +246,8 @@ const comment_marks = ascii_set("# \t")
 // A comment needn't be valid CSV, or have the log's separator, so it's split both ways.
 fn names_other_unit(comment: [u8], current: Layout) -> Bool {
   other = Column { sensor: :coolant, coolant_unit: current.coolant_unit.other() }
-  Fields(comment.trim_chars(comment_marks), current.separator)
-      .any(name => recognize(name.utf8_lossy()) == other)
-    or comment.utf8_lossy().split_in(name_breaks).any(name => recognize(name) == other)
+  Fields(comment.trim_chars(comment_marks), current.separator).any(name => recognize(name) == other)
+    or has_name(comment, column => column == other)
 }
 
 // A header whose first name starts with # looks the same as one that was commented out. So it's

@@ -2,7 +2,7 @@
 import masks
 import ./batches { Parser, Rows }
 import ./engine { Reading, Trim }
-import ./fields { Splitter, Thousandths }
+import ./fields { Splitter, Thousandths, byte_order_mark }
 import ./grid
 import ./header { CoolantUnit, Hints, Layout, TrimColumns }
 import ./lanes { Mask, first_lanes }
@@ -252,8 +252,6 @@ inline fn Reader.add_batch(edit self, batch: Batch, rows: Rows, wanted: Mask) {
   @remarks.lacks_fuel_status |= rows.without_status & wanted != 0
 }
 
-const byte_order_mark = "\u{feff}"
-
 fn Reader.finish_line(edit self) {
   line = replace(edit @unfinished, [])
   has_mark = @place.line == 0 and line.starts_with(byte_order_mark)
@@ -307,8 +305,9 @@ fn read_line(edit splitter: Splitter, line: [u8], layout: Layout) -> Reading {
       }
   }
 
-  if splitter.split(line) { return read_row(splitter, line, layout) }
-  plain = splitter.unquote(line) else fail BadRow.damaged
+  if splitter.split(line, layout.width) { return read_row(splitter, line, layout) }
+  if not line.has('"') { fail BadRow.damaged }  // It has too many fields.
+  plain = splitter.unquote(line, layout.width) else fail BadRow.damaged
   read_row(splitter, plain, layout)
 }
 

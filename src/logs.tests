@@ -333,10 +333,18 @@ fn bytes_to_read(line: Str) -> Int {
   })
 }
 
+// What 70,000 more of a byte cost. That leaves out guessing the separator, which takes up to 2.2 MB
+// for the start of a line.
+fn growth(start: Str, byte: Str, end: Str) -> Int {
+  bytes_to_read(start + byte.repeat(140_000) + end)
+    - bytes_to_read(start + byte.repeat(70_000) + end)
+}
+
 test "a line's empty fields take no memory, whatever kind of line it is" {
+  set_time_limit(120s)
   (start, end) = (each("x", "800", `"x"`, "#", "# load,", ",,°F,", "{names},"), each("", `"`, ",%"))
-  usual = bytes_to_read(start + "\0".repeat(20_000) + end)
+  usual = growth(start, "\0", end)
   for separator in [",", ";", "\t", "|", "\r"] {
-    expect bytes_to_read(start + separator.repeat(20_000) + end) <= usual * 5 / 4
+    expect growth(start, separator, end) <= usual * 5 / 4
   }
 }
