@@ -211,8 +211,6 @@ pub proof fn drive_settles_dispute(
       and observe(later, found.rival_expects, bank) is some(theirs)
       and not (ours.fits and theirs.fits)
   }
-
-  prove contradict(found.leader_expects, found.rival_expects)
 }
 
 // How much the rival gains on the leader if it turns out to be right.

@@ -101,7 +101,6 @@ pub simd fn Splitter.split(edit self, line: [u8], most: Size) -> Bool {
 
       proof no_bit_is_no_separator(line, separator, found, at, done, end)
       spec done = end
-      proof splitting.counts_grow(line, separator, done, line.size)
       if @ends.size >= most { return false }
     }
   }

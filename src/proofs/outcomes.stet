@@ -41,12 +41,6 @@ proof fn filling_replaces_one_cell(
 
   spec filled = replaced(trims, condition, bank, later.cell(condition, bank))
   claim identical(later, filled)
-
-  prove every row in 0..6 {
-    each = Condition.all[row]
-    later.cell(each, :one) == filled.cell(each, :one)
-      and later.cell(each, :two) == filled.cell(each, :two)
-  }
 }
 
 spec fn is_at_edge(later: Summary, trims: Summary, condition: Condition, bank: Bank) -> Bool {
