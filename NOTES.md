@@ -1,7 +1,9 @@
 # Notes
 
 ## Open questions
-None.
+- **Should a time at the start of a line hide an unknown header?** Any number keeps a damaged row from
+  being refused. So if a logger stamps its headers too, as in `17,Drehzahl,Last,Wasser (°F)`, the old
+  unit stays in force. So it does under `Wasser (°f)` or `Wasser (deg F)`, which have no listed sign.
 
 ## Rules that must always hold
 1. The fast sample counts and fixed-point sums are exactly those of the plain version.

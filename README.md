@@ -24,6 +24,9 @@ Add the log of that drive, and the vacuum leak pulls ahead:
 
     tmp/fuel-trim examples/driveway.csv examples/drive.csv
 
+When no drive would settle a contradiction between the leading faults, the report gives their checks,
+and then any condition that could still change which comes first.
+
 Logs are pooled, so don't mix those from before and after a repair. `--help` lists the options. The
 exit code is 0 after any report, 1 for a header or a table that's refused, 2 for a wrong option or a
 file that can't be read, and 3 if output was lost.
@@ -42,8 +45,24 @@ as `Engine Coolant Temperature (°F)`, are recognized too, and other columns are
 | `fuel_status` | optional: OBD-II's number, or words such as `CL` and `Open loop` |
 
 Rows are set aside, and counted, if the engine is below 70 °C, stopped or in open loop, or if they're
-incomplete or damaged. A condition needs 20 readings. Its trim is lean from +10%, rich from -10%, and
-erratic from a spread (the standard deviation, shown as ±) of 6.
+incomplete or damaged. A coolant at 215 °C or 419 °F, the top of the scale, is a missing value. A
+condition needs 20 readings. Its trim is lean from +10%, rich from -10%, and erratic from a spread (the
+standard deviation, shown as ±) of 6.
+
+Where a log alone would show `trim never moved`, its readings are left out of that condition and bank.
+So the report can depend on how the rows are split into files.
+
+A later header replaces the first. A log is refused if a damaged row with no numbers has the other
+unit's sign in the coolant's column, or if a comment names that column with the other unit.
+
+**Limits.**
+- A later header that nothing here recognizes, such as `Drehzahl,Last,Wasser,Kurz,Lang`, leaves the old
+  unit in force. If the unit changed there, cold rows can pass for warm.
+- A header that's glued to half a row isn't split from it. The rows below it may all count as damaged,
+  or the log may be refused. Put the header on a line of its own.
+- A comma in a number is a decimal one, so `"2,600"` rpm is 2.6, and a stopped engine.
+- A name that's repeated is read once, but a copy of a log, or another spelling of its path, counts
+  again.
 
 ## The table of faults
 
@@ -63,11 +82,12 @@ stops the program. `stet prove --list-claims` lists the claims themselves.
 - Proved, for a line with no quotes: the plain reader takes it to mean just that, and so does the
   vector reader if it answers for the line. So the row adds the same to the totals either way. In
   both, it's cold just when its temperature, with all of its decimals, is below 70 °C or 158 °F.
+  A row with no temperature, or with one at the top of the scale, adds to no condition's sums.
 - Proved: the search of a piece of a log finds each of its lines, and both readers go by the same
   header.
 - For a line with quotes, the proofs start from its fields. Finding those is only tested.
-- Only tested: noticing and reading headers, which give the temperature's column and unit. All that's
-  proved about cold rows depends on that.
+- Only tested: noticing and reading headers, which give the temperature's column and unit, and
+  refusing a line that gives the other unit. All that's proved about cold rows depends on that.
 - Only tested: joining a line that two pieces share, giving each line to just one reader and its
   reading to the tally, and that the vector reader does answer for ordinary rows. The readers are
   compared on generated logs of up to 6,000 rows and 259 columns, and on shorter ones with damaged
@@ -79,8 +99,11 @@ stops the program. `stet prove --list-claims` lists the claims themselves.
   would add one at a time. A cold reading leaves every condition's sums as they were.
 - Proved: an average or a spread is the nearest tenth to the exact one. Twenty readings always give
   both, unless they're all the same and round to less than 20% either way.
-- Only tested: that logs read on several cores are each pooled once. The built program's table
-  matches awk's on half a million rows.
+- Proved: a log's usable sums leave out just the trims that never moved in it, pooling adds those sums
+  up, and every average and spread comes from them alone.
+- Only tested: that logs read on several cores are each pooled once, even if a name is repeated, and
+  when the report says that trims were left out. The built program's table matches awk's on half a
+  million rows.
 
 **Ranking,** with any table of faults.
 - Proved: a fault is ranked, on the banks that it could affect, if it shows a symptom there and scores
@@ -99,12 +122,14 @@ stops the program. `stet prove --list-claims` lists the claims themselves.
   and no real car's log has been tried.
 
 **Choosing a drive.**
-- Proved: it's in a condition that's not yet measured on every bank, and each pair of predictions
-  comes from the two faults' own signs. No log can fit both on one bank. Once the drive is measured
-  on every bank, at least one has missed, provided that what was measured before still is.
+- Proved: a separating drive is in a condition that's not yet measured on every bank, and each pair of
+  predictions comes from the two faults' own signs. No log can fit both on one bank. Once the drive is
+  measured on every bank, at least one has missed, provided that what was measured before still is.
 - Proved: there is a drive whenever the signs that it would settle are worth a rival's gap in score,
   and no other drive does that for more rivals.
-- Only tested: that the report asks this of the leading faults and prints the answer, that the
+- Proved: a condition is found able to change the leading cause just when some averages and spreads on
+  the banks that it lacks would leave a rival above 0, and ahead of the first fault or newly level.
+- Only tested: that the report asks these of the leading faults and prints the answers, that the
   easiest of equal drives is chosen, and the list of checks.
 
 ## Speed
@@ -125,3 +150,6 @@ those in the page cache, on an AMD EPYC:
 
 Lines are about ten times slower to read if they have a doubled quote, a space after a number, a
 fuel status such as `2.0`, or an engine speed of 10,000 rpm or more.
+
+A line is held in memory whole. A damaged one of 20 million commas takes 46 MB, and one of as many zero
+bytes takes 65 MB.
