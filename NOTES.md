@@ -31,7 +31,7 @@
 - A row that lacks one bank's trims still counts for the other. One with no fuel status is used.
 - The coolant's unit is never guessed. The header's unit wins over `--coolant-unit`. A row of units
   counts as damaged, and the log is refused if that row gives the coolant another unit.
-- Blank lines and lines that start with `#` are skipped. A later header replaces the first. A quoted
+- Blank lines and comments, which start with `#`, are skipped. A later header replaces the first. A quoted
   field can't span lines.
 - A line that isn't a sound row is a header if it names two sensors, or the coolant with its unit,
   or one sensor without being a row of numbers or of units. Any other is a damaged row, and the old

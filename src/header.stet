@@ -119,7 +119,7 @@ fn recognize(name: [u8]) -> Column? {
   column
 }
 
-// A header's known columns, by their positions.
+// A header's known columns, with their positions. Two of a sensor's are enough to refuse it.
 type Columns = List<(Size, Column)>
 
 fn is_repeated(columns: Columns, sensor: Sensor) -> Bool {

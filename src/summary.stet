@@ -1,5 +1,4 @@
 // The average and spread of the trim in each driving condition, or the reason why there are none.
-import arrays
 import ./engine { Bank, Condition }
 import ./sums { Sums }
 import ./tally { SumsTable }
@@ -95,7 +94,12 @@ pub fn without_frozen(log: SumsTable) -> SumsTable {
     }
   }
 
-  arrays.map(log, banks => arrays.map(banks, sums => unless_frozen(sums)))
+  var usable = log
+  for row, banks in log {
+    usable[row] = [unless_frozen(banks[0]), unless_frozen(banks[1])]
+  }
+
+  usable
 }
 
 fn unless_frozen(sums: Sums) -> Sums {
