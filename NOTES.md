@@ -1,9 +1,12 @@
 # Notes
 
 ## Open questions
-- **Should a time at the start of a line hide an unknown header?** Any number keeps a damaged row from
-  being refused. So if a logger stamps its headers too, as in `17,Drehzahl,Last,Wasser (°F)`, the old
-  unit stays in force. So it does under `Wasser (°f)` or `Wasser (deg F)`, which have no listed sign.
+- **Is a wide header that's stamped with a time still a header?** "A line with a readable time is never
+  a header" is given for the long form, and is applied only there. Below a wide header,
+  `17,rpm,load,coolant_f,stft1,ltft1` is refused for having no time column. As a damaged row, it would
+  let cold rows pass for warm.
+- **Should a long log's coolant row be refused for its unit even if it has no value?** It is, and also
+  if its time or value can't be read. So `1.0,coolant,NO DATA,` needs `--coolant-unit`.
 
 ## Rules that must always hold
 1. The fast sample counts and fixed-point sums are exactly those of the plain version.
@@ -15,6 +18,9 @@
 6. Trims that would show as never moving in their own log never make a condition normal, nor count for
    or against a fault.
 7. If one more condition could change the leading cause, I'm given something to log.
+8. A merged reading has only values that are fresh, not forgotten, and the latest that my log gave.
+9. If every row has a readable time and every value, the diagnosis is the same with and without
+   `--merge`.
 
 ## Other rules
 - A row's trim is rounded to hundredths of a percent before it's added up. Averages and spreads are
@@ -27,7 +33,7 @@
   out only if the table would be different with them.
 - A blank, `-`, `N/A` or `NaN` is a missing value, and so is a trim of 99% to 100% either way, which
   cars report for a bank that they lack, and a coolant at 215 °C or 419 °F, which is a failed sensor's
-  reading. Nothing is carried over from an earlier row.
+  reading. Without `--merge`, nothing is carried over from an earlier row.
 - A row that lacks one bank's trims still counts for the other. One with no fuel status is used.
 - The coolant's unit is never guessed. The header's unit wins over `--coolant-unit`. A row of units
   counts as damaged, and the log is refused if that row gives the coolant another unit.
@@ -57,3 +63,25 @@
 - With no suspect, every condition that's still unmeasured is suggested.
 - A name that's repeated on the command line is read once, in its first place.
 - If several logs have a damaged row or can't be used, the first on the command line is named.
+
+## Other rules for `--merge`
+- The names of the time, `pid`, `value` and `units` are matched as sensors' are, whatever their capitals,
+  spaces and punctuation. A header is refused if it has two of one that it needs.
+- A header is long if it has `pid` and `value`, and lacks a column that a wide one needs.
+- A time may have a decimal comma. Its minutes and seconds have two digits each and are below 60, and its
+  hours have up to ten digits. A clock that passes midnight goes back, so all values are forgotten.
+- A row whose only short-term trims are missing, or at 99% to 100%, isn't a reading and isn't counted.
+- A fuel status that can't be read damages its row, whatever else the row lacks.
+- With `--banks 1`, bank 2's sensors are other sensors.
+- A long row with the wrong number of fields, or a stray quote, is damaged whichever sensor it's for, and
+  names none. Any other row names its sensor, even if it has no value or is damaged.
+- The sensors that a log names are those of all its long rows and wide headers together.
+- `-`, `N/A` and `NaN` in `units` are no unit. Only the coolant's `units` are read.
+- Below a long header, a line is a header if it has two different names of sensors or of the long form's
+  columns, unless it has a readable time, or a number for its value.
+- Below a wide header, a line that has `pid` and `value` is a header too, and one with a readable time
+  counts as a row of numbers.
+- A comment that's a different header of either form is refused.
+- Without `--merge`, a long header is refused if it's the first, and is a damaged row if it comes later.
+- Without `--merge`, if no row was used, some had a value missing and some header has a time column, the
+  opening paragraph ends by suggesting `--merge`.

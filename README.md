@@ -57,7 +57,8 @@ unit's sign in the coolant's column, or if a comment names that column with the 
 
 **Limits.**
 - A later header that nothing here recognizes, such as `Drehzahl,Last,Wasser,Kurz,Lang`, leaves the old
-  unit in force. If the unit changed there, cold rows can pass for warm.
+  unit in force. If the unit changed there, cold rows can pass for warm. A sign such as `°F` gives such a
+  header away, but not if it has a number, such as a timestamp, or says `°f` or `deg F`.
 - A header that's glued to half a row isn't split from it. The rows below it may all count as damaged,
   or the log may be refused. Put the header on a line of its own.
 - A comma in a number is a decimal one, so `"2,600"` rpm is 2.6, and a stopped engine.
