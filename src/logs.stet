@@ -2,68 +2,18 @@
 import masks
 import ./batches { Parser, Rows }
 import ./engine { Reading, Trim }
-import ./fields { Splitter, Thousandths, byte_order_mark }
+import ./fields { Splitter, byte_order_mark }
 import ./grid
-import ./header { CoolantUnit, Hints, Layout, TrimColumns }
+import ./header { Hints, Layout, TrimColumns }
 import ./lanes { Mask, first_lanes }
 import ./lines { Lines }
 import ./meaning { Row, TrimFields }
-import ./numerals { in_thousandths, is_number }
+import ./numerals
+import ./sensors { BadRow }
 import ./splitting
 import ./summary
 import ./sums { Figure }
 import ./tally { Batch, Counter, SumsTable, Tally, Totals }
-
-// A row is incomplete if a sensor didn't answer, and damaged if it can't be what a sensor said.
-type BadRow = incomplete | damaged
-
-// Returns none for a blank. The limits are in whole units.
-inline fn number(field: [u8], low: Int, high: Int) -> Thousandths? {
-  require -1_000_000 < low, high < 1_000_000
-  claim succeeds == meaning.is_sound(field.trim(), low, high)
-  claim if fails { fails BadRow.damaged }
-  claim if succeeds { (result is not none) == is_number(field.trim()) }
-  claim if succeeds and result is some(value) { value == in_thousandths(field.trim()) }
-
-  if fields.thousandths(field) is some(value) and low * 1000 <= value <= high * 1000 {
-    return value
-  }
-
-  if not fields.is_blank(field) { fail BadRow.damaged }
-  none
-}
-
-fn whole_celsius(degrees: Thousandths, unit: CoolantUnit) -> Int {
-  // Converting and rounding never turn a cold engine into a warm one, or the other way around.
-  claim (result >= 70) == (degrees >= if unit is :c { 70_000 } else { 158_000 })
-
-  match unit {
-    :c => degrees.floor_div(1000)
-    :f => ((degrees - 32_000) * 5).floor_div(9000)
-  }
-}
-
-// OBD-II's status is 2 or 16 in closed loop. Returns none for a blank.
-fn is_open_loop(field: [u8]) -> Bool? {
-  spec text = field.trim()
-  claim succeeds == meaning.is_status(text)
-  claim if fails { fails BadRow.damaged }
-  claim if succeeds {
-    (result == true) == meaning.says_open_loop(text) and (result is none) == meaning.is_blank(text)
-  }
-
-  match (fields.thousandths(field), field.trim()) {
-    (some(2000 | 16_000), _) | (_, ['c' | 'C', 'l' | 'L', ..]) => false
-    (some(0 | 1000 | 4000 | 8000), _) | (_, ['o' | 'O', 'l' | 'L' | 'p' | 'P', ..]) => true
-    else => if fields.is_blank(field) { none } else { fail BadRow.damaged }
-  }
-}
-
-// A car reports one end of the scale, -100% or 99.2%, for a trim that it doesn't have.
-inline fn trim_part(field: [u8]) -> Thousandths? {
-  value = try number(field, -100, 100)
-  if value.abs() >= 99_000 { none } else { value }
-}
 
 spec fn trim_fields(row: Splitter, line: [u8], found: TrimColumns?) -> TrimFields {
   columns = found else return TrimFields { short: [], long: [] }
@@ -74,10 +24,9 @@ fn total_trim(row: Splitter, line: [u8], columns: TrimColumns) -> Trim? {
   spec written = trim_fields(row, line, columns)
   claim if written.is_sound() { succeeds and written.say(result) } else { fails BadRow.damaged }
 
-  short = trim_part(row.field(line, columns.short))
-  long = trim_part(row.field(line, columns.long))
-  total = (try short) + (try long)
-  Trim((total + 5 * total.sign()) / 10)
+  short = sensors.trim_part(row.field(line, columns.short))
+  long = sensors.trim_part(row.field(line, columns.long))
+  sensors.add_trims(try short, try long)
 }
 
 spec fn row_fields(row: Splitter, line: [u8], layout: Layout) -> Row {
@@ -103,10 +52,9 @@ fn read_row(row: Splitter, line: [u8], layout: Layout) -> Reading {
 
   if row.count() != layout.width { fail BadRow.damaged }
 
-  rpm = number(row.field(line, layout.rpm), 0, 16_384)
-  load = number(row.field(line, layout.load), 0, 255)
-  hottest = if layout.coolant_unit is :c { 215 } else { 419 }
-  coolant = number(row.field(line, layout.coolant), -40, hottest)
+  rpm = sensors.rpm(row.field(line, layout.rpm))
+  load = sensors.load(row.field(line, layout.load))
+  coolant = sensors.coolant(row.field(line, layout.coolant), layout.coolant_unit)
   var trims: [Trim?; 2] = [none, none]
   for bank, found in layout.banks {
     if found is some(columns) { trims[bank] = total_trim(row, line, columns) }
@@ -114,7 +62,7 @@ fn read_row(row: Splitter, line: [u8], layout: Layout) -> Reading {
 
   if trims.all(trim => trim is none) { fail BadRow.incomplete }
   (some(speed), some(percent), some(degrees)) = (rpm, load, coolant) else fail BadRow.incomplete
-  if degrees == 1000 * hottest { fail BadRow.incomplete }  // The sensor has failed.
+  if sensors.has_failed(degrees, layout.coolant_unit) { fail BadRow.incomplete }
   status: [u8] = if layout.fuel_status is some(column) { row.field(line, column) } else { "" }
   proof numerals.decimals_cross_no_limit(
     written.coolant,
@@ -123,8 +71,8 @@ fn read_row(row: Splitter, line: [u8], layout: Layout) -> Reading {
   Reading {
     rpm: u16(speed / 1000),
     load_percent: u8(percent / 1000),
-    coolant_celsius: i16(whole_celsius(degrees, layout.coolant_unit)),
-    is_open_loop: is_open_loop(status),
+    coolant_celsius: i16(sensors.whole_celsius(degrees, layout.coolant_unit)),
+    is_open_loop: sensors.is_open_loop(status),
     trims,
   }
 }

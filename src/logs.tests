@@ -1,5 +1,6 @@
 import sim
 import ./engine { Condition, Unusable }
+import ./header { CoolantUnit }
 import ./trips { any_log, damaged }
 import ./sums { Sums }
 
@@ -72,17 +73,6 @@ test "an impossible row is damaged" {
   )
 
   expect reading_of(line) fails BadRow.damaged
-}
-
-test is_open_loop {
-  "2"                             => false
-  "16"                            => false
-  " Closed loop, using O2 sensor" => false
-  "CL-Fault"                      => false
-  ""                              => none
-  "4"                             => true
-  "Open loop due to engine load"  => true
-  "OL"                            => true
 }
 
 test "a row means the same however each of its numbers is written" {
