@@ -1,6 +1,7 @@
 // Finds the columns of a log from the names in its header.
 import csv
 import ./fields { Fields }
+import ./times
 
 // A spelling is a column's name without its unit, capitals, spaces or punctuation. `#` stands for
 // the number of a bank.
@@ -30,6 +31,11 @@ pub table Sensor | title: Str                 | spellings: Str  | bank: Str = ""
   ltft2          | "bank 2's long-term trim"  | long_spellings  | "2"
 }
 
+// The columns that only `--merge` reads.
+pub table Label | spellings: Str {
+  time          | "time seconds times timesec"
+}
+
 pub table CoolantUnit | spellings: Str      | letter: u8 | symbol: Str {
   c                   | "c degc celsius"    | 'C'        | "℃"
   f                   | "f degf fahrenheit" | 'F'        | "℉"
@@ -57,6 +63,10 @@ pub data Layout {
   banks: [TrimColumns?; 2],
 }
 
+pub type Form = wide(Layout)
+
+pub data TimedLayout { separator: Separator, width: Size, time: Size, form: Form }
+
 pub type Problem =
   | no_header
   | broken_header
@@ -65,6 +75,8 @@ pub type Problem =
   | repeated(Sensor)
   | no_coolant_unit
   | other_coolant_unit
+  | no_time
+  | repeated_label(Label)
 
 pub fn Problem.message(self) -> Text {
   match self {
@@ -77,26 +89,37 @@ pub fn Problem.message(self) -> Text {
     :other_coolant_unit => {
       "this row gives the coolant another unit than its header or --coolant-unit"
     }
+    :no_time => "--merge needs a column named time, seconds, time (s) or time (sec)"
+    :repeated_label(label) => "two columns hold the {label.name}. Rename the one to ignore"
   }
 }
 
 type Column { sensor: Sensor, coolant_unit: CoolantUnit? = none }
 
-// Each spelling of each sensor, with each unit that may follow it.
-fn list_known_columns() -> Map<Text, Column> {
-  var known = Map<Text, Column>()
+type Name = column(Column) | label(Label)
+
+// Each spelling of each label, and of each sensor with each unit that may follow it.
+fn list_known_names() -> Map<Text, Name> {
+  var known = Map<Text, Name>()
+  for label in Label.all {
+    for spelling in label.spellings.words() { known[spelling] = :label(label) }
+  }
+
   for sensor in Sensor.all {
     spellings = sensor.spellings.replace("#", sensor.bank)
     for spelling in spellings.words() {
-      known[spelling] = Column { sensor }
+      known[spelling] = :column(Column { sensor })
       if sensor is not :coolant {
-        for suffix in ["rpm", "pct", "percent"] { known[spelling + suffix] = Column { sensor } }
+        for suffix in ["rpm", "pct", "percent"] {
+          known[spelling + suffix] = :column(Column { sensor })
+        }
+
         continue
       }
 
       for unit in CoolantUnit.all {
         for suffix in unit.spellings.words() {
-          known[spelling + suffix] = Column { sensor, coolant_unit: unit }
+          known[spelling + suffix] = :column(Column { sensor, coolant_unit: unit })
         }
       }
     }
@@ -105,7 +128,7 @@ fn list_known_columns() -> Map<Text, Column> {
   known
 }
 
-const known_columns = list_known_columns()
+const known_names = list_known_names()
 
 fn spelling_of(name: [u8]) -> Text {
   if name.is_empty() { return "" }  // A damaged line may have millions of these.
@@ -113,10 +136,16 @@ fn spelling_of(name: [u8]) -> Text {
   plain.filter(byte => byte.is_letter() or byte.is_digit()).utf8_lossy()
 }
 
+fn identify(name: [u8]) -> Name? {
+  known = try known_names.get(spelling_of(name))
+
+  // A percentage is the coolant's level.
+  if known is :column(column) and column.sensor is :coolant and name.has('%') { return none }
+  known
+}
+
 fn recognize(name: [u8]) -> Column? {
-  column = try known_columns.get(spelling_of(name))
-  if column.sensor is :coolant and name.has('%') { return none }  // That's the coolant's level.
-  column
+  if identify(name) is some(:column(column)) { column } else { none }
 }
 
 // A header's known columns, with their positions. Two of a sensor's are enough to refuse it.
@@ -161,25 +190,43 @@ fn resembles_header(line: [u8]) -> Bool {
   })
 }
 
-// Returns none if the line isn't a header. One that can't be read has to fail, or the rows below it
-// would be read by an earlier header's columns and unit.
-pub fn read(line: [u8], hints: Hints) -> Layout? {
+// What a header's names say, before it's known whether they're enough.
+type Names { separator: Separator, width: Size, columns: Columns, labels: List<(Size, Label)> }
+
+fn names_in(line: [u8]) -> Names? {
   // Windows loggers write the degree sign in Latin-1.
   separator = Separator(csv.guess_separator(line.utf8_lossy()))
-  var columns: Columns = [], width: Size = 0
+  var names = Names { separator, width: 0, columns: [], labels: [] }
   for name in Fields(line.strip_prefix(fields.byte_order_mark) else line, separator) {
     if not fields.is_valid(name) {
       if resembles_header(line) { fail Problem.broken_header }
       return none
     }
 
-    if recognize(name) is some(column) and not is_repeated(columns, column.sensor) {
-      columns.push((width, column))
+    match identify(name) {
+      some(:column(column)) if not is_repeated(names.columns, column.sensor) => {
+        names.columns.push((names.width, column))
+      }
+      some(:label(label)) if names.count(label) < 2 => names.labels.push((names.width, label))
+      else => {}
     }
 
-    width += 1
+    names.width += 1
   }
 
+  names
+}
+
+fn Names.count(self, label: Label) -> Size { @labels.count(((_, found)) => found == label) }
+
+fn Names.find(self, label: Label) -> Size? {
+  if @count(label) > 1 { fail Problem.repeated_label(label) }
+  @labels.first_where(((_, found)) => found == label)?.0
+}
+
+// Returns none if no sensor is named.
+fn Names.layout(self, hints: Hints) -> Layout? {
+  Names { separator, width, columns, .. } = self
   if columns.is_empty() { return none }
 
   // The unit is never guessed, since a cold 100 °F would pass for a hot 100 °C.
@@ -201,6 +248,21 @@ pub fn read(line: [u8], hints: Hints) -> Layout? {
   }
 }
 
+// Returns none if the line isn't a header. One that can't be read has to fail, or the rows below it
+// would be read by an earlier header's columns and unit.
+pub fn read(line: [u8], hints: Hints) -> Layout? { (try names_in(line)).layout(hints) }
+
+// Reads a header for `--merge`.
+pub fn read_timed(line: [u8], hints: Hints) -> TimedLayout {
+  names = names_in(line) else fail Problem.no_header
+  TimedLayout {
+    separator: names.separator,
+    width: names.width,
+    form: :wide(names.layout(hints) else fail Problem.no_header),
+    time: names.find(:time) else fail Problem.no_time,
+  }
+}
+
 // The coolant's unit, if this is a row of units. Such a row has the trims' unit too.
 fn listed_unit(line: [u8], layout: Layout) -> CoolantUnit? {
   cells = line.split(layout.separator)
@@ -211,15 +273,23 @@ fn listed_unit(line: [u8], layout: Layout) -> CoolantUnit? {
 
 // Reads a line that isn't a sound row under the current header. One sensor's name doesn't make it a
 // new header, since a damaged row may have the note "load", and a row of units has "rpm".
-pub fn read_later(line: [u8], current: Layout, hints: Hints) -> Layout? {
+pub fn read_later(line: [u8], current: Layout, hints: Hints, has_time: Bool = false) -> Layout? {
   if resembles_header(line) { return read(line, hints) }
 
   cells = line.split(current.separator)
   if cells.any(cell => fields.thousandths(cell.trim_chars("\"")) is not none) { return none }
 
-  unit = listed_unit(line, current) else return read(line, hints)
+  unit = listed_unit(line, current) else return if has_time { none } else { read(line, hints) }
   if unit != current.coolant_unit { fail Problem.other_coolant_unit }
   none
+}
+
+// Whether a line that isn't a sound row is a new header, for `--merge`.
+pub fn is_timed_header(line: [u8], current: TimedLayout, hints: Hints) -> Bool {
+  time = Fields(line, current.separator).get(current.time) else ""
+  has_time = times.read(time.trim_chars(padding)) is not none
+  :wide(layout) = current.form
+  read_later(line, layout, hints, has_time) is not none
 }
 
 const latin1_degree: u8 = 0xb0
@@ -256,4 +326,11 @@ pub fn check_comment(line: [u8], current: Layout, hints: Hints) {
   if names_other_unit(line, current) { fail Problem.commented_header }
   found = read(line.filter(byte => byte != '"'), hints) catch Problem(_) { return }
   if found is some(layout) and layout != current { fail Problem.commented_header }
+}
+
+pub fn check_timed_comment(line: [u8], current: TimedLayout, hints: Hints) {
+  :wide(layout) = current.form
+  check_comment(line, layout, hints)
+  found = read_timed(line.filter(byte => byte != '"'), hints) catch Problem(_) { return }
+  if found != current { fail Problem.commented_header }
 }

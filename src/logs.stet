@@ -14,6 +14,7 @@ import ./splitting
 import ./summary
 import ./sums { Figure }
 import ./tally { Batch, Counter, SumsTable, Tally, Totals }
+import ./timed { Merger }
 
 spec fn trim_fields(row: Splitter, line: [u8], found: TrimColumns?) -> TrimFields {
   columns = found else return TrimFields { short: [], long: [] }
@@ -86,6 +87,7 @@ pub data Remarks {
   first_damaged: Place? = none,
   has_second_bank: Bool = false,
   lacks_fuel_status: Bool = false,
+  is_merged: Bool = false,
 }
 
 pub data Contents {
@@ -115,28 +117,37 @@ pub fn Contents.add(edit self, later: Contents) {
   if @remarks.first_damaged is none { @remarks.first_damaged = later.remarks.first_damaged }
   if later.remarks.has_second_bank { @remarks.has_second_bank = true }
   if later.remarks.lacks_fuel_status { @remarks.lacks_fuel_status = true }
+  if later.remarks.is_merged { @remarks.is_merged = true }
 }
 
 pub type Reader {
   hints: Hints,
   tally: Tally,
-  remarks: Remarks = Remarks {},
+  remarks: Remarks,
   pub readonly place: Place,
   layout: Layout? = none,
   splitter: Splitter,
   parser: Parser? = none,
+  merger: Merger?,            // With one, it takes every line, and there's no layout or parser.
   unfinished: List<u8> = [],  // the start of a line that the last piece cut off
 }
   // Both readers go by the same header, and so by its unit of temperature.
   claim if @parser is some(parser) { @layout == parser.layout }
   claim if @layout is some(layout) { @splitter.separator == layout.separator }
 
-pub fn Reader.new(file: Str, hints: Hints) -> Reader {
-  Reader { hints, tally: Tally(), place: Place { file, line: 0 }, splitter: Splitter(',') }
+pub fn Reader.new(file: Str, hints: Hints, merges: Bool = false) -> Reader {
+  Reader {
+    hints,
+    tally: Tally(),
+    remarks: Remarks { is_merged: merges },
+    place: Place { file, line: 0 },
+    splitter: Splitter(','),
+    merger: if merges { Merger(hints) } else { none },
+  }
 }
 
 // Adds the next piece of the log, which is the first `size` bytes of a buffer. It has the same
-// effect as `add_line` on each of the log's lines.
+// effect as `add_line`, or `merge_line`, on each of the log's lines.
 pub fn Reader.add_piece(edit self, buffer: [u8], size: Size) {
   require buffer.size >= grid.buffer_size(size)
 
@@ -203,7 +214,19 @@ inline fn Reader.add_batch(edit self, batch: Batch, rows: Rows, wanted: Mask) {
 fn Reader.finish_line(edit self) {
   line = replace(edit @unfinished, [])
   has_mark = @place.line == 0 and line.starts_with(byte_order_mark)
-  @add_line(if has_mark { line[byte_order_mark.size..] } else { line[..] })
+  text = if has_mark { line[byte_order_mark.size..] } else { line[..] }
+  if @merger is none { @add_line(text) } else { @merge_line(text) }
+}
+
+fn Reader.merge_line(edit self, line: [u8]) {
+  @place.line += 1
+  edit merger = @merger else panic("only a reader that merges gets here")
+  found = merger.add_line(line) catch BadRow(bad) {
+    @count_bad_row(bad)
+    return
+  }
+
+  if found is some(reading) { @add_reading(reading) }
 }
 
 // The plain reader, which can take any line.
@@ -237,6 +260,10 @@ fn Reader.add_line(edit self, line: [u8]) {
     return
   }
 
+  @add_reading(reading)
+}
+
+inline fn Reader.add_reading(edit self, reading: Reading) {
   if reading.is_open_loop is none { @remarks.lacks_fuel_status = true }
   @tally.add(reading)
 }
@@ -268,13 +295,22 @@ fn Reader.use_layout(edit self, layout: Layout) {
 
 fn Reader.set_aside(edit self, line: [u8], current: Layout, bad: BadRow) {
   if bad is :incomplete {
-    @remarks.incomplete += 1
+    @count_bad_row(bad)
   } else if header.read_later(line, current, @hints) is some(layout) {
     @use_layout(layout)  // A logger that resumes writes a new header, perhaps with other units.
   } else {
     header.check_damaged_row(line, current)
-    @remarks.damaged += 1
-    if @remarks.first_damaged is none { @remarks.first_damaged = @place }
+    @count_bad_row(bad)
+  }
+}
+
+fn Reader.count_bad_row(edit self, bad: BadRow) {
+  match bad {
+    :incomplete => @remarks.incomplete += 1
+    :damaged => {
+      @remarks.damaged += 1
+      if @remarks.first_damaged is none { @remarks.first_damaged = @place }
+    }
   }
 }
 
@@ -282,7 +318,12 @@ pub fn Reader.finish(edit self) -> Contents {
   claim if succeeds { result.usable == summary.without_frozen(result.totals.sums) }
 
   if not @unfinished.is_empty() { @finish_line() }
-  if @layout is none { fail header.Problem.no_header }
+  if @merger is some(merger) {
+    @remarks.has_second_bank = merger.finish()
+  } else if @layout is none {
+    fail header.Problem.no_header
+  }
+
   totals = @tally.finish()
   Contents { totals, usable: summary.without_frozen(totals.sums), remarks: @remarks }
 }

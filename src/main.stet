@@ -12,6 +12,7 @@ import ./report
 // Averages the fuel trims in a car's CSV logs, and ranks the likely causes of rough running.
 data Options {
   logs: List<cli.File>,        // logs of one car, which are pooled. With none, reads standard input
+  merge: Bool,                 // merge rows by time, for a log that gives one sensor at a time
   banks: BankCount?,           // how many banks the engine has, if the log's columns mislead
   coolant_unit: CoolantUnit?,  // the unit of a coolant column whose name has none
   faults: cli.File?,           // use this table of faults in place of the standard one
@@ -25,8 +26,8 @@ type BankCount = Int where 1 <= it <= 2
 
 type Failure = invalid_input(Text) | read_failed(Text) | write_failed(Text)
 
-fn read_log(file: cli.File?, hints: Hints) -> Contents {
-  var reader = logs.Reader(file?.text() else "standard input", hints)
+fn read_log(file: cli.File?, hints: Hints, merges: Bool) -> Contents {
+  var reader = logs.Reader(file?.text() else "standard input", hints, merges)
   {
     pieces.for_each(file?.path(), (buffer, size) => reader.add_piece(buffer, size))
     reader.finish()
@@ -47,13 +48,13 @@ fn without_repeats(files: [cli.File]) -> List<cli.File> {
 
 // Logs are read on all cores but pooled in order, so the same failure or damaged row is always
 // first.
-fn read_logs(files: [cli.File], hints: Hints) -> Contents {
-  if files.size <= 1 { return read_log(files.first(), hints) }
+fn read_logs(files: [cli.File], hints: Hints, merges: Bool) -> Contents {
+  if files.size <= 1 { return read_log(files.first(), hints, merges) }
   cores.fold(
     files,
     :in_order,
     Contents {},
-    file => read_log(file, hints),
+    file => read_log(file, hints, merges),
     (edit pooled, take contents) => pooled.add(contents),
   )
 }
@@ -78,7 +79,7 @@ fn investigate(options: Options) -> Text {
     has_two_banks: options.banks.map(count => count == 2),
   }
 
-  contents = read_logs(without_repeats(options.logs), hints)
+  contents = read_logs(without_repeats(options.logs), hints, options.merge)
   report.write(contents, known, hints.has_two_banks, options.all)
 }
 

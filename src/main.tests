@@ -430,3 +430,104 @@ test "the report says what it had to assume" with scenarios {
     expect not run_command("lean.csv").stdout.contains("no fuel status")
   })
 }
+
+// The opening paragraph and the table of a merged log's report.
+fn merged_report(log: Str, options: Str = "") -> List<Text> {
+  write_file("log.csv", log)
+  sections(run_command("--merge log.csv {options}".trim()))
+}
+
+const no_status = "Some rows have no fuel status, so open-loop rows may be among those used."
+
+test "a wide log that's mostly blank is merged, as its clock passes the hour" with scenarios {
+  var rows: List<Text> = []
+  for round in 0..42 {
+    if round % 20 == 0 { rows.push(",,158,,,") }
+    (rpm, trim) = if round < 20 { (800, -16) } else { (2600, -3) }
+    status = if round is 20 | 21 { "OL" } else { "CL" }
+    rows.extend(["{rpm},,,,,", ",20,,,,", ",,,{status},,", ",,,,{trim},"])
+    rows.push(",,,,,{round % 2 * 4 - 2}")
+  }
+
+  var log = "time,Engine RPM (rpm),load,Engine Coolant Temperature (°F),fuel_status,ltft1,stft1\n"
+  for number, row in rows {
+    tenths = 502 + 2 * number
+    minute = if tenths < 600 { "9:59" } else { "10:00" }
+    log += "{minute}:{(tenths % 600 / 10).zero_pad(2)}.{tenths % 10}00,{row}\n"
+  }
+
+  with_tool(() => {
+    report = merged_report(log)
+    expect report[0] == "Merged by time. Used 40 of 42 rows. Set aside: 2 in open loop."
+    expect report[1].contains("idle 400-1199 <60% -16.0% ±2.0 rich (20)")
+    expect report[1].contains("revving 2400+ <60% -3.0% ±2.0 normal (20)")
+    expect report[3].starts_with("Likely causes 1. Purge valve stuck open (score 5)")
+  })
+}
+
+test "a value is carried until it's stale, to the thousandth of a second" with scenarios {
+  log = """
+    seconds,rpm,load,coolant_c,fuel_status,stft1,ltft1,stft2,ltft2
+    1799400000,800,20,90,2,,5,,5
+    1799400001,,,,,1,,,
+    1799400002,,,,,,,1,
+    1799400003.0009,,,,,2,,,
+    1799400003.001,,,,,3,,,
+    1799400026,,,,4,,,,
+    1799400029,1500,20,,,1,5,,
+    1799400030,,,,,2,,,
+    1799400030.001,,,,,3,,,
+    1799400031,,,69.9,,,,,
+    1799400031,,,,,1,,,
+    1799400031,,,70,,,,,
+    1799400031.5,,,,,,,1,
+    """
+  with_tool(() => {
+    report = merged_report(log)
+    expect report[0]
+      == "Merged by time. Used 4 of 9 rows. Set aside: 1 from a cold engine (below "
+        + "70 °C), 1 in open loop, 3 with a value missing. {no_status}"
+    expect report[1].contains("idle 400-1199 <60% too few readings (2) too few readings (1)")
+    expect report[1].contains("cruise 1200-2399 <60% too few readings (1) not recorded")
+  })
+}
+
+test "values are forgotten at each log, header, damaged row and step back in time" with scenarios {
+  log = """
+    time,rpm,load,coolant_c,fuel_status,stft1,ltft1
+    10,800,20,90,2,,5
+    10.1,,,N/A,,1,-
+    10.2,,,215,,,
+    10.3,,,,,1,
+    10.4,,,90,,,99.2
+    10.5,,,,,1,
+    10.6,,,,,1,5
+    10.5,800,20,,2,1,5
+    11,,,90,,,
+    soon,,,,,,
+    11.2,800,20,,2,1,5
+    11.3,,,90,,1,
+    time,rpm,load,coolant_c,fuel_status,stft1,ltft1
+    11.4,800,20,,2,1,5
+    11.5,,,90,,1,
+    """
+  with_tool(() => {
+    write_file("b.csv", "time,{names}11.6,800,20,,2,1,5\n")
+    report = merged_report(log, "b.csv")
+    expect report[0]
+      == "Merged by time. Used 4 of 11 rows. Set aside: 6 with a value missing, "
+        + "1 damaged (first at log.csv:11)."
+    expect report[1].contains("idle 400-1199 <60% too few readings (4) creep")
+  })
+}
+
+test "a log can't be merged without exactly one time column" with scenarios {
+  with_tool(() => {
+    expect run_command("--merge lean.csv") == refusal(
+      1,
+      "lean.csv:1: --merge needs a column named time, seconds, time (s) or time (sec)",
+    )
+    expect run_command("--merge", input: "Time (s),seconds,{names}")
+      == refusal(1, "standard input:1: two columns hold the time. Rename the one to ignore")
+  })
+}

@@ -73,7 +73,8 @@ fn rows_used(totals: Totals, remarks: Remarks, omits_frozen: Bool) -> Text {
     (remarks.damaged, "damaged{first}"),
   ]
 
-  var text = "Used {used.with_commas()} of {rows.with_commas()} rows."
+  var text: Text = if remarks.is_merged { "Merged by time. " } else { "" }
+  text += "Used {used.with_commas()} of {rows.with_commas()} rows."
   counts = reasons.filter(((n, _)) => n > 0).map(((n, why)) => "{n.with_commas()} {why}")
   if not counts.is_empty() { text += " Set aside: {counts.join(", ")}." }
   if remarks.lacks_fuel_status {

@@ -1,0 +1,125 @@
+// Reads the lines of a log for `--merge`, and makes its rows into readings.
+import ./engine { Reading }
+import ./fields { Splitter }
+import ./header { CoolantUnit, Hints, Layout, Problem, Sensor, TimedLayout }
+import ./merging { Memory, Row, Value }
+import ./sensors { BadRow }
+import ./times
+
+fn known_or_blank(number: Int?) -> Value {
+  if number is some(value) { :known(value) } else { :blank }
+}
+
+fn coolant_value(field: [u8], unit: CoolantUnit) -> Value {
+  degrees = sensors.coolant(field, unit) else return :blank
+  if sensors.has_failed(degrees, unit) { return :invalid }
+  :known(sensors.whole_celsius(degrees, unit))
+}
+
+fn trim_value(field: [u8]) -> Value {
+  if fields.is_blank(field) { return :blank }
+  :known(sensors.trim_part(field) else return :invalid)
+}
+
+// `unit` is the coolant's.
+fn read_value(sensor: Sensor, field: [u8], unit: CoolantUnit?) -> Value {
+  match sensor {
+    :rpm => known_or_blank(sensors.rpm(field))
+    :load => known_or_blank(sensors.load(field))
+    :coolant => coolant_value(field, unit else fail Problem.no_coolant_unit)
+    :fuel_status => known_or_blank(sensors.is_open_loop(field).map(is_open => Int(is_open)))
+    :stft1 | :ltft1 | :stft2 | :ltft2 => trim_value(field)
+  }
+}
+
+fn column_of(sensor: Sensor, layout: Layout) -> Size? {
+  match sensor {
+    :rpm => layout.rpm
+    :load => layout.load
+    :coolant => layout.coolant
+    :fuel_status => layout.fuel_status
+    :stft1 => layout.banks[0]?.short
+    :ltft1 => layout.banks[0]?.long
+    :stft2 => layout.banks[1]?.short
+    :ltft2 => layout.banks[1]?.long
+  }
+}
+
+fn wide_values(row: Splitter, line: [u8], layout: Layout) -> [Value; 8] {
+  var values = [Value.blank; 8]
+  for sensor in Sensor.all {
+    column = column_of(sensor, layout) else continue
+    values[Int(sensor)] = read_value(sensor, row.field(line, column), layout.coolant_unit)
+  }
+
+  values
+}
+
+pub type Merger {
+  hints: Hints,
+  layout: TimedLayout? = none,
+  splitter: Splitter,
+  memory: Memory,
+  has_second_bank: Bool = false,
+}
+
+pub fn Merger.new(hints: Hints) -> Merger {
+  Merger { hints, splitter: Splitter(','), memory: Memory() }
+}
+
+// Returns none for a line that isn't a reading, and fails with a BadRow for one to set aside.
+pub fn Merger.add_line(edit self, line: [u8]) -> Reading? {
+  if line.trim().is_empty() { return none }
+  if line.trim().starts_with("#") {
+    if @layout is some(layout) { header.check_timed_comment(line, layout, @hints) }
+    return none
+  }
+
+  layout = @layout else {
+    @use_header(line)
+    return none
+  }
+
+  row = @read_line(line, layout) catch BadRow(_) {
+    if header.is_timed_header(line, layout, @hints) {
+      @use_header(line)
+      return none
+    }
+
+    :wide(columns) = layout.form
+    header.check_damaged_row(line, columns)
+    @memory = Memory()
+    fail BadRow.damaged
+  }
+
+  merged = @memory.merge(row)
+  if row.has_short_trim() { merged.reading() } else { none }
+}
+
+fn Merger.use_header(edit self, line: [u8]) {
+  layout = header.read_timed(line, @hints)
+  (@layout, @splitter, @memory) = (layout, Splitter(layout.separator), Memory())
+  :wide(columns) = layout.form
+  if columns.banks[1] is not none { @has_second_bank = true }
+}
+
+fn Merger.read_line(edit self, line: [u8], layout: TimedLayout) -> Row {
+  if @splitter.split(line, layout.width) { return @read_row(line, layout) }
+  if not line.has('"') { fail BadRow.damaged }  // It has too many fields.
+  plain = @splitter.unquote(line, layout.width) else fail BadRow.damaged
+  @read_row(plain, layout)
+}
+
+fn Merger.read_row(self, line: [u8], layout: TimedLayout) -> Row {
+  if @splitter.count() != layout.width { fail BadRow.damaged }
+
+  :wide(columns) = layout.form
+  values = wide_values(@splitter, line, columns)
+  Row { time: times.read(@splitter.field(line, layout.time)) else fail BadRow.damaged, values }
+}
+
+// Returns whether the log has a second bank.
+pub fn Merger.finish(self) -> Bool {
+  if @layout is none { fail Problem.no_header }
+  @has_second_bank
+}
