@@ -34,6 +34,9 @@ pub table Sensor | title: Str                 | spellings: Str  | bank: Str = ""
 // The columns that only `--merge` reads.
 pub table Label | spellings: Str {
   time          | "time seconds times timesec"
+  pid           | "pid"
+  value         | "value"
+  units         | "units"
 }
 
 pub table CoolantUnit | spellings: Str      | letter: u8 | symbol: Str {
@@ -63,7 +66,10 @@ pub data Layout {
   banks: [TrimColumns?; 2],
 }
 
-pub type Form = wide(Layout)
+pub data LongColumns { pid: Size, value: Size, units: Size? }
+
+// A wide row has a column for each sensor, and a long row names the one sensor that it's for.
+pub type Form = wide(Layout) | long(LongColumns)
 
 pub data TimedLayout { separator: Separator, width: Size, time: Size, form: Form }
 
@@ -77,6 +83,10 @@ pub type Problem =
   | other_coolant_unit
   | no_time
   | repeated_label(Label)
+  | never_named(Sensor)
+  | no_row_unit
+  | unknown_row_unit
+  | two_row_units
 
 pub fn Problem.message(self) -> Text {
   match self {
@@ -91,10 +101,16 @@ pub fn Problem.message(self) -> Text {
     }
     :no_time => "--merge needs a column named time, seconds, time (s) or time (sec)"
     :repeated_label(label) => "two columns hold the {label.name}. Rename the one to ignore"
+    :never_named(sensor) => {
+      "no column holds {sensor.title}, and no row's pid names it. If one does, call it {sensor.name}"
+    }
+    :no_row_unit => "this coolant row has no unit. Pass --coolant-unit c or --coolant-unit f"
+    :unknown_row_unit => "this coolant row's unit is neither °C nor °F"
+    :two_row_units => "this coolant row's name and units disagree"
   }
 }
 
-type Column { sensor: Sensor, coolant_unit: CoolantUnit? = none }
+pub data Column { sensor: Sensor, coolant_unit: CoolantUnit? = none }
 
 type Name = column(Column) | label(Label)
 
@@ -144,7 +160,7 @@ fn identify(name: [u8]) -> Name? {
   known
 }
 
-fn recognize(name: [u8]) -> Column? {
+pub fn recognize(name: [u8]) -> Column? {
   if identify(name) is some(:column(column)) { column } else { none }
 }
 
@@ -170,21 +186,25 @@ fn second_bank(columns: Columns, hints: Hints) -> TrimColumns? {
   TrimColumns { short: required(columns, :stft2), long: required(columns, :ltft2) }
 }
 
+// The sensors that every log needs.
+pub const needed_sensors: [Sensor; 5] = [:coolant, :rpm, :load, :stft1, :ltft1]
+
 const name_breaks = ascii_set(",;\t|\r")
 
 // This goes by the names alone, so that it also finds those in a line that isn't valid CSV.
-fn has_name(line: [u8], is_wanted: fn(Column) -> Bool) -> Bool {
+fn has_name(line: [u8], is_wanted: fn(Name) -> Bool) -> Bool {
   var rest = line
   loop {
     end = rest.find_in(name_breaks) else rest.size
-    if recognize(rest[..end]) is some(column) and is_wanted(column) { return true }
+    if identify(rest[..end]) is some(name) and is_wanted(name) { return true }
     rest = rest.slice(end + 1, rest.size) else return false
   }
 }
 
 fn resembles_header(line: [u8]) -> Bool {
   var count = 0
-  has_name(line, column => {
+  has_name(line, name => {
+    :column(column) = name else return false
     count += 1
     count >= 2 or column.coolant_unit is not none
   })
@@ -224,6 +244,21 @@ fn Names.find(self, label: Label) -> Size? {
   @labels.first_where(((_, found)) => found == label)?.0
 }
 
+// A header that has all that a wide one needs is wide, as it is without `--merge`.
+fn Names.are_long(self) -> Bool {
+  @count(:pid) > 0
+    and @count(:value) > 0
+    and not needed_sensors.all(sensor => @columns.any(((_, column)) => column.sensor == sensor))
+}
+
+fn Names.form(self, hints: Hints) -> Form {
+  if @are_long() and @find(:pid) is some(pid) and @find(:value) is some(value) {
+    return :long(LongColumns { pid, value, units: @find(:units) })
+  }
+
+  :wide(@layout(hints) else fail Problem.no_header)
+}
+
 // Returns none if no sensor is named.
 fn Names.layout(self, hints: Hints) -> Layout? {
   Names { separator, width, columns, .. } = self
@@ -258,17 +293,32 @@ pub fn read_timed(line: [u8], hints: Hints) -> TimedLayout {
   TimedLayout {
     separator: names.separator,
     width: names.width,
-    form: :wide(names.layout(hints) else fail Problem.no_header),
+    form: names.form(hints),
     time: names.find(:time) else fail Problem.no_time,
   }
+}
+
+fn read_unit(text: [u8]) -> CoolantUnit? {
+  spelling = spelling_of(text)
+  CoolantUnit.all.first_where(unit => unit.spellings.words().has(spelling))
+}
+
+// The unit of a long row for the coolant, whose pid is `named`.
+pub fn row_unit(named: Column, units: [u8], hints: Hints) -> CoolantUnit {
+  if fields.is_blank(units) {
+    return named.coolant_unit else hints.coolant_unit else fail Problem.no_row_unit
+  }
+
+  unit = read_unit(units) else fail Problem.unknown_row_unit
+  if named.coolant_unit == unit.other() { fail Problem.two_row_units }
+  unit
 }
 
 // The coolant's unit, if this is a row of units. Such a row has the trims' unit too.
 fn listed_unit(line: [u8], layout: Layout) -> CoolantUnit? {
   cells = line.split(layout.separator)
   if not cells.any(cell => cell.has('%') or spelling_of(cell) is "pct" | "percent") { return none }
-  spelling = spelling_of(try cells.get(layout.coolant))
-  CoolantUnit.all.first_where(unit => unit.spellings.words().has(spelling))
+  read_unit(try cells.get(layout.coolant))
 }
 
 // Reads a line that isn't a sound row under the current header. One sensor's name doesn't make it a
@@ -284,12 +334,35 @@ pub fn read_later(line: [u8], current: Layout, hints: Hints, has_time: Bool = fa
   none
 }
 
-// Whether a line that isn't a sound row is a new header, for `--merge`.
+// A field of any line, without its quotes. It's empty if the line is too short.
+fn bare_field(line: [u8], separator: Separator, column: Size) -> [u8] {
+  (Fields(line, separator).get(column) else return "").trim_chars(padding)
+}
+
+// A long row may name its own sensor twice, as `Engine RPM,800,rpm` does.
+fn has_different_names(line: [u8]) -> Bool {
+  var first: Name? = none
+  has_name(line, name => {
+    if first is none { first = name }
+    first != name
+  })
+}
+
+// Whether a line is a new header, for `--merge`. Below a wide one, only ask this of a line that
+// isn't a sound row.
 pub fn is_timed_header(line: [u8], current: TimedLayout, hints: Hints) -> Bool {
-  time = Fields(line, current.separator).get(current.time) else ""
-  has_time = times.read(time.trim_chars(padding)) is not none
-  :wide(layout) = current.form
-  read_later(line, layout, hints, has_time) is not none
+  has_time = times.read(bare_field(line, current.separator, current.time)) is not none
+  match current.form {
+    :wide(layout) => {
+      [Label.pid, :value].all(label => has_name(line, name => name == :label(label)))
+        or read_later(line, layout, hints, has_time) is not none
+    }
+    :long(columns) => {
+      not has_time
+        and not fields.is_numeral(bare_field(line, current.separator, columns.value))
+        and has_different_names(line)
+    }
+  }
 }
 
 const latin1_degree: u8 = 0xb0
@@ -317,7 +390,7 @@ const comment_marks = ascii_set("# \t")
 fn names_other_unit(comment: [u8], current: Layout) -> Bool {
   other = Column { sensor: :coolant, coolant_unit: current.coolant_unit.other() }
   Fields(comment.trim_chars(comment_marks), current.separator).any(name => recognize(name) == other)
-    or has_name(comment, column => column == other)
+    or has_name(comment, name => name == :column(other))
 }
 
 // A header whose first name starts with # looks the same as one that was commented out. So it's
@@ -329,8 +402,7 @@ pub fn check_comment(line: [u8], current: Layout, hints: Hints) {
 }
 
 pub fn check_timed_comment(line: [u8], current: TimedLayout, hints: Hints) {
-  :wide(layout) = current.form
-  check_comment(line, layout, hints)
+  if current.form is :wide(layout) { check_comment(line, layout, hints) }
   found = read_timed(line.filter(byte => byte != '"'), hints) catch Problem(_) { return }
   if found != current { fail Problem.commented_header }
 }

@@ -319,7 +319,8 @@ pub fn Reader.finish(edit self) -> Contents {
 
   if not @unfinished.is_empty() { @finish_line() }
   if @merger is some(merger) {
-    @remarks.has_second_bank = merger.finish()
+    merger.finish()
+    @remarks.has_second_bank = merger.has_second_bank()
   } else if @layout is none {
     fail header.Problem.no_header
   }

@@ -35,7 +35,8 @@ fn read_log(file: cli.File?, hints: Hints, merges: Bool) -> Contents {
     match e {
       io.Error(error) => fail Failure.read_failed(error.unquoted())
       header.Problem(problem) => {
-        fail Failure.invalid_input(located(reader.place.file, reader.place.line, problem.message()))
+        line = if problem is :never_named(_) { 0 } else { reader.place.line }
+        fail Failure.invalid_input(located(reader.place.file, line, problem.message()))
       }
     }
   }
@@ -59,7 +60,7 @@ fn read_logs(files: [cli.File], hints: Hints, merges: Bool) -> Contents {
   )
 }
 
-// An empty file has no line to point at.
+// An empty file has no line to point at, and nor has a sensor that no row names.
 fn located(file: Str, line: Size, message: Str) -> Text {
   if line == 0 { "{file}: {message}" } else { "{file}:{line}: {message}" }
 }

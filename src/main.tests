@@ -531,3 +531,77 @@ test "a log can't be merged without exactly one time column" with scenarios {
       == refusal(1, "standard input:1: two columns hold the time. Rename the one to ignore")
   })
 }
+
+test "a long log is merged, with a bank for each that it names" with scenarios {
+  var rows: List<Text> = ["Engine coolant temperature;69;℃"]
+  for round in 0..23 {
+    if round is 3 | 13 { rows.push("Engine coolant temperature;88;℃") }
+    rows.extend(["Engine RPM;{760 + round};rpm", "Calculated engine load value;22.4;%"])
+    if round % 5 == 0 { rows.push("Vehicle speed;0;km/h") }
+    for (bank, long, short) in [(1, 18, round % 2 * 4 - 1), (2, 17, 2 - round % 2 * 2)] {
+      rows.push("Long term fuel % trim - Bank {bank};{long};%")
+      rows.push("Short term fuel % trim - Bank {bank};{short};%")
+    }
+  }
+
+  var log = "\"SECONDS\";\"PID\";\"VALUE\";\"UNITS\";\n"
+  for number, row in rows {
+    time = "{54_000 + (number + 1) / 8}.{((number + 1) % 8 * 125).zero_pad(3)}"
+    log += "\"{time}\";\"{row.replace(";", `";"`)}\";\n"
+  }
+
+  with_tool(() => {
+    report = merged_report(log)
+    expect report[0]
+      == "Merged by time. Used 40 of 46 rows. Set aside: 6 from a cold engine "
+        + "(below 70 °C). {no_status}"
+    expect report[1].contains("idle 400-1199 <60% +19.0% ±2.0 lean (20) +18.0% ±1.0 lean (20)")
+    expect report[3].starts_with("Likely causes 1. Vacuum leak, both banks (score 5)")
+  })
+}
+
+test "each of a long log's coolant rows has its own unit" with scenarios {
+  log = """
+    time,pid,value,units
+    1.0,Engine RPM,800,rpm
+    1.1,load,20,%
+    1.2,ltft1,5,%
+    1.3,coolant,100,°F
+    1.4,stft1,1,%
+    1.5,coolant,100,°C
+    0.2,Battery voltage,NO DATA,V
+    1.6,stft1,1,%
+    1.7,coolant,157,
+    1.8,stft1,1,%
+    1.9,coolant_c,90,
+    2.0,stft1,2,%
+    2.1,Engine RPM,NO DATA,rpm
+    2.2,stft1,1,%
+    """
+  with_tool(() => {
+    expect merged_report(log, "--coolant-unit f")[0]
+      == "Merged by time. Used 2 of 6 rows. Set "
+        + "aside: 2 from a cold engine (below 70 °C), 1 with a value missing, 1 damaged (first at "
+        + "log.csv:14). {no_status}"
+  })
+}
+
+const long_log = "time,pid,value,units\n1.0,rpm,800,rpm\n1.1,load,20,%\n1.2,coolant,100,°C\n"
+  + "1.3,ltft1,5,%\n1.4,stft1,1,%\n"
+
+test "a long log is refused at a coolant row with no unit, or for a sensor it lacks"
+    with scenarios {
+  with_tool(() => {
+    write_file("log.csv", long_log.replace("°C", ""))
+    expect run_command("--merge log.csv") == refusal(
+      1,
+      "log.csv:4: this coolant row has no unit. Pass --coolant-unit c or --coolant-unit f",
+    )
+
+    write_file("log.csv", long_log.replace("load", "Last"))
+    expect run_command("--merge log.csv") == refusal(
+      1,
+      "log.csv: no column holds engine load, and no row's pid names it. If one does, call it load",
+    )
+  })
+}

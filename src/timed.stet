@@ -1,7 +1,7 @@
 // Reads the lines of a log for `--merge`, and makes its rows into readings.
 import ./engine { Reading }
 import ./fields { Splitter }
-import ./header { CoolantUnit, Hints, Layout, Problem, Sensor, TimedLayout }
+import ./header { CoolantUnit, Hints, Layout, LongColumns, Problem, Sensor, TimedLayout }
 import ./merging { Memory, Row, Value }
 import ./sensors { BadRow }
 import ./times
@@ -60,7 +60,7 @@ pub type Merger {
   layout: TimedLayout? = none,
   splitter: Splitter,
   memory: Memory,
-  has_second_bank: Bool = false,
+  is_named: [Bool; 8] = [false; 8],  // by sensor, in any wide header or long row
 }
 
 pub fn Merger.new(hints: Hints) -> Merger {
@@ -80,18 +80,27 @@ pub fn Merger.add_line(edit self, line: [u8]) -> Reading? {
     return none
   }
 
-  row = @read_line(line, layout) catch BadRow(_) {
-    if header.is_timed_header(line, layout, @hints) {
-      @use_header(line)
-      return none
+  // Read as a long row, a header would pass for another sensor's.
+  if layout.form is :long(_) and header.is_timed_header(line, layout, @hints) {
+    @use_header(line)
+    return none
+  }
+
+  found = @read_line(line, layout) catch BadRow(_) {
+    if layout.form is :wide(columns) {
+      if header.is_timed_header(line, layout, @hints) {
+        @use_header(line)
+        return none
+      }
+
+      header.check_damaged_row(line, columns)
     }
 
-    :wide(columns) = layout.form
-    header.check_damaged_row(line, columns)
     @memory = Memory()
     fail BadRow.damaged
   }
 
+  row = try found
   merged = @memory.merge(row)
   if row.has_short_trim() { merged.reading() } else { none }
 }
@@ -99,27 +108,54 @@ pub fn Merger.add_line(edit self, line: [u8]) -> Reading? {
 fn Merger.use_header(edit self, line: [u8]) {
   layout = header.read_timed(line, @hints)
   (@layout, @splitter, @memory) = (layout, Splitter(layout.separator), Memory())
-  :wide(columns) = layout.form
-  if columns.banks[1] is not none { @has_second_bank = true }
+  :wide(columns) = layout.form else return
+  for sensor in Sensor.all {
+    if column_of(sensor, columns) is not none { @is_named[Int(sensor)] = true }
+  }
 }
 
-fn Merger.read_line(edit self, line: [u8], layout: TimedLayout) -> Row {
+// Returns none for another sensor's row.
+fn Merger.read_line(edit self, line: [u8], layout: TimedLayout) -> Row? {
   if @splitter.split(line, layout.width) { return @read_row(line, layout) }
   if not line.has('"') { fail BadRow.damaged }  // It has too many fields.
   plain = @splitter.unquote(line, layout.width) else fail BadRow.damaged
   @read_row(plain, layout)
 }
 
-fn Merger.read_row(self, line: [u8], layout: TimedLayout) -> Row {
+fn Merger.read_row(edit self, line: [u8], layout: TimedLayout) -> Row? {
   if @splitter.count() != layout.width { fail BadRow.damaged }
 
-  :wide(columns) = layout.form
-  values = wide_values(@splitter, line, columns)
+  values = match layout.form {
+    :wide(columns) => wide_values(@splitter, line, columns)
+    :long(columns) => try @long_values(line, columns)
+  }
+
   Row { time: times.read(@splitter.field(line, layout.time)) else fail BadRow.damaged, values }
 }
 
-// Returns whether the log has a second bank.
-pub fn Merger.finish(self) -> Bool {
+fn Merger.long_values(edit self, line: [u8], columns: LongColumns) -> [Value; 8]? {
+  named = try header.recognize(@splitter.field(line, columns.pid))
+  sensor = named.sensor
+  if sensor is :stft2 | :ltft2 and @hints.has_two_banks == false { return none }
+  @is_named[Int(sensor)] = true
+
+  units: [u8] = if columns.units is some(column) { @splitter.field(line, column) } else { "" }
+  unit: CoolantUnit? = if sensor is :coolant { header.row_unit(named, units, @hints) } else { none }
+  var values = [Value.blank; 8]
+  values[Int(sensor)] = read_value(sensor, @splitter.field(line, columns.value), unit)
+  values
+}
+
+pub fn Merger.has_second_bank(self) -> Bool {
+  @is_named[Int(Sensor.stft2)] or @is_named[Int(Sensor.ltft2)]
+}
+
+// Only at its end is it known whether a long log lacks a sensor.
+pub fn Merger.finish(self) {
   if @layout is none { fail Problem.no_header }
-  @has_second_bank
+  var needed = copy header.needed_sensors[..]
+  if @has_second_bank() { needed.extend([:stft2, :ltft2]) }
+  for sensor in needed {
+    if not @is_named[Int(sensor)] { fail Problem.never_named(sensor) }
+  }
 }
