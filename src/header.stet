@@ -66,6 +66,9 @@ pub data Layout {
   banks: [TrimColumns?; 2],
 }
 
+// Without `--merge`, a time column only earns a hint.
+pub data Header { layout: Layout, has_time_column: Bool }
+
 pub data LongColumns { pid: Size, value: Size, units: Size? }
 
 // A wide row has a column for each sensor, and a long row names the one sensor that it's for.
@@ -81,6 +84,7 @@ pub type Problem =
   | repeated(Sensor)
   | no_coolant_unit
   | other_coolant_unit
+  | needs_merge
   | no_time
   | repeated_label(Label)
   | never_named(Sensor)
@@ -99,6 +103,7 @@ pub fn Problem.message(self) -> Text {
     :other_coolant_unit => {
       "this row gives the coolant another unit than its header or --coolant-unit"
     }
+    :needs_merge => "this log gives one sensor at a time, by its pid and value. Pass --merge"
     :no_time => "--merge needs a column named time, seconds, time (s) or time (sec)"
     :repeated_label(label) => "two columns hold the {label.name}. Rename the one to ignore"
     :never_named(sensor) => {
@@ -263,6 +268,7 @@ fn Names.form(self, hints: Hints) -> Form {
 fn Names.layout(self, hints: Hints) -> Layout? {
   Names { separator, width, columns, .. } = self
   if columns.is_empty() { return none }
+  if @are_long() { fail Problem.needs_merge }
 
   // The unit is never guessed, since a cold 100 °F would pass for a hot 100 °C.
   coolant = required(columns, :coolant)
@@ -283,9 +289,20 @@ fn Names.layout(self, hints: Hints) -> Layout? {
   }
 }
 
+fn Names.header(self, hints: Hints) -> Header? {
+  Header { layout: try @layout(hints), has_time_column: @count(:time) > 0 }
+}
+
 // Returns none if the line isn't a header. One that can't be read has to fail, or the rows below it
 // would be read by an earlier header's columns and unit.
 pub fn read(line: [u8], hints: Hints) -> Layout? { (try names_in(line)).layout(hints) }
+
+// A log's first line has to be a header.
+pub fn read_first(line: [u8], hints: Hints) -> Header {
+  names = names_in(line) else fail Problem.no_header
+  if names.are_long() { fail Problem.needs_merge }
+  names.header(hints) else fail Problem.no_header
+}
 
 // Reads a header for `--merge`.
 pub fn read_timed(line: [u8], hints: Hints) -> TimedLayout {
@@ -323,15 +340,18 @@ fn listed_unit(line: [u8], layout: Layout) -> CoolantUnit? {
 
 // Reads a line that isn't a sound row under the current header. One sensor's name doesn't make it a
 // new header, since a damaged row may have the note "load", and a row of units has "rpm".
-pub fn read_later(line: [u8], current: Layout, hints: Hints, has_time: Bool = false) -> Layout? {
-  if resembles_header(line) { return read(line, hints) }
+pub fn read_later(line: [u8], current: Layout, hints: Hints, has_time: Bool = false) -> Header? {
+  if resembles_header(line) { return (try names_in(line)).header(hints) }
 
   cells = line.split(current.separator)
   if cells.any(cell => fields.thousandths(cell.trim_chars("\"")) is not none) { return none }
 
-  unit = listed_unit(line, current) else return if has_time { none } else { read(line, hints) }
-  if unit != current.coolant_unit { fail Problem.other_coolant_unit }
-  none
+  if listed_unit(line, current) is some(unit) {
+    if unit != current.coolant_unit { fail Problem.other_coolant_unit }
+    return none
+  }
+
+  if has_time { none } else { (try names_in(line)).header(hints) }
 }
 
 // A field of any line, without its quotes. It's empty if the line is too short.

@@ -4,7 +4,7 @@ import ./batches { Parser, Rows }
 import ./engine { Reading, Trim }
 import ./fields { Splitter, byte_order_mark }
 import ./grid
-import ./header { Hints, Layout, TrimColumns }
+import ./header { Header, Hints, Layout, TrimColumns }
 import ./lanes { Mask, first_lanes }
 import ./lines { Lines }
 import ./meaning { Row, TrimFields }
@@ -87,6 +87,7 @@ pub data Remarks {
   first_damaged: Place? = none,
   has_second_bank: Bool = false,
   lacks_fuel_status: Bool = false,
+  has_time_column: Bool = false,  // only noted without `--merge`
   is_merged: Bool = false,
 }
 
@@ -117,6 +118,7 @@ pub fn Contents.add(edit self, later: Contents) {
   if @remarks.first_damaged is none { @remarks.first_damaged = later.remarks.first_damaged }
   if later.remarks.has_second_bank { @remarks.has_second_bank = true }
   if later.remarks.lacks_fuel_status { @remarks.lacks_fuel_status = true }
+  if later.remarks.has_time_column { @remarks.has_time_column = true }
   if later.remarks.is_merged { @remarks.is_merged = true }
 }
 
@@ -251,7 +253,7 @@ fn Reader.add_line(edit self, line: [u8]) {
   }
 
   layout = @layout else {
-    @use_layout(header.read(line, @hints) else fail header.Problem.no_header)
+    @use_header(header.read_first(line, @hints))
     return
   }
 
@@ -286,18 +288,20 @@ fn read_line(edit splitter: Splitter, line: [u8], layout: Layout) -> Reading {
   read_row(splitter, plain, layout)
 }
 
-fn Reader.use_layout(edit self, layout: Layout) {
+fn Reader.use_header(edit self, found: Header) {
+  layout = found.layout
   if @layout != layout { @parser = Parser(layout) }
   @layout = layout
   @splitter = Splitter(layout.separator)
   if layout.banks[1] is not none { @remarks.has_second_bank = true }
+  if found.has_time_column { @remarks.has_time_column = true }
 }
 
 fn Reader.set_aside(edit self, line: [u8], current: Layout, bad: BadRow) {
   if bad is :incomplete {
     @count_bad_row(bad)
-  } else if header.read_later(line, current, @hints) is some(layout) {
-    @use_layout(layout)  // A logger that resumes writes a new header, perhaps with other units.
+  } else if header.read_later(line, current, @hints) is some(found) {
+    @use_header(found)  // A logger that resumes writes a new header, perhaps with other units.
   } else {
     header.check_damaged_row(line, current)
     @count_bad_row(bad)

@@ -605,3 +605,48 @@ test "a long log is refused at a coolant row with no unit, or for a sensor it la
     )
   })
 }
+
+test "without --merge, the refusal of a long header names it" with scenarios {
+  (log, line) = each((long_log, 1), ("pid;value\n", 1), ("{names}time,pid,value,load\n", 2))
+  with_tool(() => {
+    expect run_command("", input: log) == refusal(
+      1,
+      "standard input:{line}: this log gives one sensor at a time, by its pid and value. Pass --merge",
+    )
+  })
+}
+
+test "without --merge, a later long header is still a damaged row" with scenarios {
+  with_tool(() => {
+    expect run_command("", input: "{names}time,pid,value,units\n{lean_idle}").stdout
+      .starts_with("Used 20 of 21 rows. Set aside: 1 damaged (first at standard input:2).\n")
+  })
+}
+
+const merge_hint = "If the logger writes one sensor at a time, pass --merge."
+const sparse_log = "time,{names}1.0,800,20,,,,\n1.1,,,90,2,,\n1.2,,,,,1,5\n"
+
+test "a log with times and no usable row gets a hint to merge" with scenarios {
+  with_tool(() => {
+    expect sections(run_command("", input: sparse_log))[0]
+      == "Used 0 of 3 rows. Set aside: 3 with a value missing. {merge_hint}"
+  })
+}
+
+test "the hint goes by all the logs, and needs each of its three reasons" with scenarios {
+  (options, first, second, is_hinted) = each(
+    ("", "{names},,,,,\n", "{names}time,{names}", true),
+    ("", "time,seconds,{names}", "{names},,,,,\n800,20,30,2,1,1\n", true),
+    ("", sparse_log, names + lean_idle, false),
+    ("", sparse_log.replace("time", "clock"), names, false),
+    ("", "time,{names}1,800,20,30,2,1,1\noops\n", names, false),
+    (" --merge", sparse_log.replace("1.2", "9"), "time,{names}", false),
+  )
+
+  with_tool(() => {
+    write_file("a", first)
+    write_file("b", second)
+    result = run_command("a b{options}")
+    expect result.exit_code == 0 and sections(result)[0].ends_with(merge_hint) == is_hinted
+  })
+}

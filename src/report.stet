@@ -82,6 +82,10 @@ fn rows_used(totals: Totals, remarks: Remarks, omits_frozen: Bool) -> Text {
   }
 
   if omits_frozen { text += " Trims that never moved in a log were left out." }
+  if used == 0 and remarks.incomplete > 0 and remarks.has_time_column {
+    text += " If the logger writes one sensor at a time, pass --merge."
+  }
+
   paragraph("", text)
 }
 
