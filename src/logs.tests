@@ -1,7 +1,8 @@
 import sim
 import ./engine { Condition, Unusable }
 import ./header { CoolantUnit }
-import ./trips { any_log, damaged }
+import ./polls { any_polled_log }
+import ./trips { any_complete_log, any_log, damaged }
 import ./sums { Sums }
 
 const names = "rpm,load,coolant_c,fuel_status,stft1,ltft1,stft2,ltft2"
@@ -336,5 +337,71 @@ test "a line's empty fields take no memory, whatever kind of line it is" {
   usual = growth(start, "\0", end)
   for separator in [",", ";", "\t", "|", "\r"] {
     expect growth(start, separator, end) <= usual * 5 / 4
+  }
+}
+
+fn merge_log(text: [u8], hints: Hints = Hints {}, piece_size: Size = 100_000) -> Contents {
+  var reader = Reader("log", hints, merges: true)
+  reader.add_pieces(text, piece_size)
+  reader.finish()
+}
+
+fn Remarks.counts(self) -> (Size, Size, Bool) { (@incomplete, @damaged, @lacks_fuel_status) }
+
+test "a merged log is read as the rows that a slow search fills in" (seed: u64, cut: u8) {
+  (log, filled) = any_polled_log(seed)
+  trace(log)
+  written = ["", "\u{feff}"][cut % 2] + log.replace("\n", ["\n", "\r\n"][cut / 2 % 2])
+  (found, expected) = (merge_log(written, piece_size: 20 + Int(cut)), read_log(filled))
+  expect found.totals == expected.totals
+  expect found.remarks.counts() == expected.remarks.counts()
+}
+
+test "those logs have plenty of rows that are used, and that are cold" {
+  var pooled = Contents {}
+  for seed in 0..20 { pooled.add(merge_log(any_polled_log(u64(seed)).0)) }
+  expect pooled.totals.readings - pooled.totals.unusable.sum() >= 50
+  expect pooled.totals.unusable[Int(Unusable.cold)] >= 25
+}
+
+test "merging changes no sum of a log that has every value" (seed: u64, hints: Hints) {
+  log = any_complete_log(seed)
+  trace(log)
+  (merged, plain) = (merge_log(log, hints), read_log(log, hints))
+  expect (merged.totals, merged.usable) == (plain.totals, plain.usable)
+  expect merged.remarks.has_second_bank == plain.remarks.has_second_bank
+}
+
+test "a polled log with damaged bytes is read or refused alike, however it's cut" (
+  seed: u64,
+  hints: Hints,
+  cut: u8,
+) {
+  bytes = damaged(any_polled_log(seed).0, seed)
+  [whole, in_pieces] = [100_000, 20 + Int(cut)].map(size => {
+    Outcome.accepted(merge_log(bytes, hints, size)) catch problem {
+      :refused(problem, Place { file: "log", line: 0 })
+    }
+  }) else panic("there are two sizes")
+
+  expect whole == in_pieces
+}
+
+// Under the first header, or with its last temperature, the later rows would pass for warm ones.
+test "a cold row adds to no sum when it's merged, however the header above it is marred" {
+  warm = each(
+    "time,rpm,load,ect_c,stft1,ltft1\n7,800,20,90,1,2\n",
+    "time,pid,value,units\n7,rpm,800,\n7,load,20,\n7,ect,90,C\n7,ltft1,2,\n7,stft1,1,\n",
+  )
+
+  (later, rows) = each(
+    ("time,rpm,load,ect_f,stft1,ltft1", "8,800,20,100,,25\n8,,,,1,\n"),
+    ("time,pid,value,units", "8,ect,100,F\n8,stft1,9,\n"),
+    ("time,value,pid,units", "8,100,ect,F\n8,9,stft1,\n"),
+  )
+
+  for marred in marred_headers(later) {
+    contents = merge_log("{warm}{marred}\n{rows}") catch _ { continue }
+    expect (marred, contents.totals.sums) == (marred, merge_log(warm).totals.sums)
   }
 }

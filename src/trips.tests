@@ -131,6 +131,27 @@ pub fn any_log(seed: u64, most_rows: Size = 150) -> Text {
   log
 }
 
+// Every row has a time and every value, though the times are in no order.
+pub fn any_complete_log(seed: u64) -> Text {
+  var rng = random.new(seed), log = ""
+  for _ in 0..=rng.below(3) {
+    var style = any_style(edit rng)
+    style.names.insert(rng.below(style.names.size + 1), "time")
+    log += style.line(style.names)
+    for _ in 0..rng.below(60) {
+      log += style.line(style.names.map(name => {
+        if name == "time" {
+          style.number(edit rng, 0, 5)
+        } else {
+          style.usual_field(edit rng, name)
+        }
+      }))
+    }
+  }
+
+  log
+}
+
 // Overwrites, drops and adds bytes anywhere after the first line, even ones that aren't UTF-8.
 pub fn damaged(log: Str, seed: u64) -> List<u8> {
   var rng = random.new(seed), bytes = copy log.bytes
