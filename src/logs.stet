@@ -221,6 +221,13 @@ fn Reader.finish_line(edit self) {
 }
 
 fn Reader.merge_line(edit self, line: [u8]) {
+  // No condition's sums change unless the latest temperature is fresh and warm.
+  claim if succeeds and @merger is some(after) and not after.is_warm() {
+    every counter: Counter {
+      if counter is :trims(_, _, _) { @tally.value(counter) == (old @tally).value(counter) }
+    }
+  }
+
   @place.line += 1
   edit merger = @merger else panic("only a reader that merges gets here")
   found = merger.add_line(line) catch BadRow(bad) {

@@ -2,7 +2,9 @@
 import ./engine { Reading }
 import ./fields { Splitter }
 import ./header { CoolantUnit, Hints, Layout, LongColumns, Problem, Sensor, TimedLayout }
+import ./meaning
 import ./merging { Memory, Row, Value }
+import ./numerals { in_thousandths, is_below, is_number }
 import ./sensors { BadRow }
 import ./times
 
@@ -11,12 +13,39 @@ fn known_or_blank(number: Int?) -> Value {
 }
 
 fn coolant_value(field: [u8], unit: CoolantUnit) -> Value {
+  spec text = field.trim()
+  spec warm = if unit is :c { 70 } else { 158 }
+  spec top = if unit is :c { 215 } else { 419 }
+  claim succeeds == meaning.is_sound(text, -40, top)
+  claim if succeeds {
+    match result {
+      :blank => meaning.is_blank(text)
+      :invalid => is_number(text) and in_thousandths(text) == 1000 * top
+      :known(degrees) => {
+        is_number(text)
+          and in_thousandths(text) < 1000 * top
+          and (degrees < 70) == is_below(text, warm)
+      }
+    }
+  }
+
+  proof numerals.decimals_cross_no_limit(text, warm)
   degrees = sensors.coolant(field, unit) else return :blank
   if sensors.has_failed(degrees, unit) { return :invalid }
   :known(sensors.whole_celsius(degrees, unit))
 }
 
 fn trim_value(field: [u8]) -> Value {
+  spec text = field.trim()
+  claim succeeds == meaning.is_sound(text, -100, 100)
+  claim if succeeds {
+    match result {
+      :blank => meaning.is_blank(text)
+      :invalid => is_number(text) and not meaning.is_trim(text)
+      :known(trim) => meaning.is_trim(text) and trim == in_thousandths(text)
+    }
+  }
+
   if fields.is_blank(field) { return :blank }
   :known(sensors.trim_part(field) else return :invalid)
 }
@@ -64,11 +93,20 @@ pub type Merger {
 }
 
 pub fn Merger.new(hints: Hints) -> Merger {
+  claim result.memory.rows.is_empty()
+
   Merger { hints, splitter: Splitter(','), memory: Memory() }
+}
+
+pub spec fn Merger.is_warm(self) -> Bool {
+  merging.merged_number(@memory.rows, :coolant) is some(degrees) and degrees >= 70
 }
 
 // Returns none for a line that isn't a reading, and fails with a BadRow for one to set aside.
 pub fn Merger.add_line(edit self, line: [u8]) -> Reading? {
+  claim if succeeds and result is some(reading) { merging.is_merged_from(reading, @memory.rows) }
+  claim if fails BadRow.damaged { @memory.rows.is_empty() }
+
   if line.trim().is_empty() { return none }
   if line.trim().starts_with("#") {
     if @layout is some(layout) { header.check_timed_comment(line, layout, @hints) }
@@ -100,12 +138,12 @@ pub fn Merger.add_line(edit self, line: [u8]) -> Reading? {
     fail BadRow.damaged
   }
 
-  row = try found
-  merged = @memory.merge(row)
-  if row.has_short_trim() { merged.reading() } else { none }
+  @memory.add(try found)
 }
 
 fn Merger.use_header(edit self, line: [u8]) {
+  claim if succeeds { @memory.rows.is_empty() }
+
   layout = header.read_timed(line, @hints)
   (@layout, @splitter, @memory) = (layout, Splitter(layout.separator), Memory())
   :wide(columns) = layout.form else return
