@@ -74,14 +74,15 @@
 - A fuel status that can't be read damages its row, whatever else the row lacks.
 - With `--banks 1`, bank 2's sensors are other sensors.
 - A long row with the wrong number of fields, or a stray quote, is damaged whichever sensor it's for, and
-  names none. Any other row names its sensor, even if it has no value or is damaged.
+  names none. Any other row names its sensor, even if its time or value is missing or can't be read.
 - The sensors that a log names are those of all its long rows and wide headers together.
 - `-`, `N/A` and `NaN` in `units` are no unit. Only the coolant's `units` are read.
 - Below a long header, a line is a header if it has two different names of sensors or of the long form's
   columns, unless it has a readable time, or a number for its value.
-- Below a wide header, a line that has `pid` and `value` is a header too, and one with a readable time
-  counts as a row of numbers.
-- A comment that's a different header of either form is refused.
-- Without `--merge`, a long header is refused if it's the first, and is a damaged row if it comes later.
+- Below a wide header, a line that has `pid` and `value` is a header too. One that has a readable time
+  isn't made a header by a single sensor's name.
+- A comment that could be read as a different header, of either form, is refused.
+- Without `--merge`, a long header is refused if it's the first or names a sensor. Any other is a
+  damaged row.
 - Without `--merge`, if no row was used, some had a value missing and some header has a time column, the
   opening paragraph ends by suggesting `--merge`.

@@ -28,7 +28,7 @@ When no drive would settle a contradiction between the leading faults, the repor
 and then any condition that could still change which comes first.
 
 Logs are pooled, so don't mix those from before and after a repair. `--help` lists the options. The
-exit code is 0 after any report, 1 for a header or a table that's refused, 2 for a wrong option or a
+exit code is 0 after any report, 1 for a log or a table that's refused, 2 for a wrong option or a
 file that can't be read, and 3 if output was lost.
 
 ## Logs
@@ -65,6 +65,44 @@ unit's sign in the coolant's column, or if a comment names that column with the 
 - A name that's repeated is read once, but a copy of a log, or another spelling of its path, counts
   again.
 
+## Logs that give one sensor at a time
+
+An adapter polls one sensor at a time, and many apps log it that way. `--merge` reads two forms of such
+a log. **Wide** has the columns above, mostly blank:
+
+    time,rpm,load,coolant_c,stft1,ltft1
+    9:59:50.2,,,90,,
+    9:59:50.4,812,,,,
+    9:59:50.6,,22,,,
+    9:59:50.8,,,,,18
+    9:59:51.0,,,,-1,
+
+**Long** has the columns `pid`, `value` and optionally `units`:
+
+    "SECONDS";"PID";"VALUE";"UNITS"
+    "12.4";"Engine coolant temperature";"90";"°C"
+    "12.5";"Engine RPM";"812";"rpm"
+    "12.6";"Calculated engine load value";"22";"%"
+    "12.7";"Long term fuel % trim - Bank 1";"18";"%"
+    "12.8";"Short term fuel % trim - Bank 1";"-1";"%"
+
+`pid` takes the names that columns do, and rows for other sensors are skipped. The sensors that a log
+names count as its columns. A coolant row's unit comes from `units` or its name, or else from
+`--coolant-unit`. The log is refused at a row that has none, an unknown one, or two that disagree.
+
+Both forms need exactly one column named `time`, `seconds`, `time (s)` or `time (sec)`, and a later header
+may be of either. A time is `H:MM:SS` or up to ten digits of seconds, and three of its decimals count. A
+row whose time or value can't be read is damaged.
+
+Each row with a short-term trim is one reading, and the report counts only those and damaged rows. A value
+that it lacks comes from the latest row that gave one, if that's at most 3 seconds older, or 30 for the
+coolant. A short-term trim is never carried. A coolant at the top of its scale, or a trim of 99% to 100%
+either way, wipes that sensor's value. All values are forgotten at each log, header and damaged row, and
+when the time goes back.
+
+**Limit.** A carried value may date from just before a change of speed or load, so a slow adapter in
+stop-and-go traffic can make a trim look erratic.
+
 ## The table of faults
 
 The table has 13 faults, and its first lines explain its format and scoring. To use your own:
@@ -93,6 +131,19 @@ stops the program. `stet prove --list-claims` lists the claims themselves.
   reading to the tally, and that the vector reader does answer for ordinary rows. The readers are
   compared on generated logs of up to 6,000 rows and 259 columns, and on shorter ones with damaged
   bytes.
+
+**Merging,** from the rows as they were read.
+- Proved: each value in a merged reading is the latest that the rows gave, is fresh, and wasn't wiped or
+  forgotten when the time went back. A short-term trim is the row's own, and no value of a row's own is
+  replaced. A row with a short-term trim always gives a reading, unless it lacks a value even then.
+- Proved: reading a header, or setting a row aside as damaged, forgets every value.
+- Proved: a line adds to no condition's sums unless that temperature is warm. A coolant's field is taken
+  for cold just when it's below 70 °C or 158 °F, with all of its decimals.
+- Only tested: reading times, telling headers from rows, finding each field's sensor and unit, giving each
+  row to the merge, and starting afresh for each log. All that's proved about merging depends on that.
+  Generated logs of both forms are compared with a slow search back through their rows.
+- Only tested: that a log with every value gives the same sums with and without `--merge`, that memory
+  doesn't grow with the rows, and the hints to pass `--merge`.
 
 **Adding up.**
 - Proved: the masked SIMD counts, sums and sums of squares are the plain version's, and never wrap.
@@ -135,7 +186,7 @@ stops the program. `stet prove --list-claims` lists the claims themselves.
 
 ## Speed
 
-Logs are streamed, one on each core. Each is read 64 lines at a time, with a line in each lane of a
+Logs are streamed, one on each core. Without `--merge`, each is read 64 lines at a time, with a line in each lane of a
 vector: `lines` finds them, `grid` transposes them, `columns` lines up their fields, `cells` reads
 those, and `batches` makes them into readings. A line that's in any doubt goes to the plain reader in
 `logs`, so a change to what a row means has to be made in both, and in `meaning`.
@@ -151,6 +202,9 @@ those in the page cache, on an AMD EPYC:
 
 Lines are about ten times slower to read if they have a doubled quote, a space after a number, a
 fuel status such as `2.0`, or an engine speed of 10,000 rpm or more.
+
+With `--merge`, `timed` reads one line at a time, and `merging` keeps each sensor's latest value. One
+core takes 0.2 s for 1.5 million wide rows, and 0.6 s for as many quoted long ones, in 3 MB.
 
 A line is held in memory whole. A damaged one of 20 million commas takes 46 MB, and one of as many zero
 bytes takes 65 MB.
