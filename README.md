@@ -186,10 +186,10 @@ stops the program. `stet prove --list-claims` lists the claims themselves.
 
 ## Speed
 
-Logs are streamed, one on each core. Without `--merge`, each is read 64 lines at a time, with a line in each lane of a
-vector: `lines` finds them, `grid` transposes them, `columns` lines up their fields, `cells` reads
-those, and `batches` makes them into readings. A line that's in any doubt goes to the plain reader in
-`logs`, so a change to what a row means has to be made in both, and in `meaning`.
+Logs are streamed, one on each core. Without `--merge`, each is read 64 lines at a time, with a line
+in each lane of a vector: `lines` finds them, `grid` transposes them, `columns` lines up their fields,
+`cells` reads those, and `batches` makes them into readings. A line that's in any doubt goes to the
+plain reader in `logs`, so a change to what a row means has to be made in both, and in `meaning`.
 
 `bench/make_logs.py FOLDER` writes a thousand half-hour trips, with 18 million rows in 2.1 GB. With
 those in the page cache, on an AMD EPYC:
