@@ -1,12 +1,10 @@
 # Notes
 
 ## Open questions
-- **Is a wide header that's stamped with a time still a header?** "A line with a readable time is never
-  a header" is given for the long form, and is applied only there. Below a wide header,
-  `17,rpm,load,coolant_f,stft1,ltft1` is refused for having no time column. As a damaged row, it would
-  let cold rows pass for warm.
-- **Should a long log's coolant row be refused for its unit even if it has no value?** It is, and also
-  if its time or value can't be read. So `1.0,coolant,NO DATA,` needs `--coolant-unit`.
+- **May `--brief` blame a fault on evidence that has nothing abnormal in it?** The ticket asks for the
+  heaviest sign that's marked `yes`. If only a climb is lean, that can give `Weak fuel pump or clogged
+  filter (score 5), because revving is like idle: bank 1 +2.0% vs +1.0%.`, which breaks rule 3. The rule
+  is kept, so that line says `because climb is lean: bank 1 +12.0%.` See the rules for `--brief` below.
 
 ## Rules that must always hold
 1. The fast sample counts and fixed-point sums are exactly those of the plain version.
@@ -21,6 +19,8 @@
 8. A merged reading has only values that are fresh, not forgotten, and the latest that my log gave.
 9. If every row has a readable time and every value, the diagnosis is the same with and without
    `--merge`.
+10. `--brief` names the same first cause as the full report, and any figure in its line is the report's.
+11. `--brief` always gives exactly one line.
 
 ## Other rules
 - A row's trim is rounded to hundredths of a percent before it's added up. Averages and spreads are
@@ -64,6 +64,12 @@
 - A name that's repeated on the command line is read once, in its first place.
 - If several logs have a damaged row or can't be used, the first on the command line is named.
 
+## Other rules for `--brief`
+- The heaviest `yes` sign is the evidence whenever one of its figures is abnormal: a lean or rich average,
+  on either side of a `vs`, or an erratic spread. Otherwise the evidence is the heaviest `yes` sign that
+  says lean, rich or erratic, or if there's none, the heaviest such `partly`. The first wins a tie.
+- The same fault on the other bank counts as another cause in a tie.
+
 ## Other rules for `--merge`
 - The names of the time, `pid`, `value` and `units` are matched as sensors' are, whatever their capitals,
   spaces and punctuation. A header is refused if it has two of one that it needs.
@@ -77,10 +83,12 @@
   names none. Any other row names its sensor, even if its time or value is missing or can't be read.
 - The sensors that a log names are those of all its long rows and wide headers together.
 - `-`, `N/A` and `NaN` in `units` are no unit. Only the coolant's `units` are read.
+- A long coolant row with no unit is refused even if its time or value is missing or can't be read.
 - Below a long header, a line is a header if it has two different names of sensors or of the long form's
   columns, unless it has a readable time, or a number for its value.
 - Below a wide header, a line that has `pid` and `value` is a header too. One that has a readable time
-  isn't made a header by a single sensor's name.
+  isn't made a header by a single sensor's name. But a wide header that's stamped with a time, such as
+  `17,rpm,load,coolant_f,stft1,ltft1`, is refused for having no time column.
 - A comment that could be read as a different header, of either form, is refused.
 - Without `--merge`, a long header is refused if it's the first or names a sensor. Any other is a
   damaged row.
