@@ -319,3 +319,16 @@ pub fn could_change_lead(
   proof diagnosis.alike_trims_score_the_same()
   outcomes.of_logging(trims, condition).any(later => changes_lead(later, leader, rivals))
 }
+
+pub type Step =
+  | log_unknown(List<Condition>)  // there's no suspect
+  | drive(Drive)
+  | check(worth_logging: List<Condition>)  // no drive would separate the suspects
+
+// `suspects` are the leading ones.
+pub fn next_step(trims: Summary, suspects: [Suspect]) -> Step {
+  leader = suspects.first() else return :log_unknown(still_to_log(trims))
+  rivals = suspects[1..]
+  if separating_drive(trims, leader, rivals) is some(drive) { return :drive(drive) }
+  :check(still_to_log(trims).filter(each => could_change_lead(trims, leader, rivals, each)))
+}

@@ -35,7 +35,7 @@ pub fn write(contents: Contents, known: [Fault], has_two_banks: Bool?, lists_all
   text += "\n{trim_table(trims)}\n"
   text += "{coverage(trims, is_bank_count_given: has_two_banks is not none)}\n"
   append(edit text, ranking(trims, suspects, if lists_all { suspects.size } else { leading.size }))
-  step = next_step(trims, leading)
+  step = step_text(trims, leading)
   if not step.is_empty() { append(edit text, "\n{step}") }
   text
 }
@@ -307,20 +307,21 @@ const log_unknown = "Next, a test drive: with the engine warm, log what's unknow
 const log_first = "Or first, with the engine warm, log what could change the leading cause"
 
 // It's empty if there's nothing to suspect, and nothing left to log.
-fn next_step(trims: Summary, leading: [Suspect]) -> Text {
-  leader = leading.first() else return logging_text(log_unknown, advice.still_to_log(trims))
-  if advice.separating_drive(trims, leader, leading[1..]) is some(drive) {
-    return drive_text(trims, leader, drive)
+fn step_text(trims: Summary, leading: [Suspect]) -> Text {
+  match advice.next_step(trims, leading) {
+    :log_unknown(conditions) => logging_text(log_unknown, conditions)
+    :drive(drive) => drive_text(trims, leading[0], drive)
+    :check(worth_logging) => checks_text(leading) + logging_text(log_first, worth_logging)
   }
+}
 
+fn checks_text(leading: [Suspect]) -> Text {
   var text = "Next, check in this order, and stop at the first that finds something\n"
   for suspect in advice.to_check(leading) {
     text += paragraph(" - ", "{suspect.name}: {suspect.check}")
   }
 
-  worth_logging = advice.still_to_log(trims)
-    .filter(condition => advice.could_change_lead(trims, leader, leading[1..], condition))
-  text + logging_text(log_first, worth_logging)
+  text
 }
 
 // It's empty if there are no conditions.
