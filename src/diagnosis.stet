@@ -166,10 +166,30 @@ fn Finding.shows_symptom(self) -> Bool {
   @sign.is_symptom() and @observations.any(seen => seen.fits)
 }
 
+// A sign's figures are the spreads if it's about those, and otherwise the averages.
+fn Finding.has_abnormal_figure(self) -> Bool {
+  @observations.any(seen => {
+    if @sign.expected is :erratic | :steady { return seen.measured.is_erratic() }
+    seen.measured.mixture() is not :normal
+      or (seen.other is some(other) and other.mixture() is not :normal)
+  })
+}
+
 // A fault on certain banks. One that affects a single bank is a separate suspect on each.
 pub data Suspect { name: Text, check: Text, banks: List<Bank>, findings: List<Finding> }
 
 pub fn Suspect.score(self) -> Int { @findings.sum(finding => finding.points()) }
+
+// The one finding to cite: the first of those that earn the most. But a fault is never blamed on
+// normal figures alone, so its best symptom stands in for one that has no others.
+pub fn Suspect.main_finding(self) -> Finding {
+  heaviest = @findings.max_by(finding => finding.points()) else panic("a suspect has a sign")
+  if heaviest.has_abnormal_figure() { return heaviest }
+
+  symptoms = @findings.filter(finding => finding.shows_symptom())
+  symptoms.max_by(finding => (finding.points(), finding.sign.weight))
+    else panic("a suspect shows a symptom")
+}
 
 // What it would score if the logs showed these trims.
 pub fn Suspect.score_with(self, trims: Summary) -> Int {

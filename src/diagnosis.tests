@@ -79,3 +79,34 @@ test "suspects that tie keep the table's order, and none is listed twice" (
 
   for at in 1..places.size { expect places[at - 1] < places[at] }
 }
+
+// The sign that's cited for a fault with these signs, on a car that's logged in all but a sprint.
+fn main_sign(banks: [Trouble], signs: Str) -> Text {
+  known = faults.parse("fault F\naffects every bank\ncheck Look.\n{signs.replace(", ", "\n")}")
+  trims = car(banks, [:idle, :creep, :cruise, :climb, :revving])
+  rank(trims, known)[0].main_finding().sign.words()
+}
+
+test "the heaviest sign that fits is cited, or the first of those that tie" {
+  expect main_sign([:short], "1 idle is lean, 2 climb is lean, 2 creep is lean") == "climb is lean"
+  expect main_sign([:short], "9 sprint is lean, 1 idle is lean") == "idle is lean"
+  expect main_sign([:short, :extra_air], "9 climb is lean, 1 idle is lean") == "idle is lean"
+  expect main_sign([:shaky], "1 idle is normal, 2 climb is erratic") == "climb is erratic"
+}
+
+test "a comparison is cited if either of its figures is abnormal" {
+  sign = each("idle is leaner than climb", "climb is richer than idle")
+  expect main_sign([:extra_air], "1 idle is lean, 2 {sign}") == sign
+}
+
+test "a symptom is cited in place of a sign whose figures are all normal" {
+  sign = each("climb is normal", "idle is steady", "revving is like climb")
+  expect main_sign([:extra_air], "9 {sign}, 1 idle is lean") == "idle is lean"
+  expect main_sign([:shaky], "9 idle is normal, 1 idle is erratic") == "idle is erratic"
+}
+
+test "a symptom on one of two banks is cited only if none is on both" {
+  signs = "9 idle is steady, 1 idle is lean, 2 climb is lean, 2 creep is lean"
+  expect main_sign([:short, :extra_air], signs) == "idle is lean"
+  expect main_sign([:short, :healthy], signs) == "climb is lean"
+}
