@@ -325,6 +325,13 @@ pub type Step =
   | drive(Drive)
   | check(worth_logging: List<Condition>)  // no drive would separate the suspects
 
+pub fn Step.conditions(self) -> List<Condition> {
+  match self {
+    :log_unknown(conditions) | :check(conditions) => conditions
+    :drive(drive) => [drive.condition]
+  }
+}
+
 // `suspects` are the leading ones.
 pub fn next_step(trims: Summary, suspects: [Suspect]) -> Step {
   leader = suspects.first() else return :log_unknown(still_to_log(trims))

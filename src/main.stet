@@ -18,6 +18,7 @@ data Options {
   faults: cli.File?,           // use this table of faults in place of the standard one
   print_faults: Bool,          // print the standard table of faults, to save and edit
   all: Bool,                   // list every fault that fits, and not just the leading ones
+  brief: Bool,                 // print one line in place of the report, to paste into a message
 }
 
 Options is cli.Cli { logs as "LOG", coolant_unit as "--coolant-unit" }
@@ -81,6 +82,7 @@ fn investigate(options: Options) -> Text {
   }
 
   contents = read_logs(without_repeats(options.logs), hints, options.merge)
+  if options.brief { return report.brief(contents, known, hints.has_two_banks) }
   report.write(contents, known, hints.has_two_banks, options.all)
 }
 

@@ -40,6 +40,25 @@ pub fn write(contents: Contents, known: [Fault], has_two_banks: Bool?, lists_all
   text
 }
 
+// One line in place of the report, to paste into a message.
+pub fn brief(contents: Contents, known: [Fault], has_two_banks: Bool?) -> Text {
+  Contents { totals, usable, remarks } = contents
+  trims = summary.summarize(totals.sums, usable, has_two_banks else remarks.has_second_bank)
+  suspects = diagnosis.rank(trims, known)
+  answer: Text = if suspects.is_empty() { why_no_suspects(trims) } else { verdict(trims, suspects) }
+  to_log = advice.next_step(trims, advice.leading(suspects)).conditions()
+  ending = if to_log.is_empty() { "" } else { " Log next: {names(to_log)}." }
+  printf.replace_control_chars(answer + ending) + "\n"
+}
+
+// The first suspect, its evidence, and how many others share its place.
+fn verdict(trims: Summary, suspects: [Suspect]) -> Text {
+  first = suspects[0]
+  tied = suspects[1..].count(other => other.score() == first.score())
+  ties = if tied == 0 { "" } else { " Tied with {tied} more." }
+  "{title(trims, first)}, because {evidence(first.main_finding())}.{ties}"
+}
+
 // Wraps the text, with `lead` before its first line and the other lines indented to match.
 fn paragraph(lead: Str, text: Str) -> Text {
   safe = printf.replace_control_chars(text)
@@ -193,6 +212,13 @@ fn citation(sign: Sign, seen: Observation) -> Text {
   "bank {seen.bank.number} {figure}{compared}"
 }
 
+fn evidence(finding: Finding) -> Text {
+  claim result.bytes == evidence_text(finding)
+
+  citations = finding.observations.map(seen => citation(finding.sign, seen))
+  "{finding.sign.words()}: {citations.join(", ")}"
+}
+
 // This line isn't wrapped, since nothing is proved of wrapping. It has none of the owner's words.
 fn finding_text(finding: Finding) -> Text {
   claim finding.observations.is_empty() or result.contains(evidence_text(finding))
@@ -202,10 +228,8 @@ fn finding_text(finding: Finding) -> Text {
 
   points = finding.points()
   answer = if points > 0 { "yes" } else if points < 0 { "no" } else { "partly" }
-  citations = finding.observations.map(seen => citation(sign, seen))
-  evidence = "{sign.words()}: {citations.join(", ")}"
   var text = "   {answer.pad_end(7)}"
-  append(edit text, evidence)
+  append(edit text, evidence(finding))
   append(edit text, "\n")
   text
 }
@@ -218,16 +242,20 @@ spec fn prints_evidence(text: [u8], suspect: Suspect, trims: Summary) -> Bool {
   }
 }
 
-fn suspect_text(trims: Summary, suspect: Suspect, place: Int) -> Text {
-  proved require diagnosis.cites_evidence(suspect, trims)
-  claim prints_evidence(result, suspect, trims)
-
+fn title(trims: Summary, suspect: Suspect) -> Text {
   banks = match suspect.banks[..] {
     [bank] => if trims.has_two_banks { ", bank {bank.number}" } else { "" }
     else => ", both banks"
   }
 
-  var text = paragraph("{place}. ", "{suspect.name}{banks} (score {suspect.score()})")
+  "{suspect.name}{banks} (score {suspect.score()})"
+}
+
+fn suspect_text(trims: Summary, suspect: Suspect, place: Int) -> Text {
+  proved require diagnosis.cites_evidence(suspect, trims)
+  claim prints_evidence(result, suspect, trims)
+
+  var text = paragraph("{place}. ", title(trims, suspect))
   for done, finding in suspect.findings {
     invariant every earlier in suspect.findings[..done] {
       earlier.observations.is_empty() or text.contains(evidence_text(earlier))
