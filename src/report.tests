@@ -219,3 +219,77 @@ test "checks are followed by just the conditions that could change the lead" {
 
   expect counts.all(count => count >= 20)
 }
+
+// A line under a cause, such as "yes" and "idle is lean: bank 1 +19.0%".
+data PrintedSign { mark: Text, evidence: Text, weight: Int }
+
+fn PrintedSign.has_abnormal_figure(self) -> Bool {
+  @evidence.replace(",", "").words().any(word => {
+    (word.strip_suffix("%")?.to_float() is some(average) and average.abs() >= 10.0)
+      or (word.strip_prefix("±")?.to_float() is some(spread) and spread >= 6.0)
+  })
+}
+
+fn PrintedSign.is_symptom(self) -> Bool {
+  ["lean:", "rich:", "erratic:"].any(word => @evidence.contains(word))
+}
+
+// `lines` are those below the fault's name.
+fn plain_evidence(lines: [Str], fault: Fault, has_two_banks: Bool) -> Text {
+  tried = fault.signs.filter(sign => has_two_banks or not sign.words().contains("other bank"))
+  var printed = List.filled_by(tried.size, at => {
+    PrintedSign {
+      mark: lines[at][..10].trim(),
+      evidence: lines[at][10..],
+      weight: tried[at].weight,
+    }
+  })
+
+  printed.sort_by(sign => -sign.weight)
+  fitting = printed.filter(sign => sign.mark == "yes")
+  if fitting[0].has_abnormal_figure() { return fitting[0].evidence }
+  candidates = fitting + printed.filter(sign => sign.mark == "partly")
+  candidates.filter(sign => sign.is_symptom())[0].evidence
+}
+
+fn plain_log_next(report: Str) -> Text {
+  words = report.words().list().join(" ")
+  asked = Condition.all
+    .filter_map(condition => words.find_bytes(how_to_reach(condition)).map(at => (at, condition)))
+    .sorted_by(((at, _)) => at)
+    .map(((_, condition)) => condition.name)
+  if asked.is_empty() { "" } else { " Log next: {asked.join(", ")}." }
+}
+
+// The slow model of --brief, which copies its line out of the printed report.
+fn plain_brief(report: Str, known: [Fault], has_two_banks: Bool) -> Text {
+  causes = report.split_text("\n\n").list()[3].lines()
+  if causes[0] != "Likely causes" { return "{causes.join(" ")}{plain_log_next(report)}\n" }
+
+  first = causes[1].trim_prefix("1. ")
+  name = first.cut_text(" (score").0.cut(',').0
+  fault = known.first_where(each => each.name == name) else panic("the table has the cause")
+  tied = causes.count(line => line.starts_with("1. ")) - 1
+  ties = if tied > 0 { " Tied with {tied} more." } else { "" }
+  cited = plain_evidence(causes[2..], fault, has_two_banks)
+  "{first}, because {cited}.{ties}{plain_log_next(report)}\n"
+}
+
+test "the brief line says what the printed report does" {
+  set_time_limit(120s)
+  var lines = List<Text>()
+  for seed in 0..600 {
+    var rng = random.new(u64(seed))
+    contents = if seed % 3 == 0 { any_contents(u64(seed)) } else { coarse_contents(edit rng) }
+    known = if seed % 5 < 2 { faults.standard() } else { any_table(edit rng) }
+    has_two_banks = seed % 2 == 0
+    report = write(contents, known, has_two_banks, seed % 7 == 0)
+    line = brief(contents, known, has_two_banks)
+    expect (seed, line) == (seed, plain_brief(report, known, has_two_banks))
+    lines.push(line)
+  }
+
+  for part in ["Tied with", "%. Log next", " vs ", "±", ", bank 2 (", "no fault in", "may hide"] {
+    expect (part, lines.any(line => line.contains(part))) == (part, true)
+  }
+}
