@@ -134,6 +134,7 @@ fn try_sign(trims: Summary, sign: Sign, banks: [Bank]) -> Finding {
   claim result.is_from(trims, banks)
   claim every seen in result.observations { observe(trims, sign, seen.bank) == seen }
   claim result.sign == sign and result.points() == sign_points(trims, sign, banks)
+  claim if result.shows_symptom() { is_worth_citing(result) }
   claim result.shows_symptom()
     == (sign.is_symptom() and any bank in banks { fits(trims, sign, bank) })
 
@@ -183,12 +184,38 @@ pub fn Suspect.score(self) -> Int { @findings.sum(finding => finding.points()) }
 // The one finding to cite: the first of those that earn the most. But a fault is never blamed on
 // normal figures alone, so its best symptom stands in for one that has no others.
 pub fn Suspect.main_finding(self) -> Finding {
+  proved require @score() > 0 and @has_real_symptoms()
+  claim @findings.has(result) and is_worth_citing(result)
+
+  // A sign that earns more is passed over only if the one that earns most has nothing abnormal.
+  claim any best in @findings {
+    (best == result or not best.has_abnormal_figure())
+      and every finding in @findings { finding.points() <= best.points() }
+  }
+
   heaviest = @findings.max_by(finding => finding.points()) else panic("a suspect has a sign")
   if heaviest.has_abnormal_figure() { return heaviest }
 
   symptoms = @findings.filter(finding => finding.shows_symptom())
   symptoms.max_by(finding => (finding.points(), finding.sign.weight))
     else panic("a suspect shows a symptom")
+}
+
+pub spec fn Suspect.has_real_symptoms(self) -> Bool {
+  every finding in @findings {
+    if finding.shows_symptom() { is_worth_citing(finding) }
+  }
+}
+
+// It fits on some bank, and one of the figures that are printed for it is abnormal.
+pub spec fn is_worth_citing(finding: Finding) -> Bool {
+  (any seen in finding.observations { seen.fits }) and any seen in finding.observations {
+    match finding.sign.expected {
+      :erratic | :steady => seen.measured.spread >= 60
+      :mixture(_) | :compared(_, _) => seen.measured.average.abs() >= 100
+        or (seen.other is some(other) and other.average.abs() >= 100)
+    }
+  }
 }
 
 // What it would score if the logs showed these trims.
@@ -282,7 +309,7 @@ spec fn Suspect.stands_for(self, fault: Fault, trims: Summary) -> Bool {
 // Returns none if the fault shows no symptom, or has as much against it as for it.
 fn examine(trims: Summary, fault: Fault, take banks: List<Bank>) -> Suspect? {
   proved require placements(trims, fault.reach).has(banks)
-  claim if result is some(found) { cites_evidence(found, trims) }
+  claim if result is some(found) { cites_evidence(found, trims) and found.has_real_symptoms() }
   claim (result is not none) == is_suspected(trims, fault, old banks)
   claim if result is some(found) { found.banks == old banks and found.stands_for(fault, trims) }
 
@@ -319,6 +346,7 @@ spec fn lists(suspects: [Suspect], fault: Fault, trims: Summary) -> Bool {
 
 fn suspects_for(trims: Summary, fault: Fault) -> List<Suspect> {
   claim lists(result, fault, trims)
+  claim every suspect in result { suspect.has_real_symptoms() }
   claim every suspect in result {
     cites_evidence(suspect, trims) and suspect.score() > 0 and suspect.stands_for(fault, trims)
   }
@@ -329,6 +357,7 @@ fn suspects_for(trims: Summary, fault: Fault) -> List<Suspect> {
 // The likeliest comes first, and ties keep the table's order.
 pub fn rank(trims: Summary, known: [Fault]) -> List<Suspect> {
   claim every suspect in result { cites_evidence(suspect, trims) }
+  claim every suspect in result { suspect.has_real_symptoms() }
 
   // Every fault that fits is listed, and each that's listed has the score that the table gives it.
   claim every fault in known { lists(result, fault, trims) }

@@ -42,21 +42,51 @@ pub fn write(contents: Contents, known: [Fault], has_two_banks: Bool?, lists_all
 
 // One line in place of the report, to paste into a message.
 pub fn brief(contents: Contents, known: [Fault], has_two_banks: Bool?) -> Text {
+  claim result.ends_with("\n") and is_unbroken(result.bytes[..result.size - 1])
+
+  // These are the same trims and suspects that `write` makes its claim about.
+  spec measured = summary.summarize(
+    contents.totals.sums,
+    contents.usable,
+    has_two_banks else contents.remarks.has_second_bank,
+  )
+  claim if diagnosis.rank(measured, known).first() is some(first) {
+    result.starts_with(printf.replace_control_chars(title(measured, first)))
+      and cites_abnormal_figure(result, first)
+  }
+
   Contents { totals, usable, remarks } = contents
   trims = summary.summarize(totals.sums, usable, has_two_banks else remarks.has_second_bank)
   suspects = diagnosis.rank(trims, known)
   answer: Text = if suspects.is_empty() { why_no_suspects(trims) } else { verdict(trims, suspects) }
   to_log = advice.next_step(trims, advice.leading(suspects)).conditions()
   ending = if to_log.is_empty() { "" } else { " Log next: {names(to_log)}." }
-  printf.replace_control_chars(answer + ending) + "\n"
+  "{answer}{ending}\n"
+}
+
+spec fn is_unbroken(text: [u8]) -> Bool {
+  every byte in text { byte >= ' ' }
+}
+
+spec fn cites_abnormal_figure(text: [u8], suspect: Suspect) -> Bool {
+  any finding in suspect.findings {
+    text.contains(evidence_text(finding)) and diagnosis.is_worth_citing(finding)
+  }
 }
 
 // The first suspect, its evidence, and how many others share its place.
 fn verdict(trims: Summary, suspects: [Suspect]) -> Text {
+  proved require not suspects.is_empty()
+    and suspects[0].score() > 0
+    and suspects[0].has_real_symptoms()
+  claim is_unbroken(result) and cites_abnormal_figure(result, suspects[0])
+  claim result.starts_with(printf.replace_control_chars(title(trims, suspects[0])))
+
   first = suspects[0]
+  cause = printf.replace_control_chars(title(trims, first))
   tied = suspects[1..].count(other => other.score() == first.score())
   ties = if tied == 0 { "" } else { " Tied with {tied} more." }
-  "{title(trims, first)}, because {evidence(first.main_finding())}.{ties}"
+  "{cause}, because {evidence(first.main_finding())}.{ties}"
 }
 
 // Wraps the text, with `lead` before its first line and the other lines indented to match.
@@ -200,7 +230,7 @@ spec fn tenths_text(tenths: Int) -> [u8] {
 }
 
 fn citation(sign: Sign, seen: Observation) -> Text {
-  claim result.bytes == figures_text(sign, seen)
+  claim result.bytes == figures_text(sign, seen) and is_unbroken(result)
 
   figure = if sign.expected is :erratic | :steady {
     "±{decimal(seen.measured.spread)}"
@@ -213,7 +243,7 @@ fn citation(sign: Sign, seen: Observation) -> Text {
 }
 
 fn evidence(finding: Finding) -> Text {
-  claim result.bytes == evidence_text(finding)
+  claim result.bytes == evidence_text(finding) and is_unbroken(result)
 
   citations = finding.observations.map(seen => citation(finding.sign, seen))
   "{finding.sign.words()}: {citations.join(", ")}"
