@@ -31,6 +31,18 @@ Logs are pooled, so don't mix those from before and after a repair. `--help` lis
 exit code is 0 after any report, 1 for a log or a table that's refused, 2 for a wrong option or a
 file that can't be read, and 3 if output was lost.
 
+## One line for a message
+
+`--brief` prints one unwrapped line in place of the report:
+
+    $ tmp/fuel-trim --brief examples/driveway.csv
+    Vacuum leak, both banks (score 5), because idle is lean: bank 1 +19.0%, bank 2 +18.2%. Tied with 1 more. Log next: revving.
+
+It has the first likely cause, its heaviest sign that's marked `yes`, how many other causes share first
+place, and any conditions that the report asks you to log. If none of that sign's figures is abnormal,
+it cites one of the cause's lean, rich or erratic signs instead. With no likely cause, the line begins
+with what the report says in place of the list. `--all` makes no difference to it.
+
 ## Logs
 
 A log is CSV with a row for each moment, separated by commas, semicolons or tabs. Longer names, such
@@ -183,6 +195,15 @@ stops the program. `stet prove --list-claims` lists the claims themselves.
   the banks that it lacks would leave a rival above 0, and ahead of the first fault or newly level.
 - Only tested: that the report asks these of the leading faults and prints the answers, that the
   easiest of equal drives is chosen, and the list of checks.
+
+**The line of `--brief`,** with any table of faults.
+- Proved: it ends with a line feed, and has no other, nor a carriage return.
+- Proved: if any fault is ranked, the line begins with the first, and has one of that fault's signs which
+  fits on some bank, with its figures. At least one of those is abnormal.
+- Only tested: how the cause and the sign are worded, that the report prints the same ones, that the sign
+  is the heaviest, the count of ties, what to log, the line with no likely cause, and that Unicode's
+  line breaks in a fault's name are replaced. On 600 generated cars and tables, the line is compared
+  with one that's copied out of the printed report.
 
 ## Speed
 
