@@ -25,7 +25,7 @@ Add the log of that drive, and the vacuum leak pulls ahead:
     tmp/fuel-trim examples/driveway.csv examples/drive.csv
 
 When no drive would settle a contradiction between the leading faults, the report gives their checks,
-and then any condition that could still change which comes first.
+and then any condition that could still change which of them comes first.
 
 Logs are pooled, so don't mix those from before and after a repair. `--help` lists the options. The
 exit code is 0 after any report, 1 for a log or a table that's refused, 2 for a wrong option or a
@@ -129,18 +129,19 @@ A score comes from rules of thumb, and isn't a probability. Do the check before 
 Proofs cover the calls that return. An overflow or an index out of range is checked at run time, and
 stops the program. `stet prove --list-claims` lists the claims themselves.
 
-**Reading a log.** `numerals`, `splitting` and `meaning` in src/ say what a line means.
-- Proved, for a line with no quotes: the plain reader takes it to mean just that, and so does the
-  vector reader if it answers for the line. So the row adds the same to the totals either way. In
-  both, it's cold just when its temperature, with all of its decimals, is below 70 °C or 158 °F.
-  A row with no temperature, or with one at the top of the scale, adds to no condition's sums.
-- Proved: the search of a piece of a log finds each of its lines, and both readers go by the same
+**Reading a log.** A fast reader takes the ordinary lines, and a plain one takes the rest. `numerals`,
+`splitting` and `meaning` in src/ say what a line means.
+- Proved, for a line with no quotes: it means the same, and adds the same to the totals, whichever
+  reader takes it. It's cold just when its temperature, with all of its decimals, is below 70 °C or
+  158 °F. A row with no temperature, or with one at the top of the scale, adds to no condition's sums.
+- Proved: a log is read in pieces, and every whole line in a piece is found. Both readers go by the same
   header.
 - For a line with quotes, the proofs start from its fields. Finding those is only tested.
-- Only tested: noticing and reading headers, which give the temperature's column and unit, and
-  refusing a line that gives the other unit. All that's proved about cold rows depends on that.
+- Only tested: telling headers from comments and damaged rows, finding each sensor's column and the
+  coolant's unit, refusing a line that gives the other unit, and deciding how many banks there are. All
+  that's proved about cold rows and normal conditions depends on that.
 - Only tested: joining a line that two pieces share, giving each line to just one reader and its
-  reading to the tally, and that the vector reader does answer for ordinary rows. The readers are
+  reading to the totals, and that the fast reader does take the ordinary rows. The readers are
   compared on generated logs of up to 6,000 rows and 259 columns, and on shorter ones with damaged
   bytes.
 
@@ -149,11 +150,12 @@ stops the program. `stet prove --list-claims` lists the claims themselves.
   forgotten when the time went back. A short-term trim is the row's own, and no value of a row's own is
   replaced. A row with a short-term trim always gives a reading, unless it lacks a value even then.
 - Proved: reading a header, or setting a row aside as damaged, forgets every value.
-- Proved: a line adds to no condition's sums unless that temperature is warm. A coolant's field is taken
-  for cold just when it's below 70 °C or 158 °F, with all of its decimals.
-- Only tested: reading times, telling headers from rows, finding each field's sensor and unit, giving each
-  row to the merge, and starting afresh for each log. All that's proved about merging depends on that.
-  Generated logs of both forms are compared with a slow search back through their rows.
+- Proved: a line adds to no condition's sums unless its merged temperature is warm. A coolant's field is
+  taken for cold just when it's below 70 °C or 158 °F, with all of its decimals.
+- Only tested: reading times, speeds, loads and fuel statuses, telling headers from rows, finding each
+  field's sensor and unit, giving each row to the merge, and starting afresh for each log. All that's
+  proved about merging depends on that. Generated logs of both forms are compared with a slow search back
+  through their rows.
 - Only tested: that a log with every value gives the same sums with and without `--merge`, that memory
   doesn't grow with the rows, and the hints to pass `--merge`.
 
@@ -163,13 +165,14 @@ stops the program. `stet prove --list-claims` lists the claims themselves.
   would add one at a time. A cold reading leaves every condition's sums as they were.
 - Proved: an average or a spread is the nearest tenth to the exact one. Twenty readings always give
   both, unless they're all the same and round to less than 20% either way.
-- Proved: a log's usable sums leave out just the trims that never moved in it, pooling adds those sums
-  up, and every average and spread comes from them alone.
+- Proved: the trims that never moved in a log are left out of its sums, and no others are. Pooling adds up
+  what remains, and every average and spread comes from that alone.
 - Only tested: that logs read on several cores are each pooled once, even if a name is repeated, and
   when the report says that trims were left out. The built program's table matches awk's on half a
   million rows.
 
-**Ranking,** with any table of faults.
+**Ranking,** with any table of faults. A symptom is a sign that says lean, rich or erratic. The leading
+faults are the first three, and any more that tie for first.
 - Proved: a fault is ranked, on the banks that it could affect, if it shows a symptom there and scores
   above 0. Each one that's ranked does both, has the signs and the score that the table gives it,
   and comes before any that scores less. All that tie for first are among the leading faults.
@@ -185,21 +188,24 @@ stops the program. `stet prove --list-claims` lists the claims themselves.
 - Only tested: that the right fault comes first, on made-up cars. The sample logs are made up too,
   and no real car's log has been tried.
 
-**Choosing a drive.**
-- Proved: a separating drive is in a condition that's not yet measured on every bank, and each pair of
-  predictions comes from the two faults' own signs. No log can fit both on one bank. Once the drive is
-  measured on every bank, at least one has missed, provided that what was measured before still is.
-- Proved: there is a drive whenever the signs that it would settle are worth a rival's gap in score,
-  and no other drive does that for more rivals.
-- Proved: a condition is found able to change the leading cause just when some averages and spreads on
-  the banks that it lacks would leave a rival above 0, and ahead of the first fault or newly level.
+**Choosing a drive.** The first fault's rivals are the other leading faults, and no others. So a
+condition that you aren't asked to log may still put some other fault first.
+- Proved: a test drive that separates faults is in a condition that's not yet measured on every bank. Each
+  pair of predictions comes from the two faults' own signs, and no log can fit both on one bank.
+- Proved: once that drive is measured on every bank, one of the pair has missed on some bank, provided that
+  what was measured before still is.
+- Proved: there is such a drive whenever the contradictions that it would settle are worth a rival's gap
+  in score, and no other drive does that for more rivals. But where several of a rival's signs contradict
+  the same sign, only the first is counted, so an edited table can miss a drive.
+- Proved: a condition is found able to change the leading cause just when some result of logging it would
+  leave a rival above 0, and ahead of the first fault or newly level with it.
 - Only tested: that the report asks these of the leading faults and prints the answers, that the
   easiest of equal drives is chosen, and the list of checks.
 
 **The line of `--brief`,** with any table of faults.
 - Proved: it ends with a line feed, and has no other, nor a carriage return.
-- Proved: if any fault is ranked, the line begins with the first, and has one of that fault's signs which
-  fits on some bank, with its figures. At least one of those is abnormal.
+- Proved: if any fault is ranked, the line begins with the first. It cites a sign of that fault which
+  fits on some bank, and at least one of the figures that it gives is abnormal.
 - Only tested: how the cause and the sign are worded, that the report prints the same ones, that the sign
   is the heaviest, the count of ties, what to log, the line with no likely cause, and that Unicode's
   line breaks in a fault's name are replaced. On 600 generated cars and tables, the line is compared
