@@ -89,3 +89,113 @@ Each of these was seen. They follow the rules as written, and some were settled 
 - **An unknown later header lets cold rows pass for warm.** Beside README's cases, so does `Wasser (ºF)`,
   with the ordinal sign that looks like a degree.
 - **A log that's also reached by a link counts twice,** so ten readings give a diagnosis.
+
+## 2027-01-08, of 21381c6
+
+The code is the same as above, so those four bugs are still open. This review looked elsewhere.
+
+**Tried.**
+- The next step, on about 3,100 two-bank cars with a suspect, half of them with gaps in one bank. A separate
+  model, which isn't committed, tried a grid of results for each missing condition. It found bug 4, and no
+  drive that was missed and no wrong list of conditions after the checks.
+- The fast reader against the plain one, on 3,000 logs with quoted fields and stray quotes, separators,
+  carriage returns and invalid bytes. Every report was the same.
+- By hand: commented headers, rows of units, commas in names, byte-order marks, two fuel systems, a piped or
+  CRLF table, one of 1,300 faults, the report piped back in, and closed or full streams.
+- Half a million rows of 46 columns took up to 5 s when all were damaged, and 14 s when all were comments.
+  Nothing panicked.
+
+### Bugs, worst first
+
+The inputs use this helper, which is the one above, except that it replaces every `@` in a row:
+
+    rows() { for i in $(seq $1); do printf "$2\n" | sed "s/@/$((i % 3 - 1))/g; s/^T/$i/"; done; }
+
+**1. A later header behind a `#` is skipped if it would be refused without it, and cold rows get a healthy
+car a vacuum leak.** Unlike the last review's bug 1, it's on a line of its own.
+
+    { echo rpm,load,coolant_c,stft1,ltft1; rows 30 800,20,90,@,0
+      echo '# rpm,load,Water Temp (°F),stft1,ltft1'; rows 150 800,20,100,@,15; } | tmp/main
+
+- Right: a refusal at line 32, as without the `#`, or with `coolant_f` for that name. NOTES.md refuses both a
+  header that can't be read and a comment that's a different header, and rule 2 bars cold readings. README's
+  limit is for a header that nothing recognizes, and this one has four known names.
+- Got: exit 0, `Used 180 of 180 rows`, idle `+12.5% ±5.6 lean (180)` and `1. Vacuum leak (score 3)`, with no
+  row counted as cold or damaged. It's the same if the name is a bare `coolant`, and with `--merge` if
+  there's a time column.
+
+**2. A row of units that says °F is ignored if another column's unit is `1`,** as a ratio's may be.
+
+    { echo time,rpm,load,coolant,stft1,ltft1,lambda; echo 's,rpm,%,°F,%,%,1'
+      rows 30 T,800,20,100,@,15,1; } | tmp/main --coolant-unit c
+
+- Right: `this row gives the coolant another unit`, as when that `1` is `-`. NOTES.md says that a log is
+  refused if its row of units gives the coolant another unit. That's the only guard against a wrong
+  `--coolant-unit`, and one option serves all the logs.
+- Got: exit 0, one damaged row, and `1. Vacuum leak (score 3)` from an engine at 38 °C.
+
+**3. A log with semicolons or tabs is refused if each of its names has a comma before the unit.**
+
+    { echo 'Time, s;Engine RPM, rpm;Engine load, %;Coolant, °C;STFT B1, %;LTFT B1, %'
+      rows 30 'T;800;20;90;@;18'; } | tmp/main
+
+- Right: `Used 30 of 30 rows` and a lean idle, as when the first name is just `Time`, or the names are
+  quoted. README allows both separators, and a comma needs no quotes with them.
+- Got: exit 1, `no column holds coolant temperature. If one does, name it coolant`. The header has that
+  column.
+
+**4. With one bank missing from a condition, I'm sent on a drive that can't change the answer, and not told
+of the one that can.** This is with the standard table.
+
+    { echo rpm,load,coolant_c,stft1,ltft1,stft2,ltft2; rows 30 800,20,90,@,18,@,18
+      rows 30 1600,80,90,@,18,@,18; rows 30 2600,20,90,@,10,,; } | tmp/main
+
+- Right: the checks, and then cruise. NOTES.md gives a separating drive only if it could bring a rival
+  level. Low fuel pressure leads the vacuum leak by 4 to 3, and bank 1's revving has already counted against
+  the one and for the other, so bank 2's can only keep or widen the gap. A cruise at +5% does put the vacuum
+  leak first.
+- Got: a drive at revving, where `Low fuel pressure or too much ethanol predicts that revving is like idle`,
+  a sign that the same report marks `no`. Cruise isn't asked for, and `--brief` says `Log next: revving.` With
+  bank 2's revving added at each whole trim from -40% to +40%, steady or erratic, the first cause never changed.
+
+**5. A row of units with a single `rpm` gets a sound log refused, unless it also has a `%` and a known unit
+for the coolant.** The last review's bug 3 took two.
+
+    { echo time,rpm,load,coolant_c,stft1,ltft1; echo 's,rpm,%,deg,%,%'
+      rows 30 T,800,20,90,@,18; } | tmp/main
+
+- Right: `Used 30 of 31 rows`, as when `deg` is `°C`. NOTES.md says that a row of units counts as damaged,
+  and that one sensor's name doesn't make it a header.
+- Got: exit 1, `standard input:2: no column holds coolant temperature`. So do `s,rpm,%,Grad C,%,%`,
+  `s,rpm,%,,%,%` and `s,rpm,,°C,,`.
+
+**6. A comment after a byte-order mark is only a comment on the first line.** This is minor. It takes `cat`
+of two logs that each begin that way.
+
+    log() { printf '\357\273\277# Sensors: time, rpm, load, coolant\n'
+      echo rpm,load,coolant_c,stft1,ltft1; rows 30 800,20,90,@,18; }
+    { log; log; } | tmp/main
+
+- Right: `Used 60 of 60 rows`, as without the marks, or as two files. NOTES.md says that comments are
+  skipped, and a later header may have the mark.
+- Got: exit 1, `standard input:33: the coolant column has no unit`. A comment that names no sensor is
+  counted as a damaged row.
+
+### For the owner to decide
+
+Each of these was seen. They follow the rules as written, but could hurt.
+
+- **One wild reading makes up a misfire.** Among 200 idle rows within 1% of zero, a single short-term trim of
+  -96% gives `±6.8 erratic` and `1. Ignition misfire (score 3)`, with no warning.
+- **Only the first fuel system's status is read.** With `Fuel System 1 Status` at `CL` and `Fuel System 2
+  Status` at `OL`, bank 2's open-loop +18% gives `Intake gasket leak, bank 2`, with no warning of open loop.
+- **An unknown later header needn't change the unit to let cold rows through.** README's limit speaks only of
+  that. Below `rpm,load,coolant_c,…`, the header `Drehzahl,Wasser (°C),Last,Kurz,Lang` has its load of 80 read
+  as the temperature, and rows at 30 °C give a vacuum leak.
+- **A row of units behind a `#` isn't checked.** In bug 2, `# s,rpm,%,°F,%,%,-` gives the vacuum leak too, and
+  no damaged row.
+- **Some ways of writing a number damage only some rows, which tilts the average.** With Unicode's minus sign,
+  each row with a negative trim is set aside, so +3.0% becomes +3.5%. `1.4E-14` is damaged too. Only the
+  full report counts them.
+- **One other sensor can void a long log.** An unquoted `GPS,52.5,13.4` in each round of polls makes the merge
+  forget every value, and no row is used.
