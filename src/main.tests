@@ -768,3 +768,33 @@ test "--brief changes neither the printed table nor a refusal" with scenarios {
     expect result.exit_code == exit_code and result == run_command(options)
   })
 }
+
+// Twenty rows, in which T is the row's number, and @ is -1 and 1 in turn.
+fn rows_like(row: Str) -> Text {
+  List
+    .filled_by(20, at => row.replace("T", "{at + 1}").replace("@", "{at % 2 * 2 - 1}") + "\n")
+    .join("")
+}
+
+test "a header behind a # is refused, though it can't be read" with scenarios {
+  (above, comment, cold_row) = each(
+    (
+      "rpm,load,coolant_c,stft1,ltft1\n800,20,90,-1,0\n800,20,90,1,0",
+      "# rpm,load,Water Temp (°F),stft1,ltft1",
+      "800,20,100,@,15",
+    ),
+    (
+      "coolant_c,rpm,load,stft1,ltft1\n90,800,20,-1,0\n90,800,20,1,0",
+      "# end of logcoolant_f,rpm,load,stft1,ltft1",
+      "100,800,20,@,15",
+    ),
+  )
+
+  with_tool(() => {
+    write_file("log.csv", "{above}\n{comment}\n{rows_like(cold_row)}")
+    expect run_command("log.csv") == refusal(
+      1,
+      "log.csv:4: this comment looks like a new header. Remove its # or the whole line",
+    )
+  })
+}
