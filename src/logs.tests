@@ -405,3 +405,65 @@ test "a cold row adds to no sum when it's merged, however the header above it is
     expect (marred, contents.totals.sums) == (marred, merge_log(warm).totals.sums)
   }
 }
+
+fn outcome_of(log: [u8], merges: Bool, hints: Hints = Hints {}) -> Outcome {
+  var reader = Reader("log", hints, merges)
+  {
+    reader.add_pieces(log, 1000)
+    Outcome.accepted(reader.finish())
+  } catch problem {
+    :refused(problem, reader.place)
+  }
+}
+
+fn Outcome.refused_line(self) -> Size? {
+  if self is :refused(_, place) { place.line } else { none }
+}
+
+const timed_names = "time,rpm,load,ect_c,stft1,ltft1"
+
+// A header and a row of each form, and whether they're merged.
+const log_starts: List<(Text, Bool)> = [
+  ("{timed_names}\n1,800,20,90,1,2\n", false),
+  ("{timed_names}\n1,800,20,90,1,2\n", true),
+  ("time,pid,value\n1,ect_c,90\n", true),
+]
+
+// Headers in which only these two names are known.
+fn headers_naming(first: Str, second: Str) -> List<Text> {
+  with_commas: List<Text> = [
+    "{first},{second}",
+    "Zeit,{first},Wasser,17, {second} ",
+    "Zeit,\"{first},{second}",
+    "\"{first[..2]}, {first[2..]}\",\"{second[..2]}, {second[2..]}\",Wasser,17",
+  ]
+
+  [",", ";", "\t", "|"].flat_map(separator => with_commas.map(line => line.replace(",", separator)))
+    + ["Zeit, s;{first};{second};Kurz, 1, %;Lang, 1, %"]
+}
+
+test "a changed header that names two sensors is never ignored, with or without a #" {
+  set_time_limit(120s)
+  (start, merges) = each(log_starts)
+  mark = each("", "#", " ## ")
+  for first in header.Sensor.all {
+    for second in header.Sensor.all.filter(sensor => sensor != first) {
+      for line in headers_naming(first.name, second.name) {
+        log = "{start}{mark}{line}\n"
+        expect (log, outcome_of(log, merges).refused_line()) == (log, 3)
+      }
+    }
+  }
+}
+
+test "a comment is skipped if it names one sensor, however often" {
+  (start, merges) = each(log_starts)
+  name = each(header.Sensor.all).name
+  expect outcome_of("{start}# time,{name},{name},oil\n", merges) == outcome_of("{start}\n", merges)
+}
+
+test "so is one that repeats the header" {
+  line = each(timed_names, `"Time, s","Engine RPM, rpm","Load, %","ECT, °C","STFT, B1","LTFT, B1"`)
+  (mark, merges) = (each("#", " # "), each(false, true))
+  expect outcome_of("{line}\n{mark}{line}\n", merges).refused_line() is none
+}
