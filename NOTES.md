@@ -21,6 +21,7 @@
    `--merge`.
 10. `--brief` names the same first cause as the full report, and any figure in its line is the report's.
 11. `--brief` always gives exactly one line.
+12. A changed header that names two sensors is never ignored, with or without a `#`.
 
 ## Other rules
 - A row's trim is rounded to hundredths of a percent before it's added up. Averages and spreads are
@@ -45,6 +46,8 @@
 - A log is refused at any of these below a header, since that header might make cold rows look warm:
   - a header that can't be read
   - a comment that's a different header, or has a field that's a known coolant name with the other unit
+  - a comment whose fields name two different sensors, by any separator, unless it reads as the current
+    header. That holds below a long header too.
   - a damaged row in which no field is a number, and whose field in the coolant's column has the other
     unit's sign: °F or ℉, °C or ℃. The ° may be in UTF-8 or Latin-1.
 - An engine has two banks if any log has columns for bank 2, unless `--banks` says otherwise. With

@@ -53,6 +53,8 @@ pub data Hints { coolant_unit: CoolantUnit? = none, has_two_banks: Bool? = none 
 
 pub type Separator = csv.Separator where it is ',' | ';' | '\t' | '|'
 
+const separators: [Separator; 4] = [',', ';', '\t', '|']
+
 pub data TrimColumns { short: Size, long: Size }
 
 pub data Layout {
@@ -158,6 +160,7 @@ fn spelling_of(name: [u8]) -> Text {
 }
 
 fn identify(name: [u8]) -> Name? {
+  if not name.any(byte => byte.is_letter()) { return none }  // Most of a row's fields are numbers.
   known = try known_names.get(spelling_of(name))
 
   // A percentage is the coolant's level.
@@ -196,14 +199,33 @@ pub const needed_sensors: [Sensor; 5] = [:coolant, :rpm, :load, :stft1, :ltft1]
 
 const name_breaks = ascii_set(",;\t|\r")
 
-// This goes by the names alone, so that it also finds those in a line that isn't valid CSV.
-fn has_name(line: [u8], is_wanted: fn(Name) -> Bool) -> Bool {
+// This splits at every separator, so that it also finds the names in a line that isn't valid CSV.
+fn has_part(line: [u8], is_wanted: fn([u8]) -> Bool) -> Bool {
   var rest = line
   loop {
     end = rest.find_in(name_breaks) else rest.size
-    if identify(rest[..end]) is some(name) and is_wanted(name) { return true }
+    if is_wanted(rest[..end]) { return true }
     rest = rest.slice(end + 1, rest.size) else return false
   }
+}
+
+fn has_name(line: [u8], is_wanted: fn(Name) -> Bool) -> Bool {
+  has_part(line, part => identify(part) is some(name) and is_wanted(name))
+}
+
+// `first` keeps the first sensor that was named.
+fn is_second_sensor(edit first: Sensor?, name: [u8]) -> Bool {
+  column = recognize(name) else return false
+  if first is none { first = column.sensor }
+  first != column.sensor
+}
+
+// A new header may have any separator, and a guess at it may be wrong, so each one is tried.
+fn names_two_sensors(line: [u8]) -> Bool {
+  separators.any(separator => {
+    var first: Sensor? = none
+    line.has(separator) and Fields(line, separator).any(name => is_second_sensor(edit first, name))
+  })
 }
 
 fn resembles_header(line: [u8]) -> Bool {
@@ -297,8 +319,8 @@ fn Names.header(self, hints: Hints) -> Header? {
 // would be read by an earlier header's columns and unit.
 pub fn read(line: [u8], hints: Hints) -> Layout? { (try names_in(line)).layout(hints) }
 
-// A log's first line has to be a header.
-pub fn read_first(line: [u8], hints: Hints) -> Header {
+// Reads a line that has to be a header, as a log's first does.
+pub fn read_header(line: [u8], hints: Hints) -> Header {
   names = names_in(line) else fail Problem.no_header
   if names.are_long() { fail Problem.needs_merge }
   names.header(hints) else fail Problem.no_header
@@ -341,6 +363,7 @@ fn listed_unit(line: [u8], layout: Layout) -> CoolantUnit? {
 // Reads a line that isn't a sound row under the current header. One sensor's name doesn't make it a
 // new header, since a damaged row may have the note "load", and a row of units has "rpm".
 pub fn read_later(line: [u8], current: Layout, hints: Hints, has_time: Bool = false) -> Header? {
+  if names_two_sensors(line) { return read_header(line, hints) }
   if resembles_header(line) { return (try names_in(line)).header(hints) }
 
   cells = line.split(current.separator)
@@ -380,7 +403,7 @@ pub fn is_timed_header(line: [u8], current: TimedLayout, hints: Hints) -> Bool {
     :long(columns) => {
       not has_time
         and not fields.is_numeral(bare_field(line, current.separator, columns.value))
-        and has_different_names(line)
+        and (has_different_names(line) or names_two_sensors(line))
     }
   }
 }
@@ -415,14 +438,25 @@ fn names_other_unit(comment: [u8], current: Layout) -> Bool {
 
 // A header whose first name starts with # looks the same as one that was commented out. So it's
 // only safe to skip if it agrees with the current one.
+fn hides_header<T: Equal>(comment: [u8], current: T, header_in: fn([u8]) -> T?) -> Bool {
+  if header_in(comment.filter(byte => byte != '"')) is some(found) { return found != current }
+
+  text = comment[comment.skip(0, comment_marks)..]
+  var first: Sensor? = none
+  (names_two_sensors(text) or has_part(text, name => is_second_sensor(edit first, name)))
+    and header_in(text) != current
+}
+
 pub fn check_comment(line: [u8], current: Layout, hints: Hints) {
-  if names_other_unit(line, current) { fail Problem.commented_header }
-  found = read(line.filter(byte => byte != '"'), hints) catch Problem(_) { return }
-  if found is some(layout) and layout != current { fail Problem.commented_header }
+  if names_other_unit(line, current)
+      or hides_header(line, current, text => read(text, hints) catch Problem(_) { none }) {
+    fail Problem.commented_header
+  }
 }
 
 pub fn check_timed_comment(line: [u8], current: TimedLayout, hints: Hints) {
   if current.form is :wide(layout) { check_comment(line, layout, hints) }
-  found = read_timed(line.filter(byte => byte != '"'), hints) catch Problem(_) { return }
-  if found != current { fail Problem.commented_header }
+  if hides_header(line, current, text => some(read_timed(text, hints)) catch Problem(_) { none }) {
+    fail Problem.commented_header
+  }
 }

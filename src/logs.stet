@@ -260,7 +260,7 @@ fn Reader.add_line(edit self, line: [u8]) {
   }
 
   layout = @layout else {
-    @use_header(header.read_first(line, @hints))
+    @use_header(header.read_header(line, @hints))
     return
   }
 

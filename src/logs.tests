@@ -275,9 +275,11 @@ test "a comment is refused just when a field names the coolant with the other un
 }
 
 expect refused_line("{names}\n#rpm;load;coolant_f\n") == 2
+expect refused_line("{names}\n# \"rpm\", load, coolant\n") == 2
+expect refused_line("{names}\n# rpm;load,oil\n") == 2
 
-test "a comment is skipped unless it would change the header" {
-  comment: Text = each("# load", `# "rpm", load, coolant`, "# {names}", "#800,20,90,2,1,2,3,4")
+test "a comment is skipped unless it might change the header" {
+  comment: Text = each("# load", "# {names}", "#800,20,90,2,1,2,3,4")
   rows = "800,20,90,2,1,2,3,4\n"
   expect read_log("#rpm,load,ect_f,stft1,ltft1\n{names}\n{comment}\n{rows}")
     == read_log("{names}\n{rows}")
