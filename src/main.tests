@@ -798,3 +798,15 @@ test "a header behind a # is refused, though it can't be read" with scenarios {
     )
   })
 }
+
+test "a row of units stops a wrong --coolant-unit, though one of its units is 1" with scenarios {
+  log =
+    "time,rpm,load,coolant,stft1,ltft1,lambda\ns,rpm,%,°F,%,%,1\n{rows_like("T,800,20,100,@,15,1")}"
+  with_tool(() => {
+    write_file("log.csv", log)
+    expect run_command("--coolant-unit c log.csv") == refusal(
+      1,
+      "log.csv:2: this row gives the coolant another unit than its header or --coolant-unit",
+    )
+  })
+}
