@@ -469,3 +469,51 @@ test "so is one that repeats the header" {
   (mark, merges) = (each("#", " # "), each(false, true))
   expect outcome_of("{line}\n{mark}{line}\n", merges).refused_line() is none
 }
+
+// All that's above the first row of a header, which may not be the log's first.
+fn above_first_row(line: Str) -> List<Text> {
+  [
+    "{line}\n",
+    "# note\n{line}\r\n\r\n# note\n \t\n",
+    "{line}\n{line}\n",
+    "{timed_names}\n{"1,800,20,90,1,2\n".repeat(63)}{line}\n",
+    "{line}\n{"\n".repeat(70)}",
+  ]
+}
+
+// The coolant's field is the fourth, where the @ is.
+const first_rows: List<Text> = [
+  "s,1/min,%,@,%,1",
+  "1,800,20,@,1,2",
+  ",,,@,,",
+  "s,,,@",
+  "s,1/min,1,@,1,1,1,1",
+  "s,\"Hg,1,@,%,%",
+  "\"h,m,s\",,,@,,",
+]
+
+test "a header's first row is refused just when its coolant's field is the other unit" {
+  set_time_limit(120s)
+  (stated, merges) = (each(CoolantUnit.all), each(false, true))
+  (unit, spellings) = each(
+    (CoolantUnit.c, ["c", "°C", "ºC", "℃", " [deg. C] ", "\"Celsius\""]),
+    (CoolantUnit.f, ["f", "°F", "ºF", "℉", " [deg. F] ", "\"Fahrenheit\""]),
+  )
+
+  for above in above_first_row(timed_names.replace("_c", each("", "_{stated.name}"))) {
+    expected: Size? = if unit == stated { none } else { above.count("\n") + 1 }
+    for row in first_rows {
+      for spelling in spellings {
+        log = "{above}{row.replace("@", spelling)}\n2,800,20,100,1,25\n"
+        found = outcome_of(log, merges, Hints { coolant_unit: stated })
+        expect (log, found.refused_line()) == (log, expected)
+      }
+    }
+  }
+}
+
+test "further down, such a row is only damaged" {
+  above = each("1,800,20,90,1,2", "1,800,20,90,1,2 ", "1,,,,,", "noise")
+  log = "{timed_names}\n{above}\n{each(first_rows).replace("@", "F")}\n"
+  expect outcome_of(log, each(false, true)).refused_line() is none
+}
