@@ -38,6 +38,8 @@
 - A row that lacks one bank's trims still counts for the other. One with no fuel status is used.
 - The coolant's unit is never guessed. The header's unit wins over `--coolant-unit`. A row of units
   counts as damaged, and the log is refused if that row gives the coolant another unit.
+- Each wide header has a first row, which is the next line that isn't blank or a comment. The log is
+  refused if the coolant's field there is the other unit, whatever else the row holds.
 - Blank lines and comments, which start with `#`, are skipped. A later header replaces the first. A quoted
   field can't span lines.
 - A line that isn't a sound row is a header if it names two sensors, or the coolant with its unit,

@@ -1,5 +1,6 @@
 // Finds the columns of a log from the names in its header.
 import csv
+import unicode
 import ./fields { Fields }
 import ./times
 
@@ -157,6 +158,23 @@ fn spelling_of(name: [u8]) -> Text {
   if name.is_empty() { return "" }  // A damaged line may have millions of these.
   plain = name.lower_ascii().replace("℃", "c").replace("℉", "f")
   plain.filter(byte => byte.is_letter() or byte.is_digit()).utf8_lossy()
+}
+
+// These have letters in them, but stand for °. The long ones come of reading UTF-8 as Latin-1.
+const lettered_degrees: List<Text> = ["Ã‚Â°", "ï¿½", "Â°", "Âº", "º", "ᵒ"]
+
+// Whether it has a letter that a spelling would drop. What isn't UTF-8 is taken for Latin-1.
+fn has_foreign_letter(name: [u8]) -> Bool {
+  if name.is_ascii() { return false }
+  var text = "", at = 0
+  while at < name.size {
+    (char, size) = name.decode_char(at) else (Char(name[at]), 1)
+    text.push_char(char)
+    at += size
+  }
+
+  for degree in lettered_degrees { text = text.replace(degree, "°") }
+  text.chars.any(char => char.utf8_size() > 1 and unicode.is_letter(char))
 }
 
 fn identify(name: [u8]) -> Name? {
@@ -360,9 +378,24 @@ fn listed_unit(line: [u8], layout: Layout) -> CoolantUnit? {
   read_unit(try cells.get(layout.coolant))
 }
 
+// A row of units comes first below its header, so there the coolant's field is enough to go by.
+fn check_first_row(line: [u8], current: Layout) {
+  coolant = bare_field(line, current.separator, current.coolant)
+  if read_unit(coolant) == current.coolant_unit.other() and not has_foreign_letter(coolant) {
+    fail Problem.other_coolant_unit
+  }
+}
+
 // Reads a line that isn't a sound row under the current header. One sensor's name doesn't make it a
 // new header, since a damaged row may have the note "load", and a row of units has "rpm".
-pub fn read_later(line: [u8], current: Layout, hints: Hints, has_time: Bool = false) -> Header? {
+pub fn read_later(
+  line: [u8],
+  current: Layout,
+  hints: Hints,
+  is_first_row: Bool,
+  has_time: Bool = false,
+) -> Header? {
+  if is_first_row { check_first_row(line, current) }
   if names_two_sensors(line) { return read_header(line, hints) }
   if resembles_header(line) { return (try names_in(line)).header(hints) }
 
@@ -393,12 +426,12 @@ fn has_different_names(line: [u8]) -> Bool {
 
 // Whether a line is a new header, for `--merge`. Below a wide one, only ask this of a line that
 // isn't a sound row.
-pub fn is_timed_header(line: [u8], current: TimedLayout, hints: Hints) -> Bool {
+pub fn is_timed_header(line: [u8], current: TimedLayout, hints: Hints, is_first_row: Bool) -> Bool {
   has_time = times.read(bare_field(line, current.separator, current.time)) is not none
   match current.form {
     :wide(layout) => {
       [Label.pid, :value].all(label => has_name(line, name => name == :label(label)))
-        or read_later(line, layout, hints, has_time) is not none
+        or read_later(line, layout, hints, is_first_row, has_time) is not none
     }
     :long(columns) => {
       not has_time

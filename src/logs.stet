@@ -128,6 +128,7 @@ pub type Reader {
   remarks: Remarks,
   pub readonly place: Place,
   layout: Layout? = none,
+  first_row: Size = 0,  // the first line below the latest header that isn't blank or a comment
   splitter: Splitter,
   parser: Parser? = none,
   merger: Merger?,            // With one, it takes every line, and there's no layout or parser.
@@ -253,9 +254,10 @@ fn Reader.add_line(edit self, line: [u8]) {
   }
 
   @place.line += 1
-  if line.trim().is_empty() { return }
-  if line.trim().starts_with("#") {
-    if @layout is some(layout) { header.check_comment(line, layout, @hints) }
+  is_comment = line.trim().starts_with("#")
+  if is_comment and @layout is some(layout) { header.check_comment(line, layout, @hints) }
+  if is_comment or line.trim().is_empty() {
+    if @place.line == @first_row { @first_row += 1 }
     return
   }
 
@@ -299,15 +301,17 @@ fn Reader.use_header(edit self, found: Header) {
   layout = found.layout
   if @layout != layout { @parser = Parser(layout) }
   @layout = layout
+  @first_row = @place.line + 1
   @splitter = Splitter(layout.separator)
   if layout.banks[1] is not none { @remarks.has_second_bank = true }
   if found.has_time_column { @remarks.has_time_column = true }
 }
 
 fn Reader.set_aside(edit self, line: [u8], current: Layout, bad: BadRow) {
+  is_first_row = @place.line == @first_row
   if bad is :incomplete {
     @count_bad_row(bad)
-  } else if header.read_later(line, current, @hints) is some(found) {
+  } else if header.read_later(line, current, @hints, is_first_row) is some(found) {
     @use_header(found)  // A logger that resumes writes a new header, perhaps with other units.
   } else {
     header.check_damaged_row(line, current)

@@ -246,7 +246,7 @@ test "a row with no numbers is refused just when the coolant's column has the ot
   }
 }
 
-test "a row with a number, or with no sign, is only damaged" {
+test "a row with a number, or with no sign, is only damaged, unless it's a first row of units" {
   (others, field) = each(
     ("800", "100 °F"),
     (`"-1,5"`, "°F"),
@@ -255,7 +255,14 @@ test "a row with a number, or with no sign, is only damaged" {
     ("Kurz", "ВодаF"),  // Its last letter but one ends with the byte that's ° in Latin-1.
   )
 
-  expect read_log(resumed_log(:c, ",", each(0..5), others, field)).remarks.damaged == 1
+  log = resumed_log(:c, ",", each(0..5), others, field)
+  (first, some(rest)) = log.cut('\n') else panic("it has three lines")
+  expect read_log("{first}\n,,,,\n{rest}").remarks.damaged == 1
+  if field == "°F" {
+    expect refused_line(log) == 2
+  } else {
+    expect read_log(log).remarks.damaged == 1
+  }
 }
 
 test "a comment is refused just when a field names the coolant with the other unit" {
@@ -310,8 +317,8 @@ test "a row of units is refused just when it contradicts the header" {
   }
 }
 
-test "a garbled row with a stray c isn't a row of units" {
-  log = "ltft1;ect_f;rpm;load;fuel_status;stft1\n c ;c;--;\rO91;cl;e6.7\n"
+test "a garbled row with a stray c isn't a row of units, once the first row is past" {
+  log = "ltft1;ect_f;rpm;load;fuel_status;stft1\n;;;;;\n c ;c;--;\rO91;cl;e6.7\n"
   expect read_log(log).remarks.damaged == 1
 }
 

@@ -87,6 +87,7 @@ fn wide_values(row: Splitter, line: [u8], layout: Layout) -> [Value; 8] {
 pub type Merger {
   hints: Hints,
   layout: TimedLayout? = none,
+  awaits_first_row: Bool = false,  // of the latest header
   splitter: Splitter,
   memory: Memory,
   is_named: [Bool; 8] = [false; 8],  // by sensor, in any wide header or long row
@@ -118,15 +119,17 @@ pub fn Merger.add_line(edit self, line: [u8]) -> Reading? {
     return none
   }
 
+  is_first_row = replace(edit @awaits_first_row, false)
+
   // Read as a long row, a header would pass for another sensor's.
-  if layout.form is :long(_) and header.is_timed_header(line, layout, @hints) {
+  if layout.form is :long(_) and header.is_timed_header(line, layout, @hints, is_first_row) {
     @use_header(line)
     return none
   }
 
   found = @read_line(line, layout) catch BadRow(_) {
     if layout.form is :wide(columns) {
-      if header.is_timed_header(line, layout, @hints) {
+      if header.is_timed_header(line, layout, @hints, is_first_row) {
         @use_header(line)
         return none
       }
@@ -146,6 +149,7 @@ fn Merger.use_header(edit self, line: [u8]) {
 
   layout = header.read_timed(line, @hints)
   (@layout, @splitter, @memory) = (layout, Splitter(layout.separator), Memory())
+  @awaits_first_row = true
   :wide(columns) = layout.form else return
   for sensor in Sensor.all {
     if column_of(sensor, columns) is not none { @is_named[Int(sensor)] = true }
