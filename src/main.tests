@@ -810,3 +810,14 @@ test "a row of units stops a wrong --coolant-unit, though one of its units is 1"
     )
   })
 }
+
+test "a target idle that's named in another script isn't the engine's speed" with scenarios {
+  polls = "T,Coolant (ºC),90\nT,fuel_status,CL\nT,rpm,2600\nT,Целевой ХХ (rpm),750\n"
+    + "T,目标怠速 (rpm),750\nT,ΔRPM,750\nT,load,20\nT,ltft1,3\nT,stft1,@"
+  with_tool(() => {
+    report = merged_report("time,pid,value\n{rows_like(polls)}")
+    expect report[0] == "Merged by time. Used 20 of 20 rows."
+    expect report[1].contains("revving 2400+ <60% +3.0% ±1.0 normal (20)")
+    expect report[2].starts_with("Normal: revving Unknown: idle, creep, cruise, climb, sprint")
+  })
+}
