@@ -70,3 +70,43 @@ test "half of bank 2 is refused, unless the engine has one bank" {
 expect read("rpm,load,stft1,ltft1", Hints {}) fails :missing(:coolant)
 expect read("rpm,load,coolant_c,coolant_f,stft1,ltft1", Hints {}) fails :repeated(:coolant)
 expect read("800,20,90,1.5,3", Hints {}) is none
+
+test "no letter of any script is dropped from a name, but for two that stand for °" {
+  set_time_limit(120s)
+  for code in 0x80..0x110000 {
+    letter = Char.of(u32(code)) else continue
+    if not unicode.is_letter(letter) { continue }
+    expect (code, identify("{letter}rpm") is none) == (code, letter is not ('º' | 'ᵒ'))
+  }
+}
+
+test "such a letter makes any known name another one, wherever it is" {
+  // The last two are é in Latin-1, and Ц in Windows-1251.
+  letter: List<u8> = each(copy "Δ".bytes, copy "速".bytes, [0xe9], [0xd6])
+  for name, _ in known_names {
+    for at in 0..=name.size {
+      expect (name, at, identify(concat([name[..at], letter, name[at..]]))) == (name, at, none)
+    }
+  }
+}
+
+test "a column that's named in another script is ignored" {
+  line = "Целевой ХХ (rpm),目标怠速 (rpm),ΔRPM,ΔCoolant (°F)"
+  expect read("rpm,load,coolant_c,stft1,ltft1,{line}", Hints {})
+    == Layout { ..plain_layout, width: 9 }
+}
+
+test "a degree sign isn't a letter, however it's written" {
+  in_utf8 = "° º ˚ ᵒ Â° Âº Ã‚Â° ï¿½ \u{fffd}".words().map(sign => copy sign.bytes)
+  unit = each(CoolantUnit.all)
+  for sign in in_utf8 + [[0xb0], [0xba]] {
+    expect recognize(concat(["Coolant (", sign, "{unit.name})"]))?.coolant_unit == unit
+    expect row_unit(Column { sensor: :coolant }, concat([sign, unit.name]), Hints {}) == unit
+  }
+}
+
+test "a comment in another script can't hide a header" {
+  comment = each("# конецcoolant_f,Drehzahl", "# 负荷 load,转速 rpm,水温 ect℃,短 stft1,长 ltft1")
+  expect check_comment(comment, plain_layout, Hints {}) fails :commented_header
+  check_comment("# Целевой ХХ (rpm),load", plain_layout, Hints {})
+}
