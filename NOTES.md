@@ -40,6 +40,8 @@
   counts as damaged, and the log is refused if that row gives the coolant another unit.
 - Each wide header has a first row, which is the next line that isn't blank or a comment. The log is
   refused if the coolant's field there is the other unit, whatever else the row holds.
+- Letters of every script count in the name of a column or a `pid`, so `ΔRPM` is another sensor. Bytes
+  that aren't UTF-8 are taken for Latin-1. `º`, `ᵒ`, `Â°`, `Âº`, `Ã‚Â°` and `ï¿½` are degree signs.
 - Blank lines and comments, which start with `#`, are skipped. A later header replaces the first. A quoted
   field can't span lines.
 - A line that isn't a sound row is a header if it names two sensors, or the coolant with its unit,
@@ -47,7 +49,8 @@
   header goes on.
 - A log is refused at any of these below a header, since that header might make cold rows look warm:
   - a header that can't be read
-  - a comment that's a different header, or has a field that's a known coolant name with the other unit
+  - a comment that's a different header, or has a field that's a known coolant name with the other unit,
+    even if that takes leaving out its letters of other scripts
   - a comment whose fields name two different sensors, by any separator, unless it reads as the current
     header. That holds below a long header too.
   - a damaged row in which no field is a number, and whose field in the coolant's column has the other

@@ -154,10 +154,14 @@ fn list_known_names() -> Map<Text, Name> {
 
 const known_names = list_known_names()
 
+fn in_ascii(text: [u8]) -> List<u8> {
+  if text.is_ascii() { return copy text }
+  text.replace("℃", "c").replace("℉", "f").filter(byte => byte < 0x80)
+}
+
 fn spelling_of(name: [u8]) -> Text {
   if name.is_empty() { return "" }  // A damaged line may have millions of these.
-  plain = name.lower_ascii().replace("℃", "c").replace("℉", "f")
-  plain.filter(byte => byte.is_letter() or byte.is_digit()).utf8_lossy()
+  in_ascii(name).lower_ascii().filter(byte => byte.is_letter() or byte.is_digit()).utf8_lossy()
 }
 
 // These have letters in them, but stand for °. The long ones come of reading UTF-8 as Latin-1.
@@ -180,6 +184,7 @@ fn has_foreign_letter(name: [u8]) -> Bool {
 fn identify(name: [u8]) -> Name? {
   if not name.any(byte => byte.is_letter()) { return none }  // Most of a row's fields are numbers.
   known = try known_names.get(spelling_of(name))
+  if has_foreign_letter(name) { return none }
 
   // A percentage is the coolant's level.
   if known is :column(column) and column.sensor is :coolant and name.has('%') { return none }
@@ -462,8 +467,10 @@ pub fn check_damaged_row(line: [u8], current: Layout) {
 
 const comment_marks = ascii_set("# \t")
 
-// A comment needn't be valid CSV, or have the log's separator, so it's split both ways.
-fn names_other_unit(comment: [u8], current: Layout) -> Bool {
+// A comment needn't be valid CSV, or have the log's separator, so it's split both ways. Its words
+// may be in another script, and run into a name.
+fn names_other_unit(line: [u8], current: Layout) -> Bool {
+  comment = in_ascii(line)
   other = Column { sensor: :coolant, coolant_unit: current.coolant_unit.other() }
   Fields(comment.trim_chars(comment_marks), current.separator).any(name => recognize(name) == other)
     or has_name(comment, name => name == :column(other))
@@ -472,12 +479,17 @@ fn names_other_unit(comment: [u8], current: Layout) -> Bool {
 // A header whose first name starts with # looks the same as one that was commented out. So it's
 // only safe to skip if it agrees with the current one.
 fn hides_header<T: Equal>(comment: [u8], current: T, header_in: fn([u8]) -> T?) -> Bool {
-  if header_in(comment.filter(byte => byte != '"')) is some(found) { return found != current }
+  unquoted = comment.filter(byte => byte != '"')
+  if header_in(unquoted) is some(found) { return found != current }
 
   text = comment[comment.skip(0, comment_marks)..]
   var first: Sensor? = none
-  (names_two_sensors(text) or has_part(text, name => is_second_sensor(edit first, name)))
-    and header_in(text) != current
+  if names_two_sensors(text) or has_part(text, name => is_second_sensor(edit first, name)) {
+    return header_in(text) != current
+  }
+
+  // Its names may each come with a translation.
+  has_foreign_letter(text) and header_in(in_ascii(unquoted)) is some(found) and found != current
 }
 
 pub fn check_comment(line: [u8], current: Layout, hints: Hints) {
