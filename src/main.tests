@@ -821,3 +821,23 @@ test "a target idle that's named in another script isn't the engine's speed" wit
     expect report[2].starts_with("Normal: revving Unknown: idle, creep, cruise, climb, sprint")
   })
 }
+
+test "a row of units isn't a header for having rpm in it" with scenarios {
+  with_tool(() => {
+    write_file(
+      "a.csv",
+      "Time,Engine RPM,Desired Idle,Engine Load,Coolant (°C),STFT B1,LTFT B1\ns,rpm,rpm,%,°C,%,%\n"
+        + rows_like("T,800,750,20,90,@,2"),
+    )
+    write_file(
+      "b.csv",
+      "time,rpm,load,coolant_c,stft1,ltft1\ns,rpm,%,deg,%,%\n{rows_like("T,1800,30,90,@,3")}",
+    )
+
+    result = run_command("a.csv b.csv")
+    expect result.stderr == ""
+    report = sections(result)
+    expect report[0] == "Used 40 of 42 rows. Set aside: 2 damaged (first at a.csv:2). {no_status}"
+    expect report[2].starts_with("Normal: idle, cruise Unknown:")
+  })
+}
