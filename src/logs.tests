@@ -524,3 +524,37 @@ test "further down, such a row is only damaged" {
   log = "{timed_names}\n{above}\n{each(first_rows).replace("@", "F")}\n"
   expect outcome_of(log, each(false, true)).refused_line() is none
 }
+
+// Each way to put `speed` in one or more of a row's fields.
+fn rows_with_speed(speed: Str, other: Str) -> List<Text> {
+  List.filled_by(63, places => {
+    List.filled_by(6, at => "{if ((places + 1) >> at) % 2 == 1 { speed } else { other }}").join(",")
+  })
+}
+
+test "a first row whose only names are just rpm costs only itself" {
+  set_time_limit(120s)
+  (above, merges) = (each(above_first_row(timed_names)), each(false, true))
+  (speed, other) =
+    each(("rpm", "%"), (" RPM", "deg"), ("\"rpm\"", ""), ("[rpm]", "1"), ("rpm", "\"Hg"))
+  below = "2,800,20,90,1,25\n"
+  expected = outcome_of("{above}noise\n{below}", merges)
+  for row in rows_with_speed(speed, other) {
+    expect (row, outcome_of("{above}{row}\n{below}", merges)) == (row, expected)
+  }
+}
+
+test "it's still refused with the other unit, or with any other name, or further down" {
+  rows = each(
+    "s,rpm,rpm,F,1,1",
+    "s,rpm,rpm,Wasser (°F),%,%",
+    "s,rpm,load,deg,1,1",
+    "s,Engine RPM,%,deg,%,%",
+    "s,rpm,\"STFT, B1\",deg,%,%",
+    "noise\ns,rpm,%,deg,%,%",
+    "1,800,20,90,1,2\ns,rpm,rpm,°C,%,%",
+  )
+
+  expect outcome_of("{timed_names}\n{rows}\n", each(false, true)).refused_line()
+    == 2 + rows.count("\n")
+}
