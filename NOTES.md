@@ -46,7 +46,8 @@
   field can't span lines.
 - A line that isn't a sound row is a header if it names two sensors, or the coolant with its unit,
   or one sensor without being a row of numbers or of units. Any other is a damaged row, and the old
-  header goes on.
+  header goes on. So is a wide header's first row, if its only sensors' names are just `rpm`, whatever
+  their capitals, spaces and punctuation.
 - A log is refused at any of these below a header, since that header might make cold rows look warm:
   - a header that can't be read
   - a comment that's a different header, or has a field that's a known coolant name with the other unit,

@@ -384,11 +384,23 @@ fn listed_unit(line: [u8], layout: Layout) -> CoolantUnit? {
 }
 
 // A row of units comes first below its header, so there the coolant's field is enough to go by.
-fn check_first_row(line: [u8], current: Layout) {
+pub fn check_first_row(line: [u8], current: Layout) {
   coolant = bare_field(line, current.separator, current.coolant)
   if read_unit(coolant) == current.coolant_unit.other() and not has_foreign_letter(coolant) {
     fail Problem.other_coolant_unit
   }
+}
+
+// On its own, "rpm" may just as well be a unit.
+fn is_more_than_rpm(name: [u8]) -> Bool {
+  recognize(name) is not none and spelling_of(name) != "rpm"
+}
+
+fn names_more_than_rpm(line: [u8]) -> Bool {
+  has_part(line, is_more_than_rpm)
+    or separators.any(
+      separator => line.has(separator) and Fields(line, separator).any(is_more_than_rpm)
+    )
 }
 
 // Reads a line that isn't a sound row under the current header. One sensor's name doesn't make it a
@@ -400,9 +412,10 @@ pub fn read_later(
   is_first_row: Bool,
   has_time: Bool = false,
 ) -> Header? {
-  if is_first_row { check_first_row(line, current) }
   if names_two_sensors(line) { return read_header(line, hints) }
-  if resembles_header(line) { return (try names_in(line)).header(hints) }
+
+  may_be_header = not is_first_row or names_more_than_rpm(line)
+  if may_be_header and resembles_header(line) { return (try names_in(line)).header(hints) }
 
   cells = line.split(current.separator)
   if cells.any(cell => fields.thousandths(cell.trim_chars("\"")) is not none) { return none }
@@ -412,7 +425,7 @@ pub fn read_later(
     return none
   }
 
-  if has_time { none } else { (try names_in(line)).header(hints) }
+  if has_time or not may_be_header { none } else { (try names_in(line)).header(hints) }
 }
 
 // A field of any line, without its quotes. It's empty if the line is too short.

@@ -309,6 +309,7 @@ fn Reader.use_header(edit self, found: Header) {
 
 fn Reader.set_aside(edit self, line: [u8], current: Layout, bad: BadRow) {
   is_first_row = @place.line == @first_row
+  if is_first_row { header.check_first_row(line, current) }
   if bad is :incomplete {
     @count_bad_row(bad)
   } else if header.read_later(line, current, @hints, is_first_row) is some(found) {

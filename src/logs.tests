@@ -322,8 +322,8 @@ test "a garbled row with a stray c isn't a row of units, once the first row is p
   expect read_log(log).remarks.damaged == 1
 }
 
-// With no number or unit in it, a line that names just one sensor is still taken for a header.
-expect read_log("{names}\nRPM,Last,Temperatur,Status,K1,L1,K2,L2") fails :missing(:coolant)
+// With no number or unit in it, a later line that names just one sensor is taken for a header.
+expect read_log("{names}\nnoise\nRPM,Last,Temperatur,Status,K1,L1,K2,L2\n") fails :missing(:coolant)
 
 fn bytes_to_read(line: Str) -> Int {
   var reader = Reader("log", Hints {})
@@ -538,8 +538,10 @@ test "a first row whose only names are just rpm costs only itself" {
   (speed, other) =
     each(("rpm", "%"), (" RPM", "deg"), ("\"rpm\"", ""), ("[rpm]", "1"), ("rpm", "\"Hg"))
   below = "2,800,20,90,1,25\n"
-  expected = outcome_of("{above}noise\n{below}", merges)
   for row in rows_with_speed(speed, other) {
+    // With rpm for its time alone, the row reads as it would with any other word there.
+    alike: Text = if row[1..].contains(speed) { "noise" } else { row.replace(speed, "noise") }
+    expected = outcome_of("{above}{alike}\n{below}", merges)
     expect (row, outcome_of("{above}{row}\n{below}", merges)) == (row, expected)
   }
 }
@@ -547,6 +549,7 @@ test "a first row whose only names are just rpm costs only itself" {
 test "it's still refused with the other unit, or with any other name, or further down" {
   rows = each(
     "s,rpm,rpm,F,1,1",
+    "time,pid,value,F,rpm",
     "s,rpm,rpm,Wasser (°F),%,%",
     "s,rpm,load,deg,1,1",
     "s,Engine RPM,%,deg,%,%",

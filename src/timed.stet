@@ -129,6 +129,7 @@ pub fn Merger.add_line(edit self, line: [u8]) -> Reading? {
 
   found = @read_line(line, layout) catch BadRow(_) {
     if layout.form is :wide(columns) {
+      if is_first_row { header.check_first_row(line, columns) }
       if header.is_timed_header(line, layout, @hints, is_first_row) {
         @use_header(line)
         return none
