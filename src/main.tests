@@ -841,3 +841,17 @@ test "a row of units isn't a header for having rpm in it" with scenarios {
     expect report[2].starts_with("Normal: idle, cruise Unknown:")
   })
 }
+
+test "I'm not sent to rev again for a bank that can't change the answer" with scenarios {
+  log = "rpm,load,coolant_c,stft1,ltft1,stft2,ltft2\n"
+    + rows_like("800,20,90,@,18,@,18")
+    + rows_like("1600,80,90,@,18,@,18")
+    + rows_like("2600,20,90,@,10,,")
+  with_tool(() => {
+    step = sections(run_command("", input: log))[4]
+    expect step.starts_with("Next, check in this order")
+    expect step.ends_with(
+      "{or_first.trim()} - cruise: drive steadily on a level road at 1,500 to 2,200 rpm"
+    )
+  })
+}
