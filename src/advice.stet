@@ -334,6 +334,13 @@ pub fn Step.conditions(self) -> List<Condition> {
 
 // `suspects` are the leading ones.
 pub fn next_step(trims: Summary, suspects: [Suspect]) -> Step {
+  // Some result of a separating drive would change the leading cause.
+  claim if result is :drive(drive) {
+    suspects.size > 0 and any later: Summary {
+      is_outcome(later, trims, drive.condition) and has_new_lead(later, suspects[0], suspects[1..])
+    }
+  }
+
   leader = suspects.first() else return :log_unknown(still_to_log(trims))
   rivals = suspects[1..]
   if separating_drive(trims, leader, rivals) is some(drive) { return :drive(drive) }

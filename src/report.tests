@@ -220,6 +220,25 @@ test "checks are followed by just the conditions that could change the lead" {
   expect counts.all(count => count >= 20)
 }
 
+test "a separating drive can always change the lead" {
+  set_time_limit(120s)
+  var drives = 0
+  for seed in 0..1000 {
+    var rng = random.new(u64(seed))
+    (contents, has_two_banks) = (coarse_contents(edit rng), seed % 4 > 0)
+    known = if seed % 5 < 2 { faults.standard() } else { any_table(edit rng) }
+    report = write(contents, known, has_two_banks, false).words().list().join(" ")
+    asked = Condition.all.first_where(
+      each => report.contains("once it's warm, {how_to_reach(each)}")
+    ) else continue
+    trims = summary.summarize(contents.usable, contents.usable, has_two_banks)
+    expect (seed, plain_could_change_lead(trims, known, asked)) == (seed, true)
+    drives += 1
+  }
+
+  expect drives >= 50
+}
+
 // A line under a cause, such as "yes" and "idle is lean: bank 1 +19.0%".
 data PrintedSign { mark: Text, evidence: Text, weight: Int }
 
