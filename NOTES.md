@@ -22,6 +22,7 @@
 10. `--brief` names the same first cause as the full report, and any figure in its line is the report's.
 11. `--brief` always gives exactly one line.
 12. A changed header that names two sensors is never ignored, with or without a `#`.
+13. A drive that's meant to separate faults can always change the leading cause.
 
 ## Other rules
 - A row's trim is rounded to hundredths of a percent before it's added up. Averages and spreads are
@@ -62,9 +63,10 @@
 - A sign on which the banks disagree scores nothing. Nor does "normal" or "steady" earn anything
   until each of the fault's banks was measured. A fault is listed only if its score is above 0.
 - The leading faults are the first three, and any more that tie for first.
-- A separating drive, with predictions, is suggested if one more condition could bring a leading rival
-  level with the first fault, counting only signs on which they contradict each other, on a bank that
-  they share. Otherwise their checks are, followed by each condition that could change the leading cause.
+- A separating drive, with predictions, is chosen among the conditions that could change the leading
+  cause. It has to be able to bring a leading rival level with the first fault, counting only signs on
+  which they contradict each other, on a bank that they share. With no such drive, their checks are
+  suggested, followed by each of those conditions.
 - A condition could change the leading cause if it's not measured on every bank, and some averages and
   spreads on all the banks that it lacks, with everything else unchanged, would leave a leading rival
   scoring above 0 and either ahead of the first fault or newly level with it. The same fault on the

@@ -220,19 +220,22 @@ fn Dispute.stakes(self) -> Int {
 
 pub data Drive { condition: Condition, disputes: List<Dispute> }
 
-// The drive that separates the leader from the most rivals, and the easiest of those that tie.
-// Returns none if their disputes couldn't change the lead, which leaves it to a check.
+// Of the drives that could change the lead, the one that separates the leader from the most rivals,
+// and the easiest of those that tie. Returns none if none separates any, which leaves it to a
+// check.
 pub fn separating_drive(trims: Summary, leader: Suspect, rivals: [Suspect]) -> Drive? {
   claim if result is some(drive) { is_worth_driving(drive, trims) }
+  claim if result is some(drive) { could_change_lead(trims, leader, rivals, drive.condition) }
   claim if result is some(drive) {
     every found in drive.disputes {
       any rival in rivals { found.is_between(leader, rival, trims, drive.condition) }
     }
   }
 
-  // There's a drive whenever one could bring a rival level, and no other has more such rivals.
+  // There's a drive whenever one of those could bring a rival level, and none has more such rivals.
   claim every condition: Condition {
     trims.covers(condition)
+      or not could_change_lead(trims, leader, rivals, condition)
       or challengers(trims, leader, rivals, condition) <= (result?.disputes.size else 0)
   }
 
@@ -244,13 +247,19 @@ pub fn separating_drive(trims: Summary, leader: Suspect, rivals: [Suspect]) -> D
   for done, condition in easiest_first {
     invariant every earlier in easiest_first[..done] {
       trims.covers(earlier)
+        or not could_change_lead(trims, leader, rivals, earlier)
         or challengers(trims, leader, rivals, earlier) <= (best?.disputes.size else 0)
     }
 
     if trims.covers(condition) { continue }
     disputes = rivals.filter_map(rival => dispute(trims, leader, rival, condition))
     prove disputes.size == challengers(trims, leader, rivals, condition)
-    if disputes.size > (best?.disputes.size else 0) { best = Drive { condition, disputes } }
+
+    // A dispute's stakes can overstate what's left to win, as when one bank has already scored it.
+    if disputes.size > (best?.disputes.size else 0)
+        and could_change_lead(trims, leader, rivals, condition) {
+      best = Drive { condition, disputes }
+    }
   }
 
   best
