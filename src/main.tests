@@ -855,3 +855,12 @@ test "I'm not sent to rev again for a bank that can't change the answer" with sc
     )
   })
 }
+
+test "--brief doesn't reassure me when no row was used" with scenarios {
+  expect_brief(
+    "rpm,load,coolant_c,stft1,ltft1,fuel_status\n{rows_like("800,20,40,@,25,CL")}"
+      + "800,20,90,-1,25,OL\n800,20,90,1,25,OL\n800,20\n0,0,90,0,25,CL\n",
+    "Used 0 of 24 rows. Set aside: 20 from a cold engine (below 70 °C), 1 with the engine stopped, "
+      + "2 in open loop, 1 damaged (first at standard input:24).",
+  )
+}
