@@ -15,6 +15,8 @@ fn any_contents(seed: u64) -> Contents {
         sum: 10 * count * average,
         squares: 100 * count * (average * average + spread * spread),
       }
+
+      contents.totals.readings += count
     }
   }
 
@@ -123,6 +125,8 @@ fn coarse_contents(edit rng: random.Rng) -> Contents {
         sum: 200 * average,
         squares: 2000 * (average * average + spread * spread),
       }
+
+      contents.totals.readings += 20
     }
   }
 
@@ -282,6 +286,8 @@ fn plain_log_next(report: Str) -> Text {
 
 // The slow model of --brief, which copies its line out of the printed report.
 fn plain_brief(report: Str, known: [Fault], has_two_banks: Bool) -> Text {
+  if report.starts_with("Used 0 of") { return report.cut_text("\n\n").0.replace("\n", " ") + "\n" }
+
   causes = report.split_text("\n\n").list()[3].lines()
   if causes[0] != "Likely causes" { return "{causes.join(" ")}{plain_log_next(report)}\n" }
 
@@ -311,4 +317,21 @@ test "the brief line says what the printed report does" {
   for part in ["Tied with", "%. Log next", " vs ", "±", ", bank 2 (", "no fault in", "may hide"] {
     expect (part, lines.any(line => line.contains(part))) == (part, true)
   }
+}
+
+test "with no row used, the brief line is the opening paragraph" (
+  counts: [u16?; 5],
+  noted: Remarks,
+  has_two_banks: Bool?,
+) {
+  [cold, stopped, open_loop, incomplete, damaged] =
+    counts.map(count => Int(count else 0)) else panic("there are five")
+  contents = Contents {
+    totals: Totals { readings: cold + stopped + open_loop, unusable: [cold, stopped, open_loop] },
+    remarks: Remarks { ..noted, incomplete, damaged },
+  }
+
+  opening =
+    write(contents, faults.standard(), has_two_banks, false).cut_text("\n\n").0.replace("\n", " ")
+  expect brief(contents, faults.standard(), has_two_banks) == "{opening}\n"
 }
