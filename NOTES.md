@@ -1,10 +1,7 @@
 # Notes
 
 ## Open questions
-- **May `--brief` blame a fault on evidence that has nothing abnormal in it?** The ticket asks for the
-  heaviest sign that's marked `yes`. If only a climb is lean, that can give `Weak fuel pump or clogged
-  filter (score 5), because revving is like idle: bank 1 +2.0% vs +1.0%.`, which breaks rule 3. The rule
-  is kept, so that line says `because climb is lean: bank 1 +12.0%.` See the rules for `--brief` below.
+None.
 
 ## Rules that must always hold
 1. The fast sample counts and fixed-point sums are exactly those of the plain version.
@@ -76,6 +73,7 @@
 - If several logs have a damaged row or can't be used, the first on the command line is named.
 
 ## Other rules for `--brief`
+- When no row was used, the line is the report's opening paragraph, unwrapped, and nothing more.
 - The heaviest `yes` sign is the evidence whenever one of its figures is abnormal: a lean or rich average,
   on either side of a `vs`, or an erratic spread. Otherwise the evidence is the heaviest `yes` sign that
   says lean, rich or erratic, or if there's none, the heaviest such `partly`. The first wins a tie.

@@ -50,12 +50,16 @@ pub fn brief(contents: Contents, known: [Fault], has_two_banks: Bool?) -> Text {
     contents.usable,
     has_two_banks else contents.remarks.has_second_bank,
   )
-  claim if diagnosis.rank(measured, known).first() is some(first) {
+  claim if contents.totals.used() > 0 and diagnosis.rank(measured, known).first() is some(first) {
     result.starts_with(printf.replace_control_chars(title(measured, first)))
       and cites_abnormal_figure(result, first)
   }
 
   Contents { totals, usable, remarks } = contents
+  if totals.used() == 0 {
+    return unwrapped(rows_used(totals, remarks, omits_frozen: false))
+  }
+
   trims = summary.summarize(totals.sums, usable, has_two_banks else remarks.has_second_bank)
   suspects = diagnosis.rank(trims, known)
   answer: Text = if suspects.is_empty() { why_no_suspects(trims) } else { verdict(trims, suspects) }
@@ -96,6 +100,10 @@ fn paragraph(lead: Str, text: Str) -> Text {
   lead + lines.join("\n" + " ".repeat(lead.size)) + "\n"
 }
 
+fn unwrapped(wrapped: Str) -> Text {
+  printf.replace_control_chars(wrapped.lines().join(" ")) + "\n"
+}
+
 // This is `+=`, with the facts that the claims below need.
 fn append(edit text: Text, more: Str) {
   claim text.contains(more)
@@ -112,7 +120,7 @@ fn percent(tenths: Tenths) -> Text { "{if tenths < 0 { "-" } else { "+" }}{decim
 
 fn rows_used(totals: Totals, remarks: Remarks, omits_frozen: Bool) -> Text {
   rows = totals.readings + remarks.incomplete + remarks.damaged
-  used = totals.readings - totals.unusable.sum()
+  used = totals.used()
   first = if remarks.first_damaged is some(at) { " (first at {at.file}:{at.line})" } else { "" }
   reasons: List<(Int, Text)> = [
     (totals.unusable[Int(Unusable.cold)], "from a cold engine (below {engine.warm_celsius} °C)"),

@@ -24,6 +24,8 @@ pub data Totals {
   sums: SumsTable = no_sums,
 }
 
+pub fn Totals.used(self) -> Int { @readings - @unusable.sum() }
+
 // Names each number in Totals, so that a claim can speak of them all at once.
 pub type Counter = readings | unusable(Unusable) | trims(Condition, Bank, Figure)
 
