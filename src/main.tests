@@ -864,3 +864,21 @@ test "--brief doesn't reassure me when no row was used" with scenarios {
       + "2 in open loop, 1 damaged (first at standard input:24).",
   )
 }
+
+test "a log that ends in half a header or half a long row is still read" with scenarios {
+  polls = "T,coolant,90,°C\nT,rpm,2600,rpm\nT,load,20,%\nT,ltft1,3,%\nT,stft1,@,%"
+  with_tool(() => {
+    write_file(
+      "wide.csv",
+      "time,rpm,load,coolant_c,stft1,ltft1\n{rows_like("T,800,20,90,@,2")}time,rpm,lo",
+    )
+    write_file("long.csv", "time,pid,value,units\n{rows_like(polls)}31,coolant,90,°")
+    result = run_command("--merge wide.csv long.csv")
+    expect result.stderr == ""
+    report = sections(result)
+    expect report[0]
+      == "Merged by time. Used 40 of 42 rows. Set aside: 2 damaged (first at wide.csv:22). "
+        + no_status
+    expect report[2].starts_with("Normal: idle, revving Unknown:")
+  })
+}
