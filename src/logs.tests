@@ -431,11 +431,11 @@ fn Outcome.refused_line(self) -> Size? {
 
 const timed_names = "time,rpm,load,ect_c,stft1,ltft1"
 
-// A header and a row of each form, and whether they're merged.
+// A header and a reading of each form, and whether they're merged.
 const log_starts: List<(Text, Bool)> = [
   ("{timed_names}\n1,800,20,90,1,2\n", false),
   ("{timed_names}\n1,800,20,90,1,2\n", true),
-  ("time,pid,value\n1,ect_c,90\n", true),
+  ("time,pid,value\n1,ect_c,90\n1,rpm,800\n1,load,20\n1,ltft1,2\n1,stft1,1\n", true),
 ]
 
 // Headers in which only these two names are known.
@@ -459,7 +459,7 @@ test "a changed header that names two sensors is never ignored, with or without 
     for second in header.Sensor.all.filter(sensor => sensor != first) {
       for line in headers_naming(first.name, second.name) {
         log = "{start}{mark}{line}\n"
-        expect (log, outcome_of(log, merges).refused_line()) == (log, 3)
+        expect (log, outcome_of(log, merges).refused_line()) == (log, start.count("\n") + 1)
       }
     }
   }
@@ -560,4 +560,32 @@ test "it's still refused with the other unit, or with any other name, or further
 
   expect outcome_of("{timed_names}\n{rows}\n", each(false, true)).refused_line()
     == 2 + rows.count("\n")
+}
+
+// What may follow a log's first reading, without `--merge` and with it.
+const wide_sequel = "# {timed_names}\r\n# rpm,load_absolute\n# ect_fan\n"
+  + "\"Time\";\"Engine RPM\";\"Load\";\"ECT (°F)\";\"STFT1\";\"LTFT1\";\"STFT2\";\"LTFT2\"\r\n"
+  + "s;rpm;%;°F;%;%;%;%\r\n2;800;20;190;1;2;3;4\r\n{timed_names}\n3,800,20,Fault,1,2\n"
+
+const long_sequel = "time,pid,value,units\n# time,pid,value,units\n4,ect,90,°C\n4,ect_f,190,deg F\n"
+
+test "a sound log that's cut short is never refused for it" {
+  (start, merges) = each(log_starts)
+  log = "{start}{timed_names}\n{wide_sequel}{if merges { long_sequel } else { "" }}"
+  for end in start.size..=log.size {
+    expect (end, outcome_of(log.bytes[..end], merges).refused_line()) == (end, none)
+  }
+}
+
+test "a last line reads as if it had its line feed, but is damaged where that would be refused" {
+  set_time_limit(120s)
+  (start, merges) = each(log_starts)
+  for line in (wide_sequel + long_sequel + "s,rpm,%,°F,%,%\n4,ect,90").lines() {
+    for end in 1..=line.size {
+      torn = concat([start, line.bytes[..end]])
+      var expected = outcome_of(concat([torn, "\n"]), merges)
+      if expected.refused_line() is not none { expected = outcome_of("{start}noise\n", merges) }
+      expect (line, end, outcome_of(torn, merges)) == (line, end, expected)
+    }
+  }
 }
