@@ -94,7 +94,8 @@ None.
 - `-`, `N/A` and `NaN` in `units` are no unit. Only the coolant's `units` are read.
 - A long coolant row with no unit is refused even if its time or value is missing or can't be read.
 - Below a long header, a line is a header if it has two different names of sensors or of the long form's
-  columns, unless it has a readable time, or a number for its value.
+  columns, unless it has a readable time. With a number for its value, it has to name two sensors and have
+  another number of fields.
 - Below a wide header, a line that has `pid` and `value` is a header too. One that has a readable time
   isn't made a header by a single sensor's name. But a wide header that's stamped with a time, such as
   `17,rpm,load,coolant_f,stft1,ltft1`, is refused for having no time column.

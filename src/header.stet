@@ -452,9 +452,12 @@ pub fn is_timed_header(line: [u8], current: TimedLayout, hints: Hints, is_first_
         or read_later(line, layout, hints, is_first_row, has_time) is not none
     }
     :long(columns) => {
-      not has_time
-        and not fields.is_numeral(bare_field(line, current.separator, columns.value))
-        and (has_different_names(line) or names_two_sensors(line))
+      if has_time { return false }
+      if fields.is_numeral(bare_field(line, current.separator, columns.value)) {
+        return Fields(line, current.separator).count() != current.width and names_two_sensors(line)
+      }
+
+      has_different_names(line) or names_two_sensors(line)
     }
   }
 }
