@@ -20,6 +20,8 @@ None.
 11. `--brief` always gives exactly one line.
 12. A changed header that names two sensors is never ignored, with or without a `#`.
 13. A drive that's meant to separate faults can always change the leading cause.
+14. Cutting a sound log short, anywhere after its first whole reading, never gets it refused at the
+    torn line.
 
 ## Other rules
 - A row's trim is rounded to hundredths of a percent before it's added up. Averages and spreads are
@@ -54,6 +56,7 @@ None.
     header. That holds below a long header too.
   - a damaged row in which no field is a number, and whose field in the coolant's column has the other
     unit's sign: °F or ℉, °C or ℃. The ° may be in UTF-8 or Latin-1.
+- Below a header, a last line with no line feed, at which the log would be refused, is one damaged row.
 - An engine has two banks if any log has columns for bank 2, unless `--banks` says otherwise. With
   one bank, signs about the other are dropped. The report points to `--banks` if bank 2 has no
   columns, or if only bank 1 was measured.

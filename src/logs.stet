@@ -330,10 +330,19 @@ fn Reader.count_bad_row(edit self, bad: BadRow) {
   }
 }
 
+// With no line feed it may have been cut short, and there are no rows below it to misread.
+fn Reader.finish_last_line(edit self) {
+  has_header = @merger?.has_header() else (@layout is not none)
+  @finish_line() catch problem {
+    if not has_header { fail problem }
+    @count_bad_row(:damaged)
+  }
+}
+
 pub fn Reader.finish(edit self) -> Contents {
   claim if succeeds { result.usable == summary.without_frozen(result.totals.sums) }
 
-  if not @unfinished.is_empty() { @finish_line() }
+  if not @unfinished.is_empty() { @finish_last_line() }
   if @merger is some(merger) {
     merger.finish()
     @remarks.has_second_bank = merger.has_second_bank()

@@ -11,7 +11,11 @@ const names = "rpm,load,coolant_c,fuel_status,stft1,ltft1,stft2,ltft2"
 fn Reader.add_lines(edit self, text: [u8]) {
   parts = (text.strip_prefix("\u{feff}") else text).split('\n').list()
   for line in parts[..parts.size - 1] { @add_line(line.strip_suffix("\r") else line) }
-  if not parts[parts.size - 1].is_empty() { @add_line(parts[parts.size - 1]) }
+  if parts[parts.size - 1].is_empty() { return }
+  @add_line(parts[parts.size - 1]) catch problem {
+    if @layout is none { fail problem }
+    @count_bad_row(:damaged)
+  }
 }
 
 // As in the program, each piece is written over the last.
@@ -589,3 +593,5 @@ test "a last line reads as if it had its line feed, but is damaged where that wo
     }
   }
 }
+
+expect outcome_of("# note\ntime,rpm,lo", each(false, true)).refused_line() == 2

@@ -189,6 +189,8 @@ fn Merger.long_values(edit self, line: [u8], columns: LongColumns) -> [Value; 8]
   values
 }
 
+pub fn Merger.has_header(self) -> Bool { @layout is not none }
+
 pub fn Merger.has_second_bank(self) -> Bool {
   @is_named[Int(Sensor.stft2)] or @is_named[Int(Sensor.ltft2)]
 }
