@@ -160,25 +160,34 @@ fn in_ascii(text: [u8]) -> List<u8> {
 }
 
 fn spelling_of(name: [u8]) -> Text {
-  if name.is_empty() { return "" }  // A damaged line may have millions of these.
-  in_ascii(name).lower_ascii().filter(byte => byte.is_letter() or byte.is_digit()).utf8_lossy()
-}
-
-// These have letters in them, but stand for °. The long ones come of reading UTF-8 as Latin-1.
-const lettered_degrees: List<Text> = ["Ã‚Â°", "ï¿½", "Â°", "Âº", "º", "ᵒ"]
-
-// Whether it has a letter that a spelling would drop. What isn't UTF-8 is taken for Latin-1.
-fn has_foreign_letter(name: [u8]) -> Bool {
-  if name.is_ascii() { return false }
-  var text = "", at = 0
-  while at < name.size {
-    (char, size) = name.decode_char(at) else (Char(name[at]), 1)
-    text.push_char(char)
-    at += size
+  if not name.is_ascii() { return spelling_of(in_ascii(name)) }
+  var spelling = ""
+  for byte in name {
+    if byte.is_letter() or byte.is_digit() { spelling.push(byte.lower_ascii()) }
   }
 
-  for degree in lettered_degrees { text = text.replace(degree, "°") }
-  text.chars.any(char => char.utf8_size() > 1 and unicode.is_letter(char))
+  spelling
+}
+
+// What becomes of ° when UTF-8 is read as Latin-1.
+const garbled_degrees: List<Text> = ["Â°", "Âº", "Ã‚Â°", "ï¿½"]
+
+// Whether it has a letter that a spelling would drop, other than one that stands for °. What isn't
+// UTF-8 is taken for Latin-1.
+fn has_foreign_letter(name: [u8]) -> Bool {
+  if name.is_ascii() { return false }
+  var rest = name
+  while rest.first() is some(byte) {
+    (char, size) = rest.decode_char(0) else (Char(byte), 1)
+    if byte < 0x80 or char is 'º' | 'ᵒ' or not unicode.is_letter(char) {
+      rest = rest[size..]
+    } else {
+      degree = garbled_degrees.first_where(each => rest.starts_with(each)) else return true
+      rest = rest[degree.size..]
+    }
+  }
+
+  false
 }
 
 fn identify(name: [u8]) -> Name? {
