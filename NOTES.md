@@ -1,7 +1,12 @@
 # Notes
 
 ## Open questions
-None.
+- **Is a line with a readable time a header, below a long one, if it names two sensors?** Such a line, as
+  in `17,rpm,load,coolant_f,stft1,ltft1`, looks like two long rows that ran together, so it's still read
+  as a row. Wide rows below it are then damaged, or skipped as other sensors'. Rule 12 could be read as
+  asking for a refusal.
+- **Should `# ΔCoolant (°F)` be refused below a Celsius header?** It names another sensor, yet such
+  comments were refused, and the ticket says that they still are. So it is.
 
 ## Rules that must always hold
 1. The fast sample counts and fixed-point sums are exactly those of the plain version.

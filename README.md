@@ -24,8 +24,9 @@ Add the log of that drive, and the vacuum leak pulls ahead:
 
     tmp/fuel-trim examples/driveway.csv examples/drive.csv
 
-When no drive would settle a contradiction between the leading faults, the report gives their checks,
-and then any condition that could still change which of them comes first.
+Such a drive is chosen among the conditions that could change which of the leading faults comes first.
+When none of those would settle a contradiction between them, the report gives their checks, and then
+those conditions.
 
 Logs are pooled, so don't mix those from before and after a repair. `--help` lists the options. The
 exit code is 0 after any report, 1 for a log or a table that's refused, 2 for a wrong option or a
@@ -41,12 +42,14 @@ file that can't be read, and 3 if output was lost.
 It has the first likely cause, its heaviest sign that's marked `yes`, how many other causes share first
 place, and any conditions that the report asks you to log. If none of that sign's figures is abnormal,
 it cites one of the cause's lean, rich or erratic signs instead. With no likely cause, the line begins
-with what the report says in place of the list. `--all` makes no difference to it.
+with what the report says in place of the list. When no row was used, it's just the report's opening
+paragraph, which says why. `--all` makes no difference to it.
 
 ## Logs
 
 A log is CSV with a row for each moment, separated by commas, semicolons or tabs. Longer names, such
-as `Engine Coolant Temperature (°F)`, are recognized too, and other columns are ignored.
+as `Engine Coolant Temperature (°F)`, are recognized too, and other columns are ignored. Letters of every
+script count in a name, so `ΔRPM` isn't `rpm`.
 
 | Column | Holds |
 |-|-|
@@ -64,13 +67,24 @@ standard deviation, shown as ±) of 6.
 Where a log alone would show `trim never moved`, its readings are left out of that condition and bank.
 So the report can depend on how the rows are split into files.
 
-A later header replaces the first. A log is refused if a damaged row with no numbers has the other
-unit's sign in the coolant's column, or if a comment names that column with the other unit.
+A later header replaces the first. A row of units just below a header counts as one damaged row. So that
+cold rows don't pass for warm, a log is refused if:
+- the coolant's field in the first row below a header is the other unit, such as `°F`, `deg F` or `F`
+- a damaged row with no numbers has the other unit's sign in the coolant's column
+- a comment below a header names that column with the other unit
+- a comment below a header has fields that name two different sensors, even a harmless `# rpm, load`,
+  unless it reads as the current header.
+
+A log may have been cut short. So below a header, a last line with no line feed, at which the log would
+be refused, counts as one damaged row.
 
 **Limits.**
 - A later header that nothing here recognizes, such as `Drehzahl,Last,Wasser,Kurz,Lang`, leaves the old
-  unit in force. If the unit changed there, cold rows can pass for warm. A sign such as `°F` gives such a
-  header away, but not if it has a number, such as a timestamp, or says `°f` or `deg F`.
+  columns and unit in force. If it moved the columns or changed the unit, cold rows can pass for warm. The
+  other unit's sign, such as `°F`, gives such a header away if it's in the old coolant's column, but not
+  if the header has a number, such as a timestamp, or says `°f` or `deg F`.
+- A comment that names fewer than two sensors can still hide a header.
+- A unit that isn't known, such as `Grad F`, goes unnoticed in a row of units.
 - A header that's glued to half a row isn't split from it. The rows below it may all count as damaged,
   or the log may be refused. Put the header on a line of its own.
 - A comma in a number is a decimal one, so `"2,600"` rpm is 2.6, and a stopped engine.
@@ -112,8 +126,11 @@ coolant. A short-term trim is never carried. A coolant at the top of its scale, 
 either way, wipes that sensor's value. All values are forgotten at each log, header and damaged row, and
 when the time goes back.
 
-**Limit.** A carried value may date from just before a change of speed or load, so a slow adapter in
-stop-and-go traffic can make a trim look erratic.
+**Limits.**
+- A carried value may date from just before a change of speed or load, so a slow adapter in stop-and-go
+  traffic can make a trim look erratic.
+- A long log that ends when it has named just one of bank 2's trims is refused for lacking the other.
+  `--banks 1` reads it.
 
 ## The table of faults
 
@@ -140,6 +157,7 @@ stops the program. `stet prove --list-claims` lists the claims themselves.
 - Only tested: telling headers from comments and damaged rows, finding each sensor's column and the
   coolant's unit, refusing a line that gives the other unit, and deciding how many banks there are. All
   that's proved about cold rows and normal conditions depends on that.
+- Only tested: that a log isn't refused at a torn last line, on logs that are cut at every byte.
 - Only tested: joining a line that two pieces share, giving each line to just one reader and its
   reading to the totals, and that the fast reader does take the ordinary rows. The readers are
   compared on generated logs of up to 6,000 rows and 259 columns, and on shorter ones with damaged
@@ -192,11 +210,13 @@ faults are the first three, and any more that tie for first.
 condition that you aren't asked to log may still put some other fault first.
 - Proved: a test drive that separates faults is in a condition that's not yet measured on every bank. Each
   pair of predictions comes from the two faults' own signs, and no log can fit both on one bank.
+- Proved: some result of that drive would change the leading cause.
 - Proved: once that drive is measured on every bank, one of the pair has missed on some bank, provided that
   what was measured before still is.
-- Proved: there is such a drive whenever the contradictions that it would settle are worth a rival's gap
-  in score, and no other drive does that for more rivals. But where several of a rival's signs contradict
-  the same sign, only the first is counted, so an edited table can miss a drive.
+- Proved: there is such a drive whenever a condition could change the leading cause, and the
+  contradictions that it would settle are worth a rival's gap in score. No other such condition does that
+  for more rivals. But where several of a rival's signs contradict the same sign, only the first is
+  counted, so an edited table can miss a drive.
 - Proved: a condition is found able to change the leading cause just when some result of logging it would
   leave a rival above 0, and ahead of the first fault or newly level with it.
 - Only tested: that the report asks these of the leading faults and prints the answers, that the
@@ -204,12 +224,12 @@ condition that you aren't asked to log may still put some other fault first.
 
 **The line of `--brief`,** with any table of faults.
 - Proved: it ends with a line feed, and has no other, nor a carriage return.
-- Proved: if any fault is ranked, the line begins with the first. It cites a sign of that fault which
-  fits on some bank, and at least one of the figures that it gives is abnormal.
+- Proved: if any row was used and any fault is ranked, the line begins with the first. It cites a sign of
+  that fault which fits on some bank, and at least one of the figures that it gives is abnormal.
 - Only tested: how the cause and the sign are worded, that the report prints the same ones, that the sign
-  is the heaviest, the count of ties, what to log, the line with no likely cause, and that Unicode's
-  line breaks in a fault's name are replaced. On 600 generated cars and tables, the line is compared
-  with one that's copied out of the printed report.
+  is the heaviest, the count of ties, what to log, the line with no likely cause or no used row, and that
+  Unicode's line breaks in a fault's name are replaced. On 600 generated cars and tables, the line is
+  compared with one that's copied out of the printed report.
 
 ## Speed
 
@@ -233,5 +253,4 @@ fuel status such as `2.0`, or an engine speed of 10,000 rpm or more.
 With `--merge`, `timed` reads one line at a time, and `merging` keeps each sensor's latest value. One
 core takes 0.2 s for 1.5 million wide rows, and 0.6 s for as many quoted long ones, in 3 MB.
 
-A line is held in memory whole. A damaged one of 20 million commas takes 46 MB, and one of as many zero
-bytes takes 65 MB.
+A line is held in memory whole. A damaged one of 20 million commas or zero bytes takes 24 MB.
