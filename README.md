@@ -83,7 +83,8 @@ be refused, counts as one damaged row.
   columns and unit in force. If it moved the columns or changed the unit, cold rows can pass for warm. The
   other unit's sign, such as `°F`, gives such a header away if it's in the old coolant's column, but not
   if the header has a number, such as a timestamp, or says `°f` or `deg F`.
-- A comment that names fewer than two sensors can still hide a header.
+- A comment that names fewer than two sensors can still hide a header. So can a line just below a
+  header, if its only known name is `rpm`.
 - A unit that isn't known, such as `Grad F`, goes unnoticed in a row of units.
 - A header that's glued to half a row isn't split from it. The rows below it may all count as damaged,
   or the log may be refused. Put the header on a line of its own.
