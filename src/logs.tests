@@ -595,3 +595,20 @@ test "a last line reads as if it had its line feed, but is damaged where that wo
 }
 
 expect outcome_of("# note\ntime,rpm,lo", each(false, true)).refused_line() == 2
+
+// Only after a byte-order mark can a field that's read as blank be taken for a unit.
+test "an incomplete first row is checked for the other unit only without --merge" {
+  log = "note,ect_c,time,rpm,load,stft1,ltft1\n\u{feff}\"a,F,b\",,1,800,20,1,2\n"
+  expect outcome_of(log, false).refused_line() == 2
+  expect outcome_of(log, true).refused_line() is none
+}
+
+test "a row of units isn't checked if stray separators make it resemble a header" {
+  (start, merges) = each(log_starts[..2])
+  expect outcome_of("{start}s,rpm,%,F,%,%\n", merges).refused_line() == 3
+  expect outcome_of("{start}s,rpm;load,%,F,%,%\n", merges).refused_line() is none
+}
+
+test "below a wide header, a long one that names a sensor needs its labels unbroken" {
+  expect merge_log("{timed_names}\ntime;pid;\"val,ue\";load\n") fails :needs_merge
+}

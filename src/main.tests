@@ -882,3 +882,121 @@ test "a log that ends in half a header or half a long row is still read" with sc
     expect report[2].starts_with("Normal: idle, revving Unknown:")
   })
 }
+
+test "a log from Windows, with tabs, decimal commas and °F, is read" with scenarios {
+  log = "\u{feff}RPM;LOAD_PCT;ECT (°F);FUELSYS1;SHRTFT1;LONGFT1\n"
+    + rows_like("812,5;21,9;190,4;CL;@,0;2,5")
+    + "812,5;21,9;157,9;CL;0,0;25,0\n"
+  with_tool(() => {
+    report = sections(run_command("--banks 2", input: log.replace(";", "\t").replace("\n", "\r\n")))
+    expect report[0] == "Used 20 of 21 rows. Set aside: 1 from a cold engine (below 70 °C)."
+    expect report[1].contains("idle 400-1199 <60% +2.5% ±1.0 normal (20) not recorded")
+    expect report[2] == "Unknown: idle, creep, cruise, climb, revving, sprint"
+  })
+}
+
+test "--all adds no checks, and one bank drops the signs about the other" with scenarios {
+  own_table = """
+    fault Split hose
+      affects every bank
+      4 idle is lean
+      check Flex the hose.
+    fault Worn gasket
+      affects one bank
+      3 idle is lean
+      2 idle is leaner than the other bank
+      check Spray the gasket.
+    fault Stuck valve
+      affects every bank
+      1 idle is lean
+      1 idle is steady
+      check Tap the valve.
+    fault Loose cap
+      affects every bank
+      3 idle is lean
+      1 idle is erratic
+      check Tighten the cap.
+    """
+  expected = """
+    2. Worn gasket (score 3)
+       yes    idle is lean: bank 1 +18.0%
+    3. Stuck valve (score 2)
+       yes    idle is lean: bank 1 +18.0%
+       yes    idle is steady: bank 1 ±1.0
+    4. Loose cap (score 1)
+       yes    idle is lean: bank 1 +18.0%
+       no     idle is erratic: bank 1 ±1.0
+
+    Next, check in this order, and stop at the first that finds something
+     - Split hose: Flex the hose.
+     - Worn gasket: Spray the gasket.
+     - Stuck valve: Tap the valve.
+    """
+  log = "rpm|load|coolant_c|fuel_status|stft1|ltft1|stft2|ltft2\n"
+    + rows_like("800|20|90|2|@|18|-100|-100")
+
+  with_tool(() => {
+    write_file("mine.txt", own_table)
+    expect run_command("--all --banks 1 --faults mine.txt", input: log).stdout
+      .ends_with("{expected}\n")
+  })
+}
+
+test "a table is refused at a condition that isn't known" with scenarios {
+  with_tool(() => {
+    write_file("mine.txt", "fault Split hose\naffects every bank\n4 parked is lean\ncheck Flex it.")
+    result = run_command("--faults mine.txt lean.csv")
+    expect result.exit_code == 1 and result.stdout == ""
+    expect result.stderr.starts_with("fuel-trim: mine.txt:3: ")
+  })
+}
+
+test "a comment on ΔCoolant in °F is refused below a Celsius header" with scenarios {
+  with_tool(() => {
+    expect run_command("", input: "{names}800,20,90,2,1,18\n# ΔCoolant (°F)\n800,20,90,2,-1,18\n")
+      == refusal(
+        1,
+        "standard input:3: this comment looks like a new header. Remove its # or the whole line",
+      )
+  })
+}
+
+test "below a long header, a line with a time is a row whatever it names" with scenarios {
+  polls = "T,coolant,90,°C\nT,fuel_status,CL,\nT,rpm,800,rpm\nT,load,20,%\nT,ltft1,3,%\nT,stft1,@,%"
+  log = "time,pid,value,units\n{rows_like(polls)}"
+    + "21,rpm,load,coolant_f,stft1,ltft1\n22,800,20,100,1,25\n23,stft1,1,%\n"
+  with_tool(() => {
+    report = merged_report(log)
+    expect report[0]
+      == "Merged by time. Used 20 of 23 rows. Set aside: 1 with a value missing, "
+        + "2 damaged (first at log.csv:122)."
+    expect report[1].contains("idle 400-1199 <60% +3.0% ±1.0 normal (20)")
+  })
+}
+
+test "a later header's first row is found past a blank line and a comment" with scenarios {
+  log = """
+    time,rpm,load,coolant,stft1,ltft1
+    s,rpm,%,°C,%,%
+    1,800,20,90,1,2
+    time,coolant,rpm,load,stft1,ltft1,lambda
+
+    # resumed
+    s,deg F,rpm,%,%,%,1
+    2,100,800,20,1,25,1
+    """
+  with_tool(() => {
+    expect run_command("--merge --coolant-unit c", input: log) == refusal(
+      1,
+      "standard input:7: this row gives the coolant another unit than its header or --coolant-unit",
+    )
+  })
+}
+
+test "--brief gives the hint to merge when no row was used" with scenarios {
+  expect_brief(
+    "time,{names}1.0,800,20,,,,\n# time,{names}1.1,,,90,2,,\n1.2,,,,,1,5\ntime,rpm,lo",
+    "Used 0 of 4 rows. Set aside: 3 with a value missing, 1 damaged (first at standard input:6). "
+      + merge_hint,
+  )
+}

@@ -335,3 +335,9 @@ test "with no row used, the brief line is the opening paragraph" (
     write(contents, faults.standard(), has_two_banks, false).cut_text("\n\n").0.replace("\n", " ")
   expect brief(contents, faults.standard(), has_two_banks) == "{opening}\n"
 }
+
+test "the brief line spaces a file's name as the opening paragraph does" {
+  remarks = Remarks { damaged: 1, first_damaged: logs.Place { file: " my  log\t", line: 2 } }
+  expect brief(Contents { remarks }, [], none)
+    == "Used 0 of 1 rows. Set aside: 1 damaged (first at my log\u{fffd}:2).\n"
+}
