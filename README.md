@@ -251,7 +251,7 @@ those in the page cache, on an AMD EPYC:
 Lines are about ten times slower to read if they have a doubled quote, a space after a number, a
 fuel status such as `2.0`, or an engine speed of 10,000 rpm or more.
 
-With `--merge`, `timed` reads one line at a time, and `merging` keeps each sensor's latest value. One
+With `--merge`, `merger` reads one line at a time, and `memory` keeps each sensor's latest value. One
 core takes 0.2 s for 1.5 million wide rows, and 0.6 s for as many quoted long ones, in 3 MB.
 
 A line is held in memory whole. A damaged one of 20 million commas or zero bytes takes 24 MB.

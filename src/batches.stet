@@ -152,7 +152,7 @@ inline fn Parser.fill(self, edit batch: Batch) -> Rows {
   }
 
   var known = copy @grid.rows
-  has_condition = @fill_conditions(edit batch, edit known)
+  has_all_three = @fill_rpm_load_coolant(edit batch, edit known)
   @fill_trims(edit batch, edit known)
   statuses = if @columns.get(@numbers.size) is some(column) {
     cells.statuses(column)
@@ -162,12 +162,12 @@ inline fn Parser.fill(self, edit batch: Batch) -> Rows {
 
   batch.open_loop = statuses.open_loop
   known &= statuses.closed_loop | statuses.open_loop | statuses.blank
-  readings = known & has_condition & (batch.has_trim[0] | batch.has_trim[1])
+  readings = known & has_all_three & (batch.has_trim[0] | batch.has_trim[1])
   rows = Rows { readings, incomplete: known & ~readings, without_status: readings & statuses.blank }
   prove every k in 0..lane_count {
     if has_bit(known, k) { rows.are_right_about(@row(k), k, batch) }
   } by {
-    lane_is_answered(rows, batch, k, @row(k), has_bit(has_condition, k))
+    lane_is_answered(rows, batch, k, @row(k), has_bit(has_all_three, k))
   }
 
   rows
@@ -220,11 +220,11 @@ inline fn Parser.lengthen_columns(edit self) -> Bool {
 }
 
 // Returns the lanes that have a speed, a load and a temperature.
-inline fn Parser.fill_conditions(self, edit batch: Batch, edit known: Mask) -> Mask {
+inline fn Parser.fill_rpm_load_coolant(self, edit batch: Batch, edit known: Mask) -> Mask {
   proved require @has_read_all()
   claim every k in 0..lane_count {
     if has_bit(known, k) {
-      has_bit(old known, k) and has_conditions(batch, k, @row(k), has_bit(result, k))
+      has_bit(old known, k) and has_rpm_load_coolant(batch, k, @row(k), has_bit(result, k))
     }
   }
 

@@ -118,9 +118,9 @@ pub fn Problem.message(self) -> Text {
   }
 }
 
-pub data Column { sensor: Sensor, coolant_unit: CoolantUnit? = none }
+pub data SensorName { sensor: Sensor, coolant_unit: CoolantUnit? = none }
 
-type Name = column(Column) | label(Label)
+type Name = column(SensorName) | label(Label)
 
 // Each spelling of each label, and of each sensor with each unit that may follow it.
 fn list_known_names() -> Map<Text, Name> {
@@ -132,10 +132,10 @@ fn list_known_names() -> Map<Text, Name> {
   for sensor in Sensor.all {
     spellings = sensor.spellings.replace("#", sensor.bank)
     for spelling in spellings.words() {
-      known[spelling] = :column(Column { sensor })
+      known[spelling] = :column(SensorName { sensor })
       if sensor is not :coolant {
         for suffix in ["rpm", "pct", "percent"] {
-          known[spelling + suffix] = :column(Column { sensor })
+          known[spelling + suffix] = :column(SensorName { sensor })
         }
 
         continue
@@ -143,7 +143,7 @@ fn list_known_names() -> Map<Text, Name> {
 
       for unit in CoolantUnit.all {
         for suffix in unit.spellings.words() {
-          known[spelling + suffix] = :column(Column { sensor, coolant_unit: unit })
+          known[spelling + suffix] = :column(SensorName { sensor, coolant_unit: unit })
         }
       }
     }
@@ -200,12 +200,12 @@ fn identify(name: [u8]) -> Name? {
   known
 }
 
-pub fn recognize(name: [u8]) -> Column? {
+pub fn recognize(name: [u8]) -> SensorName? {
   if identify(name) is some(:column(column)) { column } else { none }
 }
 
 // A header's known columns, with their positions. Two of a sensor's are enough to refuse it.
-type Columns = List<(Size, Column)>
+type Columns = List<(Size, SensorName)>
 
 fn is_repeated(columns: Columns, sensor: Sensor) -> Bool {
   columns.count(((_, column)) => column.sensor == sensor) > 1
@@ -375,7 +375,7 @@ fn read_unit(text: [u8]) -> CoolantUnit? {
 }
 
 // The unit of a long row for the coolant, whose pid is `named`.
-pub fn row_unit(named: Column, units: [u8], hints: Hints) -> CoolantUnit {
+pub fn row_unit(named: SensorName, units: [u8], hints: Hints) -> CoolantUnit {
   if fields.is_blank(units) {
     return named.coolant_unit else hints.coolant_unit else fail Problem.no_row_unit
   }
@@ -496,7 +496,7 @@ const comment_marks = ascii_set("# \t")
 // may be in another script, and run into a name.
 fn names_other_unit(line: [u8], current: Layout) -> Bool {
   comment = in_ascii(line)
-  other = Column { sensor: :coolant, coolant_unit: current.coolant_unit.other() }
+  other = SensorName { sensor: :coolant, coolant_unit: current.coolant_unit.other() }
   Fields(comment.trim_chars(comment_marks), current.separator).any(name => recognize(name) == other)
     or has_name(comment, name => name == :column(other))
 }

@@ -101,7 +101,7 @@ test "a degree sign isn't a letter, however it's written" {
   unit = each(CoolantUnit.all)
   for sign in in_utf8 + [[0xb0], [0xba]] {
     expect recognize(concat(["Coolant (", sign, "{unit.name})"]))?.coolant_unit == unit
-    expect row_unit(Column { sensor: :coolant }, concat([sign, unit.name]), Hints {}) == unit
+    expect row_unit(SensorName { sensor: :coolant }, concat([sign, unit.name]), Hints {}) == unit
   }
 }
 

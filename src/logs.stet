@@ -14,7 +14,7 @@ import ./splitting
 import ./summary
 import ./sums { Figure }
 import ./tally { Batch, Counter, SumsTable, Tally, Totals }
-import ./timed { Merger }
+import ./merger as timed { Merger }
 
 spec fn trim_fields(row: Splitter, line: [u8], found: TrimColumns?) -> TrimFields {
   columns = found else return TrimFields { short: [], long: [] }

@@ -35,7 +35,7 @@ spec fn Parser.has_read_all(self) -> Bool {
 }
 
 // The speed, load and temperature are sound, and if none is missing, they're in the batch.
-spec fn has_conditions(batch: Batch, k: Lane64, row: Row, is_present: Bool) -> Bool {
+spec fn has_rpm_load_coolant(batch: Batch, k: Lane64, row: Row, is_present: Bool) -> Bool {
   is_sound(row.rpm, 0, 16_384)
     and is_sound(row.load, 0, 255)
     and is_sound(row.coolant, -40, if row.unit is :c { 215 } else { 419 })
@@ -56,7 +56,7 @@ spec fn has_trim(batch: Batch, k: Lane64, bank: Int, written: TrimFields) -> Boo
 }
 
 proof fn lane_is_answered(rows: Rows, batch: Batch, k: Lane64, row: Row, is_present: Bool) {
-  require has_conditions(batch, k, row, is_present)
+  require has_rpm_load_coolant(batch, k, row, is_present)
   require has_trim(batch, k, 0, row.bank_one), has_trim(batch, k, 1, row.bank_two)
   require meaning.is_usual_status(row.status)
   require has_bit(batch.open_loop, k) == meaning.is_usual_open_loop(row.status)

@@ -3,7 +3,7 @@ import ./engine { Reading }
 import ./fields { Splitter }
 import ./header { CoolantUnit, Hints, Layout, LongColumns, Problem, Sensor, TimedLayout }
 import ./meaning
-import ./merging { Memory, Row, Value }
+import ./memory { Memory, TimedRow, Value }
 import ./numerals { in_thousandths, is_below, is_number }
 import ./sensors { BadRow }
 import ./times
@@ -100,12 +100,12 @@ pub fn Merger.new(hints: Hints) -> Merger {
 }
 
 pub spec fn Merger.is_warm(self) -> Bool {
-  merging.merged_number(@memory.rows, :coolant) is some(degrees) and degrees >= 70
+  memory.merged_number(@memory.rows, :coolant) is some(degrees) and degrees >= 70
 }
 
 // Returns none for a line that isn't a reading, and fails with a BadRow for one to set aside.
 pub fn Merger.add_line(edit self, line: [u8]) -> Reading? {
-  claim if succeeds and result is some(reading) { merging.is_merged_from(reading, @memory.rows) }
+  claim if succeeds and result is some(reading) { memory.is_merged_from(reading, @memory.rows) }
   claim if fails BadRow.damaged { @memory.rows.is_empty() }
 
   if line.trim().is_empty() { return none }
@@ -158,14 +158,14 @@ fn Merger.use_header(edit self, line: [u8]) {
 }
 
 // Returns none for another sensor's row.
-fn Merger.read_line(edit self, line: [u8], layout: TimedLayout) -> Row? {
+fn Merger.read_line(edit self, line: [u8], layout: TimedLayout) -> TimedRow? {
   if @splitter.split(line, layout.width) { return @read_row(line, layout) }
   if not line.has('"') { fail BadRow.damaged }  // It has too many fields.
   plain = @splitter.unquote(line, layout.width) else fail BadRow.damaged
   @read_row(plain, layout)
 }
 
-fn Merger.read_row(edit self, line: [u8], layout: TimedLayout) -> Row? {
+fn Merger.read_row(edit self, line: [u8], layout: TimedLayout) -> TimedRow? {
   if @splitter.count() != layout.width { fail BadRow.damaged }
 
   values = match layout.form {
@@ -173,7 +173,7 @@ fn Merger.read_row(edit self, line: [u8], layout: TimedLayout) -> Row? {
     :long(columns) => try @long_values(line, columns)
   }
 
-  Row { time: times.read(@splitter.field(line, layout.time)) else fail BadRow.damaged, values }
+  TimedRow { time: times.read(@splitter.field(line, layout.time)) else fail BadRow.damaged, values }
 }
 
 fn Merger.long_values(edit self, line: [u8], columns: LongColumns) -> [Value; 8]? {

@@ -8,11 +8,13 @@ import ./times { Milliseconds }
 // The coolant is in whole °C, the fuel status is 1 in open loop, and the rest are in thousandths.
 pub type Value = blank | invalid | known(Int)
 
-pub data Row { time: Milliseconds, values: [Value; 8] = [:blank; 8] }  // by sensor
+pub data TimedRow { time: Milliseconds, values: [Value; 8] = [:blank; 8] }  // by sensor
 
-pub fn Row.value(self, sensor: Sensor) -> Value { @values[Int(sensor)] }
+pub fn TimedRow.value(self, sensor: Sensor) -> Value { @values[Int(sensor)] }
 
-fn Row.has_short_trim(self) -> Bool { @value(:stft1) is :known(_) or @value(:stft2) is :known(_) }
+fn TimedRow.has_short_trim(self) -> Bool {
+  @value(:stft1) is :known(_) or @value(:stft2) is :known(_)
+}
 
 // How long a value stands in for later ones. A short-term trim never does, so that each reading is
 // a real one.
@@ -25,7 +27,7 @@ table max_age(sensor: Sensor) -> Milliseconds? {
 data Sample { time: Milliseconds, value: Int }
 
 // The position of the last row that isn't blank for a sensor, or -1.
-spec fn last_given(rows: [Row], sensor: Sensor) -> Int {
+spec fn last_given(rows: [TimedRow], sensor: Sensor) -> Int {
   claim -1 <= result < rows.size
   claim result < 0 or rows[result].value(sensor) is not :blank
   claim every later in result + 1..rows.size { rows[later].value(sensor) is :blank }
@@ -35,19 +37,19 @@ spec fn last_given(rows: [Row], sensor: Sensor) -> Int {
   last_given(rows[..rows.size - 1], sensor)
 }
 
-spec fn never_goes_back(rows: [Row], start: Int) -> Bool {
+spec fn never_goes_back(rows: [TimedRow], start: Int) -> Bool {
   every later in max(start, 0) + 1..rows.size { rows[later - 1].time <= rows[later].time }
 }
 
 // The latest value that the rows gave, unless it was wiped or forgotten.
-spec fn standing(rows: [Row], sensor: Sensor) -> Sample? {
+spec fn standing(rows: [TimedRow], sensor: Sensor) -> Sample? {
   at = last_given(rows, sensor)
   if at < 0 or not never_goes_back(rows, at) { return none }
   if rows[at].value(sensor) is :known(value) { Sample { time: rows[at].time, value } } else { none }
 }
 
 // What the last of these rows has for a sensor, once it's merged.
-pub spec fn merged_number(rows: [Row], sensor: Sensor) -> Int? {
+pub spec fn merged_number(rows: [TimedRow], sensor: Sensor) -> Int? {
   last = try rows.last()
   if sensor is :stft1 | :stft2 { return last.number(sensor) }
   sample = try standing(rows, sensor)
@@ -59,7 +61,7 @@ pub spec fn merged_number(rows: [Row], sensor: Sensor) -> Int? {
 pub type Memory {
   now: Milliseconds = 0,
   latest: [Sample?; 8] = [none; 8],
-  pub readonly rows: ProofOnly<List<Row>> = proof_only([]),  // all that it was given
+  pub readonly rows: ProofOnly<List<TimedRow>> = proof_only([]),  // all that it was given
 }
   claim @now == (@rows.last()?.time else 0)
   claim every sensor: Sensor { @latest[Int(sensor)] == standing(@rows, sensor) }
@@ -71,7 +73,7 @@ pub fn Memory.new() -> Memory {
 }
 
 // Returns the row, with the values that are still fresh in its blanks.
-fn Memory.merge(edit self, row: Row) -> Row {
+fn Memory.merge(edit self, row: TimedRow) -> TimedRow {
   claim @rows == old @rows + [row]
   claim every sensor: Sensor { result.number(sensor) == merged_number(@rows, sensor) }
 
@@ -114,11 +116,11 @@ fn Memory.merge(edit self, row: Row) -> Row {
   merged
 }
 
-pub fn Row.number(self, sensor: Sensor) -> Int? {
+pub fn TimedRow.number(self, sensor: Sensor) -> Int? {
   if @value(sensor) is :known(value) { value } else { none }
 }
 
-fn Row.trim(self, short: Sensor, long: Sensor) -> Trim? {
+fn TimedRow.trim(self, short: Sensor, long: Sensor) -> Trim? {
   sensors.add_trims(try @number(short), try @number(long))
 }
 
@@ -130,7 +132,7 @@ spec fn is_total(trim: Trim?, short: Int?, long: Int?) -> Bool {
 }
 
 // Each part of the reading is what the last of these rows has, once it's merged.
-pub spec fn is_merged_from(reading: Reading, rows: [Row]) -> Bool {
+pub spec fn is_merged_from(reading: Reading, rows: [TimedRow]) -> Bool {
   status = merged_number(rows, :fuel_status)
   (merged_number(rows, :rpm) is some(speed) and reading.rpm == speed / 1000)
     and (merged_number(rows, :load) is some(percent) and reading.load_percent == percent / 1000)
@@ -141,7 +143,7 @@ pub spec fn is_merged_from(reading: Reading, rows: [Row]) -> Bool {
     and is_total(reading.trims[1], merged_number(rows, :stft2), merged_number(rows, :ltft2))
 }
 
-pub spec fn lacks_a_value(rows: [Row]) -> Bool {
+pub spec fn lacks_a_value(rows: [TimedRow]) -> Bool {
   merged_number(rows, :rpm) is none
     or merged_number(rows, :load) is none
     or merged_number(rows, :coolant) is none
@@ -150,7 +152,7 @@ pub spec fn lacks_a_value(rows: [Row]) -> Bool {
 }
 
 // Returns none for a row that only gives values to later ones.
-pub fn Memory.add(edit self, row: Row) -> Reading? {
+pub fn Memory.add(edit self, row: TimedRow) -> Reading? {
   claim @rows == old @rows + [row]
   claim (succeeds and result is none) == (row.number(:stft1) is none and row.number(:stft2) is none)
   claim if fails { fails BadRow.incomplete and lacks_a_value(@rows) }
@@ -162,7 +164,7 @@ pub fn Memory.add(edit self, row: Row) -> Reading? {
   if row.has_short_trim() { merged.reading() } else { none }
 }
 
-fn Row.reading(self) -> Reading {
+fn TimedRow.reading(self) -> Reading {
   trims = [@trim(:stft1, :ltft1), @trim(:stft2, :ltft2)]
   if trims.all(trim => trim is none) { fail BadRow.incomplete }
   (some(speed), some(percent), some(degrees)) =

@@ -1,5 +1,5 @@
-fn row_of(time: Milliseconds, given: [(Sensor, Value)]) -> Row {
-  var row = Row { time }
+fn row_of(time: Milliseconds, given: [(Sensor, Value)]) -> TimedRow {
+  var row = TimedRow { time }
   for (sensor, value) in given { row.values[Int(sensor)] = value }
   row
 }
