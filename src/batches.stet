@@ -7,11 +7,12 @@ import ./cells { Forms, FourDigits, Numbers, Statuses }
 import ./columns { Column, Cursor, is_taken_from, long_size, medium_size, short_size }
 import ./engine { Trim }
 import ./grid { Grid }
-import ./header { CoolantUnit, Layout }
+import ./header { Layout }
 import ./lanes { Mask, has_lane, lane_count }
 import ./lines { Lines }
 import ./meaning { Row, TrimFields, is_sound }
 import ./numerals { in_thousandths, is_number }
+import ./sensors { CoolantUnit }
 import ./splitting { field_count, without_return }
 import ./tally { Batch }
 

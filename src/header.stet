@@ -1,52 +1,11 @@
 // Finds the columns of a log from the names in its header.
 import csv
-import unicode
 import ./fields { Fields }
+import ./problems { Problem }
+import ./sensors { CoolantUnit, Sensor }
 import ./times
-
-// A spelling is a column's name without its unit, capitals, spaces or punctuation. `#` stands for
-// the number of a bank.
-const rpm_spellings = "rpm enginerpm enginespeed"
-
-const load_spellings = "load engineload calculatedload calculatedloadvalue calculatedengineload "
-  + "calculatedengineloadvalue"
-
-const coolant_spellings =
-  "coolant ect coolanttemp coolanttemperature enginecoolanttemp " + "enginecoolanttemperature"
-
-const status_spellings = "fuelstatus fuelsystemstatus fuelsystem1status fuelsys fuelsys1"
-
-const short_spellings =
-  "stft# stftb# stftbank# shrtft# shorttermfueltrimbank# " + "fueltrimbank#shortterm"
-
-const long_spellings = "ltft# ltftb# ltftbank# longft# longtermfueltrimbank# fueltrimbank#longterm"
-
-pub table Sensor | title: Str                 | spellings: Str  | bank: Str = "" {
-  rpm            | "engine speed"             | rpm_spellings
-  load           | "engine load"              | load_spellings
-  coolant        | "coolant temperature"      | coolant_spellings
-  fuel_status    | "fuel system status"       | status_spellings
-  stft1          | "bank 1's short-term trim" | short_spellings | "1"
-  ltft1          | "bank 1's long-term trim"  | long_spellings  | "1"
-  stft2          | "bank 2's short-term trim" | short_spellings | "2"
-  ltft2          | "bank 2's long-term trim"  | long_spellings  | "2"
-}
-
-// The columns that only `--merge` reads.
-pub table Label | spellings: Str {
-  time          | "time seconds times timesec"
-  pid           | "pid"
-  value         | "value"
-  units         | "units"
-}
-
-pub table CoolantUnit | spellings: Str      | letter: u8 | symbol: Str {
-  c                   | "c degc celsius"    | 'C'        | "℃"
-  f                   | "f degf fahrenheit" | 'F'        | "℉"
-}
-
-fn CoolantUnit.other(self) -> CoolantUnit {
-  if self is :c { :f } else { :c }
+import ./vocabulary {
+  Label, Name, SensorName, has_foreign_letter, identify, in_ascii, recognize, spelling_of,
 }
 
 // What the user says about the logs, where their headers can't.
@@ -79,131 +38,6 @@ pub type Form = wide(Layout) | long(LongColumns)
 
 pub data TimedLayout { separator: Separator, width: Size, time: Size, form: Form }
 
-pub type Problem =
-  | no_header
-  | broken_header
-  | commented_header
-  | missing(Sensor)
-  | repeated(Sensor)
-  | no_coolant_unit
-  | other_coolant_unit
-  | needs_merge
-  | no_time
-  | repeated_label(Label)
-  | never_named(Sensor)
-  | no_row_unit
-  | unknown_row_unit
-  | two_row_units
-
-pub fn Problem.message(self) -> Text {
-  match self {
-    :no_header => "expected a CSV header, such as rpm,load,coolant_c,stft1,ltft1"
-    :broken_header => "this header has a stray quote or carriage return"
-    :commented_header => "this comment looks like a new header. Remove its # or the whole line"
-    :missing(sensor) => "no column holds {sensor.title}. If one does, name it {sensor.name}"
-    :repeated(sensor) => "two columns hold {sensor.title}. Rename the one to ignore"
-    :no_coolant_unit => "the coolant column has no unit. Pass --coolant-unit c or --coolant-unit f"
-    :other_coolant_unit => {
-      "this row gives the coolant another unit than its header or --coolant-unit"
-    }
-    :needs_merge => "this log gives one sensor at a time, by its pid and value. Pass --merge"
-    :no_time => "--merge needs a column named time, seconds, time (s) or time (sec)"
-    :repeated_label(label) => "two columns hold the {label.name}. Rename the one to ignore"
-    :never_named(sensor) => {
-      "no column holds {sensor.title}, and no row's pid names it. If one does, call it {sensor.name}"
-    }
-    :no_row_unit => "this coolant row has no unit. Pass --coolant-unit c or --coolant-unit f"
-    :unknown_row_unit => "this coolant row's unit is neither °C nor °F"
-    :two_row_units => "this coolant row's name and units disagree"
-  }
-}
-
-pub data SensorName { sensor: Sensor, coolant_unit: CoolantUnit? = none }
-
-type Name = column(SensorName) | label(Label)
-
-// Each spelling of each label, and of each sensor with each unit that may follow it.
-fn list_known_names() -> Map<Text, Name> {
-  var known = Map<Text, Name>()
-  for label in Label.all {
-    for spelling in label.spellings.words() { known[spelling] = :label(label) }
-  }
-
-  for sensor in Sensor.all {
-    spellings = sensor.spellings.replace("#", sensor.bank)
-    for spelling in spellings.words() {
-      known[spelling] = :column(SensorName { sensor })
-      if sensor is not :coolant {
-        for suffix in ["rpm", "pct", "percent"] {
-          known[spelling + suffix] = :column(SensorName { sensor })
-        }
-
-        continue
-      }
-
-      for unit in CoolantUnit.all {
-        for suffix in unit.spellings.words() {
-          known[spelling + suffix] = :column(SensorName { sensor, coolant_unit: unit })
-        }
-      }
-    }
-  }
-
-  known
-}
-
-const known_names = list_known_names()
-
-fn in_ascii(text: [u8]) -> List<u8> {
-  if text.is_ascii() { return copy text }
-  text.replace("℃", "c").replace("℉", "f").filter(byte => byte < 0x80)
-}
-
-fn spelling_of(name: [u8]) -> Text {
-  if not name.is_ascii() { return spelling_of(in_ascii(name)) }
-  var spelling = ""
-  for byte in name {
-    if byte.is_letter() or byte.is_digit() { spelling.push(byte.lower_ascii()) }
-  }
-
-  spelling
-}
-
-// What becomes of ° when UTF-8 is read as Latin-1.
-const garbled_degrees: List<Text> = ["Â°", "Âº", "Ã‚Â°", "ï¿½"]
-
-// Whether it has a letter that a spelling would drop, other than one that stands for °. What isn't
-// UTF-8 is taken for Latin-1.
-fn has_foreign_letter(name: [u8]) -> Bool {
-  if name.is_ascii() { return false }
-  var rest = name
-  while rest.first() is some(byte) {
-    (char, size) = rest.decode_char(0) else (Char(byte), 1)
-    if byte < 0x80 or char is 'º' | 'ᵒ' or not unicode.is_letter(char) {
-      rest = rest[size..]
-    } else {
-      degree = garbled_degrees.first_where(each => rest.starts_with(each)) else return true
-      rest = rest[degree.size..]
-    }
-  }
-
-  false
-}
-
-fn identify(name: [u8]) -> Name? {
-  if not name.any(byte => byte.is_letter()) { return none }  // Most of a row's fields are numbers.
-  known = try known_names.get(spelling_of(name))
-  if has_foreign_letter(name) { return none }
-
-  // A percentage is the coolant's level.
-  if known is :column(column) and column.sensor is :coolant and name.has('%') { return none }
-  known
-}
-
-pub fn recognize(name: [u8]) -> SensorName? {
-  if identify(name) is some(:column(column)) { column } else { none }
-}
-
 // A header's known columns, with their positions. Two of a sensor's are enough to refuse it.
 type Columns = List<(Size, SensorName)>
 
@@ -225,9 +59,6 @@ fn second_bank(columns: Columns, hints: Hints) -> TrimColumns? {
   if position(columns, :stft2) is none and position(columns, :ltft2) is none { return none }
   TrimColumns { short: required(columns, :stft2), long: required(columns, :ltft2) }
 }
-
-// The sensors that every log needs.
-pub const needed_sensors: [Sensor; 5] = [:coolant, :rpm, :load, :stft1, :ltft1]
 
 const name_breaks = ascii_set(",;\t|\r")
 
@@ -263,7 +94,7 @@ fn names_two_sensors(line: [u8]) -> Bool {
 fn resembles_header(line: [u8]) -> Bool {
   var count = 0
   has_name(line, name => {
-    :column(column) = name else return false
+    :sensor(column) = name else return false
     count += 1
     count >= 2 or column.coolant_unit is not none
   })
@@ -283,7 +114,7 @@ fn names_in(line: [u8]) -> Names? {
     }
 
     match identify(name) {
-      some(:column(column)) if not is_repeated(names.columns, column.sensor) => {
+      some(:sensor(column)) if not is_repeated(names.columns, column.sensor) => {
         names.columns.push((names.width, column))
       }
       some(:label(label)) if names.count(label) < 2 => names.labels.push((names.width, label))
@@ -307,7 +138,7 @@ fn Names.find(self, label: Label) -> Size? {
 fn Names.are_long(self) -> Bool {
   @count(:pid) > 0
     and @count(:value) > 0
-    and not needed_sensors.all(sensor => @columns.any(((_, column)) => column.sensor == sensor))
+    and not sensors.needed.all(sensor => @columns.any(((_, column)) => column.sensor == sensor))
 }
 
 fn Names.form(self, hints: Hints) -> Form {
@@ -498,7 +329,7 @@ fn names_other_unit(line: [u8], current: Layout) -> Bool {
   comment = in_ascii(line)
   other = SensorName { sensor: :coolant, coolant_unit: current.coolant_unit.other() }
   Fields(comment.trim_chars(comment_marks), current.separator).any(name => recognize(name) == other)
-    or has_name(comment, name => name == :column(other))
+    or has_name(comment, name => name == :sensor(other))
 }
 
 // A header whose first name starts with # looks the same as one that was commented out. So it's

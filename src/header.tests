@@ -71,25 +71,6 @@ expect read("rpm,load,stft1,ltft1", Hints {}) fails :missing(:coolant)
 expect read("rpm,load,coolant_c,coolant_f,stft1,ltft1", Hints {}) fails :repeated(:coolant)
 expect read("800,20,90,1.5,3", Hints {}) is none
 
-test "no letter of any script is dropped from a name, but for two that stand for °" {
-  set_time_limit(120s)
-  for code in 0x80..0x110000 {
-    letter = Char.of(u32(code)) else continue
-    if not unicode.is_letter(letter) { continue }
-    expect (code, identify("{letter}rpm") is none) == (code, letter is not ('º' | 'ᵒ'))
-  }
-}
-
-test "such a letter makes any known name another one, wherever it is" {
-  // The last two are é in Latin-1, and Ц in Windows-1251.
-  letter: List<u8> = each(copy "Δ".bytes, copy "速".bytes, [0xe9], [0xd6])
-  for name, _ in known_names {
-    for at in 0..=name.size {
-      expect (name, at, identify(concat([name[..at], letter, name[at..]]))) == (name, at, none)
-    }
-  }
-}
-
 test "a column that's named in another script is ignored" {
   line = "Целевой ХХ (rpm),目标怠速 (rpm),ΔRPM,ΔCoolant (°F)"
   expect read("rpm,load,coolant_c,stft1,ltft1,{line}", Hints {})

@@ -9,6 +9,7 @@ import ./lanes { Mask, first_lanes }
 import ./lines { Lines }
 import ./meaning { Row, TrimFields }
 import ./numerals
+import ./problems { Problem }
 import ./sensors { BadRow }
 import ./splitting
 import ./summary
@@ -347,7 +348,7 @@ pub fn Reader.finish(edit self) -> Contents {
     merger.finish()
     @remarks.has_second_bank = merger.has_second_bank()
   } else if @layout is none {
-    fail header.Problem.no_header
+    fail Problem.no_header
   }
 
   totals = @tally.finish()

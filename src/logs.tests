@@ -1,7 +1,8 @@
 import sim
 import ./engine { Condition, Unusable }
-import ./header { CoolantUnit }
 import ./polls { any_polled_log }
+import ./sensors { CoolantUnit, Sensor }
+import ./vocabulary
 import ./trips { any_complete_log, any_log, damaged }
 import ./sums { Sums }
 
@@ -112,8 +113,8 @@ test "a second header can change the columns and their units" {
   expect (totals.readings, totals.unusable[Int(Unusable.cold)], remarks.damaged) == (2, 1, 0)
 }
 
-expect read_log("") fails header.Problem.no_header
-expect read_log("800,20,90,1,2") fails header.Problem.no_header
+expect read_log("") fails Problem.no_header
+expect read_log("800,20,90,1,2") fails Problem.no_header
 
 const sample: Str = embed "../examples/driveway.csv"
 
@@ -144,9 +145,9 @@ test "so does one of thousands of rows, in pieces of the program's sizes" (
     == plain_read_log(text)
 }
 
-type Outcome = accepted(Contents) | refused(header.Problem, Place)
+type Outcome = accepted(Contents) | refused(Problem, Place)
 
-fn outcome(hints: Hints, add: fn(edit Reader) fails header.Problem) -> Outcome {
+fn outcome(hints: Hints, add: fn(edit Reader) fails Problem) -> Outcome {
   var reader = Reader("log", hints)
   {
     add(edit reader)
@@ -273,7 +274,7 @@ test "a comment is refused just when a field names the coolant with the other un
   (stated, unit) = (each(CoolantUnit.all), each(CoolantUnit.all))
   expected: Size? = if unit == stated { none } else { 2 }
   (separator, column) = (each(",", ";", "\t"), each(0, 2, 4))
-  for name in header.Sensor.coolant.spellings.words() {
+  for name in vocabulary.spellings(:coolant) {
     for suffix in unit.spellings.words() {
       for field in ["{name}_{suffix}", " {name} (°{suffix})", "\"{name}{separator} {suffix}\""] {
         log = resumed_log(stated, separator, column, "outside 40 °F or 4 °C", field)
@@ -297,9 +298,9 @@ test "a comment is skipped unless it might change the header" {
 }
 
 test "a damaged row costs only itself, whichever sensor it names" {
-  sensor = each(header.Sensor.all)
+  sensor = each(Sensor.all)
   row = "800,20,90,2,1,2,3,4"
-  for word in sensor.spellings.replace("#", sensor.bank).words() {
+  for word in vocabulary.spellings(sensor) {
     for column in 0..8 {
       var cells = row.split(',').list()
       cells[column] = word
@@ -316,7 +317,7 @@ test "a row of units is refused just when it contradicts the header" {
   for spelling in listed.spellings.words() {
     units = [speed, "%", "°{spelling}", "%", "%"].map(unit => quote + unit + quote).join(",")
     log = "rpm,load,ect_{stated.name},stft1,ltft1\n{units}\n800,20,90,1,2".replace(",", separator)
-    readings = read_log(log).totals.readings catch header.Problem(_) { 0 }
+    readings = read_log(log).totals.readings catch Problem(_) { 0 }
     expect readings == Int(listed == stated)
   }
 }
@@ -333,7 +334,7 @@ fn bytes_to_read(line: Str) -> Int {
   var reader = Reader("log", Hints {})
   reader.add_line(names)
   sim.bytes_allocated(() => {
-    reader.add_line(line) catch header.Problem(_) {}
+    reader.add_line(line) catch Problem(_) {}
   })
 }
 
@@ -459,8 +460,8 @@ test "a changed header that names two sensors is never ignored, with or without 
   set_time_limit(120s)
   (start, merges) = each(log_starts)
   mark = each("", "#", " ## ")
-  for first in header.Sensor.all {
-    for second in header.Sensor.all.filter(sensor => sensor != first) {
+  for first in Sensor.all {
+    for second in Sensor.all.filter(sensor => sensor != first) {
       for line in headers_naming(first.name, second.name) {
         log = "{start}{mark}{line}\n"
         expect (log, outcome_of(log, merges).refused_line()) == (log, start.count("\n") + 1)
@@ -471,7 +472,7 @@ test "a changed header that names two sensors is never ignored, with or without 
 
 test "a comment is skipped if it names one sensor, however often" {
   (start, merges) = each(log_starts)
-  name = each(header.Sensor.all).name
+  name = each(Sensor.all).name
   expect outcome_of("{start}# time,{name},{name},oil\n", merges) == outcome_of("{start}\n", merges)
 }
 

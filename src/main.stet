@@ -4,10 +4,12 @@ import cores
 import io
 import system
 import ./faults { Fault }
-import ./header { CoolantUnit, Hints }
+import ./header { Hints }
 import ./logs { Contents }
 import ./pieces
+import ./problems { Problem }
 import ./report
+import ./sensors { CoolantUnit }
 
 // Averages the fuel trims in a car's CSV logs, and ranks the likely causes of rough running.
 data Options {
@@ -35,7 +37,7 @@ fn read_log(file: cli.File?, hints: Hints, merges: Bool) -> Contents {
   } catch e {
     match e {
       io.Error(error) => fail Failure.read_failed(error.unquoted())
-      header.Problem(problem) => {
+      Problem(problem) => {
         line = if problem is :never_named(_) { 0 } else { reader.place.line }
         fail Failure.invalid_input(located(reader.place.file, line, problem.message()))
       }

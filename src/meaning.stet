@@ -1,7 +1,8 @@
 // What a row's fields mean. None of this runs: both readers are proved against it.
 import ./engine { Reading, Trim }
-import ./header { CoolantUnit, Layout, TrimColumns }
+import ./header { Layout, TrimColumns }
 import ./numerals { in_thousandths, is_below, is_number }
+import ./sensors { CoolantUnit }
 import ./splitting
 import ./tally { Counter, share }
 

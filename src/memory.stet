@@ -1,7 +1,6 @@
 // Fills in what a row lacks from the rows before it, for loggers that poll one sensor at a time.
 import ./engine { Reading, Trim }
-import ./header { Sensor }
-import ./sensors { BadRow }
+import ./sensors { BadRow, Sensor }
 import ./times { Milliseconds }
 
 // What a row says of a sensor. An `invalid` value is the end of its scale, which no engine reaches.

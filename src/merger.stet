@@ -1,12 +1,14 @@
 // Reads the lines of a log for `--merge`, and makes its rows into readings.
 import ./engine { Reading }
 import ./fields { Splitter }
-import ./header { CoolantUnit, Hints, Layout, LongColumns, Problem, Sensor, TimedLayout }
+import ./header { Hints, Layout, LongColumns, TimedLayout }
 import ./meaning
 import ./memory { Memory, TimedRow, Value }
 import ./numerals { in_thousandths, is_below, is_number }
-import ./sensors { BadRow }
+import ./problems { Problem }
+import ./sensors { BadRow, CoolantUnit, Sensor }
 import ./times
+import ./vocabulary
 
 fn known_or_blank(number: Int?) -> Value {
   if number is some(value) { :known(value) } else { :blank }
@@ -177,7 +179,7 @@ fn Merger.read_row(edit self, line: [u8], layout: TimedLayout) -> TimedRow? {
 }
 
 fn Merger.long_values(edit self, line: [u8], columns: LongColumns) -> [Value; 8]? {
-  named = try header.recognize(@splitter.field(line, columns.pid))
+  named = try vocabulary.recognize(@splitter.field(line, columns.pid))
   sensor = named.sensor
   if sensor is :stft2 | :ltft2 and @hints.has_two_banks == false { return none }
   @is_named[Int(sensor)] = true
@@ -198,7 +200,7 @@ pub fn Merger.has_second_bank(self) -> Bool {
 // Only at its end is it known whether a long log lacks a sensor.
 pub fn Merger.finish(self) {
   if @layout is none { fail Problem.no_header }
-  var needed = copy header.needed_sensors[..]
+  var needed = copy sensors.needed[..]
   if @has_second_bank() { needed.extend([:stft2, :ltft2]) }
   for sensor in needed {
     if not @is_named[Int(sensor)] { fail Problem.never_named(sensor) }

@@ -1,9 +1,31 @@
-// Reads one sensor's field of a row.
+// The sensors, and how each one's field of a row is read.
 import ./engine { Trim }
 import ./fields { Thousandths }
-import ./header { CoolantUnit }
 import ./meaning
 import ./numerals { in_thousandths, is_number }
+
+pub table Sensor | title: Str                 | bank: Str = "" {
+  rpm            | "engine speed"
+  load           | "engine load"
+  coolant        | "coolant temperature"
+  fuel_status    | "fuel system status"
+  stft1          | "bank 1's short-term trim" | "1"
+  ltft1          | "bank 1's long-term trim"  | "1"
+  stft2          | "bank 2's short-term trim" | "2"
+  ltft2          | "bank 2's long-term trim"  | "2"
+}
+
+// The sensors that every log needs.
+pub const needed: [Sensor; 5] = [:coolant, :rpm, :load, :stft1, :ltft1]
+
+pub table CoolantUnit | spellings: Str      | letter: u8 | symbol: Str {
+  c                   | "c degc celsius"    | 'C'        | "℃"
+  f                   | "f degf fahrenheit" | 'F'        | "℉"
+}
+
+pub fn CoolantUnit.other(self) -> CoolantUnit {
+  if self is :c { :f } else { :c }
+}
 
 // A row is incomplete if a sensor didn't answer, and damaged if it can't be what a sensor said.
 pub type BadRow = incomplete | damaged
