@@ -9,6 +9,10 @@ import ./splitting { ends_field, field_count, separators_before }
 
 pub const byte_order_mark = "\u{feff}"
 
+pub type Separator = csv.Separator where it is ',' | ';' | '\t' | '|'
+
+pub const separators: [Separator; 4] = [',', ';', '\t', '|']
+
 // Where the fields of a line end. It's reused from line to line, so that nothing is allocated.
 pub type Splitter { pub readonly separator: csv.Separator, ends: List<Size> = [] }
 
@@ -166,6 +170,18 @@ pub Fields is Iterator {
 
     @rest = text.slice(end + 1, text.size)
     text[..end]
+  }
+}
+
+const fragment_breaks = ascii_set(",;\t|\r")
+
+// A fragment ends at any separator or carriage return, even inside quotes.
+pub fn any_fragment(line: [u8], is_wanted: fn([u8]) -> Bool) -> Bool {
+  var rest = line
+  loop {
+    end = rest.find_in(fragment_breaks) else rest.size
+    if is_wanted(rest[..end]) { return true }
+    rest = rest.slice(end + 1, rest.size) else return false
   }
 }
 

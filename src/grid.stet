@@ -3,7 +3,7 @@
 part proofs/grid
 
 import masks { Lane64, bitmask_x64 }
-import ./header { Separator }
+import ./fields { Separator }
 import ./lanes {
   Mask, Plane, blend, counting, first_lanes, has_lane, lane_count, lanes_with, zeros,
 }

@@ -1,6 +1,6 @@
 // Makes grids for the tests.
 import ./grid { Grid }
-import ./header { Separator }
+import ./fields { Separator }
 import ./lines { Lines }
 
 pub fn grid_of(written: [Text], width: Size, separator: Separator = ',') -> Grid {

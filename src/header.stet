@@ -1,19 +1,16 @@
 // Finds the columns of a log from the names in its header.
 import csv
-import ./fields { Fields }
+import ./clues
+import ./fields { Fields, Separator }
 import ./problems { Problem }
 import ./sensors { CoolantUnit, Sensor }
 import ./times
 import ./vocabulary {
-  Label, Name, SensorName, has_foreign_letter, identify, in_ascii, recognize, spelling_of,
+  Label, SensorName, has_foreign_letter, identify, in_ascii, recognize, spelling_of,
 }
 
 // What the user says about the logs, where their headers can't.
 pub data Hints { coolant_unit: CoolantUnit? = none, has_two_banks: Bool? = none }
-
-pub type Separator = csv.Separator where it is ',' | ';' | '\t' | '|'
-
-const separators: [Separator; 4] = [',', ';', '\t', '|']
 
 pub data TrimColumns { short: Size, long: Size }
 
@@ -60,46 +57,6 @@ fn second_bank(columns: Columns, hints: Hints) -> TrimColumns? {
   TrimColumns { short: required(columns, :stft2), long: required(columns, :ltft2) }
 }
 
-const name_breaks = ascii_set(",;\t|\r")
-
-// This splits at every separator, so that it also finds the names in a line that isn't valid CSV.
-fn has_part(line: [u8], is_wanted: fn([u8]) -> Bool) -> Bool {
-  var rest = line
-  loop {
-    end = rest.find_in(name_breaks) else rest.size
-    if is_wanted(rest[..end]) { return true }
-    rest = rest.slice(end + 1, rest.size) else return false
-  }
-}
-
-fn has_name(line: [u8], is_wanted: fn(Name) -> Bool) -> Bool {
-  has_part(line, part => identify(part) is some(name) and is_wanted(name))
-}
-
-// `first` keeps the first sensor that was named.
-fn is_second_sensor(edit first: Sensor?, name: [u8]) -> Bool {
-  column = recognize(name) else return false
-  if first is none { first = column.sensor }
-  first != column.sensor
-}
-
-// A new header may have any separator, and a guess at it may be wrong, so each one is tried.
-fn names_two_sensors(line: [u8]) -> Bool {
-  separators.any(separator => {
-    var first: Sensor? = none
-    line.has(separator) and Fields(line, separator).any(name => is_second_sensor(edit first, name))
-  })
-}
-
-fn resembles_header(line: [u8]) -> Bool {
-  var count = 0
-  has_name(line, name => {
-    :sensor(column) = name else return false
-    count += 1
-    count >= 2 or column.coolant_unit is not none
-  })
-}
-
 // What a header's names say, before it's known whether they're enough.
 type Names { separator: Separator, width: Size, columns: Columns, labels: List<(Size, Label)> }
 
@@ -109,7 +66,7 @@ fn names_in(line: [u8]) -> Names? {
   var names = Names { separator, width: 0, columns: [], labels: [] }
   for name in Fields(line.strip_prefix(fields.byte_order_mark) else line, separator) {
     if not fields.is_valid(name) {
-      if resembles_header(line) { fail Problem.broken_header }
+      if clues.in_fragments(line, :more_than_a_bare_name) { fail Problem.broken_header }
       return none
     }
 
@@ -231,18 +188,6 @@ pub fn check_first_row(line: [u8], current: Layout) {
   }
 }
 
-// On its own, "rpm" may just as well be a unit.
-fn is_more_than_rpm(name: [u8]) -> Bool {
-  recognize(name) is not none and spelling_of(name) != "rpm"
-}
-
-fn names_more_than_rpm(line: [u8]) -> Bool {
-  has_part(line, is_more_than_rpm)
-    or separators.any(
-      separator => line.has(separator) and Fields(line, separator).any(is_more_than_rpm)
-    )
-}
-
 // Reads a line that isn't a sound row under the current header. One sensor's name doesn't make it a
 // new header, since a damaged row may have the note "load", and a row of units has "rpm".
 pub fn read_later(
@@ -252,10 +197,12 @@ pub fn read_later(
   is_first_row: Bool,
   has_time: Bool = false,
 ) -> Header? {
-  if names_two_sensors(line) { return read_header(line, hints) }
+  if clues.in_fields(line, :two_sensors) { return read_header(line, hints) }
 
-  may_be_header = not is_first_row or names_more_than_rpm(line)
-  if may_be_header and resembles_header(line) { return (try names_in(line)).header(hints) }
+  may_be_header = not is_first_row or clues.anywhere(line, :more_than_rpm)
+  if may_be_header and clues.in_fragments(line, :more_than_a_bare_name) {
+    return (try names_in(line)).header(hints)
+  }
 
   cells = line.split(current.separator)
   if cells.any(cell => fields.thousandths(cell.trim_chars("\"")) is not none) { return none }
@@ -273,31 +220,23 @@ fn bare_field(line: [u8], separator: Separator, column: Size) -> [u8] {
   (Fields(line, separator).get(column) else return "").trim_chars(padding)
 }
 
-// A long row may name its own sensor twice, as `Engine RPM,800,rpm` does.
-fn has_different_names(line: [u8]) -> Bool {
-  var first: Name? = none
-  has_name(line, name => {
-    if first is none { first = name }
-    first != name
-  })
-}
-
 // Whether a line is a new header, for `--merge`. Below a wide one, only ask this of a line that
 // isn't a sound row.
 pub fn is_timed_header(line: [u8], current: TimedLayout, hints: Hints, is_first_row: Bool) -> Bool {
   has_time = times.read(bare_field(line, current.separator, current.time)) is not none
   match current.form {
     :wide(layout) => {
-      [Label.pid, :value].all(label => has_name(line, name => name == :label(label)))
+      clues.in_fragments(line, :pid_and_value)
         or read_later(line, layout, hints, is_first_row, has_time) is not none
     }
     :long(columns) => {
       if has_time { return false }
       if fields.is_numeral(bare_field(line, current.separator, columns.value)) {
-        return Fields(line, current.separator).count() != current.width and names_two_sensors(line)
+        return Fields(line, current.separator).count() != current.width
+          and clues.in_fields(line, :two_sensors)
       }
 
-      has_different_names(line) or names_two_sensors(line)
+      clues.in_fragments(line, :two_names) or clues.in_fields(line, :two_sensors)
     }
   }
 }
@@ -329,7 +268,7 @@ fn names_other_unit(line: [u8], current: Layout) -> Bool {
   comment = in_ascii(line)
   other = SensorName { sensor: :coolant, coolant_unit: current.coolant_unit.other() }
   Fields(comment.trim_chars(comment_marks), current.separator).any(name => recognize(name) == other)
-    or has_name(comment, name => name == :sensor(other))
+    or fields.any_fragment(comment, name => recognize(name) == other)
 }
 
 // A header whose first name starts with # looks the same as one that was commented out. So it's
@@ -339,10 +278,7 @@ fn hides_header<T: Equal>(comment: [u8], current: T, header_in: fn([u8]) -> T?) 
   if header_in(unquoted) is some(found) { return found != current }
 
   text = comment[comment.skip(0, comment_marks)..]
-  var first: Sensor? = none
-  if names_two_sensors(text) or has_part(text, name => is_second_sensor(edit first, name)) {
-    return header_in(text) != current
-  }
+  if clues.anywhere(text, :two_sensors) { return header_in(text) != current }
 
   // Its names may each come with a translation.
   has_foreign_letter(text) and header_in(in_ascii(unquoted)) is some(found) and found != current
