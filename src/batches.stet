@@ -7,7 +7,7 @@ import ./cells { Forms, FourDigits, Numbers, Statuses }
 import ./columns { Column, Cursor, is_taken_from, long_size, medium_size, short_size }
 import ./engine { Trim }
 import ./grid { Grid }
-import ./header { Layout }
+import ./layouts { Layout }
 import ./lanes { Mask, has_lane, lane_count }
 import ./lines { Lines }
 import ./meaning { Row, TrimFields, is_sound }

@@ -1,11 +1,12 @@
-import ./header { Hints }
+import ./header
+import ./layouts { Hints }
 
 const names = "time,rpm,load,coolant_f,fuel_status,stft1,ltft1,stft2,ltft2"
 
 fn read_rows(written: [Text]) -> (Rows, Batch) {
   text = written.join("\r\n") + "\n"
   var buffer = copy text.bytes, next = Lines(text.size), batch = Batch {}
-  var parser = Parser(header.read(names, Hints {}) else panic("that's a header"))
+  var parser = Parser(layouts.wide(header.read(names), Hints {}))
   buffer.grow_to(grid.buffer_size(text.size), 0)
   count = next.look_ahead(buffer)
   rows = parser.read(buffer, next, count, edit batch)

@@ -1,160 +1,73 @@
-// Finds the columns of a log from the names in its header.
+// Reads the names in a header. Whether they're enough to read a log by is up to layouts.stet.
 import csv
 import ./clues
 import ./fields { Fields, Separator }
+import ./layouts { Hints, Layout, TimedLayout }
 import ./problems { Problem }
 import ./sensors { CoolantUnit, Sensor }
 import ./times
-import ./vocabulary {
-  Label, SensorName, has_foreign_letter, identify, in_ascii, recognize, spelling_of,
+import ./vocabulary { Label, SensorName, has_foreign_letter, in_ascii, recognize, spelling_of }
+
+// The known names, with their positions. Two of a kind are enough to refuse it, so no more are
+// kept.
+pub type Header {
+  pub readonly separator: Separator,
+  pub readonly width: Size = 0,
+  columns: List<(Size, SensorName)> = [],
+  labels: List<(Size, Label)> = [],
 }
 
-// What the user says about the logs, where their headers can't.
-pub data Hints { coolant_unit: CoolantUnit? = none, has_two_banks: Bool? = none }
-
-pub data TrimColumns { short: Size, long: Size }
-
-pub data Layout {
-  separator: Separator,
-  width: Size,
-  rpm: Size,
-  load: Size,
-  coolant: Size,
-  coolant_unit: CoolantUnit,
-  fuel_status: Size?,
-  banks: [TrimColumns?; 2],
-}
-
-// Without `--merge`, a time column only earns a hint.
-pub data Header { layout: Layout, has_time_column: Bool }
-
-pub data LongColumns { pid: Size, value: Size, units: Size? }
-
-// A wide row has a column for each sensor, and a long row names the one sensor that it's for.
-pub type Form = wide(Layout) | long(LongColumns)
-
-pub data TimedLayout { separator: Separator, width: Size, time: Size, form: Form }
-
-// A header's known columns, with their positions. Two of a sensor's are enough to refuse it.
-type Columns = List<(Size, SensorName)>
-
-fn is_repeated(columns: Columns, sensor: Sensor) -> Bool {
-  columns.count(((_, column)) => column.sensor == sensor) > 1
-}
-
-fn position(columns: Columns, sensor: Sensor) -> Size? {
-  if is_repeated(columns, sensor) { fail Problem.repeated(sensor) }
-  columns.first_where(((_, column)) => column.sensor == sensor)?.0
-}
-
-fn required(columns: Columns, sensor: Sensor) -> Size {
-  position(columns, sensor) else fail Problem.missing(sensor)
-}
-
-fn second_bank(columns: Columns, hints: Hints) -> TrimColumns? {
-  if hints.has_two_banks == false { return none }
-  if position(columns, :stft2) is none and position(columns, :ltft2) is none { return none }
-  TrimColumns { short: required(columns, :stft2), long: required(columns, :ltft2) }
-}
-
-// What a header's names say, before it's known whether they're enough.
-type Names { separator: Separator, width: Size, columns: Columns, labels: List<(Size, Label)> }
-
-fn names_in(line: [u8]) -> Names? {
+pub fn read(line: [u8]) -> Header {
   // Windows loggers write the degree sign in Latin-1.
   separator = Separator(csv.guess_separator(line.utf8_lossy()))
-  var names = Names { separator, width: 0, columns: [], labels: [] }
+  var found = Header { separator }
   for name in Fields(line.strip_prefix(fields.byte_order_mark) else line, separator) {
     if not fields.is_valid(name) {
       if clues.in_fragments(line, :more_than_a_bare_name) { fail Problem.broken_header }
-      return none
+      fail Problem.no_header
     }
 
-    match identify(name) {
-      some(:sensor(column)) if not is_repeated(names.columns, column.sensor) => {
-        names.columns.push((names.width, column))
+    match vocabulary.identify(name) {
+      some(:sensor(named)) if found.sensor_count(named.sensor) < 2 => {
+        found.columns.push((found.width, named))
       }
-      some(:label(label)) if names.count(label) < 2 => names.labels.push((names.width, label))
+      some(:label(label)) if found.label_count(label) < 2 => found.labels.push((found.width, label))
       else => {}
     }
 
-    names.width += 1
+    found.width += 1
   }
 
-  names
+  found
 }
 
-fn Names.count(self, label: Label) -> Size { @labels.count(((_, found)) => found == label) }
+fn Header.sensor_count(self, sensor: Sensor) -> Size {
+  @columns.count(((_, named)) => named.sensor == sensor)
+}
 
-fn Names.find(self, label: Label) -> Size? {
-  if @count(label) > 1 { fail Problem.repeated_label(label) }
+pub fn Header.sensor_column(self, sensor: Sensor) -> Size? {
+  if @sensor_count(sensor) > 1 { fail Problem.repeated(sensor) }
+  @columns.first_where(((_, named)) => named.sensor == sensor)?.0
+}
+
+pub fn Header.names_a_sensor(self) -> Bool { not @columns.is_empty() }
+
+pub fn Header.coolant_unit(self) -> CoolantUnit? {
+  @columns.first_where(((_, named)) => named.sensor is :coolant)?.1.coolant_unit
+}
+
+fn Header.label_count(self, label: Label) -> Size { @labels.count(((_, found)) => found == label) }
+
+pub fn Header.label_column(self, label: Label) -> Size? {
+  if @label_count(label) > 1 { fail Problem.repeated_label(label) }
   @labels.first_where(((_, found)) => found == label)?.0
 }
 
-// A header that has all that a wide one needs is wide, as it is without `--merge`.
-fn Names.are_long(self) -> Bool {
-  @count(:pid) > 0
-    and @count(:value) > 0
-    and not sensors.needed.all(sensor => @columns.any(((_, column)) => column.sensor == sensor))
-}
+pub fn Header.has(self, label: Label) -> Bool { @label_count(label) > 0 }
 
-fn Names.form(self, hints: Hints) -> Form {
-  if @are_long() and @find(:pid) is some(pid) and @find(:value) is some(value) {
-    return :long(LongColumns { pid, value, units: @find(:units) })
-  }
-
-  :wide(@layout(hints) else fail Problem.no_header)
-}
-
-// Returns none if no sensor is named.
-fn Names.layout(self, hints: Hints) -> Layout? {
-  Names { separator, width, columns, .. } = self
-  if columns.is_empty() { return none }
-  if @are_long() { fail Problem.needs_merge }
-
-  // The unit is never guessed, since a cold 100 °F would pass for a hot 100 °C.
-  coolant = required(columns, :coolant)
-  stated_unit =
-    columns.first_where(((at, _)) => at == coolant)?.1.coolant_unit else hints.coolant_unit
-  Layout {
-    separator,
-    width,
-    rpm: required(columns, :rpm),
-    load: required(columns, :load),
-    coolant,
-    coolant_unit: stated_unit else fail Problem.no_coolant_unit,
-    fuel_status: position(columns, :fuel_status),
-    banks: [
-      TrimColumns { short: required(columns, :stft1), long: required(columns, :ltft1) },
-      second_bank(columns, hints),
-    ],
-  }
-}
-
-fn Names.header(self, hints: Hints) -> Header? {
-  Header { layout: try @layout(hints), has_time_column: @count(:time) > 0 }
-}
-
-// Returns none if the line isn't a header. One that can't be read has to fail, or the rows below it
-// would be read by an earlier header's columns and unit.
-pub fn read(line: [u8], hints: Hints) -> Layout? { (try names_in(line)).layout(hints) }
-
-// Reads a line that has to be a header, as a log's first does.
-pub fn read_header(line: [u8], hints: Hints) -> Header {
-  names = names_in(line) else fail Problem.no_header
-  if names.are_long() { fail Problem.needs_merge }
-  names.header(hints) else fail Problem.no_header
-}
-
-// Reads a header for `--merge`.
-pub fn read_timed(line: [u8], hints: Hints) -> TimedLayout {
-  names = names_in(line) else fail Problem.no_header
-  TimedLayout {
-    separator: names.separator,
-    width: names.width,
-    form: names.form(hints),
-    time: names.find(:time) else fail Problem.no_time,
-  }
+// A header that has all that a wide one needs is wide, with or without `--merge`.
+pub fn Header.is_long(self) -> Bool {
+  @has(:pid) and @has(:value) and sensors.needed.any(sensor => @sensor_count(sensor) == 0)
 }
 
 fn read_unit(text: [u8]) -> CoolantUnit? {
@@ -188,20 +101,24 @@ pub fn check_first_row(line: [u8], current: Layout) {
   }
 }
 
+fn header_with_a_sensor(line: [u8]) -> Header? {
+  found = read(line) catch :no_header { return none }
+  if found.names_a_sensor() { found } else { none }
+}
+
 // Reads a line that isn't a sound row under the current header. One sensor's name doesn't make it a
 // new header, since a damaged row may have the note "load", and a row of units has "rpm".
 pub fn read_later(
   line: [u8],
   current: Layout,
-  hints: Hints,
   is_first_row: Bool,
   has_time: Bool = false,
 ) -> Header? {
-  if clues.in_fields(line, :two_sensors) { return read_header(line, hints) }
+  if clues.in_fields(line, :two_sensors) { return read(line) }
 
   may_be_header = not is_first_row or clues.anywhere(line, :more_than_rpm)
   if may_be_header and clues.in_fragments(line, :more_than_a_bare_name) {
-    return (try names_in(line)).header(hints)
+    return header_with_a_sensor(line)
   }
 
   cells = line.split(current.separator)
@@ -212,7 +129,7 @@ pub fn read_later(
     return none
   }
 
-  if has_time or not may_be_header { none } else { (try names_in(line)).header(hints) }
+  if has_time or not may_be_header { none } else { header_with_a_sensor(line) }
 }
 
 // A field of any line, without its quotes. It's empty if the line is too short.
@@ -222,12 +139,14 @@ fn bare_field(line: [u8], separator: Separator, column: Size) -> [u8] {
 
 // Whether a line is a new header, for `--merge`. Below a wide one, only ask this of a line that
 // isn't a sound row.
-pub fn is_timed_header(line: [u8], current: TimedLayout, hints: Hints, is_first_row: Bool) -> Bool {
+pub fn is_timed_header(line: [u8], current: TimedLayout, is_first_row: Bool) -> Bool {
   has_time = times.read(bare_field(line, current.separator, current.time)) is not none
   match current.form {
     :wide(layout) => {
-      clues.in_fragments(line, :pid_and_value)
-        or read_later(line, layout, hints, is_first_row, has_time) is not none
+      if clues.in_fragments(line, :pid_and_value) { return true }
+      found = read_later(line, layout, is_first_row, has_time) else return false
+      if found.is_long() { fail Problem.needs_merge }
+      true
     }
     :long(columns) => {
       if has_time { return false }
@@ -286,14 +205,20 @@ fn hides_header<T: Equal>(comment: [u8], current: T, header_in: fn([u8]) -> T?) 
 
 pub fn check_comment(line: [u8], current: Layout, hints: Hints) {
   if names_other_unit(line, current)
-      or hides_header(line, current, text => read(text, hints) catch Problem(_) { none }) {
+      or hides_header(
+        line,
+        current,
+        text => some(layouts.wide(read(text), hints)) catch Problem(_) { none },
+      ) {
     fail Problem.commented_header
   }
 }
 
 pub fn check_timed_comment(line: [u8], current: TimedLayout, hints: Hints) {
   if current.form is :wide(layout) { check_comment(line, layout, hints) }
-  if hides_header(line, current, text => some(read_timed(text, hints)) catch Problem(_) { none }) {
+  if hides_header(line, current, text => some(layouts.timed(read(text), hints)) catch Problem(_) {
+    none
+  }) {
     fail Problem.commented_header
   }
 }

@@ -4,8 +4,9 @@ import ./batches { Parser, Rows }
 import ./engine { Reading, Trim }
 import ./fields { Splitter, byte_order_mark }
 import ./grid
-import ./header { Header, Hints, Layout, TrimColumns }
+import ./header { Header }
 import ./lanes { Mask, first_lanes }
+import ./layouts { Hints, Layout, TrimColumns }
 import ./lines { Lines }
 import ./meaning { Row, TrimFields }
 import ./numerals
@@ -263,7 +264,7 @@ fn Reader.add_line(edit self, line: [u8]) {
   }
 
   layout = @layout else {
-    @use_header(header.read_header(line, @hints))
+    @use_header(header.read(line))
     return
   }
 
@@ -299,13 +300,13 @@ fn read_line(edit splitter: Splitter, line: [u8], layout: Layout) -> Reading {
 }
 
 fn Reader.use_header(edit self, found: Header) {
-  layout = found.layout
+  layout = layouts.wide(found, @hints)
   if @layout != layout { @parser = Parser(layout) }
   @layout = layout
   @first_row = @place.line + 1
   @splitter = Splitter(layout.separator)
   if layout.banks[1] is not none { @remarks.has_second_bank = true }
-  if found.has_time_column { @remarks.has_time_column = true }
+  if found.has(:time) { @remarks.has_time_column = true }
 }
 
 fn Reader.set_aside(edit self, line: [u8], current: Layout, bad: BadRow) {
@@ -313,7 +314,7 @@ fn Reader.set_aside(edit self, line: [u8], current: Layout, bad: BadRow) {
   if is_first_row { header.check_first_row(line, current) }
   if bad is :incomplete {
     @count_bad_row(bad)
-  } else if header.read_later(line, current, @hints, is_first_row) is some(found) {
+  } else if header.read_later(line, current, is_first_row) is some(found) {
     @use_header(found)  // A logger that resumes writes a new header, perhaps with other units.
   } else {
     header.check_damaged_row(line, current)

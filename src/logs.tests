@@ -42,7 +42,7 @@ fn read_log(text: Str, hints: Hints = Hints {}, piece_size: Size = 100_000) -> C
 
 fn reading_of(line: Str) -> Reading {
   var splitter = Splitter(',')
-  read_line(edit splitter, line, header.read(names, Hints {}) else panic("that's a header"))
+  read_line(edit splitter, line, layouts.wide(header.read(names), Hints {}))
 }
 
 test "a row's trims are added up, and rounded to hundredths" {

@@ -4,7 +4,7 @@ import cores
 import io
 import system
 import ./faults { Fault }
-import ./header { Hints }
+import ./layouts { Hints }
 import ./logs { Contents }
 import ./pieces
 import ./problems { Problem }

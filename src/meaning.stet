@@ -1,6 +1,6 @@
 // What a row's fields mean. None of this runs: both readers are proved against it.
 import ./engine { Reading, Trim }
-import ./header { Layout, TrimColumns }
+import ./layouts { Layout, TrimColumns }
 import ./numerals { in_thousandths, is_below, is_number }
 import ./sensors { CoolantUnit }
 import ./splitting

@@ -1,7 +1,8 @@
 // Reads the lines of a log for `--merge`, and makes its rows into readings.
 import ./engine { Reading }
 import ./fields { Splitter }
-import ./header { Hints, Layout, LongColumns, TimedLayout }
+import ./header
+import ./layouts { Hints, Layout, LongColumns, TimedLayout }
 import ./meaning
 import ./memory { Memory, TimedRow, Value }
 import ./numerals { in_thousandths, is_below, is_number }
@@ -124,7 +125,7 @@ pub fn Merger.add_line(edit self, line: [u8]) -> Reading? {
   is_first_row = replace(edit @awaits_first_row, false)
 
   // Read as a long row, a header would pass for another sensor's.
-  if layout.form is :long(_) and header.is_timed_header(line, layout, @hints, is_first_row) {
+  if layout.form is :long(_) and header.is_timed_header(line, layout, is_first_row) {
     @use_header(line)
     return none
   }
@@ -132,7 +133,7 @@ pub fn Merger.add_line(edit self, line: [u8]) -> Reading? {
   found = @read_line(line, layout) catch BadRow(_) {
     if layout.form is :wide(columns) {
       if is_first_row { header.check_first_row(line, columns) }
-      if header.is_timed_header(line, layout, @hints, is_first_row) {
+      if header.is_timed_header(line, layout, is_first_row) {
         @use_header(line)
         return none
       }
@@ -150,7 +151,7 @@ pub fn Merger.add_line(edit self, line: [u8]) -> Reading? {
 fn Merger.use_header(edit self, line: [u8]) {
   claim if succeeds { @memory.rows.is_empty() }
 
-  layout = header.read_timed(line, @hints)
+  layout = layouts.timed(header.read(line), @hints)
   (@layout, @splitter, @memory) = (layout, Splitter(layout.separator), Memory())
   @awaits_first_row = true
   :wide(columns) = layout.form else return
