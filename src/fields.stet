@@ -8,6 +8,7 @@ import ./numerals {
 import ./splitting { ends_field, field_count, separators_before }
 
 pub const byte_order_mark = "\u{feff}"
+pub const comment_marks = ascii_set("# \t")
 
 pub type Separator = csv.Separator where it is ',' | ';' | '\t' | '|'
 
@@ -171,6 +172,16 @@ pub Fields is Iterator {
     @rest = text.slice(end + 1, text.size)
     text[..end]
   }
+}
+
+const padding = ascii_set("\" \t\r")
+
+// A field without the quotes and spaces around it.
+pub fn bare(field: [u8]) -> [u8] { field.trim_chars(padding) }
+
+// It's empty if the line is too short.
+pub fn bare_field(line: [u8], separator: Separator, column: Size) -> [u8] {
+  bare(Fields(line, separator).get(column) else return "")
 }
 
 const fragment_breaks = ascii_set(",;\t|\r")

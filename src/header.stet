@@ -6,7 +6,8 @@ import ./layouts { Hints, Layout, TimedLayout }
 import ./problems { Problem }
 import ./sensors { CoolantUnit, Sensor }
 import ./times
-import ./vocabulary { Label, SensorName, has_foreign_letter, in_ascii, recognize, spelling_of }
+import ./units
+import ./vocabulary { Label, SensorName, has_foreign_letter, in_ascii, spelling_of }
 
 // The known names, with their positions. Two of a kind are enough to refuse it, so no more are
 // kept.
@@ -70,35 +71,11 @@ pub fn Header.is_long(self) -> Bool {
   @has(:pid) and @has(:value) and sensors.needed.any(sensor => @sensor_count(sensor) == 0)
 }
 
-fn read_unit(text: [u8]) -> CoolantUnit? {
-  spelling = spelling_of(text)
-  CoolantUnit.all.first_where(unit => unit.spellings.words().has(spelling))
-}
-
-// The unit of a long row for the coolant, whose pid is `named`.
-pub fn row_unit(named: SensorName, units: [u8], hints: Hints) -> CoolantUnit {
-  if fields.is_blank(units) {
-    return named.coolant_unit else hints.coolant_unit else fail Problem.no_row_unit
-  }
-
-  unit = read_unit(units) else fail Problem.unknown_row_unit
-  if named.coolant_unit == unit.other() { fail Problem.two_row_units }
-  unit
-}
-
 // The coolant's unit, if this is a row of units. Such a row has the trims' unit too.
 fn listed_unit(line: [u8], layout: Layout) -> CoolantUnit? {
   cells = line.split(layout.separator)
   if not cells.any(cell => cell.has('%') or spelling_of(cell) is "pct" | "percent") { return none }
-  read_unit(try cells.get(layout.coolant))
-}
-
-// A row of units comes first below its header, so there the coolant's field is enough to go by.
-pub fn check_first_row(line: [u8], current: Layout) {
-  coolant = bare_field(line, current.separator, current.coolant)
-  if read_unit(coolant) == current.coolant_unit.other() and not has_foreign_letter(coolant) {
-    fail Problem.other_coolant_unit
-  }
+  units.read(try cells.get(layout.coolant))
 }
 
 fn header_with_a_sensor(line: [u8]) -> Header? {
@@ -132,15 +109,10 @@ pub fn read_later(
   if has_time or not may_be_header { none } else { header_with_a_sensor(line) }
 }
 
-// A field of any line, without its quotes. It's empty if the line is too short.
-fn bare_field(line: [u8], separator: Separator, column: Size) -> [u8] {
-  (Fields(line, separator).get(column) else return "").trim_chars(padding)
-}
-
 // Whether a line is a new header, for `--merge`. Below a wide one, only ask this of a line that
 // isn't a sound row.
 pub fn is_timed_header(line: [u8], current: TimedLayout, is_first_row: Bool) -> Bool {
-  has_time = times.read(bare_field(line, current.separator, current.time)) is not none
+  has_time = times.read(fields.bare_field(line, current.separator, current.time)) is not none
   match current.form {
     :wide(layout) => {
       if clues.in_fragments(line, :pid_and_value) { return true }
@@ -150,7 +122,7 @@ pub fn is_timed_header(line: [u8], current: TimedLayout, is_first_row: Bool) -> 
     }
     :long(columns) => {
       if has_time { return false }
-      if fields.is_numeral(bare_field(line, current.separator, columns.value)) {
+      if fields.is_numeral(fields.bare_field(line, current.separator, columns.value)) {
         return Fields(line, current.separator).count() != current.width
           and clues.in_fields(line, :two_sensors)
       }
@@ -160,43 +132,13 @@ pub fn is_timed_header(line: [u8], current: TimedLayout, is_first_row: Bool) -> 
   }
 }
 
-const latin1_degree: u8 = 0xb0
-
-fn has_sign(field: [u8], unit: CoolantUnit) -> Bool {
-  degree: List<u8> = if field.utf8() is none { [latin1_degree] } else { copy "°".bytes }
-  field.contains(degree + [unit.letter]) or field.contains(unit.symbol)
-}
-
-const padding = ascii_set("\" \t\r")
-
-// A damaged row may be a new header with no known name, and then only its unit gives it away.
-pub fn check_damaged_row(line: [u8], current: Layout) {
-  coolant = Fields(line, current.separator).get(current.coolant) else return
-  if has_sign(coolant, current.coolant_unit.other())
-      and not Fields(line, current.separator)
-        .any(field => fields.is_numeral(field.trim_chars(padding))) {
-    fail Problem.other_coolant_unit
-  }
-}
-
-const comment_marks = ascii_set("# \t")
-
-// A comment needn't be valid CSV, or have the log's separator, so it's split both ways. Its words
-// may be in another script, and run into a name.
-fn names_other_unit(line: [u8], current: Layout) -> Bool {
-  comment = in_ascii(line)
-  other = SensorName { sensor: :coolant, coolant_unit: current.coolant_unit.other() }
-  Fields(comment.trim_chars(comment_marks), current.separator).any(name => recognize(name) == other)
-    or fields.any_fragment(comment, name => recognize(name) == other)
-}
-
 // A header whose first name starts with # looks the same as one that was commented out. So it's
 // only safe to skip if it agrees with the current one.
 fn hides_header<T: Equal>(comment: [u8], current: T, header_in: fn([u8]) -> T?) -> Bool {
   unquoted = comment.filter(byte => byte != '"')
   if header_in(unquoted) is some(found) { return found != current }
 
-  text = comment[comment.skip(0, comment_marks)..]
+  text = comment[comment.skip(0, fields.comment_marks)..]
   if clues.anywhere(text, :two_sensors) { return header_in(text) != current }
 
   // Its names may each come with a translation.
@@ -204,12 +146,10 @@ fn hides_header<T: Equal>(comment: [u8], current: T, header_in: fn([u8]) -> T?) 
 }
 
 pub fn check_comment(line: [u8], current: Layout, hints: Hints) {
-  if names_other_unit(line, current)
-      or hides_header(
-        line,
-        current,
-        text => some(layouts.wide(read(text), hints)) catch Problem(_) { none },
-      ) {
+  units.check(line, :comment, current)
+  if hides_header(line, current, text => some(layouts.wide(read(text), hints)) catch Problem(_) {
+    none
+  }) {
     fail Problem.commented_header
   }
 }

@@ -9,6 +9,7 @@ import ./lanes { Mask, first_lanes }
 import ./layouts { Hints, Layout, TrimColumns }
 import ./lines { Lines }
 import ./meaning { Row, TrimFields }
+import ./merger { Merger }
 import ./numerals
 import ./problems { Problem }
 import ./sensors { BadRow }
@@ -16,7 +17,7 @@ import ./splitting
 import ./summary
 import ./sums { Figure }
 import ./tally { Batch, Counter, SumsTable, Tally, Totals }
-import ./merger as timed { Merger }
+import ./units
 
 spec fn trim_fields(row: Splitter, line: [u8], found: TrimColumns?) -> TrimFields {
   columns = found else return TrimFields { short: [], long: [] }
@@ -311,13 +312,13 @@ fn Reader.use_header(edit self, found: Header) {
 
 fn Reader.set_aside(edit self, line: [u8], current: Layout, bad: BadRow) {
   is_first_row = @place.line == @first_row
-  if is_first_row { header.check_first_row(line, current) }
+  if is_first_row { units.check(line, :first_row, current) }
   if bad is :incomplete {
     @count_bad_row(bad)
   } else if header.read_later(line, current, is_first_row) is some(found) {
     @use_header(found)  // A logger that resumes writes a new header, perhaps with other units.
   } else {
-    header.check_damaged_row(line, current)
+    units.check(line, :damaged_row, current)
     @count_bad_row(bad)
   }
 }

@@ -9,6 +9,7 @@ import ./numerals { in_thousandths, is_below, is_number }
 import ./problems { Problem }
 import ./sensors { BadRow, CoolantUnit, Sensor }
 import ./times
+import ./units
 import ./vocabulary
 
 fn known_or_blank(number: Int?) -> Value {
@@ -132,13 +133,13 @@ pub fn Merger.add_line(edit self, line: [u8]) -> Reading? {
 
   found = @read_line(line, layout) catch BadRow(_) {
     if layout.form is :wide(columns) {
-      if is_first_row { header.check_first_row(line, columns) }
+      if is_first_row { units.check(line, :first_row, columns) }
       if header.is_timed_header(line, layout, is_first_row) {
         @use_header(line)
         return none
       }
 
-      header.check_damaged_row(line, columns)
+      units.check(line, :damaged_row, columns)
     }
 
     @memory = Memory()
@@ -185,8 +186,13 @@ fn Merger.long_values(edit self, line: [u8], columns: LongColumns) -> [Value; 8]
   if sensor is :stft2 | :ltft2 and @hints.has_two_banks == false { return none }
   @is_named[Int(sensor)] = true
 
-  units: [u8] = if columns.units is some(column) { @splitter.field(line, column) } else { "" }
-  unit: CoolantUnit? = if sensor is :coolant { header.row_unit(named, units, @hints) } else { none }
+  listed: [u8] = if columns.units is some(column) { @splitter.field(line, column) } else { "" }
+  unit: CoolantUnit? = if sensor is :coolant {
+    units.of_long_row(named, listed, @hints)
+  } else {
+    none
+  }
+
   var values = [Value.blank; 8]
   values[Int(sensor)] = read_value(sensor, @splitter.field(line, columns.value), unit)
   values
