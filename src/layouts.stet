@@ -27,6 +27,17 @@ pub type Form = wide(Layout) | long(LongColumns)
 
 pub data TimedLayout { separator: Separator, width: Size, time: Size, form: Form }
 
+// A log's layout is timed with `--merge`, and untimed without.
+pub type AnyLayout = untimed(Layout) | timed(TimedLayout)
+
+// Returns none for a long log.
+pub fn AnyLayout.wide(self) -> Layout? {
+  match self {
+    :untimed(layout) => layout
+    :timed(merged) => if merged.form is :wide(layout) { layout } else { none }
+  }
+}
+
 // The layout without `--merge`.
 pub fn wide(found: Header, hints: Hints) -> Layout {
   if found.is_long() { fail Problem.needs_merge }

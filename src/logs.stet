@@ -6,6 +6,7 @@ import ./fields { Splitter, byte_order_mark }
 import ./grid
 import ./header { Header }
 import ./lanes { Mask, first_lanes }
+import ./later_lines
 import ./layouts { Hints, Layout, TrimColumns }
 import ./lines { Lines }
 import ./meaning { Row, TrimFields }
@@ -17,7 +18,6 @@ import ./splitting
 import ./summary
 import ./sums { Figure }
 import ./tally { Batch, Counter, SumsTable, Tally, Totals }
-import ./units
 
 spec fn trim_fields(row: Splitter, line: [u8], found: TrimColumns?) -> TrimFields {
   columns = found else return TrimFields { short: [], long: [] }
@@ -258,7 +258,10 @@ fn Reader.add_line(edit self, line: [u8]) {
 
   @place.line += 1
   is_comment = line.trim().starts_with("#")
-  if is_comment and @layout is some(layout) { header.check_comment(line, layout, @hints) }
+  if is_comment and @layout is some(layout) {
+    later_lines.check_comment(line, :untimed(layout), @hints)
+  }
+
   if is_comment or line.trim().is_empty() {
     if @place.line == @first_row { @first_row += 1 }
     return
@@ -312,14 +315,9 @@ fn Reader.use_header(edit self, found: Header) {
 
 fn Reader.set_aside(edit self, line: [u8], current: Layout, bad: BadRow) {
   is_first_row = @place.line == @first_row
-  if is_first_row { units.check(line, :first_row, current) }
-  if bad is :incomplete {
-    @count_bad_row(bad)
-  } else if header.read_later(line, current, is_first_row) is some(found) {
-    @use_header(found)  // A logger that resumes writes a new header, perhaps with other units.
-  } else {
-    units.check(line, :damaged_row, current)
-    @count_bad_row(bad)
+  match later_lines.header_in_bad_row(line, bad, :untimed(current), is_first_row) {
+    some(found) => @use_header(found)
+    none => @count_bad_row(bad)
   }
 }
 

@@ -1,7 +1,8 @@
 // Reads the lines of a log for `--merge`, and makes its rows into readings.
 import ./engine { Reading }
 import ./fields { Splitter }
-import ./header
+import ./header { Header }
+import ./later_lines
 import ./layouts { Hints, Layout, LongColumns, TimedLayout }
 import ./meaning
 import ./memory { Memory, TimedRow, Value }
@@ -114,32 +115,26 @@ pub fn Merger.add_line(edit self, line: [u8]) -> Reading? {
 
   if line.trim().is_empty() { return none }
   if line.trim().starts_with("#") {
-    if @layout is some(layout) { header.check_timed_comment(line, layout, @hints) }
+    if @layout is some(layout) { later_lines.check_comment(line, :timed(layout), @hints) }
     return none
   }
 
   layout = @layout else {
-    @use_header(line)
+    @use_header(header.read(line))
     return none
   }
 
   is_first_row = replace(edit @awaits_first_row, false)
 
-  // Read as a long row, a header would pass for another sensor's.
-  if layout.form is :long(_) and header.is_timed_header(line, layout, is_first_row) {
-    @use_header(line)
+  if later_lines.is_header_among_long_rows(line, layout) {
+    @use_header(header.read(line))
     return none
   }
 
-  found = @read_line(line, layout) catch BadRow(_) {
-    if layout.form is :wide(columns) {
-      if is_first_row { units.check(line, :first_row, columns) }
-      if header.is_timed_header(line, layout, is_first_row) {
-        @use_header(line)
-        return none
-      }
-
-      units.check(line, :damaged_row, columns)
+  found = @read_line(line, layout) catch BadRow(bad) {
+    if later_lines.header_in_bad_row(line, bad, :timed(layout), is_first_row) is some(later) {
+      @use_header(later)
+      return none
     }
 
     @memory = Memory()
@@ -149,10 +144,10 @@ pub fn Merger.add_line(edit self, line: [u8]) -> Reading? {
   @memory.add(try found)
 }
 
-fn Merger.use_header(edit self, line: [u8]) {
+fn Merger.use_header(edit self, found: Header) {
   claim if succeeds { @memory.rows.is_empty() }
 
-  layout = layouts.timed(header.read(line), @hints)
+  layout = layouts.timed(found, @hints)
   (@layout, @splitter, @memory) = (layout, Splitter(layout.separator), Memory())
   @awaits_first_row = true
   :wide(columns) = layout.form else return
