@@ -14,6 +14,9 @@ pub type Separator = csv.Separator where it is ',' | ';' | '\t' | '|'
 
 pub const separators: [Separator; 4] = [',', ';', '\t', '|']
 
+// A row is incomplete if a sensor didn't answer, and damaged if it can't be what a sensor said.
+pub type BadRow = incomplete | damaged
+
 // Where the fields of a line end. It's reused from line to line, so that nothing is allocated.
 pub type Splitter { pub readonly separator: csv.Separator, ends: List<Size> = [] }
 
@@ -150,6 +153,20 @@ pub fn Splitter.unquote(edit self, line: [u8], most: Size) -> List<u8>? {
   }
 
   plain
+}
+
+// Splits a row, which is damaged if it has broken quotes or more than `width` fields. `read` gets
+// this splitter, and the line to pass to `field`.
+pub inline fn Splitter.with_row<T: Owned, E>(
+  edit self,
+  line: [u8],
+  width: Size,
+  read: fn(Splitter, [u8]) -> T fails E | BadRow,
+) -> T {
+  if @split(line, width) { return read(self, line) }
+  if not line.has('"') { fail BadRow.damaged }  // It has too many fields.
+  plain = @unquote(line, width) else fail BadRow.damaged
+  read(self, plain)
 }
 
 // The fields of any line, one at a time and with their quotes. A quote that doesn't enclose a whole

@@ -1,11 +1,10 @@
 // Tells a new header from the rows and comments below the current one. A logger that resumes writes
 // one, perhaps with other columns or units, and if it were missed, cold rows might pass for warm.
 import ./clues
-import ./fields { Fields }
+import ./fields { BadRow, Fields }
 import ./header { Header }
 import ./layouts { AnyLayout, Hints, Layout, TimedLayout }
 import ./problems { Problem }
-import ./sensors { BadRow }
 import ./times
 import ./units { LineKind }
 import ./vocabulary

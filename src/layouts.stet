@@ -20,6 +20,19 @@ pub data Layout {
   banks: [TrimColumns?; 2],
 }
 
+pub fn Layout.column_of(self, sensor: Sensor) -> Size? {
+  match sensor {
+    :rpm => @rpm
+    :load => @load
+    :coolant => @coolant
+    :fuel_status => @fuel_status
+    :stft1 => @banks[0]?.short
+    :ltft1 => @banks[0]?.long
+    :stft2 => @banks[1]?.short
+    :ltft2 => @banks[1]?.long
+  }
+}
+
 pub data LongColumns { pid: Size, value: Size, units: Size? }
 
 // A wide row has a column for each sensor, and a long row names the one sensor that it's for.

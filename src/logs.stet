@@ -2,7 +2,7 @@
 import masks
 import ./batches { Parser, Rows }
 import ./engine { Reading, Trim }
-import ./fields { Splitter, byte_order_mark }
+import ./fields { BadRow, Splitter, byte_order_mark }
 import ./grid
 import ./header { Header }
 import ./lanes { Mask, first_lanes }
@@ -13,7 +13,7 @@ import ./meaning { Row, TrimFields }
 import ./merger { Merger }
 import ./numerals
 import ./problems { Problem }
-import ./sensors { BadRow }
+import ./sensors
 import ./splitting
 import ./summary
 import ./sums { Figure }
@@ -297,10 +297,7 @@ fn read_line(edit splitter: Splitter, line: [u8], layout: Layout) -> Reading {
       }
   }
 
-  if splitter.split(line, layout.width) { return read_row(splitter, line, layout) }
-  if not line.has('"') { fail BadRow.damaged }  // It has too many fields.
-  plain = splitter.unquote(line, layout.width) else fail BadRow.damaged
-  read_row(splitter, plain, layout)
+  splitter.with_row(line, layout.width, (row, text) => read_row(row, text, layout))
 }
 
 fn Reader.use_header(edit self, found: Header) {

@@ -1,6 +1,7 @@
 // Fills in what a row lacks from the rows before it, for loggers that poll one sensor at a time.
 import ./engine { Reading, Trim }
-import ./sensors { BadRow, Sensor }
+import ./fields { BadRow }
+import ./sensors { Sensor }
 import ./times { Milliseconds }
 
 // What a row says of a sensor. An `invalid` value is the end of its scale, which no engine reaches.

@@ -1,6 +1,6 @@
 // Reads the lines of a log for `--merge`, and makes its rows into readings.
 import ./engine { Reading }
-import ./fields { Splitter }
+import ./fields { BadRow, Splitter }
 import ./header { Header }
 import ./later_lines
 import ./layouts { Hints, Layout, LongColumns, TimedLayout }
@@ -8,7 +8,8 @@ import ./meaning
 import ./memory { Memory, TimedRow, Value }
 import ./numerals { in_thousandths, is_below, is_number }
 import ./problems { Problem }
-import ./sensors { BadRow, CoolantUnit, Sensor }
+import ./roster { Roster }
+import ./sensors { CoolantUnit, Sensor }
 import ./times
 import ./units
 import ./vocabulary
@@ -66,27 +67,51 @@ fn read_value(sensor: Sensor, field: [u8], unit: CoolantUnit?) -> Value {
   }
 }
 
-fn column_of(sensor: Sensor, layout: Layout) -> Size? {
-  match sensor {
-    :rpm => layout.rpm
-    :load => layout.load
-    :coolant => layout.coolant
-    :fuel_status => layout.fuel_status
-    :stft1 => layout.banks[0]?.short
-    :ltft1 => layout.banks[0]?.long
-    :stft2 => layout.banks[1]?.short
-    :ltft2 => layout.banks[1]?.long
-  }
-}
-
 fn wide_values(row: Splitter, line: [u8], layout: Layout) -> [Value; 8] {
   var values = [Value.blank; 8]
   for sensor in Sensor.all {
-    column = column_of(sensor, layout) else continue
+    column = layout.column_of(sensor) else continue
     values[Int(sensor)] = read_value(sensor, row.field(line, column), layout.coolant_unit)
   }
 
   values
+}
+
+// Returns none for another sensor's row.
+fn long_values(
+  row: Splitter,
+  line: [u8],
+  columns: LongColumns,
+  hints: Hints,
+  edit named: Roster,
+) -> [Value; 8]? {
+  pid = try vocabulary.recognize(row.field(line, columns.pid))
+  sensor = pid.sensor
+  if sensor is :stft2 | :ltft2 and hints.has_two_banks == false { return none }
+  named.add(sensor)
+
+  listed: [u8] = if columns.units is some(column) { row.field(line, column) } else { "" }
+  unit: CoolantUnit? = if sensor is :coolant { units.of_long_row(pid, listed, hints) } else { none }
+  var values = [Value.blank; 8]
+  values[Int(sensor)] = read_value(sensor, row.field(line, columns.value), unit)
+  values
+}
+
+fn timed_row(
+  row: Splitter,
+  line: [u8],
+  layout: TimedLayout,
+  hints: Hints,
+  edit named: Roster,
+) -> TimedRow? {
+  if row.count() != layout.width { fail BadRow.damaged }
+
+  values = match layout.form {
+    :wide(columns) => wide_values(row, line, columns)
+    :long(columns) => try long_values(row, line, columns, hints, edit named)
+  }
+
+  TimedRow { time: times.read(row.field(line, layout.time)) else fail BadRow.damaged, values }
 }
 
 pub type Merger {
@@ -95,13 +120,13 @@ pub type Merger {
   awaits_first_row: Bool = false,  // of the latest header
   splitter: Splitter,
   memory: Memory,
-  is_named: [Bool; 8] = [false; 8],  // by sensor, in any wide header or long row
+  roster: Roster,
 }
 
 pub fn Merger.new(hints: Hints) -> Merger {
   claim result.memory.rows.is_empty()
 
-  Merger { hints, splitter: Splitter(','), memory: Memory() }
+  Merger { hints, splitter: Splitter(','), memory: Memory(), roster: Roster() }
 }
 
 pub spec fn Merger.is_warm(self) -> Bool {
@@ -131,7 +156,11 @@ pub fn Merger.add_line(edit self, line: [u8]) -> Reading? {
     return none
   }
 
-  found = @read_line(line, layout) catch BadRow(bad) {
+  found = @splitter.with_row(
+    line,
+    layout.width,
+    (row, text) => timed_row(row, text, layout, @hints, edit @roster),
+  ) catch BadRow(bad) {
     if later_lines.header_in_bad_row(line, bad, :timed(layout), is_first_row) is some(later) {
       @use_header(later)
       return none
@@ -150,61 +179,14 @@ fn Merger.use_header(edit self, found: Header) {
   layout = layouts.timed(found, @hints)
   (@layout, @splitter, @memory) = (layout, Splitter(layout.separator), Memory())
   @awaits_first_row = true
-  :wide(columns) = layout.form else return
-  for sensor in Sensor.all {
-    if column_of(sensor, columns) is not none { @is_named[Int(sensor)] = true }
-  }
-}
-
-// Returns none for another sensor's row.
-fn Merger.read_line(edit self, line: [u8], layout: TimedLayout) -> TimedRow? {
-  if @splitter.split(line, layout.width) { return @read_row(line, layout) }
-  if not line.has('"') { fail BadRow.damaged }  // It has too many fields.
-  plain = @splitter.unquote(line, layout.width) else fail BadRow.damaged
-  @read_row(plain, layout)
-}
-
-fn Merger.read_row(edit self, line: [u8], layout: TimedLayout) -> TimedRow? {
-  if @splitter.count() != layout.width { fail BadRow.damaged }
-
-  values = match layout.form {
-    :wide(columns) => wide_values(@splitter, line, columns)
-    :long(columns) => try @long_values(line, columns)
-  }
-
-  TimedRow { time: times.read(@splitter.field(line, layout.time)) else fail BadRow.damaged, values }
-}
-
-fn Merger.long_values(edit self, line: [u8], columns: LongColumns) -> [Value; 8]? {
-  named = try vocabulary.recognize(@splitter.field(line, columns.pid))
-  sensor = named.sensor
-  if sensor is :stft2 | :ltft2 and @hints.has_two_banks == false { return none }
-  @is_named[Int(sensor)] = true
-
-  listed: [u8] = if columns.units is some(column) { @splitter.field(line, column) } else { "" }
-  unit: CoolantUnit? = if sensor is :coolant {
-    units.of_long_row(named, listed, @hints)
-  } else {
-    none
-  }
-
-  var values = [Value.blank; 8]
-  values[Int(sensor)] = read_value(sensor, @splitter.field(line, columns.value), unit)
-  values
+  if layout.form is :wide(columns) { @roster.add_columns(columns) }
 }
 
 pub fn Merger.has_header(self) -> Bool { @layout is not none }
 
-pub fn Merger.has_second_bank(self) -> Bool {
-  @is_named[Int(Sensor.stft2)] or @is_named[Int(Sensor.ltft2)]
-}
+pub fn Merger.has_second_bank(self) -> Bool { @roster.has_second_bank() }
 
-// Only at its end is it known whether a long log lacks a sensor.
 pub fn Merger.finish(self) {
   if @layout is none { fail Problem.no_header }
-  var needed = copy sensors.needed[..]
-  if @has_second_bank() { needed.extend([:stft2, :ltft2]) }
-  for sensor in needed {
-    if not @is_named[Int(sensor)] { fail Problem.never_named(sensor) }
-  }
+  @roster.check_complete()
 }

@@ -1,6 +1,6 @@
 // The sensors, and how each one's field of a row is read.
 import ./engine { Trim }
-import ./fields { Thousandths }
+import ./fields { BadRow, Thousandths }
 import ./meaning
 import ./numerals { in_thousandths, is_number }
 
@@ -26,9 +26,6 @@ pub table CoolantUnit | spellings: Str      | letter: u8 | symbol: Str {
 pub fn CoolantUnit.other(self) -> CoolantUnit {
   if self is :c { :f } else { :c }
 }
-
-// A row is incomplete if a sensor didn't answer, and damaged if it can't be what a sensor said.
-pub type BadRow = incomplete | damaged
 
 // Returns none for a blank. The limits are in whole units.
 inline fn number(field: [u8], low: Int, high: Int) -> Thousandths? {
