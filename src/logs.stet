@@ -7,12 +7,13 @@ import ./grid
 import ./header { Header }
 import ./lanes { Mask, first_lanes }
 import ./later_lines
-import ./layouts { Hints, Layout, TrimColumns }
+import ./layouts { AnyLayout, Hints, Layout, TrimColumns }
 import ./lines { Lines }
 import ./meaning { Row, TrimFields }
 import ./merger { Merger }
 import ./numerals
 import ./problems { Problem }
+import ./roster { Roster }
 import ./sensors
 import ./splitting
 import ./summary
@@ -81,6 +82,21 @@ fn read_row(row: Splitter, line: [u8], layout: Layout) -> Reading {
   }
 }
 
+fn read_line(edit splitter: Splitter, line: [u8], layout: Layout) -> Reading {
+  // Without quotes, a line means what its fields do.
+  spec written = meaning.row_in(line, layout)
+  spec is_whole = splitting.field_count(line, layout.separator) == layout.width
+  claim if not line.has('"') and (old splitter).separator == layout.separator {
+    succeeds == (is_whole and written.is_reading())
+      and (fails BadRow.incomplete) == (is_whole and written.is_incomplete())
+      and if succeeds {
+        written.says(result) and (result.is_open_loop is none) == meaning.is_blank(written.status)
+      }
+  }
+
+  splitter.with_row(line, layout.width, (row, text) => read_row(row, text, layout))
+}
+
 pub data Place { file: Text, line: Size }
 
 // What was learned of the logs, apart from their readings.
@@ -125,35 +141,58 @@ pub fn Contents.add(edit self, later: Contents) {
   if later.remarks.is_merged { @remarks.is_merged = true }
 }
 
+// How the rows below a header are read: each on its own, or merged by time.
+type Mode = direct(Parser) | merged(Merger)
+
+fn Mode.layout(self) -> AnyLayout {
+  match self {
+    :direct(parser) => :untimed(parser.layout)
+    :merged(merger) => :timed(merger.layout)
+  }
+}
+
+// Returns none for a row that isn't a reading, and fails with a BadRow for one to set aside.
+inline fn Mode.read(
+  edit self,
+  edit splitter: Splitter,
+  line: [u8],
+  edit named: Roster,
+) -> Reading? {
+  match edit self {
+    :direct(parser) => read_line(edit splitter, line, parser.layout)
+    :merged(merger) => merger.add_row(edit splitter, line, edit named)
+  }
+}
+
 pub type Reader {
   hints: Hints,
+  merges: Bool,
   tally: Tally,
   remarks: Remarks,
+  named: Roster,
   pub readonly place: Place,
-  layout: Layout? = none,
+  mode: Mode? = none,   // none above the first header
   first_row: Size = 0,  // the first line below the latest header that isn't blank or a comment
   splitter: Splitter,
-  parser: Parser? = none,
-  merger: Merger?,            // With one, it takes every line, and there's no layout or parser.
   unfinished: List<u8> = [],  // the start of a line that the last piece cut off
 }
-  // Both readers go by the same header, and so by its unit of temperature.
-  claim if @parser is some(parser) { @layout == parser.layout }
-  claim if @layout is some(layout) { @splitter.separator == layout.separator }
+  // Both readers go by the mode's one layout, and so by the same header and unit of temperature.
+  claim if @mode is some(:direct(parser)) { @splitter.separator == parser.layout.separator }
 
 pub fn Reader.new(file: Str, hints: Hints, merges: Bool = false) -> Reader {
   Reader {
     hints,
+    merges,
     tally: Tally(),
     remarks: Remarks { is_merged: merges },
+    named: Roster(),
     place: Place { file, line: 0 },
     splitter: Splitter(','),
-    merger: if merges { Merger(hints) } else { none },
   }
 }
 
 // Adds the next piece of the log, which is the first `size` bytes of a buffer. It has the same
-// effect as `add_line`, or `merge_line`, on each of the log's lines.
+// effect as `add_line` on each of the log's lines.
 pub fn Reader.add_piece(edit self, buffer: [u8], size: Size) {
   require buffer.size >= grid.buffer_size(size)
 
@@ -161,7 +200,7 @@ pub fn Reader.add_piece(edit self, buffer: [u8], size: Size) {
   loop {
     count = next.look_ahead(buffer)
     if count == 0 { break }
-    if @unfinished.is_empty() and edit @parser is some(parser) {
+    if @unfinished.is_empty() and edit @mode is some(:direct(parser)) {
       rows = parser.read(buffer, next, count, edit batch)
       added = @add_other_lines(buffer, next, count, rows)
       @add_batch(batch, rows, first_lanes(added))
@@ -194,11 +233,11 @@ inline fn Reader.add_other_lines(
     invariant every k in count..64 { not has_bit(others, k) }
 
     lane = masks.first_set_bit(others)
-    layout = @layout
+    layout = @mode?.layout()
     @place.line = lines_before + lane
     line = next.get(buffer, lane)
     @add_line(line.strip_suffix("\r") else line)
-    if @layout != layout { return lane + 1 }
+    if @mode?.layout() != layout { return lane + 1 }
     others = masks.clear_first_set_bit(others)
   }
 
@@ -220,26 +259,7 @@ inline fn Reader.add_batch(edit self, batch: Batch, rows: Rows, wanted: Mask) {
 fn Reader.finish_line(edit self) {
   line = replace(edit @unfinished, [])
   has_mark = @place.line == 0 and line.starts_with(byte_order_mark)
-  text = if has_mark { line[byte_order_mark.size..] } else { line[..] }
-  if @merger is none { @add_line(text) } else { @merge_line(text) }
-}
-
-fn Reader.merge_line(edit self, line: [u8]) {
-  // No condition's sums change unless the latest temperature is fresh and warm.
-  claim if succeeds and @merger is some(after) and not after.is_warm() {
-    every counter: Counter {
-      if counter is :trims(_, _, _) { @tally.value(counter) == (old @tally).value(counter) }
-    }
-  }
-
-  @place.line += 1
-  edit merger = @merger else panic("only a reader that merges gets here")
-  found = merger.add_line(line) catch BadRow(bad) {
-    @count_bad_row(bad)
-    return
-  }
-
-  if found is some(reading) { @add_reading(reading) }
+  @add_line(if has_mark { line[byte_order_mark.size..] } else { line[..] })
 }
 
 // The plain reader, which can take any line.
@@ -247,37 +267,40 @@ fn Reader.add_line(edit self, line: [u8]) {
   // A row that's cold, or whose temperature isn't known, leaves every condition's sums as they
   // were.
   claim if succeeds
-      and old @layout is some(current)
+      and old @mode is some(:direct(parser))
       and not line.has('"')
-      and (meaning.row_in(line, current).is_cold()
-        or not meaning.row_in(line, current).has_temperature()) {
+      and (meaning.row_in(line, parser.layout).is_cold()
+        or not meaning.row_in(line, parser.layout).has_temperature()) {
+    every counter: Counter {
+      if counter is :trims(_, _, _) { @tally.value(counter) == (old @tally).value(counter) }
+    }
+  }
+
+  // With `--merge`, no condition's sums change unless the latest temperature is fresh and warm.
+  claim if succeeds and @merges and not (@mode is some(:merged(after)) and after.is_warm()) {
     every counter: Counter {
       if counter is :trims(_, _, _) { @tally.value(counter) == (old @tally).value(counter) }
     }
   }
 
   @place.line += 1
-  is_comment = line.trim().starts_with("#")
-  if is_comment and @layout is some(layout) {
-    later_lines.check_comment(line, :untimed(layout), @hints)
-  }
-
-  if is_comment or line.trim().is_empty() {
+  start = line.trim().first()
+  if start == '#' and @mode is some(mode) { later_lines.check_comment(line, mode.layout(), @hints) }
+  if start is none | some('#') {
     if @place.line == @first_row { @first_row += 1 }
     return
   }
 
-  layout = @layout else {
-    @use_header(header.read(line))
-    return
+  edit mode = @mode else return @use_header(header.read(line))
+  if mode is :merged(merger) and later_lines.is_header_among_long_rows(line, merger.layout) {
+    return @use_header(header.read(line))
   }
 
-  reading = read_line(edit @splitter, line, layout) catch bad {
-    @set_aside(line, layout, bad)
-    return
+  found = mode.read(edit @splitter, line, edit @named) catch BadRow(bad) {
+    return @set_aside(line, mode.layout(), bad)
   }
 
-  @add_reading(reading)
+  if found is some(reading) { @add_reading(reading) }
 }
 
 inline fn Reader.add_reading(edit self, reading: Reading) {
@@ -285,34 +308,27 @@ inline fn Reader.add_reading(edit self, reading: Reading) {
   @tally.add(reading)
 }
 
-fn read_line(edit splitter: Splitter, line: [u8], layout: Layout) -> Reading {
-  // Without quotes, a line means what its fields do.
-  spec written = meaning.row_in(line, layout)
-  spec is_whole = splitting.field_count(line, layout.separator) == layout.width
-  claim if not line.has('"') and (old splitter).separator == layout.separator {
-    succeeds == (is_whole and written.is_reading())
-      and (fails BadRow.incomplete) == (is_whole and written.is_incomplete())
-      and if succeeds {
-        written.says(result) and (result.is_open_loop is none) == meaning.is_blank(written.status)
-      }
+fn Reader.use_header(edit self, found: Header) {
+  claim if succeeds and @merges { @mode is some(:merged(fresh)) and fresh.remembers_nothing() }
+
+  if @merges {
+    layout = layouts.timed(found, @hints)
+    (@mode, @splitter) = (:merged(Merger(layout, @hints)), Splitter(layout.separator))
+    if layout.form is :wide(columns) { @named.add_columns(columns) }
+  } else {
+    layout = layouts.wide(found, @hints)
+    if @mode?.layout() != :untimed(layout) { @mode = :direct(Parser(layout)) }
+    @splitter = Splitter(layout.separator)
+    @named.add_columns(layout)
+    if found.has(:time) { @remarks.has_time_column = true }
   }
 
-  splitter.with_row(line, layout.width, (row, text) => read_row(row, text, layout))
-}
-
-fn Reader.use_header(edit self, found: Header) {
-  layout = layouts.wide(found, @hints)
-  if @layout != layout { @parser = Parser(layout) }
-  @layout = layout
   @first_row = @place.line + 1
-  @splitter = Splitter(layout.separator)
-  if layout.banks[1] is not none { @remarks.has_second_bank = true }
-  if found.has(:time) { @remarks.has_time_column = true }
 }
 
-fn Reader.set_aside(edit self, line: [u8], current: Layout, bad: BadRow) {
+fn Reader.set_aside(edit self, line: [u8], current: AnyLayout, bad: BadRow) {
   is_first_row = @place.line == @first_row
-  match later_lines.header_in_bad_row(line, bad, :untimed(current), is_first_row) {
+  match later_lines.header_in_bad_row(line, bad, current, is_first_row) {
     some(found) => @use_header(found)
     none => @count_bad_row(bad)
   }
@@ -330,7 +346,7 @@ fn Reader.count_bad_row(edit self, bad: BadRow) {
 
 // With no line feed it may have been cut short, and there are no rows below it to misread.
 fn Reader.finish_last_line(edit self) {
-  has_header = @merger?.has_header() else (@layout is not none)
+  has_header = @mode is not none
   @finish_line() catch problem {
     if not has_header { fail problem }
     @count_bad_row(:damaged)
@@ -341,12 +357,9 @@ pub fn Reader.finish(edit self) -> Contents {
   claim if succeeds { result.usable == summary.without_frozen(result.totals.sums) }
 
   if not @unfinished.is_empty() { @finish_last_line() }
-  if @merger is some(merger) {
-    merger.finish()
-    @remarks.has_second_bank = merger.has_second_bank()
-  } else if @layout is none {
-    fail Problem.no_header
-  }
+  if @mode is none { fail Problem.no_header }
+  @named.check_complete()
+  @remarks.has_second_bank = @named.has_second_bank()
 
   totals = @tally.finish()
   Contents { totals, usable: summary.without_frozen(totals.sums), remarks: @remarks }

@@ -14,7 +14,7 @@ fn Reader.add_lines(edit self, text: [u8]) {
   for line in parts[..parts.size - 1] { @add_line(line.strip_suffix("\r") else line) }
   if parts[parts.size - 1].is_empty() { return }
   @add_line(parts[parts.size - 1]) catch problem {
-    if @layout is none { fail problem }
+    if @mode is none { fail problem }
     @count_bad_row(:damaged)
   }
 }
@@ -358,6 +358,22 @@ fn merge_log(text: [u8], hints: Hints = Hints {}, piece_size: Size = 100_000) ->
   var reader = Reader("log", hints, merges: true)
   reader.add_pieces(text, piece_size)
   reader.finish()
+}
+
+// A word for each line of a merged log that counts: a reading's temperature, or why it was set
+// aside.
+pub fn outcomes(log: Str, hints: Hints = Hints {}) -> Text {
+  var reader = Reader("log", hints, merges: true), words = List<Text>()
+  for line in log.lines() {
+    (reader.tally, reader.remarks) = (Tally(), Remarks {})
+    reader.add_line(line)
+    words.grow_by(reader.remarks.incomplete, "incomplete")
+    words.grow_by(reader.remarks.damaged, "damaged")
+    for degrees in tally.waiting_temperatures(reader.tally) { words.push("{degrees}") }
+  }
+
+  _ = reader.finish()
+  words.join(" ")
 }
 
 fn Remarks.counts(self) -> (Size, Size, Bool) { (@incomplete, @damaged, @lacks_fuel_status) }

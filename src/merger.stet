@@ -1,8 +1,6 @@
-// Reads the lines of a log for `--merge`, and makes its rows into readings.
+// Reads the rows below a header for `--merge`, and makes them into readings.
 import ./engine { Reading }
 import ./fields { BadRow, Splitter }
-import ./header { Header }
-import ./later_lines
 import ./layouts { Hints, Layout, LongColumns, TimedLayout }
 import ./meaning
 import ./memory { Memory, TimedRow, Value }
@@ -114,79 +112,38 @@ fn timed_row(
   TimedRow { time: times.read(row.field(line, layout.time)) else fail BadRow.damaged, values }
 }
 
-pub type Merger {
-  hints: Hints,
-  layout: TimedLayout? = none,
-  awaits_first_row: Bool = false,  // of the latest header
-  splitter: Splitter,
-  memory: Memory,
-  roster: Roster,
+// Each header gets a new one, so that no value is carried past it.
+pub type Merger { pub readonly layout: TimedLayout, hints: Hints, memory: Memory }
+
+pub fn Merger.new(layout: TimedLayout, hints: Hints) -> Merger {
+  claim result.layout == layout and result.remembers_nothing()
+
+  Merger { layout, hints, memory: Memory() }
 }
 
-pub fn Merger.new(hints: Hints) -> Merger {
-  claim result.memory.rows.is_empty()
-
-  Merger { hints, splitter: Splitter(','), memory: Memory(), roster: Roster() }
-}
+pub spec fn Merger.remembers_nothing(self) -> Bool { @memory.rows.is_empty() }
 
 pub spec fn Merger.is_warm(self) -> Bool {
   memory.merged_number(@memory.rows, :coolant) is some(degrees) and degrees >= 70
 }
 
-// Returns none for a line that isn't a reading, and fails with a BadRow for one to set aside.
-pub fn Merger.add_line(edit self, line: [u8]) -> Reading? {
+// Returns none for a row that isn't a reading, and fails with a BadRow for one to set aside. A long
+// row's sensor is added to `named`.
+pub fn Merger.add_row(
+  edit self,
+  edit splitter: Splitter,
+  line: [u8],
+  edit named: Roster,
+) -> Reading? {
   claim if succeeds and result is some(reading) { memory.is_merged_from(reading, @memory.rows) }
-  claim if fails BadRow.damaged { @memory.rows.is_empty() }
+  claim if fails BadRow.damaged { @remembers_nothing() }
 
-  if line.trim().is_empty() { return none }
-  if line.trim().starts_with("#") {
-    if @layout is some(layout) { later_lines.check_comment(line, :timed(layout), @hints) }
-    return none
-  }
-
-  layout = @layout else {
-    @use_header(header.read(line))
-    return none
-  }
-
-  is_first_row = replace(edit @awaits_first_row, false)
-
-  if later_lines.is_header_among_long_rows(line, layout) {
-    @use_header(header.read(line))
-    return none
-  }
-
-  found = @splitter.with_row(
-    line,
-    layout.width,
-    (row, text) => timed_row(row, text, layout, @hints, edit @roster),
-  ) catch BadRow(bad) {
-    if later_lines.header_in_bad_row(line, bad, :timed(layout), is_first_row) is some(later) {
-      @use_header(later)
-      return none
-    }
-
+  found = splitter.with_row(line, @layout.width, (row, text) => {
+    timed_row(row, text, @layout, @hints, edit named)
+  }) catch BadRow(_) {
     @memory = Memory()
     fail BadRow.damaged
   }
 
   @memory.add(try found)
-}
-
-fn Merger.use_header(edit self, found: Header) {
-  claim if succeeds { @memory.rows.is_empty() }
-
-  layout = layouts.timed(found, @hints)
-  (@layout, @splitter, @memory) = (layout, Splitter(layout.separator), Memory())
-  @awaits_first_row = true
-  if layout.form is :wide(columns) { @roster.add_columns(columns) }
-}
-
-pub fn Merger.has_header(self) -> Bool { @layout is not none }
-
-pub fn Merger.has_second_bank(self) -> Bool { @roster.has_second_bank() }
-
-pub fn Merger.finish(self) {
-  if @layout is none { fail Problem.no_header }
-  @roster.check_complete()
 }

@@ -1,20 +1,6 @@
+import ./logs { outcomes }
+
 const wide = "time,rpm,load,coolant_c,stft1,ltft1"
-
-// A word for each line that counts: a reading's temperature, or why it was set aside.
-fn outcomes(log: Str, hints: Hints = Hints {}) -> Text {
-  var merger = Merger(hints), words = List<Text>()
-  for line in log.lines() {
-    found = merger.add_line(line) catch BadRow(bad) {
-      words.push(bad.name)
-      continue
-    }
-
-    if found is some(reading) { words.push("{reading.coolant_celsius}") }
-  }
-
-  merger.finish()
-  words.join(" ")
-}
 
 fn refusal(log: Str, hints: Hints = Hints {}) -> Problem? {
   _ = outcomes(log, hints) catch Problem(problem) { return problem }

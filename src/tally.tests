@@ -75,3 +75,8 @@ test "taking out the cold readings changes no sum" (seed: u64) {
   warm = readings.filter(reading => reading.coolant_celsius >= 70)
   expect totals_of(readings).sums == totals_of(warm).sums
 }
+
+// Of the readings that haven't been added up yet.
+pub fn waiting_temperatures(counted: Tally) -> [i16] {
+  counted.batch.coolant_celsius[..counted.rows]
+}
