@@ -21,8 +21,11 @@ pub type Clue =
 type Search { clue: Clue, first: Name? = none }
 
 // Returns whether this part of the line completes the clue.
-fn Search.is_ended_by(edit self, text: [u8]) -> Bool {
-  name = vocabulary.identify(text) else return false
+inline fn Search.is_ended_by(edit self, text: [u8]) -> Bool {
+  vocabulary.identify(text) is some(name) and @add(name, text)
+}
+
+fn Search.add(edit self, name: Name, text: [u8]) -> Bool {
   match (@clue, name) {
     (:two_sensors, :sensor(named)) =>
       @differs_from_first(:sensor(SensorName { sensor: named.sensor }))
@@ -42,7 +45,7 @@ fn Search.differs_from_first(edit self, name: Name) -> Bool {
 
 // Splits the line as CSV, so that a quoted name may have a separator in it. A guess at the line's
 // separator may be wrong, so each one is tried.
-pub fn in_fields(line: [u8], clue: Clue) -> Bool {
+pub inline fn in_fields(line: [u8], clue: Clue) -> Bool {
   fields.separators.any(separator => {
     var search = Search { clue }
     line.has(separator) and Fields(line, separator).any(field => search.is_ended_by(field))
@@ -50,7 +53,7 @@ pub fn in_fields(line: [u8], clue: Clue) -> Bool {
 }
 
 // Finds the names that a stray quote, or a mix of separators, hides from `in_fields`.
-pub fn in_fragments(line: [u8], clue: Clue) -> Bool {
+pub inline fn in_fragments(line: [u8], clue: Clue) -> Bool {
   var search = Search { clue }
   fields.any_fragment(line, fragment => search.is_ended_by(fragment))
 }

@@ -29,7 +29,7 @@ fn has_time(line: [u8], current: TimedLayout) -> Bool {
 
 // Among wide rows, only a bad one can be a header. Returns none if it's just a bad row, and refuses
 // such a row if it gives the coolant another unit.
-pub fn header_in_bad_row(
+pub inline fn header_in_bad_row(
   line: [u8],
   bad: BadRow,
   current: AnyLayout,

@@ -227,13 +227,12 @@ inline fn Reader.add_other_lines(
 ) -> Size {
   claim if succeeds { result <= count }
 
-  lines_before = @place.line
+  (lines_before, layout) = (@place.line, @mode?.layout())
   var others = first_lanes(count) & ~(rows.readings | rows.incomplete)
   while others != 0 {
     invariant every k in count..64 { not has_bit(others, k) }
 
     lane = masks.first_set_bit(others)
-    layout = @mode?.layout()
     @place.line = lines_before + lane
     line = next.get(buffer, lane)
     @add_line(line.strip_suffix("\r") else line)
@@ -326,7 +325,7 @@ fn Reader.use_header(edit self, found: Header) {
   @first_row = @place.line + 1
 }
 
-fn Reader.set_aside(edit self, line: [u8], current: AnyLayout, bad: BadRow) {
+inline fn Reader.set_aside(edit self, line: [u8], current: AnyLayout, bad: BadRow) {
   is_first_row = @place.line == @first_row
   match later_lines.header_in_bad_row(line, bad, current, is_first_row) {
     some(found) => @use_header(found)

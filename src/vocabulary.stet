@@ -83,6 +83,7 @@ pub fn in_ascii(text: [u8]) -> List<u8> {
 pub fn spelling_of(name: [u8]) -> Text {
   if not name.is_ascii() { return spelling_of(in_ascii(name)) }
   var spelling = ""
+  spelling.reserve(min(name.size, 64))  // A damaged line may have megabytes that aren't kept.
   for byte in name {
     if byte.is_letter() or byte.is_digit() { spelling.push(byte.lower_ascii()) }
   }
@@ -111,7 +112,7 @@ pub fn has_foreign_letter(name: [u8]) -> Bool {
   false
 }
 
-pub fn identify(name: [u8]) -> Name? {
+pub inline fn identify(name: [u8]) -> Name? {
   if not name.any(byte => byte.is_letter()) { return none }  // Most of a row's fields are numbers.
   known = try known_names.get(spelling_of(name))
   if has_foreign_letter(name) { return none }
