@@ -6,32 +6,41 @@ import ./advice { Drive }
 import ./diagnosis { Finding, Observation, Suspect }
 import ./engine { Condition, Speed, Unusable }
 import ./faults { Fault, Sign }
-import ./logs { Contents, Remarks }
+import ./logs { Contents }
 import ./summary { Cell, Measurement, Summary, Tenths }
-import ./tally { Totals }
 
 const page_width = 100
 
-// The whole report. `has_two_banks` is what the owner said, and `lists_all` adds the weaker
-// matches.
-pub fn write(contents: Contents, known: [Fault], has_two_banks: Bool?, lists_all: Bool) -> Text {
-  // Every fault that's suggested has its evidence printed.
-  spec measured = summary.summarize(
+// What the logs show. Both the report and the brief line are written from this.
+data Results { trims: Summary, suspects: List<Suspect> }
+
+// `has_two_banks` is what the owner said.
+fn work_out(contents: Contents, known: [Fault], has_two_banks: Bool?) -> Results {
+  Contents { totals, usable, remarks } = contents
+  trims = summary.summarize(totals.sums, usable, has_two_banks else remarks.has_second_bank)
+  Results { trims, suspects: diagnosis.rank(trims, known) }
+}
+
+spec fn measured_trims(contents: Contents, has_two_banks: Bool?) -> Summary {
+  summary.summarize(
     contents.totals.sums,
     contents.usable,
     has_two_banks else contents.remarks.has_second_bank,
   )
+}
+
+// The whole report. `lists_all` adds the weaker matches.
+pub fn write(contents: Contents, known: [Fault], has_two_banks: Bool?, lists_all: Bool) -> Text {
+  // Every fault that's suggested has its evidence printed.
+  spec measured = measured_trims(contents, has_two_banks)
   spec ranked = diagnosis.rank(measured, known)
   claim every suspect in (if lists_all { ranked[..] } else { advice.leading(ranked) }) {
     prints_evidence(result, suspect, measured)
   }
 
-  Contents { totals, usable, remarks } = contents
-  trims = summary.summarize(totals.sums, usable, has_two_banks else remarks.has_second_bank)
-  with_frozen = summary.summarize(totals.sums, totals.sums, trims.has_two_banks)
-  suspects = diagnosis.rank(trims, known)
+  Results { trims, suspects } = work_out(contents, known, has_two_banks)
   leading = advice.leading(suspects)
-  var text = rows_used(totals, remarks, omits_frozen: trims != with_frozen)
+  var text = paragraph("", opening(contents, trims))
   text += "\n{trim_table(trims)}\n"
   text += "{coverage(trims, is_bank_count_given: has_two_banks is not none)}\n"
   append(edit text, ranking(trims, suspects, if lists_all { suspects.size } else { leading.size }))
@@ -45,23 +54,15 @@ pub fn brief(contents: Contents, known: [Fault], has_two_banks: Bool?) -> Text {
   claim result.ends_with("\n") and is_unbroken(result.bytes[..result.size - 1])
 
   // These are the same trims and suspects that `write` makes its claim about.
-  spec measured = summary.summarize(
-    contents.totals.sums,
-    contents.usable,
-    has_two_banks else contents.remarks.has_second_bank,
-  )
+  spec measured = measured_trims(contents, has_two_banks)
   claim if contents.totals.used() > 0 and diagnosis.rank(measured, known).first() is some(first) {
     result.starts_with(printf.replace_control_chars(title(measured, first)))
       and cites_abnormal_figure(result, first)
   }
 
-  Contents { totals, usable, remarks } = contents
-  if totals.used() == 0 {
-    return unwrapped(rows_used(totals, remarks, omits_frozen: false))
-  }
+  Results { trims, suspects } = work_out(contents, known, has_two_banks)
+  if contents.totals.used() == 0 { return one_line(opening(contents, trims)) }
 
-  trims = summary.summarize(totals.sums, usable, has_two_banks else remarks.has_second_bank)
-  suspects = diagnosis.rank(trims, known)
   answer: Text = if suspects.is_empty() { why_no_suspects(trims) } else { verdict(trims, suspects) }
   to_log = advice.next_step(trims, advice.leading(suspects)).conditions()
   ending = if to_log.is_empty() { "" } else { " Log next: {names(to_log)}." }
@@ -100,8 +101,10 @@ fn paragraph(lead: Str, text: Str) -> Text {
   lead + lines.join("\n" + " ".repeat(lead.size)) + "\n"
 }
 
-fn unwrapped(wrapped: Str) -> Text {
-  printf.replace_control_chars(wrapped.lines().join(" ")) + "\n"
+// The words that `paragraph` would wrap, with one space between them as there.
+fn one_line(text: Str) -> Text {
+  words = text.split(' ').filter(word => not word.is_empty())
+  printf.replace_control_chars(words.join(" ")) + "\n"
 }
 
 // This is `+=`, with the facts that the claims below need.
@@ -118,7 +121,9 @@ fn decimal(tenths: Tenths) -> Text { "{tenths.abs() / 10}.{tenths.abs() % 10}" }
 
 fn percent(tenths: Tenths) -> Text { "{if tenths < 0 { "-" } else { "+" }}{decimal(tenths)}%" }
 
-fn rows_used(totals: Totals, remarks: Remarks, omits_frozen: Bool) -> Text {
+// Says which rows were used, and why the others weren't.
+fn opening(contents: Contents, trims: Summary) -> Text {
+  Contents { totals, remarks, .. } = contents
   rows = totals.readings + remarks.incomplete + remarks.damaged
   used = totals.used()
   first = if remarks.first_damaged is some(at) { " (first at {at.file}:{at.line})" } else { "" }
@@ -138,12 +143,13 @@ fn rows_used(totals: Totals, remarks: Remarks, omits_frozen: Bool) -> Text {
     text += " Some rows have no fuel status, so open-loop rows may be among those used."
   }
 
-  if omits_frozen { text += " Trims that never moved in a log were left out." }
+  with_frozen = summary.summarize(totals.sums, totals.sums, trims.has_two_banks)
+  if trims != with_frozen { text += " Trims that never moved in a log were left out." }
   if used == 0 and remarks.incomplete > 0 and remarks.has_time_column {
     text += " If the logger writes one sensor at a time, pass --merge."
   }
 
-  paragraph("", text)
+  text
 }
 
 fn speed_range(speed: Speed) -> Text {

@@ -1,6 +1,8 @@
 // These tests read the printed report as its owner would, for generated cars and tables.
 import random
+import ./logs { Remarks }
 import ./sums { Sums }
+import ./tally { Totals }
 
 // Averages and spreads are in tenths, and most are at a limit or next to one.
 fn any_contents(seed: u64) -> Contents {
