@@ -178,6 +178,7 @@ pub type Reader {
 }
   // Both readers go by the mode's one layout, and so by the same header and unit of temperature.
   claim if @mode is some(:direct(parser)) { @splitter.separator == parser.layout.separator }
+  claim if @mode is some(mode) { (mode is :merged(_)) == @merges }
 
 pub fn Reader.new(file: Str, hints: Hints, merges: Bool = false) -> Reader {
   Reader {
