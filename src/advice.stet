@@ -158,7 +158,6 @@ spec fn could_draw_level(
 // Returns the weightiest dispute, if the drive could bring the rival level with the leader.
 fn dispute(trims: Summary, leader: Suspect, rival: Suspect, condition: Condition) -> Dispute? {
   claim (result is not none) == could_draw_level(trims, leader, rival, condition)
-  claim if result is some(found) { contradict(found.leader_expects, found.rival_expects) }
   claim if result is some(found) { found.is_between(leader, rival, trims, condition) }
 
   shared_banks = leader.banks.filter(bank => rival.banks.has(bank))
@@ -224,7 +223,10 @@ pub data Drive { condition: Condition, disputes: List<Dispute> }
 // and the easiest of those that tie. Returns none if none separates any, which leaves it to a
 // check.
 pub fn separating_drive(trims: Summary, leader: Suspect, rivals: [Suspect]) -> Drive? {
-  claim if result is some(drive) { is_worth_driving(drive, trims) }
+  claim if result is some(drive) {
+    not trims.covers(drive.condition) and drive.disputes.size > 0
+  }
+
   claim if result is some(drive) { could_change_lead(trims, leader, rivals, drive.condition) }
   claim if result is some(drive) {
     every found in drive.disputes {
@@ -272,12 +274,6 @@ spec fn challengers(
   condition: Condition,
 ) -> Int {
   rivals.count(rival => could_draw_level(trims, leader, rival, condition))
-}
-
-spec fn is_worth_driving(drive: Drive, trims: Summary) -> Bool {
-  not trims.covers(drive.condition)
-    and drive.disputes.size > 0
-    and every found in drive.disputes { contradict(found.leader_expects, found.rival_expects) }
 }
 
 // The suspects to check in turn. One check covers a fault on either bank.

@@ -136,7 +136,8 @@ pub spec fn Row.is_cold(self) -> Bool {
   is_below(@coolant, if @unit is :c { 70 } else { 158 })
 }
 
-// The reading has all that a tally takes from the row.
+// The reading has all that a tally takes from the row. So a cold row gives a cold reading, which
+// the claims in tally.stet keep out of every sum.
 pub spec fn Row.says(self, reading: Reading) -> Bool {
   reading.rpm == in_thousandths(@rpm) / 1000
     and reading.load_percent == in_thousandths(@load) / 1000
@@ -152,11 +153,6 @@ pub proof fn readings_of_a_row_add_the_same(row: Row, a: Reading, b: Reading, co
   claim share(a, counter) == share(b, counter)
 
   prove every bank in 0..2 { identical(a.trims[bank], b.trims[bank]) }
-}
-
-pub proof fn cold_row_adds_to_no_sum(row: Row, reading: Reading, counter: Counter) {
-  require row.says(reading), row.is_cold(), counter is :trims(_, _, _)
-  claim share(reading, counter) == 0
 }
 
 pub proof fn blank_is_no_number(text: [u8]) { claim not (is_blank(text) and is_number(text)) }

@@ -1,5 +1,8 @@
 // Totals for each driving condition and bank. Readings are gathered into columns, a batch at a
 // time, so that they can be labeled and added up in vectors.
+//
+// A reading only gets into a tally by `Tally.add` or `Tally.add_batch`, so their claims carry the
+// rule that a cold engine never supports a diagnosis.
 part proofs/tally
 
 import masks { Lane64, bitmask_x64 }
@@ -58,16 +61,6 @@ pub spec fn share(reading: Reading, counter: Counter) -> Int {
   }
 }
 
-pub proof fn cold_reading_has_no_share(
-  reading: Reading,
-  condition: Condition,
-  bank: Bank,
-  figure: Figure,
-) {
-  require reading.coolant_celsius < 70
-  claim share(reading, :trims(condition, bank, figure)) == 0
-}
-
 pub fn Totals.pool(edit self, more: Totals) {
   claim every counter: Counter {
     @value(counter) == (old self).value(counter) + more.value(counter)
@@ -122,14 +115,10 @@ spec fn Batch.shares_before(self, rows: Mask, counter: Counter, end: Int) -> Int
     + if has_bit(rows, end - 1) { share(@reading(end - 1), counter) } else { 0 }
 }
 
-// A batch adds the same to every condition's sums with its cold readings as without them.
-pub proof fn cold_rows_have_no_share(batch: Batch, rows: Mask, warm: Mask, counter: Counter) {
-  require counter is :trims(_, _, _)
-  require every row in 0..lane_count {
-    has_bit(warm, row) == (has_bit(rows, row) and batch.coolant_celsius[row] >= 70)
+spec fn Batch.are_the_warm_ones(self, warm: Mask, rows: Mask) -> Bool {
+  every row in 0..lane_count {
+    has_bit(warm, row) == (has_bit(rows, row) and @coolant_celsius[row] >= 70)
   }
-
-  claim batch.shares(rows, counter) == batch.shares(warm, counter)
 }
 
 // This is `engine.state`, in a form that has no branches.
@@ -266,6 +255,15 @@ pub fn Tally.add(edit self, reading: Reading) {
 pub fn Tally.add_batch(edit self, batch: Batch, rows: Mask) {
   claim every counter: Counter {
     @value(counter) == (old self).value(counter) + batch.shares(rows, counter)
+  }
+
+  // A batch adds the same to every condition's sums with its cold readings as without them.
+  claim every counter: Counter {
+    every warm: Mask {
+      if counter is :trims(_, _, _) and batch.are_the_warm_ones(warm, rows) {
+        @value(counter) == (old self).value(counter) + batch.shares(warm, counter)
+      }
+    }
   }
 
   @totals.add(batch, rows)
