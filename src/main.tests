@@ -1,8 +1,6 @@
 // These tests run the real main on a simulated machine.
 import server/scenarios { CommandResult, run_command, start_command, write_file }
-
-const names = "rpm,load,coolant_c,fuel_status,stft1,ltft1\n"
-const lean_idle = "800,20,90,2,9,10\n810,21,90,2,7,10\n".repeat(10)
+import ./samples { lean_idle, names, rows_like }
 
 fn with_tool(scene: fn()) {
   scenarios.run(main, autostart: false, files: [("lean.csv", names + lean_idle)], scene)
@@ -44,7 +42,10 @@ test "logs with different columns are pooled" with scenarios {
 }
 
 test "many logs add up to one that has all their rows" with scenarios {
-  trips = List.filled_by(9, trip => rows_at(400 * trip, 10 * trip, trip) + "800,20,9,,1,1\n,,,,,\n")
+  trips = List.filled_by(
+    9,
+    trip => rows_like("{400 * trip},{10 * trip},90,2,@,{trip}") + "800,20,9,,1,1\n,,,,,\n",
+  )
   with_tool(() => {
     for number, trip in trips { write_file("{number}", names + trip) }
     expect run_command("0 1 2 3 4 5 6 7 8") == run_command("", input: names + trips.join(""))
@@ -54,7 +55,7 @@ test "many logs add up to one that has all their rows" with scenarios {
 test "a log that's named twice counts once" with scenarios {
   with_tool(() => {
     write_file("ten.csv", names + "750,20,90,2,-1,18\n750,20,90,2,1,18\n".repeat(5))
-    write_file("road.csv", names + rows_at(1800, 30, 2))
+    write_file("road.csv", names + rows_like("1800,30,90,2,@,2"))
     output = run_command("ten.csv road.csv ten.csv").stdout
     expect output.starts_with("Used 30 of 30 rows.\n")
     expect output.contains("too few readings (10)") and not output.contains("Likely causes")
@@ -157,11 +158,6 @@ test "a reader that goes away ends the tool with 141" with scenarios {
   })
 }
 
-// Twenty warm rows, whose trims average `trim`.
-fn rows_at(rpm: Int, load: Int, trim: Int) -> Text {
-  "{rpm},{load},90,2,1,{trim}\n{rpm},{load},90,2,-1,{trim}\n".repeat(10)
-}
-
 test "the owner's table is used, and each of its signs is cited" with scenarios {
   own_table = """
     fault Split hose
@@ -183,7 +179,7 @@ test "the owner's table is used, and each of its signs is cited" with scenarios 
 
   with_tool(() => {
     write_file("own.txt", own_table)
-    write_file("hill.csv", names + rows_at(2000, 70, -2))
+    write_file("hill.csv", names + rows_like("2000,70,90,2,@,-2"))
     expect run_command("lean.csv hill.csv --faults own.txt").stdout.contains(expected)
   })
 }
@@ -202,7 +198,7 @@ test "the printed table can be passed back, and a mistake in it is located" with
 
 // Three leaks score 3 each, and the two faults that are lean everywhere score 1.
 test "--all lists the weaker matches too" with scenarios {
-  log = names + lean_idle + rows_at(2000, 70, 11) + rows_at(2000, 30, 14)
+  log = names + lean_idle + rows_like("2000,70,90,2,@,11") + rows_like("2000,30,90,2,@,14")
   with_tool(() => {
     expect run_command("", input: log).stdout.contains("--all adds 2 more matches.")
     expect run_command("--all", input: log).stdout.count("(score ") == 5
@@ -353,7 +349,7 @@ test "the car is cleared only when every condition was recorded" with scenarios 
   left_out = each(0..=spots.size)
   var log: Text = names
   for index, (rpm, load) in spots {
-    if index != left_out { log += rows_at(rpm, load, 2) }
+    if index != left_out { log += rows_like("{rpm},{load},90,2,@,2") }
   }
 
   with_tool(() => {
@@ -365,7 +361,7 @@ test "the car is cleared only when every condition was recorded" with scenarios 
 
 test "trims that no fault explains are still called abnormal" with scenarios {
   with_tool(() => {
-    expect run_command("", input: names + rows_at(800, 70, 15)).stdout
+    expect run_command("", input: names + rows_like("800,70,90,2,@,15")).stdout
       .contains("abnormal, but no fault in the table fits")
   })
 }
@@ -378,7 +374,7 @@ test "a lean idle leads to a drive, and its result leads to checks" with scenari
     expect first.contains(" - Vacuum leak predicts that revving is richer than idle.\n")
     expect first.contains(" - Clogged injector predicts that revving is like idle.\n")
 
-    write_file("drive.csv", names + rows_at(2600, 20, revving_trim))
+    write_file("drive.csv", names + rows_like("2600,20,90,2,@,{revving_trim}"))
     expect run_command("lean.csv drive.csv").stdout.contains("finds something\n - {first_check}")
   })
 }
@@ -400,7 +396,7 @@ test "checks are followed by the drives that could put a V6's fuel pump ahead" w
 
 test "so are the checks for a lean sprint" with scenarios {
   with_tool(() => {
-    expect run_command("", input: names + rows_at(4000, 90, 18)).stdout.ends_with(
+    expect run_command("", input: names + rows_like("4000,90,90,2,@,18")).stdout.ends_with(
       "The trim under load should fall.\n{or_first}"
         + " - idle: let the engine idle while parked outdoors\n"
         + " - climb: drive up a long hill in a high gear, at 1,500 to 2,200 rpm\n"
@@ -410,14 +406,14 @@ test "so are the checks for a lean sprint" with scenarios {
 
 test "faults that tie whatever is logged get only their checks" with scenarios {
   with_tool(() => {
-    expect run_command("", input: names + lean_idle + rows_at(2600, 20, 4)).stdout
+    expect run_command("", input: names + lean_idle + rows_like("2600,20,90,2,@,4")).stdout
       .ends_with("look for soot around its joints.\n")
   })
 }
 
 test "a normal idle leads to logging the other conditions" with scenarios {
   with_tool(() => {
-    output = run_command("", input: names + rows_at(800, 20, 0)).stdout
+    output = run_command("", input: names + rows_like("800,20,90,2,@,0")).stdout
     expect output.contains("log what's unknown\n - revving: ") and output.count("\n - ") == 5
   })
 }
@@ -651,18 +647,8 @@ test "the hint goes by all the logs, and needs each of its three reasons" with s
   })
 }
 
-// Twenty warm rows at each speed and load, with the average trim of each bank.
-fn log_of(spots: [(Int, Int, List<Int>)]) -> Text {
-  var log =
-    "rpm,load,coolant_c,stft1,ltft1{if spots[0].2.size == 2 { ",stft2,ltft2" } else { "" }}\n"
-  for (rpm, load, trims) in spots {
-    for row in 0..20 {
-      log += "{rpm},{load},90,{trims.map(trim => "{1 - row % 2 * 2},{trim}").join(",")}\n"
-    }
-  }
-
-  log
-}
+const one_bank = "rpm,load,coolant_c,stft1,ltft1\n"
+const two_banks = "rpm,load,coolant_c,stft1,ltft1,stft2,ltft2\n"
 
 fn expect_brief(log: Str, line: Str) {
   options = each("--brief", "--brief --all")
@@ -673,7 +659,7 @@ fn expect_brief(log: Str, line: Str) {
 
 test "--brief gives the first cause, its evidence, its ties and the drive" with scenarios {
   expect_brief(
-    log_of([(750, 25, [19, 18])]),
+    two_banks + rows_like("750,25,90,@,19,@,18"),
     "Vacuum leak, both banks (score 5), because idle is lean: bank 1 +19.0%, bank 2 +18.0%. "
       + "Tied with 1 more. Log next: revving.",
   )
@@ -681,14 +667,23 @@ test "--brief gives the first cause, its evidence, its ties and the drive" with 
 
 test "--brief names the bank of a fault that's on one" with scenarios {
   expect_brief(
-    log_of([(750, 25, [1, -16]), (1800, 35, [0, -6]), (2600, 20, [1, -4]), (2000, 75, [0, -2])]),
+    two_banks
+      + rows_like("750,25,90,@,1,@,-16")
+      + rows_like("1800,35,90,@,0,@,-6")
+      + rows_like("2600,20,90,@,1,@,-4")
+      + rows_like("2000,75,90,@,0,@,-2"),
     "Leaking injector, bank 2 (score 10), because idle is rich: bank 2 -16.0%.",
   )
 }
 
 test "--brief cites the heaviest sign, and not the first" with scenarios {
   expect_brief(
-    log_of([(750, 25, [1]), (1800, 35, [2]), (2600, 20, [2]), (2000, 75, [12]), (3500, 80, [22])]),
+    one_bank
+      + rows_like("750,25,90,@,1")
+      + rows_like("1800,35,90,@,2")
+      + rows_like("2600,20,90,@,2")
+      + rows_like("2000,75,90,@,12")
+      + rows_like("3500,80,90,@,22"),
     "Weak fuel pump or clogged filter (score 10), because sprint is lean: bank 1 +22.0%.",
   )
 }
@@ -696,21 +691,29 @@ test "--brief cites the heaviest sign, and not the first" with scenarios {
 // Its heaviest sign is "revving is like idle: bank 1 +2.0% vs +1.0%".
 test "--brief doesn't blame a fuel pump on normal figures" with scenarios {
   expect_brief(
-    log_of([(750, 25, [1]), (1800, 35, [2]), (2600, 20, [2]), (2000, 75, [12])]),
+    one_bank
+      + rows_like("750,25,90,@,1")
+      + rows_like("1800,35,90,@,2")
+      + rows_like("2600,20,90,@,2")
+      + rows_like("2000,75,90,@,12"),
     "Weak fuel pump or clogged filter (score 5), because climb is lean: bank 1 +12.0%.",
   )
 }
 
 test "--brief counts ties that no drive would settle" with scenarios {
   expect_brief(
-    log_of([(750, 25, [20]), (1800, 35, [6]), (2600, 20, [4]), (2000, 75, [2])]),
+    one_bank
+      + rows_like("750,25,90,@,20")
+      + rows_like("1800,35,90,@,6")
+      + rows_like("2600,20,90,@,4")
+      + rows_like("2000,75,90,@,2"),
     "Vacuum leak (score 8), because idle is lean: bank 1 +20.0%. Tied with 2 more.",
   )
 }
 
 test "--brief lists what's unknown if there's no likely cause" with scenarios {
   expect_brief(
-    log_of([(750, 25, [1]), (1800, 35, [2])]),
+    one_bank + rows_like("750,25,90,@,1") + rows_like("1800,35,90,@,2"),
     "Nothing that was measured points to a fault, but an unknown condition may hide one. "
       + "Log next: revving, climb, creep, sprint.",
   )
@@ -719,7 +722,7 @@ test "--brief lists what's unknown if there's no likely cause" with scenarios {
 test "--brief clears a car that's normal in every condition" with scenarios {
   spots = [(750, 25), (1000, 65), (1800, 35), (2000, 75), (2600, 20), (3500, 80)]
   expect_brief(
-    log_of(spots.map(((rpm, load)) => (rpm, load, List.filled(1, 1)))),
+    one_bank + spots.map(((rpm, load)) => rows_like("{rpm},{load},90,@,1")).join(""),
     "The trims are normal in every condition. Look next at spark, compression and engine mounts.",
   )
 }
@@ -767,13 +770,6 @@ test "--brief changes neither the printed table nor a refusal" with scenarios {
     result = run_command("--brief {options}")
     expect result.exit_code == exit_code and result == run_command(options)
   })
-}
-
-// Twenty rows, in which T is the row's number, and @ is -1 and 1 in turn.
-fn rows_like(row: Str) -> Text {
-  List
-    .filled_by(20, at => row.replace("T", "{at + 1}").replace("@", "{at % 2 * 2 - 1}") + "\n")
-    .join("")
 }
 
 test "a header behind a # is refused, though it can't be read" with scenarios {
