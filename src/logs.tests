@@ -21,23 +21,64 @@ fn Reader.add_lines(edit self, text: [u8]) {
 
 // As in the program, each piece is written over the last.
 fn Reader.add_pieces(edit self, text: [u8], piece_size: Size) {
-  var buffer = List.filled(grid.buffer_size(piece_size), u8(0))
+  var buffer = List.filled(grid.buffer_size(min(piece_size, text.size)), u8(0))
   for piece in text.chunks(piece_size) {
     buffer[..piece.size].copy_from(piece)
     @add_piece(buffer, piece.size)
   }
 }
 
-fn plain_read_log(text: Str, hints: Hints = Hints {}) -> Contents {
-  var reader = Reader("log", hints)
-  reader.add_lines(text)
-  reader.finish()
+// How a log is given to the reader: in pieces of some size, as the program does, or as the plain
+// version does.
+pub type Feed = pieces(Size) | lines
+
+pub type Outcome = accepted(Contents) | refused(Problem, Place)
+
+pub fn read_log(
+  log: [u8],
+  hints: Hints = Hints {},
+  merges: Bool = false,
+  feed: Feed = :pieces(100_000),
+) -> Outcome {
+  var reader = Reader("log", hints, merges)
+  {
+    match feed {
+      :pieces(size) => reader.add_pieces(log, size)
+      :lines => reader.add_lines(log)
+    }
+
+    Outcome.accepted(reader.finish())
+  } catch problem {
+    :refused(problem, reader.place)
+  }
 }
 
-fn read_log(text: Str, hints: Hints = Hints {}, piece_size: Size = 100_000) -> Contents {
-  var reader = Reader("log", hints)
-  reader.add_pieces(text, piece_size)
-  reader.finish()
+// Fails if the log was refused.
+pub fn Outcome.contents(self) -> Contents {
+  match self {
+    :accepted(found) => found
+    :refused(problem, _) => fail problem
+  }
+}
+
+pub fn Outcome.refused_line(self) -> Size? {
+  if self is :refused(_, place) { place.line } else { none }
+}
+
+// A word for each line of a merged log that counts: a reading's temperature, or why it was set
+// aside.
+pub fn merged_lines(log: Str, hints: Hints = Hints {}) -> Text {
+  var reader = Reader("log", hints, merges: true), words = List<Text>()
+  for line in log.lines() {
+    (reader.tally, reader.remarks) = (Tally(), Remarks {})
+    reader.add_line(line)
+    words.grow_by(reader.remarks.incomplete, "incomplete")
+    words.grow_by(reader.remarks.damaged, "damaged")
+    for degrees in tally.waiting_temperatures(reader.tally) { words.push("{degrees}") }
+  }
+
+  _ = reader.finish()
+  words.join(" ")
 }
 
 fn reading_of(line: Str) -> Reading {
@@ -87,14 +128,14 @@ test "a row means the same however each of its numbers is written" {
   for status in 0..=17 {
     row = [800, 20, 90, status, 1, 2, 3, 4]
     written = row.map(value => "{before}{value}{after}").join(";")
-    expect read_log("{columns}\n{written}\n")
-      == read_log("{columns}\n{row.map(value => "{value}").join(";")}\n")
+    expect read_log("{columns}\n{written}\n").contents()
+      == read_log("{columns}\n{row.map(value => "{value}").join(";")}\n").contents()
   }
 }
 
 test "bad rows are counted, and the first damaged one is named" {
   Contents { totals, remarks, .. } =
-    read_log("# a comment\n{names}\n\n800,20,90,2,1,2,,\n,,,,,,,\n800,2\nnoise\n")
+    read_log("# a comment\n{names}\n\n800,20,90,2,1,2,,\n,,,,,,,\n800,2\nnoise\n").contents()
 
   expect totals.sums[Int(Condition.idle)] == [Sums { count: 1, sum: 300, squares: 90_000 }, Sums {}]
   expect remarks == Remarks {
@@ -108,31 +149,33 @@ test "bad rows are counted, and the first damaged one is named" {
 test "a second header can change the columns and their units" {
   Contents { totals, remarks, .. } = read_log(
     "rpm,load,ect_c,stft1,ltft1\n800,20,100,1,2\nload;rpm;ect_f;stft1;ltft1\n20;800;100;1;2\n"
-  )
+  ).contents()
 
   expect (totals.readings, totals.unusable[Int(Unusable.cold)], remarks.damaged) == (2, 1, 0)
 }
 
-expect read_log("") fails Problem.no_header
-expect read_log("800,20,90,1,2") fails Problem.no_header
+expect read_log("").contents() fails Problem.no_header
+expect read_log("800,20,90,1,2").contents() fails Problem.no_header
 
 const sample: Str = embed "../examples/driveway.csv"
 
 test "a sample log is read as the plain version reads it, however it's cut" {
   text = each("", "\u{feff}") + sample.replace("\n", each("\n", "\r\n")).trim()
-  expect read_log(text, piece_size: each(2, 100, 2048, 100_000)) == plain_read_log(text)
+  expect read_log(text, feed: :pieces(each(2, 100, 2048, 100_000))).contents()
+    == read_log(text, feed: :lines).contents()
 }
 
 test "a piece that's larger than a grid's window matches the plain version" {
   row = "800,20,90,2,1,2,3,4,{"x".repeat(each(400, 1979, 1981, 70_000))}\n"
   text = "{names},note\n" + row.repeat(150_000 / row.size)
-  expect read_log(text) == plain_read_log(text)
+  expect read_log(text).contents() == read_log(text, feed: :lines).contents()
 }
 
 test "a generated log matches the plain version" (seed: u64, hints: Hints, cut: u16) {
   text = any_log(seed)
   trace(text)
-  expect read_log(text, hints, 500 + Int(cut)) == plain_read_log(text, hints)
+  expect read_log(text, hints, feed: :pieces(500 + Int(cut))).contents()
+    == read_log(text, hints, feed: :lines).contents()
 }
 
 test "so does one of thousands of rows, in pieces of the program's sizes" (
@@ -141,20 +184,8 @@ test "so does one of thousands of rows, in pieces of the program's sizes" (
 ) {
   set_time_limit(120s)
   text = any_log(seed, most_rows: 6000)
-  expect read_log(text, piece_size: if is_file { 256 * 1024 } else { 64 * 1024 })
-    == plain_read_log(text)
-}
-
-type Outcome = accepted(Contents) | refused(Problem, Place)
-
-fn outcome(hints: Hints, add: fn(edit Reader) fails Problem) -> Outcome {
-  var reader = Reader("log", hints)
-  {
-    add(edit reader)
-    Outcome.accepted(reader.finish())
-  } catch problem {
-    :refused(problem, reader.place)
-  }
+  expect read_log(text, feed: :pieces(if is_file { 256 * 1024 } else { 64 * 1024 })).contents()
+    == read_log(text, feed: :lines).contents()
 }
 
 test "a log with damaged bytes is read or refused as the plain version does" (
@@ -163,8 +194,8 @@ test "a log with damaged bytes is read or refused as the plain version does" (
   cut: u16,
 ) {
   bytes = damaged(any_log(seed), seed)
-  expect outcome(hints, (edit reader) => reader.add_pieces(bytes, 100 + Int(cut)))
-    == outcome(hints, (edit reader) => reader.add_lines(bytes))
+  expect read_log(bytes, hints, feed: :pieces(100 + Int(cut)))
+    == read_log(bytes, hints, feed: :lines)
 }
 
 test "no number of decimals makes a cold row warm, or a warm one cold" {
@@ -176,7 +207,7 @@ test "no number of decimals makes a cold row warm, or a warm one cold" {
     text += "800,20,{quote}{limit}.{"0".repeat(places)}{quote},1,0\n"
   }
 
-  totals = read_log(text).totals
+  totals = read_log(text).contents().totals
   expect totals.unusable[Int(Unusable.cold)] == 30
   expect totals.sums[Int(Condition.idle)][0] == Sums { count: 30, sum: 3000, squares: 300_000 }
 }
@@ -190,7 +221,7 @@ test "no number of decimals makes a failed sensor's row warm, or a hot one incom
     text += "800,20,{quote}{top - 1}.{"9".repeat(places)}{quote},1,0\n"
   }
 
-  Contents { totals, remarks, .. } = read_log(text)
+  Contents { totals, remarks, .. } = read_log(text).contents()
   expect remarks.incomplete == 30
   expect totals.sums[Int(Condition.idle)][0] == Sums { count: 30, sum: 3000, squares: 300_000 }
 }
@@ -213,8 +244,8 @@ test "a cold row adds to no sum, however the header above it is marred" {
   quote = each("", "\"")
   warm = "time,rpm,load,ect_c,stft1,ltft1\n7,800,20,90,1,2\n"
   for marred in marred_headers(quote + later.replace(",", "{quote},{quote}") + quote) {
-    contents = read_log("{warm}{marred}\n8,800,20,100,1,25\n") catch _ { continue }
-    expect (marred, contents.totals.sums) == (marred, read_log(warm).totals.sums)
+    contents = read_log("{warm}{marred}\n8,800,20,100,1,25\n").contents() catch _ { continue }
+    expect (marred, contents.totals.sums) == (marred, read_log(warm).contents().totals.sums)
   }
 }
 
@@ -232,11 +263,6 @@ fn resumed_log(unit: CoolantUnit, separator: Str, column: Size, others: Str, fie
   lines.map(line => line.join(separator) + "\n").join("")
 }
 
-fn refused_line(log: [u8]) -> Size? {
-  found = outcome(Hints {}, (edit reader) => reader.add_pieces(log, 1000))
-  if found is :refused(_, place) { place.line } else { none }
-}
-
 test "a row with no numbers is refused just when the coolant's column has the other unit's sign" {
   stated = each(CoolantUnit.all)
   (unit, sign) = each((CoolantUnit.c, "°C"), (:c, "℃"), (:f, "°F"), (:f, "℉"))
@@ -245,8 +271,10 @@ test "a row with no numbers is refused just when the coolant's column has the ot
   for others in ["Kurz 1", "", "Luft (°F)", "Luft (°C)", "\"Bank{separator} 1\"", `Druck ("Hg)`] {
     for field in ["{sign}", "Wasser ({sign})", "\"Wasser{separator} {sign}\"", "\"Wasser {sign}"] {
       log = resumed_log(stated, separator, column, others, field)
-      expect (log, refused_line(log)) == (log, expected)
-      expect (log, refused_line(log.bytes.replace("°", [0xb0]))) == (log, expected)  // Latin-1
+      expect (log, read_log(log).refused_line()) == (log, expected)
+
+      // Latin-1
+      expect (log, read_log(log.bytes.replace("°", [0xb0])).refused_line()) == (log, expected)
     }
   }
 }
@@ -262,11 +290,11 @@ test "a row with a number, or with no sign, is only damaged, unless it's a first
 
   log = resumed_log(:c, ",", each(0..5), others, field)
   (first, some(rest)) = log.cut('\n') else panic("it has three lines")
-  expect read_log("{first}\n,,,,\n{rest}").remarks.damaged == 1
+  expect read_log("{first}\n,,,,\n{rest}").contents().remarks.damaged == 1
   if field == "°F" {
-    expect refused_line(log) == 2
+    expect read_log(log).refused_line() == 2
   } else {
-    expect read_log(log).remarks.damaged == 1
+    expect read_log(log).contents().remarks.damaged == 1
   }
 }
 
@@ -279,22 +307,23 @@ test "a comment is refused just when a field names the coolant with the other un
       for field in ["{name}_{suffix}", " {name} (°{suffix})", "\"{name}{separator} {suffix}\""] {
         log = resumed_log(stated, separator, column, "outside 40 °F or 4 °C", field)
         (first, some(rest)) = log.cut('\n') else panic("it has three lines")
-        expect (log, refused_line("{first}\n# {rest}")) == (log, expected)
-        expect (log, refused_line("{first}\n# {rest.replace(name, "oil")}")) == (log, none)
+        expect (log, read_log("{first}\n# {rest}").refused_line()) == (log, expected)
+        expect (log, read_log("{first}\n# {rest.replace(name, "oil")}").refused_line())
+          == (log, none)
       }
     }
   }
 }
 
-expect refused_line("{names}\n#rpm;load;coolant_f\n") == 2
-expect refused_line("{names}\n# \"rpm\", load, coolant\n") == 2
-expect refused_line("{names}\n# rpm;load,oil\n") == 2
+expect read_log("{names}\n#rpm;load;coolant_f\n").refused_line() == 2
+expect read_log("{names}\n# \"rpm\", load, coolant\n").refused_line() == 2
+expect read_log("{names}\n# rpm;load,oil\n").refused_line() == 2
 
 test "a comment is skipped unless it might change the header" {
   comment: Text = each("# load", "# {names}", "#800,20,90,2,1,2,3,4")
   rows = "800,20,90,2,1,2,3,4\n"
-  expect read_log("#rpm,load,ect_f,stft1,ltft1\n{names}\n{comment}\n{rows}")
-    == read_log("{names}\n{rows}")
+  expect read_log("#rpm,load,ect_f,stft1,ltft1\n{names}\n{comment}\n{rows}").contents()
+    == read_log("{names}\n{rows}").contents()
 }
 
 test "a damaged row costs only itself, whichever sensor it names" {
@@ -305,7 +334,8 @@ test "a damaged row costs only itself, whichever sensor it names" {
       var cells = row.split(',').list()
       cells[column] = word
       for line in [cells.join(","), "\"{cells.join(`","`)}\"", "\"{cells.join(",")}"] {
-        expect read_log("{names}\n{line}\n{row}") == read_log("{names}\nnoise\n{row}")
+        expect read_log("{names}\n{line}\n{row}").contents()
+          == read_log("{names}\nnoise\n{row}").contents()
       }
     }
   }
@@ -317,18 +347,19 @@ test "a row of units is refused just when it contradicts the header" {
   for spelling in listed.spellings.words() {
     units = [speed, "%", "°{spelling}", "%", "%"].map(unit => quote + unit + quote).join(",")
     log = "rpm,load,ect_{stated.name},stft1,ltft1\n{units}\n800,20,90,1,2".replace(",", separator)
-    readings = read_log(log).totals.readings catch Problem(_) { 0 }
+    readings = read_log(log).contents().totals.readings catch Problem(_) { 0 }
     expect readings == Int(listed == stated)
   }
 }
 
 test "a garbled row with a stray c isn't a row of units, once the first row is past" {
   log = "ltft1;ect_f;rpm;load;fuel_status;stft1\n;;;;;\n c ;c;--;\rO91;cl;e6.7\n"
-  expect read_log(log).remarks.damaged == 1
+  expect read_log(log).contents().remarks.damaged == 1
 }
 
 // With no number or unit in it, a later line that names just one sensor is taken for a header.
-expect read_log("{names}\nnoise\nRPM,Last,Temperatur,Status,K1,L1,K2,L2\n") fails :missing(:coolant)
+expect read_log("{names}\nnoise\nRPM,Last,Temperatur,Status,K1,L1,K2,L2\n")
+  .contents() fails :missing(:coolant)
 
 fn bytes_to_read(line: Str) -> Int {
   var reader = Reader("log", Hints {})
@@ -354,42 +385,26 @@ test "a line's empty fields take no memory, whatever kind of line it is" {
   }
 }
 
-fn merge_log(text: [u8], hints: Hints = Hints {}, piece_size: Size = 100_000) -> Contents {
-  var reader = Reader("log", hints, merges: true)
-  reader.add_pieces(text, piece_size)
-  reader.finish()
-}
-
-// A word for each line of a merged log that counts: a reading's temperature, or why it was set
-// aside.
-pub fn outcomes(log: Str, hints: Hints = Hints {}) -> Text {
-  var reader = Reader("log", hints, merges: true), words = List<Text>()
-  for line in log.lines() {
-    (reader.tally, reader.remarks) = (Tally(), Remarks {})
-    reader.add_line(line)
-    words.grow_by(reader.remarks.incomplete, "incomplete")
-    words.grow_by(reader.remarks.damaged, "damaged")
-    for degrees in tally.waiting_temperatures(reader.tally) { words.push("{degrees}") }
-  }
-
-  _ = reader.finish()
-  words.join(" ")
-}
-
 fn Remarks.counts(self) -> (Size, Size, Bool) { (@incomplete, @damaged, @lacks_fuel_status) }
 
 test "a merged log is read as the rows that a slow search fills in" (seed: u64, cut: u8) {
   (log, filled) = any_polled_log(seed)
   trace(log)
   written = ["", "\u{feff}"][cut % 2] + log.replace("\n", ["\n", "\r\n"][cut / 2 % 2])
-  (found, expected) = (merge_log(written, piece_size: 20 + Int(cut)), read_log(filled))
+  (found, expected) = (
+    read_log(written, merges: true, feed: :pieces(20 + Int(cut))).contents(),
+    read_log(filled).contents(),
+  )
   expect found.totals == expected.totals
   expect found.remarks.counts() == expected.remarks.counts()
 }
 
 test "those logs have plenty of rows that are used, and that are cold" {
   var pooled = Contents {}
-  for seed in 0..20 { pooled.add(merge_log(any_polled_log(u64(seed)).0)) }
+  for seed in 0..20 {
+    pooled.add(read_log(any_polled_log(u64(seed)).0, merges: true).contents())
+  }
+
   expect pooled.totals.readings - pooled.totals.unusable.sum() >= 50
   expect pooled.totals.unusable[Int(Unusable.cold)] >= 25
 }
@@ -397,7 +412,7 @@ test "those logs have plenty of rows that are used, and that are cold" {
 test "merging changes no sum of a log that has every value" (seed: u64, hints: Hints) {
   log = any_complete_log(seed)
   trace(log)
-  (merged, plain) = (merge_log(log, hints), read_log(log, hints))
+  (merged, plain) = (read_log(log, hints, merges: true).contents(), read_log(log, hints).contents())
   expect (merged.totals, merged.usable) == (plain.totals, plain.usable)
   expect merged.remarks.has_second_bank == plain.remarks.has_second_bank
 }
@@ -408,13 +423,8 @@ test "a polled log with damaged bytes is read or refused alike, however it's cut
   cut: u8,
 ) {
   bytes = damaged(any_polled_log(seed).0, seed)
-  [whole, in_pieces] = [100_000, 20 + Int(cut)].map(size => {
-    Outcome.accepted(merge_log(bytes, hints, size)) catch problem {
-      :refused(problem, Place { file: "log", line: 0 })
-    }
-  }) else panic("there are two sizes")
-
-  expect whole == in_pieces
+  expect read_log(bytes, hints, merges: true)
+    == read_log(bytes, hints, merges: true, feed: :pieces(20 + Int(cut)))
 }
 
 // Under the first header, or with its last temperature, the later rows would pass for warm ones.
@@ -431,23 +441,10 @@ test "a cold row adds to no sum when it's merged, however the header above it is
   )
 
   for marred in marred_headers(later) {
-    contents = merge_log("{warm}{marred}\n{rows}") catch _ { continue }
-    expect (marred, contents.totals.sums) == (marred, merge_log(warm).totals.sums)
+    contents = read_log("{warm}{marred}\n{rows}", merges: true).contents() catch _ { continue }
+    expect (marred, contents.totals.sums)
+      == (marred, read_log(warm, merges: true).contents().totals.sums)
   }
-}
-
-fn outcome_of(log: [u8], merges: Bool, hints: Hints = Hints {}) -> Outcome {
-  var reader = Reader("log", hints, merges)
-  {
-    reader.add_pieces(log, 1000)
-    Outcome.accepted(reader.finish())
-  } catch problem {
-    :refused(problem, reader.place)
-  }
-}
-
-fn Outcome.refused_line(self) -> Size? {
-  if self is :refused(_, place) { place.line } else { none }
 }
 
 const timed_names = "time,rpm,load,ect_c,stft1,ltft1"
@@ -480,7 +477,7 @@ test "a changed header that names two sensors is never ignored, with or without 
     for second in Sensor.all.filter(sensor => sensor != first) {
       for line in headers_naming(first.name, second.name) {
         log = "{start}{mark}{line}\n"
-        expect (log, outcome_of(log, merges).refused_line()) == (log, start.count("\n") + 1)
+        expect (log, read_log(log, merges: merges).refused_line()) == (log, start.count("\n") + 1)
       }
     }
   }
@@ -489,13 +486,14 @@ test "a changed header that names two sensors is never ignored, with or without 
 test "a comment is skipped if it names one sensor, however often" {
   (start, merges) = each(log_starts)
   name = each(Sensor.all).name
-  expect outcome_of("{start}# time,{name},{name},oil\n", merges) == outcome_of("{start}\n", merges)
+  expect read_log("{start}# time,{name},{name},oil\n", merges: merges)
+    == read_log("{start}\n", merges: merges)
 }
 
 test "so is one that repeats the header" {
   line = each(timed_names, `"Time, s","Engine RPM, rpm","Load, %","ECT, °C","STFT, B1","LTFT, B1"`)
   (mark, merges) = (each("#", " # "), each(false, true))
-  expect outcome_of("{line}\n{mark}{line}\n", merges).refused_line() is none
+  expect read_log("{line}\n{mark}{line}\n", merges: merges).refused_line() is none
 }
 
 // All that's above the first row of a header, which may not be the log's first.
@@ -533,7 +531,7 @@ test "a header's first row is refused just when its coolant's field is the other
     for row in first_rows {
       for spelling in spellings {
         log = "{above}{row.replace("@", spelling)}\n2,800,20,100,1,25\n"
-        found = outcome_of(log, merges, Hints { coolant_unit: stated })
+        found = read_log(log, Hints { coolant_unit: stated }, merges: merges, feed: :pieces(1000))
         expect (log, found.refused_line()) == (log, expected)
       }
     }
@@ -543,7 +541,7 @@ test "a header's first row is refused just when its coolant's field is the other
 test "further down, such a row is only damaged" {
   above = each("1,800,20,90,1,2", "1,800,20,90,1,2 ", "1,,,,,", "noise")
   log = "{timed_names}\n{above}\n{each(first_rows).replace("@", "F")}\n"
-  expect outcome_of(log, each(false, true)).refused_line() is none
+  expect read_log(log, merges: each(false, true)).refused_line() is none
 }
 
 // Each way to put `speed` in one or more of a row's fields.
@@ -562,8 +560,9 @@ test "a first row whose only names are just rpm costs only itself" {
   for row in rows_with_speed(speed, other) {
     // With rpm for its time alone, the row reads as it would with any other word there.
     alike: Text = if row[1..].contains(speed) { "noise" } else { row.replace(speed, "noise") }
-    expected = outcome_of("{above}{alike}\n{below}", merges)
-    expect (row, outcome_of("{above}{row}\n{below}", merges)) == (row, expected)
+    expected = read_log("{above}{alike}\n{below}", merges: merges, feed: :pieces(1000))
+    expect (row, read_log("{above}{row}\n{below}", merges: merges, feed: :pieces(1000)))
+      == (row, expected)
   }
 }
 
@@ -579,7 +578,7 @@ test "it's still refused with the other unit, or with any other name, or further
     "1,800,20,90,1,2\ns,rpm,rpm,°C,%,%",
   )
 
-  expect outcome_of("{timed_names}\n{rows}\n", each(false, true)).refused_line()
+  expect read_log("{timed_names}\n{rows}\n", merges: each(false, true)).refused_line()
     == 2 + rows.count("\n")
 }
 
@@ -594,7 +593,7 @@ test "a sound log that's cut short is never refused for it" {
   (start, merges) = each(log_starts)
   log = "{start}{timed_names}\n{wide_sequel}{if merges { long_sequel } else { "" }}"
   for end in start.size..=log.size {
-    expect (end, outcome_of(log.bytes[..end], merges).refused_line()) == (end, none)
+    expect (end, read_log(log.bytes[..end], merges: merges).refused_line()) == (end, none)
   }
 }
 
@@ -604,28 +603,32 @@ test "a last line reads as if it had its line feed, but is damaged where that wo
   for line in (wide_sequel + long_sequel + "s,rpm,%,°F,%,%\n4,ect,90").lines() {
     for end in 1..=line.size {
       torn = concat([start, line.bytes[..end]])
-      var expected = outcome_of(concat([torn, "\n"]), merges)
-      if expected.refused_line() is not none { expected = outcome_of("{start}noise\n", merges) }
-      expect (line, end, outcome_of(torn, merges)) == (line, end, expected)
+      var expected = read_log(concat([torn, "\n"]), merges: merges)
+      if expected.refused_line() is not none {
+        expected = read_log("{start}noise\n", merges: merges)
+      }
+
+      expect (line, end, read_log(torn, merges: merges)) == (line, end, expected)
     }
   }
 }
 
-expect outcome_of("# note\ntime,rpm,lo", each(false, true)).refused_line() == 2
+expect read_log("# note\ntime,rpm,lo", merges: each(false, true)).refused_line() == 2
 
 // Only after a byte-order mark can a field that's read as blank be taken for a unit.
 test "an incomplete first row is checked for the other unit only without --merge" {
   log = "note,ect_c,time,rpm,load,stft1,ltft1\n\u{feff}\"a,F,b\",,1,800,20,1,2\n"
-  expect outcome_of(log, false).refused_line() == 2
-  expect outcome_of(log, true).refused_line() is none
+  expect read_log(log, merges: false).refused_line() == 2
+  expect read_log(log, merges: true).refused_line() is none
 }
 
 test "a row of units isn't checked if stray separators make it resemble a header" {
   (start, merges) = each(log_starts[..2])
-  expect outcome_of("{start}s,rpm,%,F,%,%\n", merges).refused_line() == 3
-  expect outcome_of("{start}s,rpm;load,%,F,%,%\n", merges).refused_line() is none
+  expect read_log("{start}s,rpm,%,F,%,%\n", merges: merges).refused_line() == 3
+  expect read_log("{start}s,rpm;load,%,F,%,%\n", merges: merges).refused_line() is none
 }
 
 test "below a wide header, a long one that names a sensor needs its labels unbroken" {
-  expect merge_log("{timed_names}\ntime;pid;\"val,ue\";load\n") fails :needs_merge
+  expect read_log("{timed_names}\ntime;pid;\"val,ue\";load\n", merges: true)
+    .contents() fails :needs_merge
 }

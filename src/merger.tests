@@ -1,27 +1,27 @@
-import ./logs { outcomes }
+import ./logs { merged_lines }
 
 const wide = "time,rpm,load,coolant_c,stft1,ltft1"
 
 fn refusal(log: Str, hints: Hints = Hints {}) -> Problem? {
-  _ = outcomes(log, hints) catch Problem(problem) { return problem }
+  _ = merged_lines(log, hints) catch Problem(problem) { return problem }
   none
 }
 
 test "the time has four names" {
   name = each("time", "SECONDS", "Time (s)", "\"time (sec)\"")
-  expect outcomes(wide.replace("time", name) + "\n1,800,20,90,1,2") == "90"
+  expect merged_lines(wide.replace("time", name) + "\n1,800,20,90,1,2") == "90"
 }
 
-expect outcomes(wide.replace("time", "Time (ms)")) fails Problem.no_time
-expect outcomes("# only a comment") fails Problem.no_header
+expect merged_lines(wide.replace("time", "Time (ms)")) fails Problem.no_time
+expect merged_lines("# only a comment") fails Problem.no_header
 
 test "a row with no short-term trim isn't counted" {
-  expect outcomes("{wide}\n1,800,20,90,{each("", "N/A", "99", "-100")},2") == ""
+  expect merged_lines("{wide}\n1,800,20,90,{each("", "N/A", "99", "-100")},2") == ""
 }
 
 test "blank lines and comments forget nothing" {
   between: Text = each("", "# load", "#{wide}", "#1.5,,,20,,")
-  expect outcomes("{wide}\n1,800,20,90,,2\n{between}\n2,,,,1,") == "90"
+  expect merged_lines("{wide}\n1,800,20,90,,2\n{between}\n2,,,,1,") == "90"
 }
 
 test "a damaged row is counted, and forgets everything" {
@@ -34,7 +34,7 @@ test "a damaged row is counted, and forgets everything" {
     "0:00:01,,,,,load",
     "1799400000,,load",
   )
-  expect outcomes("{wide}\n1,800,20,90,,2\n{row}\n2,,,,1,") == "damaged incomplete"
+  expect merged_lines("{wide}\n1,800,20,90,,2\n{row}\n2,,,,1,") == "damaged incomplete"
 }
 
 test "a line that might make cold rows look warm is still refused" {
@@ -61,7 +61,7 @@ test "a long row for another sensor is skipped, time and all" {
     ",,,",
     "0,stft2,x,%",
   )
-  expect outcomes("{long}{row}\n{poll}", Hints { has_two_banks: false }) == "90"
+  expect merged_lines("{long}{row}\n{poll}", Hints { has_two_banks: false }) == "90"
 }
 
 test "a damaged long row isn't taken for a header" {
@@ -78,7 +78,7 @@ test "a damaged long row isn't taken for a header" {
     "1,Speed,0,km1,ect,20,°C",  // Skipping this would leave the warm value standing.
   )
 
-  expect outcomes("{long}{row}\n{poll}") == "damaged incomplete"
+  expect merged_lines("{long}{row}\n{poll}") == "damaged incomplete"
 }
 
 test "a coolant row's unit comes from its units or its name, or else from the user" {
@@ -93,7 +93,7 @@ test "a coolant row's unit comes from its units or its name, or else from the us
     ("ect,215,°C", :f, "incomplete"),
   )
 
-  expect outcomes("{long}1,{row}\n{poll}", Hints { coolant_unit: given }) == expected
+  expect merged_lines("{long}1,{row}\n{poll}", Hints { coolant_unit: given }) == expected
 }
 
 test "a coolant row whose unit is in doubt is refused" {
@@ -123,11 +123,11 @@ test "a later header may be of either form, and forgets everything" {
     "time,rpm,load,ect_f,stft1,ltft1\n2,,,,1,\n2,800,20,100,1,5\n",
   )
 
-  expect outcomes(first + later) == "incomplete 37"
+  expect merged_lines(first + later) == "incomplete 37"
 }
 
 test "a header with all of a wide one's columns is wide" {
-  expect outcomes("{wide},pid,value\n1,800,20,90,1,2,ect_c,20") == "90"
+  expect merged_lines("{wide},pid,value\n1,800,20,90,1,2,ect_c,20") == "90"
 }
 
 test "a header that can't be used is refused below a long one" {
@@ -143,4 +143,4 @@ test "a header that can't be used is refused below a long one" {
   expect refusal("{long}{line}\n{poll}") == problem
 }
 
-expect outcomes("{long}#time,pid,value,units\n# 1,coolant_f,100,\n{poll}") == "90"
+expect merged_lines("{long}#time,pid,value,units\n# 1,coolant_f,100,\n{poll}") == "90"
