@@ -25,7 +25,7 @@ fn Splitter.fields(self, line: [u8]) -> List<Text> {
   List.filled_by(@count(), column => @field(line, column).utf8_lossy())
 }
 
-test "both paths find the fields that were joined" (sizes: List<u8>) {
+test "split and unquote both find the fields that were joined" (sizes: List<u8>) {
   written = ["first"] + sizes.map(size => "7".repeat(size % 40))
   line = written.join(";")
   var splitter = Splitter(';')

@@ -178,7 +178,7 @@ test "a generated log matches the plain version" (seed: u64, hints: Hints, cut: 
     == read_log(text, hints, feed: :lines).contents()
 }
 
-test "so does one of thousands of rows, in pieces of the program's sizes" (
+test "a log of thousands of rows matches the plain version, in pieces of the program's sizes" (
   seed: u64,
   is_file: Bool,
 ) {
@@ -399,7 +399,7 @@ test "a merged log is read as the rows that a slow search fills in" (seed: u64, 
   expect found.remarks.counts() == expected.remarks.counts()
 }
 
-test "those logs have plenty of rows that are used, and that are cold" {
+test "the generated polled logs have plenty of rows that are used, and that are cold" {
   var pooled = Contents {}
   for seed in 0..20 {
     pooled.add(read_log(any_polled_log(u64(seed)).0, merges: true).contents())
@@ -490,7 +490,7 @@ test "a comment is skipped if it names one sensor, however often" {
     == read_log("{start}\n", merges: merges)
 }
 
-test "so is one that repeats the header" {
+test "a comment is skipped if it repeats the header" {
   line = each(timed_names, `"Time, s","Engine RPM, rpm","Load, %","ECT, °C","STFT, B1","LTFT, B1"`)
   (mark, merges) = (each("#", " # "), each(false, true))
   expect read_log("{line}\n{mark}{line}\n", merges: merges).refused_line() is none
@@ -538,7 +538,7 @@ test "a header's first row is refused just when its coolant's field is the other
   }
 }
 
-test "further down, such a row is only damaged" {
+test "below the first row, a bare F in the coolant's column only damages its row" {
   above = each("1,800,20,90,1,2", "1,800,20,90,1,2 ", "1,,,,,", "noise")
   log = "{timed_names}\n{above}\n{each(first_rows).replace("@", "F")}\n"
   expect read_log(log, merges: each(false, true)).refused_line() is none
@@ -566,7 +566,7 @@ test "a first row whose only names are just rpm costs only itself" {
   }
 }
 
-test "it's still refused with the other unit, or with any other name, or further down" {
+test "a row with rpm is refused with the other unit, with any other name, or below the first row" {
   rows = each(
     "s,rpm,rpm,F,1,1",
     "time,pid,value,F,rpm",

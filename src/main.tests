@@ -394,7 +394,8 @@ test "checks are followed by the drives that could put a V6's fuel pump ahead" w
   })
 }
 
-test "so are the checks for a lean sprint" with scenarios {
+test "the checks for a lean sprint are followed by the drives that could change the lead"
+    with scenarios {
   with_tool(() => {
     expect run_command("", input: names + rows_like("4000,90,90,2,@,18")).stdout.ends_with(
       "The trim under load should fall.\n{or_first}"
@@ -629,7 +630,7 @@ test "a log with times and no usable row gets a hint to merge" with scenarios {
   })
 }
 
-test "the hint goes by all the logs, and needs each of its three reasons" with scenarios {
+test "the hint to merge goes by all the logs, and needs each of its three reasons" with scenarios {
   (options, first, second, is_hinted) = each(
     ("", "{names},,,,,\n", "{names}time,{names}", true),
     ("", "time,seconds,{names}", "{names},,,,,\n800,20,30,2,1,1\n", true),

@@ -66,7 +66,11 @@ test "each of the standard faults is printed over a symptom from the table of tr
   expect listed >= 100
 }
 
-test "so is each fault of any table" (seed: u64, known: List<Fault>, has_two_banks: Bool) {
+test "each fault of any table is printed over a symptom from the table of trims" (
+  seed: u64,
+  known: List<Fault>,
+  has_two_banks: Bool,
+) {
   named = known.map(fault => Fault { ..fault, name: "Fault", check: "Look." })
   contents = any_contents(seed)
   trims = summary.summarize(contents.totals.sums, contents.usable, has_two_banks)
