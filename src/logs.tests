@@ -1,12 +1,11 @@
 import sim
 import ./engine { Condition, Unusable }
 import ./polls { any_polled_log }
-import ./sensors { CoolantUnit, Sensor }
+import ./samples { all_names, log_starts, timed_names }
+import ./sensors { Sensor }
 import ./vocabulary
 import ./trips { any_complete_log, any_log, damaged }
 import ./sums { Sums }
-
-const names = "rpm,load,coolant_c,fuel_status,stft1,ltft1,stft2,ltft2"
 
 // The plain version, a line at a time.
 fn Reader.add_lines(edit self, text: [u8]) {
@@ -83,7 +82,7 @@ pub fn merged_lines(log: Str, hints: Hints = Hints {}) -> Text {
 
 fn reading_of(line: Str) -> Reading {
   var splitter = Splitter(',')
-  read_line(edit splitter, line, layouts.wide(header.read(names), Hints {}))
+  read_line(edit splitter, line, layouts.wide(header.read(all_names), Hints {}))
 }
 
 test "a row's trims are added up, and rounded to hundredths" {
@@ -124,7 +123,7 @@ test "an impossible row is damaged" {
 
 test "a row means the same however each of its numbers is written" {
   (before, after) = each(("", ".0"), ("", ",000"), ("", "."), ("0", ""), ("+", ""), (" ", ".00 "))
-  columns = names.replace(",", ";")
+  columns = all_names.replace(",", ";")
   for status in 0..=17 {
     row = [800, 20, 90, status, 1, 2, 3, 4]
     written = row.map(value => "{before}{value}{after}").join(";")
@@ -135,7 +134,7 @@ test "a row means the same however each of its numbers is written" {
 
 test "bad rows are counted, and the first damaged one is named" {
   Contents { totals, remarks, .. } =
-    read_log("# a comment\n{names}\n\n800,20,90,2,1,2,,\n,,,,,,,\n800,2\nnoise\n").contents()
+    read_log("# a comment\n{all_names}\n\n800,20,90,2,1,2,,\n,,,,,,,\n800,2\nnoise\n").contents()
 
   expect totals.sums[Int(Condition.idle)] == [Sums { count: 1, sum: 300, squares: 90_000 }, Sums {}]
   expect remarks == Remarks {
@@ -167,7 +166,7 @@ test "a sample log is read as the plain version reads it, however it's cut" {
 
 test "a piece that's larger than a grid's window matches the plain version" {
   row = "800,20,90,2,1,2,3,4,{"x".repeat(each(400, 1979, 1981, 70_000))}\n"
-  text = "{names},note\n" + row.repeat(150_000 / row.size)
+  text = "{all_names},note\n" + row.repeat(150_000 / row.size)
   expect read_log(text).contents() == read_log(text, feed: :lines).contents()
 }
 
@@ -249,81 +248,15 @@ test "a cold row adds to no sum, however the header above it is marred" {
   }
 }
 
-// A header whose coolant is in this column, then a line with `field` there, and a row at 100
-// degrees.
-fn resumed_log(unit: CoolantUnit, separator: Str, column: Size, others: Str, field: Str) -> Text {
-  var lines: List<List<Text>> = [
-    ["rpm", "load", "stft1", "ltft1"],
-    List.filled(4, "{others}"),
-    ["800", "20", "1", "25"],
-  ]
-  lines[0].insert(column, "ect_{unit.name}")
-  lines[1].insert(column, field)
-  lines[2].insert(column, "100")
-  lines.map(line => line.join(separator) + "\n").join("")
-}
-
-test "a row with no numbers is refused just when the coolant's column has the other unit's sign" {
-  stated = each(CoolantUnit.all)
-  (unit, sign) = each((CoolantUnit.c, "°C"), (:c, "℃"), (:f, "°F"), (:f, "℉"))
-  expected: Size? = if unit == stated { none } else { 2 }
-  (separator, column) = (each(",", ";", "\t"), each(0..5))
-  for others in ["Kurz 1", "", "Luft (°F)", "Luft (°C)", "\"Bank{separator} 1\"", `Druck ("Hg)`] {
-    for field in ["{sign}", "Wasser ({sign})", "\"Wasser{separator} {sign}\"", "\"Wasser {sign}"] {
-      log = resumed_log(stated, separator, column, others, field)
-      expect (log, read_log(log).refused_line()) == (log, expected)
-
-      // Latin-1
-      expect (log, read_log(log.bytes.replace("°", [0xb0])).refused_line()) == (log, expected)
-    }
-  }
-}
-
-test "a row with a number, or with no sign, is only damaged, unless it's a first row of units" {
-  (others, field) = each(
-    ("800", "100 °F"),
-    (`"-1,5"`, "°F"),
-    ("1799373925", "°F"),
-    ("Kurz", "Fehler"),
-    ("Kurz", "ВодаF"),  // Its last letter but one ends with the byte that's ° in Latin-1.
-  )
-
-  log = resumed_log(:c, ",", each(0..5), others, field)
-  (first, some(rest)) = log.cut('\n') else panic("it has three lines")
-  expect read_log("{first}\n,,,,\n{rest}").contents().remarks.damaged == 1
-  if field == "°F" {
-    expect read_log(log).refused_line() == 2
-  } else {
-    expect read_log(log).contents().remarks.damaged == 1
-  }
-}
-
-test "a comment is refused just when a field names the coolant with the other unit" {
-  (stated, unit) = (each(CoolantUnit.all), each(CoolantUnit.all))
-  expected: Size? = if unit == stated { none } else { 2 }
-  (separator, column) = (each(",", ";", "\t"), each(0, 2, 4))
-  for name in vocabulary.spellings(:coolant) {
-    for suffix in unit.spellings.words() {
-      for field in ["{name}_{suffix}", " {name} (°{suffix})", "\"{name}{separator} {suffix}\""] {
-        log = resumed_log(stated, separator, column, "outside 40 °F or 4 °C", field)
-        (first, some(rest)) = log.cut('\n') else panic("it has three lines")
-        expect (log, read_log("{first}\n# {rest}").refused_line()) == (log, expected)
-        expect (log, read_log("{first}\n# {rest.replace(name, "oil")}").refused_line())
-          == (log, none)
-      }
-    }
-  }
-}
-
-expect read_log("{names}\n#rpm;load;coolant_f\n").refused_line() == 2
-expect read_log("{names}\n# \"rpm\", load, coolant\n").refused_line() == 2
-expect read_log("{names}\n# rpm;load,oil\n").refused_line() == 2
+expect read_log("{all_names}\n#rpm;load;coolant_f\n").refused_line() == 2
+expect read_log("{all_names}\n# \"rpm\", load, coolant\n").refused_line() == 2
+expect read_log("{all_names}\n# rpm;load,oil\n").refused_line() == 2
 
 test "a comment is skipped unless it might change the header" {
-  comment: Text = each("# load", "# {names}", "#800,20,90,2,1,2,3,4")
+  comment: Text = each("# load", "# {all_names}", "#800,20,90,2,1,2,3,4")
   rows = "800,20,90,2,1,2,3,4\n"
-  expect read_log("#rpm,load,ect_f,stft1,ltft1\n{names}\n{comment}\n{rows}").contents()
-    == read_log("{names}\n{rows}").contents()
+  expect read_log("#rpm,load,ect_f,stft1,ltft1\n{all_names}\n{comment}\n{rows}").contents()
+    == read_log("{all_names}\n{rows}").contents()
 }
 
 test "a damaged row costs only itself, whichever sensor it names" {
@@ -334,36 +267,20 @@ test "a damaged row costs only itself, whichever sensor it names" {
       var cells = row.split(',').list()
       cells[column] = word
       for line in [cells.join(","), "\"{cells.join(`","`)}\"", "\"{cells.join(",")}"] {
-        expect read_log("{names}\n{line}\n{row}").contents()
-          == read_log("{names}\nnoise\n{row}").contents()
+        expect read_log("{all_names}\n{line}\n{row}").contents()
+          == read_log("{all_names}\nnoise\n{row}").contents()
       }
     }
   }
 }
 
-test "a row of units is refused just when it contradicts the header" {
-  (stated, listed) = (each(CoolantUnit.all), each(CoolantUnit.all))
-  (speed, quote, separator) = (each("rpm", "1/min", ""), each("", "\""), each(",", ";"))
-  for spelling in listed.spellings.words() {
-    units = [speed, "%", "°{spelling}", "%", "%"].map(unit => quote + unit + quote).join(",")
-    log = "rpm,load,ect_{stated.name},stft1,ltft1\n{units}\n800,20,90,1,2".replace(",", separator)
-    readings = read_log(log).contents().totals.readings catch Problem(_) { 0 }
-    expect readings == Int(listed == stated)
-  }
-}
-
-test "a garbled row with a stray c isn't a row of units, once the first row is past" {
-  log = "ltft1;ect_f;rpm;load;fuel_status;stft1\n;;;;;\n c ;c;--;\rO91;cl;e6.7\n"
-  expect read_log(log).contents().remarks.damaged == 1
-}
-
 // With no number or unit in it, a later line that names just one sensor is taken for a header.
-expect read_log("{names}\nnoise\nRPM,Last,Temperatur,Status,K1,L1,K2,L2\n")
+expect read_log("{all_names}\nnoise\nRPM,Last,Temperatur,Status,K1,L1,K2,L2\n")
   .contents() fails :missing(:coolant)
 
 fn bytes_to_read(line: Str) -> Int {
   var reader = Reader("log", Hints {})
-  reader.add_line(names)
+  reader.add_line(all_names)
   sim.bytes_allocated(() => {
     reader.add_line(line) catch Problem(_) {}
   })
@@ -378,7 +295,8 @@ fn growth(start: Str, byte: Str, end: Str) -> Int {
 
 test "a line's empty fields take no memory, whatever kind of line it is" {
   set_time_limit(120s)
-  (start, end) = (each("x", "800", `"x"`, "#", "# load,", ",,°F,", "{names},"), each("", `"`, ",%"))
+  (start, end) =
+    (each("x", "800", `"x"`, "#", "# load,", ",,°F,", "{all_names},"), each("", `"`, ",%"))
   usual = growth(start, "\0", end)
   for separator in [",", ";", "\t", "|", "\r"] {
     expect growth(start, separator, end) <= usual * 5 / 4
@@ -447,15 +365,6 @@ test "a cold row adds to no sum when it's merged, however the header above it is
   }
 }
 
-const timed_names = "time,rpm,load,ect_c,stft1,ltft1"
-
-// A header and a reading of each form, and whether they're merged.
-const log_starts: List<(Text, Bool)> = [
-  ("{timed_names}\n1,800,20,90,1,2\n", false),
-  ("{timed_names}\n1,800,20,90,1,2\n", true),
-  ("time,pid,value\n1,ect_c,90\n1,rpm,800\n1,load,20\n1,ltft1,2\n1,stft1,1\n", true),
-]
-
 // Headers in which only these two names are known.
 fn headers_naming(first: Str, second: Str) -> List<Text> {
   with_commas: List<Text> = [
@@ -496,92 +405,6 @@ test "a comment is skipped if it repeats the header" {
   expect read_log("{line}\n{mark}{line}\n", merges: merges).refused_line() is none
 }
 
-// All that's above the first row of a header, which may not be the log's first.
-fn above_first_row(line: Str) -> List<Text> {
-  [
-    "{line}\n",
-    "# note\n{line}\r\n\r\n# note\n \t\n",
-    "{line}\n{line}\n",
-    "{timed_names}\n{"1,800,20,90,1,2\n".repeat(63)}{line}\n",
-    "{line}\n{"\n".repeat(70)}",
-  ]
-}
-
-// The coolant's field is the fourth, where the @ is.
-const first_rows: List<Text> = [
-  "s,1/min,%,@,%,1",
-  "1,800,20,@,1,2",
-  ",,,@,,",
-  "s,,,@",
-  "s,1/min,1,@,1,1,1,1",
-  "s,\"Hg,1,@,%,%",
-  "\"h,m,s\",,,@,,",
-]
-
-test "a header's first row is refused just when its coolant's field is the other unit" {
-  set_time_limit(120s)
-  (stated, merges) = (each(CoolantUnit.all), each(false, true))
-  (unit, spellings) = each(
-    (CoolantUnit.c, ["c", "°C", "ºC", "℃", " [deg. C] ", "\"Celsius\""]),
-    (CoolantUnit.f, ["f", "°F", "ºF", "℉", " [deg. F] ", "\"Fahrenheit\""]),
-  )
-
-  for above in above_first_row(timed_names.replace("_c", each("", "_{stated.name}"))) {
-    expected: Size? = if unit == stated { none } else { above.count("\n") + 1 }
-    for row in first_rows {
-      for spelling in spellings {
-        log = "{above}{row.replace("@", spelling)}\n2,800,20,100,1,25\n"
-        found = read_log(log, Hints { coolant_unit: stated }, merges: merges, feed: :pieces(1000))
-        expect (log, found.refused_line()) == (log, expected)
-      }
-    }
-  }
-}
-
-test "below the first row, a bare F in the coolant's column only damages its row" {
-  above = each("1,800,20,90,1,2", "1,800,20,90,1,2 ", "1,,,,,", "noise")
-  log = "{timed_names}\n{above}\n{each(first_rows).replace("@", "F")}\n"
-  expect read_log(log, merges: each(false, true)).refused_line() is none
-}
-
-// Each way to put `speed` in one or more of a row's fields.
-fn rows_with_speed(speed: Str, other: Str) -> List<Text> {
-  List.filled_by(63, places => {
-    List.filled_by(6, at => "{if ((places + 1) >> at) % 2 == 1 { speed } else { other }}").join(",")
-  })
-}
-
-test "a first row whose only names are just rpm costs only itself" {
-  set_time_limit(120s)
-  (above, merges) = (each(above_first_row(timed_names)), each(false, true))
-  (speed, other) =
-    each(("rpm", "%"), (" RPM", "deg"), ("\"rpm\"", ""), ("[rpm]", "1"), ("rpm", "\"Hg"))
-  below = "2,800,20,90,1,25\n"
-  for row in rows_with_speed(speed, other) {
-    // With rpm for its time alone, the row reads as it would with any other word there.
-    alike: Text = if row[1..].contains(speed) { "noise" } else { row.replace(speed, "noise") }
-    expected = read_log("{above}{alike}\n{below}", merges: merges, feed: :pieces(1000))
-    expect (row, read_log("{above}{row}\n{below}", merges: merges, feed: :pieces(1000)))
-      == (row, expected)
-  }
-}
-
-test "a row with rpm is refused with the other unit, with any other name, or below the first row" {
-  rows = each(
-    "s,rpm,rpm,F,1,1",
-    "time,pid,value,F,rpm",
-    "s,rpm,rpm,Wasser (°F),%,%",
-    "s,rpm,load,deg,1,1",
-    "s,Engine RPM,%,deg,%,%",
-    "s,rpm,\"STFT, B1\",deg,%,%",
-    "noise\ns,rpm,%,deg,%,%",
-    "1,800,20,90,1,2\ns,rpm,rpm,°C,%,%",
-  )
-
-  expect read_log("{timed_names}\n{rows}\n", merges: each(false, true)).refused_line()
-    == 2 + rows.count("\n")
-}
-
 // What may follow a log's first reading, without `--merge` and with it.
 const wide_sequel = "# {timed_names}\r\n# rpm,load_absolute\n# ect_fan\n"
   + "\"Time\";\"Engine RPM\";\"Load\";\"ECT (°F)\";\"STFT1\";\"LTFT1\";\"STFT2\";\"LTFT2\"\r\n"
@@ -614,19 +437,6 @@ test "a last line reads as if it had its line feed, but is damaged where that wo
 }
 
 expect read_log("# note\ntime,rpm,lo", merges: each(false, true)).refused_line() == 2
-
-// Only after a byte-order mark can a field that's read as blank be taken for a unit.
-test "an incomplete first row is checked for the other unit only without --merge" {
-  log = "note,ect_c,time,rpm,load,stft1,ltft1\n\u{feff}\"a,F,b\",,1,800,20,1,2\n"
-  expect read_log(log, merges: false).refused_line() == 2
-  expect read_log(log, merges: true).refused_line() is none
-}
-
-test "a row of units isn't checked if stray separators make it resemble a header" {
-  (start, merges) = each(log_starts[..2])
-  expect read_log("{start}s,rpm,%,F,%,%\n", merges: merges).refused_line() == 3
-  expect read_log("{start}s,rpm;load,%,F,%,%\n", merges: merges).refused_line() is none
-}
 
 test "below a wide header, a long one that names a sensor needs its labels unbroken" {
   expect read_log("{timed_names}\ntime;pid;\"val,ue\";load\n", merges: true)

@@ -8,6 +8,19 @@ pub fn with_tool(scene: fn()) {
 
 pub const merge_hint = "If the logger writes one sensor at a time, pass --merge."
 
+pub const no_status = "Some rows have no fuel status, so open-loop rows may be among those used."
+
+// The opening paragraph, the table and the rest of a report, without their layout.
+pub fn sections(result: CommandResult) -> List<Text> {
+  result.stdout.split_text("\n\n").map(section => section.words().list().join(" "))
+}
+
+// The opening paragraph and the table of a merged log's report.
+pub fn merged_report(log: Str, options: Str = "") -> List<Text> {
+  write_file("log.csv", log)
+  sections(run_command("--merge log.csv {options}".trim()))
+}
+
 pub fn refusal(exit_code: u8, message: Str) -> CommandResult {
   CommandResult { exit_code, stderr: "fuel-trim: {message}\n" }
 }
@@ -127,24 +140,6 @@ test "a log that can't be used is refused" with scenarios {
   })
 }
 
-test "a row of units is set aside, and so is a damaged row that mentions a sensor" with scenarios {
-  row = each("rpm,%,°C,,%,%", "800,20,NO DATA,2,1,2,load")
-  with_tool(() => {
-    expect run_command("", input: "{names}{row}\n{lean_idle}").stdout
-      .starts_with("Used 20 of 21 rows. Set aside: 1 damaged (first at standard input:2).")
-  })
-}
-
-test "a row of units that contradicts --coolant-unit is refused" with scenarios {
-  log = "rpm,load,coolant,fuel_status,stft1,ltft1\n1/min,%,°F,,%,%\n{lean_idle}"
-  with_tool(() => {
-    expect run_command("--coolant-unit c", input: log) == refusal(
-      1,
-      "standard input:2: this row gives the coolant another unit than its header or --coolant-unit",
-    )
-  })
-}
-
 test "a log whose fuel status is written as 2.0 is used" with scenarios {
   with_tool(() => {
     expect run_command("", input: names + lean_idle.replace(",2,", ",2.0,"))
@@ -233,33 +228,6 @@ test "cold rows aren't read in the old unit when a new header can't be read" wit
   })
 }
 
-test "a log that resumes in °F under a header that isn't known is refused" with scenarios {
-  (resumed, complaint) = each(
-    (
-      "Drehzahl,Last,Wasser (°F),Kurz,Lang",
-      "this row gives the coolant another unit than its header or --coolant-unit",
-    ),
-    (
-      "# rpm,load,coolant_f",
-      "this comment looks like a new header. Remove its # or the whole line",
-    ),
-  )
-
-  log = "rpm,load,coolant_c,stft1,ltft1\n750,20,90,-1,2\n750,20,90,1,2\n{resumed}\n"
-    + "750,20,100,-1,20\n750,20,100,1,20\n".repeat(10)
-  with_tool(() => {
-    write_file("log.csv", log)
-    expect run_command("log.csv") == refusal(1, "log.csv:4: {complaint}")
-  })
-}
-
-test "a comment on the weather is skipped" with scenarios {
-  with_tool(() => {
-    expect run_command("", input: "{names}# outside it was 40 °F\n{lean_idle}")
-      == run_command("lean.csv")
-  })
-}
-
 test "a coolant sensor at the top of its scale gives missing values" with scenarios {
   with_tool(() => {
     write_file("c.csv", names + lean_idle.replace(",90,", ",215,") + "750,20,214.9,2,-1,18\n")
@@ -319,11 +287,6 @@ fn traced_rows(traces: [[Trace; 2]; 2], keeps_dead: Bool) -> Text {
   }
 
   text
-}
-
-// The opening paragraph, the table and the rest of a report, without their layout.
-fn sections(result: CommandResult) -> List<Text> {
-  result.stdout.split_text("\n\n").map(section => section.words().list().join(" "))
 }
 
 test "logs are judged as if their dead trims were blank" (logs: [[[Trace; 2]; 2]; 3], size: u8)
@@ -429,14 +392,6 @@ test "the report says what it had to assume" with scenarios {
     expect not run_command("lean.csv").stdout.contains("no fuel status")
   })
 }
-
-// The opening paragraph and the table of a merged log's report.
-fn merged_report(log: Str, options: Str = "") -> List<Text> {
-  write_file("log.csv", log)
-  sections(run_command("--merge log.csv {options}".trim()))
-}
-
-const no_status = "Some rows have no fuel status, so open-loop rows may be among those used."
 
 test "a wide log that's mostly blank is merged, as its clock passes the hour" with scenarios {
   var rows: List<Text> = []
@@ -672,18 +627,6 @@ test "a header behind a # is refused, though it can't be read" with scenarios {
   })
 }
 
-test "a row of units stops a wrong --coolant-unit, though one of its units is 1" with scenarios {
-  log =
-    "time,rpm,load,coolant,stft1,ltft1,lambda\ns,rpm,%,°F,%,%,1\n{rows_like("T,800,20,100,@,15,1")}"
-  with_tool(() => {
-    write_file("log.csv", log)
-    expect run_command("--coolant-unit c log.csv") == refusal(
-      1,
-      "log.csv:2: this row gives the coolant another unit than its header or --coolant-unit",
-    )
-  })
-}
-
 test "a target idle that's named in another script isn't the engine's speed" with scenarios {
   polls = "T,Coolant (ºC),90\nT,fuel_status,CL\nT,rpm,2600\nT,Целевой ХХ (rpm),750\n"
     + "T,目标怠速 (rpm),750\nT,ΔRPM,750\nT,load,20\nT,ltft1,3\nT,stft1,@"
@@ -692,26 +635,6 @@ test "a target idle that's named in another script isn't the engine's speed" wit
     expect report[0] == "Merged by time. Used 20 of 20 rows."
     expect report[1].contains("revving 2400+ <60% +3.0% ±1.0 normal (20)")
     expect report[2].starts_with("Normal: revving Unknown: idle, creep, cruise, climb, sprint")
-  })
-}
-
-test "a row of units isn't a header for having rpm in it" with scenarios {
-  with_tool(() => {
-    write_file(
-      "a.csv",
-      "Time,Engine RPM,Desired Idle,Engine Load,Coolant (°C),STFT B1,LTFT B1\ns,rpm,rpm,%,°C,%,%\n"
-        + rows_like("T,800,750,20,90,@,2"),
-    )
-    write_file(
-      "b.csv",
-      "time,rpm,load,coolant_c,stft1,ltft1\ns,rpm,%,deg,%,%\n{rows_like("T,1800,30,90,@,3")}",
-    )
-
-    result = run_command("a.csv b.csv")
-    expect result.stderr == ""
-    report = sections(result)
-    expect report[0] == "Used 40 of 42 rows. Set aside: 2 damaged (first at a.csv:2). {no_status}"
-    expect report[2].starts_with("Normal: idle, cruise Unknown:")
   })
 }
 
@@ -815,16 +738,6 @@ test "a table is refused at a condition that isn't known" with scenarios {
   })
 }
 
-test "a comment on ΔCoolant in °F is refused below a Celsius header" with scenarios {
-  with_tool(() => {
-    expect run_command("", input: "{names}800,20,90,2,1,18\n# ΔCoolant (°F)\n800,20,90,2,-1,18\n")
-      == refusal(
-        1,
-        "standard input:3: this comment looks like a new header. Remove its # or the whole line",
-      )
-  })
-}
-
 test "below a long header, a line with a time is a row whatever it names" with scenarios {
   polls = "T,coolant,90,°C\nT,fuel_status,CL,\nT,rpm,800,rpm\nT,load,20,%\nT,ltft1,3,%\nT,stft1,@,%"
   log = "time,pid,value,units\n{rows_like(polls)}"
@@ -835,24 +748,5 @@ test "below a long header, a line with a time is a row whatever it names" with s
       == "Merged by time. Used 20 of 23 rows. Set aside: 1 with a value missing, "
         + "2 damaged (first at log.csv:122)."
     expect report[1].contains("idle 400-1199 <60% +3.0% ±1.0 normal (20)")
-  })
-}
-
-test "a later header's first row is found past a blank line and a comment" with scenarios {
-  log = """
-    time,rpm,load,coolant,stft1,ltft1
-    s,rpm,%,°C,%,%
-    1,800,20,90,1,2
-    time,coolant,rpm,load,stft1,ltft1,lambda
-
-    # resumed
-    s,deg F,rpm,%,%,%,1
-    2,100,800,20,1,25,1
-    """
-  with_tool(() => {
-    expect run_command("--merge --coolant-unit c", input: log) == refusal(
-      1,
-      "standard input:7: this row gives the coolant another unit than its header or --coolant-unit",
-    )
   })
 }
