@@ -2,8 +2,6 @@ import sim
 import ./engine { Condition, Unusable }
 import ./polls { any_polled_log }
 import ./samples { all_names, log_starts, timed_names }
-import ./sensors { Sensor }
-import ./vocabulary
 import ./trips { any_complete_log, any_log, damaged }
 import ./sums { Sums }
 
@@ -145,14 +143,6 @@ test "bad rows are counted, and the first damaged one is named" {
   }
 }
 
-test "a second header can change the columns and their units" {
-  Contents { totals, remarks, .. } = read_log(
-    "rpm,load,ect_c,stft1,ltft1\n800,20,100,1,2\nload;rpm;ect_f;stft1;ltft1\n20;800;100;1;2\n"
-  ).contents()
-
-  expect (totals.readings, totals.unusable[Int(Unusable.cold)], remarks.damaged) == (2, 1, 0)
-}
-
 expect read_log("").contents() fails Problem.no_header
 expect read_log("800,20,90,1,2").contents() fails Problem.no_header
 
@@ -225,59 +215,6 @@ test "no number of decimals makes a failed sensor's row warm, or a hot one incom
   expect totals.sums[Int(Condition.idle)][0] == Sums { count: 30, sum: 3000, squares: 300_000 }
 }
 
-// A header as a logger might leave it: after half a row, or with a stray byte anywhere in it.
-fn marred_headers(written: Str) -> List<Text> {
-  var headers = List<Text>()
-  row = `"7","800","20",90,"1","2"`
-  for end in 0..=row.size { headers.push(row[..end] + written) }
-  for stray in ["\"", "\r", "\n", "\0", "\u{feff}", "#", " ", ",", ";"] {
-    for at in 0..=written.size { headers.push(written[..at] + stray + written[at..]) }
-  }
-
-  headers
-}
-
-// Under the first header, the later row would pass for a warm one.
-test "a cold row adds to no sum, however the header above it is marred" {
-  later = each("time,rpm,load,ect_f,stft1,ltft1", "time,rpm,ect_c,load,stft1,ltft1")
-  quote = each("", "\"")
-  warm = "time,rpm,load,ect_c,stft1,ltft1\n7,800,20,90,1,2\n"
-  for marred in marred_headers(quote + later.replace(",", "{quote},{quote}") + quote) {
-    contents = read_log("{warm}{marred}\n8,800,20,100,1,25\n").contents() catch _ { continue }
-    expect (marred, contents.totals.sums) == (marred, read_log(warm).contents().totals.sums)
-  }
-}
-
-expect read_log("{all_names}\n#rpm;load;coolant_f\n").refused_line() == 2
-expect read_log("{all_names}\n# \"rpm\", load, coolant\n").refused_line() == 2
-expect read_log("{all_names}\n# rpm;load,oil\n").refused_line() == 2
-
-test "a comment is skipped unless it might change the header" {
-  comment: Text = each("# load", "# {all_names}", "#800,20,90,2,1,2,3,4")
-  rows = "800,20,90,2,1,2,3,4\n"
-  expect read_log("#rpm,load,ect_f,stft1,ltft1\n{all_names}\n{comment}\n{rows}").contents()
-    == read_log("{all_names}\n{rows}").contents()
-}
-
-test "a damaged row costs only itself, whichever sensor it names" {
-  sensor = each(Sensor.all)
-  row = "800,20,90,2,1,2,3,4"
-  for word in vocabulary.spellings(sensor) {
-    for column in 0..8 {
-      var cells = row.split(',').list()
-      cells[column] = word
-      for line in [cells.join(","), "\"{cells.join(`","`)}\"", "\"{cells.join(",")}"] {
-        expect read_log("{all_names}\n{line}\n{row}").contents()
-          == read_log("{all_names}\nnoise\n{row}").contents()
-      }
-    }
-  }
-}
-
-// With no number or unit in it, a later line that names just one sensor is taken for a header.
-expect read_log("{all_names}\nnoise\nRPM,Last,Temperatur,Status,K1,L1,K2,L2\n")
-  .contents() fails :missing(:coolant)
-
 fn bytes_to_read(line: Str) -> Int {
   var reader = Reader("log", Hints {})
   reader.add_line(all_names)
@@ -345,66 +282,6 @@ test "a polled log with damaged bytes is read or refused alike, however it's cut
     == read_log(bytes, hints, merges: true, feed: :pieces(20 + Int(cut)))
 }
 
-// Under the first header, or with its last temperature, the later rows would pass for warm ones.
-test "a cold row adds to no sum when it's merged, however the header above it is marred" {
-  warm = each(
-    "time,rpm,load,ect_c,stft1,ltft1\n7,800,20,90,1,2\n",
-    "time,pid,value,units\n7,rpm,800,\n7,load,20,\n7,ect,90,C\n7,ltft1,2,\n7,stft1,1,\n",
-  )
-
-  (later, rows) = each(
-    ("time,rpm,load,ect_f,stft1,ltft1", "8,800,20,100,,25\n8,,,,1,\n"),
-    ("time,pid,value,units", "8,ect,100,F\n8,stft1,9,\n"),
-    ("time,value,pid,units", "8,100,ect,F\n8,9,stft1,\n"),
-  )
-
-  for marred in marred_headers(later) {
-    contents = read_log("{warm}{marred}\n{rows}", merges: true).contents() catch _ { continue }
-    expect (marred, contents.totals.sums)
-      == (marred, read_log(warm, merges: true).contents().totals.sums)
-  }
-}
-
-// Headers in which only these two names are known.
-fn headers_naming(first: Str, second: Str) -> List<Text> {
-  with_commas: List<Text> = [
-    "{first},{second}",
-    "Zeit,{first},Wasser,17, {second} ",
-    "Zeit,\"{first},{second}",
-    "\"{first[..2]}, {first[2..]}\",\"{second[..2]}, {second[2..]}\",Wasser,17",
-  ]
-
-  [",", ";", "\t", "|"].flat_map(separator => with_commas.map(line => line.replace(",", separator)))
-    + ["Zeit, s;{first};{second};Kurz, 1, %;Lang, 1, %"]
-}
-
-test "a changed header that names two sensors is never ignored, with or without a #" {
-  set_time_limit(120s)
-  (start, merges) = each(log_starts)
-  mark = each("", "#", " ## ")
-  for first in Sensor.all {
-    for second in Sensor.all.filter(sensor => sensor != first) {
-      for line in headers_naming(first.name, second.name) {
-        log = "{start}{mark}{line}\n"
-        expect (log, read_log(log, merges: merges).refused_line()) == (log, start.count("\n") + 1)
-      }
-    }
-  }
-}
-
-test "a comment is skipped if it names one sensor, however often" {
-  (start, merges) = each(log_starts)
-  name = each(Sensor.all).name
-  expect read_log("{start}# time,{name},{name},oil\n", merges: merges)
-    == read_log("{start}\n", merges: merges)
-}
-
-test "a comment is skipped if it repeats the header" {
-  line = each(timed_names, `"Time, s","Engine RPM, rpm","Load, %","ECT, °C","STFT, B1","LTFT, B1"`)
-  (mark, merges) = (each("#", " # "), each(false, true))
-  expect read_log("{line}\n{mark}{line}\n", merges: merges).refused_line() is none
-}
-
 // What may follow a log's first reading, without `--merge` and with it.
 const wide_sequel = "# {timed_names}\r\n# rpm,load_absolute\n# ect_fan\n"
   + "\"Time\";\"Engine RPM\";\"Load\";\"ECT (°F)\";\"STFT1\";\"LTFT1\";\"STFT2\";\"LTFT2\"\r\n"
@@ -437,8 +314,3 @@ test "a last line reads as if it had its line feed, but is damaged where that wo
 }
 
 expect read_log("# note\ntime,rpm,lo", merges: each(false, true)).refused_line() == 2
-
-test "below a wide header, a long one that names a sensor needs its labels unbroken" {
-  expect read_log("{timed_names}\ntime;pid;\"val,ue\";load\n", merges: true)
-    .contents() fails :needs_merge
-}

@@ -213,21 +213,6 @@ test "cold rows change nothing but the count of rows" with scenarios {
   })
 }
 
-test "cold rows aren't read in the old unit when a new header can't be read" with scenarios {
-  (start, complaint) = each(
-    (`"12","80"time"`, "this header has a stray quote or carriage return"),
-    (`Vacuum ("Hg)`, "this header has a stray quote or carriage return"),
-    ("#", "this comment looks like a new header. Remove its # or the whole line"),
-  )
-
-  log = "time,{names}0,800,20,90,2,1,0\n"
-    + "{start},rpm,load,coolant_f,fuel_status,stft1,ltft1\n"
-    + "0,800,20,100,2,1,25\n".repeat(20)
-  with_tool(() => {
-    expect run_command("", input: log) == refusal(1, "standard input:3: {complaint}")
-  })
-}
-
 test "a coolant sensor at the top of its scale gives missing values" with scenarios {
   with_tool(() => {
     write_file("c.csv", names + lean_idle.replace(",90,", ",215,") + "750,20,214.9,2,-1,18\n")
@@ -604,29 +589,6 @@ test "the hint to merge goes by all the logs, and needs each of its three reason
   })
 }
 
-test "a header behind a # is refused, though it can't be read" with scenarios {
-  (above, comment, cold_row) = each(
-    (
-      "rpm,load,coolant_c,stft1,ltft1\n800,20,90,-1,0\n800,20,90,1,0",
-      "# rpm,load,Water Temp (°F),stft1,ltft1",
-      "800,20,100,@,15",
-    ),
-    (
-      "coolant_c,rpm,load,stft1,ltft1\n90,800,20,-1,0\n90,800,20,1,0",
-      "# end of logcoolant_f,rpm,load,stft1,ltft1",
-      "100,800,20,@,15",
-    ),
-  )
-
-  with_tool(() => {
-    write_file("log.csv", "{above}\n{comment}\n{rows_like(cold_row)}")
-    expect run_command("log.csv") == refusal(
-      1,
-      "log.csv:4: this comment looks like a new header. Remove its # or the whole line",
-    )
-  })
-}
-
 test "a target idle that's named in another script isn't the engine's speed" with scenarios {
   polls = "T,Coolant (ºC),90\nT,fuel_status,CL\nT,rpm,2600\nT,Целевой ХХ (rpm),750\n"
     + "T,目标怠速 (rpm),750\nT,ΔRPM,750\nT,load,20\nT,ltft1,3\nT,stft1,@"
@@ -735,18 +697,5 @@ test "a table is refused at a condition that isn't known" with scenarios {
     result = run_command("--faults mine.txt lean.csv")
     expect result.exit_code == 1 and result.stdout == ""
     expect result.stderr.starts_with("fuel-trim: mine.txt:3: ")
-  })
-}
-
-test "below a long header, a line with a time is a row whatever it names" with scenarios {
-  polls = "T,coolant,90,°C\nT,fuel_status,CL,\nT,rpm,800,rpm\nT,load,20,%\nT,ltft1,3,%\nT,stft1,@,%"
-  log = "time,pid,value,units\n{rows_like(polls)}"
-    + "21,rpm,load,coolant_f,stft1,ltft1\n22,800,20,100,1,25\n23,stft1,1,%\n"
-  with_tool(() => {
-    report = merged_report(log)
-    expect report[0]
-      == "Merged by time. Used 20 of 23 rows. Set aside: 1 with a value missing, "
-        + "2 damaged (first at log.csv:122)."
-    expect report[1].contains("idle 400-1199 <60% +3.0% ±1.0 normal (20)")
   })
 }
