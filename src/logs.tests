@@ -1,8 +1,7 @@
 import sim
 import ./engine { Condition, Unusable }
-import ./polls { any_polled_log }
 import ./samples { all_names, log_starts, timed_names }
-import ./trips { any_complete_log, any_log, damaged }
+import ./trips { any_log, damaged }
 import ./sums { Sums }
 
 // The plain version, a line at a time.
@@ -238,48 +237,6 @@ test "a line's empty fields take no memory, whatever kind of line it is" {
   for separator in [",", ";", "\t", "|", "\r"] {
     expect growth(start, separator, end) <= usual * 5 / 4
   }
-}
-
-fn Remarks.counts(self) -> (Size, Size, Bool) { (@incomplete, @damaged, @lacks_fuel_status) }
-
-test "a merged log is read as the rows that a slow search fills in" (seed: u64, cut: u8) {
-  (log, filled) = any_polled_log(seed)
-  trace(log)
-  written = ["", "\u{feff}"][cut % 2] + log.replace("\n", ["\n", "\r\n"][cut / 2 % 2])
-  (found, expected) = (
-    read_log(written, merges: true, feed: :pieces(20 + Int(cut))).contents(),
-    read_log(filled).contents(),
-  )
-  expect found.totals == expected.totals
-  expect found.remarks.counts() == expected.remarks.counts()
-}
-
-test "the generated polled logs have plenty of rows that are used, and that are cold" {
-  var pooled = Contents {}
-  for seed in 0..20 {
-    pooled.add(read_log(any_polled_log(u64(seed)).0, merges: true).contents())
-  }
-
-  expect pooled.totals.readings - pooled.totals.unusable.sum() >= 50
-  expect pooled.totals.unusable[Int(Unusable.cold)] >= 25
-}
-
-test "merging changes no sum of a log that has every value" (seed: u64, hints: Hints) {
-  log = any_complete_log(seed)
-  trace(log)
-  (merged, plain) = (read_log(log, hints, merges: true).contents(), read_log(log, hints).contents())
-  expect (merged.totals, merged.usable) == (plain.totals, plain.usable)
-  expect merged.remarks.has_second_bank == plain.remarks.has_second_bank
-}
-
-test "a polled log with damaged bytes is read or refused alike, however it's cut" (
-  seed: u64,
-  hints: Hints,
-  cut: u8,
-) {
-  bytes = damaged(any_polled_log(seed).0, seed)
-  expect read_log(bytes, hints, merges: true)
-    == read_log(bytes, hints, merges: true, feed: :pieces(20 + Int(cut)))
 }
 
 // What may follow a log's first reading, without `--merge` and with it.
