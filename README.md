@@ -1,36 +1,78 @@
 # Fuel Trim Detective
 
-`fuel-trim` reads a car's OBD-II logs, and averages the fuel trim by engine speed, load and cylinder
-bank. It ranks the faults that fit the pattern, with the evidence for each, and suggests the test
-drive or the check that would separate them.
+`fuel-trim` helps you find out why an engine runs roughly, before you replace any parts. You record a
+log with an adapter in the car's diagnostic (OBD-II) port. The program ranks the faults that fit the log,
+shows the evidence for each, and suggests a test drive or a check that would tell them apart.
+
+It goes by the **fuel trim**, which is the percentage of fuel that the engine's computer adds or takes away
+to keep the mixture right. If it has to add a lot, the engine is getting too much air or too little fuel,
+and is called **lean**. If it has to take a lot away, the engine is **rich**. A **bank** is a group of
+cylinders with a trim of its own. A V engine has two banks, and most others have one.
+
+Different faults show at different speeds and loads. A vacuum leak, for example, makes an engine lean at
+idle, and matters less as the engine draws more air. So the program averages the trim in six **conditions**,
+from idle to a sprint, and compares the pattern with each fault's **signs**, such as "idle is lean".
+
+## Trying it
+
+From the project's folder, build the program and run it on a sample log:
 
     stet build -o tmp/fuel-trim
     tmp/fuel-trim examples/driveway.csv
 
-The sample car was only logged at idle, where two faults look alike. Here is part of its report:
+It prints this report:
+
+    Used 40 of 60 rows. Set aside: 20 from a cold engine (below 70 °C).
 
     Condition  RPM        Load  Bank 1 trim (readings)  Bank 2 trim (readings)
     idle       400-1199   <60%  +19.0% ±1.8 lean (40)   +18.2% ±1.7 lean (40)
     creep      400-1199   60%+  not recorded            not recorded
-    ...
+    cruise     1200-2399  <60%  not recorded            not recorded
+    climb      1200-2399  60%+  not recorded            not recorded
+    revving    2400+      <60%  not recorded            not recorded
+    sprint     2400+      60%+  not recorded            not recorded
+
+    Abnormal: idle
+    Unknown:  creep, cruise, climb, revving, sprint
+
+    Likely causes
     1. Vacuum leak, both banks (score 5)
        yes    idle is lean: bank 1 +19.0%, bank 2 +18.2%
-    ...
-    Next, a test drive: once it's warm, hold 2,600 rpm in neutral while parked outdoors. ...
+       yes    idle is like the other bank: bank 1 +19.0% vs +18.2%, bank 2 +18.2% vs +19.0%
+       ?      cruise is richer than idle: no data
+       ?      revving is richer than idle: no data
+       ?      climb is richer than idle: no data
+    1. Low fuel pressure or too much ethanol, both banks (score 5)
+       yes    idle is lean: bank 1 +19.0%, bank 2 +18.2%
+       ?      cruise is lean: no data
+       ?      climb is lean: no data
+       yes    idle is like the other bank: bank 1 +19.0% vs +18.2%, bank 2 +18.2% vs +19.0%
+       ?      revving is like idle: no data
+       ?      climb is like idle: no data
+
+    Next, a test drive: once it's warm, hold 2,600 rpm in neutral while parked outdoors. Log both banks
+    for at least 20 readings, and run this again with the old and new logs.
      - Vacuum leak predicts that revving is richer than idle.
      - Low fuel pressure or too much ethanol predicts that revving is like idle.
+    Or check the first cause now: Smoke-test the intake, or pinch off the PCV, purge and brake booster
+    hoses one at a time while parked at idle. The trim drops when the leak is closed off.
 
-Add the log of that drive, and the vacuum leak pulls ahead:
+At idle, the computer adds 19.0% more fuel on bank 1, give or take 1.8, over 40 readings. Two faults explain
+that equally well, and the signs that would tell them apart are marked `?`, since this car was only logged
+at idle. Add the log of a test drive, and the vacuum leak comes first alone, with a score of 10:
 
     tmp/fuel-trim examples/driveway.csv examples/drive.csv
 
-Such a drive is chosen among the conditions that could change which of the leading faults comes first.
-When none of those would settle a contradiction between them, the report gives their checks, and then
-those conditions.
+A score comes from rules of thumb, and isn't a probability. Do the check before you buy a part.
 
-Logs are pooled, so don't mix those from before and after a repair. `--help` lists the options. The
-exit code is 0 after any report, 1 for a log or a table that's refused, 2 for a wrong option or a
-file that can't be read, and 3 if output was lost.
+The report lists the **leading** faults, which are the first three and any more that tie for first. `--all`
+lists the rest too. The test drive is chosen among the conditions that could change which leading fault comes
+first. When none of those would settle a contradiction between the faults, the report gives their checks, and
+then those conditions.
+
+All the logs that you name are added together, so don't mix those from before and after a repair. `--help`
+lists the options. The exit code is 0 after any report, 1 for a log or a table that's refused, 2 for a wrong
+option or a file that can't be read, and 3 if output was lost.
 
 ## One line for a message
 
@@ -44,6 +86,9 @@ place, and any conditions that the report asks you to log. If none of that sign'
 it cites one of the cause's lean, rich or erratic signs instead. With no likely cause, the line begins
 with what the report says in place of the list. When no row was used, it's just the report's opening
 paragraph, which says why. `--all` makes no difference to it.
+
+**Limits.** When any row was used, `--brief` drops the report's warnings. It won't tell you that most rows
+were damaged, or that only one bank was logged.
 
 ## Logs
 
@@ -60,20 +105,20 @@ script count in a name, so `ΔRPM` isn't `rpm`.
 | `fuel_status` | optional: OBD-II's number, or words such as `CL` and `Open loop` |
 
 Rows are set aside, and counted, if the engine is below 70 °C, stopped or in open loop, or if they're
-incomplete or damaged. A coolant at 215 °C or 419 °F, the top of the scale, is a missing value. A
-condition needs 20 readings. Its trim is lean from +10%, rich from -10%, and erratic from a spread (the
-standard deviation, shown as ±) of 6.
+incomplete or damaged. In open loop, the computer isn't correcting the mixture, so its trims say nothing.
+A coolant at 215 °C or 419 °F, the top of the scale, is a missing value.
 
-Where a log alone would show `trim never moved`, its readings are left out of that condition and bank.
-So the report can depend on how the rows are split into files.
+Each row that's used is a reading, and a condition needs 20 of them. Its trim is lean from +10%, rich
+from -10%, and erratic from a spread (the standard deviation, shown as ±) of 6.
+
+A working trim always wanders a little, so a log in which it stands still is taken for dead. Where a log
+alone would show `trim never moved`, its readings are left out of that condition and bank. So the report
+can depend on how the rows are split into files.
 
 A later header replaces the first. A row of units just below a header counts as one damaged row. So that
-cold rows don't pass for warm, a log is refused if:
-- the coolant's field in the first row below a header is the other unit, such as `°F`, `deg F` or `F`
-- a damaged row with no numbers has the other unit's sign in the coolant's column
-- a comment below a header names that column with the other unit
-- a comment below a header has fields that name two different sensors, even a harmless `# rpm, load`,
-  unless it reads as the current header.
+cold rows don't pass for warm, a log is refused at a line that suggests other columns or another unit than
+its header's. Below a Celsius header, that includes a row of units with `°F` for the coolant, and even a
+harmless comment such as `# rpm, load`. [NOTES.md](NOTES.md) has the exact rules.
 
 A log may have been cut short. So below a header, a last line with no line feed, at which the log would
 be refused, counts as one damaged row.
@@ -82,15 +127,23 @@ be refused, counts as one damaged row.
 - A later header that nothing here recognizes, such as `Drehzahl,Last,Wasser,Kurz,Lang`, leaves the old
   columns and unit in force. If it moved the columns or changed the unit, cold rows can pass for warm. The
   other unit's sign, such as `°F`, gives such a header away if it's in the old coolant's column, but not
-  if the header has a number, such as a timestamp, or says `°f` or `deg F`.
+  if the header has a number, such as a timestamp, or says `°f` or `deg F`. Nor does `ºF`, with the
+  ordinal sign that looks like a degree.
 - A comment that names fewer than two sensors can still hide a header. So can a line just below a
   header, if its only known name is `rpm`.
-- A unit that isn't known, such as `Grad F`, goes unnoticed in a row of units.
+- A unit that isn't known, such as `Grad F`, goes unnoticed in a row of units. A row of units behind a
+  `#` isn't checked.
 - A header that's glued to half a row isn't split from it. The rows below it may all count as damaged,
   or the log may be refused. Put the header on a line of its own.
+- A log with semicolons or tabs is refused if every name has an unquoted comma, as in `Engine load, %`.
+- In logs that were joined into one file, a later comment after a byte-order mark isn't taken for a
+  comment. It counts as a damaged row, or is read as a header and may get the log refused.
 - A comma in a number is a decimal one, so `"2,600"` rpm is 2.6, and a stopped engine.
-- A name that's repeated is read once, but a copy of a log, or another spelling of its path, counts
-  again.
+- An exponent, as in `1.4E-14`, or a Unicode minus sign damages its row, which can tilt an average.
+- Only the first fuel system's status is read, so bank 2's trims may be used while it's in open loop.
+- One wild trim can make a condition erratic, and look like a misfire.
+- A dead log that's cut short inside its last number no longer counts as dead, and can hide a fault.
+- A log that's named twice is read once, but a copy of it, or another spelling of its path, counts again.
 
 ## Logs that give one sensor at a time
 
@@ -132,6 +185,12 @@ when the time goes back.
   traffic can make a trim look erratic.
 - A long log that ends when it has named just one of bank 2's trims is refused for lacking the other.
   `--banks 1` reads it.
+- If a long log has two names for one sensor, the later row wins.
+- A fuel status that's polled less often than every 3 seconds lets rows in open loop through.
+- Another sensor's row with too many fields, as an unquoted GPS position has, is damaged, so every value is
+  forgotten.
+- Below a long header, a header that's stamped with a time, such as `17,rpm,load,coolant_f,stft1,ltft1`, is
+  read as a row.
 
 ## The table of faults
 
@@ -140,104 +199,111 @@ The table has 13 faults, and its first lines explain its format and scoring. To 
     tmp/fuel-trim --print-faults > tmp/faults.txt
     tmp/fuel-trim --faults tmp/faults.txt examples/driveway.csv
 
-A score comes from rules of thumb, and isn't a probability. Do the check before you buy a part.
+## What's proved, and what's only tested
 
-## What's proved, and what's tested
+What's proved has been checked by Stet's compiler for every possible input. What's only tested has been
+tried on examples, many of them generated. The proofs are about the answers that the program gives: a number
+that overflows, or an index that's out of range, would stop it instead. `stet prove` checks the proofs,
+`stet prove --list-claims` lists their exact statements, and `stet test --scripts` runs the tests.
 
-Proofs cover the calls that return. An overflow or an index out of range is checked at run time, and
-stops the program. `stet prove --list-claims` lists the claims themselves.
+**Nothing proves that the first fault is the one your car has.** That's only tested on made-up cars. The
+sample logs are made up too, and no real car's log has been tried.
 
-**Reading a log.** A fast reader takes the ordinary lines, and a plain one takes the rest. `numerals`,
-`splitting` and `meaning` in src/ say what a line means.
-- Proved, for a line with no quotes: it means the same, and adds the same to the totals, whichever
-  reader takes it. It's cold just when its temperature, with all of its decimals, is below 70 °C or
-  158 °F. A row with no temperature, or with one at the top of the scale, adds to no condition's sums.
-- Proved: a log is read in pieces, and every whole line in a piece is found. Both readers go by the same
-  header.
-- For a line with quotes, the proofs start from its fields. Finding those is only tested.
-- Only tested: telling headers from comments and damaged rows, finding each sensor's column and the
-  coolant's unit, refusing a line that gives the other unit, and deciding how many banks there are. All
-  that's proved about cold rows and normal conditions depends on that.
-- Only tested: that a log isn't refused at a torn last line, on logs that are cut at every byte.
-- Only tested: joining a line that two pieces share, giving each line to just one reader and its
-  reading to the totals, and that the fast reader does take the ordinary rows. The readers are
-  compared on generated logs of up to 6,000 rows and 259 columns, and on shorter ones with damaged
-  bytes.
+### Reading a log
 
-**Merging,** from the rows as they were read.
-- Proved: each value in a merged reading is the latest that the rows gave, is fresh, and wasn't wiped or
-  forgotten when the time went back. A short-term trim is the row's own, and no value of a row's own is
-  replaced. A row with a short-term trim always gives a reading, unless it lacks a value even then.
-- Proved: reading a header, or setting a row aside as damaged, forgets every value.
-- Proved: a line adds to no condition's sums unless its merged temperature is warm. A coolant's field is
-  taken for cold just when it's below 70 °C or 158 °F, with all of its decimals.
-- Only tested: reading times, speeds, loads and fuel statuses, telling headers from rows, finding each
-  field's sensor and unit, giving each row to the merge, and starting afresh for each log. All that's
-  proved about merging depends on that. Generated logs of both forms are compared with a slow search back
-  through their rows.
-- Only tested: that a log with every value gives the same sums with and without `--merge`, that memory
-  doesn't grow with the rows, and the hints to pass `--merge`.
+It's proved that:
+- A row's numbers are read as they're written. The program has a fast way to read ordinary rows and a plain
+  way for the rest, and a row adds the same to the totals either way, under the same header.
+- A row is cold just when its temperature, with all of its decimals, is below 70 °C or 158 °F.
+- A cold row adds nothing to any average. Nor does one with no temperature, or one at the top of the scale.
+- A file is read a piece at a time, and every whole line in a piece is found.
 
-**Adding up.**
-- Proved: the masked SIMD counts, sums and sums of squares are the plain version's, and never wrap.
-- Proved: adding a reading, a batch or another log changes each total by just what its readings
-  would add one at a time. A cold reading leaves every condition's sums as they were.
-- Proved: an average or a spread is the nearest tenth to the exact one. Twenty readings always give
-  both, unless they're all the same and round to less than 20% either way.
-- Proved: the trims that never moved in a log are left out of its sums, and no others are. Pooling adds up
-  what remains, and every average and spread comes from that alone.
-- Only tested: that logs read on several cores are each pooled once, even if a name is repeated, and
-  when the report says that trims were left out. The built program's table matches awk's on half a
-  million rows.
+Those proofs take for granted that the log's structure was understood, and that's only tested. It includes
+telling headers from comments and damaged rows, finding each sensor's column and the coolant's unit, refusing
+a line that gives the other unit, splitting a row that has quotes, and deciding how many banks there are.
 
-**Ranking,** with any table of faults. A symptom is a sign that says lean, rich or erratic. The leading
-faults are the first three, and any more that tie for first.
-- Proved: a fault is ranked, on the banks that it could affect, if it shows a symptom there and scores
-  above 0. Each one that's ranked does both, has the signs and the score that the table gives it,
-  and comes before any that scores less. All that tie for first are among the leading faults.
-- Proved: a sign that wasn't measured changes no score, and one that says "normal" or "steady" earns
-  nothing unless it fits on each of the fault's banks.
-- Proved: a condition is normal only if each bank was measured there, from at least 20 readings, and
-  none was abnormal. The sentence that clears the car is chosen only if all six are normal.
-- Proved: for each leading fault, or each ranked one with `--all`, the report's text has one of its
-  symptoms, with the bank and the abnormal figure that was measured.
-- Only tested: how that symptom is worded, that it's under the fault's name, that no other fault is
-  printed, the table of trims and the list of normal conditions, the rest of the report's words,
-  printing it, reading the table of faults, that ties keep its order, and that nothing is listed twice.
-- Only tested: that the right fault comes first, on made-up cars. The sample logs are made up too,
-  and no real car's log has been tried.
+It's also only tested that each line is counted exactly once, even if it spans two pieces, that ordinary rows
+do take the fast way, and that a log that's cut short isn't refused at its torn line. The two ways are
+compared on generated logs of up to 6,000 rows and 259 columns, and on shorter ones with damaged bytes.
 
-**Choosing a drive.** The first fault's rivals are the other leading faults, and no others. So a
-condition that you aren't asked to log may still put some other fault first.
-- Proved: a test drive that separates faults is in a condition that's not yet measured on every bank. Each
-  pair of predictions comes from the two faults' own signs, and no log can fit both on one bank.
-- Proved: some result of that drive would change the leading cause.
-- Proved: once that drive is measured on every bank, one of the pair has missed on some bank, provided that
-  what was measured before still is.
-- Proved: there is such a drive whenever a condition could change the leading cause, and the
-  contradictions that it would settle are worth a rival's gap in score. No other such condition does that
-  for more rivals. But where several of a rival's signs contradict the same sign, only the first is
-  counted, so an edited table can miss a drive.
-- Proved: a condition is found able to change the leading cause just when some result of logging it would
-  leave a rival above 0, and ahead of the first fault or newly level with it.
-- Only tested: that the report asks these of the leading faults and prints the answers, that the
-  easiest of equal drives is chosen, and the list of checks.
+### Merging
 
-**The line of `--brief`,** with any table of faults.
-- Proved: it ends with a line feed, and has no other, nor a carriage return.
-- Proved: if any row was used and any fault is ranked, the line begins with the first. It cites a sign of
-  that fault which fits on some bank, and at least one of the figures that it gives is abnormal.
-- Only tested: how the cause and the sign are worded, that the report prints the same ones, that the sign
-  is the heaviest, the count of ties, what to log, the line with no likely cause or no used row, and that
-  Unicode's line breaks in a fault's name are replaced. On 600 generated cars and tables, the line is
-  compared with one that's copied out of the printed report.
+Once the rows have been read, it's proved that:
+- Each value in a merged reading is the latest that the rows gave, is fresh, and wasn't wiped or forgotten.
+  A header, a damaged row and a step back in time each forget every value.
+- A short-term trim is the row's own, and no value of a row's own is replaced.
+- A row with a short-term trim always gives a reading, unless it still lacks a value.
+- A row adds nothing to any average unless its merged temperature is at least 70 °C or 158 °F.
+
+Reading those rows is only tested: their times, speeds, loads and fuel statuses, which sensor and unit each
+value has, that every row is merged, and that each log starts afresh. It's also only tested that a log with
+every value gives the same sums with and without `--merge`, that memory doesn't grow with the rows, and when
+you're told to pass `--merge`.
+
+### Averages
+
+It's proved that:
+- The counts and sums, which are worked out 64 readings at a time, are exactly what adding one reading at a
+  time would give.
+- An average or a spread is the nearest tenth to the exact one for those readings. Twenty readings always
+  give both, unless they're all the same and round to less than 20% either way.
+- The trims that never moved in a log are left out, and no others are. Every average and spread comes from
+  what remains.
+- A condition is normal only if each bank was measured there, from at least 20 readings, and none was lean,
+  rich or erratic. The sentence that clears the car is chosen only if all six are normal.
+
+It's only tested that each log you name is counted once, and when the report says that trims were left out.
+The printed table is compared with one that awk works out from half a million rows.
+
+### Likely causes
+
+With any table of faults, it's proved that:
+- A fault is ranked just when it scores above 0 and shows a symptom, which is a sign that says lean, rich or
+  erratic and fits the log, on a bank that the fault could affect.
+- Each fault has the signs and the score that the table gives it, and comes before any that scores less. All
+  that tie for first are among the leading faults.
+- A sign that wasn't measured changes no score. One that says "normal" or "steady" earns nothing unless it
+  fits on each of the fault's banks.
+- For each leading fault, or each ranked one with `--all`, the report's text has one of its symptoms, with
+  the bank and the abnormal figure that was measured.
+
+The rest of the report's wording and layout is only tested, including that the symptom is under the right
+fault, that no other fault is printed, and that none is listed twice. So is reading the table of faults, and
+that ties keep its order.
+
+### The test drive
+
+The first fault's rivals are the other leading faults, and no others. So a condition that you aren't asked to
+log may still put some other fault first. It's proved that:
+- A drive that's meant to separate faults is in a condition that's not yet measured on every bank, and some
+  result of it would change the leading cause.
+- Each pair of predictions comes from the two faults' own signs, and they can't both come true on one bank.
+  Once you add that drive, measured on every bank, one of the pair has missed on some bank, provided that what
+  was measured before still is.
+- Such a drive is found whenever a condition could change the leading cause, and the contradictions that it
+  would settle are worth enough points for a rival to catch up. No other such condition does that for more
+  rivals. But where several of a rival's signs contradict the same sign, only the first is counted, so an
+  edited table can miss a drive.
+- A condition is said to be able to change the leading cause just when some result of logging it would leave
+  a rival above 0, and ahead of the first fault or newly level with it.
+
+It's only tested that the report asks these questions of the leading faults and prints the answers, that the
+easiest of equal drives is chosen, and that the right checks are listed.
+
+### The line of `--brief`
+
+With any table of faults, it's proved that:
+- It's one line, which ends with a line feed, and has no other, nor a carriage return.
+- If any row was used and any fault is ranked, the line begins with the first fault. It cites a sign of that
+  fault which fits on some bank, with at least one abnormal figure.
+
+The rest of the line is only tested, including that its sign is the heaviest, its count of ties, what it asks
+you to log, and that Unicode's line breaks in a fault's name are replaced. For 600 generated cars and tables,
+it's compared with a line that's copied out of the full report.
 
 ## Speed
 
-Logs are streamed, one on each core. Without `--merge`, each is read 64 lines at a time, with a line
-in each lane of a vector: `lines` finds them, `grid` transposes them, `columns` lines up their fields,
-`cells` reads those, and `batches` makes them into readings. A line that's in any doubt goes to the
-plain reader in `logs`, so a change to what a row means has to be made in both, and in `meaning`.
+Logs are streamed, one on each core.
 
 `bench/make_logs.py FOLDER` writes a thousand half-hour trips, with 18 million rows in 2.1 GB. With
 those in the page cache, on an AMD EPYC:
@@ -251,7 +317,23 @@ those in the page cache, on an AMD EPYC:
 Lines are about ten times slower to read if they have a doubled quote, a space after a number, a
 fuel status such as `2.0`, or an engine speed of 10,000 rpm or more.
 
-With `--merge`, `merger` reads one line at a time, and `memory` keeps each sensor's latest value. One
-core takes 0.2 s for 1.5 million wide rows, and 0.6 s for as many quoted long ones, in 3 MB.
+With `--merge`, one core takes 0.2 s for 1.5 million wide rows, and 0.6 s for as many quoted long ones,
+in 3 MB.
 
 A line is held in memory whole. A damaged one of 20 million commas or zero bytes takes 24 MB.
+
+## Finding your way in src/
+
+| Job | Modules |
+|-|-|
+| Following a log | `pieces` reads the file, and `logs` follows its lines. `problems` words each refusal. |
+| Headers | `vocabulary` knows the names, `header` finds them, and `layouts` says where each value is. `roster` keeps the sensors that a log has named. |
+| Lines below a header | `later_lines` tells a new header from a row or a comment, by the names that `clues` finds. `units` looks for the other coolant unit. |
+| Reading rows the plain way | `fields` splits a row, `sensors` reads each value, and `logs` makes the reading. |
+| Reading 64 rows at a time | `lines` finds them, `grid` puts one in each lane of a vector, `columns` lines up their fields, `cells` reads those, and `batches` makes the readings. |
+| `--merge` | `merger` reads the rows, `times` reads their times, and `memory` keeps each sensor's latest value. |
+| Averages | `tally` and `sums` add up the readings by `engine`'s conditions, and `summary` judges them. |
+| Answers | `faults` reads the table, `diagnosis` ranks it, `advice` and `outcomes` choose the next step, and `report` words it all. |
+
+A row that's in any doubt is left to the plain way. Both ways are proved against `numerals`, `splitting` and
+`meaning`, which never run. So a change to what a row means has to be made in both, and in `meaning`.
