@@ -48,7 +48,8 @@
 - **First rows and rows of units.** A wide header's first row is the next line that isn't blank or a
   comment. It's not a header if its only sensors' names are just `rpm`, whatever their capitals, spaces and
   punctuation. The log is refused if the field in the coolant's column:
-  - is the other unit in a first row, whatever else the row holds, or in any row of units
+  - is the other unit in a first row, whatever else the row holds, or further down in a row of units,
+    which has a percent unit and no number
   - has the other unit's sign in a damaged row in which no field is a number. The signs are °F or ℉, and
     °C or ℃, with the ° in UTF-8 or Latin-1.
 - **Refused comments.** The log is refused at a comment that:

@@ -212,8 +212,9 @@ sample logs are made up too, and no real car's log has been tried.
 ### Reading a log
 
 It's proved that:
-- A row's numbers are read as they're written. The program has a fast way to read ordinary rows and a plain
-  way for the rest, and a row adds the same to the totals either way, under the same header.
+- A row's speed, load and trims are read as they're written, to three decimals. The program has a fast way to
+  read ordinary rows and a plain way for the rest, and a row adds the same to the totals either way, under
+  the same header.
 - A row is cold just when its temperature, with all of its decimals, is below 70 °C or 158 °F.
 - A cold row adds nothing to any average. Nor does one with no temperature, or one at the top of the scale.
 - A file is read a piece at a time, and every whole line in a piece is found.
