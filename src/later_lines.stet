@@ -91,16 +91,14 @@ fn as_header(line: [u8]) -> Verdict? {
 fn as_row(line: [u8], layout: Layout) -> Verdict? {
   cells = line.split(layout.separator)
   if cells.any(is_number) { return :row(:damaged_row) }
-  if not cells.any(is_percent) { return none }
+  if not (line.has('%') or cells.any(spells_percent)) { return none }
   coolant = try cells.get(layout.coolant)
   :row(:row_of_units(try units.read(coolant)))
 }
 
 fn is_number(cell: [u8]) -> Bool { fields.thousandths(cell.trim_chars("\"")) is not none }
 
-fn is_percent(cell: [u8]) -> Bool {
-  cell.has('%') or vocabulary.spelling_of(cell) is "pct" | "percent"
-}
+fn spells_percent(cell: [u8]) -> Bool { vocabulary.spelling_of(cell) is "pct" | "percent" }
 
 // A header whose first name starts with # looks the same as one that was commented out. So it's
 // only safe to skip if it agrees with the current one.
